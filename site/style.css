@@ -3,6 +3,8 @@
 /* The build works out the page's colors from this one. `stet doc PAGE-PARTS.look` has the other settings, and the classes. */
 @palette { color: #0f766e }
 
+/* A dialog may be opened from a table's cell, whose styles it would inherit. */
+.form-dialog { width: 32rem; text-align: start; white-space: normal }
 .short-form { max-width: 28rem }
 
 .sign-in { width: 100%; max-width: 24rem; margin-inline: auto }
