@@ -25,10 +25,10 @@ pub Credential is Json
 pub fn Credential.label(self) -> Text { "{unicode.trim(@name)} ({unicode.trim(@origin)})" }
 
 pub table Kind | label: Str {
-  language | "Language"
-  training | "Training"
-  safety | "Safety"
-  exam | "Exam or licence"
+  language     | "Language"
+  training     | "Training"
+  safety       | "Safety"
+  exam         | "Exam or licence"
 }
 
 pub type Count = Int where 1 <= it <= 999, "Enter a whole number from 1 to 999."
@@ -53,7 +53,7 @@ pub data Qualification {
   length: Length,
   start_dates: List<Day> = [],
   prerequisites: List<Text> = [],  // the ids of other qualifications
-  equivalents: List<Text> = [],  // the ids of credentials, any one of which is enough
+  equivalents: List<Text> = [],    // the ids of credentials, any one of which is enough
   notes: Notes = "",
 }
 
@@ -69,6 +69,14 @@ pub fn Qualification.session(self, start: Day) -> Session {
   end = start.plus_days(@length.in_days() - 1) else panic("a Day is long before the year 9999")
   Session { start, end }
 }
+
+// The sessions that start on `first` or later.
+pub fn Qualification.sessions_from(self, first: time.Date) -> List<Session> {
+  @start_dates.filter(start => first <= start).map(start => @session(start))
+}
+
+// A reference to something in the catalogue, with the name to show for it.
+pub data Entry { key id: Text, name: Text }
 
 pub fn is_same_name(first: Str, second: Str) -> Bool {
   unicode.name_key(first) == unicode.name_key(second)

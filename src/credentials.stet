@@ -2,13 +2,18 @@
 import calls { Edit, Seen }
 import server/backend { Tx, User }
 import ./access
-import ./catalogue { Credential, is_same_name }
+import ./catalogue { Credential, Entry, is_same_name }
+import ./lookup
 import ./state { State }
 
-pub data ListedCredential { key id: Text, details: Credential }
+pub data ListedCredential { key id: Text, details: Credential, accepted_for: List<Entry> }
 
 export query list(_user: User, db: State) -> List<ListedCredential> {
-  db.credentials.all().map(row => ListedCredential { id: row.key(), details: row.value() })
+  db.credentials.all().map(row => ListedCredential {
+    id: row.key(),
+    details: row.value(),
+    accepted_for: lookup.qualifications_accepting(db, row.key()),
+  })
 }
 
 // allow(mass-assignment): A researcher sets every field.
@@ -38,6 +43,11 @@ export mutation update(
 export mutation remove(edit db: State, edit tx: Tx, id: Text, seen: Seen<Credential>) {
   access.permit(tx.role, :edit_catalogue)
   seen.check_unchanged(find(db, id))
+  users = lookup.qualifications_accepting(db, id)
+  if not users.is_empty() {
+    fail calls.invalid("It can't be removed while it's accepted for {lookup.names(users)}.")
+  }
+
   db.credentials.remove(id)
 }
 

@@ -3,8 +3,9 @@
 import server/members
 import server/saved_state
 import server/store
-import ./catalogue { Credential }
+import ./catalogue { Credential, Qualification }
 import ./roles { Role }
+import ./syllabus { Syllabus }
 
 // A form shows the message that follows each `where`.
 pub type UserName = Text
@@ -13,9 +14,23 @@ pub type UserName = Text
 pub type State {
   pub names: store.Table<Text, UserName> = store.Table(),  // by account id
   pub credentials: store.Table<Text, Credential> = store.Table(),
+  pub qualifications: store.Table<Text, Qualification> = store.Table(),
 }
 
 pub State is store.Tables
+
+// It's only none partway through a change, since `invariants` doesn't let a circle be saved.
+pub fn State.syllabus(self) -> Syllabus? { Syllabus.of(@qualifications.all().to_map()) }
+
+pub fn State.has_all_named_by(self, details: Qualification) -> Bool {
+  details.prerequisites.all(id => @qualifications.has(id))
+    and details.equivalents.all(id => @credentials.has(id))
+}
+
+fn State.has_catalogue_of(self, before: State) -> Bool {
+  @credentials.all_changes(before.credentials, (_, _, _) => false)
+    and @qualifications.all_changes(before.qualifications, (_, _, _) => false)
+}
 
 pub const database = saved_state.Database<State>.new()
 
@@ -37,7 +52,7 @@ pub State is saved_state.Stored {
   // This runs after every change, whichever mutation, job or sign-up made it. If a rule is broken,
   // nothing is saved. Each `proved require` has `stet prove` show that no mutation can break one.
   fn rules(before: State, after: State, edit tx: saved_state.Tx) {
-    State { names, credentials } = after
+    State { names, credentials: _, qualifications: _ } = after
 
     only_own_name = names.all_changes(before.names, (member_id, _, _) => member_id == tx.user_id)
     tx.guard_rule(
@@ -45,11 +60,20 @@ pub State is saved_state.Stored {
       only_own_name or tx.role >= Role.admin.rank(),
     )
 
-    keeps_catalogue = credentials.all_changes(before.credentials, (_, _, _) => false)
     kept_catalogue = tx.keeps_rule(
       "a coach can't change the catalogue",
-      keeps_catalogue or tx.role >= Role.researcher.rank(),
+      after.has_catalogue_of(before) or tx.role >= Role.researcher.rank(),
     )
     proved require kept_catalogue
+  }
+
+  // These run after every change too, and on the saved rows when a new release starts.
+  fn invariants(before: State, after: State, edit checks: saved_state.Checks) {
+    if after.has_catalogue_of(before) { return }
+
+    checks.guard_rule("no qualification is its own prerequisite", after.syllabus() is not none)
+
+    is_whole = after.qualifications.all().values().all(details => after.has_all_named_by(details))
+    checks.guard_rule("nothing in the catalogue refers to an entry that's gone", is_whole)
   }
 }

@@ -1,9 +1,27 @@
 // These tests break each rule on purpose. The mutations never do, so nothing else would notice if a
 // rule were weakened or removed.
 
+fn qualification(prerequisites: List<Text>, equivalents: List<Text> = []) -> Qualification {
+  Qualification {
+    name: "Any",
+    fee: 0,
+    length: catalogue.Length { count: 1 },
+    prerequisites,
+    equivalents,
+  }
+}
+
+fn sample_state() -> State {
+  var sample = State {}
+  sample.credentials.put("ielts", Credential { name: "IELTS", origin: "International" })
+  sample.qualifications.put("english", qualification([], ["ielts"]))
+  sample.qualifications.put("wiring", qualification(["english"]))
+  sample
+}
+
 // Returns whether the rules let this user make this edit.
 fn is_allowed(user_id: Str, role: Role, make_edit: fn(edit State)) -> Bool {
-  before = State {}
+  before = sample_state()
   var after = copy before, tx = saved_state.fake_tx(user_id, Moment.epoch(), role.rank())
   make_edit(edit after)
   saved_state.run_rules(before, after, edit tx)
@@ -21,4 +39,20 @@ test "a coach can't change the catalogue" {
   credential = Credential { name: "Diploma", origin: "Syria" }
   expect is_allowed("bo", role, current => current.credentials.put("new", credential))
     == (role != :coach)
+  expect is_allowed("bo", role, current => current.qualifications.put("wiring", qualification([])))
+    == (role != :coach)
+}
+
+test "no qualification is its own prerequisite" {
+  circular = qualification([each("english", "wiring")])
+  expect not is_allowed(
+    "rita",
+    :researcher,
+    current => current.qualifications.put("english", circular),
+  )
+}
+
+test "nothing in the catalogue refers to an entry that's gone" {
+  expect not is_allowed("rita", :researcher, current => current.credentials.remove("ielts"))
+  expect not is_allowed("rita", :researcher, current => current.qualifications.remove("english"))
 }

@@ -1,0 +1,32 @@
+// Finds the catalogue's entries by id, or by what they refer to.
+import extra/text_order
+import ./catalogue { Entry, Qualification }
+import ./state { State }
+
+pub fn qualification(db: State, id: Str) -> Entry? {
+  db.qualifications.get(id).map(details => Entry { id, name: details.name })
+}
+
+pub fn credential(db: State, id: Str) -> Entry? {
+  db.credentials.get(id).map(details => Entry { id, name: details.label() })
+}
+
+pub fn qualifications_where(db: State, matches: fn(Qualification) -> Bool) -> List<Entry> {
+  found = db.qualifications.all().to_list().filter(((_, details)) => matches(details))
+  by_name(found.map(((id, details)) => Entry { id, name: details.name }))
+}
+
+pub fn qualifications_needing(db: State, id: Str) -> List<Entry> {
+  qualifications_where(db, details => details.prerequisites.has(id))
+}
+
+pub fn qualifications_accepting(db: State, id: Str) -> List<Entry> {
+  qualifications_where(db, details => details.equivalents.has(id))
+}
+
+pub fn names(entries: [Entry]) -> Text { entries.map(entry => entry.name).join(", ") }
+
+fn by_name(take entries: List<Entry>) -> List<Entry> {
+  text_order.sort_by(edit entries, entry => entry.name)
+  entries
+}

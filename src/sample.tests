@@ -1,0 +1,78 @@
+// A small catalogue for scenes, which start on Monday 1 March 2027. Wiring and Safety both need
+// English, and Exam needs both of them.
+import calls { Edit }
+import time { Date }
+import server/scenarios { TestClient }
+import ./catalogue { Credential, Day, Length, Qualification }
+import ./credentials
+import ./people { researcher }
+import ./qualifications
+
+// Rita is the researcher, and the other fields are ids.
+pub data Sample {
+  rita: TestClient,
+  ielts: Text,
+  diploma: Text,
+  english: Text,
+  wiring: Text,
+  safety: Text,
+  exam: Text,
+}
+
+pub fn day(month: Int, number: Int) -> Day { Date.of(2027, month, number) else never }
+
+pub fn Sample.new() -> Sample {
+  rita = researcher()
+  ielts = rita.send(Server.credentials.add(Credential { name: "IELTS", origin: "International" }))
+  diploma = rita.send(Server.credentials.add(Credential { name: "Diploma", origin: "Syria" }))
+  english = rita.send(Server.qualifications.add(Qualification {
+    name: "English",
+    kind: :language,
+    fee: 120,
+    length: Length { count: 4 },
+    start_dates: [day(2, 15), day(3, 8), day(5, 3)],
+    equivalents: [ielts],
+  }))
+
+  wiring = rita.send(Server.qualifications.add(Qualification {
+    name: "Wiring",
+    provider: "City College",
+    fee: 450,
+    length: Length { count: 3 },
+    start_dates: [day(3, 15), day(4, 5), day(6, 7)],
+    prerequisites: [english],
+    equivalents: [diploma],
+  }))
+
+  safety = rita.send(Server.qualifications.add(Qualification {
+    name: "Safety",
+    kind: :safety,
+    fee: 35.50,
+    length: Length { count: 2, unit: :days },
+    start_dates: [day(3, 1), day(4, 4), day(4, 12)],
+    prerequisites: [english],
+  }))
+
+  exam = rita.send(Server.qualifications.add(Qualification {
+    name: "Exam",
+    kind: :exam,
+    fee: 80,
+    length: Length { count: 1, unit: :days },
+    start_dates: [day(4, 20), day(5, 10), day(7, 1)],
+    prerequisites: [wiring, safety],
+  }))
+
+  Sample { rita, ielts, diploma, english, wiring, safety, exam }
+}
+
+pub fn Sample.qualification(self, id: Str) -> Qualification {
+  @rita.send(Server.qualifications.one(id)).details
+}
+
+// Has Rita edit a qualification.
+pub fn Sample.change(self, id: Str, make_edit: fn(edit Qualification)) {
+  seen = @qualification(id)
+  var edited = copy seen
+  make_edit(edit edited)
+  _ = @rita.send(Server.qualifications.update(id, Edit.of(seen, edited)))
+}
