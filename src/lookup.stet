@@ -11,6 +11,10 @@ pub fn credential(db: State, id: Str) -> Entry? {
   db.credentials.get(id).map(details => Entry { id, name: details.label() })
 }
 
+pub fn credentials(db: State) -> List<Entry> {
+  by_name(db.credentials.all().keys().filter_map(id => credential(db, id)))
+}
+
 pub fn qualifications_where(db: State, matches: fn(Qualification) -> Bool) -> List<Entry> {
   found = db.qualifications.all().to_list().filter(((_, details)) => matches(details))
   by_name(found.map(((id, details)) => Entry { id, name: details.name }))

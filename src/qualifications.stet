@@ -36,6 +36,16 @@ export query list(_user: User, db: State, now: Now, zone: ServerZone) -> List<Li
   })
 }
 
+// What a form can pick from, in the order of their names.
+pub data Choices { qualifications: List<Entry>, credentials: List<Entry> }
+
+export query choices(_user: User, db: State) -> Choices {
+  Choices {
+    qualifications: lookup.qualifications_where(db, _ => true),
+    credentials: lookup.credentials(db),
+  }
+}
+
 pub data QualificationPage {
   details: Qualification,
   upcoming: List<Session>,

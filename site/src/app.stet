@@ -6,6 +6,9 @@ import ./layout { Layout }
 import ./account_screen
 import ./credentials_screen
 import ./people_screen
+import ./qualification_forms
+import ./qualification_screen
+import ./qualifications_screen
 import ./reset_screens
 import ./sign_in { SignInForm }
 

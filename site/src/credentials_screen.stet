@@ -6,13 +6,14 @@ import icons { Icon }
 import extra/data_table
 import widgets/dialog
 import widgets/menus
-import ../../src/catalogue { Credential }
+import ../../src/catalogue { Credential, Entry }
 import ../../src/credentials { ListedCredential }
 import ./forms { Field, FormButtons, FormDialog }
 import ./layout { Shell }
+import ./parts { QualificationLinks }
 import ../../src/account
 
-data Row { id: Text, name: Text, origin: Text }
+data Row { id: Text, name: Text, origin: Text, accepted_for: List<Entry> }
 
 Row is fields.Fields
 
@@ -23,9 +24,16 @@ view CredentialsScreen() at "/" in Shell {
   live columns = [
     data_table.column("name", "Credential", cell_class: "wrap"),
     data_table.column("origin", "From", filter: true),
+    data_table.column("accepted", "Accepted for", cell_class: "wrap", has_data: false),
     data_table.actions_column("Change"),
   ]
-  live rows = @listed.map(it => Row { id: it.id, name: it.details.name, origin: it.details.origin })
+  live rows = @listed.map(it => Row {
+    id: it.id,
+    name: it.details.name,
+    origin: it.details.origin,
+    accepted_for: it.accepted_for,
+  })
+
   live table = data_table.table(@rows, row => row.id, @columns, default_sort: "name")
   var is_adding = false
 
@@ -44,6 +52,7 @@ view CredentialsScreen() at "/" in Shell {
   <data_table.DataTable table={@table} label="Credentials" empty="No credentials are listed yet.">
     view cell(row, field) {
       match field {
+        "accepted" => <QualificationLinks entries={row.accepted_for} empty="Nothing yet"/>
         "actions" => if @may_edit and @listed.first_where(it => it.id == row.id) is some(found) {
           <CredentialMenu listed={found}/>
         }

@@ -33,13 +33,12 @@ pub view Shell(children: view()) in Layout {
     <header>
       <a class="brand" href="/"><Icon name={icons.route}/>"Routes Back to Work"</a>
       <nav>
-        <a href="/" aria-current={if is_in("") { "page" }}>
-          <Icon name={icons.globe}/>"Credentials"
-        </a>
+        <NavLink section="qualifications">
+          <Icon name={icons.graduation_cap}/>"Qualifications"
+        </NavLink>
+        <NavLink section=""><Icon name={icons.globe}/>"Credentials"</NavLink>
         if @me.allowed.has(:manage_people) {
-          <a href="/people" aria-current={if is_in("people") { "page" }}>
-            <Icon name={icons.user_cog}/>"People"
-          </a>
+          <NavLink section="people"><Icon name={icons.user_cog}/>"People"</NavLink>
         }
       </nav>
       <div class="row"><AccountMenu name={@me.name}/></div>
@@ -50,7 +49,13 @@ pub view Shell(children: view()) in Layout {
   <toasts.ToastList/>
 }
 
-fn is_in(section: Str) -> Bool { (router.segments().first() else "") == section }
+view NavLink(section: Str, children: view()) {
+  live is_current = (router.segments().first() else "") == section
+
+  <a href="/{section}" aria-current={if @is_current { "page" }}>
+    children()
+  </a>
+}
 
 view AccountMenu(name: Str) {
   <menus.Menu aria-label="Account" class="ghost">

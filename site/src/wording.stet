@@ -1,0 +1,24 @@
+// How amounts, lengths and dates are written.
+import locale
+import ../../src/catalogue { Length, Money, Session }
+
+pub const currency = "GBP"
+
+// Pence are left off a round amount.
+pub fn money(amount: Money) -> Text {
+  locale.money(amount, currency, decimals: if amount.units % 100 == 0 { 0 } else { 2 })
+}
+
+pub fn length(span: Length) -> Text {
+  match span.unit {
+    :days => span.count.with_noun("day", "days")
+    :weeks => span.count.with_noun("week", "weeks")
+  }
+}
+
+pub fn dates(session: Session) -> Text {
+  if session.start == session.end { return locale.date(session.start) }
+  is_same_year = session.start.year == session.end.year
+  start = locale.date(session.start, if is_same_year { :month_and_day } else { :medium })
+  "{start} – {locale.date(session.end)}"
+}
