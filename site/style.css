@@ -19,6 +19,8 @@ h1, h2, h3, li { overflow-wrap: anywhere }
 
 .back { display: flex; align-items: center; gap: 0.25rem; width: fit-content; text-decoration: none }
 .cards { display: grid; grid-template-columns: repeat(auto-fit, minmax(16rem, 1fr)); gap: 1rem }
+.cards.tiles { grid-template-columns: repeat(auto-fill, minmax(min(19rem, 100%), 1fr)) }
+.tiles h2 a { color: inherit; font: 600 1.25rem var(--font-heading) }
 .cards > * { align-content: start }
 .notes { max-width: 70ch; white-space: pre-wrap; overflow-wrap: anywhere }
 

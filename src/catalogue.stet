@@ -75,6 +75,15 @@ pub fn Qualification.sessions_from(self, first: time.Date) -> List<Session> {
   @start_dates.filter(start => first <= start).map(start => @session(start))
 }
 
+pub data Occupation {
+  name: Name,
+  sector: Label = "",
+  requirements: List<Text> = [],  // the ids of qualifications, all of which are needed
+  notes: Notes = "",
+}
+
+pub Occupation is Json
+
 // A reference to something in the catalogue, with the name to show for it.
 pub data Entry { key id: Text, name: Text }
 

@@ -1,6 +1,6 @@
 // Finds the catalogue's entries by id, or by what they refer to.
 import extra/text_order
-import ./catalogue { Entry, Qualification }
+import ./catalogue { Entry, Occupation, Qualification }
 import ./state { State }
 
 pub fn qualification(db: State, id: Str) -> Entry? {
@@ -26,6 +26,15 @@ pub fn qualifications_needing(db: State, id: Str) -> List<Entry> {
 
 pub fn qualifications_accepting(db: State, id: Str) -> List<Entry> {
   qualifications_where(db, details => details.equivalents.has(id))
+}
+
+pub fn occupations_where(db: State, matches: fn(Occupation) -> Bool) -> List<Entry> {
+  found = db.occupations.all().to_list().filter(((_, details)) => matches(details))
+  by_name(found.map(((id, details)) => Entry { id, name: details.name }))
+}
+
+pub fn occupations_needing(db: State, id: Str) -> List<Entry> {
+  occupations_where(db, details => details.requirements.has(id))
 }
 
 pub fn names(entries: [Entry]) -> Text { entries.map(entry => entry.name).join(", ") }

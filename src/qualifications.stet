@@ -52,6 +52,7 @@ pub data QualificationPage {
   prerequisites: List<Entry>,
   equivalents: List<Entry>,
   leads_to: List<Entry>,
+  occupations: List<Entry>,
 }
 
 export query one(
@@ -67,6 +68,7 @@ export query one(
     prerequisites: details.prerequisites.filter_map(it => lookup.qualification(db, it)),
     equivalents: details.equivalents.filter_map(it => lookup.credential(db, it)),
     leads_to: lookup.qualifications_needing(db, id),
+    occupations: lookup.occupations_needing(db, id),
     details,
   }
 }
@@ -97,7 +99,7 @@ export mutation update(
 export mutation remove(edit db: State, edit tx: Tx, id: Text, seen: Seen<Qualification>) {
   access.permit(tx.role, :edit_catalogue)
   seen.check_unchanged(find(db, id))
-  users = lookup.qualifications_needing(db, id)
+  users = lookup.qualifications_needing(db, id) + lookup.occupations_needing(db, id)
   if not users.is_empty() {
     fail calls.invalid("It can't be removed while it's needed for {lookup.names(users)}.")
   }

@@ -61,7 +61,7 @@ test "nothing is removed while another entry refers to it" {
     removing =
       Server.qualifications.remove(sample.english, Seen.of(sample.qualification(sample.english)))
     expect sample.rita.send(removing) fails e
-      and e.message == "It can't be removed while it's needed for Safety, Wiring."
+      and e.message == "It can't be removed while it's needed for Safety, Wiring, Electrician."
 
     ielts = catalogue.Credential { name: "IELTS", origin: "International" }
     expect sample.rita.send(Server.credentials.remove(sample.ielts, Seen.of(ielts))) fails e

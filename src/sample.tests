@@ -3,8 +3,9 @@
 import calls { Edit }
 import time { Date }
 import server/scenarios { TestClient }
-import ./catalogue { Credential, Day, Length, Qualification }
+import ./catalogue { Credential, Day, Length, Occupation, Qualification }
 import ./credentials
+import ./occupations
 import ./people { researcher }
 import ./qualifications
 
@@ -17,6 +18,8 @@ pub data Sample {
   wiring: Text,
   safety: Text,
   exam: Text,
+  electrician: Text,
+  labourer: Text,
 }
 
 pub fn day(month: Int, number: Int) -> Day { Date.of(2027, month, number) else never }
@@ -62,7 +65,18 @@ pub fn Sample.new() -> Sample {
     prerequisites: [wiring, safety],
   }))
 
-  Sample { rita, ielts, diploma, english, wiring, safety, exam }
+  electrician = rita.send(Server.occupations.add(Occupation {
+    name: "Electrician",
+    requirements: [exam, safety, english],
+  }))
+
+  labourer = rita.send(Server.occupations.add(Occupation {
+    name: "Labourer",
+    sector: "Building",
+    requirements: [safety],
+  }))
+
+  Sample { rita, ielts, diploma, english, wiring, safety, exam, electrician, labourer }
 }
 
 pub fn Sample.qualification(self, id: Str) -> Qualification {

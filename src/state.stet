@@ -3,7 +3,7 @@
 import server/members
 import server/saved_state
 import server/store
-import ./catalogue { Credential, Qualification }
+import ./catalogue { Credential, Occupation, Qualification }
 import ./roles { Role }
 import ./syllabus { Syllabus }
 
@@ -15,6 +15,7 @@ pub type State {
   pub names: store.Table<Text, UserName> = store.Table(),  // by account id
   pub credentials: store.Table<Text, Credential> = store.Table(),
   pub qualifications: store.Table<Text, Qualification> = store.Table(),
+  pub occupations: store.Table<Text, Occupation> = store.Table(),
 }
 
 pub State is store.Tables
@@ -22,14 +23,18 @@ pub State is store.Tables
 // It's only none partway through a change, since `invariants` doesn't let a circle be saved.
 pub fn State.syllabus(self) -> Syllabus? { Syllabus.of(@qualifications.all().to_map()) }
 
+pub fn State.has_qualifications(self, ids: [Text]) -> Bool {
+  ids.all(id => @qualifications.has(id))
+}
+
 pub fn State.has_all_named_by(self, details: Qualification) -> Bool {
-  details.prerequisites.all(id => @qualifications.has(id))
-    and details.equivalents.all(id => @credentials.has(id))
+  @has_qualifications(details.prerequisites) and details.equivalents.all(id => @credentials.has(id))
 }
 
 fn State.has_catalogue_of(self, before: State) -> Bool {
   @credentials.all_changes(before.credentials, (_, _, _) => false)
     and @qualifications.all_changes(before.qualifications, (_, _, _) => false)
+    and @occupations.all_changes(before.occupations, (_, _, _) => false)
 }
 
 pub const database = saved_state.Database<State>.new()
@@ -52,7 +57,7 @@ pub State is saved_state.Stored {
   // This runs after every change, whichever mutation, job or sign-up made it. If a rule is broken,
   // nothing is saved. Each `proved require` has `stet prove` show that no mutation can break one.
   fn rules(before: State, after: State, edit tx: saved_state.Tx) {
-    State { names, credentials: _, qualifications: _ } = after
+    State { names, credentials: _, qualifications: _, occupations: _ } = after
 
     only_own_name = names.all_changes(before.names, (member_id, _, _) => member_id == tx.user_id)
     tx.guard_rule(
@@ -74,6 +79,9 @@ pub State is saved_state.Stored {
     checks.guard_rule("no qualification is its own prerequisite", after.syllabus() is not none)
 
     is_whole = after.qualifications.all().values().all(details => after.has_all_named_by(details))
+      and after.occupations.all()
+        .values()
+        .all(details => after.has_qualifications(details.requirements))
     checks.guard_rule("nothing in the catalogue refers to an entry that's gone", is_whole)
   }
 }

@@ -16,6 +16,7 @@ fn sample_state() -> State {
   sample.credentials.put("ielts", Credential { name: "IELTS", origin: "International" })
   sample.qualifications.put("english", qualification([], ["ielts"]))
   sample.qualifications.put("wiring", qualification(["english"]))
+  sample.occupations.put("electrician", Occupation { name: "Any", requirements: ["wiring"] })
   sample
 }
 
@@ -41,6 +42,8 @@ test "a coach can't change the catalogue" {
     == (role != :coach)
   expect is_allowed("bo", role, current => current.qualifications.put("wiring", qualification([])))
     == (role != :coach)
+  expect is_allowed("bo", role, current => current.occupations.remove("electrician"))
+    == (role != :coach)
 }
 
 test "no qualification is its own prerequisite" {
@@ -55,4 +58,5 @@ test "no qualification is its own prerequisite" {
 test "nothing in the catalogue refers to an entry that's gone" {
   expect not is_allowed("rita", :researcher, current => current.credentials.remove("ielts"))
   expect not is_allowed("rita", :researcher, current => current.qualifications.remove("english"))
+  expect not is_allowed("rita", :researcher, current => current.qualifications.remove("wiring"))
 }

@@ -5,6 +5,8 @@ import site
 import ./layout { Layout }
 import ./account_screen
 import ./credentials_screen
+import ./occupation_screen
+import ./occupations_screen
 import ./people_screen
 import ./qualification_forms
 import ./qualification_screen

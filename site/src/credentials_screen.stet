@@ -10,7 +10,7 @@ import ../../src/catalogue { Credential, Entry }
 import ../../src/credentials { ListedCredential }
 import ./forms { Field, FormButtons, FormDialog }
 import ./layout { Shell }
-import ./parts { QualificationLinks }
+import ./parts { EntryLinks }
 import ../../src/account
 
 data Row { id: Text, name: Text, origin: Text, accepted_for: List<Entry> }
@@ -52,7 +52,7 @@ view CredentialsScreen() at "/" in Shell {
   <data_table.DataTable table={@table} label="Credentials" empty="No credentials are listed yet.">
     view cell(row, field) {
       match field {
-        "accepted" => <QualificationLinks entries={row.accepted_for} empty="Nothing yet"/>
+        "accepted" => <EntryLinks entries={row.accepted_for} empty="Nothing yet"/>
         "actions" => if @may_edit and @listed.first_where(it => it.id == row.id) is some(found) {
           <CredentialMenu listed={found}/>
         }

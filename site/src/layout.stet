@@ -33,6 +33,7 @@ pub view Shell(children: view()) in Layout {
     <header>
       <a class="brand" href="/"><Icon name={icons.route}/>"Routes Back to Work"</a>
       <nav>
+        <NavLink section="occupations"><Icon name={icons.briefcase}/>"Occupations"</NavLink>
         <NavLink section="qualifications">
           <Icon name={icons.graduation_cap}/>"Qualifications"
         </NavLink>

@@ -10,13 +10,13 @@ pub view KindBadge(kind: Kind) {
   <span class="badge kind kind-{kind.name}">{kind.label}</span>
 }
 
-pub view QualificationLinks(entries: [Entry], empty: Str) {
+pub view EntryLinks(entries: [Entry], empty: Str, section: Str = "qualifications") {
   if entries.is_empty() {
     <p class="muted">{empty}</p>
   } else {
     <ul class="links">
       for entry in entries {
-        <li><a href="/qualifications/{entry.id}">{entry.name}</a></li>
+        <li><a href="/{section}/{entry.id}">{entry.name}</a></li>
       }
     </ul>
   }

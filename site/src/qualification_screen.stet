@@ -7,7 +7,7 @@ import ../../src/account
 import ../../src/catalogue { Qualification }
 import ../../src/qualifications
 import ./layout { Shell }
-import ./parts { BackLink, Figure, KindBadge, QualificationLinks }
+import ./parts { BackLink, Figure, KindBadge, EntryLinks }
 import ./wording
 
 view QualificationScreen(id: Text) at "/qualifications/{id}" in Shell {
@@ -50,9 +50,17 @@ view QualificationScreen(id: Text) at "/qualifications/{id}" in Shell {
     </section>
     <section class="card stack" id="related">
       <h2>"Prerequisites"</h2>
-      <QualificationLinks entries={@page.prerequisites} empty="Anyone can start it."/>
+      <EntryLinks entries={@page.prerequisites} empty="Anyone can start it."/>
       <h2>"Leads to"</h2>
-      <QualificationLinks entries={@page.leads_to} empty="No other course needs it."/>
+      <EntryLinks entries={@page.leads_to} empty="No other course needs it."/>
+    </section>
+    <section class="card stack" id="occupations">
+      <h2>"Required for"</h2>
+      <EntryLinks
+        section="occupations"
+        entries={@page.occupations}
+        empty="No occupation asks for it directly."
+      />
     </section>
   </div>
 }
