@@ -16,6 +16,18 @@ h1, h2, h3, li { overflow-wrap: anywhere }
 .kind-safety { --kind-tint: var(--tint-3); --kind-ink: var(--ink-3) }
 .kind-exam { --kind-tint: var(--tint-4); --kind-ink: var(--ink-4) }
 .badge.kind { background: var(--kind-tint); color: var(--kind-ink) }
+.step-number {
+  display: grid;
+  flex: none;
+  place-content: center;
+  width: 1.4rem;
+  height: 1.4rem;
+  border-radius: 50%;
+  background: var(--kind-tint);
+  color: var(--kind-ink);
+  font-size: 0.75rem;
+  font-weight: 650;
+}
 
 .back { display: flex; align-items: center; gap: 0.25rem; width: fit-content; text-decoration: none }
 .cards { display: grid; grid-template-columns: repeat(auto-fit, minmax(16rem, 1fr)); gap: 1rem }

@@ -2,6 +2,7 @@
 import extra/text_order
 import ./catalogue { Entry, Occupation, Qualification }
 import ./state { State }
+import ./syllabus { Syllabus }
 
 pub fn qualification(db: State, id: Str) -> Entry? {
   db.qualifications.get(id).map(details => Entry { id, name: details.name })
@@ -36,6 +37,8 @@ pub fn occupations_where(db: State, matches: fn(Occupation) -> Bool) -> List<Ent
 pub fn occupations_needing(db: State, id: Str) -> List<Entry> {
   occupations_where(db, details => details.requirements.has(id))
 }
+
+pub fn courses(db: State) -> Syllabus { db.syllabus() else panic("a circle is never saved") }
 
 pub fn names(entries: [Entry]) -> Text { entries.map(entry => entry.name).join(", ") }
 

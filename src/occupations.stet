@@ -1,9 +1,12 @@
 // The occupations, and the qualifications that each requires.
 import calls { Edit, Seen }
-import server/backend { Tx, User }
+import server/backend { Now, ServerZone, Tx, User }
 import ./access
+import ./calendar
 import ./catalogue { Entry, Occupation, is_same_name }
+import ./itinerary { Itinerary }
 import ./lookup
+import ./planner { Learner }
 import ./state { State }
 
 pub data ListedOccupation { key id: Text, details: Occupation, requirements: List<Entry> }
@@ -19,6 +22,19 @@ export query list(_user: User, db: State) -> List<ListedOccupation> {
 }
 
 export query one(_user: User, db: State, id: Text) -> ListedOccupation { listed(db, id) }
+
+// The route for someone who holds nothing, which shows a researcher whether the dates join up.
+export query from_scratch(
+  _user: User,
+  db: State,
+  now: Now,
+  zone: ServerZone,
+  id: Text,
+) -> Itinerary {
+  today = calendar.today(now, zone)
+  route = planner.plan(lookup.courses(db), find(db, id).requirements, Learner { free_from: today })
+  Itinerary(route, today)
+}
 
 // allow(mass-assignment): A researcher sets every field.
 export mutation add(edit db: State, edit tx: Tx, details: Occupation) -> Text {

@@ -1,16 +1,19 @@
-// One occupation.
+// One occupation, and the whole route to it.
 import calls
 import router
 import widgets/dialog
 import ../../src/account
 import ../../src/occupations { ListedOccupation }
+import ./course_list { CourseList }
 import ./layout { Shell }
 import ./occupation_forms { OccupationEditor }
 import ./parts { BackLink, EntryLinks }
+import ./timeline { Timeline }
 
 view OccupationScreen(id: Text) at "/occupations/{id}" in Shell {
   live me = await Server.account.me()
   live occupation = await Server.occupations.one(id)
+  live route = await Server.occupations.from_scratch(id)
   live details = @occupation.details
 
   <title>{@details.name}</title>
@@ -27,6 +30,13 @@ view OccupationScreen(id: Text) at "/occupations/{id}" in Shell {
     <h2>"Required qualifications"</h2>
     <EntryLinks entries={@occupation.requirements} empty="It needs no qualifications."/>
   </section>
+  if not @route.legs.is_empty() {
+    <section class="card stack">
+      <h2>"The route for someone who starts today with nothing"</h2>
+      <Timeline route={@route}/>
+      <CourseList route={@route}/>
+    </section>
+  }
 }
 
 view Buttons(occupation: ListedOccupation) {

@@ -1,0 +1,8 @@
+.courses { margin: 0; padding: 0; list-style: none }
+.courses > li, .total { display: flex; gap: 0.75rem; margin: 0; padding-block: 0.75rem; border-top: 1px solid var(--border) }
+.courses > li { align-items: start; break-inside: avoid }
+.courses .titled { flex: 1 }
+.courses a { color: inherit; text-decoration: none }
+.courses a:hover { text-decoration: underline }
+.fee { min-width: 3.5rem; text-align: end; font-variant-numeric: tabular-nums; white-space: nowrap }
+.total { justify-content: space-between; padding-bottom: 0; font-weight: 650 }

@@ -1,0 +1,47 @@
+// A route's courses in words, with their dates and fees.
+import locale
+import ../../src/itinerary { Itinerary, Leg }
+import ./wording
+
+pub view CourseList(route: Itinerary) {
+  <div>
+    <ol class="courses">
+      for i, leg in route.legs {
+        <li class="kind-{leg.kind.name}">
+          <span class="step-number">{i + 1}</span>
+          <div class="titled">
+            <a href="/qualifications/{leg.id}">{leg.name}</a>
+            <p class="when" class.warning={leg.session is none}>{timing(leg, route.legs)}</p>
+            <small>{particulars(leg, route.legs)}</small>
+          </div>
+          <span class="fee">{wording.money(leg.fee)}</span>
+        </li>
+      }
+    </ol>
+    <p class="total">
+      <span>"Total fees"</span><span class="fee">{wording.money(route.fees)}</span>
+    </p>
+  </div>
+}
+
+// Says when the course runs, or else why it has no date.
+fn timing(leg: Leg, legs: [Leg]) -> Text {
+  if leg.session is some(session) { return wording.dates(session) }
+
+  undated = leg.after.filter(i => legs[i].session is none).map(i => legs[i].name)
+  if undated.is_empty() {
+    "No listed start date is late enough"
+  } else {
+    "Waiting for a date for {locale.list(undated)}"
+  }
+}
+
+fn particulars(leg: Leg, legs: [Leg]) -> Text {
+  var parts: List<Text> = [wording.length(leg.length)]
+  if not leg.provider.is_blank() { parts.push(leg.provider) }
+  if not leg.after.is_empty() {
+    parts.push("after {locale.list(leg.after.map(i => legs[i].name))}")
+  }
+
+  parts.join(" · ")
+}

@@ -1,0 +1,75 @@
+// Draws a route's courses against the calendar, with a line from each to those that wait for it.
+import locale
+import ../../src/itinerary { Itinerary, Leg }
+import ./axis { Axis }
+import ./wording
+
+pub view Timeline(route: Itinerary) {
+  live days =
+    route.legs.filter_map(leg => leg.session).flat_map(it => [it.start, it.end]) + [route.today]
+  live scale = Axis.covering(@days.min() else route.today, @days.max() else route.today)
+
+  <div class="timeline" role="img" aria-label="A timeline of the courses that are listed below">
+    <div class="calendar">
+      <Months scale={@scale}/>
+      <div class="today" style.left="{rounded(@scale.before(route.today))}%">
+        <span>"Today"</span>
+      </div>
+    </div>
+    for i, leg in route.legs {
+      <div class="lane kind-{leg.kind.name}">
+        <div class="name"><span class="step-number">{i + 1}</span><span>{leg.name}</span></div>
+        <div class="track">
+          <Connectors legs={route.legs} position={i} scale={@scale}/>
+          <Bar leg={leg} scale={@scale}/>
+        </div>
+      </div>
+    }
+  </div>
+}
+
+view Months(scale: Axis) {
+  ticks = scale.ticks()
+
+  for i, tick in ticks key i {
+    <div class="month" style.left="{rounded(scale.before(tick))}%">
+      <span>
+        <small>
+          if i == 0 or ticks[i - 1].year != tick.year { "{tick.year}" }
+        </small>
+        {locale.date(tick, :short_month)}
+      </span>
+    </div>
+  }
+}
+
+view Bar(leg: Leg, scale: Axis) {
+  if leg.session is some(session) {
+    <div
+      class="bar"
+      data-tip="{leg.name}: {wording.dates(session)}"
+      style.left="{rounded(scale.before(session.start))}%"
+      style.width="{rounded(scale.after(session.end) - scale.before(session.start))}%"
+    ></div>
+  } else {
+    <div class="undated">"No date yet"</div>
+  }
+}
+
+// Each line drops from the end of a prerequisite's bar, and turns to meet the start of this leg's.
+view Connectors(legs: [Leg], position: Int, scale: Axis) {
+  leg = legs.get(position) else return
+  session = leg.session else return
+
+  for above in leg.after {
+    earlier = legs[above].session else continue
+    <div
+      class="connector"
+      style.left="{rounded(scale.after(earlier.end))}%"
+      style.width="{rounded(scale.before(session.start) - scale.after(earlier.end))}%"
+      style.height="{(position - above) * 100}%"
+    ></div>
+  }
+}
+
+fn rounded(percent: F64) -> F64 { (percent * 100.0).round() / 100.0 }
