@@ -4,6 +4,7 @@ import server/http
 import ./account
 import ./account_mail
 import ./credentials
+import ./example
 import ./occupations
 import ./people
 import ./qualifications
@@ -21,6 +22,7 @@ pub fn config() -> http.Config {
 pub fn add(edit router: backend.Router) {
   account.add_routes(edit router)
   credentials.add_routes(edit router)
+  example.add_routes(edit router)
   occupations.add_routes(edit router)
   people.add_routes(edit router)
   qualifications.add_routes(edit router)

@@ -3,9 +3,11 @@ import icons { Icon }
 import text_search
 import ../../src/account
 import ../../src/occupations { ListedOccupation }
+import ../../src/qualifications
 import ./layout { Shell }
 import ./occupation_forms { NewOccupation }
 import ./parts { EntryLinks }
+import ../../src/example
 
 view OccupationsScreen(edit search: Text = "") at "/occupations" in Shell {
   live me = await Server.account.me()
@@ -28,7 +30,11 @@ view OccupationsScreen(edit search: Text = "") at "/occupations" in Shell {
     }
   </header>
   if @listed.is_empty() {
-    <p class="empty">"No occupations are listed yet."</p>
+    if @may_edit {
+      <GettingStarted/>
+    } else {
+      <p class="empty">"Your researcher hasn't listed any occupations yet."</p>
+    }
   } else {
     <input
       type="search"
@@ -43,6 +49,26 @@ view OccupationsScreen(edit search: Text = "") at "/occupations" in Shell {
     </div>
   }
   if @is_adding { <NewOccupation on.close={@is_adding = false}/> }
+}
+
+view GettingStarted() {
+  live choices = Server.qualifications.choices()
+
+  <div class="empty">
+    <Icon name={icons.briefcase}/>
+    <h2>"No occupations yet"</h2>
+    <p>
+      "List the "
+      <a href="/qualifications">"qualifications"</a>
+      " first, and then the occupations that require them."
+    </p>
+    if @choices is some(choices)
+        and choices.qualifications.is_empty()
+        and choices.credentials.is_empty() {
+      <button on.click={await Server.example.load()}>"Load an example catalogue"</button>
+      <small>"It's invented, and only for trying the app."</small>
+    }
+  </div>
 }
 
 view OccupationCard(occupation: ListedOccupation) {
