@@ -2,8 +2,10 @@ import server/access_test { Customer }
 import server/scenarios { anonymous }
 import server/two_worlds
 import ./account { joined, signed_in }
+import ./clients { amal }
 import ./main { play }
 import ./people { invited }
+import ./sample { Sample }
 
 // This fails if a user can see or change what's another's, or use what isn't for their role. It
 // finds each export by itself, so it covers those that are added later.
@@ -29,6 +31,18 @@ test "only an admin can tell which address has been invited" with scenarios {
       outsiders: [bo, anonymous()],
       () => admin.post_call(Server.people.invite("Ann", "ann@example.com", :coach)),
       () => admin.post_call(Server.people.invite("Ann", "amy@example.com", :coach)),
+    )
+  })
+}
+
+test "nobody else can tell that a coach has a client" with scenarios {
+  set_time_limit(10m)
+  two_worlds.run(play, worlds => {
+    (sample, ann, bo, admin) = (Sample(), joined("ann"), joined("bo"), signed_in("admin"))
+    _ = worlds.secretly(
+      owner: ann,
+      outsiders: [bo, sample.rita, admin],
+      () => ann.post_call(Server.clients.add(amal)),
     )
   })
 }

@@ -1,9 +1,11 @@
 // What the server saves, and the rules that it follows. Rows are held in memory, and each change is
 // synced to a log on disk before the reply is sent.
 import server/members
+import server/private_rows { Private }
 import server/saved_state
 import server/store
 import ./catalogue { Credential, Occupation, Qualification }
+import ./client { Client }
 import ./roles { Role }
 import ./syllabus { Syllabus }
 
@@ -11,11 +13,20 @@ import ./syllabus { Syllabus }
 pub type UserName = Text
   where not it.is_blank() and it.char_count() <= 100, "Enter a name of up to 100 characters."
 
+pub data ClientIndexes { coach: store.Index<Text> }
+
+pub ClientIndexes is store.Indexes<Text, Private<Client>> {
+  fn add_keys(edit self, _id: Text, row: Private<Client>) { @coach.add(row.owner) }
+}
+
 pub type State {
   pub names: store.Table<Text, UserName> = store.Table(),  // by account id
   pub credentials: store.Table<Text, Credential> = store.Table(),
   pub qualifications: store.Table<Text, Qualification> = store.Table(),
   pub occupations: store.Table<Text, Occupation> = store.Table(),
+
+  // A row's owner is that client's coach.
+  pub clients: store.Table<Text, Private<Client>, store.InMemory, ClientIndexes> = store.Table(),
 }
 
 pub State is store.Tables
@@ -57,7 +68,7 @@ pub State is saved_state.Stored {
   // This runs after every change, whichever mutation, job or sign-up made it. If a rule is broken,
   // nothing is saved. Each `proved require` has `stet prove` show that no mutation can break one.
   fn rules(before: State, after: State, edit tx: saved_state.Tx) {
-    State { names, credentials: _, qualifications: _, occupations: _ } = after
+    State { names, credentials: _, qualifications: _, occupations: _, clients } = after
 
     only_own_name = names.all_changes(before.names, (member_id, _, _) => member_id == tx.user_id)
     tx.guard_rule(
@@ -70,6 +81,15 @@ pub State is saved_state.Stored {
       after.has_catalogue_of(before) or tx.role >= Role.researcher.rank(),
     )
     proved require kept_catalogue
+
+    // A row that was there is judged by whose it was, and a new one by whose it is.
+    only_own_clients = clients.all_changes(before.clients, (_, old_row, new_row) => {
+      if old_row is some(row) { row.owner == tx.user_id } else { new_row?.owner == tx.user_id }
+    })
+
+    kept_clients =
+      tx.keeps_rule("only their coach can add, change or delete a client", only_own_clients)
+    proved require kept_clients
   }
 
   // These run after every change too, and on the saved rows when a new release starts.

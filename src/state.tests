@@ -11,12 +11,17 @@ fn qualification(prerequisites: List<Text>, equivalents: List<Text> = []) -> Qua
   }
 }
 
+fn client_of(coach_id: Str, budget: catalogue.Amount = 0) -> Private<Client> {
+  Private(coach_id, Client { profile: client.Profile { name: "Amal", budget } })
+}
+
 fn sample_state() -> State {
   var sample = State {}
   sample.credentials.put("ielts", Credential { name: "IELTS", origin: "International" })
   sample.qualifications.put("english", qualification([], ["ielts"]))
   sample.qualifications.put("wiring", qualification(["english"]))
   sample.occupations.put("electrician", Occupation { name: "Any", requirements: ["wiring"] })
+  sample.clients.put("amal", client_of("ann"))
   sample
 }
 
@@ -59,4 +64,16 @@ test "nothing in the catalogue refers to an entry that's gone" {
   expect not is_allowed("rita", :researcher, current => current.credentials.remove("ielts"))
   expect not is_allowed("rita", :researcher, current => current.qualifications.remove("english"))
   expect not is_allowed("rita", :researcher, current => current.qualifications.remove("wiring"))
+}
+
+test "only their coach can add, change or delete a client" {
+  user_id = each("ann", "bo")
+  is_ann = user_id == "ann"
+  expect is_allowed(user_id, :admin, current => current.clients.put("new", client_of("ann")))
+    == is_ann
+  expect is_allowed(user_id, :admin, current => current.clients.put("amal", client_of("ann", 5)))
+    == is_ann
+  expect is_allowed(user_id, :admin, current => current.clients.put("amal", client_of("bo")))
+    == is_ann
+  expect is_allowed(user_id, :admin, current => current.clients.remove("amal")) == is_ann
 }

@@ -1,0 +1,33 @@
+// A coach's own clients.
+import calls { Edit, Seen }
+import server/backend { Tx, User }
+import server/private_rows { Private }
+import ./access
+import ./client { Client, Profile }
+import ./state { State }
+
+export query profile(user: User, db: State, id: Text) -> Profile {
+  access.own_client(db, user, id).profile
+}
+
+// allow(mass-assignment): A coach sets every field of a profile.
+export mutation add(user: User, edit db: State, edit tx: Tx, details: Profile) -> Text {
+  access.permit(tx.role, :take_clients)
+  id = tx.new_id()
+  db.clients.insert(id, Private(user.id, Client { profile: details }))
+  id
+}
+
+// allow(mass-assignment): A coach sets every field of a profile.
+export mutation update(user: User, edit db: State, id: Text, change: Edit<Profile>) -> Profile {
+  var saved = access.own_client(db, user, id)
+  saved.profile = change.over(saved.profile)
+  db.clients.put(id, Private(user.id, saved))
+  saved.profile
+}
+
+// allow(mass-assignment): `seen` is only compared.
+export mutation remove(user: User, edit db: State, id: Text, seen: Seen<Profile>) {
+  seen.check_unchanged(access.own_client(db, user, id).profile)
+  db.clients.remove(id)
+}
