@@ -37,6 +37,8 @@ h1, h2, h3, li { overflow-wrap: anywhere }
 .notes { max-width: 70ch; white-space: pre-wrap; overflow-wrap: anywhere }
 
 /* A name, with a line of detail under it. */
+.person { display: flex; align-items: center; gap: 0.75rem }
+.titled > * { margin: 0 }
 .titled > :first-child { font-weight: 550 }
 .titled > small { display: block; color: var(--muted-foreground) }
 
@@ -59,6 +61,10 @@ form .columns { --column-width: 10rem; --gap: 1rem }
 .picker { display: grid; gap: 0.375rem }
 .picker > span { font-weight: 500 }
 .start-dates { display: flex; flex-wrap: wrap; align-items: start; gap: 0.5rem }
+
+@media print {
+  .unprinted, .back { display: none }
+}
 
 .sign-in { width: 100%; max-width: 24rem; margin-inline: auto }
 .signed-out { visibility: hidden }

@@ -10,12 +10,14 @@ pub type UserName = state.UserName
 
 pub fn name_of(db: State, user_id: Str) -> Text { db.names.get(user_id) else "" }
 
-// `allowed` lets the page offer only what the server would accept.
-pub data Me { name: Text, allowed: List<access.Action> }
+// `allowed` lets the page offer only what the server would accept. Someone who is no longer a
+// coach has a caseload until their last client has gone.
+pub data Me { name: Text, allowed: List<access.Action>, has_caseload: Bool }
 
 export query me(user: User, db: State) -> Me {
   allowed = access.Action.all.filter(action => access.is_allowed(user.role, action))
-  Me { name: name_of(db, user.id), allowed }
+  has_caseload = allowed.has(:take_clients) or not access.own_client_ids(db, user).is_empty()
+  Me { name: name_of(db, user.id), allowed, has_caseload }
 }
 
 // The page calls this twice: the first call mails a code, and the second brings it. Without that, a

@@ -3,6 +3,7 @@ import server/backend
 import server/http
 import ./account
 import ./account_mail
+import ./caseload
 import ./clients
 import ./credentials
 import ./example
@@ -22,6 +23,7 @@ pub fn config() -> http.Config {
 // A file's add_routes serves its queries and mutations.
 pub fn add(edit router: backend.Router) {
   account.add_routes(edit router)
+  caseload.add_routes(edit router)
   clients.add_routes(edit router)
   credentials.add_routes(edit router)
   example.add_routes(edit router)

@@ -1,9 +1,13 @@
 // The page. Each screen is a view with an address. To add one, write it in a file of its own and
 // import that file here.
 import calls { CallError }
+import router
 import site
-import ./layout { Layout }
+import ../../src/account
+import ./layout { Layout, Shell }
 import ./account_screen
+import ./client_screen
+import ./clients_screen
 import ./credentials_screen
 import ./occupation_screen
 import ./occupations_screen
@@ -16,6 +20,15 @@ import ./sign_in { SignInForm }
 
 // The page's settings, which an ordinary app leaves as they are.
 const config = site.Config {}
+
+// Each person starts where their own work is.
+view Start() at "/" in Shell {
+  live me = await Server.account.me()
+
+  task redirect {
+    router.replace(if @me.has_caseload { "/clients" } else { "/occupations" })
+  }
+}
 
 // This takes a screen's place if there's no such address, or if a query that the screen awaits is
 // refused.

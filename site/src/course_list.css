@@ -5,4 +5,4 @@
 .courses a { color: inherit; text-decoration: none }
 .courses a:hover { text-decoration: underline }
 .fee { min-width: 3.5rem; text-align: end; font-variant-numeric: tabular-nums; white-space: nowrap }
-.total { justify-content: space-between; padding-bottom: 0; font-weight: 650 }
+.total { max-width: none; justify-content: space-between; padding-bottom: 0; font-weight: 650 }

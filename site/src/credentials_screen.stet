@@ -17,7 +17,7 @@ data Row { id: Text, name: Text, origin: Text, accepted_for: List<Entry> }
 
 Row is fields.Fields
 
-view CredentialsScreen() at "/" in Shell {
+view CredentialsScreen() at "/credentials" in Shell {
   live me = await Server.account.me()
   live listed = await Server.credentials.list()
   live may_edit = @me.allowed.has(:edit_catalogue)

@@ -34,11 +34,14 @@ pub view Shell(children: view()) in Layout {
     <header>
       <a class="brand" href="/"><Icon name={icons.route}/>"Routes Back to Work"</a>
       <nav>
+        if @me.has_caseload {
+          <NavLink section="clients"><Icon name={icons.users}/>"Clients"</NavLink>
+        }
         <NavLink section="occupations"><Icon name={icons.briefcase}/>"Occupations"</NavLink>
         <NavLink section="qualifications">
           <Icon name={icons.graduation_cap}/>"Qualifications"
         </NavLink>
-        <NavLink section=""><Icon name={icons.globe}/>"Credentials"</NavLink>
+        <NavLink section="credentials"><Icon name={icons.globe}/>"Credentials"</NavLink>
         if @me.allowed.has(:manage_people) {
           <NavLink section="people"><Icon name={icons.user_cog}/>"People"</NavLink>
         }

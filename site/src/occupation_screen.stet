@@ -26,7 +26,7 @@ view OccupationScreen(id: Text) at "/occupations/{id}" in Shell {
     if @me.allowed.has(:edit_catalogue) { <Buttons occupation={@occupation}/> }
   </header>
   if not @details.notes.is_blank() { <p class="notes">{@details.notes}</p> }
-  <section id="requirements">
+  <section class="card stack" id="requirements">
     <h2>"Required qualifications"</h2>
     <EntryLinks entries={@occupation.requirements} empty="It needs no qualifications."/>
   </section>

@@ -38,7 +38,7 @@
   inset-block: 0.55rem;
   min-width: 0.4rem;
   border-radius: 0.35rem;
-  background: var(--kind-ink);
+  background: oklch(from var(--kind-ink) 0.64 0.13 h);
 }
 
 .connector {

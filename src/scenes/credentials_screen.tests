@@ -8,7 +8,7 @@ with scenarios, test_tabs
 
 test "a researcher adds, edits and removes a credential, while a coach only watches" {
   play(() => {
-    (tab, coach) = (researcher().open_tab("/"), joined("ann").open_tab("/"))
+    (tab, coach) = (researcher().open_tab("/credentials"), joined("ann").open_tab("/credentials"))
     expect tab.is_visible("No credentials are listed yet.")
     tab.click("Add a credential")
     tab.type("Title on the certificate", "Diploma")

@@ -1,0 +1,64 @@
+// The dialogs in which a coach adds a client or edits one. A charity's computers are often shared,
+// so what's typed here isn't stored on the device.
+import editing { Draft }
+import router
+import ../../src/client { Profile }
+import ../../src/clients
+import ./forms { Field, FormButtons, FormDialog, NotesField }
+import ./wording { currency }
+
+pub view NewClient(on.close) {
+  var draft = Draft<Profile>.blank()
+
+  <FormDialog title="New client" on.close={on.close()}>
+    <form
+      data-never-store=""
+      autocomplete="off"
+      edits={edit @draft}
+      key="new"
+      on.submit={
+        id = await Server.clients.add(form)
+        router.push("/clients/{id}")
+      }
+    >
+      <ProfileFields draft={edit @draft}/>
+      <FormButtons save="Add" on.cancel={on.close()}/>
+    </form>
+  </FormDialog>
+}
+
+pub view ProfileEditor(id: Str, profile: Profile, on.close) {
+  var draft = Draft.of(profile)
+
+  <FormDialog title="Edit a client" on.close={on.close()}>
+    <form
+      data-never-store=""
+      autocomplete="off"
+      edits={edit @draft}
+      key={id}
+      on.submit={
+        await Server.clients.update(id, form)
+        on.close()
+      }
+    >
+      <ProfileFields draft={edit @draft}/>
+      <FormButtons on.cancel={on.close()}/>
+    </form>
+  </FormDialog>
+}
+
+view ProfileFields(edit draft: Draft<Profile>) {
+  <Field label="Name" value={edit @draft.name} required autofocus/>
+  <Field label="Previous work" value={edit @draft.background}/>
+  <Field label="Phone or email" value={edit @draft.contact}/>
+  <div class="columns">
+    <Field
+      label="Budget for fees ({currency})"
+      inputmode="decimal"
+      value={edit @draft.budget}
+      required
+    />
+    <Field label="Free from, if not now" type="date" value={edit @draft.free_from}/>
+  </div>
+  <NotesField value={edit @draft.notes}/>
+}

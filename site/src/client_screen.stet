@@ -1,0 +1,74 @@
+// One client, as their coach sees them.
+import calls
+import icons { Icon }
+import locale
+import router
+import widgets/dialog
+import widgets/menus
+import ../../src/client { Profile }
+import ../../src/clients
+import ./client_forms { ProfileEditor }
+import ./layout { Shell }
+import ./parts { BackLink }
+import ./wording
+
+view ClientScreen(id: Text) at "/clients/{id}" in Shell {
+  live profile = await Server.clients.profile(id)
+
+  // Their name would stay in the browser's history if it were the title.
+  <title>"A client's route"</title>
+  <header>
+    <hgroup>
+      <BackLink to="/clients" label="Your clients"/>
+      <h1>{@profile.name}</h1>
+      <p>{@profile.background}</p>
+    </hgroup>
+    <div class="row unprinted"><Buttons id={id} profile={@profile}/></div>
+  </header>
+  <div class="client">
+    <aside class="stack">
+      <About profile={@profile}/>
+    </aside>
+  </div>
+}
+
+view About(profile: Profile) {
+  <section class="card stack unprinted" id="about">
+    <h2>"Details"</h2>
+    <dl class="facts">
+      <dt>"Budget"</dt><dd>{wording.money(profile.budget)}</dd>
+      if profile.free_from is some(day) { <dt>"Free from"</dt><dd>{locale.date(day)}</dd> }
+      if not profile.contact.is_blank() { <dt>"Contact"</dt><dd>{profile.contact}</dd> }
+    </dl>
+    if not profile.notes.is_blank() { <p class="notes">{profile.notes}</p> }
+  </section>
+}
+
+view Buttons(id: Str, profile: Profile) {
+  live decision = calls.deciding_on(profile)
+  var is_editing = false
+
+  action remove() {
+    skip if running
+
+    detail = "Their details and their route go too, and this can't be undone."
+    if await dialog.confirm(
+      "Delete {profile.name}?",
+      detail,
+      accept: "Delete",
+      is_destructive: true,
+    ) {
+      await Server.clients.remove(id, @decision.seen)
+      router.replace("/clients")
+    }
+  }
+
+  <button on.click={@is_editing = true}><Icon name={icons.pencil}/>"Edit details"</button>
+  <menus.Menu aria-label="More" class="ghost icon">
+    view label() { <Icon name={icons.ellipsis}/> }
+    <menus.MenuItem on.click={remove()}>"Delete this client"</menus.MenuItem>
+  </menus.Menu>
+  if @is_editing {
+    <ProfileEditor id={id} profile={profile} on.close={@is_editing = false}/>
+  }
+}

@@ -1,0 +1,65 @@
+// A coach's list of their own clients.
+import avatar { Avatar }
+import icons { Icon }
+import extra/data_table
+import ../../src/account
+import ../../src/caseload { Case }
+import ./client_forms { NewClient }
+import ./layout { Shell }
+import ./wording
+
+view ClientsScreen() at "/clients" in Shell {
+  live me = await Server.account.me()
+  live cases = await Server.caseload.list()
+  var is_adding = false
+
+  <title>"Your clients"</title>
+  <header>
+    <hgroup>
+      <h1>"Your clients"</h1>
+      <p>"Only you can see these people and their routes."</p>
+    </hgroup>
+    if @me.allowed.has(:take_clients) {
+      <button class="primary" on.click={@is_adding = true}>
+        <Icon name={icons.plus}/>"Add a client"
+      </button>
+    }
+  </header>
+  if @cases.is_empty() {
+    <div class="empty">
+      <Icon name={icons.users}/>
+      <h2>"No clients yet"</h2>
+      <p>
+        "Add someone, record what they already hold, and choose an occupation to see their route."
+      </p>
+    </div>
+  } else {
+    <CaseTable cases={@cases}/>
+  }
+  if @is_adding { <NewClient on.close={@is_adding = false}/> }
+}
+
+view CaseTable(cases: List<Case>) {
+  live columns = [
+    data_table.column("name", "Client", cell_class: "wrap", also_shows: ["background"]),
+    data_table.column("budget", "Budget"),
+  ]
+  live table = data_table.table(cases, row => row.id, @columns, default_sort: "name")
+
+  <data_table.DataTable table={@table} label="Clients">
+    view cell(row, field) { <CaseCell row={row} field={field}/> }
+  </data_table.DataTable>
+}
+
+view CaseCell(row: Case, field: Str) {
+  match field {
+    "name" => <div class="person">
+      <Avatar name={row.name}/>
+      <div class="titled">
+        <a class="row-link" href="/clients/{row.id}">{row.name}</a>
+        <small>{row.background}</small>
+      </div>
+    </div>
+    else => "{wording.money(row.budget)}"
+  }
+}
