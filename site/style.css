@@ -38,6 +38,7 @@ h1, h2, h3, li { overflow-wrap: anywhere }
 
 /* A name, with a line of detail under it. */
 .person { display: flex; align-items: center; gap: 0.75rem }
+.holding { flex-wrap: nowrap }
 .titled > * { margin: 0 }
 .titled > :first-child { font-weight: 550 }
 .titled > small { display: block; color: var(--muted-foreground) }

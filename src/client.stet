@@ -14,4 +14,12 @@ pub data Profile {
 
 pub Profile is Json
 
-pub data Client { profile: Profile }
+// A local qualification or a foreign credential. Its name is kept in case the researcher removes it
+// from the catalogue.
+pub data Holding { id: Text, name: Text }
+
+pub data Client { profile: Profile, holdings: List<Holding> = [] }
+
+pub fn Client.hold(edit self, holding: Holding) {
+  if not @holdings.any(other => other.id == holding.id) { @holdings.push(holding) }
+}

@@ -7,6 +7,7 @@ import ./caseload
 import ./clients
 import ./credentials
 import ./example
+import ./holdings
 import ./occupations
 import ./people
 import ./qualifications
@@ -27,6 +28,7 @@ pub fn add(edit router: backend.Router) {
   clients.add_routes(edit router)
   credentials.add_routes(edit router)
   example.add_routes(edit router)
+  holdings.add_routes(edit router)
   occupations.add_routes(edit router)
   people.add_routes(edit router)
   qualifications.add_routes(edit router)

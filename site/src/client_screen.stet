@@ -7,13 +7,18 @@ import widgets/dialog
 import widgets/menus
 import ../../src/client { Profile }
 import ../../src/clients
+import ../../src/holdings
+import ../../src/qualifications
 import ./client_forms { ProfileEditor }
+import ./holdings_card { HoldingsCard }
 import ./layout { Shell }
 import ./parts { BackLink }
 import ./wording
 
 view ClientScreen(id: Text) at "/clients/{id}" in Shell {
   live profile = await Server.clients.profile(id)
+  live held = await Server.holdings.list(id)
+  live choices = await Server.qualifications.choices()
 
   // Their name would stay in the browser's history if it were the title.
   <title>"A client's route"</title>
@@ -27,6 +32,7 @@ view ClientScreen(id: Text) at "/clients/{id}" in Shell {
   </header>
   <div class="client">
     <aside class="stack">
+      <HoldingsCard id={id} held={@held} choices={@choices}/>
       <About profile={@profile}/>
     </aside>
   </div>

@@ -1,0 +1,44 @@
+// What a client already holds.
+import calls
+import server/backend { User }
+import server/private_rows { Private }
+import ./access
+import ./client { Holding }
+import ./lookup
+import ./state { State }
+
+// What the catalogue makes of a holding today.
+pub type Standing = local | foreign(counts_as: List<Text>) | unlisted
+
+pub data ListedHolding { key id: Text, name: Text, standing: Standing }
+
+export query list(user: User, db: State, id: Text) -> List<ListedHolding> {
+  access.own_client(db, user, id).holdings.map(holding => {
+    (name, standing) = look_up(db, holding)
+    ListedHolding { id: holding.id, name, standing }
+  })
+}
+
+fn look_up(db: State, holding: Holding) -> (Text, Standing) {
+  if lookup.qualification(db, holding.id) is some(entry) { return (entry.name, :local) }
+
+  credential = lookup.credential(db, holding.id) else return (holding.name, :unlisted)
+  (credential.name, :foreign(lookup.qualifications_accepting(db, holding.id).map(it => it.name)))
+}
+
+// `entry_id` is a qualification's or a credential's.
+export mutation add(user: User, edit db: State, id: Text, entry_id: Text) {
+  var saved = access.own_client(db, user, id)
+  entry = lookup.qualification(db, entry_id)
+    else lookup.credential(db, entry_id)
+    else fail calls.invalid("That has just been removed from the catalogue.")
+
+  saved.hold(Holding { id: entry.id, name: entry.name })
+  db.clients.put(id, Private(user.id, saved))
+}
+
+export mutation remove(user: User, edit db: State, id: Text, entry_id: Text) {
+  var saved = access.own_client(db, user, id)
+  saved.holdings.retain(holding => holding.id != entry_id)
+  db.clients.put(id, Private(user.id, saved))
+}
