@@ -1,6 +1,8 @@
 // What a coach records about a client.
 import json { Json }
-import ./catalogue { Amount, Day, Label, Name, Notes }
+import time { Date }
+import ./catalogue { Amount, Day, Label, Money, Name, Notes }
+import ./planner { Learner }
 
 // The part that the coach types into a form. No course is planned before `free_from`.
 pub data Profile {
@@ -18,8 +20,24 @@ pub Profile is Json
 // from the catalogue.
 pub data Holding { id: Text, name: Text }
 
-pub data Client { profile: Profile, holdings: List<Holding> = [] }
+pub data Client {
+  profile: Profile,
+  holdings: List<Holding> = [],
+  goal: Text? = none,  // the id of an occupation, which may have been removed since
+}
 
 pub fn Client.hold(edit self, holding: Holding) {
   if not @holdings.any(other => other.id == holding.id) { @holdings.push(holding) }
 }
+
+pub fn Client.as_learner(self, today: Date) -> Learner {
+  claim every holding in @holdings { result.held.has(holding.id) }
+  claim today <= result.free_from
+  claim if @profile.free_from is some(day) { day <= result.free_from }
+
+  free_from = if @profile.free_from is some(later) and later > today { later } else { today }
+  Learner { held: @holdings.map(holding => holding.id), free_from }
+}
+
+// This is negative if the fees don't fit.
+pub fn Client.budget_left_after(self, fees: Money) -> Money { @profile.budget - fees }

@@ -1,5 +1,6 @@
 // A route as the page shows it.
 import time { Date }
+import ./calendar
 import ./catalogue { Kind, Length, Money, Session }
 import ./planner { Route, Step }
 
@@ -20,7 +21,7 @@ pub data Itinerary { today: Date, legs: List<Leg>, fees: Money, end: Date? }
 // The legs are in the order that they start, and those with no date come last. The sort is stable,
 // so each still follows its prerequisites.
 pub fn Itinerary.new(route: Route, today: Date) -> Itinerary {
-  steps = route.steps.sorted_by(step => step.session?.start.day_number() else Int.max_value())
+  steps = route.steps.sorted_by(step => calendar.sort_key(step.session?.start))
   Itinerary { today, legs: steps.map(step => Leg(step, steps)), fees: route.fees, end: route.end() }
 }
 

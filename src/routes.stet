@@ -10,6 +10,7 @@ import ./example
 import ./holdings
 import ./occupations
 import ./people
+import ./plans
 import ./qualifications
 import ./reset
 import ./state { database }
@@ -31,6 +32,7 @@ pub fn add(edit router: backend.Router) {
   holdings.add_routes(edit router)
   occupations.add_routes(edit router)
   people.add_routes(edit router)
+  plans.add_routes(edit router)
   qualifications.add_routes(edit router)
   reset.add_routes(edit router)
   backend.add_sign_out(edit router, database)

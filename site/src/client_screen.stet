@@ -13,6 +13,7 @@ import ./client_forms { ProfileEditor }
 import ./holdings_card { HoldingsCard }
 import ./layout { Shell }
 import ./parts { BackLink }
+import ./prospects { Prospects }
 import ./wording
 
 view ClientScreen(id: Text) at "/clients/{id}" in Shell {
@@ -31,6 +32,10 @@ view ClientScreen(id: Text) at "/clients/{id}" in Shell {
     <div class="row unprinted"><Buttons id={id} profile={@profile}/></div>
   </header>
   <div class="client">
+    <div class="stack">
+      <h2>"Choose an occupation"</h2>
+      <Prospects id={id}/>
+    </div>
     <aside class="stack">
       <HoldingsCard id={id} held={@held} choices={@choices}/>
       <About profile={@profile}/>

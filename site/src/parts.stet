@@ -1,6 +1,9 @@
 // Small views that several screens share.
 import icons { Icon }
-import ../../src/catalogue { Entry, Kind }
+import locale
+import time { Date }
+import ../../src/catalogue { Entry, Kind, Money }
+import ./wording
 
 pub view BackLink(to: Href, label: Str) {
   <a class="back" href={to}><Icon name={icons.arrow_left}/>{label}</a>
@@ -24,4 +27,21 @@ pub view EntryLinks(entries: [Entry], empty: Str, section: Str = "qualifications
 
 pub view Figure(label: Str, value: Str, children: view()) {
   <div><dt>{label}</dt><dd>{value}</dd>children()</div>
+}
+
+pub view BudgetBadge(left: Money) {
+  <span class="badge" class.success={left >= 0} class.danger={left < 0}>
+    {wording.margin(left)}
+  </span>
+}
+
+// When a route ends.
+pub view Finish(course_count: Int, end: Date?) {
+  if end is some(day) {
+    "{locale.date(day)}"
+  } else if course_count == 0 {
+    <span class="status success">"Qualified now"</span>
+  } else {
+    <span class="status warning">"No date yet"</span>
+  }
 }

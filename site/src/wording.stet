@@ -9,6 +9,12 @@ pub fn money(amount: Money) -> Text {
   locale.money(amount, currency, decimals: if amount.units % 100 == 0 { 0 } else { 2 })
 }
 
+// How far a route is within its budget, or beyond it.
+pub fn margin(budget_left: Money) -> Text {
+  if budget_left < 0 { return "{money(-budget_left)} over" }
+  if budget_left == 0 { "Fits exactly" } else { "{money(budget_left)} to spare" }
+}
+
 pub fn length(span: Length) -> Text {
   match span.unit {
     :days => span.count.with_noun("day", "days")

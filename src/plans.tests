@@ -1,0 +1,29 @@
+import test_tabs
+import server/scenarios
+import ./account { joined }
+import ./clients { add_amal }
+import ./main { play }
+import ./sample { Sample }
+import ./scenes/helpers { pick, table_rows }
+
+test "a coach compares the occupations, soonest first, and chooses one" with scenarios, test_tabs {
+  play(() => {
+    (_, ann) = (Sample(), joined("ann"))
+    id = add_amal(ann)
+    tab = ann.open_tab("/clients/{id}")
+    expect table_rows(tab) == [
+      "Labourer | 2 | 13 Apr 2027 | £155.50 | £444.50 to spare | Choose",
+      "Electrician | 4 | 10 May 2027 | £685.50 | £85.50 over | Choose",
+    ]
+
+    pick(tab, "Add something they hold", "Safety")
+    tab.click("Choose Electrician")
+    expect table_rows(tab) == [
+      "Labourer | 0 | Qualified now | £0 | £600 to spare | Choose",
+      "Electrician | 3 | 10 May 2027 | £650 | £50 over | Chosen",
+    ]
+
+    expect ann.send(Server.plans.choose(id, "unknown")) fails e
+      and e.message == "That occupation isn't in the catalogue."
+  })
+}
