@@ -1,17 +1,49 @@
 // A line about each of a coach's clients.
 import fields
-import server/backend { User }
+import time { Date }
+import server/backend { Now, ServerZone, User }
 import ./access
+import ./calendar
 import ./catalogue { Money }
+import ./client { Profile }
+import ./lookup
+import ./plans { Plan }
 import ./state { State }
 
-pub data Case { key id: Text, name: Text, background: Text, budget: Money }
+// The fields from `occupation` on are blank until one has been chosen.
+pub data Case {
+  key id: Text,
+  name: Text,
+  background: Text,
+  occupation: Text = "",
+  course_count: Int = 0,
+  next_course: Text = "",
+  next_start: Date? = none,
+  end: Date? = none,
+  budget_left: Money? = none,
+}
 
 pub Case is fields.Fields
 
-export query list(user: User, db: State) -> List<Case> {
+export query list(user: User, db: State, now: Now, zone: ServerZone) -> List<Case> {
+  (courses, today) = (lookup.courses(db), calendar.today(now, zone))
   access.own_client_ids(db, user).map(id => {
-    profile = access.own_client(db, user, id).profile
-    Case { id, name: profile.name, background: profile.background, budget: profile.budget }
+    saved = access.own_client(db, user, id)
+    Case(id, saved.profile, plans.plan_for(db, courses, saved, today))
   })
+}
+
+fn Case.new(id: Str, profile: Profile, chosen: Plan?) -> Case {
+  undecided = Case { id, name: profile.name, background: profile.background }
+  plan = chosen else return undecided
+  next = plan.route.legs.first()
+  Case {
+    ..undecided,
+    occupation: plan.occupation.name,
+    course_count: plan.route.legs.size,
+    next_course: next?.name else "",
+    next_start: next?.session?.start,
+    end: plan.route.end,
+    budget_left: plan.budget_left,
+  }
 }

@@ -6,11 +6,63 @@ import server/backend { Now, ServerZone, User }
 import server/private_rows { Private }
 import ./access
 import ./calendar
-import ./catalogue { Money }
+import ./catalogue { Entry, Money }
+import ./client { Client }
+import ./itinerary { Itinerary }
 import ./lookup
 import ./occupations
 import ./planner
 import ./state { State }
+import ./syllabus { Syllabus }
+
+// How a client meets a requirement. An equivalent has the name of their credential.
+pub type Cover = held | equivalent(name: Text) | missing
+
+pub data Requirement { key id: Text, name: Text, cover: Cover }
+
+pub data Plan {
+  occupation: Entry,
+  requirements: List<Requirement>,
+  route: Itinerary,
+  budget: Money,
+  budget_left: Money,
+}
+
+pub type Goal = undecided | removed | planned(Plan)
+
+export query goal(user: User, db: State, now: Now, zone: ServerZone, id: Text) -> Goal {
+  saved = access.own_client(db, user, id)
+  if saved.goal is none { return :undecided }
+  :planned(plan_for(db, lookup.courses(db), saved, calendar.today(now, zone)) else return :removed)
+}
+
+// Returns none unless the client is aiming for an occupation that's in the catalogue.
+pub fn plan_for(db: State, courses: Syllabus, saved: Client, today: Date) -> Plan? {
+  id = try saved.goal
+  occupation = try db.occupations.get(id)
+  learner = saved.as_learner(today)
+  route = planner.plan(courses, occupation.requirements, learner)
+  Plan {
+    occupation: Entry { id, name: occupation.name },
+    requirements: occupation.requirements.filter_map(it => requirement(db, it, learner.held)),
+    route: Itinerary(route, today),
+    budget: saved.profile.budget,
+    budget_left: saved.budget_left_after(route.fees),
+  }
+}
+
+fn requirement(db: State, id: Text, held: [Text]) -> Requirement? {
+  details = try db.qualifications.get(id)
+  cover: Cover = if held.has(id) {
+    :held
+  } else if details.equivalents.first_where(it => held.has(it)) is some(credential_id) {
+    :equivalent((try lookup.credential(db, credential_id)).name)
+  } else {
+    :missing
+  }
+
+  Requirement { id, name: details.name, cover }
+}
 
 // What it would take for a client to reach one occupation.
 pub data Prospect {

@@ -1,10 +1,17 @@
 import test_tabs
-import server/scenarios
+import server/scenarios { TestClient }
 import ./account { joined }
 import ./clients { add_amal }
 import ./main { play }
 import ./sample { Sample }
 import ./scenes/helpers { pick, table_rows }
+
+// Adds Amal, who has £600, chooses her occupation, and returns her id.
+pub fn aiming_for(coach: TestClient, occupation_id: Str) -> Text {
+  id = add_amal(coach)
+  coach.send(Server.plans.choose(id, occupation_id))
+  id
+}
 
 test "a coach compares the occupations, soonest first, and chooses one" with scenarios, test_tabs {
   play(() => {
@@ -18,11 +25,14 @@ test "a coach compares the occupations, soonest first, and chooses one" with sce
 
     pick(tab, "Add something they hold", "Safety")
     tab.click("Choose Electrician")
+    tab.click("Compare occupations")
     expect table_rows(tab) == [
       "Labourer | 0 | Qualified now | £0 | £600 to spare | Choose",
       "Electrician | 3 | 10 May 2027 | £650 | £50 over | Chosen",
     ]
 
+    tab.click("Choose Labourer")
+    expect tab.is_visible("Route to Labourer")
     expect ann.send(Server.plans.choose(id, "unknown")) fails e
       and e.message == "That occupation isn't in the catalogue."
   })

@@ -5,19 +5,23 @@ import locale
 import router
 import widgets/dialog
 import widgets/menus
+import widgets/tabs
 import ../../src/client { Profile }
 import ../../src/clients
 import ../../src/holdings
+import ../../src/plans { Plan }
 import ../../src/qualifications
 import ./client_forms { ProfileEditor }
 import ./holdings_card { HoldingsCard }
 import ./layout { Shell }
 import ./parts { BackLink }
 import ./prospects { Prospects }
+import ./route_panel { RoutePanel }
 import ./wording
 
 view ClientScreen(id: Text) at "/clients/{id}" in Shell {
   live profile = await Server.clients.profile(id)
+  live goal = await Server.plans.goal(id)
   live held = await Server.holdings.list(id)
   live choices = await Server.qualifications.choices()
 
@@ -33,14 +37,52 @@ view ClientScreen(id: Text) at "/clients/{id}" in Shell {
   </header>
   <div class="client">
     <div class="stack">
-      <h2>"Choose an occupation"</h2>
-      <Prospects id={id}/>
+      if @goal is :planned(plan) {
+        <PlanTabs id={id} plan={plan}/>
+      } else {
+        if @goal is :removed {
+          <p class="alert warning">
+            "The occupation that you chose is no longer in the catalogue."
+          </p>
+        }
+        <hgroup>
+          <h2>"Choose an occupation"</h2>
+          <p>"Record what they already hold first, and these figures will allow for it."</p>
+        </hgroup>
+        <Prospects id={id}/>
+      }
     </div>
     <aside class="stack">
       <HoldingsCard id={id} held={@held} choices={@choices}/>
       <About profile={@profile}/>
     </aside>
   </div>
+}
+
+table Tab | label: Str {
+  route   | "Route"
+  compare | "Compare occupations"
+}
+
+view PlanTabs(id: Str, plan: Plan) {
+  var selected = Tab.route
+
+  <tabs.Tabs
+    id="plan"
+    class="unprinted"
+    aria-label="Plan"
+    items={Tab.all}
+    selected={@selected}
+    on.select={@selected = value}
+  >
+    view label(tab) { {tab.label} }
+  </tabs.Tabs>
+  <tabs.Panel id="plan" class="stack">
+    match @selected {
+      :route => <RoutePanel plan={plan}/>
+      :compare => <Prospects id={id} on.choose={@selected = :route}/>
+    }
+  </tabs.Panel>
 }
 
 view About(profile: Profile) {
@@ -74,6 +116,7 @@ view Buttons(id: Str, profile: Profile) {
     }
   }
 
+  <button class="ghost" on.click={Window.print()}><Icon name={icons.printer}/>"Print"</button>
   <button on.click={@is_editing = true}><Icon name={icons.pencil}/>"Edit details"</button>
   <menus.Menu aria-label="More" class="ghost icon">
     view label() { <Icon name={icons.ellipsis}/> }

@@ -1,12 +1,13 @@
 // A coach's list of their own clients.
 import avatar { Avatar }
 import icons { Icon }
+import locale
 import extra/data_table
 import ../../src/account
 import ../../src/caseload { Case }
 import ./client_forms { NewClient }
 import ./layout { Shell }
-import ./wording
+import ./parts { BudgetBadge, Finish }
 
 view ClientsScreen() at "/clients" in Shell {
   live me = await Server.account.me()
@@ -42,7 +43,10 @@ view ClientsScreen() at "/clients" in Shell {
 view CaseTable(cases: List<Case>) {
   live columns = [
     data_table.column("name", "Client", cell_class: "wrap", also_shows: ["background"]),
-    data_table.column("budget", "Budget"),
+    data_table.column("occupation", "Occupation", filter: true, cell_class: "wrap"),
+    data_table.column("next_start", "Next course", cell_class: "wrap", also_shows: ["next_course"]),
+    data_table.column("end", "Finishes"),
+    data_table.column("budget_left", "Budget"),
   ]
   live table = data_table.table(cases, row => row.id, @columns, default_sort: "name")
 
@@ -60,6 +64,20 @@ view CaseCell(row: Case, field: Str) {
         <small>{row.background}</small>
       </div>
     </div>
-    else => "{wording.money(row.budget)}"
+    "occupation" if row.occupation.is_empty() => <span class="muted">"Not chosen yet"</span>
+    "occupation" => <div class="titled">
+      <span>{row.occupation}</span>
+      if row.course_count > 0 {
+        <small>"{row.course_count.with_noun("course", "courses")} to go"</small>
+      }
+    </div>
+    "next_start" => <div class="titled">
+      <span>{row.next_course}</span>
+      if row.next_start is some(day) { <small>{locale.date(day)}</small> }
+    </div>
+    "end" => if not row.occupation.is_empty() {
+      <Finish course_count={row.course_count} end={row.end}/>
+    }
+    else => if row.budget_left is some(left) { <BudgetBadge left={left}/> }
   }
 }

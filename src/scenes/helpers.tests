@@ -16,3 +16,6 @@ pub fn table_rows(tab: BrowserTab) -> List<Text> {
 
   rows
 }
+
+// The figures at the top of a client's route.
+pub fn figures(tab: BrowserTab) -> Text { tab.texts(css(".stats dd")).join(" | ") }

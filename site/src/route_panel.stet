@@ -1,0 +1,72 @@
+// A client's route to their chosen occupation.
+import icons { Icon }
+import locale
+import ../../src/plans { Plan, Requirement }
+import ./course_list { CourseList }
+import ./parts { BudgetBadge, Figure }
+import ./timeline { Timeline }
+import ./wording
+
+pub view RoutePanel(plan: Plan) {
+  <section class="card stack summary">
+    <h2>"Route to " <a href="/occupations/{plan.occupation.id}">{plan.occupation.name}</a></h2>
+    if plan.route.legs.is_empty() {
+      <p class="alert success">
+        <Icon name={icons.party_popper}/>"Qualified now. No courses are needed."
+      </p>
+    } else {
+      <Figures plan={plan}/>
+    }
+    <ul class="requirements" aria-label="What the job requires">
+      for requirement in plan.requirements { <RequirementRow requirement={requirement}/> }
+    </ul>
+  </section>
+  if not plan.route.legs.is_empty() {
+    <section class="card stack" aria-label="Courses">
+      <Timeline route={plan.route}/>
+      <CourseList route={plan.route}/>
+    </section>
+  }
+}
+
+view Figures(plan: Plan) {
+  route = plan.route
+
+  <dl class="stats">
+    <Figure label="Finishes" value={route.end.map(day => locale.date(day)) else "No date yet"}>
+      if route.end is none {
+        <dd class="warning">"Ask your researcher for later dates"</dd>
+      } else {
+        <dd>"after {route.legs.size.with_noun("course", "courses")}"</dd>
+      }
+    </Figure>
+    <Figure label="Fees" value={wording.money(route.fees)}>
+      <dd><BudgetBadge left={plan.budget_left}/></dd>
+    </Figure>
+    <Figure label="Budget" value={wording.money(plan.budget)}>
+      if plan.budget_left >= 0 {
+        <dd class="success">"The fees fit"</dd>
+      } else {
+        <dd class="danger">"The fees don't fit"</dd>
+      }
+    </Figure>
+  </dl>
+}
+
+view RequirementRow(requirement: Requirement) {
+  is_met = requirement.cover is not :missing
+
+  <li class.met={is_met}>
+    <Icon name={if is_met { icons.circle_check } else { icons.circle_dashed }}/>
+    <div class="titled">
+      <span>{requirement.name}</span>
+      <small>
+        match requirement.cover {
+          :held => "Held"
+          :equivalent(name) => "Met by {name}"
+          :missing => "Still needed"
+        }
+      </small>
+    </div>
+  </li>
+}
