@@ -3,16 +3,20 @@ import time { Date }
 import ./catalogue { Day, Money, Session }
 import ./syllabus { Course, Syllabus, is_in_order }
 
-// All that the planner needs to know about a person. `held` has the ids of their local
-// qualifications and their foreign credentials.
-pub data Learner { held: List<Text> = [], free_from: Date }
+// All that the planner needs to know about a person.
+pub data Learner {
+  held: List<Text> = [],  // the ids of local qualifications and foreign credentials
+  free_from: Date,
+  booked: Map<Text, Day> = Map(),     // the start of each course on which they have a place
+  finished: Map<Text, Date> = Map(),  // the end of each course that they took on the way
+}
 
 pub fn Learner.holds(self, course: Course) -> Bool {
   @held.has(course.id) or course.details.equivalents.any(id => @held.has(id))
 }
 
 // `session` is none if no listed date is late enough, or if a prerequisite has no date.
-pub data Step { course: Course, session: Session? }
+pub data Step { course: Course, session: Session?, is_booked: Bool = false }
 
 pub data Route { steps: List<Step>, fees: Money }
 
@@ -33,6 +37,12 @@ pub fn plan(syllabus: Syllabus, required: [Text], learner: Learner) -> Route {
     }
   }
 
+  claim every step in result.steps {
+    every id in step.course.details.prerequisites {
+      if learner.finished.get(id) is some(end) and step.session is some(later) { end < later.start }
+    }
+  }
+
   // Each course is scheduled once and charged once, at the catalogue's fee.
   claim every i in 0..result.steps.size {
     every j in 0..i { result.steps[i].course.id != result.steps[j].course.id }
@@ -48,7 +58,8 @@ pub fn plan(syllabus: Syllabus, required: [Text], learner: Learner) -> Route {
         and (required.has(course.id) or result.steps.any(step => step.course.needs(course))))
   }
 
-  claim every step in result.steps { is_earliest(step, result.steps, learner) }
+  // A booking that still works is kept, and any other course is as early as it could be.
+  claim every step in result.steps { is_well_timed(step, result.steps, learner) }
 
   steps = schedule(missing_courses(syllabus, required, learner), learner)
   Route { fees: steps.sum(step => step.course.details.fee), steps }
@@ -79,7 +90,7 @@ fn schedule(courses: [Course], learner: Learner) -> List<Step> {
   proved require is_in_order(courses)
   claim result.size == courses.size
   claim every i in 0..courses.size { result[i].course == courses[i] }
-  claim every step in result { is_earliest(step, result, learner) }
+  claim every step in result { is_well_timed(step, result, learner) }
 
   var steps = List<Step>()
   for course in courses { steps.push(next_step(course, steps, learner)) }
@@ -88,30 +99,60 @@ fn schedule(courses: [Course], learner: Learner) -> List<Step> {
 }
 
 fn next_step(course: Course, steps: [Step], learner: Learner) -> Step {
-  claim result.course == course and is_earliest(result, steps, learner)
+  claim result.course == course and is_well_timed(result, steps, learner)
 
-  start = course.details.start_dates.filter(day => can_start(course, day, steps, learner)).min()
+  dates = possible_dates(course, steps, learner)
+  if learner.booked.get(course.id) is some(booked) and dates.has(booked) {
+    return Step { course, session: course.details.session(booked), is_booked: true }
+  }
+
+  start = dates.filter(day => learner.free_from <= day).min()
   Step { course, session: start.map(day => course.details.session(day)) }
 }
 
-fn can_start(course: Course, day: Date, steps: [Step], learner: Learner) -> Bool {
-  learner.free_from <= day
-    and steps.all(step => not course.needs(step.course) or step.ends_before(day))
+// The course's start dates that are after all of its prerequisites, including any that have passed.
+pub fn possible_dates(course: Course, steps: [Step], learner: Learner) -> List<Day> {
+  claim every day: Day { result.has(day) == is_possible(course, day, steps, learner) }
+
+  course.details.start_dates.filter(day => {
+    steps.all(step => not course.needs(step.course) or step.ends_before(day))
+      and not course.details.prerequisites.any(
+        id => learner.finished.get(id) is some(end) and day <= end
+      )
+  })
 }
 
 fn Step.ends_before(self, day: Date) -> Bool { @session is some(session) and session.end < day }
 
-// The step is on the first listed date that the learner could make, if there's any.
-spec fn is_earliest(step: Step, steps: [Step], learner: Learner) -> Bool {
-  dates = step.course.details.start_dates
-  if step.session is some(session) {
-    dates.has(session.start)
-      and can_start(step.course, session.start, steps, learner)
-      and every day in dates {
-        if can_start(step.course, day, steps, learner) { session.start <= day }
+spec fn is_possible(course: Course, day: Day, steps: [Step], learner: Learner) -> Bool {
+  course.details.start_dates.has(day)
+    and every other in steps {
+      if course.details.prerequisites.has(other.course.id) {
+        other.session is some(earlier) and earlier.end < day
       }
+    }
+    and every id in course.details.prerequisites {
+      if learner.finished.get(id) is some(end) { end < day }
+    }
+}
+
+spec fn is_well_timed(step: Step, steps: [Step], learner: Learner) -> Bool {
+  details = step.course.details
+  if learner.booked.get(step.course.id) is some(booked)
+      and is_possible(step.course, booked, steps, learner) {
+    step.is_booked and step.session == details.session(booked)
   } else {
-    every day in dates { not can_start(step.course, day, steps, learner) }
+    not step.is_booked
+      and (step.session is none or any day in details.start_dates {
+        step.session == details.session(day)
+          and learner.free_from <= day
+          and is_possible(step.course, day, steps, learner)
+      })
+      and every day in details.start_dates {
+        if learner.free_from <= day and is_possible(step.course, day, steps, learner) {
+          step.session is some(chosen) and chosen.start <= day
+        }
+      }
   }
 }
 

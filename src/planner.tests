@@ -82,6 +82,27 @@ test "a course with no date left holds up those that need it, and is still charg
   expect route.end() is none and route.fees == 615.75
 }
 
+fn route_with_bookings(bookings: [(Str, Int)], from: Int) -> Route {
+  booked = Map.of(bookings, ((id, start)) => (Text(id), day(start)))
+  plan(trade(), ["wiring"], Learner { free_from: day(from), booked })
+}
+
+test "a booked course keeps its date, whether that's later than need be or has passed" {
+  expect summary(route_with_bookings([("english", 9)], 1)) == "english 9-18, wiring 25-29"
+  expect summary(route_with_bookings([("english", 2)], 10)) == "english 2-11, wiring 15-19"
+}
+
+test "a booking is ignored if its date isn't listed, or is before a prerequisite ends" {
+  route = route_with_bookings([("wiring", each(11, 16))], 1)
+  expect summary(route) == "english 2-11, wiring 15-19" and not route.steps[1].is_booked
+}
+
+test "a course doesn't start on the last day of a prerequisite that has just been passed" {
+  var learner = Learner { held: ["english"], free_from: day(11) }
+  learner.finished["english"] = day(11)
+  expect summary(plan(trade(), ["wiring"], learner)) == "wiring 15-19"
+}
+
 // ## Against a slow model
 
 type Small = Int where 0 <= it <= 7
