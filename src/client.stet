@@ -20,10 +20,14 @@ pub Profile is Json
 // from the catalogue.
 pub data Holding { id: Text, name: Text }
 
+// A place on a course. A client has at most one on each.
+pub data Booking { course_id: Text, name: Text, start: Day }
+
 pub data Client {
   profile: Profile,
   holdings: List<Holding> = [],
   goal: Text? = none,  // the id of an occupation, which may have been removed since
+  bookings: List<Booking> = [],
 }
 
 pub fn Client.hold(edit self, holding: Holding) {
@@ -36,7 +40,11 @@ pub fn Client.as_learner(self, today: Date) -> Learner {
   claim if @profile.free_from is some(day) { day <= result.free_from }
 
   free_from = if @profile.free_from is some(later) and later > today { later } else { today }
-  Learner { held: @holdings.map(holding => holding.id), free_from }
+  Learner {
+    held: @holdings.map(holding => holding.id),
+    free_from,
+    booked: Map.of(@bookings, booking => (booking.course_id, booking.start)),
+  }
 }
 
 // This is negative if the fees don't fit.

@@ -32,8 +32,8 @@ export query from_scratch(
   id: Text,
 ) -> Itinerary {
   today = calendar.today(now, zone)
-  route = planner.plan(lookup.courses(db), find(db, id).requirements, Learner { free_from: today })
-  Itinerary(route, today)
+  learner = Learner { free_from: today }
+  Itinerary(planner.plan(lookup.courses(db), find(db, id).requirements, learner), learner, today)
 }
 
 // allow(mass-assignment): A researcher sets every field.

@@ -7,11 +7,11 @@ import server/private_rows { Private }
 import ./access
 import ./calendar
 import ./catalogue { Entry, Money }
-import ./client { Client }
+import ./client { Booking, Client }
 import ./itinerary { Itinerary }
 import ./lookup
 import ./occupations
-import ./planner
+import ./planner { Route }
 import ./state { State }
 import ./syllabus { Syllabus }
 
@@ -20,10 +20,16 @@ pub type Cover = held | equivalent(name: Text) | missing
 
 pub data Requirement { key id: Text, name: Text, cover: Cover }
 
+pub type Reason = not_needed | not_listed | too_early
+
+// A booking that the route doesn't follow, which the coach has to take up with its provider.
+pub data UnusedBooking { key course_id: Text, name: Text, start: Date, reason: Reason }
+
 pub data Plan {
   occupation: Entry,
   requirements: List<Requirement>,
   route: Itinerary,
+  unused_bookings: List<UnusedBooking>,
   budget: Money,
   budget_left: Money,
 }
@@ -45,7 +51,8 @@ pub fn plan_for(db: State, courses: Syllabus, saved: Client, today: Date) -> Pla
   Plan {
     occupation: Entry { id, name: occupation.name },
     requirements: occupation.requirements.filter_map(it => requirement(db, it, learner.held)),
-    route: Itinerary(route, today),
+    route: Itinerary(route, learner, today),
+    unused_bookings: saved.bookings.filter_map(booking => as_unused(booking, route)),
     budget: saved.profile.budget,
     budget_left: saved.budget_left_after(route.fees),
   }
@@ -62,6 +69,17 @@ fn requirement(db: State, id: Text, held: [Text]) -> Requirement? {
   }
 
   Requirement { id, name: details.name, cover }
+}
+
+fn as_unused(booking: Booking, route: Route) -> UnusedBooking? {
+  reason: Reason = match route.steps.first_where(step => step.course.id == booking.course_id) {
+    none => :not_needed
+    some(step) if step.is_booked => return none
+    some(step) if step.course.details.start_dates.has(booking.start) => :too_early
+    some(_) => :not_listed
+  }
+
+  UnusedBooking { course_id: booking.course_id, name: booking.name, start: booking.start, reason }
 }
 
 // What it would take for a client to reach one occupation.

@@ -3,6 +3,7 @@ import server/backend
 import server/http
 import ./account
 import ./account_mail
+import ./bookings
 import ./caseload
 import ./clients
 import ./credentials
@@ -25,6 +26,7 @@ pub fn config() -> http.Config {
 // A file's add_routes serves its queries and mutations.
 pub fn add(edit router: backend.Router) {
   account.add_routes(edit router)
+  bookings.add_routes(edit router)
   caseload.add_routes(edit router)
   clients.add_routes(edit router)
   credentials.add_routes(edit router)

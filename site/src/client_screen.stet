@@ -79,7 +79,7 @@ view PlanTabs(id: Str, plan: Plan) {
   </tabs.Tabs>
   <tabs.Panel id="plan" class="stack">
     match @selected {
-      :route => <RoutePanel plan={plan}/>
+      :route => <RoutePanel id={id} plan={plan}/>
       :compare => <Prospects id={id} on.choose={@selected = :route}/>
     }
   </tabs.Panel>

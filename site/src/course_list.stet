@@ -3,7 +3,8 @@ import locale
 import ../../src/itinerary { Itinerary, Leg }
 import ./wording
 
-pub view CourseList(route: Itinerary) {
+// `controls` is drawn beside each course.
+pub view CourseList(route: Itinerary, controls: view(Leg)) {
   <div>
     <ol class="courses">
       for i, leg in route.legs {
@@ -14,6 +15,7 @@ pub view CourseList(route: Itinerary) {
             <p class="when" class.warning={leg.session is none}>{timing(leg, route.legs)}</p>
             <small>{particulars(leg, route.legs)}</small>
           </div>
+          <div class="controls">controls(leg)</div>
           <span class="fee">{wording.money(leg.fee)}</span>
         </li>
       }

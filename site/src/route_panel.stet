@@ -2,12 +2,14 @@
 import icons { Icon }
 import locale
 import ../../src/plans { Plan, Requirement }
+import ./booking_controls { BookingControls, UnusedBookingAlert }
 import ./course_list { CourseList }
 import ./parts { BudgetBadge, Figure }
 import ./timeline { Timeline }
 import ./wording
 
-pub view RoutePanel(plan: Plan) {
+pub view RoutePanel(id: Str, plan: Plan) {
+  for booking in plan.unused_bookings { <UnusedBookingAlert id={id} booking={booking}/> }
   <section class="card stack summary">
     <h2>"Route to " <a href="/occupations/{plan.occupation.id}">{plan.occupation.name}</a></h2>
     if plan.route.legs.is_empty() {
@@ -24,7 +26,9 @@ pub view RoutePanel(plan: Plan) {
   if not plan.route.legs.is_empty() {
     <section class="card stack" aria-label="Courses">
       <Timeline route={plan.route}/>
-      <CourseList route={plan.route}/>
+      <CourseList route={plan.route}>
+        view controls(leg) { <BookingControls id={id} leg={leg}/> }
+      </CourseList>
     </section>
   }
 }
