@@ -1,12 +1,13 @@
 // A client's places on the courses of their route. The coach arranges a place with its provider,
 // and records it here so that the route keeps that date.
-import calls
+import calls { Seen }
 import time { Date }
 import server/backend { Now, ServerZone, User }
 import server/private_rows { Private }
 import ./access
 import ./calendar
-import ./client { Booking, Client }
+import ./catalogue { Amount }
+import ./client { Booking, Client, Holding }
 import ./itinerary { Leg }
 import ./lookup
 import ./plans
@@ -23,8 +24,8 @@ export mutation book(
 ) {
   var saved = access.own_client(db, user, id)
   leg = find_leg(db, saved, course_id, calendar.today(now, zone))
-  :open(sessions) = leg.stage else fail calls.invalid("{leg.name} is already booked.")
-  if not sessions.any(session => session.start == start) {
+  if leg.stage is not :open { fail calls.invalid("{leg.name} is already booked.") }
+  if not leg.bookable.any(session => session.start == start) {
     fail calls.invalid("That date for {leg.name} is no longer possible.")
   }
 
@@ -41,6 +42,34 @@ export mutation cancel(user: User, edit db: State, id: Text, course_id: Text, st
     else fail calls.invalid("That booking has already been changed.")
 
   _ = saved.bookings.remove(position)
+  db.clients.put(id, Private(user.id, saved))
+}
+
+// The fee is spent either way, and a course that wasn't passed goes back to its next date.
+export mutation record_result(
+  user: User,
+  edit db: State,
+  now: Now,
+  zone: ServerZone,
+  id: Text,
+  seen: Seen<Leg>,
+  has_passed: Bool,
+) {
+  var saved = access.own_client(db, user, id)
+  leg = find_leg(db, saved, seen.value.id, calendar.today(now, zone))
+  seen.check_unchanged(leg)
+  if leg.stage is not :ended {
+    fail calls.invalid("A result can only be recorded for a booked course, from its last day on.")
+  }
+
+  saved.profile.spent = Amount.of(saved.profile.spent + leg.fee)
+    else fail calls.invalid("That would take what they've spent over 1,000,000.")
+
+  saved.bookings.retain(booking => booking.course_id != leg.id)
+  if has_passed {
+    saved.hold(Holding { id: leg.id, name: leg.name, passed_on: leg.session?.end })
+  }
+
   db.clients.put(id, Private(user.id, saved))
 }
 

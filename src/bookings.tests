@@ -1,6 +1,8 @@
+import tasks
 import test_tabs { BrowserTab, css, role }
-import server/scenarios { becomes_true, wait }
-import ./account { joined }
+import server/scenarios { TestClient, becomes_true, wait }
+import ./account { joined, signed_in }
+import ./clients
 import ./main { play }
 import ./plans { aiming_for }
 import ./sample { Sample, day }
@@ -83,7 +85,79 @@ test "a coach is told why the route has stopped using a booking" with scenarios,
     expect becomes_true(15s, () => tab.has_text(css(".alert"), "no longer listed"))
     ann.send(Server.plans.choose(id, sample.labourer))
     expect becomes_true(15s, () => tab.has_text(css(".alert"), "isn't needed for this route"))
+    tab.click("Your clients")
+    expect tab.is_visible("Check a booking")
+    tab.click("Amal")
     tab.click("Remove the booking for Wiring")
     expect tab.count(css(".alert")) == 0
+  })
+}
+
+// ## Results
+
+fn first_leg(coach: TestClient, id: Str) -> Leg {
+  :planned(plan) = coach.send(Server.plans.goal(id)) else panic("they have no route")
+  plan.route.legs[0]
+}
+
+// Books Amal on English, and waits for its last day. Returns her coach and her id.
+fn at_end_of_english() -> (TestClient, Text) {
+  (sample, ann) = (Sample(), joined("ann"))
+  id = aiming_for(ann, sample.labourer)
+  ann.send(Server.bookings.book(id, sample.english, day(3, 8)))
+  wait(24h * 33)
+  too_soon = Server.bookings.record_result(id, Seen.of(first_leg(signed_in("ann"), id)), true)
+  expect signed_in("ann").send(too_soon) fails e and e.message.contains("from its last day on")
+  wait(24h)
+  (signed_in("ann"), id)
+}
+
+test "a course that's passed is held, and its fee comes out of the budget"
+    with scenarios, test_tabs {
+  play(() => {
+    tab = at_end_of_english().0.open_tab("/clients")
+    expect tab.is_visible("Result due")
+    for target in ["Amal", "Booking for English", "They passed", "Record it"] { tab.click(target) }
+    expect tab.texts(css(".holding small")) == ["Passed on 4 Apr 2027"]
+
+    // Safety starts today as well, but English hasn't quite ended.
+    expect figures(tab)
+      == "13 Apr 2027 | after 1 course | £35.50 | £444.50 to spare | £480 | The fees fit"
+    expect tab.texts(css("#about dd")) == ["£600", "£120"]
+  })
+}
+
+test "a course that isn't passed is planned again, and has to be paid for again"
+    with scenarios, test_tabs {
+  play(() => {
+    tab = at_end_of_english().0.open_tab("/clients")
+    for target in ["Amal", "Booking for English", "They didn't pass", "Record it"] {
+      tab.click(target)
+    }
+
+    expect tab.texts(css(".when"))[0] == "3 May – 30 May 2027" and tab.count(css(".holding")) == 0
+    expect figures(tab).ends_with("£155.50 | £324.50 to spare | £480 | The fees fit")
+  })
+}
+
+test "a result that's recorded from two screens at once is charged once" with scenarios {
+  play(() => {
+    (ann, id) = at_end_of_english()
+    recording = Server.bookings.record_result(id, Seen.of(first_leg(ann, id)), each(true, false))
+    replies = tasks.map_index(2, _ => ann.post_call(recording))
+    expect replies.count(reply => reply.status() == 200) == 1
+    expect ann.send(Server.clients.profile(id)).spent == 120
+  })
+}
+
+test "a result is charged once, even if the server crashes or its disk fails" with scenarios {
+  set_time_limit(5m)
+  play(() => {
+    (ann, id) = at_end_of_english()
+    recording = Server.bookings.record_result(id, Seen.of(first_leg(ann, id)), true)
+    same_call = ann.with_header("idempotency-key", "result")
+    _ = simulate(() => same_call.post_call(recording))
+    same_call.send(recording)
+    expect ann.send(Server.clients.profile(id)).spent == 120
   })
 }

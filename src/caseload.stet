@@ -6,6 +6,7 @@ import ./access
 import ./calendar
 import ./catalogue { Money }
 import ./client { Profile }
+import ./itinerary { Stage }
 import ./lookup
 import ./plans { Plan }
 import ./state { State }
@@ -19,6 +20,8 @@ pub data Case {
   course_count: Int = 0,
   next_course: Text = "",
   next_start: Date? = none,
+  next_stage: Stage = :open,
+  has_unused_booking: Bool = false,
   end: Date? = none,
   budget_left: Money? = none,
 }
@@ -43,6 +46,8 @@ fn Case.new(id: Str, profile: Profile, chosen: Plan?) -> Case {
     course_count: plan.route.legs.size,
     next_course: next?.name else "",
     next_start: next?.session?.start,
+    next_stage: next?.stage else :open,
+    has_unused_booking: not plan.unused_bookings.is_empty(),
     end: plan.route.end,
     budget_left: plan.budget_left,
   }

@@ -4,12 +4,14 @@ import time { Date }
 import ./catalogue { Amount, Day, Label, Money, Name, Notes }
 import ./planner { Learner }
 
-// The part that the coach types into a form. No course is planned before `free_from`.
+// The part that the coach types into a form. No course is planned before `free_from`. `spent` is
+// how much of the budget has gone, and rises whenever a course's result is recorded.
 pub data Profile {
   name: Name,
   background: Label = "",
   contact: Label = "",
   budget: Amount,
+  spent: Amount = 0,
   free_from: Day? = none,
   notes: Notes = "",
 }
@@ -17,8 +19,8 @@ pub data Profile {
 pub Profile is Json
 
 // A local qualification or a foreign credential. Its name is kept in case the researcher removes it
-// from the catalogue.
-pub data Holding { id: Text, name: Text }
+// from the catalogue. `passed_on` is the last day of the course, if that was part of their route.
+pub data Holding { id: Text, name: Text, passed_on: Date? = none }
 
 // A place on a course. A client has at most one on each.
 pub data Booking { course_id: Text, name: Text, start: Day }
@@ -39,13 +41,21 @@ pub fn Client.as_learner(self, today: Date) -> Learner {
   claim today <= result.free_from
   claim if @profile.free_from is some(day) { day <= result.free_from }
 
+  var finished = Map<Text, Date>()
+  for holding in @holdings {
+    if holding.passed_on is some(end) { finished[holding.id] = end }
+  }
+
   free_from = if @profile.free_from is some(later) and later > today { later } else { today }
   Learner {
     held: @holdings.map(holding => holding.id),
     free_from,
     booked: Map.of(@bookings, booking => (booking.course_id, booking.start)),
+    finished,
   }
 }
 
 // This is negative if the fees don't fit.
-pub fn Client.budget_left_after(self, fees: Money) -> Money { @profile.budget - fees }
+pub fn Client.budget_left_after(self, fees: Money) -> Money {
+  @profile.budget - @profile.spent - fees
+}

@@ -1,5 +1,6 @@
 // What a client already holds.
 import calls
+import time { Date }
 import server/backend { User }
 import server/private_rows { Private }
 import ./access
@@ -8,7 +9,7 @@ import ./lookup
 import ./state { State }
 
 // What the catalogue makes of a holding today.
-pub type Standing = local | foreign(counts_as: List<Text>) | unlisted
+pub type Standing = local(passed_on: Date?) | foreign(counts_as: List<Text>) | unlisted
 
 pub data ListedHolding { key id: Text, name: Text, standing: Standing }
 
@@ -20,7 +21,9 @@ export query list(user: User, db: State, id: Text) -> List<ListedHolding> {
 }
 
 fn look_up(db: State, holding: Holding) -> (Text, Standing) {
-  if lookup.qualification(db, holding.id) is some(entry) { return (entry.name, :local) }
+  if lookup.qualification(db, holding.id) is some(entry) {
+    return (entry.name, :local(holding.passed_on))
+  }
 
   credential = lookup.credential(db, holding.id) else return (holding.name, :unlisted)
   (credential.name, :foreign(lookup.qualifications_accepting(db, holding.id).map(it => it.name)))

@@ -5,7 +5,7 @@ import ./catalogue { Kind, Length, Money, Session }
 import ./planner { Learner, Route, Step }
 
 // A course is open until one of its sessions is booked. It counts as ended from its last day.
-pub type Stage = open(List<Session>) | booked | under_way | ended
+pub type Stage = open | booked | under_way | ended
 
 // One course. `after` has the positions of the legs that are its prerequisites.
 pub data Leg {
@@ -18,6 +18,7 @@ pub data Leg {
   session: Session?,
   after: List<Int>,
   stage: Stage,
+  bookable: List<Session>,
 }
 
 pub data Itinerary { today: Date, legs: List<Leg>, fees: Money, end: Date? }
@@ -28,13 +29,13 @@ pub fn Itinerary.new(route: Route, learner: Learner, today: Date) -> Itinerary {
   steps = route.steps.sorted_by(step => calendar.sort_key(step.session?.start))
   Itinerary {
     today,
-    legs: steps.map(step => Leg(step, steps, stage_of(step, steps, learner, today))),
+    legs: steps.map(step => Leg(step, steps, learner, today)),
     fees: route.fees,
     end: route.end(),
   }
 }
 
-fn Leg.new(step: Step, steps: [Step], stage: Stage) -> Leg {
+fn Leg.new(step: Step, steps: [Step], learner: Learner, today: Date) -> Leg {
   details = step.course.details
   Leg {
     id: step.course.id,
@@ -45,18 +46,20 @@ fn Leg.new(step: Step, steps: [Step], stage: Stage) -> Leg {
     fee: details.fee,
     session: step.session,
     after: details.prerequisites.filter_map(id => steps.find_where(it => it.course.id == id)),
-    stage,
+    stage: stage_of(step, today),
+    bookable: if step.is_booked { [] } else { bookable_sessions(step, steps, learner, today) },
   }
 }
 
-fn stage_of(step: Step, steps: [Step], learner: Learner, today: Date) -> Stage {
-  if step.is_booked and step.session is some(session) {
-    if today < session.start { return :booked }
-    return if today < session.end { :under_way } else { :ended }
-  }
+fn stage_of(step: Step, today: Date) -> Stage {
+  session = step.session else return :open
+  if not step.is_booked { return :open }
+  if today < session.start { :booked } else if today < session.end { :under_way } else { :ended }
+}
 
-  // A session that's running is offered too, since the client may be on it already.
-  sessions =
-    planner.possible_dates(step.course, steps, learner).map(day => step.course.details.session(day))
-  :open(sessions.filter(it => learner.free_from <= it.start or it.start <= today <= it.end))
+// A session that's running is offered too, since the client may be on it already.
+fn bookable_sessions(step: Step, steps: [Step], learner: Learner, today: Date) -> List<Session> {
+  dates = planner.possible_dates(step.course, steps, learner)
+  sessions = dates.map(day => step.course.details.session(day))
+  sessions.filter(it => learner.free_from <= it.start or it.start <= today <= it.end)
 }

@@ -31,6 +31,7 @@ pub data Plan {
   route: Itinerary,
   unused_bookings: List<UnusedBooking>,
   budget: Money,
+  spent: Money,
   budget_left: Money,
 }
 
@@ -54,6 +55,7 @@ pub fn plan_for(db: State, courses: Syllabus, saved: Client, today: Date) -> Pla
     route: Itinerary(route, learner, today),
     unused_bookings: saved.bookings.filter_map(booking => as_unused(booking, route)),
     budget: saved.profile.budget,
+    spent: saved.profile.spent,
     budget_left: saved.budget_left_after(route.fees),
   }
 }

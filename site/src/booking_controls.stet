@@ -1,32 +1,27 @@
 // What a coach can do about each course on a client's route.
+import calls
 import icons { Icon }
 import locale
+import widgets/dialog
 import widgets/menus
 import ../../src/bookings
-import ../../src/catalogue { Session }
 import ../../src/itinerary { Leg }
 import ../../src/plans { UnusedBooking }
+import ./parts { StageStatus }
 import ./wording
 
 pub view BookingControls(id: Str, leg: Leg) {
-  match leg.stage {
-    :open(sessions) => if not sessions.is_empty() {
-      <DateMenu id={id} leg={leg} sessions={sessions}/>
-    }
-    :booked => <PlaceMenu id={id} leg={leg}><span class="status primary">"Booked"</span></PlaceMenu>
-    :under_way => <PlaceMenu id={id} leg={leg}>
-      <span class="status success">"Under way"</span>
-    </PlaceMenu>
-    :ended => <PlaceMenu id={id} leg={leg}>
-      <span class="status warning">"Result due"</span>
-    </PlaceMenu>
+  if leg.stage is not :open {
+    <PlaceMenu id={id} leg={leg}/>
+  } else if not leg.bookable.is_empty() {
+    <DateMenu id={id} leg={leg}/>
   }
 }
 
-view DateMenu(id: Str, leg: Leg, sessions: [Session]) {
+view DateMenu(id: Str, leg: Leg) {
   <menus.Menu aria-label="Mark {leg.name} as booked" class="small unprinted">
     view label() { "Mark as booked" <Icon name={icons.chevron_down}/> }
-    for session in sessions key "{session.start}" {
+    for session in leg.bookable key "{session.start}" {
       <menus.MenuItem on.click={await Server.bookings.book(id, leg.id, session.start)}>
         {wording.dates(session)}
       </menus.MenuItem>
@@ -34,12 +29,28 @@ view DateMenu(id: Str, leg: Leg, sessions: [Session]) {
   </menus.Menu>
 }
 
-view PlaceMenu(id: Str, leg: Leg, children: view()) {
+view PlaceMenu(id: Str, leg: Leg) {
+  live decision = calls.deciding_on(leg)
+
+  action record_result(has_passed: Bool) {
+    skip if running
+
+    verb = if has_passed { "passed" } else { "didn't pass" }
+    detail = "Its fee of {wording.money(leg.fee)} will count as spent."
+    if await dialog.confirm("Record that they {verb} {leg.name}?", detail, accept: "Record it") {
+      await Server.bookings.record_result(id, @decision.seen, has_passed)
+    }
+  }
+
   session = leg.session else return
 
   <menus.Menu aria-label="Booking for {leg.name}" class="ghost small">
     view label() {
-      children() <Icon name={icons.chevron_down} class="unprinted"/>
+      <StageStatus stage={leg.stage}/> <Icon name={icons.chevron_down} class="unprinted"/>
+    }
+    if leg.stage is :ended {
+      <menus.MenuItem on.click={record_result(true)}>"They passed"</menus.MenuItem>
+      <menus.MenuItem on.click={record_result(false)}>"They didn't pass"</menus.MenuItem>
     }
     <menus.MenuItem on.click={await Server.bookings.cancel(id, leg.id, session.start)}>
       "Remove the booking"

@@ -58,7 +58,13 @@ view ProfileFields(edit draft: Draft<Profile>) {
       value={edit @draft.budget}
       required
     />
-    <Field label="Free from, if not now" type="date" value={edit @draft.free_from}/>
+    <Field
+      label="Spent so far ({currency})"
+      inputmode="decimal"
+      value={edit @draft.spent}
+      required
+    />
   </div>
+  <Field label="Free from, if not now" type="date" value={edit @draft.free_from}/>
   <NotesField value={edit @draft.notes}/>
 }

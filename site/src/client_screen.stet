@@ -90,6 +90,9 @@ view About(profile: Profile) {
     <h2>"Details"</h2>
     <dl class="facts">
       <dt>"Budget"</dt><dd>{wording.money(profile.budget)}</dd>
+      if profile.spent > 0 {
+        <dt>"Spent so far"</dt><dd>{wording.money(profile.spent)}</dd>
+      }
       if profile.free_from is some(day) { <dt>"Free from"</dt><dd>{locale.date(day)}</dd> }
       if not profile.contact.is_blank() { <dt>"Contact"</dt><dd>{profile.contact}</dd> }
     </dl>

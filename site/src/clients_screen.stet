@@ -7,7 +7,7 @@ import ../../src/account
 import ../../src/caseload { Case }
 import ./client_forms { NewClient }
 import ./layout { Shell }
-import ./parts { BudgetBadge, Finish }
+import ./parts { BudgetBadge, Finish, StageStatus }
 
 view ClientsScreen() at "/clients" in Shell {
   live me = await Server.account.me()
@@ -45,6 +45,7 @@ view CaseTable(cases: List<Case>) {
     data_table.column("name", "Client", cell_class: "wrap", also_shows: ["background"]),
     data_table.column("occupation", "Occupation", filter: true, cell_class: "wrap"),
     data_table.column("next_start", "Next course", cell_class: "wrap", also_shows: ["next_course"]),
+    data_table.column("next_stage", "Status", searchable: false),
     data_table.column("end", "Finishes"),
     data_table.column("budget_left", "Budget"),
   ]
@@ -75,6 +76,8 @@ view CaseCell(row: Case, field: Str) {
       <span>{row.next_course}</span>
       if row.next_start is some(day) { <small>{locale.date(day)}</small> }
     </div>
+    "next_stage" if row.has_unused_booking => <span class="status danger">"Check a booking"</span>
+    "next_stage" => if row.next_start is not none { <StageStatus stage={row.next_stage}/> }
     "end" => if not row.occupation.is_empty() {
       <Finish course_count={row.course_count} end={row.end}/>
     }

@@ -40,7 +40,8 @@ view HoldingRow(id: Str, holding: ListedHolding) {
 
 fn worth(holding: ListedHolding) -> Text {
   match holding.standing {
-    :local => "Local qualification"
+    :local(some(day)) => "Passed on {locale.date(day)}"
+    :local(none) => "Local qualification"
     :foreign(names) if names.is_empty() => "Not accepted for anything yet"
     :foreign(names) => "Counts as {locale.list(names)}"
     :unlisted => "No longer in the catalogue, so it counts for nothing"

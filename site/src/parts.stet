@@ -3,6 +3,7 @@ import icons { Icon }
 import locale
 import time { Date }
 import ../../src/catalogue { Entry, Kind, Money }
+import ../../src/itinerary { Stage }
 import ./wording
 
 pub view BackLink(to: Href, label: Str) {
@@ -43,5 +44,14 @@ pub view Finish(course_count: Int, end: Date?) {
     <span class="status success">"Qualified now"</span>
   } else {
     <span class="status warning">"No date yet"</span>
+  }
+}
+
+pub view StageStatus(stage: Stage) {
+  match stage {
+    :open => <span class="status">"To book"</span>
+    :booked => <span class="status primary">"Booked"</span>
+    :under_way => <span class="status success">"Under way"</span>
+    :ended => <span class="status warning">"Result due"</span>
   }
 }

@@ -47,7 +47,10 @@ view Figures(plan: Plan) {
     <Figure label="Fees" value={wording.money(route.fees)}>
       <dd><BudgetBadge left={plan.budget_left}/></dd>
     </Figure>
-    <Figure label="Budget" value={wording.money(plan.budget)}>
+    <Figure
+      label={if plan.spent == 0 { "Budget" } else { "Left of {wording.money(plan.budget)}" }}
+      value={wording.money(plan.budget - plan.spent)}
+    >
       if plan.budget_left >= 0 {
         <dd class="success">"The fees fit"</dd>
       } else {

@@ -86,8 +86,8 @@ test "the list sums up the routes of a coach's own clients" {
     _ = ann.send(Server.clients.add(Profile { name: "Yonas", background: "Nurse", budget: 0 }))
     _ = aiming_for(ann, sample.electrician)
     expect table_rows(ann.open_tab("/clients")) == [
-      "A Amal | Electrician 4 courses to go | English 8 Mar 2027 | 10 May 2027 | £85.50 over",
-      "Y Yonas Nurse | Not chosen yet |  |  | ",
+      "A Amal | Electrician 4 courses to go | English 8 Mar 2027 | To book | 10 May 2027 | £85.50 over",
+      "Y Yonas Nurse | Not chosen yet |  |  |  | ",
     ]
   })
 }
