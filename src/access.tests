@@ -2,10 +2,14 @@ import server/access_test { Customer }
 import server/scenarios { anonymous }
 import server/two_worlds
 import ./account { joined, signed_in }
+import ./bookings
+import ./caseload
 import ./clients { amal }
+import ./holdings
 import ./main { play }
 import ./people { invited }
-import ./sample { Sample }
+import ./plans
+import ./sample { Sample, day }
 
 // This fails if a user can see or change what's another's, or use what isn't for their role. It
 // finds each export by itself, so it covers those that are added later.
@@ -15,6 +19,9 @@ test "each route keeps users apart" with scenarios {
     :shared("/_calls/account/join"),
     :shared("/_calls/reset/*"),
     :shared("/_calls/credentials/*"),
+    :shared_reply("/_calls/handover/colleagues"),
+    :shared_input("/_calls/handover/hand_over", "coach_id"),
+    :grants_access("/_calls/handover/hand_over"),
     :shared("/_calls/occupations/*"),
     :shared("/_calls/qualifications/*"),
   ])
@@ -39,11 +46,14 @@ test "nobody else can tell that a coach has a client" with scenarios {
   set_time_limit(10m)
   two_worlds.run(play, worlds => {
     (sample, ann, bo, admin) = (Sample(), joined("ann"), joined("bo"), signed_in("admin"))
-    _ = worlds.secretly(
-      owner: ann,
-      outsiders: [bo, sample.rita, admin],
-      () => ann.post_call(Server.clients.add(amal)),
-    )
+    _ = worlds.secretly(owner: ann, outsiders: [bo, sample.rita, admin], () => {
+      added = ann.post_call(Server.clients.add(amal))
+      id = ann.send(Server.caseload.list())[0].id
+      ann.send(Server.holdings.add(id, sample.diploma))
+      ann.send(Server.plans.choose(id, sample.electrician))
+      ann.send(Server.bookings.book(id, sample.english, day(3, 8)))
+      added
+    })
   })
 }
 

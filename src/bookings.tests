@@ -95,7 +95,7 @@ test "a coach is told why the route has stopped using a booking" with scenarios,
 
 // ## Results
 
-fn first_leg(coach: TestClient, id: Str) -> Leg {
+pub fn first_leg(coach: TestClient, id: Str) -> Leg {
   :planned(plan) = coach.send(Server.plans.goal(id)) else panic("they have no route")
   plan.route.legs[0]
 }

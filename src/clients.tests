@@ -1,7 +1,12 @@
 import server/scenarios { TestClient, anonymous, kill, start }
 import ./account { joined, signed_in }
+import ./bookings { first_leg }
+import ./handover
+import ./holdings
 import ./main { play }
-import ./people { researcher }
+import ./people { invited, researcher }
+import ./plans { aiming_for }
+import ./sample { Sample, day }
 
 with scenarios
 
@@ -9,15 +14,28 @@ pub const amal = Profile { name: "Amal", budget: 600 }
 
 pub fn add_amal(coach: TestClient) -> Text { coach.send(Server.clients.add(amal)) }
 
-test "nobody but their coach can see, edit or delete a client, not even an admin" {
+test "nobody but their coach can see or change a client, not even an admin" {
   play(() => {
-    ann = joined("ann")
-    id = add_amal(ann)
-    for other in [joined("bo"), researcher(), signed_in("admin")] {
-      expect other.send(Server.clients.profile(id)) fails e and e.kind is :not_found
-      expect other.send(Server.clients.update(id, Edit.of(amal, amal))) fails e
-        and e.kind is :not_found
-      expect other.send(Server.clients.remove(id, Seen.of(amal))) fails e and e.kind is :not_found
+    (sample, ann, (bo, bo_id)) = (Sample(), joined("ann"), invited("bo"))
+    id = aiming_for(ann, sample.labourer)
+    leg = first_leg(ann, id)
+    for other in [bo, sample.rita, signed_in("admin")] {
+      replies = [
+        other.post_call(Server.clients.profile(id)),
+        other.post_call(Server.clients.update(id, Edit.of(amal, amal))),
+        other.post_call(Server.clients.remove(id, Seen.of(amal))),
+        other.post_call(Server.holdings.list(id)),
+        other.post_call(Server.holdings.add(id, sample.ielts)),
+        other.post_call(Server.holdings.remove(id, sample.ielts)),
+        other.post_call(Server.plans.goal(id)),
+        other.post_call(Server.plans.prospects(id)),
+        other.post_call(Server.plans.choose(id, sample.electrician)),
+        other.post_call(Server.bookings.book(id, leg.id, day(3, 8))),
+        other.post_call(Server.bookings.cancel(id, leg.id, day(3, 8))),
+        other.post_call(Server.bookings.record_result(id, Seen.of(leg), true)),
+        other.post_call(Server.handover.hand_over(id, bo_id)),
+      ]
+      expect replies.all(reply => reply.contains("That isn't one of your clients."))
     }
 
     expect anonymous().send(Server.clients.profile(id)) fails e and e.kind is :signed_out

@@ -8,6 +8,7 @@ import ./caseload
 import ./clients
 import ./credentials
 import ./example
+import ./handover
 import ./holdings
 import ./occupations
 import ./people
@@ -31,6 +32,7 @@ pub fn add(edit router: backend.Router) {
   clients.add_routes(edit router)
   credentials.add_routes(edit router)
   example.add_routes(edit router)
+  handover.add_routes(edit router)
   holdings.add_routes(edit router)
   occupations.add_routes(edit router)
   people.add_routes(edit router)

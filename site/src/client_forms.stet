@@ -1,9 +1,11 @@
-// The dialogs in which a coach adds a client or edits one. A charity's computers are often shared,
-// so what's typed here isn't stored on the device.
+// The dialogs in which a coach adds, edits or hands over a client. A charity's computers are often
+// shared, so what's typed here isn't stored on the device.
 import editing { Draft }
 import router
+import widgets/toasts
 import ../../src/client { Profile }
 import ../../src/clients
+import ../../src/handover
 import ./forms { Field, FormButtons, FormDialog, NotesField }
 import ./wording { currency }
 
@@ -67,4 +69,35 @@ view ProfileFields(edit draft: Draft<Profile>) {
   </div>
   <Field label="Free from, if not now" type="date" value={edit @draft.free_from}/>
   <NotesField value={edit @draft.notes}/>
+}
+
+pub view HandOver(id: Str, name: Str, on.close) {
+  live colleagues = Server.handover.colleagues()
+
+  <FormDialog title="Hand over {name}" on.close={on.close()}>
+    <form
+      data-never-store=""
+      on.submit={
+        await Server.handover.hand_over(id, form)
+        toasts.show("{name} has been handed over.", kind: :success)
+        router.replace("/clients")
+      }
+    >
+      <p>
+        "Their new coach will see everything here, including your notes. You will no longer see any of it."
+      </p>
+      <div>
+        <label>
+          "New coach"
+          <select name="coach_id" required>
+            <option value="">"Choose someone"</option>
+            for colleague in @colleagues else [] {
+              <option value={colleague.id}>"{colleague.name} ({colleague.email})"</option>
+            }
+          </select>
+        </label>
+      </div>
+      <FormButtons save="Hand over" on.cancel={on.close()}/>
+    </form>
+  </FormDialog>
 }

@@ -11,7 +11,7 @@ import ../../src/clients
 import ../../src/holdings
 import ../../src/plans { Plan }
 import ../../src/qualifications
-import ./client_forms { ProfileEditor }
+import ./client_forms { HandOver, ProfileEditor }
 import ./holdings_card { HoldingsCard }
 import ./layout { Shell }
 import ./parts { BackLink }
@@ -103,6 +103,7 @@ view About(profile: Profile) {
 view Buttons(id: Str, profile: Profile) {
   live decision = calls.deciding_on(profile)
   var is_editing = false
+  var is_handing_over = false
 
   action remove() {
     skip if running
@@ -123,8 +124,12 @@ view Buttons(id: Str, profile: Profile) {
   <button on.click={@is_editing = true}><Icon name={icons.pencil}/>"Edit details"</button>
   <menus.Menu aria-label="More" class="ghost icon">
     view label() { <Icon name={icons.ellipsis}/> }
+    <menus.MenuItem on.click={@is_handing_over = true}>"Hand over to another coach"</menus.MenuItem>
     <menus.MenuItem on.click={remove()}>"Delete this client"</menus.MenuItem>
   </menus.Menu>
+  if @is_handing_over {
+    <HandOver id={id} name={profile.name} on.close={@is_handing_over = false}/>
+  }
   if @is_editing {
     <ProfileEditor id={id} profile={profile} on.close={@is_editing = false}/>
   }
