@@ -29,7 +29,16 @@ h1, h2, h3, li { overflow-wrap: anywhere }
   font-weight: 650;
 }
 
-.back { display: flex; align-items: center; gap: 0.25rem; width: fit-content; text-decoration: none }
+.back {
+  display: flex;
+  align-items: center;
+  gap: 0.25rem;
+  width: fit-content;
+  margin-bottom: 0.5rem;
+  text-decoration: none;
+}
+
+.status::before { flex: none }
 .cards { display: grid; grid-template-columns: repeat(auto-fit, minmax(16rem, 1fr)); gap: 1rem }
 .cards.tiles { grid-template-columns: repeat(auto-fill, minmax(min(19rem, 100%), 1fr)) }
 .tiles h2 a { color: inherit; font: 600 1.25rem var(--font-heading) }
@@ -67,6 +76,8 @@ form .columns { --column-width: 10rem; --gap: 1rem }
   .unprinted, .back { display: none }
 }
 
+.welcome { display: grid; justify-items: center; gap: 0.5rem; margin-block: 6vh 1.5rem; text-align: center }
+.welcome svg { width: 3rem; height: 3rem; color: var(--primary-text) }
 .sign-in { width: 100%; max-width: 24rem; margin-inline: auto }
 .signed-out { visibility: hidden }
 .sign-in-again { width: 26rem; border: 0; background: none; box-shadow: none }

@@ -1,6 +1,7 @@
 // The page. Each screen is a view with an address. To add one, write it in a file of its own and
 // import that file here.
 import calls { CallError }
+import icons { Icon }
 import router
 import site
 import ../../src/account
@@ -36,6 +37,11 @@ view ErrorPage(error: CallError) at else in Layout {
   <main class="flow narrow">
     // If a session has just ended, the layout is already offering a sign-in.
     if error.kind is :signed_out and not Server.session_ended {
+      <hgroup class="welcome">
+        <Icon name={icons.route}/>
+        <h1>"Routes Back to Work"</h1>
+        <p>"From what someone already holds to the job that they could do here."</p>
+      </hgroup>
       <SignInForm/>
     } else {
       <h1>{error.message}</h1>

@@ -35,7 +35,7 @@ view ClientScreen(id: Text) at "/clients/{id}" in Shell {
     </hgroup>
     <div class="row unprinted"><Buttons id={id} profile={@profile}/></div>
   </header>
-  <div class="client">
+  <div class="client" class.undecided={@goal is not :planned(_)}>
     <div class="stack">
       if @goal is :planned(plan) {
         <PlanTabs id={id} plan={plan}/>

@@ -6,3 +6,8 @@
 .courses a:hover { text-decoration: underline }
 .fee { min-width: 3.5rem; text-align: end; font-variant-numeric: tabular-nums; white-space: nowrap }
 .total { max-width: none; justify-content: space-between; padding-bottom: 0; font-weight: 650 }
+
+@media screen and (width < 40rem) {
+  .courses > li { flex-wrap: wrap; row-gap: 0.375rem }
+  .controls { order: 1; width: 100%; padding-left: 2.15rem }
+}

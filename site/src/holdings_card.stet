@@ -18,7 +18,7 @@ pub view HoldingsCard(id: Str, held: [ListedHolding], choices: Choices) {
         for holding in held { <HoldingRow id={id} holding={holding}/> }
       </ul>
     }
-    <div class="unprinted"><HoldingPicker id={id} held={held} choices={choices}/></div>
+    <div class="stack unprinted"><HoldingPicker id={id} held={held} choices={choices}/></div>
   </section>
 }
 

@@ -20,12 +20,14 @@ view PeopleScreen() at "/people" in Shell {
   live table = data_table.table(@everyone, person => person.id, @columns, default_sort: "name")
 
   <title>"People"</title>
-  <hgroup>
-    <h1>"People"</h1>
-    <p>
-      "Before a coach leaves, ask them to hand over their clients. Nobody else can, not even you."
-    </p>
-  </hgroup>
+  <header>
+    <hgroup>
+      <h1>"People"</h1>
+      <p>
+        "Before a coach leaves, ask them to hand over their clients. Nobody else can, not even you."
+      </p>
+    </hgroup>
+  </header>
   <data_table.DataTable table={@table} label="People">
     view cell(person, field) {
       match field {
@@ -35,7 +37,7 @@ view PeopleScreen() at "/people" in Shell {
       }
     }
   </data_table.DataTable>
-  <section>
+  <section class="card stack">
     <h2>"Invite someone"</h2>
     <InvitationForm/>
   </section>

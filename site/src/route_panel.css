@@ -11,3 +11,7 @@
 .requirements li { display: flex; gap: 0.6rem; margin: 0; padding: 0.5rem 0.75rem; border-radius: var(--radius); background: var(--muted) }
 .requirements li :global(svg) { flex: none; margin-top: 0.15rem }
 .requirements .met { background: var(--success-soft); color: var(--success) }
+
+@media screen and (width < 40rem) {
+  .summary :global(dt + dd) { font-size: 1.4rem }
+}

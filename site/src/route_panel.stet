@@ -10,7 +10,7 @@ import ./wording
 
 pub view RoutePanel(id: Str, plan: Plan) {
   for booking in plan.unused_bookings { <UnusedBookingAlert id={id} booking={booking}/> }
-  <section class="card stack summary">
+  <div class="card stack summary">
     <h2>"Route to " <a href="/occupations/{plan.occupation.id}">{plan.occupation.name}</a></h2>
     if plan.route.legs.is_empty() {
       <p class="alert success">
@@ -22,7 +22,7 @@ pub view RoutePanel(id: Str, plan: Plan) {
     <ul class="requirements" aria-label="What the job requires">
       for requirement in plan.requirements { <RequirementRow requirement={requirement}/> }
     </ul>
-  </section>
+  </div>
   if not plan.route.legs.is_empty() {
     <section class="card stack" aria-label="Courses">
       <Timeline route={plan.route}/>

@@ -62,3 +62,12 @@
   color: var(--warning);
   font-size: 0.75rem;
 }
+
+/* On a phone each name goes above its bar, and the connectors would run through it. */
+@media screen and (width < 40rem) {
+  .timeline { --names: 0px }
+  .lane { grid-template: 1.6rem 1.9rem / minmax(0, 1fr); height: auto }
+  .name { z-index: 1; justify-self: start; max-width: 100%; background: var(--card) }
+  .bar, .undated { inset-block: 0.2rem 0.5rem }
+  .connector { display: none }
+}
