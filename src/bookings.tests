@@ -6,7 +6,8 @@ import ./clients
 import ./main { play }
 import ./plans { aiming_for }
 import ./sample { Sample, day }
-import ./scenes/helpers { figures }
+import ./scenes/helpers { figures, table_rows }
+import ./holdings
 
 fn book_on_page(tab: BrowserTab, course: Str, dates: Str) {
   tab.click("Mark {course} as booked")
@@ -137,6 +138,19 @@ test "a course that isn't passed is planned again, and has to be paid for again"
 
     expect tab.texts(css(".when"))[0] == "3 May – 30 May 2027" and tab.count(css(".holding")) == 0
     expect figures(tab).ends_with("£155.50 | £324.50 to spare | £480 | The fees fit")
+  })
+}
+
+test "the list shows a result that's due, even behind a longer course" with scenarios, test_tabs {
+  play(() => {
+    (sample, ann) = (Sample(), joined("ann"))
+    id = aiming_for(ann, sample.electrician)
+    ann.send(Server.holdings.add(id, sample.ielts))
+    ann.send(Server.bookings.book(id, sample.wiring, day(4, 5)))
+    ann.send(Server.bookings.book(id, sample.safety, day(4, 12)))
+    wait(24h * 45)  // until 15 April
+    expect table_rows(signed_in("ann").open_tab("/clients"))[0]
+      .contains("Safety 12 Apr 2027 | Result due")
   })
 }
 

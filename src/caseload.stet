@@ -39,7 +39,9 @@ export query list(user: User, db: State, now: Now, zone: ServerZone) -> List<Cas
 fn Case.new(id: Str, profile: Profile, chosen: Plan?) -> Case {
   undecided = Case { id, name: profile.name, background: profile.background }
   plan = chosen else return undecided
-  next = plan.route.legs.first()
+
+  // A short course may end while an earlier one is still under way.
+  next = plan.route.legs.first_where(leg => leg.stage is :ended) else plan.route.legs.first()
   Case {
     ..undecided,
     occupation: plan.occupation.name,
