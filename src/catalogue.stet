@@ -64,7 +64,8 @@ pub data Session { start: time.Date, end: time.Date }
 
 pub fn Qualification.session(self, start: Day) -> Session {
   claim result.start == start
-  claim result.end.day_number() - start.day_number() + 1 == @length.in_days()
+  claim result.end.day_number() - start.day_number() + 1
+    == @length.count * (if @length.unit is :weeks { 7 } else { 1 })
 
   end = start.plus_days(@length.in_days() - 1) else panic("a Day is long before the year 9999")
   Session { start, end }

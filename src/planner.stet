@@ -11,7 +11,7 @@ pub data Learner {
   finished: Map<Text, Date> = Map(),  // the end of each course that they took on the way
 }
 
-pub fn Learner.holds(self, course: Course) -> Bool {
+fn Learner.holds(self, course: Course) -> Bool {
   @held.has(course.id) or course.details.equivalents.any(id => @held.has(id))
 }
 
@@ -20,13 +20,15 @@ pub data Step { course: Course, session: Session?, is_booked: Bool = false }
 
 pub data Route { steps: List<Step>, fees: Money }
 
+// The route's last day. It's none if there's nothing to take, or if some course has no date.
+pub fn Route.end(self) -> Date? {
+  if @steps.any(step => step.session is none) { return none }
+  @steps.filter_map(step => step.session?.end).max()
+}
+
 pub fn plan(syllabus: Syllabus, required: [Text], learner: Learner) -> Route {
   // Nobody is sent on a course for something that they hold, or hold an equivalent of.
-  claim every step in result.steps {
-    every id in learner.held {
-      id != step.course.id and not step.course.details.equivalents.has(id)
-    }
-  }
+  claim every step in result.steps { lacks(learner, step.course) }
 
   // No course starts until each of its prerequisites has ended.
   claim every step in result.steps {
@@ -54,8 +56,9 @@ pub fn plan(syllabus: Syllabus, required: [Text], learner: Learner) -> Route {
   // The route has just what the job or one of its own courses needs, and the learner lacks.
   claim every course in syllabus.courses {
     result.steps.any(step => step.course == course)
-      == (not learner.holds(course)
-        and (required.has(course.id) or result.steps.any(step => step.course.needs(course))))
+      == (lacks(learner, course)
+        and (required.has(course.id)
+          or result.steps.any(step => step.course.details.prerequisites.has(course.id))))
   }
 
   // A booking that still works is kept, and any other course is as early as it could be.
@@ -124,6 +127,13 @@ pub fn possible_dates(course: Course, steps: [Step], learner: Learner) -> List<D
 
 fn Step.ends_before(self, day: Date) -> Bool { @session is some(session) and session.end < day }
 
+// ## What the claims mean
+// These are written apart from the code above, so that one slip can't change both.
+
+spec fn lacks(learner: Learner, course: Course) -> Bool {
+  every id in learner.held { id != course.id and not course.details.equivalents.has(id) }
+}
+
 spec fn is_possible(course: Course, day: Day, steps: [Step], learner: Learner) -> Bool {
   course.details.start_dates.has(day)
     and every other in steps {
@@ -154,10 +164,4 @@ spec fn is_well_timed(step: Step, steps: [Step], learner: Learner) -> Bool {
         }
       }
   }
-}
-
-// The route's last day. It's none if there's nothing to take, or if some course has no date.
-pub fn Route.end(self) -> Date? {
-  if @steps.any(step => step.session is none) { return none }
-  @steps.filter_map(step => step.session?.end).max()
 }
