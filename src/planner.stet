@@ -117,8 +117,9 @@ fn next_step(course: Course, steps: [Step], learner: Learner) -> Step {
 pub fn possible_dates(course: Course, steps: [Step], learner: Learner) -> List<Day> {
   claim every day: Day { result.has(day) == is_possible(course, day, steps, learner) }
 
+  awaited = steps.filter(step => course.needs(step.course))
   course.details.start_dates.filter(day => {
-    steps.all(step => not course.needs(step.course) or step.ends_before(day))
+    awaited.all(step => step.ends_before(day))
       and not course.details.prerequisites.any(
         id => learner.finished.get(id) is some(end) and day <= end
       )
