@@ -19,7 +19,9 @@ test "a booked course stays on its date once it has begun" with scenarios, test_
     (sample, ann) = (Sample(), joined("ann"))
     id = aiming_for(ann, sample.electrician)
     ann.send(Server.bookings.book(id, sample.english, day(3, 8)))
-    wait(24h * 10)
+    wait(24h * 7)
+    expect first_leg(ann, id).stage is :under_way
+    wait(24h * 3)
     tab = ann.open_tab("/clients/{id}")
     expect tab.is_visible("Under way") and figures(tab).starts_with("10 May 2027")
 

@@ -56,6 +56,10 @@ test "each course takes its first date after the last day of its prerequisites" 
   expect route.end() == day(20)
 }
 
+test "a route ends with whichever course ends last" {
+  expect route_to(["wiring", "safety"]).end() == day(19)
+}
+
 test "a course that serves several requirements is charged once" {
   route = route_to(["wiring", "safety", "english", "safety"])
   expect route.steps.size == 3 and route.fees == 535.50

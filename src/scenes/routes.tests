@@ -4,7 +4,7 @@ import server/scenarios { becomes_true }
 import ../account { joined }
 import ../client { Profile }
 import ../clients
-import ../main { play }
+import ../main { play, play_in_zone }
 import ../occupations
 import ../plans { aiming_for }
 import ../sample { Sample, day }
@@ -36,6 +36,22 @@ test "a route shortens as the coach records equivalents" {
   })
 }
 
+test "courses are listed in the order that they start" {
+  play(() => {
+    (sample, ann) = (Sample(), joined("ann"))
+    tab = ann.open_tab("/clients/{aiming_for(ann, sample.electrician)}")
+    pick(tab, "Add something they hold", "IELTS (International)")
+    expect tab.texts(css(".courses a")) == ["Safety", "Wiring", "Exam"]
+  })
+}
+
+test "today is the date at the charity, and not in UTC" {
+  play_in_zone("HST10", () => {
+    sample = Sample()
+    expect sample.rita.send(Server.occupations.from_scratch(sample.labourer)).today == day(2, 28)
+  })
+}
+
 test "fees fit a budget that equals them, and not one that's a penny less" {
   play(() => {
     (sample, ann) = (Sample(), joined("ann"))
@@ -48,6 +64,7 @@ test "fees fit a budget that equals them, and not one that's a penny less" {
       tab.type("Budget for fees (GBP)", budget)
       tab.click("Save")
       expect figures(tab) == "13 Apr 2027 | after 2 courses | £155.50 | {verdict}"
+      expect tab.count(css(".badge.danger")) == if budget == "155.50" { 0 } else { 1 }
     }
   })
 }
