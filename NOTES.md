@@ -35,3 +35,18 @@ The catalogue:
 - Nothing in the catalogue refers to an entry that has been removed.
 
 ## Other rules
+- A course's length is in calendar days or weeks, and counts its first and last days. The next course can start on the day after.
+- A course can be planned for today, but not before the day on which the client is free.
+- A course with no date that's late enough stays on the route without one, as do those that need it. Their fees still count.
+- The prerequisites of something that's held are left off the route, unless the job or another course needs them.
+- Fees fit if they're no more than the budget less what's been spent. A route that doesn't fit can still be chosen and booked.
+- A coach can record a booking for any possible date, including a session that's already running. The route then keeps that date, even once it has passed.
+- A route ignores a booking, and says why, if its date is no longer listed, it would start before its prerequisites end, or the course isn't needed. So a researcher should leave past dates in place.
+- A booked course's result can be recorded from its last day on. Its fee, as the catalogue then has it, is added once to what's been spent, whether or not the client passed. The coach can correct that amount.
+- No two qualifications or occupations have the same name, and no two credentials have the same name and origin. Case doesn't count.
+- A researcher can remove an entry that only clients refer to, since a refusal would reveal them. A removed holding then counts for nothing, a removed occupation has to be chosen afresh, and the coach is told of both.
+- A client can only be handed to a coach or an admin who can sign in. Everyone who is signed in can see those people's names and email addresses.
+- A coach who becomes a researcher keeps their clients until they hand them over.
+- The example catalogue can only be loaded into an empty one. Its entries are removed one at a time, like any others.
+- A printed route leaves out the client's contact details and the coach's notes.
+- An amount is from 0 to 1,000,000, a date is from 2000 to 2099, and a course lasts from 1 to 999 days or weeks.

@@ -19,7 +19,6 @@ import ./qualifications_screen
 import ./reset_screens
 import ./sign_in { SignInForm }
 
-// The page's settings, which an ordinary app leaves as they are.
 const config = site.Config {}
 
 // Each person starts where their own work is.
