@@ -19,7 +19,8 @@ import ./qualifications_screen
 import ./reset_screens
 import ./sign_in { SignInForm }
 
-const config = site.Config {}
+// Each screen depends on who is signed in, so none is drawn ahead of time.
+const config = site.Config { render: :in_browser }
 
 // Each person starts where their own work is.
 view Start() at "/" in Shell {
