@@ -14,11 +14,27 @@ pub spec fn is_in_order(courses: [Course]) -> Bool {
   }
 }
 
+// Each of these qualifications needs one of the others, or itself. So following their prerequisites
+// never leads out of the group, and has to go round in a circle.
+spec fn is_circular(group: Set<Text>, qualifications: Map<Text, Qualification>) -> Bool {
+  group.size > 0 and every id in group {
+    qualifications.get(id) is some(details) and details.prerequisites.any(it => group.has(it))
+  }
+}
+
 pub type Syllabus { pub readonly courses: List<Course> }
   claim is_in_order(@courses)
 
 // Returns none if some prerequisites go round in a circle.
 pub fn Syllabus.of(qualifications: Map<Text, Qualification>) -> Syllabus? {
+  // Only a circle is refused.
+  claim if result is none {
+    any group: Set<Text> { is_circular(group, qualifications) }
+  }
+
+  claim terminates
+
+  // Otherwise just these qualifications are put in order, which no circle could be.
   claim if result is some(syllabus) {
     every id, details in qualifications { syllabus.courses.has(Course { id, details }) }
   }
@@ -31,6 +47,7 @@ pub fn Syllabus.of(qualifications: Map<Text, Qualification>) -> Syllabus? {
   var courses = List<Course>()
   while waiting.size > 0 {
     invariant is_in_order(courses)
+    invariant every id in waiting { qualifications.has(id) }
     invariant every course in courses {
       qualifications.get(course.id) == course.details
         and not waiting.has(course.id)

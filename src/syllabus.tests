@@ -25,3 +25,7 @@ test "there's no order if prerequisites go round in a circle" {
   expect order_of([("a", "a")]) is none
   expect order_of([("x", ""), ("a", "b x"), ("b", "c"), ("c", "a")]) is none
 }
+
+test "a prerequisite that's shared, repeated or not listed isn't taken for a circle" {
+  expect order_of([("c", "a b a"), ("b", "a gone"), ("a", "gone")]) == "a b c"
+}
