@@ -65,6 +65,7 @@ export mutation record_result(
   saved.profile.spent = Amount.of(saved.profile.spent + leg.fee)
     else fail calls.invalid("That would take what they've spent over 1,000,000.")
 
+  saved.taken += saved.bookings.filter(booking => booking.course_id == leg.id)
   saved.bookings.retain(booking => booking.course_id != leg.id)
   if has_passed {
     saved.hold(Holding { id: leg.id, name: leg.name, passed_on: leg.session?.end })

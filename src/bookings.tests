@@ -143,6 +143,28 @@ test "a course that isn't passed is planned again, and has to be paid for again"
   })
 }
 
+test "a one-day course can't be planned or charged again on the day of its result" with scenarios {
+  has_passed = each(true, false)
+  play(() => {
+    (sample, ann, today) = (Sample(), joined("ann"), day(3, 1))
+    sample.change(sample.safety, it => it.length.count = 1)
+    id = aiming_for(ann, sample.labourer)
+    ann.send(Server.holdings.add(id, sample.ielts))
+    booking = Server.bookings.book(id, sample.safety, today)
+    ann.send(booking)
+    recording = Server.bookings.record_result(id, Seen.of(first_leg(ann, id)), has_passed)
+    ann.send(recording)
+
+    // This is how a coach takes back a pass that they recorded by mistake.
+    if has_passed { ann.send(Server.holdings.remove(id, sample.safety)) }
+
+    expect first_leg(ann, id).session?.start == day(4, 4)
+    expect ann.send(booking) fails e and e.message == "That date for Safety is no longer possible."
+    expect ann.send(recording) fails e and e.code == "changed_elsewhere"
+    expect ann.send(Server.clients.profile(id)).spent == 35.50
+  })
+}
+
 test "the list shows a result that's due, even behind a longer course" with scenarios, test_tabs {
   play(() => {
     (sample, ann) = (Sample(), joined("ann"))

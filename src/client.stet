@@ -30,6 +30,7 @@ pub data Client {
   holdings: List<Holding> = [],
   goal: Text? = none,  // the id of an occupation, which may have been removed since
   bookings: List<Booking> = [],
+  taken: List<Booking> = [],  // the places whose results have been recorded, and so paid for
 }
 
 pub fn Client.hold(edit self, holding: Holding) {
@@ -52,6 +53,7 @@ pub fn Client.as_learner(self, today: Date) -> Learner {
     free_from,
     booked: Map.of(@bookings, booking => (booking.course_id, booking.start)),
     finished,
+    taken: @taken.map(place => (place.course_id, place.start)),
   }
 }
 

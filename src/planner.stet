@@ -8,7 +8,8 @@ pub data Learner {
   held: List<Text> = [],  // the ids of local qualifications and foreign credentials
   free_from: Date,
   booked: Map<Text, Day> = Map(),     // the start of each course on which they have a place
-  finished: Map<Text, Date> = Map(),  // the end of each course that they took on the way
+  finished: Map<Text, Date> = Map(),  // the end of each course that they passed on the way
+  taken: List<(Text, Day)> = [],      // the course and start of each session that has its result
 }
 
 fn Learner.holds(self, course: Course) -> Bool {
@@ -114,12 +115,14 @@ fn next_step(course: Course, steps: [Step], learner: Learner) -> Step {
 }
 
 // The course's start dates that are after all of its prerequisites, including any that have passed.
+// Nobody can take the same session twice.
 pub fn possible_dates(course: Course, steps: [Step], learner: Learner) -> List<Day> {
   claim every day: Day { result.has(day) == is_possible(course, day, steps, learner) }
 
   awaited = steps.filter(step => course.needs(step.course))
   course.details.start_dates.filter(day => {
     awaited.all(step => step.ends_before(day))
+      and not learner.taken.any(((id, start)) => start == day and id == course.id)
       and not course.details.prerequisites.any(
         id => learner.finished.get(id) is some(end) and day <= end
       )
@@ -137,6 +140,7 @@ spec fn lacks(learner: Learner, course: Course) -> Bool {
 
 spec fn is_possible(course: Course, day: Day, steps: [Step], learner: Learner) -> Bool {
   course.details.start_dates.has(day)
+    and not learner.taken.has((course.id, day))
     and every other in steps {
       if course.details.prerequisites.has(other.course.id) {
         other.session is some(earlier) and earlier.end < day

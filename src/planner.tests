@@ -107,6 +107,11 @@ test "a course doesn't start on the last day of a prerequisite that has just bee
   expect summary(plan(trade(), ["wiring"], learner)) == "wiring 15-19"
 }
 
+test "a session that has its result is left out, but not another course's on the same day" {
+  learner = Learner { free_from: day(1), taken: [("english", day(2)), ("safety", day(9))] }
+  expect summary(plan(trade(), ["english"], learner)) == "english 9-18"
+}
+
 // ## Against a slow model
 
 type Small = Int where 0 <= it <= 7
