@@ -25,6 +25,10 @@ pub data Holding { id: Text, name: Text, passed_on: Date? = none }
 // A place on a course. A client has at most one on each.
 pub data Booking { course_id: Text, name: Text, start: Day }
 
+pub spec fn has_place(places: [Booking], course_id: Str, start: Date) -> Bool {
+  any place in places { place.course_id == course_id and place.start == start }
+}
+
 pub data Client {
   profile: Profile,
   holdings: List<Holding> = [],
@@ -38,9 +42,25 @@ pub fn Client.hold(edit self, holding: Holding) {
 }
 
 pub fn Client.as_learner(self, today: Date) -> Learner {
+  // The planner is told of all that they hold, and of nothing else.
   claim every holding in @holdings { result.held.has(holding.id) }
+  claim every id in result.held { @holdings.any(holding => holding.id == id) }
+
+  // They're free from today, or from their own date if that's later.
   claim today <= result.free_from
   claim if @profile.free_from is some(day) { day <= result.free_from }
+  claim result.free_from == today or (@profile.free_from is some(day) and result.free_from == day)
+
+  // No booking, last day of a passed course, or session that they've taken is lost or made up.
+  claim every booking in @bookings { result.booked.has(booking.course_id) }
+  claim every id, start in result.booked { has_place(@bookings, id, start) }
+  claim every holding in @holdings { holding.passed_on is none or result.finished.has(holding.id) }
+  claim every id, end in result.finished {
+    @holdings.any(holding => holding.id == id and holding.passed_on == end)
+  }
+
+  claim every place in @taken { result.taken.has((place.course_id, place.start)) }
+  claim every (id, start) in result.taken { has_place(@taken, id, start) }
 
   var finished = Map<Text, Date>()
   for holding in @holdings {
