@@ -60,7 +60,7 @@ pub data Qualification {
 pub Qualification is Json
 
 // One run of a course. `end` is its last day.
-pub data Session { start: time.Date, end: time.Date }
+pub data Session { start: time.Date, end: time.Date } where start <= end
 
 pub fn Qualification.session(self, start: Day) -> Session {
   claim result.start == start

@@ -26,16 +26,37 @@ pub data Itinerary { today: Date, legs: List<Leg>, fees: Money, end: Date? }
 // The legs are in the order that they start, and those with no date come last. The sort is stable,
 // so each still follows its prerequisites.
 pub fn Itinerary.new(route: Route, learner: Learner, today: Date) -> Itinerary {
-  steps = route.steps.sorted_by(step => calendar.sort_key(step.session?.start))
-  Itinerary {
-    today,
-    legs: steps.map(step => Leg(step, steps, learner, today)),
-    fees: route.fees,
-    end: route.end(),
+  claim result.shows(route, today)
+
+  // A coach is never offered a date that's before the course's prerequisites end.
+  claim every leg in result.legs {
+    any step in route.steps {
+      leg.id == step.course.id and leg.offers_possible_dates(step, route.steps, learner)
+    }
   }
+
+  steps = route.steps.sorted_by(step => calendar.sort_key(step.session?.start))
+  legs = steps.map(step => Leg(step, steps, learner, today))
+  prove legs.map(leg => leg.id) == steps.map(step => step.course.id)
+  proof permutation_map(steps, route.steps, step => step.course.id)
+  prove every i in 0..legs.size { legs[i].fee == steps[i].course.details.fee }
+  prove legs.sum(leg => leg.fee) == steps.sum(step => step.course.details.fee)
+  prove steps.sum(step => step.course.details.fee)
+    == route.steps.sum(step => step.course.details.fee)
+  proof permutation_has_same_items(steps, route.steps)
+  prove every i in 0..legs.size {
+    legs[i].offers_possible_dates(steps[i], route.steps, learner)
+  } by {
+    prove legs[i].offers_possible_dates(steps[i], steps, learner)
+  }
+
+  Itinerary { today, legs, fees: route.fees, end: route.end() }
 }
 
 fn Leg.new(step: Step, steps: [Step], learner: Learner, today: Date) -> Leg {
+  claim result.shows(step, today)
+  claim result.offers_possible_dates(step, steps, learner)
+
   details = step.course.details
   Leg {
     id: step.course.id,
@@ -62,4 +83,34 @@ fn bookable_sessions(step: Step, steps: [Step], learner: Learner, today: Date) -
   dates = planner.possible_dates(step.course, steps, learner)
   sessions = dates.map(day => step.course.details.session(day))
   sessions.filter(it => learner.free_from <= it.start or it.start <= today <= it.end)
+}
+
+// ## What the claims mean
+
+// No course is dropped, added or repeated, and each keeps its dates and its fee.
+pub spec fn Itinerary.shows(self, route: Route, today: Date) -> Bool {
+  is_permutation(@legs.map(leg => leg.id), route.steps.map(step => step.course.id))
+    and @legs.all(leg => route.steps.any(step => leg.shows(step, today)))
+    and route.steps.all(step => @legs.any(leg => leg.shows(step, today)))
+    and @legs.sum(leg => leg.fee) == route.steps.sum(step => step.course.details.fee)
+    and @fees == route.fees
+    and @end == route.end()
+    and @today == today
+}
+
+pub spec fn Leg.shows(self, step: Step, today: Date) -> Bool {
+  @id == step.course.id
+    and @name == step.course.details.name
+    and @fee == step.course.details.fee
+    and @session == step.session
+    and (@stage is :open) == (not step.is_booked or step.session is none)
+    and (@stage is :ended) == (step.is_booked and step.session is some(it) and it.end <= today)
+}
+
+spec fn Leg.offers_possible_dates(self, step: Step, steps: [Step], learner: Learner) -> Bool {
+  every session in @bookable {
+    any day in step.course.details.start_dates {
+      session.start == day and planner.is_possible(step.course, day, steps, learner)
+    }
+  }
 }

@@ -23,6 +23,12 @@ pub data Route { steps: List<Step>, fees: Money }
 
 // The route's last day. It's none if there's nothing to take, or if some course has no date.
 pub fn Route.end(self) -> Date? {
+  claim (result is none) == (@steps.size == 0 or any step in @steps { step.session is none })
+  claim if result is some(last) {
+    (every step in @steps { step.session is some(session) and session.end <= last })
+      and any step in @steps { step.session?.end == last }
+  }
+
   if @steps.any(step => step.session is none) { return none }
   @steps.filter_map(step => step.session?.end).max()
 }
@@ -138,7 +144,7 @@ spec fn lacks(learner: Learner, course: Course) -> Bool {
   every id in learner.held { id != course.id and not course.details.equivalents.has(id) }
 }
 
-spec fn is_possible(course: Course, day: Day, steps: [Step], learner: Learner) -> Bool {
+pub spec fn is_possible(course: Course, day: Day, steps: [Step], learner: Learner) -> Bool {
   course.details.start_dates.has(day)
     and not learner.taken.has((course.id, day))
     and every other in steps {
