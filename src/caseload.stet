@@ -28,7 +28,26 @@ pub data Case {
 
 pub Case is fields.Fields
 
+spec fn Case.sums_up(self, plan: Plan?) -> Bool {
+  @course_count == (plan?.route.legs.size else 0)
+    and @end == plan?.route.end
+    and @budget_left == plan?.budget_left
+}
+
 export query list(user: User, db: State, now: Now, zone: ServerZone) -> List<Case> {
+  // Each line is about one of the user's own clients, and agrees with that client's own screen.
+  claim if succeeds {
+    every case in result {
+      access.own_client(db, user, case.id) returns saved
+        and case.sums_up(plans.plan_for(db, lookup.courses(db), saved, calendar.today(now, zone)))
+    }
+  }
+
+  // No client is left out.
+  claim succeeds and every id: Text {
+    if db.clients.row(id)?.owner == user.id { result.any(case => case.id == id) }
+  }
+
   (courses, today) = (lookup.courses(db), calendar.today(now, zone))
   access.own_client_ids(db, user).map(id => {
     saved = access.own_client(db, user, id)
@@ -37,6 +56,8 @@ export query list(user: User, db: State, now: Now, zone: ServerZone) -> List<Cas
 }
 
 fn Case.new(id: Str, profile: Profile, chosen: Plan?) -> Case {
+  claim result.id == id and result.sums_up(chosen)
+
   undecided = Case { id, name: profile.name, background: profile.background }
   plan = chosen else return undecided
 

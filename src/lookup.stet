@@ -2,7 +2,7 @@
 import extra/text_order
 import ./catalogue { Entry, Occupation, Qualification }
 import ./state { State }
-import ./syllabus { Syllabus }
+import ./syllabus { Course, Syllabus }
 
 pub fn qualification(db: State, id: Str) -> Entry? {
   db.qualifications.get(id).map(details => Entry { id, name: details.name })
@@ -38,7 +38,19 @@ pub fn occupations_needing(db: State, id: Str) -> List<Entry> {
   occupations_where(db, details => details.requirements.has(id))
 }
 
-pub fn courses(db: State) -> Syllabus { db.syllabus() else panic("a circle is never saved") }
+pub fn courses(db: State) -> Syllabus {
+  claim is_syllabus_of(result, db)
+
+  db.syllabus() else panic("a circle is never saved")
+}
+
+// It has each saved qualification, and nothing else.
+pub spec fn is_syllabus_of(listed: Syllabus, db: State) -> Bool {
+  listed.courses.all(course => db.qualifications.row(course.id) == course.details)
+    and every id: Text {
+      if db.qualifications.row(id) is some(details) { listed.courses.has(Course { id, details }) }
+    }
+}
 
 pub fn names(entries: [Entry]) -> Text { entries.map(entry => entry.name).join(", ") }
 

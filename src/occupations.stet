@@ -31,6 +31,15 @@ export query from_scratch(
   zone: ServerZone,
   id: Text,
 ) -> Itinerary {
+  spec day = calendar.today(now, zone)
+  claim if succeeds {
+    db.occupations.row(id) is some(aim)
+      and result.shows(
+        planner.plan(lookup.courses(db), aim.requirements, Learner { free_from: day }),
+        day,
+      )
+  }
+
   today = calendar.today(now, zone)
   learner = Learner { free_from: today }
   Itinerary(planner.plan(lookup.courses(db), find(db, id).requirements, learner), learner, today)

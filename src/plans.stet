@@ -6,7 +6,7 @@ import server/backend { Now, ServerZone, User }
 import server/private_rows { Private }
 import ./access
 import ./calendar
-import ./catalogue { Entry, Money }
+import ./catalogue { Entry, Money, Occupation }
 import ./client { Booking, Client }
 import ./itinerary { Itinerary }
 import ./lookup
@@ -38,6 +38,15 @@ pub data Plan {
 pub type Goal = undecided | removed | planned(Plan)
 
 export query goal(user: User, db: State, now: Now, zone: ServerZone, id: Text) -> Goal {
+  claim succeeds == (access.own_client(db, user, id) returns _)
+  claim if succeeds and access.own_client(db, user, id) returns client {
+    match result {
+      :undecided => client.goal is none
+      :removed => client.goal is not none and aim_of(client, db) is none
+      :planned(plan) => plan_for(db, lookup.courses(db), client, calendar.today(now, zone)) == plan
+    }
+  }
+
   saved = access.own_client(db, user, id)
   if saved.goal is none { return :undecided }
   :planned(plan_for(db, lookup.courses(db), saved, calendar.today(now, zone)) else return :removed)
@@ -45,6 +54,22 @@ export query goal(user: User, db: State, now: Now, zone: ServerZone, id: Text) -
 
 // Returns none unless the client is aiming for an occupation that's in the catalogue.
 pub fn plan_for(db: State, courses: Syllabus, saved: Client, today: Date) -> Plan? {
+  proved require lookup.is_syllabus_of(courses, db)
+  claim (result is none) == (aim_of(saved, db) is none)
+
+  // It shows the planner's route, for this client and the occupation that they chose.
+  claim if result is some(plan) and aim_of(saved, db) is some(aim) {
+    saved.goal == plan.occupation.id
+      and plan.route.shows(planner.plan(courses, aim.requirements, saved.as_learner(today)), today)
+  }
+
+  // What's left is the budget, less what's been spent and the fees of the courses that are shown.
+  claim if result is some(plan) {
+    plan.budget == saved.profile.budget
+      and plan.spent == saved.profile.spent
+      and plan.spent + plan.route.legs.sum(leg => leg.fee) + plan.budget_left == plan.budget
+  }
+
   id = try saved.goal
   occupation = try db.occupations.get(id)
   learner = saved.as_learner(today)
@@ -59,6 +84,8 @@ pub fn plan_for(db: State, courses: Syllabus, saved: Client, today: Date) -> Pla
     budget_left: saved.budget_left_after(route.fees),
   }
 }
+
+pub spec fn aim_of(saved: Client, db: State) -> Occupation? { db.occupations.row(try saved.goal) }
 
 fn requirement(db: State, id: Text, held: [Text]) -> Requirement? {
   details = try db.qualifications.get(id)
@@ -97,6 +124,13 @@ pub data Prospect {
 
 pub Prospect is fields.Fields
 
+spec fn Prospect.sums_up(self, route: Route, saved: Client) -> Bool {
+  @course_count == route.steps.size
+    and @end == route.end()
+    and @fees == route.fees
+    and saved.profile.spent + @fees + @budget_left == saved.profile.budget
+}
+
 // Those that the client could reach soonest come first.
 export query prospects(
   user: User,
@@ -105,6 +139,25 @@ export query prospects(
   zone: ServerZone,
   id: Text,
 ) -> List<Prospect> {
+  // Each occupation has one row, which sums up the route that choosing it would give.
+  claim if succeeds {
+    is_permutation(result.map(row => row.id), db.occupations.entries().map(entry => entry.0))
+  }
+
+  claim if succeeds and access.own_client(db, user, id) returns client {
+    every row in result {
+      db.occupations.row(row.id) is some(aim)
+        and row.sums_up(
+          planner.plan(
+            lookup.courses(db),
+            aim.requirements,
+            client.as_learner(calendar.today(now, zone)),
+          ),
+          client,
+        )
+    }
+  }
+
   saved = access.own_client(db, user, id)
   (courses, learner) = (lookup.courses(db), saved.as_learner(calendar.today(now, zone)))
   found = db.occupations.all().to_list().map(((occupation_id, occupation)) => {
