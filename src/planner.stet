@@ -140,7 +140,7 @@ fn Step.ends_before(self, day: Date) -> Bool { @session is some(session) and ses
 // ## What the claims mean
 // These are written apart from the code above, so that one slip can't change both.
 
-spec fn lacks(learner: Learner, course: Course) -> Bool {
+pub spec fn lacks(learner: Learner, course: Course) -> Bool {
   every id in learner.held { id != course.id and not course.details.equivalents.has(id) }
 }
 
@@ -157,7 +157,7 @@ pub spec fn is_possible(course: Course, day: Day, steps: [Step], learner: Learne
     }
 }
 
-spec fn is_well_timed(step: Step, steps: [Step], learner: Learner) -> Bool {
+pub spec fn is_well_timed(step: Step, steps: [Step], learner: Learner) -> Bool {
   details = step.course.details
   if learner.booked.get(step.course.id) is some(booked)
       and is_possible(step.course, booked, steps, learner) {

@@ -12,6 +12,7 @@ import ./itinerary { Itinerary }
 import ./lookup
 import ./occupations
 import ./planner { Route }
+import ./promises
 import ./state { State }
 import ./syllabus { Syllabus }
 
@@ -61,6 +62,7 @@ pub fn plan_for(db: State, courses: Syllabus, saved: Client, today: Date) -> Pla
   claim if result is some(plan) and aim_of(saved, db) is some(aim) {
     saved.goal == plan.occupation.id
       and plan.route.shows(planner.plan(courses, aim.requirements, saved.as_learner(today)), today)
+      and promises.are_kept(plan.route, db, saved, aim.requirements, today)
   }
 
   // What's left is the budget, less what's been spent and the fees of the courses that are shown.
@@ -74,10 +76,12 @@ pub fn plan_for(db: State, courses: Syllabus, saved: Client, today: Date) -> Pla
   occupation = try db.occupations.get(id)
   learner = saved.as_learner(today)
   route = planner.plan(courses, occupation.requirements, learner)
+  shown = Itinerary(route, learner, today)
+  proof promises.follow_from_planner(shown, db, courses, saved, occupation.requirements, today)
   Plan {
     occupation: Entry { id, name: occupation.name },
     requirements: occupation.requirements.filter_map(it => requirement(db, it, learner.held)),
-    route: Itinerary(route, learner, today),
+    route: shown,
     unused_bookings: saved.bookings.filter_map(booking => as_unused(booking, route)),
     budget: saved.profile.budget,
     spent: saved.profile.spent,

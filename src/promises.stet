@@ -1,0 +1,103 @@
+// NOTES.md's rules for a route, as they relate what's saved to what a coach is sent. They're what
+// `plans.plan_for` claims. They call none of the code in between, so a slip there can't change
+// them.
+part proofs/promises
+
+import time { Date }
+import ./client { Client, has_place }
+import ./itinerary { Itinerary, Leg }
+import ./lookup
+import ./planner { Step }
+import ./state { State }
+import ./syllabus { Course, Syllabus }
+
+pub spec fn are_kept(
+  route: Itinerary,
+  db: State,
+  saved: Client,
+  required: [Text],
+  today: Date,
+) -> Bool {
+  route.legs.all(leg => follows_catalogue(leg, db) and can_be_attended(leg, saved, today))
+    and skips_what_is_held(route.legs, db, saved)
+    and has_only_what_is_needed(route.legs, db, required)
+    and has_all_that_is_missing(route.legs, db, saved, required)
+    and waits_for_prerequisites(route.legs, db)
+    and charges_each_course_once(route)
+    and ends_with_last_course(route)
+}
+
+spec fn follows_catalogue(leg: Leg, db: State) -> Bool {
+  db.qualifications.row(leg.id) is some(details)
+    and leg.name == details.name
+    and leg.fee == details.fee
+    and if leg.session is some(session) {
+      details.start_dates.any(day => day == session.start)
+        and session.end.day_number() - session.start.day_number() + 1
+          == details.length.count * (if details.length.unit is :weeks { 7 } else { 1 })
+    }
+}
+
+spec fn skips_what_is_held(legs: [Leg], db: State, saved: Client) -> Bool {
+  every leg in legs { lacks(saved, leg.id, db) }
+}
+
+spec fn has_only_what_is_needed(legs: [Leg], db: State, required: [Text]) -> Bool {
+  every leg in legs { is_needed(leg.id, legs, db, required) }
+}
+
+spec fn has_all_that_is_missing(legs: [Leg], db: State, saved: Client, required: [Text]) -> Bool {
+  every id: Text {
+    if is_needed(id, legs, db, required) and lacks(saved, id, db) { legs.any(leg => leg.id == id) }
+  }
+}
+
+spec fn waits_for_prerequisites(legs: [Leg], db: State) -> Bool {
+  every leg in legs {
+    every other in legs {
+      if needs(leg.id, other.id, db) and leg.session is some(later) {
+        other.session is some(earlier) and earlier.end < later.start
+      }
+    }
+  }
+}
+
+spec fn charges_each_course_once(route: Itinerary) -> Bool {
+  route.legs.all_distinct(leg => leg.id) and route.fees == route.legs.sum(leg => leg.fee)
+}
+
+// Nobody is sent to a session that they can't go to, or told of a place that they don't have.
+spec fn can_be_attended(leg: Leg, saved: Client, today: Date) -> Bool {
+  if leg.session is some(session) {
+    not has_place(saved.taken, leg.id, session.start)
+      and if leg.stage is :open {
+        today <= session.start and if saved.profile.free_from is some(day) { day <= session.start }
+      } else {
+        has_place(saved.bookings, leg.id, session.start)
+      }
+  }
+}
+
+// There's a finishing date just when there are courses, and they all have dates.
+spec fn ends_with_last_course(route: Itinerary) -> Bool {
+  if route.end is some(last) {
+    route.legs.all(leg => leg.session is some(session) and session.end <= last)
+      and route.legs.any(leg => leg.session?.end == last)
+  } else {
+    route.legs.size == 0 or route.legs.any(leg => leg.session is none)
+  }
+}
+
+spec fn lacks(saved: Client, id: Text, db: State) -> Bool {
+  db.qualifications.row(id) is some(details) and every holding in saved.holdings {
+    holding.id != id and not details.equivalents.has(holding.id)
+  }
+}
+
+spec fn needs(id: Text, prerequisite: Text, db: State) -> Bool {
+  db.qualifications.row(id) is some(details) and details.prerequisites.has(prerequisite)
+}
+
+spec fn is_needed(id: Text, legs: [Leg], db: State, required: [Text]) -> Bool {
+  required.has(id) or legs.any(leg => needs(leg.id, id, db))
+}

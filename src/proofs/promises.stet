@@ -1,0 +1,67 @@
+// Why an itinerary that shows the planner's route keeps the promises.
+part of promises
+
+pub proof fn follow_from_planner(
+  shown: Itinerary,
+  db: State,
+  courses: Syllabus,
+  saved: Client,
+  required: [Text],
+  today: Date,
+) {
+  require lookup.is_syllabus_of(courses, db)
+  require shown.shows(planner.plan(courses, required, saved.as_learner(today)), today)
+  claim are_kept(shown, db, saved, required, today)
+
+  learner = saved.as_learner(today)
+  steps = planner.plan(courses, required, learner).steps
+  legs = shown.legs
+  permutation_distinct(legs.map(leg => leg.id), steps.map(step => step.course.id), id => id)
+  prove charges_each_course_once(shown)
+  prove ends_with_last_course(shown)
+  prove every step in steps { db.qualifications.row(step.course.id) == step.course.details }
+  prove every course in courses.courses {
+    planner.lacks(learner, course) == lacks(saved, course.id, db)
+  }
+
+  prove every step in steps { lacks(saved, step.course.id, db) }
+  prove skips_what_is_held(legs, db, saved)
+  prove waits_for_prerequisites(legs, db)
+  prove every id: Text {
+    legs.any(leg => needs(leg.id, id, db))
+      == steps.any(step => step.course.details.prerequisites.has(id))
+  }
+
+  prove has_only_what_is_needed(legs, db, required)
+  prove every id: Text {
+    if is_needed(id, legs, db, required) and lacks(saved, id, db) { legs.any(leg => leg.id == id) }
+  } by {
+    if db.qualifications.row(id) is some(details) {
+      prove courses.courses.has(Course { id, details })
+      prove steps.any(step => step.course.id == id)
+    }
+  }
+
+  prove has_all_that_is_missing(legs, db, saved, required)
+  prove every leg in legs {
+    follows_catalogue(leg, db) and can_be_attended(leg, saved, today)
+  } by {
+    if steps.first_where(it => leg.shows(it, today)) is some(step) {
+      well_timed_leg(leg, step, steps, db, saved, today)
+    }
+  }
+}
+
+proof fn well_timed_leg(
+  leg: Leg,
+  step: Step,
+  steps: [Step],
+  db: State,
+  saved: Client,
+  today: Date,
+) {
+  require leg.shows(step, today), db.qualifications.row(leg.id) == step.course.details
+  require planner.is_well_timed(step, steps, saved.as_learner(today))
+  claim follows_catalogue(leg, db)
+  claim can_be_attended(leg, saved, today)
+}
