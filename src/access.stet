@@ -35,6 +35,7 @@ pub fn own_client_ids(db: State, user: User) -> List<Text> {
 // as one who doesn't exist.
 pub fn own_client(db: State, user: User, id: Str) -> Client {
   claim succeeds == (db.clients.row(id) is some(saved) and saved.owner == user.id)
+  claim if succeeds { db.client(id) == result }
 
   if db.clients.get(id) is some(row) and row.read(private_rows.read_as(user.id)) is some(found) {
     return found

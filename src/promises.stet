@@ -27,7 +27,7 @@ pub spec fn are_kept(
     and ends_with_last_course(route)
 }
 
-spec fn follows_catalogue(leg: Leg, db: State) -> Bool {
+pub spec fn follows_catalogue(leg: Leg, db: State) -> Bool {
   db.qualifications.row(leg.id) is some(details)
     and leg.name == details.name
     and leg.fee == details.fee
@@ -67,7 +67,7 @@ spec fn charges_each_course_once(route: Itinerary) -> Bool {
 }
 
 // Nobody is sent to a session that they can't go to, or told of a place that they don't have.
-spec fn can_be_attended(leg: Leg, saved: Client, today: Date) -> Bool {
+pub spec fn can_be_attended(leg: Leg, saved: Client, today: Date) -> Bool {
   if leg.session is some(session) {
     not has_place(saved.taken, leg.id, session.start)
       and if leg.stage is :open {
@@ -88,7 +88,7 @@ spec fn ends_with_last_course(route: Itinerary) -> Bool {
   }
 }
 
-spec fn lacks(saved: Client, id: Text, db: State) -> Bool {
+pub spec fn lacks(saved: Client, id: Text, db: State) -> Bool {
   db.qualifications.row(id) is some(details) and every holding in saved.holdings {
     holding.id != id and not details.equivalents.has(holding.id)
   }

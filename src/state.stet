@@ -34,6 +34,12 @@ pub State is store.Tables
 // It's only none partway through a change, since `invariants` doesn't let a circle be saved.
 pub fn State.syllabus(self) -> Syllabus? { Syllabus.of(@qualifications.all().to_map()) }
 
+// What's inside a client's row, whoever their coach is. Only a claim can call this.
+pub spec fn State.client(self, id: Str) -> Client? {
+  row = try @clients.row(id)
+  row.read(private_rows.read_as(row.owner))
+}
+
 pub fn State.has_qualifications(self, ids: [Text]) -> Bool {
   ids.all(id => @qualifications.has(id))
 }
