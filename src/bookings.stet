@@ -23,6 +23,16 @@ export mutation book(
   course_id: Text,
   start: Date,
 ) {
+  claim if succeeds {
+    (old db).client(id) is some(before)
+      and db.client(id) is some(after)
+      and after == Client { ..before, bookings: after.bookings }
+      and after.bookings.last() is some(added)
+      and added.course_id == course_id
+      and added.start == start
+      and after.bookings == before.bookings.filter(it => it.course_id != course_id) + [added]
+  }
+
   var saved = access.own_client(db, user, id)
   leg = find_leg(db, saved, course_id, calendar.today(now, zone))
   if leg.stage is not :open { fail calls.invalid("{leg.name} is already booked.") }
@@ -38,6 +48,17 @@ export mutation book(
 
 // `start` keeps a screen that's out of date from cancelling a newer booking.
 export mutation cancel(user: User, edit db: State, id: Text, course_id: Text, start: Date) {
+  claim if succeeds {
+    (old db).client(id) is some(before)
+      and db.client(id) is some(after)
+      and after == Client { ..before, bookings: after.bookings }
+      and any at, booking in before.bookings {
+        booking.course_id == course_id
+          and booking.start == start
+          and after.bookings == before.bookings[..at] + before.bookings[at + 1..]
+      }
+  }
+
   var saved = access.own_client(db, user, id)
   position = saved.bookings.find_where(it => it.course_id == course_id and it.start == start)
     else fail calls.invalid("That booking has already been changed.")

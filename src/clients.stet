@@ -20,6 +20,10 @@ export mutation add(user: User, edit db: State, edit tx: Tx, details: Profile) -
 
 // allow(mass-assignment): A coach sets every field of a profile.
 export mutation update(user: User, edit db: State, id: Text, change: Edit<Profile>) -> Profile {
+  claim if succeeds {
+    (old db).client(id) is some(before) and db.client(id) == Client { ..before, profile: result }
+  }
+
   var saved = access.own_client(db, user, id)
   saved.profile = change.over(saved.profile)
   db.clients.put(id, Private(user.id, saved))

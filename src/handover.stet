@@ -20,6 +20,10 @@ export query colleagues(user: User) -> List<Colleague> {
 }
 
 export mutation hand_over(user: User, edit db: State, edit tx: Tx, id: Text, coach_id: Text) {
+  claim if succeeds {
+    db.clients.row(id)?.owner == coach_id and db.client(id) == (old db).client(id)
+  }
+
   saved = access.own_client(db, user, id)
   if not (tx.members.get(coach_id) is some(member) and can_take_over(member, user)) {
     fail calls.invalid("That person can't take over a client.", field: "coach_id")

@@ -4,7 +4,7 @@ import time { Date }
 import server/backend { User }
 import server/private_rows { Private }
 import ./access
-import ./client { Holding }
+import ./client { Client, Holding }
 import ./lookup
 import ./state { State }
 
@@ -31,6 +31,15 @@ fn look_up(db: State, holding: Holding) -> (Text, Standing) {
 
 // `entry_id` is a qualification's or a credential's.
 export mutation add(user: User, edit db: State, id: Text, entry_id: Text) {
+  claim if succeeds {
+    (old db).client(id) is some(before)
+      and db.client(id) is some(after)
+      and after == Client { ..before, holdings: after.holdings }
+      and after.holdings.any(it => it.id == entry_id)
+      and before.holdings.all(it => after.holdings.has(it))
+      and after.holdings.all(it => it.id == entry_id or before.holdings.has(it))
+  }
+
   var saved = access.own_client(db, user, id)
   entry = lookup.qualification(db, entry_id)
     else lookup.credential(db, entry_id)
@@ -41,6 +50,13 @@ export mutation add(user: User, edit db: State, id: Text, entry_id: Text) {
 }
 
 export mutation remove(user: User, edit db: State, id: Text, entry_id: Text) {
+  claim if succeeds {
+    (old db).client(id) is some(before)
+      and db.client(id) is some(after)
+      and after == Client { ..before, holdings: after.holdings }
+      and after.holdings == before.holdings.filter(it => it.id != entry_id)
+  }
+
   var saved = access.own_client(db, user, id)
   saved.holdings.retain(holding => holding.id != entry_id)
   db.clients.put(id, Private(user.id, saved))

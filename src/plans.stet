@@ -181,6 +181,11 @@ export query prospects(
 }
 
 export mutation choose(user: User, edit db: State, id: Text, occupation_id: Text) {
+  claim if succeeds {
+    (old db).client(id) is some(before)
+      and db.client(id) == Client { ..before, goal: occupation_id }
+  }
+
   var saved = access.own_client(db, user, id)
   _ = occupations.find(db, occupation_id)
   saved.goal = occupation_id
