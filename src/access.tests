@@ -1,4 +1,4 @@
-import calls { Seen }
+import calls { Edit, Seen }
 import server/access_test { Customer }
 import server/scenarios { TestClient, anonymous }
 import server/two_worlds
@@ -6,11 +6,15 @@ import ./account { joined, signed_in }
 import ./bookings { first_leg }
 import ./caseload
 import ./catalogue { Length, Occupation, Qualification }
+import ./client { Profile }
 import ./clients { amal }
+import ./example
+import ./handover
 import ./holdings
+import ./itinerary { Leg }
 import ./main { play }
 import ./people { invited }
-import ./plans
+import ./plans { aiming_for }
 import ./sample { Sample, day }
 import ./qualifications
 import ./occupations
@@ -54,16 +58,103 @@ test "only an admin can tell which address has been invited" with scenarios {
 test "nobody else can tell that a coach has a client" with scenarios {
   set_time_limit(10m)
   two_worlds.run(play, worlds => {
-    (sample, ann, bo, admin) = (Sample(), joined("ann"), joined("bo"), signed_in("admin"))
+    (sample, ann, bo, admin) =
+      (sample_with_results_today(), joined("ann"), joined("bo"), signed_in("admin"))
+    spare = add_course(sample.rita)
     _ = worlds.secretly(owner: ann, outsiders: [bo, sample.rita, admin], () => {
       added = ann.post_call(Server.clients.add(amal))
       id = ann.send(Server.caseload.list())[0].id
       ann.send(Server.holdings.add(id, sample.diploma))
+      ann.send(Server.holdings.add(id, spare))
       ann.send(Server.plans.choose(id, sample.electrician))
       ann.send(Server.bookings.book(id, sample.english, day(3, 8)))
+      ann.send(Server.bookings.record_result(id, book_today(ann, id, sample.safety), true))
+      ann.send(Server.bookings.record_result(id, book_today(ann, id, sample.exam), false))
       added
     })
+
+    // Only the client refers to this.
+    sample.rita.send(Server.qualifications.remove(spare, Seen.of(sample.qualification(spare))))
   })
+}
+
+// The scene above can't reach this, since it only loads into an empty catalogue.
+test "loading the example catalogue doesn't reveal a client" with scenarios {
+  set_time_limit(10m)
+  two_worlds.run(play, worlds => {
+    (ann, (rita, _)) = (joined("ann"), invited("rita", :researcher))
+    _ = worlds.secretly(
+      owner: ann,
+      outsiders: [rita],
+      () => ann.post_call(Server.clients.add(amal)),
+    )
+    rita.send(Server.example.load())
+  })
+}
+
+type Sequel = results | deleted | handed_on
+
+test "a former coach can't tell what became of a client whom they handed over" with scenarios {
+  set_time_limit(10m)
+  sequel = each(Sequel.results, :deleted, :handed_on)
+  two_worlds.run(play, worlds => {
+    (sample, (ann, ann_id), (bo, bo_id), (_, cy_id)) =
+      (sample_with_results_today(), invited("ann"), invited("bo"), invited("cy"))
+    id = aiming_for(ann, sample.electrician)
+    leg = book_today(ann, id, sample.safety)
+    ann.send(Server.handover.hand_over(id, bo_id))
+    _ = worlds.secretly(owner: bo, outsiders: [ann], () => match sequel {
+      :results => {
+        _ = bo.send(Server.clients.update(id, Edit.of(amal, Profile { ..amal, name: "Amal K" })))
+        bo.send(Server.bookings.record_result(id, leg, true))
+        bo.post_call(Server.bookings.record_result(id, book_today(bo, id, sample.exam), false))
+      }
+      :deleted => bo.post_call(Server.clients.remove(id, Seen.of(amal)))
+      :handed_on => bo.post_call(Server.handover.hand_over(id, cy_id))
+    })
+
+    // Ann still knows what her screens showed, so "someone has changed that" would tell her a lot.
+    replies = [
+      ann.post_call(Server.clients.profile(id)),
+      ann.post_call(Server.clients.update(id, Edit.of(amal, amal))),
+      ann.post_call(Server.clients.remove(id, Seen.of(amal))),
+      ann.post_call(Server.holdings.list(id)),
+      ann.post_call(Server.holdings.add(id, sample.safety)),
+      ann.post_call(Server.holdings.remove(id, sample.safety)),
+      ann.post_call(Server.plans.goal(id)),
+      ann.post_call(Server.plans.prospects(id)),
+      ann.post_call(Server.plans.choose(id, sample.electrician)),
+      ann.post_call(Server.bookings.book(id, sample.exam, day(3, 1))),
+      ann.post_call(Server.bookings.cancel(id, sample.safety, day(3, 1))),
+      ann.post_call(Server.bookings.record_result(id, leg, true)),
+      ann.post_call(Server.handover.hand_over(id, ann_id)),
+    ]
+    expect replies.all(reply => reply.contains("That isn't one of your clients."))
+    expect ann.send(Server.caseload.list()).is_empty()
+    _ = ann.post_call(Server.example.load())
+  })
+}
+
+// Safety and Exam need nothing else here, and begin and end today, so their results are due at
+// once.
+fn sample_with_results_today() -> Sample {
+  sample = Sample()
+  for id in [sample.safety, sample.exam] {
+    sample.change(id, it => {
+      it.length.count = 1
+      it.prerequisites = []
+      it.start_dates.push(day(3, 1))
+    })
+  }
+
+  sample
+}
+
+// Returns the course as the coach then sees it.
+fn book_today(coach: TestClient, id: Str, course_id: Str) -> Seen<Leg> {
+  coach.send(Server.bookings.book(id, course_id, day(3, 1)))
+  :planned(plan) = coach.send(Server.plans.goal(id)) else panic("they have no route")
+  Seen.of(plan.route.legs.first_where(leg => leg.id == course_id) else panic("it was just booked"))
 }
 
 // This is called for each of two coaches, on one server.
@@ -100,7 +191,7 @@ fn set_up_client(coach: TestClient, researcher: TestClient, name: Str) {
   (held, course, today) = (add_course(researcher), add_course(researcher), day(3, 1))
   title = "Job {"I".repeat(researcher.send(Server.occupations.list()).size)}"
   job = researcher.send(Server.occupations.add(Occupation { name: title, requirements: [course] }))
-  id = coach.send(Server.clients.add(client.Profile { name: "Client of {name}", budget: 100 }))
+  id = coach.send(Server.clients.add(Profile { name: "Client of {name}", budget: 100 }))
   coach.send(Server.holdings.add(id, held))
   coach.send(Server.plans.choose(id, job))
   booking = Server.bookings.book(id, course, today)
