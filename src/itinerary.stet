@@ -23,10 +23,16 @@ pub data Leg {
 
 pub data Itinerary { today: Date, legs: List<Leg>, fees: Money, end: Date? }
 
-// The legs are in the order that they start, and those with no date come last. The sort is stable,
-// so each still follows its prerequisites.
+// The sort is stable, so each leg still follows its prerequisites.
 pub fn Itinerary.new(route: Route, learner: Learner, today: Date) -> Itinerary {
   claim result.shows(route, today)
+
+  // The legs are in the order that they start, and those with no date come last.
+  claim every i in 1..result.legs.size {
+    if result.legs[i].session is some(later) {
+      result.legs[i - 1].session is some(earlier) and earlier.start <= later.start
+    }
+  }
 
   // A coach is never offered a date that's before the course's prerequisites end.
   claim every leg in result.legs {

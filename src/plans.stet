@@ -65,6 +65,11 @@ pub fn plan_for(db: State, courses: Syllabus, saved: Client, today: Date) -> Pla
       and promises.are_kept(plan.route, db, saved, aim.requirements, today)
   }
 
+  // A requirement is marked as missing just when they hold neither it nor an equivalent.
+  claim if result is some(plan) {
+    every it in plan.requirements { (it.cover is :missing) == promises.lacks(saved, it.id, db) }
+  }
+
   // What's left is the budget, less what's been spent and the fees of the courses that are shown.
   claim if result is some(plan) {
     plan.budget == saved.profile.budget

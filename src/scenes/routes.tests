@@ -42,6 +42,15 @@ test "courses are listed in the order that they start" {
     tab = ann.open_tab("/clients/{aiming_for(ann, sample.electrician)}")
     pick(tab, "Add something they hold", "IELTS (International)")
     expect tab.texts(css(".courses a")) == ["Safety", "Wiring", "Exam"]
+
+    // Sorting moved Wiring down the list, and it's still the one that Exam is said to wait for.
+    sample.change(sample.wiring, it => it.start_dates = [])
+    expect becomes_true(15s, () => figures(tab).starts_with("No date yet"))
+    expect tab.texts(css(".when")) == [
+      "1 Mar – 2 Mar 2027",
+      "No listed start date is late enough",
+      "Waiting for a date for Wiring",
+    ]
   })
 }
 
