@@ -43,13 +43,13 @@ pub fn Itinerary.new(route: Route, learner: Learner, today: Date) -> Itinerary {
 
   steps = route.steps.sorted_by(step => calendar.sort_key(step.session?.start))
   legs = steps.map(step => Leg(step, steps, learner, today))
+
+  // Each fact passes from the legs to the sorted steps, and from those to the route's.
   prove legs.map(leg => leg.id) == steps.map(step => step.course.id)
   proof permutation_map(steps, route.steps, step => step.course.id)
-  prove every i in 0..legs.size { legs[i].fee == steps[i].course.details.fee }
   prove legs.sum(leg => leg.fee) == steps.sum(step => step.course.details.fee)
   prove steps.sum(step => step.course.details.fee)
     == route.steps.sum(step => step.course.details.fee)
-  proof permutation_has_same_items(steps, route.steps)
   prove every i in 0..legs.size {
     legs[i].offers_possible_dates(steps[i], route.steps, learner)
   } by {

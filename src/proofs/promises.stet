@@ -16,16 +16,13 @@ pub proof fn follow_from_planner(
   learner = saved.as_learner(today)
   steps = planner.plan(courses, required, learner).steps
   legs = shown.legs
+
   permutation_distinct(legs.map(leg => leg.id), steps.map(step => step.course.id), id => id)
   prove charges_each_course_once(shown)
-  prove ends_with_last_course(shown)
-  prove every step in steps { db.qualifications.row(step.course.id) == step.course.details }
-  prove every course in courses.courses {
-    planner.lacks(learner, course) == lacks(saved, course.id, db)
-  }
 
+  // The planner's claims are about steps and a learner, so these restate them of the saved rows.
+  prove every step in steps { db.qualifications.row(step.course.id) == step.course.details }
   prove every step in steps { lacks(saved, step.course.id, db) }
-  prove skips_what_is_held(legs, db, saved)
   prove waits_for_prerequisites(legs, db)
   prove every id: Text {
     legs.any(leg => needs(leg.id, id, db))
@@ -36,13 +33,9 @@ pub proof fn follow_from_planner(
   prove every id: Text {
     if is_needed(id, legs, db, required) and lacks(saved, id, db) { legs.any(leg => leg.id == id) }
   } by {
-    if db.qualifications.row(id) is some(details) {
-      prove courses.courses.has(Course { id, details })
-      prove steps.any(step => step.course.id == id)
-    }
+    if db.qualifications.row(id) is some(details) { prove steps.any(step => step.course.id == id) }
   }
 
-  prove has_all_that_is_missing(legs, db, saved, required)
   prove every leg in legs {
     follows_catalogue(leg, db) and can_be_attended(leg, saved, today)
   } by {
