@@ -29,6 +29,7 @@ Routes:
 - A course that serves two requirements is scheduled once and charged once.
 - A route has every course that the client is missing, and no others.
 - A course that isn't booked is at its earliest possible date.
+- A session's fee is added to what a client has spent at most once.
 
 The catalogue:
 - No qualification is its own prerequisite, however long the chain.

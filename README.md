@@ -7,28 +7,45 @@ A charity's planner for getting refugees back into their trades. A researcher ke
 That needs Node 22.15 or later. Open http://127.0.0.1:8081 and sign in. To try it out, load the example catalogue from Occupations, and then add a client. Invite coaches and researchers from People, and `stet run` prints their mail. [NOTES.md](NOTES.md) has the rules and the open questions.
 
 ## What's proved
-`stet prove` shows this of the planner, for every catalogue and every client:
-- A route never includes something that the client holds, or holds an accepted equivalent of.
-- No course starts before its prerequisites end.
-- Each course is scheduled once, and the total is the sum of their fees.
-- A route has every missing course that the job or another of its courses needs, and no others.
-- A booking that still works is kept. Any other course is on its earliest possible date, and only lacks a date if none is possible.
+`stet prove` shows this of the route that the server sends a coach, for every saved catalogue and client:
+- It never includes something that the client holds, or holds an accepted equivalent of.
+- It has every missing course that the job or another of its courses needs, and no others, in the order that they start.
+- No course starts before its prerequisites end, whether they're on the route or were passed on the way.
+- Each course is there once, at the catalogue's fee. If it has a date, that's a listed one, and it lasts the listed length.
+- A booking that still works is kept. Any other course is on its earliest possible date once the client is free, and only lacks a date if none is possible. A session that has its result isn't planned again.
+- The finishing date is the last day of whichever course ends last. There's none if a course has no date.
+- The total is the sum of the courses' fees. What's to spare, or over, is exactly the budget less that total and what's been spent.
 
-And this of the whole server:
+The comparison of occupations and the list of clients leave none out, and give the same number of courses, finishing date and amount to spare as each route does. An occupation's own route is the planner's for someone who holds nothing.
+
+Of changes to a client:
+- A result is only accepted for a booked session, from its last day on, and never for one that's marked as having its result. It adds the catalogue's fee to what's been spent, marks the session, and adds the qualification just if they passed.
+- Booking, cancelling, choosing an occupation, and editing their holdings or their details each change only that part of the client, and a handover only changes their coach. So none of those removes that mark. A mutation that's added later needs its own claim.
+
+And of the whole server:
 - A saved client can only be read through one function, which gives them to their coach and to nobody else.
+- Nothing that happens to someone else's client changes the reply, or the refusal, when a user asks for any client's details, holdings, route or comparison, or for their own account. Their list has only their own clients.
 - Only their coach can change, hand over or delete a client.
 - A coach can't change the catalogue.
+- The check for circles always ends, and only refuses a catalogue whose prerequisites do go round in one.
+
+The proofs stop at what a query returns and what a mutation saves. They trust Stet's store and sign-in, and say nothing of a call that panics, or of how long a reply takes.
 
 ## What's only tested
-- Passing the saved catalogue and client to the planner, and all that's made of its answer: the timeline, the finishing date, the budget and every other figure on the page.
-- That nothing about a client reaches anyone else once it has been read. A test compares what another coach, a researcher and an admin are sent, with the client and without.
-- Bookings, results, who can receive a handover, and accounts.
-- That prerequisites never form a circle, and that the catalogue never refers to a removed entry. The server also checks both before it saves any change to the catalogue.
+- All that the page does: drawing the timeline, writing out the figures, and saying "The fees fit" when the amount to spare isn't negative.
+- Working out today's date in the charity's time zone.
+- The rest of a route and of the lists: which courses each one is said to wait for, the list of requirements, why a booking is ignored, a client's next course, and the order of the occupations.
+- That a valid change is accepted, which dates can be booked, who can take on or receive a client, and accounts.
+- That no other reply gives a client away. Tests compare what another coach, a researcher and an admin are sent, with a client who has bookings and results and without. Another does that for a former coach, as the new one records results, deletes the client or hands them on.
 
+## What's checked as it runs
+Before it saves a change, the server checks that prerequisites don't form a circle, that the catalogue doesn't refer to a removed entry, and that only an admin sets someone else's name. Those checks are tested too.
+
+## Running the tests
 `stet test --thorough --scripts` runs the tests. They include screens that are out of date, people acting at once, lost replies and crashes.
 
 ## Reading the code
-Start with src/catalogue.stet and src/client.stet for the data, src/planner.stet for the routes, and src/state.stet and src/access.stet for the rules. The page is in site/src/. Its tests are in src/scenes/, and beside the exports that they use.
+Start with src/catalogue.stet and src/client.stet for the data, src/planner.stet for the routes, and src/state.stet and src/access.stet for the rules. src/promises.stet says what's proved of a route, and src/privacy.stet of other people's clients. The page is in site/src/. Its tests are in src/scenes/, and beside the exports that they use.
 
 The page uses Stet's look, data tables, comboboxes, dialogs, menus, tabs, toasts and tooltips. It leaves out these parts:
 - extra/data_table for a route's courses, which are numbered to match the timeline, and so mustn't be sorted or paged.
