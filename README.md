@@ -29,7 +29,7 @@ And of the whole server:
 - A coach can't change the catalogue.
 - The check for circles always ends, and only refuses a catalogue whose prerequisites do go round in one.
 
-The proofs stop at what a query returns and what a mutation saves. They trust Stet's store and sign-in, and say nothing of a call that panics, or of how long a reply takes.
+The proofs stop at what a query returns and what a mutation saves. They trust Stet's store and sign-in, and say nothing of a call that panics, or of how long a reply takes. If a saved client had two bookings or two passes for one course, which no mutation makes, their route would follow just one.
 
 ## What's only tested
 - All that the page does: drawing the timeline, writing out the figures, and saying "The fees fit" when the amount to spare isn't negative.
