@@ -6,7 +6,7 @@ import ./clients
 import ./main { play }
 import ./plans { aiming_for }
 import ./sample { Sample, day }
-import ./scenes/helpers { figures, table_rows }
+import ./scenes/helpers { figures, pick, table_rows }
 import ./holdings
 
 fn book_on_page(tab: BrowserTab, course: Str, dates: Str) {
@@ -127,6 +127,16 @@ test "a course that's passed is held, and its fee comes out of the budget"
     expect figures(tab)
       == "13 Apr 2027 | after 1 course | £35.50 | £444.50 to spare | £480 | The fees fit"
     expect tab.texts(css("#about dd")) == ["£600", "£120"]
+  })
+}
+
+test "nothing waits for a passed course if the client holds its equivalent too"
+    with scenarios, test_tabs {
+  play(() => {
+    tab = at_end_of_english().0.open_tab("/clients")
+    for target in ["Amal", "Booking for English", "They passed", "Record it"] { tab.click(target) }
+    pick(tab, "Add something they hold", "IELTS (International)")
+    expect tab.texts(css(".when")) == ["4 Apr – 5 Apr 2027"]
   })
 }
 
