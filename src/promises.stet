@@ -23,6 +23,7 @@ pub spec fn are_kept(
     and has_only_what_is_needed(route.legs, db, required)
     and has_all_that_is_missing(route.legs, db, saved, required)
     and waits_for_prerequisites(route.legs, db)
+    and route.legs.all(leg => misses_no_earlier_date(leg, route.legs, db, saved, today))
     and charges_each_course_once(route)
     and ends_with_last_course(route)
 }
@@ -62,6 +63,45 @@ spec fn waits_for_prerequisites(legs: [Leg], db: State) -> Bool {
   }
 }
 
+// Unless they've booked it, nobody is kept waiting for a course that they could start sooner.
+spec fn misses_no_earlier_date(
+  leg: Leg,
+  legs: [Leg],
+  db: State,
+  saved: Client,
+  today: Date,
+) -> Bool {
+  if leg.stage is :open and db.qualifications.row(leg.id) is some(details) {
+    every day in details.start_dates {
+      if is_free_on(day, saved, today)
+          and not has_place(saved.taken, leg.id, day)
+          and details.prerequisites.all(id => is_met_before(day, id, legs, db, saved)) {
+        leg.session is some(session) and session.start <= day
+      }
+    }
+  }
+}
+
+spec fn is_free_on(day: Date, saved: Client, today: Date) -> Bool {
+  today <= day and if saved.profile.free_from is some(first) { first <= day }
+}
+
+// They hold an equivalent of this prerequisite, or else no course for it is still running by then.
+spec fn is_met_before(day: Date, id: Text, legs: [Leg], db: State, saved: Client) -> Bool {
+  has_equivalent(saved, id, db)
+    or ((every leg in legs {
+      if leg.id == id { leg.session is some(it) and it.end < day }
+    })
+      and every holding in saved.holdings {
+        if holding.id == id and holding.passed_on is some(end) { end < day }
+      })
+}
+
+spec fn has_equivalent(saved: Client, id: Text, db: State) -> Bool {
+  db.qualifications.row(id) is some(details)
+    and any holding in saved.holdings { details.equivalents.has(holding.id) }
+}
+
 spec fn charges_each_course_once(route: Itinerary) -> Bool {
   route.legs.all_distinct(leg => leg.id) and route.fees == route.legs.sum(leg => leg.fee)
 }
@@ -71,7 +111,7 @@ pub spec fn can_be_attended(leg: Leg, saved: Client, today: Date) -> Bool {
   if leg.session is some(session) {
     not has_place(saved.taken, leg.id, session.start)
       and if leg.stage is :open {
-        today <= session.start and if saved.profile.free_from is some(day) { day <= session.start }
+        is_free_on(session.start, saved, today)
       } else {
         has_place(saved.bookings, leg.id, session.start)
       }
