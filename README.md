@@ -10,7 +10,7 @@ That needs Node 22.15 or later. Open http://127.0.0.1:8081 and sign in. To try i
 `stet prove` shows this of the route that the server sends a coach, for every saved catalogue and client:
 - It never includes something that the client holds, or holds an accepted equivalent of.
 - It has every missing course that the job or another of its courses needs, and no others, in the order that they start.
-- No course starts before its prerequisites end, whether they're on the route or were passed on the way.
+- No course starts before its prerequisites end, whether they're on the route or were passed on the way. A prerequisite holds nothing up if the client has an accepted equivalent of it.
 - Each course is there once, at the catalogue's fee. If it has a date, that's a listed one, and it lasts the listed length.
 - A booking that still works is kept. Any other course is on its earliest possible date once the client is free, and only lacks a date if none is possible. A session that has its result isn't planned again.
 - The finishing date is the last day of whichever course ends last. There's none if a course has no date.

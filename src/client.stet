@@ -3,6 +3,7 @@ import json { Json }
 import time { Date }
 import ./catalogue { Amount, Day, Label, Money, Name, Notes }
 import ./planner { Learner }
+import ./syllabus { Syllabus }
 
 // The part that the coach types into a form. No course is planned before `free_from`. `spent` is
 // how much of the budget has gone, and rises whenever a course's result is recorded.
@@ -41,7 +42,13 @@ pub fn Client.hold(edit self, holding: Holding) {
   if not @holdings.any(other => other.id == holding.id) { @holdings.push(holding) }
 }
 
-pub fn Client.as_learner(self, today: Date) -> Learner {
+fn Client.holds_equivalent_of(self, id: Str, listed: Syllabus) -> Bool {
+  listed.courses.any(course => {
+    course.id == id and @holdings.any(holding => course.details.equivalents.has(holding.id))
+  })
+}
+
+pub fn Client.as_learner(self, listed: Syllabus, today: Date) -> Learner {
   // The planner is told of all that they hold, and of nothing else.
   claim every holding in @holdings { result.held.has(holding.id) }
   claim every id in result.held { @holdings.any(holding => holding.id == id) }
@@ -51,20 +58,29 @@ pub fn Client.as_learner(self, today: Date) -> Learner {
   claim if @profile.free_from is some(day) { day <= result.free_from }
   claim result.free_from == today or (@profile.free_from is some(day) and result.free_from == day)
 
-  // No booking, last day of a passed course, or session that they've taken is lost or made up.
+  // No booking, or session that they've taken, is lost or made up.
   claim every booking in @bookings { result.booked.has(booking.course_id) }
   claim every id, start in result.booked { has_place(@bookings, id, start) }
-  claim every holding in @holdings { holding.passed_on is none or result.finished.has(holding.id) }
-  claim every id, end in result.finished {
-    @holdings.any(holding => holding.id == id and holding.passed_on == end)
-  }
-
   claim every place in @taken { result.taken.has((place.course_id, place.start)) }
   claim every (id, start) in result.taken { has_place(@taken, id, start) }
 
+  // Nor is the last day of a passed course, but nothing waits for it if they hold an equivalent.
+  claim every holding in @holdings {
+    holding.passed_on is none
+      or @holds_equivalent_of(holding.id, listed)
+      or result.finished.has(holding.id)
+  }
+
+  claim every id, end in result.finished {
+    @holdings.any(holding => holding.id == id and holding.passed_on == end)
+      and not @holds_equivalent_of(id, listed)
+  }
+
   var finished = Map<Text, Date>()
   for holding in @holdings {
-    if holding.passed_on is some(end) { finished[holding.id] = end }
+    if holding.passed_on is some(end) and not @holds_equivalent_of(holding.id, listed) {
+      finished[holding.id] = end
+    }
   }
 
   free_from = if @profile.free_from is some(later) and later > today { later } else { today }

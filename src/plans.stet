@@ -61,7 +61,10 @@ pub fn plan_for(db: State, courses: Syllabus, saved: Client, today: Date) -> Pla
   // It shows the planner's route, for this client and the occupation that they chose.
   claim if result is some(plan) and aim_of(saved, db) is some(aim) {
     saved.goal == plan.occupation.id
-      and plan.route.shows(planner.plan(courses, aim.requirements, saved.as_learner(today)), today)
+      and plan.route.shows(
+        planner.plan(courses, aim.requirements, saved.as_learner(courses, today)),
+        today,
+      )
       and promises.are_kept(plan.route, db, saved, aim.requirements, today)
   }
 
@@ -79,7 +82,7 @@ pub fn plan_for(db: State, courses: Syllabus, saved: Client, today: Date) -> Pla
 
   id = try saved.goal
   occupation = try db.occupations.get(id)
-  learner = saved.as_learner(today)
+  learner = saved.as_learner(courses, today)
   route = planner.plan(courses, occupation.requirements, learner)
   shown = Itinerary(route, learner, today)
   proof promises.follow_from_planner(shown, db, courses, saved, occupation.requirements, today)
@@ -160,7 +163,7 @@ export query prospects(
           planner.plan(
             lookup.courses(db),
             aim.requirements,
-            client.as_learner(calendar.today(now, zone)),
+            client.as_learner(lookup.courses(db), calendar.today(now, zone)),
           ),
           client,
         )
@@ -168,7 +171,8 @@ export query prospects(
   }
 
   saved = access.own_client(db, user, id)
-  (courses, learner) = (lookup.courses(db), saved.as_learner(calendar.today(now, zone)))
+  courses = lookup.courses(db)
+  learner = saved.as_learner(courses, calendar.today(now, zone))
   found = db.occupations.all().to_list().map(((occupation_id, occupation)) => {
     route = planner.plan(courses, occupation.requirements, learner)
     Prospect {

@@ -10,10 +10,10 @@ pub proof fn follow_from_planner(
   today: Date,
 ) {
   require lookup.is_syllabus_of(courses, db)
-  require shown.shows(planner.plan(courses, required, saved.as_learner(today)), today)
+  require shown.shows(planner.plan(courses, required, saved.as_learner(courses, today)), today)
   claim are_kept(shown, db, saved, required, today)
 
-  learner = saved.as_learner(today)
+  learner = saved.as_learner(courses, today)
   steps = planner.plan(courses, required, learner).steps
   legs = shown.legs
 
@@ -37,10 +37,13 @@ pub proof fn follow_from_planner(
   }
 
   prove every leg in legs {
-    follows_catalogue(leg, db) and can_be_attended(leg, saved, today)
+    follows_catalogue(leg, db)
+      and can_be_attended(leg, saved, today)
+      and misses_no_earlier_date(leg, legs, db, saved, today)
   } by {
     if steps.first_where(it => leg.shows(it, today)) is some(step) {
-      well_timed_leg(leg, step, steps, db, saved, today)
+      well_timed_leg(leg, step, steps, db, courses, saved, today)
+      earliest_leg(leg, legs, step, steps, db, courses, saved, today)
     }
   }
 }
@@ -50,11 +53,32 @@ proof fn well_timed_leg(
   step: Step,
   steps: [Step],
   db: State,
+  courses: Syllabus,
   saved: Client,
   today: Date,
 ) {
   require leg.shows(step, today), db.qualifications.row(leg.id) == step.course.details
-  require planner.is_well_timed(step, steps, saved.as_learner(today))
+  require planner.is_well_timed(step, steps, saved.as_learner(courses, today))
   claim follows_catalogue(leg, db)
   claim can_be_attended(leg, saved, today)
+}
+
+proof fn earliest_leg(
+  leg: Leg,
+  legs: [Leg],
+  step: Step,
+  steps: [Step],
+  db: State,
+  courses: Syllabus,
+  saved: Client,
+  today: Date,
+) {
+  require lookup.is_syllabus_of(courses, db)
+  require leg.shows(step, today), db.qualifications.row(leg.id) == step.course.details
+  require planner.is_well_timed(step, steps, saved.as_learner(courses, today))
+  require every other in steps { legs.any(it => it.shows(other, today)) }
+
+  // A course that's on the route has no equivalent among their holdings.
+  require every other in steps { lacks(saved, other.course.id, db) }
+  claim misses_no_earlier_date(leg, legs, db, saved, today)
 }
