@@ -153,6 +153,18 @@ test "a course that isn't passed is planned again, and has to be paid for again"
   })
 }
 
+test "a course still waits for its prerequisite's last day once that result is corrected"
+    with scenarios, test_tabs {
+  result = each("They didn't pass", "They passed")
+  play(() => {
+    tab = at_end_of_english().0.open_tab("/clients")
+    for target in ["Amal", "Booking for English", result, "Record it"] { tab.click(target) }
+    if result == "They passed" { tab.click("Remove English") }
+    pick(tab, "Add something they hold", "English")
+    expect tab.texts(css(".when")) == ["12 Apr – 13 Apr 2027"]
+  })
+}
+
 test "a one-day course can't be planned or charged again on the day of its result" with scenarios {
   has_passed = each(true, false)
   play(() => {
