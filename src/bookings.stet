@@ -110,7 +110,8 @@ fn add_result(edit saved: Client, leg: Leg, has_passed: Bool) {
   saved.profile.spent = Amount.of(saved.profile.spent + leg.fee)
     else fail calls.invalid("That would take what they've spent over 1,000,000.")
 
-  saved.taken += saved.bookings.filter(booking => booking.course_id == leg.id)
+  places = saved.bookings.filter(booking => booking.course_id == leg.id)
+  saved.taken += places.map(place => Booking { ..place, ended_on: leg.session?.end })
   saved.bookings.retain(booking => booking.course_id != leg.id)
   if has_passed {
     saved.hold(Holding { id: leg.id, name: leg.name, passed_on: leg.session?.end })
@@ -145,7 +146,9 @@ spec fn is_charged_once(leg: Leg, before: Client, after: Client) -> Bool {
     and after.profile.spent == before.profile.spent + leg.fee
     and after.profile.budget == before.profile.budget
     and leg.session is some(session)
-    and has_place(after.taken, leg.id, session.start)
+    and after.taken.any(
+      it => it.course_id == leg.id and it.start == session.start and it.ended_on == session.end
+    )
     and before.taken.all(place => after.taken.has(place))
     and after.bookings == before.bookings.filter(booking => booking.course_id != leg.id)
 }

@@ -23,8 +23,9 @@ pub Profile is Json
 // from the catalogue. `passed_on` is the last day of the course, if that was part of their route.
 pub data Holding { id: Text, name: Text, passed_on: Date? = none }
 
-// A place on a course. A client has at most one on each.
-pub data Booking { course_id: Text, name: Text, start: Day }
+// A place on a course. A client has at most one on each. Its last day follows the catalogue's
+// length, until its result is recorded and that day is kept in `ended_on`.
+pub data Booking { course_id: Text, name: Text, start: Day, ended_on: Date? = none }
 
 pub spec fn has_place(places: [Booking], course_id: Str, start: Date) -> Bool {
   any place in places { place.course_id == course_id and place.start == start }

@@ -23,6 +23,7 @@ pub spec fn are_kept(
     and has_only_what_is_needed(route.legs, db, required)
     and has_all_that_is_missing(route.legs, db, saved, required)
     and waits_for_prerequisites(route.legs, db)
+    and route.legs.all(leg => waits_for_courses_taken(leg, db, saved))
     and route.legs.all(leg => misses_no_earlier_date(leg, route.legs, db, saved, today))
     and charges_each_course_once(route)
     and ends_with_last_course(route)
@@ -63,6 +64,15 @@ spec fn waits_for_prerequisites(legs: [Leg], db: State) -> Bool {
   }
 }
 
+// That goes for a prerequisite that they've already taken too, however its result was recorded.
+spec fn waits_for_courses_taken(leg: Leg, db: State, saved: Client) -> Bool {
+  if leg.session is some(session) and db.qualifications.row(leg.id) is some(details) {
+    every id in details.prerequisites {
+      has_equivalent(saved, id, db) or has_left_before(session.start, id, saved)
+    }
+  }
+}
+
 // Unless they've booked it, nobody is kept waiting for a course that they could start sooner.
 spec fn misses_no_earlier_date(
   leg: Leg,
@@ -91,10 +101,17 @@ spec fn is_met_before(day: Date, id: Text, legs: [Leg], db: State, saved: Client
   has_equivalent(saved, id, db)
     or ((every leg in legs {
       if leg.id == id { leg.session is some(it) and it.end < day }
-    })
-      and every holding in saved.holdings {
-        if holding.id == id and holding.passed_on is some(end) { end < day }
-      })
+    }) and has_left_before(day, id, saved))
+}
+
+// Each session of this course that they've taken was over by then.
+spec fn has_left_before(day: Date, id: Text, saved: Client) -> Bool {
+  (every place in saved.taken {
+    if place.course_id == id and place.ended_on is some(end) { end < day }
+  })
+    and every holding in saved.holdings {
+      if holding.id == id and holding.passed_on is some(end) { end < day }
+    }
 }
 
 spec fn has_equivalent(saved: Client, id: Text, db: State) -> Bool {
