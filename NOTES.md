@@ -45,6 +45,7 @@ The catalogue:
 - A route ignores a booking, and says why, if its date is no longer listed, it would start before its prerequisites end, or the course isn't needed. So a researcher should leave past dates in place.
 - A booked course's result can be recorded from its last day on. Its fee, as the catalogue then has it, is added once to what's been spent, whether or not the client passed. The coach can correct that amount.
 - Once a session's result is recorded, that session is never planned or booked for that client again, even on the same day. To correct a wrong result, the coach adds or removes the holding.
+- Whatever a session's result, the courses that need it wait until after its last day, unless the client holds an accepted equivalent.
 - No two qualifications or occupations have the same name, and no two credentials have the same name and origin. Case doesn't count.
 - A researcher can remove an entry that only clients refer to, since a refusal would reveal them. A removed holding then counts for nothing, a removed occupation has to be chosen afresh, and the coach is told of both.
 - A client can only be handed to a coach or an admin who can sign in. Everyone who is signed in can see those people's names and email addresses.

@@ -10,7 +10,7 @@ That needs Node 22.15 or later. Open http://127.0.0.1:8081 and sign in. To try i
 `stet prove` shows this of the route that the server sends a coach, for every saved catalogue and client:
 - It never includes something that the client holds, or holds an accepted equivalent of.
 - It has every missing course that the job or another of its courses needs, and no others, in the order that they start.
-- No course starts before its prerequisites end, whether they're on the route or were passed on the way. A prerequisite holds nothing up if the client has an accepted equivalent of it.
+- No course starts before its prerequisites end, whether they're on the route or have had their result, even one that was then corrected. A prerequisite holds nothing up if the client has an accepted equivalent of it.
 - Each course is there once, at the catalogue's fee. If it has a date, that's a listed one, and it lasts the listed length.
 - A booking that still works is kept. Any other course is on its earliest possible date once the client is free, and only lacks a date if none is possible. A session that has its result isn't planned again.
 - The finishing date is the last day of whichever course ends last. There's none if a course has no date.
@@ -19,7 +19,7 @@ That needs Node 22.15 or later. Open http://127.0.0.1:8081 and sign in. To try i
 The comparison of occupations and the list of clients leave none out, and give the same number of courses, finishing date and amount to spare as each route does. An occupation's own route is the planner's for someone who holds nothing.
 
 Of changes to a client:
-- A result is only accepted for a booked session, from its last day on, and never for one that's marked as having its result. It adds the catalogue's fee to what's been spent, marks the session, and adds the qualification just if they passed.
+- A result is only accepted for a booked session, from its last day on, and never for one that's marked as having its result. It adds the catalogue's fee to what's been spent, marks the session with its last day, and adds the qualification just if they passed.
 - Booking, cancelling, choosing an occupation, and editing their holdings or their details each change only that part of the client, and a handover only changes their coach. So none of those removes that mark. A mutation that's added later needs its own claim.
 
 And of the whole server:
@@ -29,7 +29,7 @@ And of the whole server:
 - A coach can't change the catalogue.
 - The check for circles always ends, and only refuses a catalogue whose prerequisites do go round in one.
 
-The proofs stop at what a query returns and what a mutation saves. They trust Stet's store and sign-in, and say nothing of a call that panics, or of how long a reply takes. If a saved client had two bookings or two passes for one course, which no mutation makes, their route would follow just one.
+The proofs stop at what a query returns and what a mutation saves. They trust Stet's store and sign-in, and say nothing of a call that panics, or of how long a reply takes. If a saved client had two bookings for one course, which no mutation makes, their route would follow just one.
 
 ## What's only tested
 - All that the page does: drawing the timeline, writing out the figures, and saying "The fees fit" when the amount to spare isn't negative.

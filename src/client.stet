@@ -43,6 +43,11 @@ pub fn Client.hold(edit self, holding: Holding) {
   if not @holdings.any(other => other.id == holding.id) { @holdings.push(holding) }
 }
 
+spec fn Client.finished_on(self, id: Text, end: Date) -> Bool {
+  @taken.any(place => place.course_id == id and place.ended_on == end)
+    or @holdings.any(holding => holding.id == id and holding.passed_on == end)
+}
+
 fn Client.holds_equivalent_of(self, id: Str, listed: Syllabus) -> Bool {
   listed.courses.any(course => {
     course.id == id and @holdings.any(holding => course.details.equivalents.has(holding.id))
@@ -65,31 +70,24 @@ pub fn Client.as_learner(self, listed: Syllabus, today: Date) -> Learner {
   claim every place in @taken { result.taken.has((place.course_id, place.start)) }
   claim every (id, start) in result.taken { has_place(@taken, id, start) }
 
-  // Nor is the last day of a passed course, but nothing waits for it if they hold an equivalent.
-  claim every holding in @holdings {
-    holding.passed_on is none
-      or @holds_equivalent_of(holding.id, listed)
-      or result.finished.has(holding.id)
-  }
-
-  claim every id, end in result.finished {
-    @holdings.any(holding => holding.id == id and holding.passed_on == end)
-      and not @holds_equivalent_of(id, listed)
-  }
-
-  var finished = Map<Text, Date>()
-  for holding in @holdings {
-    if holding.passed_on is some(end) and not @holds_equivalent_of(holding.id, listed) {
-      finished[holding.id] = end
+  // Nor is the last day of a course, but nothing waits for it if they hold an equivalent.
+  claim every id: Text {
+    every end: Date {
+      result.finished.has((id, end))
+        == (@finished_on(id, end) and not @holds_equivalent_of(id, listed))
     }
   }
+
+  // A pass from before sessions kept their last days is only known by its holding.
+  last_days = @taken.filter_map(place => place.ended_on.map(end => (place.course_id, end)))
+    + @holdings.filter_map(holding => holding.passed_on.map(end => (holding.id, end)))
 
   free_from = if @profile.free_from is some(later) and later > today { later } else { today }
   Learner {
     held: @holdings.map(holding => holding.id),
     free_from,
     booked: Map.of(@bookings, booking => (booking.course_id, booking.start)),
-    finished,
+    finished: last_days.filter(((id, _)) => not @holds_equivalent_of(id, listed)),
     taken: @taken.map(place => (place.course_id, place.start)),
   }
 }

@@ -8,7 +8,7 @@ pub data Learner {
   held: List<Text> = [],  // the ids of local qualifications and foreign credentials
   free_from: Date,
   booked: Map<Text, Day> = Map(),     // the start of each course on which they have a place
-  finished: Map<Text, Date> = Map(),  // the end of each course that they passed on the way
+  finished: List<(Text, Date)> = [],  // the course and end of each session that others wait for
   taken: List<(Text, Day)> = [],      // the course and start of each session that has its result
 }
 
@@ -47,8 +47,10 @@ pub fn plan(syllabus: Syllabus, required: [Text], learner: Learner) -> Route {
   }
 
   claim every step in result.steps {
-    every id in step.course.details.prerequisites {
-      if learner.finished.get(id) is some(end) and step.session is some(later) { end < later.start }
+    every (id, end) in learner.finished {
+      if step.course.details.prerequisites.has(id) and step.session is some(later) {
+        end < later.start
+      }
     }
   }
 
@@ -129,8 +131,8 @@ pub fn possible_dates(course: Course, steps: [Step], learner: Learner) -> List<D
   course.details.start_dates.filter(day => {
     awaited.all(step => step.ends_before(day))
       and not learner.taken.any(((id, start)) => start == day and id == course.id)
-      and not course.details.prerequisites.any(
-        id => learner.finished.get(id) is some(end) and day <= end
+      and not learner.finished.any(
+        ((id, end)) => day <= end and course.details.prerequisites.has(id)
       )
   })
 }
@@ -152,8 +154,8 @@ pub spec fn is_possible(course: Course, day: Day, steps: [Step], learner: Learne
         other.session is some(earlier) and earlier.end < day
       }
     }
-    and every id in course.details.prerequisites {
-      if learner.finished.get(id) is some(end) { end < day }
+    and every (id, end) in learner.finished {
+      if course.details.prerequisites.has(id) { end < day }
     }
 }
 

@@ -102,8 +102,7 @@ test "a booking is ignored if its date isn't listed, or is before a prerequisite
 }
 
 test "a course doesn't start on the last day of a prerequisite that has just been passed" {
-  var learner = Learner { held: ["english"], free_from: day(11) }
-  learner.finished["english"] = day(11)
+  learner = Learner { held: ["english"], free_from: day(11), finished: [("english", day(11))] }
   expect summary(plan(trade(), ["wiring"], learner)) == "wiring 15-19"
 }
 

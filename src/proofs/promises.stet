@@ -39,11 +39,12 @@ pub proof fn follow_from_planner(
   prove every leg in legs {
     follows_catalogue(leg, db)
       and can_be_attended(leg, saved, today)
+      and waits_for_courses_taken(leg, db, saved)
       and misses_no_earlier_date(leg, legs, db, saved, today)
   } by {
     if steps.first_where(it => leg.shows(it, today)) is some(step) {
       well_timed_leg(leg, step, steps, db, courses, saved, today)
-      earliest_leg(leg, legs, step, steps, db, courses, saved, today)
+      leg_after_prerequisites(leg, legs, step, steps, db, courses, saved, today)
     }
   }
 }
@@ -63,7 +64,7 @@ proof fn well_timed_leg(
   claim can_be_attended(leg, saved, today)
 }
 
-proof fn earliest_leg(
+proof fn leg_after_prerequisites(
   leg: Leg,
   legs: [Leg],
   step: Step,
@@ -80,5 +81,17 @@ proof fn earliest_leg(
 
   // A course that's on the route has no equivalent among their holdings.
   require every other in steps { lacks(saved, other.course.id, db) }
+  claim waits_for_courses_taken(leg, db, saved)
   claim misses_no_earlier_date(leg, legs, db, saved, today)
+
+  // The planner waits for just the days that the promises do.
+  finished = saved.as_learner(courses, today).finished
+  prove every id: Text {
+    every day: Date {
+      (has_equivalent(saved, id, db) or has_left_before(day, id, saved))
+        == every (other, end) in finished {
+          if other == id { end < day }
+        }
+    }
+  }
 }
