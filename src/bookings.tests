@@ -200,6 +200,52 @@ test "the list shows a result that's due, even behind a longer course" with scen
   })
 }
 
+// Books Amal on English and Safety, and waits until both have ended.
+fn after_english_and_safety() -> (Sample, TestClient, Text) {
+  (sample, ann) = (Sample(), joined("ann"))
+  id = aiming_for(ann, sample.labourer)
+  sample.change(sample.safety, it => it.start_dates.push(day(6, 7)))
+  ann.send(Server.bookings.book(id, sample.english, day(3, 8)))
+  ann.send(Server.bookings.book(id, sample.safety, day(4, 12)))
+  wait(24h * 44)  // until 14 April
+  (sample, signed_in("ann"), id)
+}
+
+fn record_on_page(tab: BrowserTab, course: Str, has_passed: Bool) {
+  tab.click("Booking for {course}")
+  tab.click(role(:menuitem, if has_passed { "They passed" } else { "They didn't pass" }))
+  tab.click("Record it")
+}
+
+test "a prerequisite's result can be recorded after that of the course that needed it"
+    with scenarios, test_tabs {
+  play(() => {
+    (_, ann, id) = after_english_and_safety()
+    tab = ann.open_tab("/clients/{id}")
+    record_on_page(tab, "Safety", true)
+    record_on_page(tab, "English", true)
+    expect tab.texts(css(".holding small")) == ["Passed on 13 Apr 2027", "Passed on 4 Apr 2027"]
+    expect tab.texts(css("#about dd")) == ["£600", "£155.50"] and tab.count(css(".warning")) == 0
+  })
+}
+
+test "a new booking doesn't replace one whose result is due" with scenarios, test_tabs {
+  play(() => {
+    (sample, ann, id) = after_english_and_safety()
+    tab = ann.open_tab("/clients/{id}")
+    record_on_page(tab, "English", false)
+    rebooking = Server.bookings.book(id, sample.safety, day(6, 7))
+    expect ann.send(rebooking) fails e
+      and e.message
+        == "First record the result of their earlier place on Safety, or remove that booking."
+
+    tab.click("Booking for Safety")
+    tab.click(role(:menuitem, "Remove the booking"))
+    ann.send(rebooking)
+    expect ann.send(Server.clients.profile(id)).spent == 120
+  })
+}
+
 test "a result that's recorded from two screens at once is charged once" with scenarios {
   play(() => {
     (ann, id) = at_end_of_english()
