@@ -1,7 +1,9 @@
+import calls { Edit }
 import tasks
 import test_tabs { BrowserTab, css, role }
 import server/scenarios { TestClient, becomes_true, wait }
 import ./account { joined, signed_in }
+import ./client { Profile }
 import ./clients
 import ./main { play }
 import ./plans { aiming_for }
@@ -265,5 +267,56 @@ test "a result is charged once, even if the server crashes or its disk fails" wi
     _ = simulate(() => same_call.post_call(recording))
     same_call.send(recording)
     expect ann.send(Server.clients.profile(id)).spent == 120
+  })
+}
+
+// ## Whatever happens in between
+
+type Which = english | wiring | safety
+type Upset = other_job | date_unlisted(Which) | held_already(Which) | equivalent_found | free_later
+
+// `first` and `is_backward` give each order in which the three results could be recorded.
+data Ending { first: Which, is_backward: Bool, passes: [Bool; 3] }
+
+test "each booked course that has ended is paid for once, whatever has become of the route" (
+  upsets: [Upset?; 2],
+  ending: Ending,
+) with scenarios, test_tabs {
+  set_time_limit(2m)
+  play(() => {
+    (sample, ann) = (Sample(), joined("ann"))
+    id = aiming_for(ann, sample.electrician)
+    courses = [sample.english, sample.wiring, sample.safety]
+    for i, start in [day(3, 8), day(4, 5), day(4, 12)] {
+      ann.send(Server.bookings.book(id, courses[i], start))
+    }
+
+    for upset in upsets {
+      match upset else continue {
+        :other_job => ann.send(Server.plans.choose(id, sample.labourer))
+        :date_unlisted(which) => sample.change(courses[Int(which)], it => it.start_dates = [])
+        :held_already(which) => ann.send(Server.holdings.add(id, courses[Int(which)]))
+        :equivalent_found => ann.send(Server.holdings.add(id, sample.ielts))
+        :free_later => {
+          saved = ann.send(Server.clients.profile(id))
+          _ = ann.send(Server.clients.update(id, Edit.of(saved, Profile {
+            ..saved,
+            free_from: day(9, 1),
+          })))
+        }
+      }
+    }
+
+    wait(24h * 55)  // until 25 April, which is Wiring's last day
+    tab = signed_in("ann").open_tab("/clients/{id}")
+    for turn in 0..3 {
+      at = (Int(ending.first) + turn * (if ending.is_backward { 2 } else { 1 })) % 3
+      name = ["English", "Wiring", "Safety"][at]
+      record_on_page(tab, name, ending.passes[at])
+      expect tab.is_visible("Remove {name}")
+        == (ending.passes[at] or upsets.has(:held_already(Which.all[at])))
+    }
+
+    expect tab.texts(css("#about dd"))[1] == "£605.50" and tab.count(css(".alert.warning")) == 0
   })
 }
