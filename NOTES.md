@@ -43,7 +43,8 @@ The catalogue:
 - Fees fit if they're no more than the budget less what's been spent. A route that doesn't fit can still be chosen and booked.
 - A coach can record a booking for any possible date, including a session that's already running. The route then keeps that date, even once it has passed.
 - A route ignores a booking, and says why, if its date is no longer listed, it would start before its prerequisites end, or the course isn't needed. So a researcher should leave past dates in place.
-- A booked course's result can be recorded from its last day on. Its fee, as the catalogue then has it, is added once to what's been spent, whether or not the client passed. The coach can correct that amount.
+- A booked course's result can be recorded from its last day on, in any order, and even if the route ignores the booking. Its fee, as the catalogue then has it, is added once to what's been spent, whether or not the client passed. The coach can correct that amount.
+- A new booking replaces an ignored one for the same course. But if that one has ended, the coach first has to record its result or remove it.
 - Once a session's result is recorded, that session is never planned or booked for that client again, even on the same day. To correct a wrong result, the coach adds or removes the holding.
 - Whatever a session's result, the courses that need it wait until after its last day, unless the client holds an accepted equivalent.
 - No two qualifications or occupations have the same name, and no two credentials have the same name and origin. Case doesn't count.

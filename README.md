@@ -19,7 +19,9 @@ That needs Node 22.15 or later. Open http://127.0.0.1:8081 and sign in. To try i
 The comparison of occupations and the list of clients leave none out, and give the same number of courses, finishing date and amount to spare as each route does. An occupation's own route is the planner's for someone who holds nothing.
 
 Of changes to a client:
-- A result is only accepted for a booked session, from its last day on, and never for one that's marked as having its result. It adds the catalogue's fee to what's been spent, marks the session with its last day, and adds the qualification just if they passed.
+- A booked session's result is accepted from its last day on, and only once, even if the route no longer uses that booking. The course has to be in the catalogue still, the coach's screen up to date, and what's been spent within its limit.
+- A result adds the catalogue's fee to what's been spent, marks the session with its last day, and adds the qualification just if they passed.
+- A new booking never replaces one whose result is due.
 - Booking, cancelling, choosing an occupation, and editing their holdings or their details each change only that part of the client, and a handover only changes their coach. So none of those removes that mark. A mutation that's added later needs its own claim.
 
 And of the whole server:
@@ -32,10 +34,10 @@ And of the whole server:
 The proofs stop at what a query returns and what a mutation saves. They trust Stet's store and sign-in, and say nothing of a call that panics, or of how long a reply takes. If a saved client had two bookings for one course, which no mutation makes, their route would follow just one.
 
 ## What's only tested
-- All that the page does: drawing the timeline, writing out the figures, and saying "The fees fit" when the amount to spare isn't negative.
+- All that the page does: drawing the timeline, writing out the figures, offering each result that's due, and saying "The fees fit" when the amount to spare isn't negative.
 - Working out today's date in the charity's time zone.
 - The rest of a route and of the lists: which courses each one is said to wait for, the list of requirements, why a booking is ignored, a client's next course, and the order of the occupations.
-- That a valid change is accepted, which dates can be booked, who can take on or receive a client, and accounts.
+- That a valid change other than a result is accepted, which dates can be booked, who can take on or receive a client, and accounts.
 - That no other reply gives a client away. Tests compare what another coach, a researcher and an admin are sent, with a client who has bookings and results and without. Another does that for a former coach, as the new one records results, deletes the client or hands them on.
 
 ## What's checked as it runs

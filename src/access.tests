@@ -3,7 +3,7 @@ import server/access_test { Customer }
 import server/scenarios { TestClient, anonymous }
 import server/two_worlds
 import ./account { joined, signed_in }
-import ./bookings { first_leg }
+import ./bookings { first_leg, result_of }
 import ./caseload
 import ./catalogue { Length, Occupation, Qualification }
 import ./client { Profile }
@@ -11,10 +11,10 @@ import ./clients { amal }
 import ./example
 import ./handover
 import ./holdings
-import ./itinerary { Leg }
 import ./main { play }
 import ./people { invited }
 import ./plans { aiming_for }
+import ./results { DueResult }
 import ./sample { Sample, day }
 import ./qualifications
 import ./occupations
@@ -151,10 +151,12 @@ fn sample_with_results_today() -> Sample {
 }
 
 // Returns the course as the coach then sees it.
-fn book_today(coach: TestClient, id: Str, course_id: Str) -> Seen<Leg> {
+fn book_today(coach: TestClient, id: Str, course_id: Str) -> Seen<DueResult> {
   coach.send(Server.bookings.book(id, course_id, day(3, 1)))
   :planned(plan) = coach.send(Server.plans.goal(id)) else panic("they have no route")
-  Seen.of(plan.route.legs.first_where(leg => leg.id == course_id) else panic("it was just booked"))
+  result_of(
+    plan.route.legs.first_where(leg => leg.id == course_id) else panic("it was just booked")
+  )
 }
 
 // This is called for each of two coaches, on one server.
@@ -198,5 +200,5 @@ fn set_up_client(coach: TestClient, researcher: TestClient, name: Str) {
   coach.send(booking)
   coach.send(Server.bookings.cancel(id, course, today))
   coach.send(booking)
-  coach.send(Server.bookings.record_result(id, Seen.of(first_leg(coach, id)), false))
+  coach.send(Server.bookings.record_result(id, result_of(first_leg(coach, id)), false))
 }

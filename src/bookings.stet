@@ -11,7 +11,7 @@ import ./client { Booking, Client, Holding, has_place }
 import ./itinerary { Leg }
 import ./lookup
 import ./plans
-import ./promises
+import ./results { DueResult }
 import ./state { State }
 
 export mutation book(
@@ -33,11 +33,25 @@ export mutation book(
       and after.bookings == before.bookings.filter(it => it.course_id != course_id) + [added]
   }
 
+  // A session that they may have sat is never dropped, along with its fee, to make way.
+  claim if succeeds and (old db).client(id) is some(before) {
+    every it: DueResult {
+      if results.is_due(it, old db, before, calendar.today(now, zone)) { it.course_id != course_id }
+    }
+  }
+
   var saved = access.own_client(db, user, id)
-  leg = find_leg(db, saved, course_id, calendar.today(now, zone))
+  today = calendar.today(now, zone)
+  leg = find_leg(db, saved, course_id, today)
   if leg.stage is not :open { fail calls.invalid("{leg.name} is already booked.") }
   if not leg.bookable.any(session => session.start == start) {
     fail calls.invalid("That date for {leg.name} is no longer possible.")
+  }
+
+  if results.due(db, saved, today).any(it => it.course_id == course_id) {
+    fail calls.invalid(
+      "First record the result of their earlier place on {leg.name}, or remove that booking."
+    )
   }
 
   // This replaces any earlier booking, which must have stopped working.
@@ -74,15 +88,15 @@ export mutation record_result(
   now: Now,
   zone: ServerZone,
   id: Text,
-  seen: Seen<Leg>,
+  seen: Seen<DueResult>,
   has_passed: Bool,
 ) {
-  // The fee and the dates that the coach saw are the catalogue's, and the last day has come.
-  claim if succeeds {
-    promises.follows_catalogue(seen.value, db)
-      and seen.value.session is some(session)
-      and session.end <= calendar.today(now, zone)
-  }
+  // Their coach can record just the results that are due, whatever the route has become.
+  claim succeeds
+    == (access.own_client(old db, user, id) returns before
+      and results.is_due(seen.value, old db, before, calendar.today(now, zone))
+      and (seen.check_unchanged(seen.value) returns _)
+      and before.profile.spent + seen.value.fee <= 1_000_000)
 
   claim if succeeds {
     (old db).client(id) is some(before)
@@ -92,41 +106,33 @@ export mutation record_result(
   }
 
   var saved = access.own_client(db, user, id)
-  leg = find_leg(db, saved, seen.value.id, calendar.today(now, zone))
-  seen.check_unchanged(leg)
-  if leg.stage is not :ended {
-    fail calls.invalid("A result can only be recorded for a booked course, from its last day on.")
-  }
+  (course_id, start) = (seen.value.course_id, seen.value.session.start)
+  all_due = results.due(db, saved, calendar.today(now, zone))
+  due = all_due.first_where(it => it.course_id == course_id and it.session.start == start)
+    else fail calls.invalid("A booked course's result can be recorded once, from its last day on.")
 
-  add_result(edit saved, leg, has_passed)
+  seen.check_unchanged(due)
+  add_result(edit saved, due, has_passed)
   db.clients.put(id, Private(user.id, saved))
 }
 
-fn add_result(edit saved: Client, leg: Leg, has_passed: Bool) {
-  proved require awaits_result(leg, saved) and saved.holdings.all(holding => holding.id != leg.id)
-  claim if succeeds { is_charged_once(leg, old saved, saved) }
-  claim if succeeds { is_held_if_passed(leg, has_passed, old saved, saved) }
+fn add_result(edit saved: Client, due: DueResult, has_passed: Bool) {
+  proved require has_place(saved.bookings, due.course_id, due.session.start)
+  claim if succeeds { is_charged_once(due, old saved, saved) }
+  claim if succeeds { is_held_if_passed(due, has_passed, old saved, saved) }
 
-  saved.profile.spent = Amount.of(saved.profile.spent + leg.fee)
+  saved.profile.spent = Amount.of(saved.profile.spent + due.fee)
     else fail calls.invalid("That would take what they've spent over 1,000,000.")
 
-  places = saved.bookings.filter(booking => booking.course_id == leg.id)
-  saved.taken += places.map(place => Booking { ..place, ended_on: leg.session?.end })
-  saved.bookings.retain(booking => booking.course_id != leg.id)
+  places = saved.bookings.filter(booking => booking.course_id == due.course_id)
+  saved.taken += places.map(place => Booking { ..place, ended_on: due.session.end })
+  saved.bookings.retain(booking => booking.course_id != due.course_id)
   if has_passed {
-    saved.hold(Holding { id: leg.id, name: leg.name, passed_on: leg.session?.end })
+    saved.hold(Holding { id: due.course_id, name: due.name, passed_on: due.session.end })
   }
 }
 
 fn find_leg(db: State, saved: Client, course_id: Str, today: Date) -> Leg {
-  claim if succeeds {
-    result.id == course_id
-      and promises.follows_catalogue(result, db)
-      and promises.can_be_attended(result, saved, today)
-      and promises.lacks(saved, result.id, db)
-      and if result.stage is :ended { result.session is some(session) and session.end <= today }
-  }
-
   plan = plans.plan_for(db, lookup.courses(db), saved, today)
   plan?.route.legs.first_where(leg => leg.id == course_id)
     else fail calls.invalid("That course is no longer on their route.")
@@ -134,28 +140,22 @@ fn find_leg(db: State, saved: Client, course_id: Str, today: Date) -> Leg {
 
 // ## What the claims mean
 
-spec fn awaits_result(leg: Leg, saved: Client) -> Bool {
-  leg.session is some(session)
-    and has_place(saved.bookings, leg.id, session.start)
-    and not has_place(saved.taken, leg.id, session.start)
-}
-
-// The session hadn't been charged before, and is now marked so that it can't be again.
-spec fn is_charged_once(leg: Leg, before: Client, after: Client) -> Bool {
-  awaits_result(leg, before)
-    and after.profile.spent == before.profile.spent + leg.fee
+// The session's fee is spent, and the session is marked so that it's never due again.
+spec fn is_charged_once(due: DueResult, before: Client, after: Client) -> Bool {
+  after.profile.spent == before.profile.spent + due.fee
     and after.profile.budget == before.profile.budget
-    and leg.session is some(session)
-    and after.taken.any(
-      it => it.course_id == leg.id and it.start == session.start and it.ended_on == session.end
-    )
+    and after.taken.any(it => {
+      it.course_id == due.course_id
+        and it.start == due.session.start
+        and it.ended_on == due.session.end
+    })
     and before.taken.all(place => after.taken.has(place))
-    and after.bookings == before.bookings.filter(booking => booking.course_id != leg.id)
+    and after.bookings == before.bookings.filter(booking => booking.course_id != due.course_id)
 }
 
-spec fn is_held_if_passed(leg: Leg, has_passed: Bool, before: Client, after: Client) -> Bool {
-  earned = Holding { id: leg.id, name: leg.name, passed_on: leg.session?.end }
-  if has_passed {
+spec fn is_held_if_passed(due: DueResult, has_passed: Bool, before: Client, after: Client) -> Bool {
+  earned = Holding { id: due.course_id, name: due.name, passed_on: due.session.end }
+  if has_passed and before.holdings.all(holding => holding.id != due.course_id) {
     after.holdings == before.holdings + [earned]
   } else {
     after.holdings == before.holdings

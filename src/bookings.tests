@@ -105,13 +105,19 @@ pub fn first_leg(coach: TestClient, id: Str) -> Leg {
   plan.route.legs[0]
 }
 
+// What a coach's page sends to record this course's result.
+pub fn result_of(leg: Leg) -> Seen<DueResult> {
+  session = leg.session else panic("it has no date")
+  Seen.of(DueResult { course_id: leg.id, name: leg.name, session, fee: leg.fee })
+}
+
 // Books Amal on English, and waits for its last day. Returns her coach and her id.
 fn at_end_of_english() -> (TestClient, Text) {
   (sample, ann) = (Sample(), joined("ann"))
   id = aiming_for(ann, sample.labourer)
   ann.send(Server.bookings.book(id, sample.english, day(3, 8)))
   wait(24h * 33)
-  too_soon = Server.bookings.record_result(id, Seen.of(first_leg(signed_in("ann"), id)), true)
+  too_soon = Server.bookings.record_result(id, result_of(first_leg(signed_in("ann"), id)), true)
   expect signed_in("ann").send(too_soon) fails e and e.message.contains("from its last day on")
   wait(24h)
   (signed_in("ann"), id)
@@ -176,7 +182,7 @@ test "a one-day course can't be planned or charged again on the day of its resul
     ann.send(Server.holdings.add(id, sample.ielts))
     booking = Server.bookings.book(id, sample.safety, today)
     ann.send(booking)
-    recording = Server.bookings.record_result(id, Seen.of(first_leg(ann, id)), has_passed)
+    recording = Server.bookings.record_result(id, result_of(first_leg(ann, id)), has_passed)
     ann.send(recording)
 
     // This is how a coach takes back a pass that they recorded by mistake.
@@ -184,7 +190,8 @@ test "a one-day course can't be planned or charged again on the day of its resul
 
     expect first_leg(ann, id).session?.start == day(4, 4)
     expect ann.send(booking) fails e and e.message == "That date for Safety is no longer possible."
-    expect ann.send(recording) fails e and e.code == "changed_elsewhere"
+    expect ann.send(recording) fails e
+      and e.message == "A booked course's result can be recorded once, from its last day on."
     expect ann.send(Server.clients.profile(id)).spent == 35.50
   })
 }
@@ -248,10 +255,19 @@ test "a new booking doesn't replace one whose result is due" with scenarios, tes
   })
 }
 
+test "a result isn't recorded at a fee that the coach hasn't seen" with scenarios {
+  play(() => {
+    (sample, ann, id) = after_english_and_safety()
+    recording = Server.bookings.record_result(id, result_of(first_leg(ann, id)), true)
+    Sample { ..sample, rita: signed_in("rita") }.change(sample.english, it => it.fee = 500)
+    expect ann.send(recording) fails e and e.code == "changed_elsewhere"
+  })
+}
+
 test "a result that's recorded from two screens at once is charged once" with scenarios {
   play(() => {
     (ann, id) = at_end_of_english()
-    recording = Server.bookings.record_result(id, Seen.of(first_leg(ann, id)), each(true, false))
+    recording = Server.bookings.record_result(id, result_of(first_leg(ann, id)), each(true, false))
     replies = tasks.map_index(2, _ => ann.post_call(recording))
     expect replies.count(reply => reply.status() == 200) == 1
     expect ann.send(Server.clients.profile(id)).spent == 120
@@ -262,7 +278,7 @@ test "a result is charged once, even if the server crashes or its disk fails" wi
   set_time_limit(5m)
   play(() => {
     (ann, id) = at_end_of_english()
-    recording = Server.bookings.record_result(id, Seen.of(first_leg(ann, id)), true)
+    recording = Server.bookings.record_result(id, result_of(first_leg(ann, id)), true)
     same_call = ann.with_header("idempotency-key", "result")
     _ = simulate(() => same_call.post_call(recording))
     same_call.send(recording)

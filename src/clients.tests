@@ -1,6 +1,6 @@
 import server/scenarios { TestClient, anonymous, kill, start }
 import ./account { joined, signed_in }
-import ./bookings { first_leg }
+import ./bookings { first_leg, result_of }
 import ./handover
 import ./holdings
 import ./main { play }
@@ -32,7 +32,7 @@ test "nobody but their coach can see or change a client, not even an admin" {
         other.post_call(Server.plans.choose(id, sample.electrician)),
         other.post_call(Server.bookings.book(id, leg.id, day(3, 8))),
         other.post_call(Server.bookings.cancel(id, leg.id, day(3, 8))),
-        other.post_call(Server.bookings.record_result(id, Seen.of(leg), true)),
+        other.post_call(Server.bookings.record_result(id, result_of(leg), true)),
         other.post_call(Server.handover.hand_over(id, bo_id)),
       ]
       expect replies.all(reply => reply.contains("That isn't one of your clients."))

@@ -13,6 +13,7 @@ import ./lookup
 import ./occupations
 import ./planner { Route }
 import ./promises
+import ./results { DueResult }
 import ./state { State }
 import ./syllabus { Syllabus }
 
@@ -31,6 +32,7 @@ pub data Plan {
   requirements: List<Requirement>,
   route: Itinerary,
   unused_bookings: List<UnusedBooking>,
+  due_results: List<DueResult>,
   budget: Money,
   spent: Money,
   budget_left: Money,
@@ -73,6 +75,9 @@ pub fn plan_for(db: State, courses: Syllabus, saved: Client, today: Date) -> Pla
     every it in plan.requirements { (it.cover is :missing) == promises.lacks(saved, it.id, db) }
   }
 
+  // The coach is offered each result that's due, whether or not the route uses its booking.
+  claim if result is some(plan) { plan.due_results == results.due(db, saved, today) }
+
   // What's left is the budget, less what's been spent and the fees of the courses that are shown.
   claim if result is some(plan) {
     plan.budget == saved.profile.budget
@@ -91,6 +96,7 @@ pub fn plan_for(db: State, courses: Syllabus, saved: Client, today: Date) -> Pla
     requirements: occupation.requirements.filter_map(it => requirement(db, it, learner.held)),
     route: shown,
     unused_bookings: saved.bookings.filter_map(booking => as_unused(booking, route)),
+    due_results: results.due(db, saved, today),
     budget: saved.profile.budget,
     spent: saved.profile.spent,
     budget_left: saved.budget_left_after(route.fees),

@@ -2,16 +2,20 @@
 import calls
 import icons { Icon }
 import locale
+import time { Date }
 import widgets/dialog
 import widgets/menus
 import ../../src/bookings
-import ../../src/itinerary { Leg }
+import ../../src/itinerary { Leg, Stage }
 import ../../src/plans { UnusedBooking }
+import ../../src/results { DueResult }
 import ./parts { StageStatus }
 import ./wording
 
-pub view BookingControls(id: Str, leg: Leg) {
-  if leg.stage is not :open {
+pub view BookingControls(id: Str, leg: Leg, due_results: [DueResult]) {
+  if leg.stage is :ended and due_results.first_where(it => it.course_id == leg.id) is some(due) {
+    <ResultMenu id={id} due={due}/>
+  } else if leg.stage is not :open {
     <PlaceMenu id={id} leg={leg}/>
   } else if not leg.bookable.is_empty() {
     <DateMenu id={id} leg={leg}/>
@@ -30,44 +34,63 @@ view DateMenu(id: Str, leg: Leg) {
 }
 
 view PlaceMenu(id: Str, leg: Leg) {
-  live decision = calls.deciding_on(leg)
+  session = leg.session else return
+
+  <BookingMenu id={id} course_id={leg.id} name={leg.name} start={session.start} stage={leg.stage}/>
+}
+
+view ResultMenu(id: Str, due: DueResult) {
+  live decision = calls.deciding_on(due)
 
   action record_result(has_passed: Bool) {
     skip if running
 
     verb = if has_passed { "passed" } else { "didn't pass" }
-    detail = "Its fee of {wording.money(leg.fee)} will count as spent."
-    if await dialog.confirm("Record that they {verb} {leg.name}?", detail, accept: "Record it") {
+    detail = "Its fee of {wording.money(due.fee)} will count as spent."
+    if await dialog.confirm("Record that they {verb} {due.name}?", detail, accept: "Record it") {
       await Server.bookings.record_result(id, @decision.seen, has_passed)
     }
   }
 
-  session = leg.session else return
+  <BookingMenu
+    id={id}
+    course_id={due.course_id}
+    name={due.name}
+    start={due.session.start}
+    stage={:ended}
+  >
+    <menus.MenuItem on.click={record_result(true)}>"They passed"</menus.MenuItem>
+    <menus.MenuItem on.click={record_result(false)}>"They didn't pass"</menus.MenuItem>
+  </BookingMenu>
+}
 
-  <menus.Menu aria-label="Booking for {leg.name}" class="ghost small">
+// `children` are the items that go before the one that removes the booking.
+view BookingMenu(id: Str, course_id: Str, name: Str, start: Date, stage: Stage, children: view()) {
+  <menus.Menu aria-label="Booking for {name}" class="ghost small">
     view label() {
-      <StageStatus stage={leg.stage}/> <Icon name={icons.chevron_down} class="unprinted"/>
+      <StageStatus stage={stage}/> <Icon name={icons.chevron_down} class="unprinted"/>
     }
-    if leg.stage is :ended {
-      <menus.MenuItem on.click={record_result(true)}>"They passed"</menus.MenuItem>
-      <menus.MenuItem on.click={record_result(false)}>"They didn't pass"</menus.MenuItem>
-    }
-    <menus.MenuItem on.click={await Server.bookings.cancel(id, leg.id, session.start)}>
+    children()
+    <menus.MenuItem on.click={await Server.bookings.cancel(id, course_id, start)}>
       "Remove the booking"
     </menus.MenuItem>
   </menus.Menu>
 }
 
-pub view UnusedBookingAlert(id: Str, booking: UnusedBooking) {
+pub view UnusedBookingAlert(id: Str, booking: UnusedBooking, due_results: [DueResult]) {
   <div class="alert warning row">
     <p>"The place on {booking.name} from {locale.date(booking.start)} {problem(booking)}."</p>
-    <button
-      class="small end unprinted"
-      aria-label="Remove the booking for {booking.name}"
-      on.click={await Server.bookings.cancel(id, booking.course_id, booking.start)}
-    >
-      "Remove the booking"
-    </button>
+    if due_results.first_where(it => it.course_id == booking.course_id) is some(due) {
+      <div class="end"><ResultMenu id={id} due={due}/></div>
+    } else {
+      <button
+        class="small end unprinted"
+        aria-label="Remove the booking for {booking.name}"
+        on.click={await Server.bookings.cancel(id, booking.course_id, booking.start)}
+      >
+        "Remove the booking"
+      </button>
+    }
   </div>
 }
 

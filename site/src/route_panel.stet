@@ -9,7 +9,9 @@ import ./timeline { Timeline }
 import ./wording
 
 pub view RoutePanel(id: Str, plan: Plan) {
-  for booking in plan.unused_bookings { <UnusedBookingAlert id={id} booking={booking}/> }
+  for booking in plan.unused_bookings {
+    <UnusedBookingAlert id={id} booking={booking} due_results={plan.due_results}/>
+  }
   <div class="card stack summary">
     <h2>"Route to " <a href="/occupations/{plan.occupation.id}">{plan.occupation.name}</a></h2>
     if plan.route.legs.is_empty() {
@@ -27,7 +29,9 @@ pub view RoutePanel(id: Str, plan: Plan) {
     <section class="card stack" aria-label="Courses">
       <Timeline route={plan.route}/>
       <CourseList route={plan.route}>
-        view controls(leg) { <BookingControls id={id} leg={leg}/> }
+        view controls(leg) {
+          <BookingControls id={id} leg={leg} due_results={plan.due_results}/>
+        }
       </CourseList>
     </section>
   }
