@@ -20,9 +20,9 @@ The comparison of occupations and the list of clients leave none out, and give t
 
 Of changes to a client:
 - A booked session's result is accepted from its last day on, and only once, even if the route no longer uses that booking. The course has to be in the catalogue still, the coach's screen up to date, and what's been spent within its limit.
-- A result adds the catalogue's fee to what's been spent, marks the session with its last day, and adds the qualification just if they passed.
+- A result adds the catalogue's fee to what's been spent, marks the session with its last day, and adds the qualification just if they passed. It leaves their other details, their occupation and their coach alone.
 - A new booking never replaces one whose result is due.
-- Booking, cancelling, choosing an occupation, and editing their holdings or their details each change only that part of the client, and a handover only changes their coach. So none of those removes that mark. A mutation that's added later needs its own claim.
+- Booking, cancelling, choosing an occupation, and editing their holdings or their details each change only that part of the client, who keeps their coach. A handover only changes their coach. So none of those removes that mark. These claims are only about the client who is named, and a mutation that's added later needs its own.
 
 And of the whole server:
 - A saved client can only be read through one function, which gives them to their coach and to nobody else.

@@ -7,7 +7,7 @@ import server/private_rows { Private }
 import ./access
 import ./calendar
 import ./catalogue { Amount }
-import ./client { Booking, Client, Holding, has_place }
+import ./client { Booking, Client, Holding, Profile, has_place }
 import ./itinerary { Leg }
 import ./lookup
 import ./plans
@@ -23,6 +23,7 @@ export mutation book(
   course_id: Text,
   start: Date,
 ) {
+  claim if succeeds { db.coach_of(id) == user.id }
   claim if succeeds {
     (old db).client(id) is some(before)
       and db.client(id) is some(after)
@@ -62,6 +63,7 @@ export mutation book(
 
 // `start` keeps a screen that's out of date from cancelling a newer booking.
 export mutation cancel(user: User, edit db: State, id: Text, course_id: Text, start: Date) {
+  claim if succeeds { db.coach_of(id) == user.id }
   claim if succeeds {
     (old db).client(id) is some(before)
       and db.client(id) is some(after)
@@ -98,6 +100,7 @@ export mutation record_result(
       and (seen.check_unchanged(seen.value) returns _)
       and before.profile.spent + seen.value.fee <= 1_000_000)
 
+  claim if succeeds { db.coach_of(id) == user.id }
   claim if succeeds {
     (old db).client(id) is some(before)
       and db.client(id) is some(after)
@@ -140,16 +143,19 @@ fn find_leg(db: State, saved: Client, course_id: Str, today: Date) -> Leg {
 
 // ## What the claims mean
 
-// The session's fee is spent, and the session is marked so that it's never due again.
+// The session's fee is spent, and the session is marked so that it's never due again. Their other
+// details and their occupation stay as they were.
 spec fn is_charged_once(due: DueResult, before: Client, after: Client) -> Bool {
   after.profile.spent == before.profile.spent + due.fee
-    and after.profile.budget == before.profile.budget
+    and after.profile == Profile { ..before.profile, spent: after.profile.spent }
+    and after.goal == before.goal
     and after.taken.any(it => {
       it.course_id == due.course_id
         and it.start == due.session.start
         and it.ended_on == due.session.end
     })
     and before.taken.all(place => after.taken.has(place))
+    and after.taken.all(place => before.taken.has(place) or place.course_id == due.course_id)
     and after.bookings == before.bookings.filter(booking => booking.course_id != due.course_id)
 }
 

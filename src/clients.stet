@@ -20,6 +20,7 @@ export mutation add(user: User, edit db: State, edit tx: Tx, details: Profile) -
 
 // allow(mass-assignment): A coach sets every field of a profile.
 export mutation update(user: User, edit db: State, id: Text, change: Edit<Profile>) -> Profile {
+  claim if succeeds { db.coach_of(id) == user.id }
   claim if succeeds {
     (old db).client(id) is some(before) and db.client(id) == Client { ..before, profile: result }
   }

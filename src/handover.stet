@@ -21,7 +21,7 @@ export query colleagues(user: User) -> List<Colleague> {
 
 export mutation hand_over(user: User, edit db: State, edit tx: Tx, id: Text, coach_id: Text) {
   claim if succeeds {
-    db.clients.row(id)?.owner == coach_id and db.client(id) == (old db).client(id)
+    db.coach_of(id) == coach_id and db.client(id) == (old db).client(id)
   }
 
   saved = access.own_client(db, user, id)

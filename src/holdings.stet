@@ -31,6 +31,7 @@ fn look_up(db: State, holding: Holding) -> (Text, Standing) {
 
 // `entry_id` is a qualification's or a credential's.
 export mutation add(user: User, edit db: State, id: Text, entry_id: Text) {
+  claim if succeeds { db.coach_of(id) == user.id }
   claim if succeeds {
     (old db).client(id) is some(before)
       and db.client(id) is some(after)
@@ -50,6 +51,7 @@ export mutation add(user: User, edit db: State, id: Text, entry_id: Text) {
 }
 
 export mutation remove(user: User, edit db: State, id: Text, entry_id: Text) {
+  claim if succeeds { db.coach_of(id) == user.id }
   claim if succeeds {
     (old db).client(id) is some(before)
       and db.client(id) is some(after)

@@ -196,6 +196,7 @@ export query prospects(
 }
 
 export mutation choose(user: User, edit db: State, id: Text, occupation_id: Text) {
+  claim if succeeds { db.coach_of(id) == user.id }
   claim if succeeds {
     (old db).client(id) is some(before)
       and db.client(id) == Client { ..before, goal: occupation_id }

@@ -40,6 +40,8 @@ pub spec fn State.client(self, id: Str) -> Client? {
   row.read(private_rows.read_as(row.owner))
 }
 
+pub spec fn State.coach_of(self, id: Str) -> Text? { @clients.row(id)?.owner }
+
 pub fn State.has_qualifications(self, ids: [Text]) -> Bool {
   ids.all(id => @qualifications.has(id))
 }
