@@ -1,8 +1,11 @@
 # Notes
 
 ## Open questions
-- **What happens to the clients of a coach who leaves without handing them over?** Only their coach may see them, so nobody else can read, move or delete them, not even an admin. They come back if the account is enabled again.
-- **Does holding a qualification imply holding its prerequisites?** We assume not, since a wiring diploma from abroad says nothing about someone's English. So a researcher lists a language certificate under every level that it's accepted for, and a coach records each local level that a client holds.
+- **What happens to the clients of a coach who leaves without handing them over?** Only their coach may see them, so nobody else can read, move or delete them, not even an admin. They come back if the account is enabled again. So the charity can't help those clients, or erase their details if they ask. An admin could be allowed to move or delete them unseen, but could then move them to themselves.
+- **Does holding a qualification imply holding its prerequisites?** We assume not, since a wiring diploma from abroad says nothing about someone's English. So a researcher lists a language certificate under every level that it's accepted for, and a coach records each local level that a client holds. In the example catalogue, someone who is only recorded as holding English B2 is sent on English B1, for £240 and eight weeks.
+- **Does a booked place cost money if the route doesn't use it?** We assume not until its result is recorded, since it may be cancelled. So a route can say "The fees fit" beside a warning that such a fee isn't counted, and the comparison of occupations leaves it out with no warning. The alternative is to count it until the booking is removed.
+- **Should a booking keep the fee and the dates that it was made with?** For now it follows the catalogue. Raising a fee raises what a booked client is charged, and removing a date makes the route plan that course again, even if it's under way. Removing the qualification leaves no result to record, so the coach has to add its fee by hand.
+- **Should a booking stand if the client then isn't free until after it starts?** We assume so, since they may already be on the course. The route keeps it with no warning. The alternative is to ignore it and say why.
 - **Can a client take two courses at once?** We assume so, since the brief asks for the earliest dates and gives no timetables.
 - **Which currency?** We assume pounds. It's one constant, in site/src/wording.stet.
 
@@ -37,7 +40,7 @@ The catalogue:
 
 ## Other rules
 - A course's length is in calendar days or weeks, and counts its first and last days. The next course can start on the day after.
-- A course can be planned for today, but not before the day on which the client is free.
+- A course can be planned for today, but not before the day on which the client is free, unless it's booked.
 - A course with no date that's late enough stays on the route without one, as do those that need it. Their fees still count.
 - The prerequisites of something that's held are left off the route, unless the job or another course needs them.
 - Fees fit if they're no more than the budget less what's been spent. A route that doesn't fit can still be chosen and booked.
@@ -48,9 +51,10 @@ The catalogue:
 - Once a session's result is recorded, that session is never planned or booked for that client again, even on the same day. To correct a wrong result, the coach adds or removes the holding.
 - Whatever a session's result, the courses that need it wait until after its last day, unless the client holds an accepted equivalent.
 - No two qualifications or occupations have the same name, and no two credentials have the same name and origin. Case doesn't count.
-- A researcher can remove an entry that only clients refer to, since a refusal would reveal them. A removed holding then counts for nothing, a removed occupation has to be chosen afresh, and the coach is told of both.
+- A researcher can remove an entry that only clients refer to, since a refusal would reveal them. A removed holding then counts for nothing, a removed occupation has to be chosen afresh, and the client's screen says so. Their bookings aren't shown until an occupation is chosen.
 - A client can only be handed to a coach or an admin who can sign in. Everyone who is signed in can see those people's names and email addresses.
 - A coach who becomes a researcher keeps their clients until they hand them over.
 - The example catalogue can only be loaded into an empty one. Its entries are removed one at a time, like any others.
+- A deleted client's details can stay in the server's files for about a day, and in backups for as long as those are kept.
 - A printed route leaves out the client's contact details and the coach's notes.
 - An amount is from 0 to 1,000,000, a date is from 2000 to 2099, and a course lasts from 1 to 999 days or weeks.
