@@ -22,7 +22,7 @@ Of changes to a client:
 - A booked session's result is accepted from its last day on, and only once, even if the route no longer uses that booking. The course has to be in the catalogue still, the coach's screen up to date, and what's been spent within its limit.
 - A result adds the catalogue's fee to what's been spent, marks the session with its last day, and adds the qualification just if they passed. It leaves their other details, their occupation and their coach alone.
 - A new booking never replaces one whose result is due.
-- Booking, cancelling, choosing an occupation, and editing their holdings or their details each change only that part of the client, who keeps their coach. A handover only changes their coach. So none of those removes that mark. These claims are only about the client who is named, and a mutation that's added later needs its own.
+- Booking, cancelling, choosing an occupation, and editing their holdings or their details each change only that part of the client, who keeps their coach. A handover only changes their coach. So none of those unmarks a session that has its result. These claims are only about the client who is named, and a mutation that's added later needs its own.
 
 And of the whole server:
 - A saved client can only be read through one function, which gives them to their coach and to nobody else.
@@ -31,7 +31,7 @@ And of the whole server:
 - A coach can't change the catalogue.
 - The check for circles always ends, and only refuses a catalogue whose prerequisites do go round in one.
 
-The proofs stop at what a query returns and what a mutation saves. They trust Stet's store and sign-in, and say nothing of a call that panics, or of how long a reply takes. If a saved client had two bookings for one course, which no mutation makes, their route would follow just one.
+The proofs stop at what a query returns and what a mutation saves. They trust Stet's store and sign-in, and say nothing of a call that panics, or of how long a reply takes. If a saved client had two bookings for one course, which no mutation makes, their route would follow just one. A result that was saved before sessions kept their last days only holds up later courses while its pass is still held.
 
 ## What's only tested
 - All that the page does: drawing the timeline, writing out the figures, offering each result that's due, and saying "The fees fit" when the amount to spare isn't negative.

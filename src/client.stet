@@ -20,7 +20,7 @@ pub data Profile {
 pub Profile is Json
 
 // A local qualification or a foreign credential. Its name is kept in case the researcher removes it
-// from the catalogue. `passed_on` is the last day of the course, if that was part of their route.
+// from the catalogue. `passed_on` is the last day of the course, if a pass was recorded for it.
 pub data Holding { id: Text, name: Text, passed_on: Date? = none }
 
 // A place on a course. A client has at most one on each. Its last day follows the catalogue's

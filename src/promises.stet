@@ -29,7 +29,7 @@ pub spec fn are_kept(
     and ends_with_last_course(route)
 }
 
-pub spec fn follows_catalogue(leg: Leg, db: State) -> Bool {
+spec fn follows_catalogue(leg: Leg, db: State) -> Bool {
   db.qualifications.row(leg.id) is some(details)
     and leg.name == details.name
     and leg.fee == details.fee
@@ -68,7 +68,7 @@ spec fn waits_for_prerequisites(legs: [Leg], db: State) -> Bool {
 spec fn waits_for_courses_taken(leg: Leg, db: State, saved: Client) -> Bool {
   if leg.session is some(session) and db.qualifications.row(leg.id) is some(details) {
     every id in details.prerequisites {
-      has_equivalent(saved, id, db) or has_left_before(session.start, id, saved)
+      has_equivalent(saved, id, db) or was_over_before(session.start, id, saved)
     }
   }
 }
@@ -101,11 +101,11 @@ spec fn is_met_before(day: Date, id: Text, legs: [Leg], db: State, saved: Client
   has_equivalent(saved, id, db)
     or ((every leg in legs {
       if leg.id == id { leg.session is some(it) and it.end < day }
-    }) and has_left_before(day, id, saved))
+    }) and was_over_before(day, id, saved))
 }
 
 // Each session of this course that they've taken was over by then.
-spec fn has_left_before(day: Date, id: Text, saved: Client) -> Bool {
+spec fn was_over_before(day: Date, id: Text, saved: Client) -> Bool {
   (every place in saved.taken {
     if place.course_id == id and place.ended_on is some(end) { end < day }
   })
@@ -123,8 +123,9 @@ spec fn charges_each_course_once(route: Itinerary) -> Bool {
   route.legs.all_distinct(leg => leg.id) and route.fees == route.legs.sum(leg => leg.fee)
 }
 
-// Nobody is sent to a session that they can't go to, or told of a place that they don't have.
-pub spec fn can_be_attended(leg: Leg, saved: Client, today: Date) -> Bool {
+// Nobody is told of a place that they don't have, or sent to an unbooked session before they're
+// free.
+spec fn can_be_attended(leg: Leg, saved: Client, today: Date) -> Bool {
   if leg.session is some(session) {
     not has_place(saved.taken, leg.id, session.start)
       and if leg.stage is :open {

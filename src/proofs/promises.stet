@@ -88,7 +88,7 @@ proof fn leg_after_prerequisites(
   finished = saved.as_learner(courses, today).finished
   prove every id: Text {
     every day: Date {
-      (has_equivalent(saved, id, db) or has_left_before(day, id, saved))
+      (has_equivalent(saved, id, db) or was_over_before(day, id, saved))
         == every (other, end) in finished {
           if other == id { end < day }
         }
