@@ -1,13 +1,8 @@
 # Notes
 
 ## Open questions
-- **What happens to the clients of a coach who leaves without handing them over?** Only their coach may see them, so nobody else can read, move or delete them, not even an admin. They come back if the account is enabled again. So the charity can't help those clients, or erase their details if they ask. An admin could be allowed to move or delete them unseen, but could then move them to themselves.
-- **Does holding a qualification imply holding its prerequisites?** We assume not, since a wiring diploma from abroad says nothing about someone's English. So a researcher lists a language certificate under every level that it's accepted for, and a coach records each local level that a client holds. In the example catalogue, someone who is only recorded as holding English B2 is sent on English B1, for £240 and eight weeks.
 - **Does a booked place cost money if the route doesn't use it?** We assume not until its result is recorded, since it may be cancelled. So a route can say "The fees fit" beside a warning that such a fee isn't counted, and the comparison of occupations leaves it out with no warning. The alternative is to count it until the booking is removed.
 - **Should a booking keep the fee and the dates that it was made with?** For now it follows the catalogue. Raising a fee raises what a booked client is charged, and removing a date makes the route plan that course again, even if it's under way. Removing the qualification leaves no result to record, so the coach has to add its fee by hand.
-- **Should a booking stand if the client then isn't free until after it starts?** We assume so, since they may already be on the course. The route keeps it with no warning. The alternative is to ignore it and say why.
-- **Can a client take two courses at once?** We assume so, since the brief asks for the earliest dates and gives no timetables.
-- **Which currency?** We assume pounds. It's one constant, in site/src/wording.stet.
 
 ## Rules that always hold
 Who may see and do what:
@@ -19,12 +14,16 @@ Who may see and do what:
 | Take on a client | Yes | No | Yes |
 | See or change a client | Only their own | Only their own | Only their own |
 | Invite people, give roles and disable accounts | No | No | Yes |
+| Hand all of a disabled account's clients to someone else, unseen | No | No | Yes |
 
 A visitor sees nothing, and nobody joins without an invitation.
 
 Clients:
 - A client's details are visible only to that client's coach.
-- Only a client's coach can change them, delete them or hand them over.
+- Only a client's coach can change them, delete them or hand them over. The one exception is that an admin may hand all of a disabled account's clients to one other person. Then they all move or none do, and only their coach changes.
+- That admin learns nothing of those clients, not even whether there were any.
+- Nobody can take clients from a coach who can still sign in.
+- Changing one client leaves every other client alone, even the same coach's.
 
 Routes:
 - A route never includes something that the client holds, or holds an accepted equivalent of.
@@ -40,9 +39,10 @@ The catalogue:
 
 ## Other rules
 - A course's length is in calendar days or weeks, and counts its first and last days. The next course can start on the day after.
-- A course can be planned for today, but not before the day on which the client is free, unless it's booked.
+- A course can be planned for today, but not before the day on which the client is free. A booking stands, with no warning, even if that day moves past it.
+- Courses may overlap.
 - A course with no date that's late enough stays on the route without one, as do those that need it. Their fees still count.
-- The prerequisites of something that's held are left off the route, unless the job or another course needs them.
+- Holding a qualification doesn't imply holding its prerequisites. They're left off the route, unless the job or another course needs them.
 - Fees fit if they're no more than the budget less what's been spent. A route that doesn't fit can still be chosen and booked.
 - A coach can record a booking for any possible date, including a session that's already running. The route then keeps that date, even once it has passed.
 - A route ignores a booking, and says why, if its date is no longer listed, it would start before its prerequisites end, or the course isn't needed. So a researcher should leave past dates in place.
@@ -54,7 +54,9 @@ The catalogue:
 - A researcher can remove an entry that only clients refer to, since a refusal would reveal them. A removed holding then counts for nothing, a removed occupation has to be chosen afresh, and the client's screen says so. Their bookings aren't shown until an occupation is chosen.
 - A client can only be handed to a coach or an admin who can sign in. Everyone who is signed in can see those people's names and email addresses.
 - A coach who becomes a researcher keeps their clients until they hand them over.
+- An admin moves a disabled account's clients from People, and confirms first. It's offered for every disabled account, whatever its role, and can't be to that admin.
+- People lists every such move for good, with who made it, to whom and when, even if there were no clients. Enabling the account again doesn't bring them back.
 - The example catalogue can only be loaded into an empty one. Its entries are removed one at a time, like any others.
 - A deleted client's details can stay in the server's files for about a day, and in backups for as long as those are kept.
 - A printed route leaves out the client's contact details and the coach's notes.
-- An amount is from 0 to 1,000,000, a date is from 2000 to 2099, and a course lasts from 1 to 999 days or weeks.
+- An amount is in pounds, from 0 to 1,000,000, a date is from 2000 to 2099, and a course lasts from 1 to 999 days or weeks.
