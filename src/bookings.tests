@@ -220,7 +220,7 @@ fn after_english_and_safety() -> (Sample, TestClient, Text) {
   (sample, signed_in("ann"), id)
 }
 
-fn record_on_page(tab: BrowserTab, course: Str, has_passed: Bool) {
+pub fn record_on_page(tab: BrowserTab, course: Str, has_passed: Bool) {
   tab.click("Booking for {course}")
   tab.click(role(:menuitem, if has_passed { "They passed" } else { "They didn't pass" }))
   tab.click("Record it")

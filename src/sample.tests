@@ -85,8 +85,12 @@ pub fn Sample.qualification(self, id: Str) -> Qualification {
 
 // Has Rita edit a qualification.
 pub fn Sample.change(self, id: Str, make_edit: fn(edit Qualification)) {
-  seen = @qualification(id)
+  change_course(@rita, id, make_edit)
+}
+
+pub fn change_course(editor: TestClient, id: Str, make_edit: fn(edit Qualification)) {
+  seen = editor.send(Server.qualifications.one(id)).details
   var edited = copy seen
   make_edit(edit edited)
-  _ = @rita.send(Server.qualifications.update(id, Edit.of(seen, edited)))
+  _ = editor.send(Server.qualifications.update(id, Edit.of(seen, edited)))
 }

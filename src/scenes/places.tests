@@ -1,0 +1,150 @@
+// What becomes of a booked place as the catalogue and the client's plans change.
+import calls { Seen }
+import test_tabs { BrowserTab, css }
+import server/scenarios { TestClient, wait }
+import ../account { signed_in }
+import ../bookings { record_on_page }
+import ../catalogue { Amount, Count, Day, Length, Occupation, Qualification }
+import ../client { Profile }
+import ../clients
+import ../main { play }
+import ../occupations
+import ../people { invited, researcher }
+import ../plans { aiming_for }
+import ../qualifications
+import ../sample { change_course, day }
+import ./helpers { figures, table_rows }
+
+with scenarios, test_tabs
+
+// Amal is Ann's client, has £400, aims for Labourer, and is a week into English. Rita is the
+// researcher, and the other fields are ids.
+pub data Midway {
+  rita: TestClient,
+  ann: TestClient,
+  ann_id: Text,
+  amal: Text,
+  english: Text,
+  safety: Text,
+  care: Text,
+  labourer: Text,
+  carer: Text,
+}
+
+pub fn Midway.new() -> Midway {
+  (rita, (ann, ann_id)) = (researcher(), invited("ann"))
+  english = add_course(rita, "English", 200, 28, [day(2, 22), day(4, 5)])
+  safety = add_course(rita, "Safety", 100, 5, [day(3, 29), day(5, 10)], needs: [english])
+  care = add_course(rita, "Care", 300, 10, [day(3, 15)])
+  labourer =
+    rita.send(Server.occupations.add(Occupation { name: "Labourer", requirements: [safety] }))
+  carer = rita.send(Server.occupations.add(Occupation { name: "Carer", requirements: [care] }))
+  amal = ann.send(Server.clients.add(Profile { name: "Amal", budget: 400 }))
+  ann.send(Server.plans.choose(amal, labourer))
+  ann.send(Server.bookings.book(amal, english, day(2, 22)))
+  Midway { rita, ann, ann_id, amal, english, safety, care, labourer, carer }
+}
+
+fn add_course(
+  rita: TestClient,
+  name: Str,
+  fee: Amount,
+  days: Count,
+  start_dates: List<Day>,
+  needs: List<Text> = [],
+) -> Text {
+  length = Length { count: days, unit: :days }
+  details = Qualification { name, fee, length, start_dates, prerequisites: needs }
+  rita.send(Server.qualifications.add(details))
+}
+
+// Ann signs in afresh, since a scene may have outlasted her session.
+fn Midway.open_amal(self) -> BrowserTab { signed_in("ann").open_tab("/clients/{@amal}") }
+
+fn first_row_of_list() -> Text { table_rows(signed_in("ann").open_tab("/clients"))[0] }
+
+fn warnings(tab: BrowserTab) -> List<Text> { tab.texts(css(".alert.warning p")) }
+
+test "a place keeps its fee and its days when the catalogue changes" {
+  play(() => {
+    scene = Midway()
+    change_course(scene.rita, scene.english, it => {
+      it.start_dates = [day(4, 5)]
+      it.fee = 350
+      it.length.count = 42
+    })
+
+    tab = scene.open_amal()
+    expect tab.texts(css(".when")) == ["22 Feb – 21 Mar 2027", "29 Mar – 2 Apr 2027"]
+    expect tab.texts(css(".courses small")) == ["28 days", "5 days · after English"]
+    expect tab.texts(css(".fee")) == ["£200", "£100", "£300"]
+    expect figures(tab)
+      == "2 Apr 2027 | after 2 courses | £300 | £100 to spare | £400 | The fees fit"
+    expect tab.is_visible("Under way") and warnings(tab).is_empty()
+    expect first_row_of_list()
+      .ends_with("English 22 Feb 2027 | Under way | 2 Apr 2027 | £100 to spare")
+
+    newcomer = scene.ann.open_tab("/clients/{aiming_for(scene.ann, scene.labourer)}")
+    expect newcomer.texts(css(".when"))
+      == ["5 Apr – 16 May 2027", "No listed start date is late enough"]
+    expect newcomer.texts(css(".fee")) == ["£350", "£100", "£450"]
+
+    wait(24h * 20)
+    last_day = scene.open_amal()
+    record_on_page(last_day, "English", true)
+    expect last_day.texts(css("#about dd")) == ["£400", "£200"]
+    expect last_day.texts(css(".holding small")) == ["Passed on 21 Mar 2027"]
+  })
+}
+
+test "a place whose date is no longer listed is followed, with a warning" {
+  play(() => {
+    scene = Midway()
+    scene.ann.send(Server.bookings.book(scene.amal, scene.safety, day(3, 29)))
+    change_course(scene.rita, scene.safety, it => it.start_dates = [day(5, 10)])
+    tab = scene.open_amal()
+    expect tab.texts(css(".when"))[1] == "29 Mar – 2 Apr 2027" and tab.is_visible("Booked")
+    expect warnings(tab) == [
+      "The place on Safety from 29 Mar 2027 is on a date that's no longer listed. Check with the provider.",
+    ]
+    expect first_row_of_list().contains("Check with the provider")
+
+    tab.click("Remove the booking for Safety")
+    expect tab.texts(css(".when"))[1] == "10 May – 14 May 2027" and warnings(tab).is_empty()
+    expect first_row_of_list().contains("| Under way |")
+  })
+}
+
+test "that warning lasts until the place's first day" {
+  play(() => {
+    scene = Midway()
+    scene.ann.send(Server.bookings.book(scene.amal, scene.safety, day(3, 29)))
+    change_course(scene.rita, scene.safety, it => it.start_dates = [])
+    wait(24h * 27)
+    expect warnings(scene.open_amal()).size == 1
+    expect first_row_of_list().contains("Check with the provider")
+    wait(24h)
+    expect warnings(scene.open_amal()).is_empty() and not first_row_of_list().contains("Check")
+  })
+}
+
+test "a place's result can be recorded once its qualification has been removed" {
+  play(() => {
+    scene = Midway()
+    scene.ann.send(Server.plans.choose(scene.amal, scene.carer))
+    scene.remove_labourer_and_its_courses()
+    wait(24h * 20)
+    tab = scene.open_amal()
+    record_on_page(tab, "English", true)
+    expect tab.texts(css("#about dd")) == ["£400", "£200"] and tab.is_visible("Remove English")
+  })
+}
+
+fn Midway.remove_labourer_and_its_courses(self) {
+  job = @rita.send(Server.occupations.one(@labourer)).details
+  @rita.send(Server.occupations.remove(@labourer, Seen.of(job)))
+  for id in [@safety, @english] {
+    course = @rita.send(Server.qualifications.one(id)).details
+    @rita.send(Server.qualifications.remove(id, Seen.of(course)))
+  }
+}
