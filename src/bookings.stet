@@ -6,11 +6,12 @@ import server/backend { Now, ServerZone, User }
 import server/private_rows { Private }
 import ./access
 import ./calendar
-import ./catalogue { Amount }
+import ./catalogue { Amount, Terms }
 import ./client { Booking, Client, Holding, Profile, has_place }
 import ./itinerary { Leg }
 import ./lookup
 import ./plans
+import ./qualifications
 import ./results { DueResult }
 import ./state { State }
 
@@ -31,6 +32,8 @@ export mutation book(
       and after.bookings.last() is some(added)
       and added.course_id == course_id
       and added.start == start
+      and (old db).qualifications.row(course_id) is some(details)
+      and added.terms == Terms { fee: details.fee, length: details.length }
       and after.bookings == before.bookings.filter(it => it.course_id != course_id) + [added]
   }
 
@@ -57,7 +60,8 @@ export mutation book(
 
   // This replaces any earlier booking, which must have stopped working.
   saved.bookings.retain(booking => booking.course_id != course_id)
-  saved.bookings.push(Booking { course_id, name: leg.name, start })
+  terms = qualifications.find(db, course_id).terms()
+  saved.bookings.push(Booking { course_id, name: leg.name, start, terms })
   db.clients.put(id, Private(user.id, saved))
 }
 

@@ -62,14 +62,24 @@ pub Qualification is Json
 // One run of a course. `end` is its last day.
 pub data Session { start: time.Date, end: time.Date } where start <= end
 
-pub fn Qualification.session(self, start: Day) -> Session {
-  claim result.start == start
-  claim result.end.day_number() - start.day_number() + 1
-    == @length.count * (if @length.unit is :weeks { 7 } else { 1 })
+pub spec fn Session.lasts(self, length: Length) -> Bool {
+  @end.day_number() - @start.day_number() + 1
+    == length.count * (if length.unit is :weeks { 7 } else { 1 })
+}
+
+// What a place on a course costs, and how long it lasts.
+pub data Terms { fee: Amount, length: Length }
+
+pub fn Qualification.terms(self) -> Terms { Terms { fee: @fee, length: @length } }
+
+pub fn Terms.session(self, start: Day) -> Session {
+  claim result.start == start and result.lasts(@length)
 
   end = start.plus_days(@length.in_days() - 1) else panic("a Day is long before the year 9999")
   Session { start, end }
 }
+
+pub fn Qualification.session(self, start: Day) -> Session { @terms().session(start) }
 
 // The sessions that start on `first` or later.
 pub fn Qualification.sessions_from(self, first: time.Date) -> List<Session> {

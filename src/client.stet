@@ -1,7 +1,7 @@
 // What a coach records about a client.
 import json { Json }
 import time { Date }
-import ./catalogue { Amount, Day, Label, Money, Name, Notes }
+import ./catalogue { Amount, Day, Label, Money, Name, Notes, Terms }
 import ./planner { Learner }
 import ./syllabus { Syllabus }
 
@@ -23,9 +23,16 @@ pub Profile is Json
 // from the catalogue. `passed_on` is the last day of the course, if a pass was recorded for it.
 pub data Holding { id: Text, name: Text, passed_on: Date? = none }
 
-// A place on a course. A client has at most one on each. Its last day follows the catalogue's
-// length, until its result is recorded and that day is kept in `ended_on`.
-pub data Booking { course_id: Text, name: Text, start: Day, ended_on: Date? = none }
+// A place on a course. A client has at most one on each. `terms` are the catalogue's when it was
+// booked, and are none if it was saved before bookings kept them. `ended_on` is its last day, once
+// its result has been recorded.
+pub data Booking {
+  course_id: Text,
+  name: Text,
+  start: Day,
+  ended_on: Date? = none,
+  terms: Terms? = none,
+}
 
 pub spec fn has_place(places: [Booking], course_id: Str, start: Date) -> Bool {
   any place in places { place.course_id == course_id and place.start == start }

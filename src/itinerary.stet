@@ -108,6 +108,7 @@ pub spec fn Leg.shows(self, step: Step, today: Date) -> Bool {
   @id == step.course.id
     and @name == step.course.details.name
     and @fee == step.course.details.fee
+    and @length == step.course.details.length
     and @session == step.session
     and (@stage is :open) == (not step.is_booked or step.session is none)
     and (@stage is :ended) == (step.is_booked and step.session is some(it) and it.end <= today)

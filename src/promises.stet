@@ -4,7 +4,8 @@
 part proofs/promises
 
 import time { Date }
-import ./client { Client, has_place }
+import ./catalogue { Terms }
+import ./client { Booking, Client, has_place }
 import ./itinerary { Itinerary, Leg }
 import ./lookup
 import ./planner { Step }
@@ -18,26 +19,60 @@ pub spec fn are_kept(
   required: [Text],
   today: Date,
 ) -> Bool {
-  route.legs.all(leg => follows_catalogue(leg, db) and can_be_attended(leg, saved, today))
+  route.legs.all(leg => has_right_terms(leg, db, saved) and can_be_attended(leg, saved, today))
     and skips_what_is_held(route.legs, db, saved)
     and has_only_what_is_needed(route.legs, db, required)
     and has_all_that_is_missing(route.legs, db, saved, required)
     and waits_for_prerequisites(route.legs, db)
     and route.legs.all(leg => waits_for_courses_taken(leg, db, saved))
     and route.legs.all(leg => misses_no_earlier_date(leg, route.legs, db, saved, today))
+    and route.legs.all(leg => ignores_no_good_booking(leg, route.legs, db, saved))
     and charges_each_course_once(route)
     and ends_with_last_course(route)
 }
 
-spec fn follows_catalogue(leg: Leg, db: State) -> Bool {
+// An open course follows the catalogue, and a booked one follows its booking.
+spec fn has_right_terms(leg: Leg, db: State, saved: Client) -> Bool {
   db.qualifications.row(leg.id) is some(details)
     and leg.name == details.name
-    and leg.fee == details.fee
-    and if leg.session is some(session) {
-      details.start_dates.any(day => day == session.start)
-        and session.end.day_number() - session.start.day_number() + 1
-          == details.length.count * (if details.length.unit is :weeks { 7 } else { 1 })
+    and if leg.stage is :open {
+      is_on_terms(leg, Terms { fee: details.fee, length: details.length })
+        and if leg.session is some(session) { details.start_dates.any(day => day == session.start) }
+    } else {
+      any booking in saved.bookings {
+        booking.course_id == leg.id
+          and leg.session?.start == booking.start
+          and agreed_terms(booking, db) is some(terms)
+          and is_on_terms(leg, terms)
+      }
     }
+}
+
+spec fn is_on_terms(leg: Leg, terms: Terms) -> Bool {
+  leg.fee == terms.fee
+    and leg.length == terms.length
+    and if leg.session is some(session) { session.lasts(terms.length) }
+}
+
+// The catalogue only has a say if the booking was saved before bookings kept their terms.
+pub spec fn agreed_terms(booking: Booking, db: State) -> Terms? {
+  if booking.terms is not none { return booking.terms }
+  details = try db.qualifications.row(booking.course_id)
+  Terms { fee: details.fee, length: details.length }
+}
+
+// A booked course is only planned afresh if its place is too early or has had its result. Whether
+// its date is listed makes no difference.
+spec fn ignores_no_good_booking(leg: Leg, legs: [Leg], db: State, saved: Client) -> Bool {
+  if leg.stage is :open
+      and db.qualifications.row(leg.id) is some(details)
+      and saved.bookings.any(booking => booking.course_id == leg.id) {
+    any booking in saved.bookings {
+      booking.course_id == leg.id
+        and (has_place(saved.taken, leg.id, booking.start)
+          or not details.prerequisites.all(id => is_met_before(booking.start, id, legs, db, saved)))
+    }
+  }
 }
 
 spec fn skips_what_is_held(legs: [Leg], db: State, saved: Client) -> Bool {

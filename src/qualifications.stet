@@ -107,7 +107,7 @@ export mutation remove(edit db: State, edit tx: Tx, id: Text, seen: Seen<Qualifi
   db.qualifications.remove(id)
 }
 
-fn find(db: State, id: Str) -> Qualification {
+pub fn find(db: State, id: Str) -> Qualification {
   db.qualifications.get(id) else fail calls.not_found("That qualification isn't in the catalogue.")
 }
 

@@ -3,6 +3,7 @@
 import time { Date }
 import ./catalogue { Money, Session }
 import ./client { Booking, Client, has_place }
+import ./promises
 import ./state { State }
 
 // All that a coach relies on when they record a result.
@@ -25,14 +26,17 @@ fn as_due(booking: Booking, db: State, saved: Client, today: Date) -> DueResult?
 
 // ## What the claims mean
 
-// It's booked, it has no result yet, and its last day has come. The rest is the catalogue's.
+// It's booked, it has no result yet, and its last day has come. Its fee and its length are the
+// booking's, and so is its name if the catalogue no longer has it.
 pub spec fn is_due(it: DueResult, db: State, saved: Client, today: Date) -> Bool {
-  has_place(saved.bookings, it.course_id, it.session.start)
-    and not has_place(saved.taken, it.course_id, it.session.start)
+  not has_place(saved.taken, it.course_id, it.session.start)
     and it.session.end <= today
-    and db.qualifications.row(it.course_id) is some(details)
-    and it.name == details.name
-    and it.fee == details.fee
-    and it.session.end.day_number() - it.session.start.day_number() + 1
-      == details.length.count * (if details.length.unit is :weeks { 7 } else { 1 })
+    and any booking in saved.bookings {
+      booking.course_id == it.course_id
+        and booking.start == it.session.start
+        and it.name == (db.qualifications.row(it.course_id)?.name else booking.name)
+        and promises.agreed_terms(booking, db) is some(terms)
+        and it.fee == terms.fee
+        and it.session.lasts(terms.length)
+    }
 }

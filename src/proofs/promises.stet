@@ -37,10 +37,11 @@ pub proof fn follow_from_planner(
   }
 
   prove every leg in legs {
-    follows_catalogue(leg, db)
+    has_right_terms(leg, db, saved)
       and can_be_attended(leg, saved, today)
       and waits_for_courses_taken(leg, db, saved)
       and misses_no_earlier_date(leg, legs, db, saved, today)
+      and ignores_no_good_booking(leg, legs, db, saved)
   } by {
     if steps.first_where(it => leg.shows(it, today)) is some(step) {
       well_timed_leg(leg, step, steps, db, courses, saved, today)
@@ -60,7 +61,7 @@ proof fn well_timed_leg(
 ) {
   require leg.shows(step, today), db.qualifications.row(leg.id) == step.course.details
   require planner.is_well_timed(step, steps, saved.as_learner(courses, today))
-  claim follows_catalogue(leg, db)
+  claim has_right_terms(leg, db, saved)
   claim can_be_attended(leg, saved, today)
 }
 
@@ -83,6 +84,7 @@ proof fn leg_after_prerequisites(
   require every other in steps { lacks(saved, other.course.id, db) }
   claim waits_for_courses_taken(leg, db, saved)
   claim misses_no_earlier_date(leg, legs, db, saved, today)
+  claim ignores_no_good_booking(leg, legs, db, saved)
 
   // The planner waits for just the days that the promises do.
   finished = saved.as_learner(courses, today).finished
