@@ -2,7 +2,6 @@
 
 ## Open questions
 - **Does a booked place cost money if the route doesn't use it?** We assume not until its result is recorded, since it may be cancelled. So a route can say "The fees fit" beside a warning that such a fee isn't counted, and the comparison of occupations leaves it out with no warning. The alternative is to count it until the booking is removed.
-- **Should a booking keep the fee and the dates that it was made with?** For now it follows the catalogue. Raising a fee raises what a booked client is charged, and removing a date makes the route plan that course again, even if it's under way. Removing the qualification leaves no result to record, so the coach has to add its fee by hand.
 
 ## Rules that always hold
 Who may see and do what:
@@ -32,6 +31,7 @@ Routes:
 - A route has every course that the client is missing, and no others.
 - A course that isn't booked is at its earliest possible date.
 - A session's fee is added to what a client has spent at most once.
+- No change to the catalogue alters the fee or the days of a place, unless it was booked before bookings kept them.
 
 The catalogue:
 - No qualification is its own prerequisite, however long the chain.
@@ -45,8 +45,10 @@ The catalogue:
 - Holding a qualification doesn't imply holding its prerequisites. They're left off the route, unless the job or another course needs them.
 - Fees fit if they're no more than the budget less what's been spent. A route that doesn't fit can still be chosen and booked.
 - A coach can record a booking for any possible date, including a session that's already running. The route then keeps that date, even once it has passed.
-- A route ignores a booking, and says why, if its date is no longer listed, it would start before its prerequisites end, or the course isn't needed. So a researcher should leave past dates in place.
-- A booked course's result can be recorded from its last day on, in any order, and even if the route ignores the booking. Its fee, as the catalogue then has it, is added once to what's been spent, whether or not the client passed. The coach can correct that amount.
+- A booking keeps the fee and the last day that the catalogue gave it when it was recorded. The route follows it even if its date is no longer listed. The route and the list then warn the coach to check with the provider, up to the day before it starts.
+- A booking that was saved before bookings kept those has the catalogue's fee and length, and is followed in the same way. If its qualification is removed, it has no result to record, so the coach removes it and adds its fee by hand.
+- A route ignores a booking, and says why, if it would start before its prerequisites end, or the course isn't needed.
+- A booked course's result can be recorded from its last day on, in any order, and even if the route ignores the booking or its qualification has been removed. The booking's fee is added once to what's been spent, whether or not the client passed. The coach can correct that amount.
 - A new booking replaces an ignored one for the same course. But if that one has ended, the coach first has to record its result or remove it.
 - Once a session's result is recorded, that session is never planned or booked for that client again, even on the same day. To correct a wrong result, the coach adds or removes the holding.
 - Whatever a session's result, the courses that need it wait until after its last day, unless the client holds an accepted equivalent.

@@ -1,5 +1,5 @@
 // A client's places on the courses of their route. The coach arranges a place with its provider,
-// and records it here so that the route keeps that date.
+// and records it here so that the route keeps that date, and the fee and the length that it had.
 import calls { Seen }
 import time { Date }
 import server/backend { Now, ServerZone, User }
@@ -115,7 +115,10 @@ export mutation record_result(
   var saved = access.own_client(db, user, id)
   (course_id, start) = (seen.value.course_id, seen.value.session.start)
   all_due = results.due(db, saved, calendar.today(now, zone))
-  due = all_due.first_where(it => it.course_id == course_id and it.session.start == start)
+
+  // If it isn't due just as it was shown, `check_unchanged` tells the coach that it has changed.
+  due = all_due.first_where(it => it == seen.value)
+    else all_due.first_where(it => it.course_id == course_id and it.session.start == start)
     else fail calls.invalid("A booked course's result can be recorded once, from its last day on.")
 
   seen.check_unchanged(due)

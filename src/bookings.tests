@@ -87,7 +87,9 @@ test "a coach is told why the route has stopped using a booking" with scenarios,
     expect tab.texts(css(".when"))[..2] == ["3 May – 30 May 2027", "7 Jun – 27 Jun 2027"]
 
     sample.change(sample.wiring, it => it.start_dates = [day(6, 7)])
-    expect becomes_true(15s, () => tab.has_text(css(".alert"), "no longer listed"))
+    wait(15s)
+    expect tab.texts(css(".alert p"))
+      == ["The place on Wiring from 5 Apr 2027 would start before its prerequisites end."]
     ann.send(Server.plans.choose(id, sample.labourer))
     expect becomes_true(15s, () => tab.has_text(css(".alert"), "isn't needed for this route"))
     tab.click("Your clients")
@@ -257,9 +259,17 @@ test "a new booking doesn't replace one whose result is due" with scenarios, tes
 
 test "a result isn't recorded at a fee that the coach hasn't seen" with scenarios {
   play(() => {
-    (sample, ann, id) = after_english_and_safety()
+    (sample, ann) = (Sample(), joined("ann"))
+    sample.change(sample.english, it => it.start_dates.push(day(2, 2)))  // It ends today.
+    id = aiming_for(ann, sample.labourer)
+    booking = Server.bookings.book(id, sample.english, day(2, 2))
+    ann.send(booking)
     recording = Server.bookings.record_result(id, result_of(first_leg(ann, id)), true)
-    Sample { ..sample, rita: signed_in("rita") }.change(sample.english, it => it.fee = 500)
+
+    // Only a new booking has the new fee.
+    sample.change(sample.english, it => it.fee = 500)
+    ann.send(Server.bookings.cancel(id, sample.english, day(2, 2)))
+    ann.send(booking)
     expect ann.send(recording) fails e and e.code == "changed_elsewhere"
   })
 }
@@ -289,7 +299,15 @@ test "a result is charged once, even if the server crashes or its disk fails" wi
 // ## Whatever happens in between
 
 type Which = english | wiring | safety
-type Upset = other_job | date_unlisted(Which) | held_already(Which) | equivalent_found | free_later
+
+type Upset =
+  | other_job
+  | date_unlisted(Which)
+  | fee_raised(Which)
+  | lengthened(Which)
+  | held_already(Which)
+  | equivalent_found
+  | free_later
 
 // `first` and `is_backward` give each order in which the three results could be recorded.
 data Ending { first: Which, is_backward: Bool, passes: [Bool; 3] }
@@ -311,6 +329,8 @@ test "each booked course that has ended is paid for once, whatever has become of
       match upset else continue {
         :other_job => ann.send(Server.plans.choose(id, sample.labourer))
         :date_unlisted(which) => sample.change(courses[Int(which)], it => it.start_dates = [])
+        :fee_raised(which) => sample.change(courses[Int(which)], it => it.fee = 999)
+        :lengthened(which) => sample.change(courses[Int(which)], it => it.length.count = 99)
         :held_already(which) => ann.send(Server.holdings.add(id, courses[Int(which)]))
         :equivalent_found => ann.send(Server.holdings.add(id, sample.ielts))
         :free_later => {

@@ -22,6 +22,7 @@ pub data Case {
   next_start: Date? = none,
   next_stage: Stage = :open,
   has_unused_booking: Bool = false,
+  has_place_in_doubt: Bool = false,
   end: Date? = none,
   budget_left: Money? = none,
 }
@@ -32,6 +33,7 @@ spec fn Case.sums_up(self, plan: Plan?) -> Bool {
   @course_count == (plan?.route.legs.size else 0)
     and @end == plan?.route.end
     and @budget_left == plan?.budget_left
+    and @has_place_in_doubt == (plan is some(it) and it.route.legs.any(leg => leg.is_in_doubt))
 }
 
 export query list(user: User, db: State, now: Now, zone: ServerZone) -> List<Case> {
@@ -71,6 +73,7 @@ fn Case.new(id: Str, profile: Profile, chosen: Plan?) -> Case {
     next_start: next?.session?.start,
     next_stage: next?.stage else :open,
     has_unused_booking: not plan.unused_bookings.is_empty(),
+    has_place_in_doubt: plan.route.legs.any(leg => leg.is_in_doubt),
     end: plan.route.end,
     budget_left: plan.budget_left,
   }

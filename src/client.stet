@@ -2,7 +2,7 @@
 import json { Json }
 import time { Date }
 import ./catalogue { Amount, Day, Label, Money, Name, Notes, Terms }
-import ./planner { Learner }
+import ./planner { Learner, Place }
 import ./syllabus { Syllabus }
 
 // The part that the coach types into a form. No course is planned before `free_from`. `spent` is
@@ -73,7 +73,10 @@ pub fn Client.as_learner(self, listed: Syllabus, today: Date) -> Learner {
 
   // No booking, or session that they've taken, is lost or made up.
   claim every booking in @bookings { result.booked.has(booking.course_id) }
-  claim every id, start in result.booked { has_place(@bookings, id, start) }
+  claim every id, place in result.booked {
+    any it in @bookings { it.course_id == id and it.start == place.start and it.terms == place.terms }
+  }
+
   claim every place in @taken { result.taken.has((place.course_id, place.start)) }
   claim every (id, start) in result.taken { has_place(@taken, id, start) }
 
@@ -93,7 +96,7 @@ pub fn Client.as_learner(self, listed: Syllabus, today: Date) -> Learner {
   Learner {
     held: @holdings.map(holding => holding.id),
     free_from,
-    booked: Map.of(@bookings, booking => (booking.course_id, booking.start)),
+    booked: Map.of(@bookings, it => (it.course_id, Place { start: it.start, terms: it.terms })),
     finished: last_days.filter(((id, _)) => not @holds_equivalent_of(id, listed)),
     taken: @taken.map(place => (place.course_id, place.start)),
   }

@@ -7,7 +7,8 @@ import ./planner { Learner, Route, Step }
 // A course is open until one of its sessions is booked. It counts as ended from its last day.
 pub type Stage = open | booked | under_way | ended
 
-// One course. `after` has the positions of the legs that are its prerequisites.
+// One course. `after` has the positions of the legs that are its prerequisites. `is_in_doubt`
+// says that it's booked for a date that's still to come, but is no longer listed.
 pub data Leg {
   key id: Text,
   name: Text,
@@ -18,6 +19,7 @@ pub data Leg {
   session: Session?,
   after: List<Int>,
   stage: Stage,
+  is_in_doubt: Bool,
   bookable: List<Session>,
 }
 
@@ -47,9 +49,9 @@ pub fn Itinerary.new(route: Route, learner: Learner, today: Date) -> Itinerary {
   // Each fact passes from the legs to the sorted steps, and from those to the route's.
   prove legs.map(leg => leg.id) == steps.map(step => step.course.id)
   proof permutation_map(steps, route.steps, step => step.course.id)
-  prove legs.sum(leg => leg.fee) == steps.sum(step => step.course.details.fee)
-  prove steps.sum(step => step.course.details.fee)
-    == route.steps.sum(step => step.course.details.fee)
+  prove legs.sum(leg => leg.fee) == steps.sum(step => step.terms.fee)
+  prove steps.sum(step => step.terms.fee)
+    == route.steps.sum(step => step.terms.fee)
   prove every i in 0..legs.size {
     legs[i].offers_possible_dates(steps[i], route.steps, learner)
   } by {
@@ -69,11 +71,12 @@ fn Leg.new(step: Step, steps: [Step], learner: Learner, today: Date) -> Leg {
     name: details.name,
     kind: details.kind,
     provider: details.provider,
-    length: details.length,
-    fee: details.fee,
+    length: step.terms.length,
+    fee: step.terms.fee,
     session: step.session,
     after: details.prerequisites.filter_map(id => steps.find_where(it => it.course.id == id)),
     stage: stage_of(step, today),
+    is_in_doubt: is_in_doubt(step, today),
     bookable: if step.is_booked { [] } else { bookable_sessions(step, steps, learner, today) },
   }
 }
@@ -82,6 +85,11 @@ fn stage_of(step: Step, today: Date) -> Stage {
   session = step.session else return :open
   if not step.is_booked { return :open }
   if today < session.start { :booked } else if today < session.end { :under_way } else { :ended }
+}
+
+fn is_in_doubt(step: Step, today: Date) -> Bool {
+  session = step.session else return false
+  step.is_booked and today < session.start and step.course.details.start_dates.all(day => day != session.start)
 }
 
 // A session that's running is offered too, since the client may be on it already.
@@ -98,7 +106,7 @@ pub spec fn Itinerary.shows(self, route: Route, today: Date) -> Bool {
   is_permutation(@legs.map(leg => leg.id), route.steps.map(step => step.course.id))
     and @legs.all(leg => route.steps.any(step => leg.shows(step, today)))
     and route.steps.all(step => @legs.any(leg => leg.shows(step, today)))
-    and @legs.sum(leg => leg.fee) == route.steps.sum(step => step.course.details.fee)
+    and @legs.sum(leg => leg.fee) == route.steps.sum(step => step.terms.fee)
     and @fees == route.fees
     and @end == route.end()
     and @today == today
@@ -107,11 +115,13 @@ pub spec fn Itinerary.shows(self, route: Route, today: Date) -> Bool {
 pub spec fn Leg.shows(self, step: Step, today: Date) -> Bool {
   @id == step.course.id
     and @name == step.course.details.name
-    and @fee == step.course.details.fee
-    and @length == step.course.details.length
+    and @fee == step.terms.fee
+    and @length == step.terms.length
     and @session == step.session
     and (@stage is :open) == (not step.is_booked or step.session is none)
     and (@stage is :ended) == (step.is_booked and step.session is some(it) and it.end <= today)
+    and @is_in_doubt == (step.is_booked and step.session is some(ahead) and today < ahead.start
+      and not step.course.details.start_dates.any(day => day == ahead.start))
 }
 
 spec fn Leg.offers_possible_dates(self, step: Step, steps: [Step], learner: Learner) -> Bool {

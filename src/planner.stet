@@ -1,13 +1,16 @@
 // Works out a route: the courses that someone is missing, and when they could take each.
 import time { Date }
-import ./catalogue { Day, Money, Session }
+import ./catalogue { Day, Money, Session, Terms }
 import ./syllabus { Course, Syllabus, is_in_order }
+
+// A booked session. If it has no terms of its own, it's on the catalogue's.
+pub data Place { start: Day, terms: Terms? = none }
 
 // All that the planner needs to know about a person.
 pub data Learner {
   held: List<Text> = [],  // the ids of local qualifications and foreign credentials
   free_from: Date,
-  booked: Map<Text, Day> = Map(),     // the start of each course on which they have a place
+  booked: Map<Text, Place> = Map(),   // by the course's id
   finished: List<(Text, Date)> = [],  // the course and end of each session that others wait for
   taken: List<(Text, Day)> = [],      // the course and start of each session that has its result
 }
@@ -16,8 +19,9 @@ fn Learner.holds(self, course: Course) -> Bool {
   @held.has(course.id) or course.details.equivalents.any(id => @held.has(id))
 }
 
-// `session` is none if no listed date is late enough, or if a prerequisite has no date.
-pub data Step { course: Course, session: Session?, is_booked: Bool = false }
+// `terms` are the booking's if it's booked, and otherwise the catalogue's. `session` is none if no
+// listed date is late enough, or if a prerequisite has no date.
+pub data Step { course: Course, terms: Terms, session: Session?, is_booked: Bool = false }
 
 pub data Route { steps: List<Step>, fees: Money }
 
@@ -54,12 +58,12 @@ pub fn plan(syllabus: Syllabus, required: [Text], learner: Learner) -> Route {
     }
   }
 
-  // Each course is scheduled once and charged once, at the catalogue's fee.
+  // Each course is scheduled once and charged once.
   claim every i in 0..result.steps.size {
     every j in 0..i { result.steps[i].course.id != result.steps[j].course.id }
   }
 
-  claim result.fees == result.steps.sum(step => step.course.details.fee)
+  claim result.fees == result.steps.sum(step => step.terms.fee)
   claim every step in result.steps { syllabus.courses.has(step.course) }
 
   // The route has just what the job or one of its own courses needs, and the learner lacks.
@@ -70,11 +74,12 @@ pub fn plan(syllabus: Syllabus, required: [Text], learner: Learner) -> Route {
           or result.steps.any(step => step.course.details.prerequisites.has(course.id))))
   }
 
-  // A booking that still works is kept, and any other course is as early as it could be.
+  // A booking that still works is kept, on its own terms. Any other course is on the catalogue's,
+  // and as early as it could be.
   claim every step in result.steps { is_well_timed(step, result.steps, learner) }
 
   steps = schedule(missing_courses(syllabus, required, learner), learner)
-  Route { fees: steps.sum(step => step.course.details.fee), steps }
+  Route { fees: steps.sum(step => step.terms.fee), steps }
 }
 
 // Going backward meets a course after all of those that need it. So the prerequisites of something
@@ -113,28 +118,33 @@ fn schedule(courses: [Course], learner: Learner) -> List<Step> {
 fn next_step(course: Course, steps: [Step], learner: Learner) -> Step {
   claim result.course == course and is_well_timed(result, steps, learner)
 
-  dates = possible_dates(course, steps, learner)
-  if learner.booked.get(course.id) is some(booked) and dates.has(booked) {
-    return Step { course, session: course.details.session(booked), is_booked: true }
+  if learner.booked.get(course.id) is some(place)
+      and can_start(course, place.start, steps, learner) {
+    terms = place.terms else course.details.terms()
+    return Step { course, terms, session: terms.session(place.start), is_booked: true }
   }
 
-  start = dates.filter(day => learner.free_from <= day).min()
-  Step { course, session: start.map(day => course.details.session(day)) }
+  start = possible_dates(course, steps, learner).filter(day => learner.free_from <= day).min()
+  Step {
+    course,
+    terms: course.details.terms(),
+    session: start.map(day => course.details.session(day)),
+  }
 }
 
-// The course's start dates that are after all of its prerequisites, including any that have passed.
-// Nobody can take the same session twice.
+// The listed dates on which the course can start, including any that have passed.
 pub fn possible_dates(course: Course, steps: [Step], learner: Learner) -> List<Day> {
   claim every day: Day { result.has(day) == is_possible(course, day, steps, learner) }
 
-  awaited = steps.filter(step => course.needs(step.course))
-  course.details.start_dates.filter(day => {
-    awaited.all(step => step.ends_before(day))
-      and not learner.taken.any(((id, start)) => start == day and id == course.id)
-      and not learner.finished.any(
-        ((id, end)) => day <= end and course.details.prerequisites.has(id)
-      )
-  })
+  awaited = steps.filter(step => course.needs(step.course))  // so that each date looks at fewer
+  course.details.start_dates.filter(day => can_start(course, day, awaited, learner))
+}
+
+// A course starts after all of its prerequisites, and nobody can take the same session twice.
+fn can_start(course: Course, day: Day, steps: [Step], learner: Learner) -> Bool {
+  steps.all(step => step.ends_before(day) or not course.needs(step.course))
+    and not learner.taken.any(((id, start)) => start == day and id == course.id)
+    and not learner.finished.any(((id, end)) => day <= end and course.details.prerequisites.has(id))
 }
 
 fn Step.ends_before(self, day: Date) -> Bool { @session is some(session) and session.end < day }
@@ -147,8 +157,11 @@ pub spec fn lacks(learner: Learner, course: Course) -> Bool {
 }
 
 pub spec fn is_possible(course: Course, day: Day, steps: [Step], learner: Learner) -> Bool {
-  course.details.start_dates.has(day)
-    and not learner.taken.has((course.id, day))
+  course.details.start_dates.has(day) and is_ready_on(course, day, steps, learner)
+}
+
+spec fn is_ready_on(course: Course, day: Day, steps: [Step], learner: Learner) -> Bool {
+  not learner.taken.has((course.id, day))
     and every other in steps {
       if course.details.prerequisites.has(other.course.id) {
         other.session is some(earlier) and earlier.end < day
@@ -161,11 +174,15 @@ pub spec fn is_possible(course: Course, day: Day, steps: [Step], learner: Learne
 
 pub spec fn is_well_timed(step: Step, steps: [Step], learner: Learner) -> Bool {
   details = step.course.details
-  if learner.booked.get(step.course.id) is some(booked)
-      and is_possible(step.course, booked, steps, learner) {
-    step.is_booked and step.session == details.session(booked)
+  listed = Terms { fee: details.fee, length: details.length }
+  if learner.booked.get(step.course.id) is some(place)
+      and is_ready_on(step.course, place.start, steps, learner) {
+    step.is_booked
+      and step.terms == (place.terms else listed)
+      and step.session == step.terms.session(place.start)
   } else {
     not step.is_booked
+      and step.terms == listed
       and (step.session is none or any day in details.start_dates {
         step.session == details.session(day)
           and learner.free_from <= day

@@ -87,7 +87,7 @@ test "a course with no date left holds up those that need it, and is still charg
 }
 
 fn route_with_bookings(bookings: [(Str, Int)], from: Int) -> Route {
-  booked = Map.of(bookings, ((id, start)) => (Text(id), day(start)))
+  booked = Map.of(bookings, ((id, start)) => (Text(id), Place { start: day(start) }))
   plan(trade(), ["wiring"], Learner { free_from: day(from), booked })
 }
 
@@ -96,9 +96,26 @@ test "a booked course keeps its date, whether that's later than need be or has p
   expect summary(route_with_bookings([("english", 2)], 10)) == "english 2-11, wiring 15-19"
 }
 
-test "a booking is ignored if its date isn't listed, or is before a prerequisite ends" {
-  route = route_with_bookings([("wiring", each(11, 16))], 1)
+test "a booking is ignored if it's before a prerequisite ends, whether or not its date is listed" {
+  route = route_with_bookings([("wiring", each(11, 10))], 1)
   expect summary(route) == "english 2-11, wiring 15-19" and not route.steps[1].is_booked
+}
+
+test "a booking is followed even if its date isn't listed" {
+  expect summary(route_with_bookings([("wiring", 16)], 1)) == "english 2-11, wiring 16-20"
+}
+
+test "a booking has its own fee and length, or else the catalogue's" {
+  agreed = Terms { fee: 70, length: Length { count: 2 } }
+  (terms, dates, fees) = each<(Terms?, Str, Money)>(
+    (agreed, "english 2-15, wiring 25-29", 470),
+    (none, "english 2-11, wiring 15-19", 500),
+  )
+
+  var learner = Learner { free_from: day(1) }
+  learner.booked["english"] = Place { start: day(2), terms }
+  route = plan(trade(), ["wiring"], learner)
+  expect summary(route) == dates and route.fees == fees
 }
 
 test "a course doesn't start on the last day of a prerequisite that has just been passed" {

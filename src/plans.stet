@@ -22,7 +22,7 @@ pub type Cover = held | equivalent(name: Text) | missing
 
 pub data Requirement { key id: Text, name: Text, cover: Cover }
 
-pub type Reason = not_needed | not_listed | too_early
+pub type Reason = not_needed | too_early
 
 // A booking that the route doesn't follow, which the coach has to take up with its provider.
 pub data UnusedBooking { key course_id: Text, name: Text, start: Date, reason: Reason }
@@ -122,8 +122,7 @@ fn as_unused(booking: Booking, route: Route) -> UnusedBooking? {
   reason: Reason = match route.steps.first_where(step => step.course.id == booking.course_id) {
     none => :not_needed
     some(step) if step.is_booked => return none
-    some(step) if step.course.details.start_dates.has(booking.start) => :too_early
-    some(_) => :not_listed
+    some(_) => :too_early
   }
 
   UnusedBooking { course_id: booking.course_id, name: booking.name, start: booking.start, reason }

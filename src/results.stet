@@ -3,6 +3,7 @@
 import time { Date }
 import ./catalogue { Money, Session }
 import ./client { Booking, Client, has_place }
+import ./lookup
 import ./promises
 import ./state { State }
 
@@ -16,12 +17,13 @@ pub fn due(db: State, saved: Client, today: Date) -> List<DueResult> {
 }
 
 fn as_due(booking: Booking, db: State, saved: Client, today: Date) -> DueResult? {
-  details = try db.qualifications.get(booking.course_id)
-  session = details.session(booking.start)
+  terms = try lookup.terms(db, booking)
+  session = terms.session(booking.start)
   is_recorded =
     saved.taken.any(it => it.course_id == booking.course_id and it.start == booking.start)
   if is_recorded or today < session.end { return none }
-  DueResult { course_id: booking.course_id, name: details.name, session, fee: details.fee }
+  name = lookup.qualification(db, booking.course_id)?.name else booking.name
+  DueResult { course_id: booking.course_id, name, session, fee: terms.fee }
 }
 
 // ## What the claims mean

@@ -83,21 +83,35 @@ pub view UnusedBookingAlert(id: Str, booking: UnusedBooking, due_results: [DueRe
     if due_results.first_where(it => it.course_id == booking.course_id) is some(due) {
       <div class="end"><ResultMenu id={id} due={due}/></div>
     } else {
-      <button
-        class="small end unprinted"
-        aria-label="Remove the booking for {booking.name}"
-        on.click={await Server.bookings.cancel(id, booking.course_id, booking.start)}
-      >
-        "Remove the booking"
-      </button>
+      <RemoveButton id={id} course_id={booking.course_id} name={booking.name} start={booking.start}/>
     }
   </div>
+}
+
+pub view DoubtfulPlaceAlert(id: Str, leg: Leg) {
+  session = leg.session else return
+
+  <div class="alert warning row">
+    <p>
+      "The place on {leg.name} from {locale.date(session.start)} is on a date that's no longer listed. Check with the provider."
+    </p>
+    <RemoveButton id={id} course_id={leg.id} name={leg.name} start={session.start}/>
+  </div>
+}
+
+view RemoveButton(id: Str, course_id: Str, name: Str, start: Date) {
+  <button
+    class="small end unprinted"
+    aria-label="Remove the booking for {name}"
+    on.click={await Server.bookings.cancel(id, course_id, start)}
+  >
+    "Remove the booking"
+  </button>
 }
 
 fn problem(booking: UnusedBooking) -> Text {
   match booking.reason {
     :not_needed => "isn't needed for this route, so its fee isn't counted"
-    :not_listed => "is on a date that's no longer listed"
     :too_early => "would start before its prerequisites end"
   }
 }

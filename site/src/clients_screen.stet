@@ -76,11 +76,19 @@ view CaseCell(row: Case, field: Str) {
       <span>{row.next_course}</span>
       if row.next_start is some(day) { <small>{locale.date(day)}</small> }
     </div>
-    "next_stage" if row.has_unused_booking => <span class="status danger">"Check a booking"</span>
-    "next_stage" => if row.next_start is not none { <StageStatus stage={row.next_stage}/> }
+    "next_stage" => <CaseStatus row={row}/>
     "end" => if not row.occupation.is_empty() {
       <Finish course_count={row.course_count} end={row.end}/>
     }
     else => if row.budget_left is some(left) { <BudgetBadge left={left}/> }
+  }
+}
+
+view CaseStatus(row: Case) {
+  if row.has_unused_booking { <div><span class="status danger">"Check a booking"</span></div> }
+  if row.has_place_in_doubt {
+    <div><span class="status danger">"Check with the provider"</span></div>
+  } else if not row.has_unused_booking and row.next_start is not none {
+    <StageStatus stage={row.next_stage}/>
   }
 }

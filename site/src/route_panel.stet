@@ -2,7 +2,7 @@
 import icons { Icon }
 import locale
 import ../../src/plans { Plan, Requirement }
-import ./booking_controls { BookingControls, UnusedBookingAlert }
+import ./booking_controls { BookingControls, DoubtfulPlaceAlert, UnusedBookingAlert }
 import ./course_list { CourseList }
 import ./parts { BudgetBadge, Figure }
 import ./timeline { Timeline }
@@ -12,6 +12,7 @@ pub view RoutePanel(id: Str, plan: Plan) {
   for booking in plan.unused_bookings {
     <UnusedBookingAlert id={id} booking={booking} due_results={plan.due_results}/>
   }
+  for leg in plan.route.legs if leg.is_in_doubt { <DoubtfulPlaceAlert id={id} leg={leg}/> }
   <div class="card stack summary">
     <h2>"Route to " <a href="/occupations/{plan.occupation.id}">{plan.occupation.name}</a></h2>
     if plan.route.legs.is_empty() {

@@ -61,7 +61,12 @@ fn add_course(
 // Ann signs in afresh, since a scene may have outlasted her session.
 fn Midway.open_amal(self) -> BrowserTab { signed_in("ann").open_tab("/clients/{@amal}") }
 
-fn first_row_of_list() -> Text { table_rows(signed_in("ann").open_tab("/clients"))[0] }
+fn first_row_of_list() -> Text {
+  tab = signed_in("ann").open_tab("/clients")
+  rows = table_rows(tab)
+  tab.close()
+  rows[0]
+}
 
 fn warnings(tab: BrowserTab) -> List<Text> { tab.texts(css(".alert.warning p")) }
 
@@ -89,6 +94,9 @@ test "a place keeps its fee and its days when the catalogue changes" {
       == ["5 Apr – 16 May 2027", "No listed start date is late enough"]
     expect newcomer.texts(css(".fee")) == ["£350", "£100", "£450"]
 
+    // An open tab would follow changes for all of those days, which is slow to simulate.
+    tab.close()
+    newcomer.close()
     wait(24h * 20)
     last_day = scene.open_amal()
     record_on_page(last_day, "English", true)
@@ -121,7 +129,9 @@ test "that warning lasts until the place's first day" {
     scene.ann.send(Server.bookings.book(scene.amal, scene.safety, day(3, 29)))
     change_course(scene.rita, scene.safety, it => it.start_dates = [])
     wait(24h * 27)
-    expect warnings(scene.open_amal()).size == 1
+    eve = scene.open_amal()
+    expect warnings(eve).size == 1
+    eve.close()
     expect first_row_of_list().contains("Check with the provider")
     wait(24h)
     expect warnings(scene.open_amal()).is_empty() and not first_row_of_list().contains("Check")
