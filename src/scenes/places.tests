@@ -7,6 +7,7 @@ import ../bookings { record_on_page }
 import ../catalogue { Amount, Count, Day, Length, Occupation, Qualification }
 import ../client { Profile }
 import ../clients
+import ../holdings
 import ../main { play }
 import ../occupations
 import ../people { invited, researcher }
@@ -157,4 +158,75 @@ fn Midway.remove_labourer_and_its_courses(self) {
     course = @rita.send(Server.qualifications.one(id)).details
     @rita.send(Server.qualifications.remove(id, Seen.of(course)))
   }
+}
+
+// ## The budget
+
+// How the budget stands for each occupation.
+fn comparison(tab: BrowserTab) -> List<Text> {
+  tab.click("Compare occupations")
+  tab.texts(css("tbody strong, tbody .badge:not(.primary)"))
+}
+
+test "a place that's off the route counts against the budget until it's removed" {
+  play(() => {
+    tab = Midway().open_amal()
+    expect comparison(tab) == ["Carer", "£100 over", "Labourer", "£100 to spare"]
+    expect table_rows(tab)[0].contains("| £300 and £200 for other booked places |")
+
+    tab.click("Choose Carer")
+    expect tab.texts(css(".stats dt")) == ["Finishes", "Fees", "Other booked places", "Budget"]
+    expect figures(tab)
+      == "24 Mar 2027 | after 1 course | £300 | £100 over | £200 | £400 | The fees don't fit"
+    expect warnings(tab) == [
+      "The place on English from 22 Feb 2027 isn't needed for this route. Its fee of £200 still counts against the budget.",
+    ]
+    expect first_row_of_list().ends_with("£100 over")
+
+    tab.click("Remove the booking for English")
+    expect figures(tab)
+      == "24 Mar 2027 | after 1 course | £300 | £100 to spare | £400 | The fees fit"
+    expect first_row_of_list().ends_with("£100 to spare")
+    expect comparison(tab)[..2] == ["Carer", "£100 to spare"]
+  })
+}
+
+test "a place that's off the route counts at its own fee, and only as spent once it has its result" {
+  play(() => {
+    scene = Midway()
+    scene.ann.send(Server.plans.choose(scene.amal, scene.carer))
+    change_course(scene.rita, scene.english, it => it.fee = 350)
+    wait(24h * 20)
+    tab = scene.open_amal()
+    expect figures(tab).ends_with("£300 | £100 over | £200 | £400 | The fees don't fit")
+    record_on_page(tab, "English", false)
+    expect figures(tab).ends_with("£300 | £100 over | £200 | The fees don't fit")
+    expect tab.texts(css(".stats dt")) == ["Finishes", "Fees", "Left of £400"]
+  })
+}
+
+test "a place counts even if the client needs no courses" {
+  play(() => {
+    scene = Midway()
+    scene.ann.send(Server.holdings.add(scene.amal, scene.safety))
+    tab = scene.open_amal()
+    expect tab.is_visible("Qualified now. No courses are needed.")
+    expect figures(tab) == "£0 | £200 to spare | £200 | £400 | The fees fit"
+    expect first_row_of_list().ends_with("Qualified now | £200 to spare")
+  })
+}
+
+test "a booked course that's planned afresh only counts once, at the route's fee" {
+  (fee, sums) = each<(Amount, Str)>((100, "£300 | £100 to spare"), (150, "£350 | £50 to spare"))
+  play(() => {
+    scene = Midway()
+    scene.ann.send(Server.bookings.book(scene.amal, scene.safety, day(3, 29)))
+    scene.ann.send(Server.bookings.cancel(scene.amal, scene.english, day(2, 22)))
+    change_course(scene.rita, scene.safety, it => it.fee = fee)
+    tab = scene.open_amal()
+    expect tab.texts(css(".when")) == ["5 Apr – 2 May 2027", "10 May – 14 May 2027"]
+    expect warnings(tab)
+      == ["The place on Safety from 29 Mar 2027 would start before its prerequisites end."]
+    expect figures(tab) == "14 May 2027 | after 2 courses | {sums} | £400 | The fees fit"
+  })
 }
