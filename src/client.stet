@@ -74,7 +74,9 @@ pub fn Client.as_learner(self, listed: Syllabus, today: Date) -> Learner {
   // No booking, or session that they've taken, is lost or made up.
   claim every booking in @bookings { result.booked.has(booking.course_id) }
   claim every id, place in result.booked {
-    any it in @bookings { it.course_id == id and it.start == place.start and it.terms == place.terms }
+    any it in @bookings {
+      it.course_id == id and it.start == place.start and it.terms == place.terms
+    }
   }
 
   claim every place in @taken { result.taken.has((place.course_id, place.start)) }

@@ -50,8 +50,7 @@ pub fn Itinerary.new(route: Route, learner: Learner, today: Date) -> Itinerary {
   prove legs.map(leg => leg.id) == steps.map(step => step.course.id)
   proof permutation_map(steps, route.steps, step => step.course.id)
   prove legs.sum(leg => leg.fee) == steps.sum(step => step.terms.fee)
-  prove steps.sum(step => step.terms.fee)
-    == route.steps.sum(step => step.terms.fee)
+  prove steps.sum(step => step.terms.fee) == route.steps.sum(step => step.terms.fee)
   prove every i in 0..legs.size {
     legs[i].offers_possible_dates(steps[i], route.steps, learner)
   } by {
@@ -89,7 +88,9 @@ fn stage_of(step: Step, today: Date) -> Stage {
 
 fn is_in_doubt(step: Step, today: Date) -> Bool {
   session = step.session else return false
-  step.is_booked and today < session.start and step.course.details.start_dates.all(day => day != session.start)
+  step.is_booked
+    and today < session.start
+    and step.course.details.start_dates.all(day => day != session.start)
 }
 
 // A session that's running is offered too, since the client may be on it already.
@@ -120,8 +121,11 @@ pub spec fn Leg.shows(self, step: Step, today: Date) -> Bool {
     and @session == step.session
     and (@stage is :open) == (not step.is_booked or step.session is none)
     and (@stage is :ended) == (step.is_booked and step.session is some(it) and it.end <= today)
-    and @is_in_doubt == (step.is_booked and step.session is some(ahead) and today < ahead.start
-      and not step.course.details.start_dates.any(day => day == ahead.start))
+    and @is_in_doubt
+      == (step.is_booked
+        and step.session is some(ahead)
+        and today < ahead.start
+        and not step.course.details.start_dates.any(day => day == ahead.start))
 }
 
 spec fn Leg.offers_possible_dates(self, step: Step, steps: [Step], learner: Learner) -> Bool {

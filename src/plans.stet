@@ -78,11 +78,24 @@ pub fn plan_for(db: State, courses: Syllabus, saved: Client, today: Date) -> Pla
   // The coach is offered each result that's due, whether or not the route uses its booking.
   claim if result is some(plan) { plan.due_results == results.due(db, saved, today) }
 
-  // What's left is the budget, less what's been spent and the fees of the courses that are shown.
+  // What's left is the budget, less what's been spent, the fees of the courses that are shown and
+  // those of their other places.
   claim if result is some(plan) {
     plan.budget == saved.profile.budget
       and plan.spent == saved.profile.spent
-      and plan.spent + plan.route.legs.sum(leg => leg.fee) + plan.budget_left == plan.budget
+      and plan.budget_left
+        == plan.budget
+          - plan.spent
+          - plan.route.legs.sum(leg => leg.fee)
+          - promises.other_fees(plan.route.legs.map(leg => leg.id), saved, db)
+  }
+
+  // Nobody is told that the fees fit if they couldn't then pay for a place that they've booked.
+  claim if result is some(plan) and plan.budget_left >= 0 {
+    every booking in saved.bookings {
+      plan.route.legs.any(leg => leg.id == booking.course_id)
+        or plan.spent + plan.route.fees + promises.agreed_fee(booking, db) <= plan.budget
+    }
   }
 
   id = try saved.goal
@@ -141,11 +154,15 @@ pub data Prospect {
 
 pub Prospect is fields.Fields
 
-spec fn Prospect.sums_up(self, route: Route, saved: Client) -> Bool {
+spec fn Prospect.sums_up(self, route: Route, saved: Client, db: State) -> Bool {
   @course_count == route.steps.size
     and @end == route.end()
     and @fees == route.fees
-    and saved.profile.spent + @fees + @budget_left == saved.profile.budget
+    and @budget_left
+      == saved.profile.budget
+        - saved.profile.spent
+        - @fees
+        - promises.other_fees(route.steps.map(step => step.course.id), saved, db)
 }
 
 // Those that the client could reach soonest come first.
@@ -171,6 +188,7 @@ export query prospects(
             client.as_learner(lookup.courses(db), calendar.today(now, zone)),
           ),
           client,
+          db,
         )
     }
   }

@@ -4,7 +4,7 @@
 part proofs/promises
 
 import time { Date }
-import ./catalogue { Terms }
+import ./catalogue { Money, Terms }
 import ./client { Booking, Client, has_place }
 import ./itinerary { Itinerary, Leg }
 import ./lookup
@@ -152,6 +152,16 @@ spec fn was_over_before(day: Date, id: Text, saved: Client) -> Bool {
 spec fn has_equivalent(saved: Client, id: Text, db: State) -> Bool {
   db.qualifications.row(id) is some(details)
     and any holding in saved.holdings { details.equivalents.has(holding.id) }
+}
+
+// What their places cost, apart from those on the route's courses, whose fees are the route's.
+pub spec fn other_fees(route_ids: [Text], saved: Client, db: State) -> Money {
+  saved.bookings.filter(it => not route_ids.has(it.course_id)).sum(it => agreed_fee(it, db))
+}
+
+// A fee that nobody knows can't be counted.
+pub spec fn agreed_fee(booking: Booking, db: State) -> Money {
+  agreed_terms(booking, db)?.fee else 0
 }
 
 spec fn charges_each_course_once(route: Itinerary) -> Bool {

@@ -83,7 +83,12 @@ pub view UnusedBookingAlert(id: Str, booking: UnusedBooking, due_results: [DueRe
     if due_results.first_where(it => it.course_id == booking.course_id) is some(due) {
       <div class="end"><ResultMenu id={id} due={due}/></div>
     } else {
-      <RemoveButton id={id} course_id={booking.course_id} name={booking.name} start={booking.start}/>
+      <RemoveButton
+        id={id}
+        course_id={booking.course_id}
+        name={booking.name}
+        start={booking.start}
+      />
     }
   </div>
 }
