@@ -1,7 +1,6 @@
 # Notes
 
 ## Open questions
-- **Does a booked place cost money if the route doesn't use it?** We assume not until its result is recorded, since it may be cancelled. So a route can say "The fees fit" beside a warning that such a fee isn't counted, and the comparison of occupations leaves it out with no warning. The alternative is to count it until the booking is removed.
 
 ## Rules that always hold
 Who may see and do what:
@@ -30,6 +29,7 @@ Routes:
 - A course that serves two requirements is scheduled once and charged once.
 - A route has every course that the client is missing, and no others.
 - A course that isn't booked is at its earliest possible date.
+- What's to spare is the budget less what's been spent, the route's fees and the other booked places, with no course counted twice.
 - A session's fee is added to what a client has spent at most once.
 - No change to the catalogue alters the fee or the days of a place, unless it was booked before bookings kept them.
 
@@ -43,10 +43,11 @@ The catalogue:
 - Courses may overlap.
 - A course with no date that's late enough stays on the route without one, as do those that need it. Their fees still count.
 - Holding a qualification doesn't imply holding its prerequisites. They're left off the route, unless the job or another course needs them.
-- Fees fit if they're no more than the budget less what's been spent. A route that doesn't fit can still be chosen and booked.
+- A place on a course that's off the route counts against the budget until it's removed or has its result. The route and the comparison show that sum apart from the route's own fees. If the route plans a booked course afresh, only the route's fee counts.
+- Fees fit if what's to spare isn't negative. A route that doesn't fit can still be chosen and booked.
 - A coach can record a booking for any possible date, including a session that's already running. The route then keeps that date, even once it has passed.
 - A booking keeps the fee and the last day that the catalogue gave it when it was recorded. The route follows it even if its date is no longer listed. The route and the list then warn the coach to check with the provider, up to the day before it starts.
-- A booking that was saved before bookings kept those has the catalogue's fee and length, and is followed in the same way. If its qualification is removed, it has no result to record, so the coach removes it and adds its fee by hand.
+- A booking that was saved before bookings kept those has the catalogue's fee and length, and is followed in the same way. If its qualification is removed, its fee isn't known or counted, and it has no result to record. The client's screen tells the coach to add that fee by hand.
 - A route ignores a booking, and says why, if it would start before its prerequisites end, or the course isn't needed.
 - A booked course's result can be recorded from its last day on, in any order, and even if the route ignores the booking or its qualification has been removed. The booking's fee is added once to what's been spent, whether or not the client passed. The coach can correct that amount.
 - A new booking replaces an ignored one for the same course. But if that one has ended, the coach first has to record its result or remove it.

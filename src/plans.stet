@@ -24,8 +24,9 @@ pub data Requirement { key id: Text, name: Text, cover: Cover }
 
 pub type Reason = not_needed | too_early
 
-// A booking that the route doesn't follow, which the coach has to take up with its provider.
-pub data UnusedBooking { key course_id: Text, name: Text, start: Date, reason: Reason }
+// A booking that the route doesn't follow, which the coach has to take up with its provider. `fee`
+// is none if it isn't known.
+pub data UnusedBooking { key course_id: Text, name: Text, start: Date, fee: Money?, reason: Reason }
 
 pub data Plan {
   occupation: Entry,
@@ -35,6 +36,7 @@ pub data Plan {
   due_results: List<DueResult>,
   budget: Money,
   spent: Money,
+  other_fees: Money,  // of their places on courses that are off the route
   budget_left: Money,
 }
 
@@ -83,11 +85,9 @@ pub fn plan_for(db: State, courses: Syllabus, saved: Client, today: Date) -> Pla
   claim if result is some(plan) {
     plan.budget == saved.profile.budget
       and plan.spent == saved.profile.spent
+      and plan.other_fees == promises.other_fees(plan.route.legs.map(leg => leg.id), saved, db)
       and plan.budget_left
-        == plan.budget
-          - plan.spent
-          - plan.route.legs.sum(leg => leg.fee)
-          - promises.other_fees(plan.route.legs.map(leg => leg.id), saved, db)
+        == plan.budget - plan.spent - plan.route.legs.sum(leg => leg.fee) - plan.other_fees
   }
 
   // Nobody is told that the fees fit if they couldn't then pay for a place that they've booked.
@@ -104,15 +104,17 @@ pub fn plan_for(db: State, courses: Syllabus, saved: Client, today: Date) -> Pla
   route = planner.plan(courses, occupation.requirements, learner)
   shown = Itinerary(route, learner, today)
   proof promises.follow_from_planner(shown, db, courses, saved, occupation.requirements, today)
+  other_fees = fees_off_route(db, saved, shown.legs.map(leg => leg.id))
   Plan {
     occupation: Entry { id, name: occupation.name },
     requirements: occupation.requirements.filter_map(it => requirement(db, it, learner.held)),
     route: shown,
-    unused_bookings: saved.bookings.filter_map(booking => as_unused(booking, route)),
+    unused_bookings: saved.bookings.filter_map(booking => as_unused(db, booking, route)),
     due_results: results.due(db, saved, today),
     budget: saved.profile.budget,
     spent: saved.profile.spent,
-    budget_left: saved.budget_left_after(route.fees),
+    other_fees,
+    budget_left: saved.budget_left_after(route.fees + other_fees),
   }
 }
 
@@ -131,14 +133,30 @@ fn requirement(db: State, id: Text, held: [Text]) -> Requirement? {
   Requirement { id, name: details.name, cover }
 }
 
-fn as_unused(booking: Booking, route: Route) -> UnusedBooking? {
+// A course that's on the route is paid for there, even if it's planned afresh.
+fn fees_off_route(db: State, saved: Client, route_ids: [Text]) -> Money {
+  claim result == promises.other_fees(route_ids, saved, db)
+
+  others = saved.bookings.filter(booking => not route_ids.has(booking.course_id))
+
+  // The route says if one isn't known.
+  others.sum(booking => lookup.terms(db, booking)?.fee else 0)
+}
+
+fn as_unused(db: State, booking: Booking, route: Route) -> UnusedBooking? {
   reason: Reason = match route.steps.first_where(step => step.course.id == booking.course_id) {
     none => :not_needed
     some(step) if step.is_booked => return none
     some(_) => :too_early
   }
 
-  UnusedBooking { course_id: booking.course_id, name: booking.name, start: booking.start, reason }
+  UnusedBooking {
+    course_id: booking.course_id,
+    name: booking.name,
+    start: booking.start,
+    fee: lookup.terms(db, booking)?.fee,
+    reason,
+  }
 }
 
 // What it would take for a client to reach one occupation.
@@ -148,6 +166,7 @@ pub data Prospect {
   course_count: Int,
   end: Date?,
   fees: Money,
+  other_fees: Money,
   budget_left: Money,
   is_chosen: Bool,
 }
@@ -158,11 +177,8 @@ spec fn Prospect.sums_up(self, route: Route, saved: Client, db: State) -> Bool {
   @course_count == route.steps.size
     and @end == route.end()
     and @fees == route.fees
-    and @budget_left
-      == saved.profile.budget
-        - saved.profile.spent
-        - @fees
-        - promises.other_fees(route.steps.map(step => step.course.id), saved, db)
+    and @other_fees == promises.other_fees(route.steps.map(step => step.course.id), saved, db)
+    and saved.profile.spent + @fees + @other_fees + @budget_left == saved.profile.budget
 }
 
 // Those that the client could reach soonest come first.
@@ -198,13 +214,15 @@ export query prospects(
   learner = saved.as_learner(courses, calendar.today(now, zone))
   found = db.occupations.all().to_list().map(((occupation_id, occupation)) => {
     route = planner.plan(courses, occupation.requirements, learner)
+    other_fees = fees_off_route(db, saved, route.steps.map(step => step.course.id))
     Prospect {
       id: occupation_id,
       occupation: occupation.name,
       course_count: route.steps.size,
       end: route.end(),
       fees: route.fees,
-      budget_left: saved.budget_left_after(route.fees),
+      other_fees,
+      budget_left: saved.budget_left_after(route.fees + other_fees),
       is_chosen: saved.goal == occupation_id,
     }
   })

@@ -116,7 +116,12 @@ view RemoveButton(id: Str, course_id: Str, name: Str, start: Date) {
 
 fn problem(booking: UnusedBooking) -> Text {
   match booking.reason {
-    :not_needed => "isn't needed for this route, so its fee isn't counted"
+    :not_needed => "isn't needed for this route. {cost(booking)}"
     :too_early => "would start before its prerequisites end"
   }
+}
+
+fn cost(booking: UnusedBooking) -> Text {
+  fee = booking.fee else return "Its fee isn't known, so add it to what's been spent yourself"
+  "Its fee of {wording.money(fee)} still counts against the budget"
 }

@@ -10,7 +10,7 @@ pub view Prospects(id: Str, on.choose) {
     data_table.column("occupation", "Occupation", cell_class: "wrap"),
     data_table.column("course_count", "Courses"),
     data_table.column("end", "Finishes"),
-    data_table.column("fees", "Fees"),
+    data_table.column("fees", "Fees", cell_class: "wrap"),
     data_table.column("budget_left", "Budget"),
     data_table.actions_column("Choose", width: 96),
   ]
@@ -26,7 +26,7 @@ pub view Prospects(id: Str, on.choose) {
         "occupation" => <strong>{row.occupation}</strong>
         "course_count" => "{row.course_count}"
         "end" => <Finish course_count={row.course_count} end={row.end}/>
-        "fees" => "{wording.money(row.fees)}"
+        "fees" => <Fees prospect={row}/>
         "budget_left" => <BudgetBadge left={row.budget_left}/>
         else => <Choice
           prospect={row}
@@ -38,6 +38,13 @@ pub view Prospects(id: Str, on.choose) {
       }
     }
   </data_table.DataTable>
+}
+
+view Fees(prospect: Prospect) {
+  <div>{wording.money(prospect.fees)}</div>
+  if prospect.other_fees > 0 {
+    <small class="muted">"and {wording.money(prospect.other_fees)} for other booked places"</small>
+  }
 }
 
 view Choice(prospect: Prospect, on.choose) {

@@ -1,6 +1,7 @@
 // A client's route to their chosen occupation.
 import icons { Icon }
 import locale
+import ../../src/itinerary { Itinerary }
 import ../../src/plans { Plan, Requirement }
 import ./booking_controls { BookingControls, DoubtfulPlaceAlert, UnusedBookingAlert }
 import ./course_list { CourseList }
@@ -19,9 +20,8 @@ pub view RoutePanel(id: Str, plan: Plan) {
       <p class="alert success">
         <Icon name={icons.party_popper}/>"Qualified now. No courses are needed."
       </p>
-    } else {
-      <Figures plan={plan}/>
     }
+    if not plan.route.legs.is_empty() or plan.other_fees > 0 { <Figures plan={plan}/> }
     <ul class="requirements" aria-label="What the job requires">
       for requirement in plan.requirements { <RequirementRow requirement={requirement}/> }
     </ul>
@@ -42,16 +42,13 @@ view Figures(plan: Plan) {
   route = plan.route
 
   <dl class="stats">
-    <Figure label="Finishes" value={route.end.map(day => locale.date(day)) else "No date yet"}>
-      if route.end is none {
-        <dd class="warning">"Ask your researcher for later dates"</dd>
-      } else {
-        <dd>"after {route.legs.size.with_noun("course", "courses")}"</dd>
-      }
-    </Figure>
+    if not route.legs.is_empty() { <FinishFigure route={route}/> }
     <Figure label="Fees" value={wording.money(route.fees)}>
       <dd><BudgetBadge left={plan.budget_left}/></dd>
     </Figure>
+    if plan.other_fees > 0 {
+      <Figure label="Other booked places" value={wording.money(plan.other_fees)}/>
+    }
     <Figure
       label={if plan.spent == 0 { "Budget" } else { "Left of {wording.money(plan.budget)}" }}
       value={wording.money(plan.budget - plan.spent)}
@@ -63,6 +60,16 @@ view Figures(plan: Plan) {
       }
     </Figure>
   </dl>
+}
+
+view FinishFigure(route: Itinerary) {
+  <Figure label="Finishes" value={route.end.map(day => locale.date(day)) else "No date yet"}>
+    if route.end is none {
+      <dd class="warning">"Ask your researcher for later dates"</dd>
+    } else {
+      <dd>"after {route.legs.size.with_noun("course", "courses")}"</dd>
+    }
+  </Figure>
 }
 
 view RequirementRow(requirement: Requirement) {
