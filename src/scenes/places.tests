@@ -230,3 +230,33 @@ test "a booked course that's planned afresh only counts once, at the route's fee
     expect figures(tab) == "14 May 2027 | after 2 courses | {sums} | £400 | The fees fit"
   })
 }
+
+// ## With no occupation
+
+test "a client whose occupation is removed still has their place, and its result" {
+  play(() => {
+    scene = Midway()
+    scene.remove_labourer_and_its_courses()
+    expect first_row_of_list() == "A Amal | Occupation removed |  | Check a booking |  | "
+    wait(24h * 20)
+    tab = scene.open_amal()
+    expect warnings(tab) == [
+      "The place on English from 22 Feb 2027 is still booked. Its fee of £200 still counts against the budget.",
+    ]
+
+    record_on_page(tab, "English", false)
+    expect tab.texts(css("#about dd")) == ["£400", "£200"] and warnings(tab).is_empty()
+    expect first_row_of_list() == "A Amal | Occupation removed |  |  |  | "
+  })
+}
+
+test "a place can be removed while its client has no occupation" {
+  play(() => {
+    scene = Midway()
+    scene.remove_labourer_and_its_courses()
+    tab = scene.open_amal()
+    expect table_rows(tab)[0].contains("£100 over")
+    tab.click("Remove the booking for English")
+    expect warnings(tab).is_empty() and table_rows(tab)[0].contains("£100 to spare")
+  })
+}
