@@ -16,6 +16,7 @@ pub data Case {
   key id: Text,
   name: Text,
   background: Text,
+  is_occupation_removed: Bool = false,
   occupation: Text = "",
   course_count: Int = 0,
   next_course: Text = "",
@@ -42,6 +43,8 @@ export query list(user: User, db: State, now: Now, zone: ServerZone) -> List<Cas
     every case in result {
       access.own_client(db, user, case.id) returns saved
         and case.sums_up(plans.plan_for(db, lookup.courses(db), saved, calendar.today(now, zone)))
+        and case.is_occupation_removed
+          == (saved.goal is not none and plans.aim_of(saved, db) is none)
     }
   }
 

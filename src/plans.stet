@@ -42,6 +42,25 @@ pub data Plan {
 
 pub type Goal = undecided | removed | planned(Plan)
 
+spec fn Goal.has_place_on(self, course_id: Str) -> Bool {
+  match self {
+    :undecided | :removed => false
+    :planned(plan) => plan.has_place_on(course_id)
+  }
+}
+
+spec fn Goal.due_results(self) -> List<DueResult> {
+  match self {
+    :undecided | :removed => []
+    :planned(plan) => plan.due_results
+  }
+}
+
+spec fn Plan.has_place_on(self, course_id: Str) -> Bool {
+  @route.legs.any(leg => leg.id == course_id and leg.stage is not :open)
+    or @unused_bookings.any(it => it.course_id == course_id)
+}
+
 export query goal(user: User, db: State, now: Now, zone: ServerZone, id: Text) -> Goal {
   claim succeeds == (access.own_client(db, user, id) returns _)
   claim if succeeds and access.own_client(db, user, id) returns client {
@@ -50,6 +69,13 @@ export query goal(user: User, db: State, now: Now, zone: ServerZone, id: Text) -
       :removed => client.goal is not none and aim_of(client, db) is none
       :planned(plan) => plan_for(db, lookup.courses(db), client, calendar.today(now, zone)) == plan
     }
+  }
+
+  // Whatever has become of the catalogue, the coach is sent each place, and each result that's due.
+  // A client who has never had an occupation has had no route to book from.
+  claim if succeeds and access.own_client(db, user, id) returns client and client.goal is not none {
+    client.bookings.all(booking => result.has_place_on(booking.course_id))
+      and result.due_results() == results.due(db, client, calendar.today(now, zone))
   }
 
   saved = access.own_client(db, user, id)
@@ -76,6 +102,9 @@ pub fn plan_for(db: State, courses: Syllabus, saved: Client, today: Date) -> Pla
   claim if result is some(plan) {
     every it in plan.requirements { (it.cover is :missing) == promises.lacks(saved, it.id, db) }
   }
+
+  // Each of their places is on the route, or else is listed as one that it doesn't use.
+  claim if result is some(plan) { saved.bookings.all(it => plan.has_place_on(it.course_id)) }
 
   // The coach is offered each result that's due, whether or not the route uses its booking.
   claim if result is some(plan) { plan.due_results == results.due(db, saved, today) }
