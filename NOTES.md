@@ -54,7 +54,7 @@ The catalogue:
 - Once a session's result is recorded, that session is never planned or booked for that client again, even on the same day. To correct a wrong result, the coach adds or removes the holding.
 - Whatever a session's result, the courses that need it wait until after its last day, unless the client holds an accepted equivalent.
 - No two qualifications or occupations have the same name, and no two credentials have the same name and origin. Case doesn't count.
-- A researcher can remove an entry that only clients refer to, since a refusal would reveal them. A removed holding then counts for nothing, a removed occupation has to be chosen afresh, and the client's screen says so. Their bookings aren't shown until an occupation is chosen.
+- A researcher can remove an entry that only clients refer to, since a refusal would reveal them. A removed holding then counts for nothing, a removed occupation has to be chosen afresh, and the client's screen says so. If it's their occupation, the list says so too, and has no budget figure. Their screen still shows their places, which the coach can remove or record the results of.
 - A client can only be handed to a coach or an admin who can sign in. Everyone who is signed in can see those people's names and email addresses.
 - A coach who becomes a researcher keeps their clients until they hand them over.
 - An admin moves a disabled account's clients from People, and confirms first. It's offered for every disabled account, whatever its role, and can't be to that admin.

@@ -3,9 +3,11 @@ import tasks
 import test_tabs { BrowserTab, css, role }
 import server/scenarios { TestClient, becomes_true, wait }
 import ./account { joined, signed_in }
+import ./catalogue { Occupation }
 import ./client { Profile }
 import ./clients
 import ./main { play }
+import ./occupations
 import ./plans { aiming_for }
 import ./sample { Sample, day }
 import ./scenes/helpers { figures, pick, table_rows }
@@ -302,6 +304,7 @@ type Which = english | wiring | safety
 
 type Upset =
   | other_job
+  | job_removed
   | date_unlisted(Which)
   | fee_raised(Which)
   | lengthened(Which)
@@ -328,6 +331,12 @@ test "each booked course that has ended is paid for once, whatever has become of
     for upset in upsets {
       match upset else continue {
         :other_job => ann.send(Server.plans.choose(id, sample.labourer))
+        :job_removed => {
+          porter = Occupation { name: "Porter" }
+          job = sample.rita.send(Server.occupations.add(porter))
+          ann.send(Server.plans.choose(id, job))
+          sample.rita.send(Server.occupations.remove(job, Seen.of(porter)))
+        }
         :date_unlisted(which) => sample.change(courses[Int(which)], it => it.start_dates = [])
         :fee_raised(which) => sample.change(courses[Int(which)], it => it.fee = 999)
         :lengthened(which) => sample.change(courses[Int(which)], it => it.length.count = 99)
@@ -353,6 +362,11 @@ test "each booked course that has ended is paid for once, whatever has become of
         == (ending.passes[at] or upsets.has(:held_already(Which.all[at])))
     }
 
-    expect tab.texts(css("#about dd"))[1] == "£605.50" and tab.count(css(".alert.warning")) == 0
+    expect tab.texts(css("#about dd"))[1] == "£605.50"
+
+    // The only warning that's left is that their occupation has gone.
+    job_changes = upsets.filter_map(it => it).filter(it => it is :other_job | :job_removed)
+    expect tab.count(css(".alert.warning"))
+      == if job_changes.last() == :job_removed { 1 } else { 0 }
   })
 }

@@ -5,24 +5,24 @@ import server/backend { Now, ServerZone, User }
 import ./access
 import ./calendar
 import ./catalogue { Money }
-import ./client { Profile }
+import ./client { Client }
 import ./itinerary { Stage }
 import ./lookup
 import ./plans { Plan }
 import ./state { State }
 
-// The fields from `occupation` on are blank until one has been chosen.
+// The fields from `occupation` on are blank if the client has no route.
 pub data Case {
   key id: Text,
   name: Text,
   background: Text,
-  is_occupation_removed: Bool = false,
+  is_occupation_removed: Bool,
+  has_unused_booking: Bool,
   occupation: Text = "",
   course_count: Int = 0,
   next_course: Text = "",
   next_start: Date? = none,
   next_stage: Stage = :open,
-  has_unused_booking: Bool = false,
   has_place_in_doubt: Bool = false,
   end: Date? = none,
   budget_left: Money? = none,
@@ -56,20 +56,28 @@ export query list(user: User, db: State, now: Now, zone: ServerZone) -> List<Cas
   (courses, today) = (lookup.courses(db), calendar.today(now, zone))
   access.own_client_ids(db, user).map(id => {
     saved = access.own_client(db, user, id)
-    Case(id, saved.profile, plans.plan_for(db, courses, saved, today))
+    Case(id, saved, plans.plan_for(db, courses, saved, today))
   })
 }
 
-fn Case.new(id: Str, profile: Profile, chosen: Plan?) -> Case {
+fn Case.new(id: Str, saved: Client, chosen: Plan?) -> Case {
   claim result.id == id and result.sums_up(chosen)
+  claim result.is_occupation_removed == (saved.goal is not none and chosen is none)
 
-  undecided = Case { id, name: profile.name, background: profile.background }
-  plan = chosen else return undecided
+  unplanned = Case {
+    id,
+    name: saved.profile.name,
+    background: saved.profile.background,
+    is_occupation_removed: saved.goal is not none and chosen is none,
+    has_unused_booking: not saved.bookings.is_empty(),
+  }
+
+  plan = chosen else return unplanned
 
   // A short course may end while an earlier one is still under way.
   next = plan.route.legs.first_where(leg => leg.stage is :ended) else plan.route.legs.first()
   Case {
-    ..undecided,
+    ..unplanned,
     occupation: plan.occupation.name,
     course_count: plan.route.legs.size,
     next_course: next?.name else "",

@@ -22,7 +22,7 @@ pub type Cover = held | equivalent(name: Text) | missing
 
 pub data Requirement { key id: Text, name: Text, cover: Cover }
 
-pub type Reason = not_needed | too_early
+pub type Reason = not_needed | too_early | no_route
 
 // A booking that the route doesn't follow, which the coach has to take up with its provider. `fee`
 // is none if it isn't known.
@@ -40,18 +40,24 @@ pub data Plan {
   budget_left: Money,
 }
 
-pub type Goal = undecided | removed | planned(Plan)
+// A client keeps their places when their occupation is removed.
+pub type Goal =
+  | undecided
+  | removed(places: List<UnusedBooking>, due_results: List<DueResult>)
+  | planned(Plan)
 
 spec fn Goal.has_place_on(self, course_id: Str) -> Bool {
   match self {
-    :undecided | :removed => false
+    :undecided => false
+    :removed(places, _) => places.any(it => it.course_id == course_id)
     :planned(plan) => plan.has_place_on(course_id)
   }
 }
 
 spec fn Goal.due_results(self) -> List<DueResult> {
   match self {
-    :undecided | :removed => []
+    :undecided => []
+    :removed(_, due) => due
     :planned(plan) => plan.due_results
   }
 }
@@ -66,7 +72,7 @@ export query goal(user: User, db: State, now: Now, zone: ServerZone, id: Text) -
   claim if succeeds and access.own_client(db, user, id) returns client {
     match result {
       :undecided => client.goal is none
-      :removed => client.goal is not none and aim_of(client, db) is none
+      :removed(_, _) => client.goal is not none and aim_of(client, db) is none
       :planned(plan) => plan_for(db, lookup.courses(db), client, calendar.today(now, zone)) == plan
     }
   }
@@ -80,7 +86,10 @@ export query goal(user: User, db: State, now: Now, zone: ServerZone, id: Text) -
 
   saved = access.own_client(db, user, id)
   if saved.goal is none { return :undecided }
-  :planned(plan_for(db, lookup.courses(db), saved, calendar.today(now, zone)) else return :removed)
+  today = calendar.today(now, zone)
+  if plan_for(db, lookup.courses(db), saved, today) is some(plan) { return :planned(plan) }
+  places = saved.bookings.map(booking => UnusedBooking(db, booking, :no_route))
+  :removed(places, results.due(db, saved, today))
 }
 
 // Returns none unless the client is aiming for an occupation that's in the catalogue.
@@ -179,6 +188,10 @@ fn as_unused(db: State, booking: Booking, route: Route) -> UnusedBooking? {
     some(_) => :too_early
   }
 
+  UnusedBooking(db, booking, reason)
+}
+
+fn UnusedBooking.new(db: State, booking: Booking, reason: Reason) -> UnusedBooking {
   UnusedBooking {
     course_id: booking.course_id,
     name: booking.name,

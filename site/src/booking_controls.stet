@@ -118,6 +118,7 @@ fn problem(booking: UnusedBooking) -> Text {
   match booking.reason {
     :not_needed => "isn't needed for this route. {cost(booking)}"
     :too_early => "would start before its prerequisites end"
+    :no_route => "is still booked. {cost(booking)}"
   }
 }
 

@@ -11,6 +11,7 @@ import ../../src/clients
 import ../../src/holdings
 import ../../src/plans { Plan }
 import ../../src/qualifications
+import ./booking_controls { UnusedBookingAlert }
 import ./client_forms { HandOver, ProfileEditor }
 import ./holdings_card { HoldingsCard }
 import ./layout { Shell }
@@ -40,10 +41,13 @@ view ClientScreen(id: Text) at "/clients/{id}" in Shell {
       if @goal is :planned(plan) {
         <PlanTabs id={id} plan={plan}/>
       } else {
-        if @goal is :removed {
+        if @goal is :removed(places, due_results) {
           <p class="alert warning">
             "The occupation that you chose is no longer in the catalogue."
           </p>
+          for place in places {
+            <UnusedBookingAlert id={id} booking={place} due_results={due_results}/>
+          }
         }
         <hgroup>
           <h2>"Choose an occupation"</h2>

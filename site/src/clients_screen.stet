@@ -65,6 +65,7 @@ view CaseCell(row: Case, field: Str) {
         <small>{row.background}</small>
       </div>
     </div>
+    "occupation" if row.is_occupation_removed => <span class="warning">"Occupation removed"</span>
     "occupation" if row.occupation.is_empty() => <span class="muted">"Not chosen yet"</span>
     "occupation" => <div class="titled">
       <span>{row.occupation}</span>
