@@ -24,6 +24,7 @@ export mutation book(
   course_id: Text,
   start: Date,
 ) {
+  claim if succeeds { db.clients.differs_only_at((old db).clients, id) }
   claim if succeeds { db.coach_of(id) == user.id }
   claim if succeeds {
     (old db).client(id) is some(before)
@@ -67,6 +68,7 @@ export mutation book(
 
 // `start` keeps a screen that's out of date from cancelling a newer booking.
 export mutation cancel(user: User, edit db: State, id: Text, course_id: Text, start: Date) {
+  claim if succeeds { db.clients.differs_only_at((old db).clients, id) }
   claim if succeeds { db.coach_of(id) == user.id }
   claim if succeeds {
     (old db).client(id) is some(before)
@@ -104,6 +106,7 @@ export mutation record_result(
       and (seen.check_unchanged(seen.value) returns _)
       and before.profile.spent + seen.value.fee <= 1_000_000)
 
+  claim if succeeds { db.clients.differs_only_at((old db).clients, id) }
   claim if succeeds { db.coach_of(id) == user.id }
   claim if succeeds {
     (old db).client(id) is some(before)

@@ -20,6 +20,7 @@ export query colleagues(user: User) -> List<Colleague> {
 }
 
 export mutation hand_over(user: User, edit db: State, edit tx: Tx, id: Text, coach_id: Text) {
+  claim if succeeds { db.clients.differs_only_at((old db).clients, id) }
   claim if succeeds {
     db.coach_of(id) == coach_id and db.client(id) == (old db).client(id)
   }

@@ -31,6 +31,7 @@ fn look_up(db: State, holding: Holding) -> (Text, Standing) {
 
 // `entry_id` is a qualification's or a credential's.
 export mutation add(user: User, edit db: State, id: Text, entry_id: Text) {
+  claim if succeeds { db.clients.differs_only_at((old db).clients, id) }
   claim if succeeds { db.coach_of(id) == user.id }
   claim if succeeds {
     (old db).client(id) is some(before)
@@ -51,6 +52,7 @@ export mutation add(user: User, edit db: State, id: Text, entry_id: Text) {
 }
 
 export mutation remove(user: User, edit db: State, id: Text, entry_id: Text) {
+  claim if succeeds { db.clients.differs_only_at((old db).clients, id) }
   claim if succeeds { db.coach_of(id) == user.id }
   claim if succeeds {
     (old db).client(id) is some(before)

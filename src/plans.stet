@@ -273,6 +273,7 @@ export query prospects(
 }
 
 export mutation choose(user: User, edit db: State, id: Text, occupation_id: Text) {
+  claim if succeeds { db.clients.differs_only_at((old db).clients, id) }
   claim if succeeds { db.coach_of(id) == user.id }
   claim if succeeds {
     (old db).client(id) is some(before)

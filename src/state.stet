@@ -98,6 +98,20 @@ pub State is saved_state.Stored {
     kept_clients =
       tx.keeps_rule("only their coach can add, change or delete a client", only_own_clients)
     proved require kept_clients
+
+    only_one_client = clients.all_changes(before.clients, (id, _, _) => {
+      clients.all_changes(before.clients, (other_id, _, _) => other_id == id)
+    })
+
+    kept_others = tx.keeps_rule("changing one client leaves the others alone", only_one_client)
+    proved require kept_others
+
+    // An admin has clients of their own, whose places a change to the catalogue mustn't touch.
+    kept_apart = tx.keeps_rule(
+      "changing the catalogue leaves every client alone",
+      after.has_catalogue_of(before) or clients.all_changes(before.clients, (_, _, _) => false),
+    )
+    proved require kept_apart
   }
 
   // These run after every change too, and on the saved rows when a new release starts.

@@ -22,6 +22,7 @@ fn sample_state() -> State {
   sample.qualifications.put("wiring", qualification(["english"]))
   sample.occupations.put("electrician", Occupation { name: "Any", requirements: ["wiring"] })
   sample.clients.put("amal", client_of("ann"))
+  sample.clients.put("yusuf", client_of("ann"))
   sample
 }
 
@@ -76,4 +77,23 @@ test "only their coach can add, change or delete a client" {
   expect is_allowed(user_id, :admin, current => current.clients.put("amal", client_of("bo")))
     == is_ann
   expect is_allowed(user_id, :admin, current => current.clients.remove("amal")) == is_ann
+}
+
+test "changing one client leaves the others alone, even the same coach's" {
+  expect not is_allowed("ann", :coach, current => {
+    current.clients.put("amal", client_of("ann", 5))
+    match each("edit", "hand over", "delete", "add") {
+      "edit" => current.clients.put("yusuf", client_of("ann", 5))
+      "hand over" => current.clients.put("yusuf", client_of("bo"))
+      "delete" => current.clients.remove("yusuf")
+      else => current.clients.put("new", client_of("ann"))
+    }
+  })
+}
+
+test "changing the catalogue leaves every client alone, even an admin's own" {
+  expect not is_allowed("ann", :admin, current => {
+    current.occupations.remove("electrician")
+    current.clients.put("amal", client_of("ann", 5))
+  })
 }

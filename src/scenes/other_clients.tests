@@ -1,0 +1,58 @@
+import calls { Edit, Seen }
+import server/scenarios { TestClient, wait }
+import ../account { signed_in }
+import ../bookings { first_leg, result_of }
+import ../client { Profile }
+import ../clients
+import ../handover
+import ../holdings { ListedHolding }
+import ../main { play }
+import ../people { invited }
+import ../plans { Goal }
+import ../sample { day }
+import ./places { Midway }
+
+// All that a coach can see of a client.
+pub fn everything_about(coach: TestClient, id: Str) -> (Profile, List<ListedHolding>, Goal) {
+  (
+    coach.send(Server.clients.profile(id)),
+    coach.send(Server.holdings.list(id)),
+    coach.send(Server.plans.goal(id)),
+  )
+}
+
+type Change = add | update | remove | hold | drop | choose | book | cancel | result | hand_over
+
+// Yusuf is in just the same position as Amal, so whatever is done to her could be done to him.
+test "changing one client leaves the same coach's other client alone" with scenarios {
+  change = each(Change.all)
+  play(() => {
+    scene = Midway()
+    (id, amal) = (scene.amal, Profile { name: "Amal", budget: 400 })
+    yusuf = scene.ann.send(Server.clients.add(Profile { ..amal, name: "Yusuf" }))
+    scene.ann.send(Server.plans.choose(yusuf, scene.labourer))
+    scene.ann.send(Server.bookings.book(yusuf, scene.english, day(2, 22)))
+    for client in [id, yusuf] { scene.ann.send(Server.holdings.add(client, scene.care)) }
+
+    wait(24h * 20)  // until English's last day
+    ann = signed_in("ann")
+    before = everything_about(ann, yusuf)
+    reply = match change {
+      :add => ann.post_call(Server.clients.add(amal))
+      :update =>
+        ann.post_call(Server.clients.update(id, Edit.of(amal, Profile { ..amal, budget: 9 })))
+      :remove => ann.post_call(Server.clients.remove(id, Seen.of(amal)))
+      :hold => ann.post_call(Server.holdings.add(id, scene.safety))
+      :drop => ann.post_call(Server.holdings.remove(id, scene.care))
+      :choose => ann.post_call(Server.plans.choose(id, scene.carer))
+      :book => ann.post_call(Server.bookings.book(id, scene.safety, day(3, 29)))
+      :cancel => ann.post_call(Server.bookings.cancel(id, scene.english, day(2, 22)))
+      :result =>
+        ann.post_call(Server.bookings.record_result(id, result_of(first_leg(ann, id)), true))
+      :hand_over => ann.post_call(Server.handover.hand_over(id, invited("bo").1))
+    }
+
+    expect reply.status() == 200
+    expect everything_about(ann, yusuf) == before and before.1.map(it => it.name) == ["Care"]
+  })
+}
