@@ -12,7 +12,7 @@ import ./example
 import ./handover
 import ./holdings
 import ./main { play }
-import ./people { invited }
+import ./people { id_of, invited }
 import ./plans { aiming_for }
 import ./results { DueResult }
 import ./sample { Sample, day }
@@ -52,6 +52,8 @@ test "only an admin can tell which address has been invited" with scenarios {
       () => admin.post_call(Server.people.invite("Ann", "ann@example.com", :coach)),
       () => admin.post_call(Server.people.invite("Ann", "amy@example.com", :coach)),
     )
+
+    move_a_leavers_clients(admin)
   })
 }
 
@@ -73,6 +75,8 @@ test "nobody else can tell that a coach has a client" with scenarios {
       added
     })
 
+    move_a_leavers_clients(admin)
+
     // Only the client refers to this.
     sample.rita.send(Server.qualifications.remove(spare, Seen.of(sample.qualification(spare))))
   })
@@ -89,6 +93,28 @@ test "loading the example catalogue doesn't reveal a client" with scenarios {
       () => ann.post_call(Server.clients.add(amal)),
     )
     rita.send(Server.example.load())
+  })
+}
+
+test "an admin who moves a disabled account's clients can't tell whether there were any"
+    with scenarios {
+  set_time_limit(10m)
+  two_worlds.run(play, worlds => {
+    (sample, (ann, ann_id), (bo, bo_id), admin) =
+      (Sample(), invited("ann"), invited("bo"), signed_in("admin"))
+
+    // Bo counts as the secret's owner, since it ends up with him.
+    _ = worlds.secretly(owner: bo, outsiders: [admin], () => {
+      id = aiming_for(ann, sample.labourer)
+      ann.send(Server.bookings.book(id, sample.english, day(3, 8)))
+      ann.post_call(Server.clients.add(amal))
+    })
+
+    moving = Server.handover.move_all(ann_id, bo_id)
+    expect admin.post_call(moving).status() == 400
+    admin.send(Server.people.set_disabled(ann_id, true))
+    expect admin.post_call(Server.handover.move_all(ann_id, ann_id)).status() == 400
+    admin.send(moving)
   })
 }
 
@@ -135,6 +161,13 @@ test "a former coach can't tell what became of a client whom they handed over" w
   })
 }
 
+// A test can't make up a move that works, so this gives it one to vary.
+fn move_a_leavers_clients(admin: TestClient) {
+  leaver_id = invited("leaver").1
+  admin.send(Server.people.set_disabled(leaver_id, true))
+  admin.send(Server.handover.move_all(leaver_id, id_of(admin, "bo")))
+}
+
 // Safety and Exam need nothing else here, and begin and end today, so their results are due at
 // once.
 fn sample_with_results_today() -> Sample {
@@ -169,8 +202,11 @@ fn set_up_users(name: Str) -> Customer {
   Customer {
     people: [coach],
     staff: [copy admin, copy researcher],
-    staff_only: ["/_calls/people/*", "/_calls/example/load"],
-    refused: [(signed_out, "/_calls/account/me"), (researcher, "/_calls/people/*")],
+    staff_only: ["/_calls/people/*", "/_calls/example/load", "/_calls/handover/move_all"],
+    refused: [
+      (signed_out, "/_calls/account/me"),
+      (researcher, "/_calls/people/* /_calls/handover/move_all"),
+    ],
     leavers: [(leaver, admin.new_call(Server.people.set_disabled(leaver_id, true)))],
   }
 }

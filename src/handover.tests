@@ -1,11 +1,16 @@
+import calls { Seen }
+import tasks
 import test_tabs { css }
-import server/scenarios { becomes_true }
+import server/scenarios { TestClient, becomes_true }
 import ./account { joined, signed_in }
+import ./caseload
 import ./clients { add_amal }
 import ./main { play }
-import ./people { invited }
+import ./people { id_of, invited }
 import ./plans { aiming_for }
 import ./sample { Sample }
+import ./scenes/other_clients { everything_about }
+import ./scenes/places { Midway }
 
 test "a client who is handed over keeps their route, and only the new coach sees them"
     with scenarios, test_tabs {
@@ -49,5 +54,93 @@ test "a coach who becomes a researcher can still hand over their clients" with s
     expect researcher.send(Server.account.me()).has_caseload
     researcher.send(Server.handover.hand_over(id, bo_id))
     expect not researcher.send(Server.account.me()).has_caseload
+  })
+}
+
+// ## A coach who leaves without a handover
+
+fn client_ids(coach: TestClient) -> List<Text> {
+  coach.send(Server.caseload.list()).map(case => case.id)
+}
+
+test "an admin moves all of a disabled account's clients, who are otherwise unchanged"
+    with scenarios {
+  play(() => {
+    (scene, (bo, bo_id), cy, admin) = (Midway(), invited("bo"), joined("cy"), signed_in("admin"))
+    (second, cys_own) = (add_amal(scene.ann), add_amal(cy))
+    before = everything_about(scene.ann, scene.amal)
+    admin.send(Server.people.set_disabled(scene.ann_id, true))
+    admin.send(Server.handover.move_all(scene.ann_id, bo_id))
+    expect client_ids(bo) == [scene.amal, second] and client_ids(cy) == [cys_own]
+    expect everything_about(bo, scene.amal) == before
+    expect admin.send(Server.clients.profile(scene.amal)) fails e and e.kind is :not_found
+
+    admin.send(Server.people.set_disabled(scene.ann_id, false))
+    expect client_ids(signed_in("ann")).is_empty()
+    bo.send(Server.clients.remove(scene.amal, Seen.of(before.0)))
+    expect client_ids(bo) == [second]
+  })
+}
+
+test "only an admin can move clients, from a disabled account to someone else who could take them"
+    with scenarios {
+  play(() => {
+    (scene, (bo, bo_id), (_, cy_id), admin) =
+      (Midway(), invited("bo"), invited("cy"), signed_in("admin"))
+    moving = Server.handover.move_all(scene.ann_id, bo_id)
+    for call in [copy moving, Server.handover.move_all("unknown", bo_id)] {
+      expect admin.send(call) fails e
+        and e.message == "Only a disabled account's clients can be moved."
+    }
+
+    for id in [scene.ann_id, cy_id] { admin.send(Server.people.set_disabled(id, true)) }
+    for other in [bo, scene.rita] { expect other.send(moving) fails e and e.kind is :forbidden }
+
+    admin.send(Server.people.invite("di", "di@example.com", :coach))
+    for coach_id in ["admin", "rita", "ann", "cy", "di"].map(it => id_of(admin, it)) + ["unknown"] {
+      expect admin.send(Server.handover.move_all(scene.ann_id, coach_id)) fails e
+        and e.message == "That person can't take over a client."
+    }
+
+    admin.send(Server.people.set_disabled(scene.ann_id, false))
+    expect client_ids(signed_in("ann")) == [scene.amal]
+  })
+}
+
+// Returns the admin, and the id of Ann, who has left three clients behind.
+fn after_ann_has_left() -> (TestClient, Text) {
+  (admin, (ann, ann_id)) = (signed_in("admin"), invited("ann"))
+  for _ in 0..3 { _ = add_amal(ann) }
+  admin.send(Server.people.set_disabled(ann_id, true))
+  (admin, ann_id)
+}
+
+test "clients stay together if two moves and an enabling happen at once" with scenarios {
+  set_time_limit(2m)
+  play(() => {
+    ((admin, ann_id), (bo, bo_id), (cy, cy_id)) =
+      (after_ann_has_left(), invited("bo"), invited("cy"))
+    simulate(only: [], () => {
+      replies = tasks.map_index(3, i => match i {
+        0 => admin.post_call(Server.handover.move_all(ann_id, bo_id))
+        1 => admin.post_call(Server.handover.move_all(ann_id, cy_id))
+        else => admin.post_call(Server.people.set_disabled(ann_id, false))
+      })
+
+      counts = [bo, cy, signed_in("ann")].map(coach => client_ids(coach).size)
+      expect counts.sorted() == [0, 0, 3]
+      expect (counts[2] == 3) == replies[..2].all(reply => reply.status() == 400)
+    })
+  })
+}
+
+test "all of the clients move or none do, even if the server crashes or its disk fails"
+    with scenarios {
+  set_time_limit(5m)
+  play(() => {
+    ((admin, ann_id), (bo, bo_id)) = (after_ann_has_left(), invited("bo"))
+    reply = simulate(() => admin.post_call(Server.handover.move_all(ann_id, bo_id)))
+    count = client_ids(bo).size
+    expect count == 3 or (count == 0 and reply.end is not :status(200))
   })
 }

@@ -13,13 +13,20 @@ import server/http
 import server/private_rows
 import server/saved_state
 import ./access
+import ./handover
 import ./people
 import ./privacy
 import ./routes
 import ./state { database }
 
 // No code can read a saved client except through access.own_client, which only serves their coach.
-claim never uses private_rows.read_as except [access.own_client]
+// The other two return nothing: one saves clients again under a new coach, and the other checks
+// that.
+claim never uses private_rows.read_as except [
+  access.own_client,
+  handover.move_all,
+  state.State.rules,
+]
 
 fn main() {
   system.private_file_modes()  // so that this machine's other users can't read what it saves

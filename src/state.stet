@@ -19,6 +19,10 @@ pub ClientIndexes is store.Indexes<Text, Private<Client>> {
   fn add_keys(edit self, _id: Text, row: Private<Client>) { @coach.add(row.owner) }
 }
 
+// An admin handed all of a disabled account's clients to someone else. Admins see this, so it's the
+// same whether or not there were any. The ids are accounts'.
+pub data Move { from_id: Text, to_id: Text, admin_id: Text, at: Moment }
+
 pub type State {
   pub names: store.Table<Text, UserName> = store.Table(),  // by account id
   pub credentials: store.Table<Text, Credential> = store.Table(),
@@ -27,6 +31,9 @@ pub type State {
 
   // A row's owner is that client's coach.
   pub clients: store.Table<Text, Private<Client>, store.InMemory, ClientIndexes> = store.Table(),
+
+  // These are numbered from 0, in the order that they were made.
+  pub moves: store.Table<Int, Move> = store.Table(),
 }
 
 pub State is store.Tables
@@ -56,6 +63,26 @@ fn State.has_catalogue_of(self, before: State) -> Bool {
     and @occupations.all_changes(before.occupations, (_, _, _) => false)
 }
 
+// The move that this change has recorded, if any.
+fn State.move_since(self, before: State) -> Move? {
+  number = before.moves.size()
+  if before.moves.has(number) { none } else { @moves.get(number) }
+}
+
+// An admin makes it, in their own name, from a disabled account to someone else.
+fn Move.is_allowed(self, tx: saved_state.Tx) -> Bool {
+  tx.role >= Role.admin.rank()
+    and @admin_id == tx.user_id
+    and @to_id != tx.user_id
+    and tx.members.get(@from_id)?.disabled == true
+}
+
+// The client was that account's, and only their coach has changed.
+fn Move.explains(self, old_row: Private<Client>?, new_row: Private<Client>?) -> Bool {
+  old_row?.read(private_rows.read_as(@from_id)) is some(saved)
+    and new_row == Private(@to_id, copy saved)
+}
+
 pub const database = saved_state.Database<State>.new()
 
 // Users sign in with an email address that they've shown is theirs. Their session is in a cookie.
@@ -76,7 +103,7 @@ pub State is saved_state.Stored {
   // This runs after every change, whichever mutation, job or sign-up made it. If a rule is broken,
   // nothing is saved. Each `proved require` has `stet prove` show that no mutation can break one.
   fn rules(before: State, after: State, edit tx: saved_state.Tx) {
-    State { names, credentials: _, qualifications: _, occupations: _, clients } = after
+    State { names, credentials: _, qualifications: _, occupations: _, clients, moves } = after
 
     only_own_name = names.all_changes(before.names, (member_id, _, _) => member_id == tx.user_id)
     tx.guard_rule(
@@ -90,8 +117,18 @@ pub State is saved_state.Stored {
     )
     proved require kept_catalogue
 
-    // A row that was there is judged by whose it was, and a new one by whose it is.
+    only_allowed_moves = moves.all_changes(before.moves, (_, old_move, new_move) => {
+      old_move is none and new_move is some(made) and made.is_allowed(tx)
+    })
+
+    kept_moves = tx.keeps_rule("a move has to be allowed, and its record stays", only_allowed_moves)
+    proved require kept_moves
+
+    // A change that records a move does nothing else to any client. Otherwise a row that was there
+    // is judged by whose it was, and a new one by whose it is.
+    move = after.move_since(before)
     only_own_clients = clients.all_changes(before.clients, (_, old_row, new_row) => {
+      if move is some(made) { return made.explains(old_row, new_row) }
       if old_row is some(row) { row.owner == tx.user_id } else { new_row?.owner == tx.user_id }
     })
 
@@ -99,7 +136,7 @@ pub State is saved_state.Stored {
       tx.keeps_rule("only their coach can add, change or delete a client", only_own_clients)
     proved require kept_clients
 
-    only_one_client = clients.all_changes(before.clients, (id, _, _) => {
+    only_one_client = move is not none or clients.all_changes(before.clients, (id, _, _) => {
       clients.all_changes(before.clients, (other_id, _, _) => other_id == id)
     })
 

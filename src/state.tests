@@ -97,3 +97,51 @@ test "changing the catalogue leaves every client alone, even an admin's own" {
     current.clients.put("amal", client_of("ann", 5))
   })
 }
+
+// ## Moves
+
+// Cy is an admin, and Ann has Amal and Yusuf. Each slip spoils Cy's move of them to Bo.
+type Slip =
+  | by_coach
+  | still_enabled
+  | to_self
+  | in_other_name
+  | unrecorded
+  | to_another
+  | edited
+  | deleted
+  | others_client
+  | history_erased
+
+test "a move has to be an admin's, from a disabled account, and change only who the coach is" {
+  slip = each(Slip.all.map(it => some(it)) + [none])
+  role = if slip == :by_coach { Role.coach } else { Role.admin }
+  var tx = saved_state.fake_tx("cy", Moment.epoch(), role.rank())
+  ann = members.add_account(edit tx, "ann@example.com", members.no_password(), database).id
+  if slip != :still_enabled {
+    members.disable(edit tx, ann, members.allowed_by_app(), database)
+  }
+
+  to_id = if slip == :to_self { "cy" } else { "bo" }
+  admin_id = if slip == :in_other_name { "di" } else { "cy" }
+  move = Move { from_id: ann, to_id, admin_id, at: tx.now }
+  var before = State {}
+  before.moves.put(0, move)
+  before.clients.put("omar", client_of("di"))
+  for id in ["amal", "yusuf"] { before.clients.put(id, client_of(ann)) }
+
+  var after = copy before
+  if slip != :unrecorded { after.moves.put(1, move) }
+  for id in ["amal", "yusuf"] { after.clients.put(id, client_of(to_id)) }
+  match slip {
+    some(:to_another) => after.clients.put("amal", client_of("cy"))
+    some(:edited) => after.clients.put("amal", client_of(to_id, 5))
+    some(:deleted) => after.clients.remove("amal")
+    some(:others_client) => after.clients.put("omar", client_of(to_id))
+    some(:history_erased) => after.moves.remove(0)
+    else => {}
+  }
+
+  saved_state.run_rules(before, after, edit tx)
+  expect (tx.broken_rule is none) == (slip is none)
+}
