@@ -202,10 +202,13 @@ fn set_up_users(name: Str) -> Customer {
   Customer {
     people: [coach],
     staff: [copy admin, copy researcher],
-    staff_only: ["/_calls/people/*", "/_calls/example/load", "/_calls/handover/move_all"],
+    staff_only: [
+      "/_calls/people/*", "/_calls/example/load", "/_calls/handover/move_all",
+      "/_calls/handover/moves",
+    ],
     refused: [
       (signed_out, "/_calls/account/me"),
-      (researcher, "/_calls/people/* /_calls/handover/move_all"),
+      (researcher, "/_calls/people/* /_calls/handover/move_all /_calls/handover/moves"),
     ],
     leavers: [(leaver, admin.new_call(Server.people.set_disabled(leaver_id, true)))],
   }

@@ -1,5 +1,6 @@
 // Passing clients to another coach.
 import calls
+import fields
 import server/backend { Staff, Tx, User }
 import server/members { Member }
 import server/private_rows { Private }
@@ -82,6 +83,26 @@ export mutation move_all(_: Staff, edit db: State, edit tx: Tx, from_id: Text, c
     saved = row.read(private_rows.read_as(from_id)) else panic("the index is by coach")
     db.clients.put(id, Private(coach_id, saved))
   }
+}
+
+pub data ListedMove { key number: Int, at: Moment, leaver: Text, new_coach: Text, admin: Text }
+
+pub ListedMove is fields.Fields
+
+export query moves(_: Staff) -> List<ListedMove> {
+  database.state().moves.all().to_list().map(((number, move)) => ListedMove {
+    number,
+    at: move.at,
+    leaver: describe(move.from_id),
+    new_coach: describe(move.to_id),
+    admin: describe(move.admin_id),
+  })
+}
+
+// Withdrawing an invitation is the only way to remove an account.
+fn describe(member_id: Str) -> Text {
+  member = database.members().get(member_id) else return "Someone whose invitation was withdrawn"
+  "{account.name_of(database.state(), member_id)} ({member.name})"
 }
 
 fn check_can_take_over(tx: Tx, coach_id: Str) {

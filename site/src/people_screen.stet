@@ -3,13 +3,17 @@ import icons { Icon }
 import extra/data_table
 import widgets/menus
 import widgets/toasts
+import ../../src/handover
 import ../../src/people { Person }
 import ../../src/roles { Role }
 import ./forms { Field }
 import ./layout { Shell }
+import ./moves { MoveClients, MoveTable }
 
 view PeopleScreen() at "/people" in Shell {
   live everyone = await Server.people.list()
+  live past_moves = await Server.handover.moves()
+  var leaver: Person? = none
   live columns = [
     data_table.column("name", "Name"),
     data_table.column("email", "Email"),
@@ -24,7 +28,7 @@ view PeopleScreen() at "/people" in Shell {
     <hgroup>
       <h1>"People"</h1>
       <p>
-        "Before a coach leaves, ask them to hand over their clients. Nobody else can, not even you."
+        "Before a coach leaves, ask them to hand over their clients. If they haven't, disable their account, and you can then hand them all to someone else."
       </p>
     </hgroup>
   </header>
@@ -32,7 +36,9 @@ view PeopleScreen() at "/people" in Shell {
     view cell(person, field) {
       match field {
         "status" => <Status person={person}/>
-        "actions" => if person.may_change { <PersonMenu person={person}/> }
+        "actions" => if person.may_change {
+          <PersonMenu person={person} on.move={@leaver = person}/>
+        }
         else => "{@table.cell_text(person, field)}"
       }
     }
@@ -41,6 +47,13 @@ view PeopleScreen() at "/people" in Shell {
     <h2>"Invite someone"</h2>
     <InvitationForm/>
   </section>
+  if not @past_moves.is_empty() {
+    <section class="stack" id="moves">
+      <h2>"Handovers by admins"</h2>
+      <MoveTable moves={@past_moves}/>
+    </section>
+  }
+  if @leaver is some(leaver) { <MoveClients leaver={leaver} on.close={@leaver = none}/> }
 }
 
 view Status(person: Person) {
@@ -53,7 +66,7 @@ view Status(person: Person) {
   }
 }
 
-view PersonMenu(person: Person) {
+view PersonMenu(person: Person, on.move) {
   <menus.Menu aria-label="Change {person.email}" class="ghost icon small">
     view label() { <Icon name={icons.ellipsis}/> }
     for role in Role.all if role != person.role key role {
@@ -64,6 +77,9 @@ view PersonMenu(person: Person) {
     <menus.MenuItem on.click={await Server.people.set_disabled(person.id, not person.is_disabled)}>
       if person.is_disabled { "Enable" } else { "Disable" }
     </menus.MenuItem>
+    if person.is_disabled {
+      <menus.MenuItem on.click={on.move()}>"Hand over their clients"</menus.MenuItem>
+    }
     if person.is_invited {
       <menus.MenuItem on.click={await Server.people.withdraw(person.id)}>
         "Withdraw the invitation"
