@@ -42,9 +42,9 @@ view ClientScreen(id: Text) at "/clients/{id}" in Shell {
         <PlanTabs id={id} plan={plan}/>
       } else {
         if @goal is :removed(places, due_results) {
-          <p class="alert warning">
+          <div class="alert warning">
             "The occupation that you chose is no longer in the catalogue."
-          </p>
+          </div>
           for place in places {
             <UnusedBookingAlert id={id} booking={place} due_results={due_results}/>
           }

@@ -87,11 +87,11 @@ view CaseCell(row: Case, field: Str) {
 
 view CaseStatus(row: Case) {
   if row.has_unused_booking {
-    <div><span class="status danger">"Check a booking"</span></div>
+    <span class="status danger">"Check a booking"</span>
+  } else if row.next_start is not none {
+    <StageStatus stage={row.next_stage}/>
   }
   if row.has_place_in_doubt {
     <div><span class="status danger">"Check with the provider"</span></div>
-  } else if not row.has_unused_booking and row.next_start is not none {
-    <StageStatus stage={row.next_stage}/>
   }
 }

@@ -133,7 +133,7 @@ test "that warning lasts until the place's first day" {
     eve = scene.open_amal()
     expect warnings(eve).size == 1
     eve.close()
-    expect first_row_of_list().contains("Check with the provider")
+    expect first_row_of_list().contains("| Result due Check with the provider |")
     wait(24h)
     expect warnings(scene.open_amal()).is_empty() and not first_row_of_list().contains("Check")
   })
