@@ -1,9 +1,11 @@
 import test_tabs
 import server/scenarios { TestClient }
 import ./account { joined }
+import ./catalogue { Length, Qualification }
+import ./client { Profile }
 import ./clients { add_amal }
 import ./main { play }
-import ./sample { Sample }
+import ./sample { Sample, day }
 import ./scenes/helpers { pick, table_rows }
 
 // Adds Amal, who has £600, chooses her occupation, and returns her id.
@@ -36,4 +38,36 @@ test "a coach compares the occupations, soonest first, and chooses one" with sce
     expect ann.send(Server.plans.choose(id, "unknown")) fails e
       and e.message == "That occupation isn't in the catalogue."
   })
+}
+
+// No mutation makes such a booking now, so this builds the rows itself.
+test "a booking that was saved without its terms has the catalogue's, for as long as there are any" {
+  var db = State {}
+  db.qualifications.put("english", Qualification {
+    name: "English",
+    fee: 120,
+    length: Length { count: 4 },
+  })
+
+  db.occupations.put("teacher", Occupation { name: "Teacher", requirements: ["english"] })
+  db.occupations.put("porter", Occupation { name: "Porter" })
+  var saved = Client {
+    profile: Profile { name: "Amal", budget: 600 },
+    goal: "teacher",
+    bookings: [Booking { course_id: "english", name: "English", start: day(3, 8) }],
+  }
+
+  followed = plan_for(db, lookup.courses(db), saved, day(4, 4)) else panic("they have no route")
+  expect followed.route.end == day(4, 4) and followed.budget_left == 480
+  expect followed.due_results.map(it => it.fee) == [120]
+
+  saved.goal = "porter"
+  unneeded = plan_for(db, lookup.courses(db), saved, day(4, 4)) else panic("they have no route")
+  expect unneeded.other_fees == 120 and unneeded.budget_left == 480
+
+  db.occupations.remove("teacher")
+  db.qualifications.remove("english")
+  orphaned = plan_for(db, lookup.courses(db), saved, day(4, 4)) else panic("they have no route")
+  expect orphaned.unused_bookings.map(it => it.fee) == [none]
+  expect orphaned.due_results.is_empty() and orphaned.budget_left == 600
 }

@@ -2,12 +2,14 @@
 """Fills the built server with far more than a charity would list, and reads its routes back.
 
 The qualifications form a ladder in which each needs the two before it. A planner that followed
-every path through those would never finish.
+every path through those would never finish. One client is then booked on every rung, and all the
+clients are moved to another coach.
 """
 import datetime
 import http.cookiejar
 import json
 import os
+import re
 import subprocess
 import time
 import urllib.request
@@ -16,6 +18,8 @@ import uuid
 QUALIFICATIONS, OCCUPATIONS, CLIENTS = 300, 60, 120
 URL = os.environ["URL"].rstrip("/")
 ADMIN = {"ADMIN_EMAIL": "admin@example.com", "ADMIN_PASSWORD": "a-long-test-password"}
+MAIL = {"SMTP": "log"}
+LOG = "server.log"
 FIRST_DAY = datetime.date.today() + datetime.timedelta(days=7)
 browser = urllib.request.build_opener(
     urllib.request.ProxyHandler({}),
@@ -50,7 +54,7 @@ def wait_for_server():
 
 
 def add_catalogue():
-    """Returns the occupations' ids. Each is five rungs further up the ladder than the last."""
+    """Returns the ladder's ids and the occupations'. Each of those is five rungs above the last."""
     ladder = []
     for rung in range(QUALIFICATIONS):
         details = {
@@ -61,15 +65,37 @@ def add_catalogue():
             "prerequisites": ladder[-2:],
         }
         ladder.append(call("qualifications/add", details=details))
-    return [
+    return ladder, [
         call("occupations/add", details={"name": f"Job {n}", "requirements": [ladder[5 * n + 4]]})
         for n in range(OCCUPATIONS)
     ]
 
 
-def check_routes():
-    call("account/sign_in", email=ADMIN["ADMIN_EMAIL"], password=ADMIN["ADMIN_PASSWORD"])
-    occupations = add_catalogue()
+def sign_in(name):
+    call("account/sign_in", email=f"{name}@example.com", password=ADMIN["ADMIN_PASSWORD"])
+
+
+def add_coach(name):
+    """Has the admin invite them, follows the link in their mail, and returns their id."""
+    sign_in("admin")
+    seen = len(mailed_codes())
+    call("people/invite", name=name, email=f"{name}@example.com", role="coach")
+    coach = next(person["id"] for person in call("people/list") if person["name"] == name)
+    for _ in range(300):
+        if len(mailed_codes()) > seen:
+            call("reset/set_password", code=mailed_codes()[-1], password=ADMIN["ADMIN_PASSWORD"])
+            return coach
+        time.sleep(0.1)
+    raise SystemExit("The invitation wasn't mailed.")
+
+
+def mailed_codes():
+    with open(LOG) as log:
+        return re.findall(r"http://\S+#([\w.-]+)", log.read())
+
+
+def check_routes(occupations):
+    """Returns the last client, who is aiming for the top of the ladder."""
     for n in range(CLIENTS):
         client = call("clients/add", details={"name": f"Client {n}", "budget": 1000})
         call("plans/choose", id=client, occupation_id=occupations[n % OCCUPATIONS])
@@ -79,11 +105,39 @@ def check_routes():
     assert [case["end"] for case in cases] == last_days
     prospects = timed_call("plans/prospects", id=client)
     assert [float(row["fees"]) for row in prospects] == [50 * (n + 1) for n in range(OCCUPATIONS)]
+    return client
 
 
-with subprocess.Popen([os.environ["PROGRAM"]], env=os.environ | ADMIN, stderr=subprocess.DEVNULL) as server:
+def check_places(client, ladder, occupations):
+    for rung, course in enumerate(ladder):
+        call("bookings/book", id=client, course_id=course, start=week(rung))
+
+    # Whichever job they choose, each of their places is paid for once.
+    call("plans/choose", id=client, occupation_id=occupations[0])
+    timed_call("plans/goal", id=client)
+    prospects = timed_call("plans/prospects", id=client)
+    assert [float(row["budget_left"]) for row in prospects] == [1000 - 10 * QUALIFICATIONS] * OCCUPATIONS
+
+
+def check_move(leaver, heir):
+    cases = call("caseload/list")
+    sign_in("admin")
+    call("people/set_disabled", id=leaver, is_disabled=True)
+    timed_call("handover/move_all", from_id=leaver, coach_id=heir)
+    sign_in("bo")
+    assert len(cases) == CLIENTS and call("caseload/list") == cases
+
+
+with open(LOG, "w") as log, subprocess.Popen(
+    [os.environ["PROGRAM"]], env=os.environ | ADMIN | MAIL, stdout=log, stderr=log
+) as server:
     try:
         wait_for_server()
-        check_routes()
+        ann, bo = add_coach("ann"), add_coach("bo")
+        sign_in("admin")
+        ladder, occupations = add_catalogue()
+        sign_in("ann")
+        check_places(check_routes(occupations), ladder, occupations)
+        check_move(ann, bo)
     finally:
         server.terminate()
