@@ -1,5 +1,6 @@
 // What the server saves, and the rules that it follows. Rows are held in memory, and each change is
 // synced to a log on disk before the reply is sent.
+import system
 import server/members
 import server/private_rows { Private }
 import server/saved_state
@@ -93,6 +94,8 @@ pub const store_options: saved_state.Options = saved_state.Options {
     // This lets an admin who leaves be removed by another.
     top_role: Role.admin.rank(),
   },
+  // A move is one change. Refusing a large one would strand those clients, and reveal them.
+  max_change_bytes: system.no_limit,
 }
 
 pub State is saved_state.Stored {

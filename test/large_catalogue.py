@@ -16,6 +16,7 @@ import urllib.request
 import uuid
 
 QUALIFICATIONS, OCCUPATIONS, CLIENTS = 300, 60, 120
+LONG_FILES = 4_400  # Their notes come to more than the store's usual limit on one change.
 URL = os.environ["URL"].rstrip("/")
 ADMIN = {"ADMIN_EMAIL": "admin@example.com", "ADMIN_PASSWORD": "a-long-test-password"}
 MAIL = {"SMTP": "log"}
@@ -120,12 +121,15 @@ def check_places(client, ladder, occupations):
 
 
 def check_move(leaver, heir):
+    for n in range(LONG_FILES):
+        call("clients/add", details={"name": f"Talker {n}", "budget": 0, "notes": "🙂" * 4_000})
+
     cases = call("caseload/list")
     sign_in("admin")
     call("people/set_disabled", id=leaver, is_disabled=True)
     timed_call("handover/move_all", from_id=leaver, coach_id=heir)
     sign_in("bo")
-    assert len(cases) == CLIENTS and call("caseload/list") == cases
+    assert len(cases) == CLIENTS + LONG_FILES and call("caseload/list") == cases
 
 
 with open(LOG, "w") as log, subprocess.Popen(
