@@ -79,7 +79,11 @@ pub fn Terms.session(self, start: Day) -> Session {
   Session { start, end }
 }
 
-pub fn Qualification.session(self, start: Day) -> Session { @terms().session(start) }
+pub fn Qualification.session(self, start: Day) -> Session {
+  claim result.start == start and result.lasts(@length)
+
+  @terms().session(start)
+}
 
 // The sessions that start on `first` or later.
 pub fn Qualification.sessions_from(self, first: time.Date) -> List<Session> {
