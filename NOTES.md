@@ -1,6 +1,7 @@
 # Notes
 
 ## Open questions
+There are none.
 
 ## Rules that always hold
 Who may see and do what:

@@ -6,39 +6,50 @@ A charity's planner for getting refugees back into their trades. A researcher ke
 
 That needs Node 22.15 or later. Open http://127.0.0.1:8081 and sign in. To try it out, load the example catalogue from Occupations, and then add a client. Invite coaches and researchers from People, and `stet run` prints their mail. [NOTES.md](NOTES.md) has the rules and the open questions.
 
+If a coach leaves without handing over their clients, an admin disables the account on People, and can then move them all to someone else without seeing them. **An admin who controls a second account could get at clients this way,** by disabling their coach and moving them to that account. Any admin can invite one. Nothing prevents that, but any other admin can see on People who made each move, to whom and when.
+
 ## What's proved
 `stet prove` shows this of the route that the server sends a coach, for every saved catalogue and client:
 - It never includes something that the client holds, or holds an accepted equivalent of.
 - It has every missing course that the job or another of its courses needs, and no others, in the order that they start.
 - No course starts before its prerequisites end, whether they're on the route or have had their result, even one that was then corrected. A prerequisite holds nothing up if the client has an accepted equivalent of it.
-- Each course is there once, at the catalogue's fee. If it has a date, that's a listed one, and it lasts the listed length.
-- A booking that still works is kept. Any other course is on its earliest possible date once the client is free, and only lacks a date if none is possible. A session that has its result isn't planned again.
+- Each course is there once. One that isn't booked has the catalogue's fee and length, and if it has a date, that's a listed one.
+- A booked course has its booking's first day, fee and length. It's marked for a warning just when that day is still to come and is no longer listed.
+- A booking for a course on the route is followed, whether or not its date is listed, unless it's too early or that session has its result. Any other course is on its earliest possible date once the client is free, and only lacks a date if none is possible. A session that has its result isn't planned again.
 - The finishing date is the last day of whichever course ends last. There's none if a course has no date.
-- The total is the sum of the courses' fees. What's to spare, or over, is exactly the budget less that total and what's been spent.
+- The total is the sum of the courses' fees. What's to spare, or over, is exactly the budget less what's been spent, that total, and the fees of the places on courses that are off the route.
+- Each of the client's places is on the route, or is listed beside it. If their occupation has been removed, the coach is still sent each place, and each result that's due.
 
-The comparison of occupations and the list of clients leave none out, and give the same number of courses, finishing date and amount to spare as each route does. An occupation's own route is the planner's for someone who holds nothing.
+The comparison of occupations and the list of clients leave none out, and give the same number of courses, finishing date and amount to spare as each route does. The list marks just those clients whose occupation has been removed, and those whose route has a place that's marked for a warning. An occupation's own route is the planner's for someone who holds nothing.
 
 Of changes to a client:
-- A booked session's result is accepted from its last day on, and only once, even if the route no longer uses that booking. The course has to be in the catalogue still, the coach's screen up to date, and what's been spent within its limit.
-- A result adds the catalogue's fee to what's been spent, marks the session with its last day, and adds the qualification just if they passed. It leaves their other details, their occupation and their coach alone.
-- A new booking never replaces one whose result is due.
-- Booking, cancelling, choosing an occupation, and editing their holdings or their details each change only that part of the client, who keeps their coach. A handover only changes their coach. So none of those unmarks a session that has its result. These claims are only about the client who is named, and a mutation that's added later needs its own.
+- A booked session's result is accepted from its last day on, and only once, even if the route no longer uses that booking or its qualification has been removed. The coach's screen has to be up to date, and what's been spent within its limit.
+- A result adds the booking's fee to what's been spent, marks the session with its last day, and adds the qualification just if they passed. It leaves their other details, their occupation and their coach alone.
+- A new booking keeps the fee and the length that the catalogue has then, and never replaces one whose result is due.
+- Booking, cancelling, choosing an occupation, and editing their holdings or their details each change only that part of the client, who keeps their coach. A handover only changes their coach. So none of those unmarks a session that has its result. A mutation that's added later needs its own claims.
+- Each of those, and recording a result or adding or deleting a client, leaves every other client alone, even the same coach's.
+
+Of an admin's move:
+- It's accepted just when the account is disabled, and the new coach is someone else who is a coach or an admin, has accepted their invitation and isn't disabled. So that doesn't depend on any client.
+- All of that account's clients move, nobody else's do, and only their coach changes.
+- It's recorded with the two accounts, the admin and the time, and that record is never changed or removed.
 
 And of the whole server:
-- A saved client can only be read through one function, which gives them to their coach and to nobody else.
+- A saved client can only be read through one function, which gives them to their coach and to nobody else. The move and the store's rules also look inside a client's row, and neither returns anything.
 - Nothing that happens to someone else's client changes the reply, or the refusal, when a user asks for any client's details, holdings, route or comparison, or for their own account. Their list has only their own clients.
-- Only their coach can change, hand over or delete a client.
+- Only their coach can change, hand over or delete a client, and one change touches one client at most. The only exception is a recorded move, by an admin, from a disabled account to someone else, which changes nothing but their coach.
+- No change to the catalogue touches a client, and so their bookings.
 - A coach can't change the catalogue.
 - The check for circles always ends, and only refuses a catalogue whose prerequisites do go round in one.
 
-The proofs stop at what a query returns and what a mutation saves. They trust Stet's store and sign-in, and say nothing of a call that panics, or of how long a reply takes. If a saved client had two bookings for one course, which no mutation makes, their route would follow just one. A result that was saved before sessions kept their last days only holds up later courses while its pass is still held.
+The proofs stop at what a query returns and what a mutation saves. They trust Stet's store and sign-in, and say nothing of a call that panics, or of how long a reply takes. If a saved client had two bookings for one course, which no mutation makes, their route would follow just one, and both would count if that course were off it. A booking that was saved before bookings kept their fee and length has the catalogue's. If its qualification is removed, it counts for nothing and has no result. A result that was saved before sessions kept their last days only holds up later courses while its pass is still held.
 
 ## What's only tested
-- All that the page does: drawing the timeline, writing out the figures, offering each result that's due, and saying "The fees fit" when the amount to spare isn't negative.
+- All that the page does: drawing the timeline, writing out the figures, showing the warnings, offering each result that's due, asking before a move, listing the moves, and saying "The fees fit" when the amount to spare isn't negative.
 - Working out today's date in the charity's time zone.
-- The rest of a route and of the lists: which courses each one is said to wait for, the list of requirements, why a booking is ignored, a client's next course, and the order of the occupations.
-- That a valid change other than a result is accepted, which dates can be booked, who can take on or receive a client, and accounts.
-- That no other reply gives a client away. Tests compare what another coach, a researcher and an admin are sent, with a client who has bookings and results and without. Another does that for a former coach, as the new one records results, deletes the client or hands them on.
+- The rest of a route and of the lists: which courses each one is said to wait for, the list of requirements, why a booking is ignored and the fee that's shown beside it, a client's next course, and the order of the occupations.
+- That a valid change other than a result or a move is accepted, which dates can be booked, who can take on a client or be handed one by a coach, and accounts.
+- That no other reply gives a client away. Tests compare what another coach, a researcher and an admin are sent, with a client who has bookings and results and without. Another does that for a former coach, as the new one records results, deletes the client or hands them on. A third does it for an admin who makes a move. None compares how long a reply takes, and a move of thousands of clients is slower than one of none.
 
 ## What's checked as it runs
 Before it saves a change, the server checks that prerequisites don't form a circle, that the catalogue doesn't refer to a removed entry, and that only an admin sets someone else's name. Those checks are tested too.
