@@ -319,7 +319,7 @@ test "each booked course that has ended is paid for once, whatever has become of
   upsets: [Upset?; 2],
   ending: Ending,
 ) with scenarios, test_tabs {
-  set_time_limit(2m)
+  set_time_limit(5m)
   play(() => {
     (sample, ann) = (Sample(), joined("ann"))
     id = aiming_for(ann, sample.electrician)

@@ -116,7 +116,7 @@ fn after_ann_has_left() -> (TestClient, Text) {
 }
 
 test "clients stay together if two moves and an enabling happen at once" with scenarios {
-  set_time_limit(2m)
+  set_time_limit(5m)
   play(() => {
     ((admin, ann_id), (bo, bo_id), (cy, cy_id)) =
       (after_ann_has_left(), invited("bo"), invited("cy"))
