@@ -18,7 +18,7 @@ Who may see and do what:
 A visitor sees nothing, and nobody joins without an invitation.
 
 Clients:
-- A client's details are visible only to that client's coach.
+- A client's details are visible only to that client's coach. They include their times away, and whether they take one course at a time.
 - Only a client's coach can change them, delete them or hand them over. The one exception is that an admin may hand all of a disabled account's clients to one other person. Then they all move or none do, and only their coach changes.
 - That admin learns nothing of those clients, not even whether there were any.
 - Nobody can take clients from a coach who can still sign in.
@@ -29,10 +29,12 @@ Routes:
 - A route never starts a course before its prerequisites end.
 - A course that serves two requirements is scheduled once and charged once.
 - A route has every course that the client is missing, and no others.
-- A course that isn't booked is at its earliest possible date.
+- No course that's still to be booked clashes with another on the route, a booked place or the client's time away, however long the route.
+- No unbooked course could start sooner, or be given a date, without a clash or moving another. So where nothing would clash, each is at its earliest possible date.
 - What's to spare is the budget less what's been spent, the route's fees and the other booked places, with no course counted twice.
 - A session's fee is added to what a client has spent at most once.
-- No change to the catalogue alters the fee or the days of a place, unless it was booked before bookings kept them.
+- No change to the catalogue alters the fee, the days or the full-time mark of a place, unless it was booked before bookings kept them.
+- A printed route never has the reason for a time away.
 
 The catalogue:
 - No qualification is its own prerequisite, however long the chain.
@@ -41,14 +43,25 @@ The catalogue:
 ## Other rules
 - A course's length is in calendar days or weeks, and counts its first and last days. The next course can start on the day after.
 - A course can be planned for today, but not before the day on which the client is free. A booking stands, with no warning, even if that day moves past it.
-- Courses may overlap.
-- A course with no date that's late enough stays on the route without one, as do those that need it. Their fees still count.
+- A course is part-time until the researcher marks it full-time. In the example, only the English courses are part-time. A client takes several courses at once until their coach says otherwise.
+- A client has up to 50 times away, which may overlap. Each counts its first and last days, and may have a reason, which can be as long as a note. One that has passed stays, and counts toward the 50, until it's removed.
+- Two sessions clash if they share a day, and either both are full-time or the client takes one at a time. A session clashes with time away if the client would miss its first day, its last day, or more than a tenth of its days. A day that's in two times away counts once.
+- Every booked place takes up its days, even if the route ignores it or it has its result, but never against its own course. If its length isn't known, it takes up its first day.
+- Of all the ways to date a route, it takes the one that ignores the fewest bookings, then leaves the fewest courses without a date, then ends its last dated course soonest. In a tie, each way's dated courses are listed by start and then by name, and the way that's first where the lists differ wins. Names are compared letter by letter, ignoring case, so "Level 10" is before "Level 2".
+- Only a clash puts a course off. It's never put off just to make the route ignore a booking, even one that's longer than the catalogue's course now is.
+- With more than seven unbooked courses, a route uses the simpler rule in README.md. A course whose booking is ignored counts as unbooked. The route says that it may not be the quickest if that rule had to choose between two courses.
+- Where a clash puts off a course, or leaves it without a date, the route names all that's in the way of the first date that it could otherwise have, given its prerequisites' dates. A time away is named if it has that session's first or last day, or if it adds to more than a tenth being missed.
+- A date that would clash with time away or another place is marked, but can be booked, and that place is followed. Unbooked courses are planned around it.
+- The route and the list warn of a place that clashes with time away or another place, until either is removed or has its result. That goes for a place that's off the route too, and for a client whose occupation has been removed.
+- The timeline shades the time away that falls in the months that it shows. The client's screen and the print list all of it.
+- A course with no date that's late enough and free of clashes stays on the route without one, as do those that need it. Their fees still count.
 - Holding a qualification doesn't imply holding its prerequisites. They're left off the route, unless the job or another course needs them.
 - A place on a course that's off the route counts against the budget until it's removed or has its result. The route and the comparison show that sum apart from the route's own fees. If the route plans a booked course afresh, only the route's fee counts.
 - Fees fit if what's to spare isn't negative. A route that doesn't fit can still be chosen and booked.
 - A coach can record a booking for any possible date, including a session that's already running. The route then keeps that date, even once it has passed.
-- A booking keeps the fee and the last day that the catalogue gave it when it was recorded. The route follows it even if its date is no longer listed. The route and the list then warn the coach to check with the provider, up to the day before it starts.
-- A booking that was saved before bookings kept those has the catalogue's fee and length, and is followed in the same way. If its qualification is removed, its fee isn't known or counted, and it has no result to record. The client's screen tells the coach to add that fee by hand.
+- A booking keeps the fee, the last day and the full-time mark that the catalogue gave it when it was recorded. The route follows it even if its date is no longer listed. The route and the list then warn the coach to check with the provider, up to the day before it starts.
+- A booking that was saved before bookings kept the mark has the catalogue's, and is part-time if its qualification is removed.
+- A booking that was saved before bookings kept their fee and length has the catalogue's, and is followed in the same way. If its qualification is removed, its fee isn't known or counted, and it has no result to record. The client's screen tells the coach to add that fee by hand.
 - A route ignores a booking, and says why, if it would start before its prerequisites end, or the course isn't needed.
 - A booked course's result can be recorded from its last day on, in any order, and even if the route ignores the booking or its qualification has been removed. The booking's fee is added once to what's been spent, whether or not the client passed. The coach can correct that amount.
 - A new booking replaces an ignored one for the same course. But if that one has ended, the coach first has to record its result or remove it.
