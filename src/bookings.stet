@@ -1,5 +1,5 @@
 // A client's places on the courses of their route. The coach arranges a place with its provider,
-// and records it here so that the route keeps that date, and the fee and the length that it had.
+// and records it here so that the route keeps that date, and the fee, length and pace that it had.
 import calls { Seen }
 import time { Date }
 import server/backend { Now, ServerZone, User }
@@ -35,6 +35,7 @@ export mutation book(
       and added.start == start
       and (old db).qualifications.row(course_id) is some(details)
       and added.terms == Terms { fee: details.fee, length: details.length }
+      and added.pace == details.pace
       and after.bookings == before.bookings.filter(it => it.course_id != course_id) + [added]
   }
 
@@ -61,8 +62,9 @@ export mutation book(
 
   // This replaces any earlier booking, which must have stopped working.
   saved.bookings.retain(booking => booking.course_id != course_id)
-  terms = qualifications.find(db, course_id).terms()
-  saved.bookings.push(Booking { course_id, name: leg.name, start, terms })
+  details = qualifications.find(db, course_id)
+  (terms, pace) = (details.terms(), details.pace)
+  saved.bookings.push(Booking { course_id, name: leg.name, start, terms, pace })
   db.clients.put(id, Private(user.id, saved))
 }
 

@@ -31,6 +31,11 @@ pub table Kind | label: Str {
   exam         | "Exam or licence"
 }
 
+pub table Pace | label: Str {
+  part_time    | "Part-time"
+  full_time    | "Full-time"
+}
+
 pub type Count = Int where 1 <= it <= 999, "Enter a whole number from 1 to 999."
 pub type Unit = days | weeks
 
@@ -51,6 +56,7 @@ pub data Qualification {
   provider: Label = "",
   fee: Amount,
   length: Length,
+  pace: Pace = :part_time,
   start_dates: List<Day> = [],
   prerequisites: List<Text> = [],  // the ids of other qualifications
   equivalents: List<Text> = [],    // the ids of credentials, any one of which is enough

@@ -1,7 +1,7 @@
 // What a coach records about a client.
 import json { Json }
 import time { Date }
-import ./catalogue { Amount, Day, Label, Money, Name, Notes, Terms }
+import ./catalogue { Amount, Day, Label, Money, Name, Notes, Pace, Terms }
 import ./planner { Learner, Place }
 import ./syllabus { Syllabus }
 
@@ -23,15 +23,16 @@ pub Profile is Json
 // from the catalogue. `passed_on` is the last day of the course, if a pass was recorded for it.
 pub data Holding { id: Text, name: Text, passed_on: Date? = none }
 
-// A place on a course. A client has at most one on each. `terms` are the catalogue's when it was
-// booked, and are none if it was saved before bookings kept them. `ended_on` is its last day, once
-// its result has been recorded.
+// A place on a course. A client has at most one on each. `terms` and `pace` are the catalogue's
+// when it was booked, and each is none if it was saved before bookings kept that. `ended_on` is its
+// last day, once its result has been recorded.
 pub data Booking {
   course_id: Text,
   name: Text,
   start: Day,
   ended_on: Date? = none,
   terms: Terms? = none,
+  pace: Pace? = none,
 }
 
 pub spec fn has_place(places: [Booking], course_id: Str, start: Date) -> Bool {
@@ -75,7 +76,7 @@ pub fn Client.as_learner(self, listed: Syllabus, today: Date) -> Learner {
   claim every booking in @bookings { result.booked.has(booking.course_id) }
   claim every id, place in result.booked {
     any it in @bookings {
-      it.course_id == id and it.start == place.start and it.terms == place.terms
+      it.course_id == id and place == Place { start: it.start, terms: it.terms, pace: it.pace }
     }
   }
 
@@ -98,7 +99,7 @@ pub fn Client.as_learner(self, listed: Syllabus, today: Date) -> Learner {
   Learner {
     held: @holdings.map(holding => holding.id),
     free_from,
-    booked: Map.of(@bookings, it => (it.course_id, Place { start: it.start, terms: it.terms })),
+    booked: Map.of(@bookings, it => (it.course_id, Place { start: it.start, terms: it.terms, pace: it.pace })),
     finished: last_days.filter(((id, _)) => not @holds_equivalent_of(id, listed)),
     taken: @taken.map(place => (place.course_id, place.start)),
   }

@@ -104,6 +104,7 @@ fn Course.qualification(self, monday: Date) -> Qualification {
     } else {
       Length { count: @days, unit: :days }
     },
+    pace: if self is :english_b1 | :english_b2 { :part_time } else { :full_time },
     start_dates: weeks.filter_map(week => catalogue.Day.of(try monday.plus_days(week * 7))),
     prerequisites: ids(@prerequisites()),
     equivalents: ids(@equivalents()),

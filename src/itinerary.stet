@@ -1,7 +1,7 @@
 // A route as the page shows it.
 import time { Date }
 import ./calendar
-import ./catalogue { Kind, Length, Money, Session }
+import ./catalogue { Kind, Length, Money, Pace, Session }
 import ./planner { Learner, Route, Step }
 
 // A course is open until one of its sessions is booked. It counts as ended from its last day.
@@ -15,6 +15,7 @@ pub data Leg {
   kind: Kind,
   provider: Text,
   length: Length,
+  pace: Pace,
   fee: Money,
   session: Session?,
   after: List<Int>,
@@ -71,6 +72,7 @@ fn Leg.new(step: Step, steps: [Step], learner: Learner, today: Date) -> Leg {
     kind: details.kind,
     provider: details.provider,
     length: step.terms.length,
+    pace: step.pace,
     fee: step.terms.fee,
     session: step.session,
     after: details.prerequisites.filter_map(id => steps.find_where(it => it.course.id == id)),
@@ -118,6 +120,7 @@ pub spec fn Leg.shows(self, step: Step, today: Date) -> Bool {
     and @name == step.course.details.name
     and @fee == step.terms.fee
     and @length == step.terms.length
+    and @pace == step.pace
     and @session == step.session
     and (@stage is :open) == (not step.is_booked or step.session is none)
     and (@stage is :ended) == (step.is_booked and step.session is some(it) and it.end <= today)

@@ -1,10 +1,10 @@
 // Works out a route: the courses that someone is missing, and when they could take each.
 import time { Date }
-import ./catalogue { Day, Money, Session, Terms }
+import ./catalogue { Day, Money, Pace, Session, Terms }
 import ./syllabus { Course, Syllabus, is_in_order }
 
-// A booked session. If it has no terms of its own, it's on the catalogue's.
-pub data Place { start: Day, terms: Terms? = none }
+// A booked session. If it has no terms or no pace of its own, it has the catalogue's.
+pub data Place { start: Day, terms: Terms? = none, pace: Pace? = none }
 
 // All that the planner needs to know about a person.
 pub data Learner {
@@ -19,9 +19,15 @@ fn Learner.holds(self, course: Course) -> Bool {
   @held.has(course.id) or course.details.equivalents.any(id => @held.has(id))
 }
 
-// `terms` are the booking's if it's booked, and otherwise the catalogue's. `session` is none if no
-// listed date is late enough, or if a prerequisite has no date.
-pub data Step { course: Course, terms: Terms, session: Session?, is_booked: Bool = false }
+// `terms` and `pace` are the booking's if it's booked, and otherwise the catalogue's. `session` is
+// none if no listed date is late enough, or if a prerequisite has no date.
+pub data Step {
+  course: Course,
+  terms: Terms,
+  pace: Pace,
+  session: Session?,
+  is_booked: Bool = false,
+}
 
 pub data Route { steps: List<Step>, fees: Money }
 
@@ -121,13 +127,15 @@ fn next_step(course: Course, steps: [Step], learner: Learner) -> Step {
   if learner.booked.get(course.id) is some(place)
       and can_start(course, place.start, steps, learner) {
     terms = place.terms else course.details.terms()
-    return Step { course, terms, session: terms.session(place.start), is_booked: true }
+    pace = place.pace else course.details.pace
+    return Step { course, terms, pace, session: terms.session(place.start), is_booked: true }
   }
 
   start = possible_dates(course, steps, learner).filter(day => learner.free_from <= day).min()
   Step {
     course,
     terms: course.details.terms(),
+    pace: course.details.pace,
     session: start.map(day => course.details.session(day)),
   }
 }
@@ -179,10 +187,12 @@ pub spec fn is_well_timed(step: Step, steps: [Step], learner: Learner) -> Bool {
       and is_ready_on(step.course, place.start, steps, learner) {
     step.is_booked
       and step.terms == (place.terms else listed)
+      and step.pace == (place.pace else details.pace)
       and step.session == step.terms.session(place.start)
   } else {
     not step.is_booked
       and step.terms == listed
+      and step.pace == details.pace
       and (step.session is none or any day in details.start_dates {
         step.session == details.session(day)
           and learner.free_from <= day

@@ -47,6 +47,7 @@ test "a booking that was saved without its terms has the catalogue's, for as lon
     name: "English",
     fee: 120,
     length: Length { count: 4 },
+    pace: :full_time,
   })
 
   db.occupations.put("teacher", Occupation { name: "Teacher", requirements: ["english"] })
@@ -59,6 +60,7 @@ test "a booking that was saved without its terms has the catalogue's, for as lon
 
   followed = plan_for(db, lookup.courses(db), saved, day(4, 4)) else panic("they have no route")
   expect followed.route.end == day(4, 4) and followed.budget_left == 480
+  expect followed.route.legs[0].pace is :full_time
   expect followed.due_results.map(it => it.fee) == [120]
 
   saved.goal = "porter"

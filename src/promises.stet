@@ -4,7 +4,7 @@
 part proofs/promises
 
 import time { Date }
-import ./catalogue { Money, Terms }
+import ./catalogue { Money, Pace, Terms }
 import ./client { Booking, Client, has_place }
 import ./itinerary { Itinerary, Leg }
 import ./lookup
@@ -37,6 +37,7 @@ spec fn has_right_terms(leg: Leg, db: State, saved: Client) -> Bool {
     and leg.name == details.name
     and if leg.stage is :open {
       is_on_terms(leg, Terms { fee: details.fee, length: details.length })
+        and leg.pace == details.pace
         and if leg.session is some(session) { details.start_dates.any(day => day == session.start) }
     } else {
       any booking in saved.bookings {
@@ -44,6 +45,7 @@ spec fn has_right_terms(leg: Leg, db: State, saved: Client) -> Bool {
           and leg.session?.start == booking.start
           and agreed_terms(booking, db) is some(terms)
           and is_on_terms(leg, terms)
+          and leg.pace == agreed_pace(booking, db)
       }
     }
 }
@@ -59,6 +61,10 @@ pub spec fn agreed_terms(booking: Booking, db: State) -> Terms? {
   if booking.terms is not none { return booking.terms }
   details = try db.qualifications.row(booking.course_id)
   Terms { fee: details.fee, length: details.length }
+}
+
+spec fn agreed_pace(booking: Booking, db: State) -> Pace {
+  booking.pace else db.qualifications.row(booking.course_id)?.pace else :part_time
 }
 
 // A booked course is only planned afresh if its place is too early or has had its result. Whether

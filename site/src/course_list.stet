@@ -40,6 +40,7 @@ fn timing(leg: Leg, legs: [Leg]) -> Text {
 
 fn particulars(leg: Leg, legs: [Leg]) -> Text {
   var parts: List<Text> = [wording.length(leg.length)]
+  if leg.pace is :full_time { parts.push("full-time") }
   if not leg.provider.is_blank() { parts.push(leg.provider) }
   if not leg.after.is_empty() {
     parts.push("after {locale.list(leg.after.map(i => legs[i].name))}")

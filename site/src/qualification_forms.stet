@@ -2,7 +2,7 @@
 import editing { Draft }
 import icons { Icon }
 import router
-import ../../src/catalogue { Day, Entry, Kind, Qualification, Unit }
+import ../../src/catalogue { Day, Entry, Kind, Pace, Qualification, Unit }
 import ../../src/qualifications { Choices }
 import ./credentials_screen { NewCredential }
 import ./forms { EntryPicker, Field, FormButtons, NotesField }
@@ -92,6 +92,12 @@ view CourseFields(edit draft: Draft<Qualification>) {
       "Kind"
       <select value={edit @draft.kind}>
         for kind in Kind.all { <option value={kind.name}>{kind.label}</option> }
+      </select>
+    </label>
+    <label>
+      "Full-time or part-time"
+      <select value={edit @draft.pace}>
+        for pace in Pace.all { <option value={pace.name}>{pace.label}</option> }
       </select>
     </label>
   </div>

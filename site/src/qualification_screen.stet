@@ -21,7 +21,11 @@ view QualificationScreen(id: Text) at "/qualifications/{id}" in Shell {
     <hgroup>
       <BackLink to="/qualifications" label="All qualifications"/>
       <h1>{@details.name}</h1>
-      <p><KindBadge kind={@details.kind}/> " {@details.provider}"</p>
+      <p>
+        <KindBadge kind={@details.kind}/>
+        " " <span class="badge">{@details.pace.label}</span>
+        " {@details.provider}"
+      </p>
     </hgroup>
     if @me.allowed.has(:edit_catalogue) { <Buttons id={id} details={@details}/> }
   </header>

@@ -106,6 +106,26 @@ test "a place keeps its fee and its days when the catalogue changes" {
   })
 }
 
+test "the researcher marks a course full-time, and a place keeps the mark that it was booked with" {
+  play(() => {
+    scene = Midway()
+    for id in [scene.english, scene.safety] {
+      form = scene.rita.open_tab("/qualifications/{id}")
+      expect form.is_visible("Part-time")
+      form.click("Edit")
+      form.type("Full-time or part-time", "Full-time")
+      form.click("Save")
+      expect form.is_visible("Full-time")
+    }
+
+    particulars: List<Text> = ["28 days", "5 days · full-time · after English"]
+    expect scene.open_amal().texts(css(".courses small")) == particulars
+    scene.ann.send(Server.bookings.book(scene.amal, scene.safety, day(3, 29)))
+    change_course(scene.rita, scene.safety, it => it.pace = :part_time)
+    expect scene.open_amal().texts(css(".courses small")) == particulars
+  })
+}
+
 test "a place whose date is no longer listed is followed, with a warning" {
   play(() => {
     scene = Midway()
