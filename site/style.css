@@ -47,7 +47,7 @@ h1, h2, h3, li { overflow-wrap: anywhere }
 
 /* A name, with a line of detail under it. */
 .person { display: flex; align-items: center; gap: 0.75rem }
-.holding { flex-wrap: nowrap }
+.holding, .time-away { flex-wrap: nowrap }
 .titled > * { margin: 0 }
 .titled > :first-child { font-weight: 550 }
 .titled > small { display: block; color: var(--muted-foreground) }
@@ -73,7 +73,7 @@ form .columns { --column-width: 10rem; --gap: 1rem }
 .start-dates { display: flex; flex-wrap: wrap; align-items: start; gap: 0.5rem }
 
 @media print {
-  .unprinted, .back { display: none }
+  .unprinted, .titled > .unprinted, .back { display: none }
 }
 
 .welcome { display: grid; justify-items: center; gap: 0.5rem; margin-block: 6vh 1.5rem; text-align: center }

@@ -7,7 +7,7 @@ import ./bookings { first_leg, result_of }
 import ./caseload
 import ./catalogue { Length, Occupation, Qualification }
 import ./client { Profile }
-import ./clients { amal }
+import ./clients { add_surgery, amal, surgery }
 import ./example
 import ./handover
 import ./holdings
@@ -18,6 +18,7 @@ import ./results { DueResult }
 import ./sample { Sample, day }
 import ./qualifications
 import ./occupations
+import ./times_away
 
 // This fails if a user can see or change what's another's, or use what isn't for their role. It
 // finds each export by itself, so it covers those that are added later.
@@ -64,10 +65,11 @@ test "nobody else can tell that a coach has a client" with scenarios {
       (sample_with_results_today(), joined("ann"), joined("bo"), signed_in("admin"))
     spare = add_course(sample.rita)
     _ = worlds.secretly(owner: ann, outsiders: [bo, sample.rita, admin], () => {
-      added = ann.post_call(Server.clients.add(amal))
+      added = ann.post_call(Server.clients.add(Profile { ..amal, takes_one_at_a_time: true }))
       id = ann.send(Server.caseload.list())[0].id
       ann.send(Server.holdings.add(id, sample.diploma))
       ann.send(Server.holdings.add(id, spare))
+      add_surgery(ann, id)
       ann.send(Server.plans.choose(id, sample.electrician))
       ann.send(Server.bookings.book(id, sample.english, day(3, 8)))
       ann.send(Server.bookings.record_result(id, book_today(ann, id, sample.safety), true))
@@ -132,6 +134,7 @@ test "a former coach can't tell what became of a client whom they handed over" w
     _ = worlds.secretly(owner: bo, outsiders: [ann], () => match sequel {
       :results => {
         _ = bo.send(Server.clients.update(id, Edit.of(amal, Profile { ..amal, name: "Amal K" })))
+        add_surgery(bo, id)
         bo.send(Server.bookings.record_result(id, leg, true))
         bo.post_call(Server.bookings.record_result(id, book_today(bo, id, sample.exam), false))
       }
@@ -147,6 +150,9 @@ test "a former coach can't tell what became of a client whom they handed over" w
       ann.post_call(Server.holdings.list(id)),
       ann.post_call(Server.holdings.add(id, sample.safety)),
       ann.post_call(Server.holdings.remove(id, sample.safety)),
+      ann.post_call(Server.times_away.list(id)),
+      ann.post_call(Server.times_away.add(id, day(3, 1), day(3, 2), "")),
+      ann.post_call(Server.times_away.remove(id, surgery)),
       ann.post_call(Server.plans.goal(id)),
       ann.post_call(Server.plans.prospects(id)),
       ann.post_call(Server.plans.choose(id, sample.electrician)),
@@ -234,6 +240,9 @@ fn set_up_client(coach: TestClient, researcher: TestClient, name: Str) {
   job = researcher.send(Server.occupations.add(Occupation { name: title, requirements: [course] }))
   id = coach.send(Server.clients.add(Profile { name: "Client of {name}", budget: 100 }))
   coach.send(Server.holdings.add(id, held))
+  add_surgery(coach, id)
+  coach.send(Server.times_away.remove(id, surgery))
+  add_surgery(coach, id)
   coach.send(Server.plans.choose(id, job))
   booking = Server.bookings.book(id, course, today)
   coach.send(booking)

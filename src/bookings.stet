@@ -156,11 +156,12 @@ fn find_leg(db: State, saved: Client, course_id: Str, today: Date) -> Leg {
 // ## What the claims mean
 
 // The session's fee is spent, and the session is marked so that it's never due again. Their other
-// details and their occupation stay as they were.
+// details, their times away and their occupation stay as they were.
 spec fn is_charged_once(due: DueResult, before: Client, after: Client) -> Bool {
   after.profile.spent == before.profile.spent + due.fee
     and after.profile == Profile { ..before.profile, spent: after.profile.spent }
     and after.goal == before.goal
+    and after.times_away == before.times_away
     and after.taken.any(it => {
       it.course_id == due.course_id
         and it.start == due.session.start

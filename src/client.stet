@@ -14,6 +14,7 @@ pub data Profile {
   budget: Amount,
   spent: Amount = 0,
   free_from: Day? = none,
+  takes_one_at_a_time: Bool = false,
   notes: Notes = "",
 }
 
@@ -39,12 +40,16 @@ pub spec fn has_place(places: [Booking], course_id: Str, start: Date) -> Bool {
   any place in places { place.course_id == course_id and place.start == start }
 }
 
+// Days on which a client can't attend, including the first and the last.
+pub data TimeAway { first: Day, last: Day, reason: Notes = "" } where first <= last
+
 pub data Client {
   profile: Profile,
   holdings: List<Holding> = [],
   goal: Text? = none,  // the id of an occupation, which may have been removed since
   bookings: List<Booking> = [],
   taken: List<Booking> = [],  // the places whose results have been recorded, and so paid for
+  times_away: List<TimeAway> = [],
 }
 
 pub fn Client.hold(edit self, holding: Holding) {
@@ -99,7 +104,10 @@ pub fn Client.as_learner(self, listed: Syllabus, today: Date) -> Learner {
   Learner {
     held: @holdings.map(holding => holding.id),
     free_from,
-    booked: Map.of(@bookings, it => (it.course_id, Place { start: it.start, terms: it.terms, pace: it.pace })),
+    booked: Map.of(
+      @bookings,
+      it => (it.course_id, Place { start: it.start, terms: it.terms, pace: it.pace }),
+    ),
     finished: last_days.filter(((id, _)) => not @holds_equivalent_of(id, listed)),
     taken: @taken.map(place => (place.course_id, place.start)),
   }

@@ -1,16 +1,24 @@
 import server/scenarios { TestClient, anonymous, kill, start }
 import ./account { joined, signed_in }
 import ./bookings { first_leg, result_of }
+import ./client { TimeAway }
 import ./handover
 import ./holdings
 import ./main { play }
 import ./people { invited, researcher }
 import ./plans { aiming_for }
 import ./sample { Sample, day }
+import ./times_away
 
 with scenarios
 
 pub const amal = Profile { name: "Amal", budget: 600 }
+
+pub const surgery = TimeAway { first: day(6, 1), last: day(6, 20), reason: "Surgery" }
+
+pub fn add_surgery(coach: TestClient, id: Str) {
+  coach.send(Server.times_away.add(id, surgery.first, surgery.last, surgery.reason))
+}
 
 pub fn add_amal(coach: TestClient) -> Text { coach.send(Server.clients.add(amal)) }
 
@@ -19,6 +27,7 @@ test "nobody but their coach can see or change a client, not even an admin" {
     (sample, ann, (bo, bo_id)) = (Sample(), joined("ann"), invited("bo"))
     id = aiming_for(ann, sample.labourer)
     leg = first_leg(ann, id)
+    add_surgery(ann, id)
     for other in [bo, sample.rita, signed_in("admin")] {
       replies = [
         other.post_call(Server.clients.profile(id)),
@@ -27,6 +36,9 @@ test "nobody but their coach can see or change a client, not even an admin" {
         other.post_call(Server.holdings.list(id)),
         other.post_call(Server.holdings.add(id, sample.ielts)),
         other.post_call(Server.holdings.remove(id, sample.ielts)),
+        other.post_call(Server.times_away.list(id)),
+        other.post_call(Server.times_away.add(id, day(3, 1), day(3, 2), "")),
+        other.post_call(Server.times_away.remove(id, surgery)),
         other.post_call(Server.plans.goal(id)),
         other.post_call(Server.plans.prospects(id)),
         other.post_call(Server.plans.choose(id, sample.electrician)),

@@ -9,6 +9,7 @@ import ./clients
 import ./holdings
 import ./plans
 import ./state { State }
+import ./times_away
 
 // Whatever happens to someone else's client, and whichever id the user asks about, these queries
 // give the same reply or the same refusal. Add any new one that reads a client. A proof can't
@@ -29,9 +30,17 @@ pub fn other_clients_change_no_reply(
   me = ask_both(before, db, it => account.me(user, it))
   profile = ask_both(before, db, it => clients.profile(user, it, asked_id))
   held = ask_both(before, db, it => holdings.list(user, it, asked_id))
+  away = ask_both(before, db, it => times_away.list(user, it, asked_id))
   goal = ask_both(before, db, it => plans.goal(user, it, now, zone, asked_id))
   prospects = ask_both(before, db, it => plans.prospects(user, it, now, zone, asked_id))
-  proof_only(agree(me) and agree(profile) and agree(held) and agree(goal) and agree(prospects))
+  proof_only(
+    agree(me)
+      and agree(profile)
+      and agree(held)
+      and agree(away)
+      and agree(goal)
+      and agree(prospects)
+  )
 }
 
 type Outcome<T, E> = replied(T) | refused(E)

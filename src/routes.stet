@@ -16,6 +16,7 @@ import ./plans
 import ./qualifications
 import ./reset
 import ./state { database }
+import ./times_away
 
 // To keep one user from filling the server, add `calls_per_tenant` (`stet doc OVERLOAD`).
 pub fn config() -> http.Config {
@@ -39,6 +40,7 @@ pub fn add(edit router: backend.Router) {
   plans.add_routes(edit router)
   qualifications.add_routes(edit router)
   reset.add_routes(edit router)
+  times_away.add_routes(edit router)
   backend.add_sign_out(edit router, database)
   router.background(() => account_mail.send_codes(database))
   router.background(() => account_mail.send_links(database))

@@ -68,6 +68,9 @@ view ProfileFields(edit draft: Draft<Profile>) {
     />
   </div>
   <Field label="Free from, if not now" type="date" value={edit @draft.free_from}/>
+  <label>
+    <input type="checkbox" checked={edit @draft.takes_one_at_a_time}/> "Takes one course at a time"
+  </label>
   <NotesField value={edit @draft.notes}/>
 }
 

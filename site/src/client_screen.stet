@@ -11,6 +11,7 @@ import ../../src/clients
 import ../../src/holdings
 import ../../src/plans { Plan }
 import ../../src/qualifications
+import ../../src/times_away
 import ./booking_controls { UnusedBookingAlert }
 import ./client_forms { HandOver, ProfileEditor }
 import ./holdings_card { HoldingsCard }
@@ -18,12 +19,14 @@ import ./layout { Shell }
 import ./parts { BackLink }
 import ./prospects { Prospects }
 import ./route_panel { RoutePanel }
+import ./times_away_card { TimesAwayCard }
 import ./wording
 
 view ClientScreen(id: Text) at "/clients/{id}" in Shell {
   live profile = await Server.clients.profile(id)
   live goal = await Server.plans.goal(id)
   live held = await Server.holdings.list(id)
+  live away = await Server.times_away.list(id)
   live choices = await Server.qualifications.choices()
 
   // Their name would stay in the browser's history if it were the title.
@@ -58,6 +61,7 @@ view ClientScreen(id: Text) at "/clients/{id}" in Shell {
     </div>
     <aside class="stack">
       <HoldingsCard id={id} held={@held} choices={@choices}/>
+      <TimesAwayCard id={id} away={@away}/>
       <About profile={@profile}/>
     </aside>
   </div>
@@ -98,6 +102,7 @@ view About(profile: Profile) {
         <dt>"Spent so far"</dt><dd>{wording.money(profile.spent)}</dd>
       }
       if profile.free_from is some(day) { <dt>"Free from"</dt><dd>{locale.date(day)}</dd> }
+      if profile.takes_one_at_a_time { <dt>"Courses"</dt><dd>"One at a time"</dd> }
       if not profile.contact.is_blank() { <dt>"Contact"</dt><dd>{profile.contact}</dd> }
     </dl>
     if not profile.notes.is_blank() { <p class="notes">{profile.notes}</p> }

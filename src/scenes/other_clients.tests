@@ -2,26 +2,43 @@ import calls { Edit, Seen }
 import server/scenarios { TestClient, wait }
 import ../account { signed_in }
 import ../bookings { first_leg, result_of }
-import ../client { Profile }
-import ../clients
+import ../client { Profile, TimeAway }
+import ../clients { add_surgery, surgery }
 import ../handover
 import ../holdings { ListedHolding }
 import ../main { play }
 import ../people { invited }
 import ../plans { Goal }
 import ../sample { day }
+import ../times_away
 import ./places { Midway }
 
 // All that a coach can see of a client.
-pub fn everything_about(coach: TestClient, id: Str) -> (Profile, List<ListedHolding>, Goal) {
+pub fn everything_about(
+  coach: TestClient,
+  id: Str,
+) -> (Profile, List<ListedHolding>, Goal, List<TimeAway>) {
   (
     coach.send(Server.clients.profile(id)),
     coach.send(Server.holdings.list(id)),
     coach.send(Server.plans.goal(id)),
+    coach.send(Server.times_away.list(id)),
   )
 }
 
-type Change = add | update | remove | hold | drop | choose | book | cancel | result | hand_over
+type Change =
+  | add
+  | update
+  | remove
+  | hold
+  | drop
+  | choose
+  | book
+  | cancel
+  | result
+  | hand_over
+  | away
+  | back
 
 // Yusuf is in just the same position as Amal, so whatever is done to her could be done to him.
 test "changing one client leaves the same coach's other client alone" with scenarios {
@@ -32,7 +49,10 @@ test "changing one client leaves the same coach's other client alone" with scena
     yusuf = scene.ann.send(Server.clients.add(Profile { ..amal, name: "Yusuf" }))
     scene.ann.send(Server.plans.choose(yusuf, scene.labourer))
     scene.ann.send(Server.bookings.book(yusuf, scene.english, day(2, 22)))
-    for client in [id, yusuf] { scene.ann.send(Server.holdings.add(client, scene.care)) }
+    for client in [id, yusuf] {
+      scene.ann.send(Server.holdings.add(client, scene.care))
+      add_surgery(scene.ann, client)
+    }
 
     wait(24h * 20)  // until English's last day
     ann = signed_in("ann")
@@ -50,6 +70,8 @@ test "changing one client leaves the same coach's other client alone" with scena
       :result =>
         ann.post_call(Server.bookings.record_result(id, result_of(first_leg(ann, id)), true))
       :hand_over => ann.post_call(Server.handover.hand_over(id, invited("bo").1))
+      :away => ann.post_call(Server.times_away.add(id, day(3, 29), day(3, 30), ""))
+      :back => ann.post_call(Server.times_away.remove(id, surgery))
     }
 
     expect reply.status() == 200
