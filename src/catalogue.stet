@@ -68,6 +68,10 @@ pub Qualification is Json
 // One run of a course. `end` is its last day.
 pub data Session { start: time.Date, end: time.Date } where start <= end
 
+pub fn Session.overlaps(self, other: Session) -> Bool {
+  @start <= other.end and other.start <= @end
+}
+
 pub spec fn Session.lasts(self, length: Length) -> Bool {
   @end.day_number() - @start.day_number() + 1
     == length.count * (if length.unit is :weeks { 7 } else { 1 })

@@ -1,7 +1,8 @@
 // What a coach records about a client.
 import json { Json }
 import time { Date }
-import ./catalogue { Amount, Day, Label, Money, Name, Notes, Pace, Terms }
+import ./catalogue { Amount, Day, Label, Money, Name, Notes, Pace, Session, Terms }
+import ./clashes { Diary, Sitting }
 import ./planner { Learner, Place }
 import ./syllabus { Syllabus }
 
@@ -36,6 +37,18 @@ pub data Booking {
   pace: Pace? = none,
 }
 
+// If nothing says how long a place lasts, its first day is all that's known.
+fn Booking.as_sitting(self, listed: Syllabus) -> Sitting {
+  details = listed.courses.first_where(it => it.id == @course_id)?.details
+  terms = if @terms is none { details?.terms() } else { @terms }
+  Sitting {
+    course_id: @course_id,
+    name: details?.name else @name,
+    pace: @pace else details?.pace else :part_time,
+    session: Session { start: @start, end: @ended_on else terms?.session(@start).end else @start },
+  }
+}
+
 pub spec fn has_place(places: [Booking], course_id: Str, start: Date) -> Bool {
   any place in places { place.course_id == course_id and place.start == start }
 }
@@ -65,6 +78,14 @@ fn Client.holds_equivalent_of(self, id: Str, listed: Syllabus) -> Bool {
   listed.courses.any(course => {
     course.id == id and @holdings.any(holding => course.details.equivalents.has(holding.id))
   })
+}
+
+fn Client.diary_with(self, places: [Booking], listed: Syllabus) -> Diary {
+  Diary {
+    away: @times_away.map(it => Session { start: it.first, end: it.last }),
+    places: places.map(place => place.as_sitting(listed)),
+    is_one_at_a_time: @profile.takes_one_at_a_time,
+  }
 }
 
 pub fn Client.as_learner(self, listed: Syllabus, today: Date) -> Learner {
@@ -110,6 +131,7 @@ pub fn Client.as_learner(self, listed: Syllabus, today: Date) -> Learner {
     ),
     finished: last_days.filter(((id, _)) => not @holds_equivalent_of(id, listed)),
     taken: @taken.map(place => (place.course_id, place.start)),
+    diary: @diary_with(@bookings + @taken, listed),
   }
 }
 

@@ -1,6 +1,7 @@
 // Works out a route: the courses that someone is missing, and when they could take each.
 import time { Date }
 import ./catalogue { Day, Money, Pace, Session, Terms }
+import ./clashes { Diary }
 import ./syllabus { Course, Syllabus, is_in_order }
 
 // A booked session. If it has no terms or no pace of its own, it has the catalogue's.
@@ -13,6 +14,7 @@ pub data Learner {
   booked: Map<Text, Place> = Map(),   // by the course's id
   finished: List<(Text, Date)> = [],  // the course and end of each session that others wait for
   taken: List<(Text, Day)> = [],      // the course and start of each session that has its result
+  diary: Diary = Diary {},
 }
 
 fn Learner.holds(self, course: Course) -> Bool {
@@ -20,7 +22,7 @@ fn Learner.holds(self, course: Course) -> Bool {
 }
 
 // `terms` and `pace` are the booking's if it's booked, and otherwise the catalogue's. `session` is
-// none if no listed date is late enough, or if a prerequisite has no date.
+// none if no listed date is late enough and free of clashes, or if a prerequisite has no date.
 pub data Step {
   course: Course,
   terms: Terms,
@@ -81,7 +83,7 @@ pub fn plan(syllabus: Syllabus, required: [Text], learner: Learner) -> Route {
   }
 
   // A booking that still works is kept, on its own terms. Any other course is on the catalogue's,
-  // and as early as it could be.
+  // clashes with nothing, and is as early as it could be without a clash.
   claim every step in result.steps { is_well_timed(step, result.steps, learner) }
 
   steps = schedule(missing_courses(syllabus, required, learner), learner)
@@ -131,13 +133,34 @@ fn next_step(course: Course, steps: [Step], learner: Learner) -> Step {
     return Step { course, terms, pace, session: terms.session(place.start), is_booked: true }
   }
 
-  start = possible_dates(course, steps, learner).filter(day => learner.free_from <= day).min()
+  details = course.details
+  start = possible_dates(course, steps, learner)
+    .filter(day => learner.free_from <= day)
+    .sorted()
+    .first_where(day => has_room(course, details.session(day), steps, learner.diary))
   Step {
     course,
-    terms: course.details.terms(),
-    pace: course.details.pace,
-    session: start.map(day => course.details.session(day)),
+    terms: details.terms(),
+    pace: details.pace,
+    session: start.map(day => details.session(day)),
   }
+}
+
+fn has_room(course: Course, session: Session, steps: [Step], diary: Diary) -> Bool {
+  claim result == is_clear(course, session, steps, diary)
+
+  diary.has_room_for(course.id, course.details.pace, session)
+    and not steps.any(step => step.blocks(course, session, diary))
+}
+
+// A booked step's days are in the diary, along with those of the places that the route ignores.
+fn Step.blocks(self, course: Course, session: Session, diary: Diary) -> Bool {
+  diary.is_exclusive(course.details.pace)
+    and diary.is_exclusive(@pace)
+    and not @is_booked
+    and @session is some(own)
+    and own.overlaps(session)
+    and @course.id != course.id
 }
 
 // The listed dates on which the course can start, including any that have passed.
@@ -180,6 +203,21 @@ spec fn is_ready_on(course: Course, day: Day, steps: [Step], learner: Learner) -
     }
 }
 
+// It clashes with no time away, no place and no other unbooked course.
+pub spec fn is_clear(course: Course, session: Session, steps: [Step], diary: Diary) -> Bool {
+  diary.is_clear(course.id, course.details.pace, session) and every other in steps {
+    if other.course.id != course.id and not other.is_booked and other.session is some(planned) {
+      not clashes.clash(session, course.details.pace, planned, other.pace, diary.is_one_at_a_time)
+    }
+  }
+}
+
+spec fn is_available(course: Course, day: Day, steps: [Step], learner: Learner) -> Bool {
+  learner.free_from <= day
+    and is_possible(course, day, steps, learner)
+    and is_clear(course, course.details.session(day), steps, learner.diary)
+}
+
 pub spec fn is_well_timed(step: Step, steps: [Step], learner: Learner) -> Bool {
   details = step.course.details
   listed = Terms { fee: details.fee, length: details.length }
@@ -194,12 +232,10 @@ pub spec fn is_well_timed(step: Step, steps: [Step], learner: Learner) -> Bool {
       and step.terms == listed
       and step.pace == details.pace
       and (step.session is none or any day in details.start_dates {
-        step.session == details.session(day)
-          and learner.free_from <= day
-          and is_possible(step.course, day, steps, learner)
+        step.session == details.session(day) and is_available(step.course, day, steps, learner)
       })
       and every day in details.start_dates {
-        if learner.free_from <= day and is_possible(step.course, day, steps, learner) {
+        if is_available(step.course, day, steps, learner) {
           step.session is some(chosen) and chosen.start <= day
         }
       }

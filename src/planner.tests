@@ -128,6 +128,21 @@ test "a session that has its result is left out, but not another course's on the
   expect summary(plan(trade(), ["english"], learner)) == "english 9-18"
 }
 
+test "a course that would clash takes its next date, or has none" {
+  (diary, dates) = each<(Diary, Str)>(
+    (Diary { away: [Session { start: day(2), end: day(2) }] }, "english 9-18, wiring 25-29"),
+    (Diary { away: [Session { start: day(10), end: day(11) }] }, "english ?, wiring ?"),
+  )
+
+  expect summary(plan(trade(), ["wiring"], Learner { free_from: day(1), diary })) == dates
+}
+
+test "someone who takes one course at a time isn't planned two at once" {
+  courses = syllabus_of([course("a", 0, 5, [1]), course("b", 0, 5, [5, 6])])
+  learner = Learner { free_from: day(1), diary: Diary { is_one_at_a_time: true } }
+  expect summary(plan(courses, ["a", "b"], learner)) == "a 1-5, b 6-10"
+}
+
 // ## Against a slow model
 
 type Small = Int where 0 <= it <= 7

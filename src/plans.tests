@@ -1,7 +1,7 @@
 import test_tabs
 import server/scenarios { TestClient }
 import ./account { joined }
-import ./catalogue { Length, Qualification }
+import ./catalogue { Length, Qualification, Terms }
 import ./client { Profile }
 import ./clients { add_amal }
 import ./main { play }
@@ -72,4 +72,35 @@ test "a booking that was saved without its terms has the catalogue's, for as lon
   orphaned = plan_for(db, lookup.courses(db), saved, day(4, 4)) else panic("they have no route")
   expect orphaned.unused_bookings.map(it => it.fee) == [none]
   expect orphaned.due_results.is_empty() and orphaned.budget_left == 600
+}
+
+test "a place takes up its days, whether it's off the route, has its result or was saved long ago" {
+  var db = State {}
+  length = Length { count: 2, unit: :days }
+  start_dates = List.filled_by(9, i => day(3, i + 1))
+  course = Qualification { name: "Safety", fee: 0, length, pace: :full_time, start_dates }
+  db.qualifications.put("safety", course)
+  db.qualifications.put("care", Qualification { ..course, name: "Care" })
+  db.occupations.put("porter", Occupation { name: "Porter", requirements: ["safety"] })
+
+  care = Booking { course_id: "care", name: "Care", start: day(3, 1) }
+  gone = Booking { ..care, course_id: "gone" }
+  terms = Terms { fee: 0, length: Length { count: 1 } }
+  (place, takes_one_at_a_time, start) = each<(Booking, Bool, Int)>(
+    (Booking { ..care, terms, pace: :full_time }, false, 8),
+    (Booking { ..care, terms, pace: :part_time }, false, 1),
+    (Booking { ..care, terms }, false, 8),
+    (care, false, 3),
+    (Booking { ..care, ended_on: day(3, 1) }, false, 2),
+    (Booking { ..gone, terms, pace: :full_time }, false, 8),
+    (Booking { ..gone, terms }, false, 1),
+    (Booking { ..gone, terms }, true, 8),
+    (gone, true, 2),
+  )
+
+  profile = Profile { name: "Amal", budget: 0, takes_one_at_a_time }
+  var saved = Client { profile, goal: "porter" }
+  if place.ended_on is none { saved.bookings.push(place) } else { saved.taken.push(place) }
+  plan = plan_for(db, lookup.courses(db), saved, day(3, 1))
+  expect plan?.route.legs[0].session?.start == day(3, start)
 }

@@ -4,7 +4,8 @@
 part proofs/promises
 
 import time { Date }
-import ./catalogue { Money, Pace, Terms }
+import ./catalogue { Money, Pace, Session, Terms }
+import ./clashes { clash, clashes_with_time_away }
 import ./client { Booking, Client, has_place }
 import ./itinerary { Itinerary, Leg }
 import ./lookup
@@ -25,6 +26,7 @@ pub spec fn are_kept(
     and has_all_that_is_missing(route.legs, db, saved, required)
     and waits_for_prerequisites(route.legs, db)
     and route.legs.all(leg => waits_for_courses_taken(leg, db, saved))
+    and route.legs.all(leg => is_not_planned_to_clash(leg, route.legs, db, saved))
     and route.legs.all(leg => misses_no_earlier_date(leg, route.legs, db, saved, today))
     and route.legs.all(leg => ignores_no_good_booking(leg, route.legs, db, saved))
     and charges_each_course_once(route)
@@ -114,7 +116,54 @@ spec fn waits_for_courses_taken(leg: Leg, db: State, saved: Client) -> Bool {
   }
 }
 
-// Unless they've booked it, nobody is kept waiting for a course that they could start sooner.
+spec fn is_not_planned_to_clash(leg: Leg, legs: [Leg], db: State, saved: Client) -> Bool {
+  if leg.stage is :open and leg.session is some(session) {
+    clashes_with_nothing(leg, session, legs, db, saved)
+  }
+}
+
+// They could take this session of the leg's course without moving anything else.
+spec fn clashes_with_nothing(
+  leg: Leg,
+  session: Session,
+  legs: [Leg],
+  db: State,
+  saved: Client,
+) -> Bool {
+  fits_around(saved.bookings + saved.taken, leg.id, leg.pace, session, db, saved)
+    and every other in legs {
+      if other.id != leg.id and other.session is some(its) {
+        not clash(session, leg.pace, its, other.pace, saved.profile.takes_one_at_a_time)
+      }
+    }
+}
+
+// It clashes with neither their time away nor any of these places that's on another course.
+pub spec fn fits_around(
+  places: [Booking],
+  course_id: Text,
+  pace: Pace,
+  session: Session,
+  db: State,
+  saved: Client,
+) -> Bool {
+  away = saved.times_away.map(it => Session { start: it.first, end: it.last })
+  not clashes_with_time_away(session, away) and every place in places {
+    if place.course_id != course_id and days_of(place, db) is some(days) {
+      not clash(session, pace, days, agreed_pace(place, db), saved.profile.takes_one_at_a_time)
+    }
+  }
+}
+
+// A place runs to the last day that was recorded with its result, or else for its length. If that
+// isn't known, it still has its first day.
+pub spec fn days_of(place: Booking, db: State) -> Session? {
+  end = place.ended_on else agreed_terms(place, db)?.session(place.start).end else place.start
+  if place.start <= end { Session { start: place.start, end } } else { none }
+}
+
+// Unless they've booked it, nobody is kept waiting for a course that they could start sooner
+// without a clash.
 spec fn misses_no_earlier_date(
   leg: Leg,
   legs: [Leg],
@@ -126,7 +175,8 @@ spec fn misses_no_earlier_date(
     every day in details.start_dates {
       if is_free_on(day, saved, today)
           and not has_place(saved.taken, leg.id, day)
-          and details.prerequisites.all(id => is_met_before(day, id, legs, db, saved)) {
+          and details.prerequisites.all(id => is_met_before(day, id, legs, db, saved))
+          and clashes_with_nothing(leg, details.session(day), legs, db, saved) {
         leg.session is some(session) and session.start <= day
       }
     }

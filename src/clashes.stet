@@ -1,0 +1,91 @@
+// What keeps someone from attending a session: their time away, or another session.
+import ./catalogue { Pace, Session }
+
+// The days that one course takes up.
+pub data Sitting { course_id: Text, name: Text, pace: Pace, session: Session }
+
+// What a route has to be planned around. It has no reasons for time away, so nor can a route.
+pub data Diary {
+  away: List<Session> = [],
+  places: List<Sitting> = [],
+  is_one_at_a_time: Bool = false,
+}
+
+// Two sessions can share a day unless this is true of both.
+pub fn Diary.is_exclusive(self, pace: Pace) -> Bool { @is_one_at_a_time or pace is :full_time }
+
+pub fn Diary.has_room_for(self, course_id: Str, pace: Pace, session: Session) -> Bool {
+  claim result == @is_clear(course_id, pace, session)
+
+  not @is_away_for(session) and not @places.any(it => @is_blocked_by(it, course_id, pace, session))
+}
+
+fn Diary.is_blocked_by(self, place: Sitting, course_id: Str, pace: Pace, session: Session) -> Bool {
+  @is_exclusive(pace)
+    and @is_exclusive(place.pace)
+    and session.overlaps(place.session)
+    and place.course_id != course_id
+}
+
+fn Diary.is_away_for(self, session: Session) -> Bool {
+  claim result == clashes_with_time_away(session, @away)
+
+  @away.any(it => has_an_end_of(it, session)) or @misses_over_a_tenth_of(session)
+}
+
+fn has_an_end_of(away: Session, session: Session) -> Bool {
+  away.start <= session.start <= away.end or away.start <= session.end <= away.end
+}
+
+fn Diary.misses_over_a_tenth_of(self, session: Session) -> Bool {
+  (first, after) = (session.start.day_number(), session.end.day_number() + 1)
+
+  // The days before `next` have been counted, so one that's in two times away only counts once.
+  var missed = 0, next: Int = first
+  for away in @away.filter(it => it.overlaps(session)).sorted_by(it => it.start) {
+    (from, until) = (max(next, away.start.day_number()), min(after, away.end.day_number() + 1))
+    if from < until {
+      missed += until - from
+      next = until
+    }
+  }
+
+  missed * 10 > after - first
+}
+
+// ## What the claims mean
+// These are written apart from the code above, so that one slip can't change both.
+
+// A place never counts against its own course.
+pub spec fn Diary.is_clear(self, course_id: Str, pace: Pace, session: Session) -> Bool {
+  not clashes_with_time_away(session, @away) and every place in @places {
+    place.course_id == course_id
+      or not clash(session, pace, place.session, place.pace, @is_one_at_a_time)
+  }
+}
+
+pub spec fn clash(
+  first: Session,
+  first_pace: Pace,
+  second: Session,
+  second_pace: Pace,
+  is_one_at_a_time: Bool,
+) -> Bool {
+  not (first.end < second.start or second.end < first.start)
+    and (is_one_at_a_time or (first_pace is :full_time and second_pace is :full_time))
+}
+
+pub spec fn clashes_with_time_away(session: Session, away: [Session]) -> Bool {
+  (first, last) = (session.start.day_number(), session.end.day_number())
+  is_away_on(first, away)
+    or is_away_on(last, away)
+    or days_away(first, last + 1, away) * 10 > last + 1 - first
+}
+
+spec fn days_away(from: Int, until: Int, away: [Session]) -> Int {
+  range_list(from, until).count(day => is_away_on(day, away))
+}
+
+spec fn is_away_on(day: Int, away: [Session]) -> Bool {
+  any it in away { it.start.day_number() <= day <= it.end.day_number() }
+}
