@@ -1,7 +1,9 @@
 // Works out a route: the courses that someone is missing, and when they could take each.
 import time { Date }
+import unicode
 import ./catalogue { Day, Money, Pace, Session, Terms }
 import ./clashes { Diary }
+import ./search { Candidate, Span }
 import ./syllabus { Course, Syllabus, is_in_order }
 
 // A booked session. If it has no terms or no pace of its own, it has the catalogue's.
@@ -31,7 +33,8 @@ pub data Step {
   is_booked: Bool = false,
 }
 
-pub data Route { steps: List<Step>, fees: Money }
+// `may_not_be_quickest` says that it has too many unbooked courses for every order to be tried.
+pub data Route { steps: List<Step>, fees: Money, may_not_be_quickest: Bool }
 
 // The route's last day. It's none if there's nothing to take, or if some course has no date.
 pub fn Route.end(self) -> Date? {
@@ -86,8 +89,10 @@ pub fn plan(syllabus: Syllabus, required: [Text], learner: Learner) -> Route {
   // clashes with nothing, and is as early as it could be without a clash.
   claim every step in result.steps { is_well_timed(step, result.steps, learner) }
 
-  steps = schedule(missing_courses(syllabus, required, learner), learner)
-  Route { fees: steps.sum(step => step.terms.fee), steps }
+  courses = missing_courses(syllabus, required, learner)
+  (turns, may_not_be_quickest) = choose_turns(courses, learner)
+  steps = schedule(in_turn(courses, turns), learner)
+  Route { fees: steps.sum(step => step.terms.fee), steps, may_not_be_quickest }
 }
 
 // Going backward meets a course after all of those that need it. So the prerequisites of something
@@ -111,6 +116,49 @@ fn is_missing(course: Course, later: [Course], required: [Text], learner: Learne
   not learner.holds(course) and (required.has(course.id) or later.any(other => other.needs(course)))
 }
 
+// Numbers the courses, by their ids, in the order that they should take their pick of the dates.
+fn choose_turns(courses: [Course], learner: Learner) -> (Map<Text, Int>, Bool) {
+  var turns = Map<Text, Int>()
+  if courses.count(it => learner.diary.is_exclusive(it.details.pace)) < 2 { return (turns, false) }
+
+  choice = search.choose(courses.map(course => as_candidate(course, courses, learner)))
+  for i, course in courses { turns[course.id] = choice.starts[i] }
+
+  (turns, choice.may_not_be_quickest)
+}
+
+fn as_candidate(course: Course, courses: [Course], learner: Learner) -> Candidate {
+  details = course.details
+  sessions = free_dates(course, [], learner).map(day => details.session(day))
+  Candidate {
+    name_key: unicode.name_key(details.name),
+    needs: details.prerequisites.filter_map(id => courses.find_where(it => it.id == id)),
+    place: booked_step(course, [], learner)?.session.map(as_span),
+    sessions: sessions.filter(it => has_room(course, it, [], learner.diary)).map(as_span),
+    is_exclusive: learner.diary.is_exclusive(details.pace),
+  }
+}
+
+fn as_span(session: Session) -> Span {
+  Span { first: session.start.day_number(), last: session.end.day_number() }
+}
+
+// Sorts the courses by their turns, but never puts one ahead of its prerequisites.
+fn in_turn(take courses: List<Course>, turns: Map<Text, Int>) -> List<Course> {
+  proved require is_in_order(courses)
+  claim is_in_order(result)
+  claim every course: Course { result.has(course) == (old courses).has(course) }
+
+  var sorted = List<Course>()
+  for course in take courses {
+    turn = turns.get(course.id) else 0
+    last = sorted.find_last_where(it => (turns.get(it.id) else 0) <= turn or course.needs(it))
+    sorted.insert(if last is some(at) { at + 1 } else { 0 }, course)
+  }
+
+  sorted
+}
+
 fn schedule(courses: [Course], learner: Learner) -> List<Step> {
   proved require is_in_order(courses)
   claim result.size == courses.size
@@ -126,17 +174,10 @@ fn schedule(courses: [Course], learner: Learner) -> List<Step> {
 fn next_step(course: Course, steps: [Step], learner: Learner) -> Step {
   claim result.course == course and is_well_timed(result, steps, learner)
 
-  if learner.booked.get(course.id) is some(place)
-      and can_start(course, place.start, steps, learner) {
-    terms = place.terms else course.details.terms()
-    pace = place.pace else course.details.pace
-    return Step { course, terms, pace, session: terms.session(place.start), is_booked: true }
-  }
+  if booked_step(course, steps, learner) is some(step) { return step }
 
   details = course.details
-  start = possible_dates(course, steps, learner)
-    .filter(day => learner.free_from <= day)
-    .sorted()
+  start = free_dates(course, steps, learner)
     .first_where(day => has_room(course, details.session(day), steps, learner.diary))
   Step {
     course,
@@ -144,6 +185,20 @@ fn next_step(course: Course, steps: [Step], learner: Learner) -> Step {
     pace: details.pace,
     session: start.map(day => details.session(day)),
   }
+}
+
+// Returns none unless the course has a place that can be followed.
+fn booked_step(course: Course, steps: [Step], learner: Learner) -> Step? {
+  place = try learner.booked.get(course.id)
+  if not can_start(course, place.start, steps, learner) { return none }
+  terms = place.terms else course.details.terms()
+  pace = place.pace else course.details.pace
+  Step { course, terms, pace, session: terms.session(place.start), is_booked: true }
+}
+
+// The dates that the course could have if nothing clashed, in order.
+fn free_dates(course: Course, steps: [Step], learner: Learner) -> List<Day> {
+  possible_dates(course, steps, learner).filter(day => learner.free_from <= day).sorted()
 }
 
 fn has_room(course: Course, session: Session, steps: [Step], diary: Diary) -> Bool {
