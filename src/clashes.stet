@@ -4,6 +4,9 @@ import ./catalogue { Pace, Session }
 // The days that one course takes up.
 pub data Sitting { course_id: Text, name: Text, pace: Pace, session: Session }
 
+// Something that a session clashes with. A course is one that's planned but isn't booked.
+pub type Obstacle = time_away(days: Session) | place(name: Text, days: Session) | course(name: Text)
+
 // What a route has to be planned around. It has no reasons for time away, so nor can a route.
 pub data Diary {
   away: List<Session> = [],
@@ -18,6 +21,18 @@ pub fn Diary.has_room_for(self, course_id: Str, pace: Pace, session: Session) ->
   claim result == @is_clear(course_id, pace, session)
 
   not @is_away_for(session) and not @places.any(it => @is_blocked_by(it, course_id, pace, session))
+}
+
+// All that leaves no room for this session.
+pub fn Diary.obstacles(self, course_id: Str, pace: Pace, session: Session) -> List<Obstacle> {
+  claim result.is_empty() == @is_clear(course_id, pace, session)
+
+  // A day or two in the middle is only in the way if too many are missed in all.
+  misses_too_many = @misses_over_a_tenth_of(session)
+  away =
+    @away.filter(it => has_an_end_of(it, session) or (misses_too_many and it.overlaps(session)))
+  places = @places.filter(it => @is_blocked_by(it, course_id, pace, session))
+  away.map(it => Obstacle.time_away(it)) + places.map(it => Obstacle.place(it.name, it.session))
 }
 
 fn Diary.is_blocked_by(self, place: Sitting, course_id: Str, pace: Pace, session: Session) -> Bool {

@@ -2,7 +2,7 @@
 import time { Date }
 import ./calendar
 import ./catalogue { Kind, Length, Money, Pace, Session }
-import ./planner { Learner, Route, Step }
+import ./planner { Delay, Learner, Route, Step }
 
 // A course is open until one of its sessions is booked. It counts as ended from its last day.
 pub type Stage = open | booked | under_way | ended
@@ -19,12 +19,19 @@ pub data Leg {
   fee: Money,
   session: Session?,
   after: List<Int>,
+  delay: Delay?,
   stage: Stage,
   is_in_doubt: Bool,
   bookable: List<Session>,
 }
 
-pub data Itinerary { today: Date, legs: List<Leg>, fees: Money, end: Date? }
+pub data Itinerary {
+  today: Date,
+  legs: List<Leg>,
+  fees: Money,
+  end: Date?,
+  may_not_be_quickest: Bool,
+}
 
 // The sort is stable, so each leg still follows its prerequisites.
 pub fn Itinerary.new(route: Route, learner: Learner, today: Date) -> Itinerary {
@@ -58,7 +65,13 @@ pub fn Itinerary.new(route: Route, learner: Learner, today: Date) -> Itinerary {
     prove legs[i].offers_possible_dates(steps[i], steps, learner)
   }
 
-  Itinerary { today, legs, fees: route.fees, end: route.end() }
+  Itinerary {
+    today,
+    legs,
+    fees: route.fees,
+    end: route.end(),
+    may_not_be_quickest: route.may_not_be_quickest,
+  }
 }
 
 fn Leg.new(step: Step, steps: [Step], learner: Learner, today: Date) -> Leg {
@@ -76,6 +89,7 @@ fn Leg.new(step: Step, steps: [Step], learner: Learner, today: Date) -> Leg {
     fee: step.terms.fee,
     session: step.session,
     after: details.prerequisites.filter_map(id => steps.find_where(it => it.course.id == id)),
+    delay: planner.delay_of(step, steps, learner),
     stage: stage_of(step, today),
     is_in_doubt: is_in_doubt(step, today),
     bookable: if step.is_booked { [] } else { bookable_sessions(step, steps, learner, today) },
@@ -112,6 +126,7 @@ pub spec fn Itinerary.shows(self, route: Route, today: Date) -> Bool {
     and @legs.sum(leg => leg.fee) == route.steps.sum(step => step.terms.fee)
     and @fees == route.fees
     and @end == route.end()
+    and @may_not_be_quickest == route.may_not_be_quickest
     and @today == today
 }
 

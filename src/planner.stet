@@ -2,7 +2,7 @@
 import time { Date }
 import unicode
 import ./catalogue { Day, Money, Pace, Session, Terms }
-import ./clashes { Diary }
+import ./clashes { Diary, Obstacle }
 import ./search { Candidate, Span }
 import ./syllabus { Course, Syllabus, is_in_order }
 
@@ -216,6 +216,24 @@ fn Step.blocks(self, course: Course, session: Session, diary: Diary) -> Bool {
     and @session is some(own)
     and own.overlaps(session)
     and @course.id != course.id
+}
+
+// `from` is the first date that a course could have had, given its prerequisites' dates, and
+// `obstacles` are all that it would then have clashed with.
+pub data Delay { from: Date, obstacles: List<Obstacle> }
+
+// Returns none unless a clash has put this course off, or left it without a date.
+pub fn delay_of(step: Step, steps: [Step], learner: Learner) -> Delay? {
+  if step.is_booked { return none }
+  course = step.course
+  first = course.details.session(try free_dates(course, steps, learner).first())
+  if step.session == first { return none }
+  rivals = steps.filter(other => other.blocks(course, first, learner.diary))
+  Delay {
+    from: first.start,
+    obstacles: learner.diary.obstacles(course.id, step.pace, first)
+      + rivals.map(other => Obstacle.course(other.course.details.name)),
+  }
 }
 
 // The listed dates on which the course can start, including any that have passed.

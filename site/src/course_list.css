@@ -4,6 +4,8 @@
 .courses .titled { flex: 1 }
 .courses a { color: inherit; text-decoration: none }
 .courses a:hover { text-decoration: underline }
+.delay { color: var(--warning); font-size: 0.875rem }
+.caveat { max-width: none; margin: 0.75rem 0 0 }
 .fee { min-width: 3.5rem; text-align: end; font-variant-numeric: tabular-nums; white-space: nowrap }
 .total { max-width: none; justify-content: space-between; padding-bottom: 0; font-weight: 650 }
 

@@ -13,6 +13,7 @@ pub view CourseList(route: Itinerary, controls: view(Leg)) {
           <div class="titled">
             <a href="/qualifications/{leg.id}">{leg.name}</a>
             <p class="when" class.warning={leg.session is none}>{timing(leg, route.legs)}</p>
+            if explanation(leg) is some(text) { <p class="delay">{text}</p> }
             <small>{particulars(leg, route.legs)}</small>
           </div>
           <div class="controls">controls(leg)</div>
@@ -23,12 +24,18 @@ pub view CourseList(route: Itinerary, controls: view(Leg)) {
     <p class="total">
       <span>"Total fees"</span><span class="fee">{wording.money(route.fees)}</span>
     </p>
+    if route.may_not_be_quickest {
+      <p class="alert caveat">
+        "This may not be the quickest route. With more than seven courses to book, not every order is tried."
+      </p>
+    }
   </div>
 }
 
 // Says when the course runs, or else why it has no date.
 fn timing(leg: Leg, legs: [Leg]) -> Text {
   if leg.session is some(session) { return wording.dates(session) }
+  if leg.delay is not none { return "No listed start date is free of clashes" }
 
   undated = leg.after.filter(i => legs[i].session is none).map(i => legs[i].name)
   if undated.is_empty() {
@@ -36,6 +43,13 @@ fn timing(leg: Leg, legs: [Leg]) -> Text {
   } else {
     "Waiting for a date for {locale.list(undated)}"
   }
+}
+
+fn explanation(leg: Leg) -> Text? {
+  delay = try leg.delay
+  (day, obstacles) = (locale.date(delay.from), wording.obstacles(delay.obstacles))
+  if leg.session is none { return "Can't start on {day} because of {obstacles}" }
+  "Put off from {day} by {obstacles}"
 }
 
 fn particulars(leg: Leg, legs: [Leg]) -> Text {

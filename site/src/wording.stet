@@ -1,6 +1,7 @@
 // How amounts, lengths and dates are written.
 import locale
 import ../../src/catalogue { Length, Money, Session }
+import ../../src/clashes { Obstacle }
 
 pub const currency = "GBP"
 
@@ -27,4 +28,12 @@ pub fn dates(session: Session) -> Text {
   is_same_year = session.start.year == session.end.year
   start = locale.date(session.start, if is_same_year { :month_and_day } else { :medium })
   "{start} – {locale.date(session.end)}"
+}
+
+pub fn obstacles(all: [Obstacle]) -> Text {
+  locale.list(all.map(it => match it {
+    :time_away(days) => "time away ({dates(days)})"
+    :place(name, days) => "the place on {name} ({dates(days)})"
+    :course(name) => name
+  }))
 }

@@ -4,7 +4,7 @@ import test_tabs { BrowserTab, css }
 import server/scenarios { TestClient, wait }
 import ../account { signed_in }
 import ../bookings { record_on_page }
-import ../catalogue { Amount, Count, Day, Length, Occupation, Qualification }
+import ../catalogue { Amount, Count, Day, Length, Occupation, Pace, Qualification }
 import ../client { Profile }
 import ../clients
 import ../holdings
@@ -46,30 +46,31 @@ pub fn Midway.new() -> Midway {
   Midway { rita, ann, ann_id, amal, english, safety, care, labourer, carer }
 }
 
-fn add_course(
+pub fn add_course(
   rita: TestClient,
   name: Str,
   fee: Amount,
   days: Count,
   start_dates: List<Day>,
   needs: List<Text> = [],
+  pace: Pace = :part_time,
 ) -> Text {
   length = Length { count: days, unit: :days }
-  details = Qualification { name, fee, length, start_dates, prerequisites: needs }
+  details = Qualification { name, fee, length, pace, start_dates, prerequisites: needs }
   rita.send(Server.qualifications.add(details))
 }
 
 // Ann signs in afresh, since a scene may have outlasted her session.
 fn Midway.open_amal(self) -> BrowserTab { signed_in("ann").open_tab("/clients/{@amal}") }
 
-fn first_row_of_list() -> Text {
+pub fn first_row_of_list() -> Text {
   tab = signed_in("ann").open_tab("/clients")
   rows = table_rows(tab)
   tab.close()
   rows[0]
 }
 
-fn warnings(tab: BrowserTab) -> List<Text> { tab.texts(css(".alert.warning p")) }
+pub fn warnings(tab: BrowserTab) -> List<Text> { tab.texts(css(".alert.warning p")) }
 
 test "a place keeps its fee and its days when the catalogue changes" {
   play(() => {

@@ -1,0 +1,196 @@
+// Routes that a client can attend. Days are counted from today, which is day 0 and 1 March 2027.
+import test_tabs { BrowserTab, css }
+import time { Date }
+import server/scenarios { TestClient }
+import ../bookings
+import ../catalogue { Day, Occupation, Pace }
+import ../client { Profile }
+import ../clients
+import ../itinerary { Itinerary }
+import ../main { play }
+import ../occupations
+import ../people { invited, researcher }
+import ../plans { Plan, aiming_for }
+import ../sample { change_course }
+import ../times_away
+import ./helpers { figures, table_rows }
+import ./places { add_course, first_row_of_list }
+
+with scenarios, test_tabs
+
+fn day(number: Int) -> Day { Date.of(2027, 3, 1)?.plus_days(number) else never }
+
+// Amal is Ann's client, has £700, holds nothing and aims for Electrician. Rita is the researcher,
+// and the other fields are ids.
+data Spring {
+  rita: TestClient,
+  ann: TestClient,
+  amal: Text,
+  safety: Text,
+  wiring: Text,
+  exam: Text,
+  electrician: Text,
+  labourer: Text,
+}
+
+fn Spring.new() -> Spring {
+  (rita, (ann, _)) = (researcher(), invited("ann"))
+  english = add_course(rita, "English", 200, 30, [0, 35, 70].map(day))
+  safety = add_course(rita, "Safety", 100, 5, [7, 21, 30, 42].map(day), pace: :full_time)
+  wiring = add_course(rita, "Wiring", 300, 20, [10, 60].map(day), pace: :full_time)
+  exam = add_course(rita, "Exam", 50, 1, [30, 35, 85].map(day), needs: [wiring], pace: :full_time)
+  electrician = add_job(rita, "Electrician", [english, safety, exam])
+  labourer = add_job(rita, "Labourer", [safety])
+  amal = ann.send(Server.clients.add(Profile { name: "Amal", budget: 700 }))
+  ann.send(Server.plans.choose(amal, electrician))
+  Spring { rita, ann, amal, safety, wiring, exam, electrician, labourer }
+}
+
+fn add_job(rita: TestClient, name: Str, requirements: List<Text>) -> Text {
+  rita.send(Server.occupations.add(Occupation { name, requirements }))
+}
+
+fn Spring.open_amal(self) -> BrowserTab { @ann.open_tab("/clients/{@amal}") }
+
+fn Spring.add_time_away(self, first: Int, last: Int) {
+  @ann.send(Server.times_away.add(@amal, day(first), day(last), ""))
+}
+
+fn Spring.dates(self) -> Text { dates_of(plan_of(@ann, @amal).route) }
+
+fn plan_of(coach: TestClient, id: Str) -> Plan {
+  :planned(plan) = coach.send(Server.plans.goal(id)) else panic("they have no route")
+  plan
+}
+
+fn dates_of(route: Itinerary) -> Text {
+  route.legs
+    .map(leg => {
+      session = leg.session else return "{leg.name} ?"
+      (first, last) =
+        (time.days_between(day(0), session.start), time.days_between(day(0), session.end))
+      if first == last { "{leg.name} {first}" } else { "{leg.name} {first}-{last}" }
+    })
+    .join(", ")
+}
+
+fn delays(tab: BrowserTab) -> List<Text> { tab.texts(css(".delay")) }
+
+fn take_one_at_a_time(tab: BrowserTab) {
+  for target in ["Edit details", "Takes one course at a time", "Save"] { tab.click(target) }
+}
+
+test "a course is put off if that finishes sooner, and every screen agrees" {
+  play(() => {
+    scene = Spring()
+    expect scene.dates() == "English 0-29, Wiring 10-29, Safety 30-34, Exam 35"
+    tab = scene.open_amal()
+    expect figures(tab).starts_with("5 Apr 2027 | after 4 courses | £650 | £50 to spare")
+    expect delays(tab)
+      == ["Put off from 8 Mar 2027 by Wiring", "Put off from 31 Mar 2027 by Safety"]
+    expect tab.count(css(".alert")) == 0
+    tab.click("Compare occupations")
+    expect table_rows(tab)[1].starts_with("Electrician | 4 | 5 Apr 2027")
+    expect first_row_of_list().ends_with("5 Apr 2027 | £50 to spare")
+    expect dates_of(scene.rita.send(Server.occupations.from_scratch(scene.electrician)))
+      == scene.dates()
+
+    change_course(scene.rita, scene.safety, it => it.pace = :part_time)
+    expect scene.dates() == "English 0-29, Safety 7-11, Wiring 10-29, Exam 30"
+    expect delays(scene.open_amal()).is_empty()
+  })
+}
+
+test "one client takes one course at a time, and the coach's others needn't" {
+  play(() => {
+    scene = Spring()
+    tab = scene.open_amal()
+    take_one_at_a_time(tab)
+    expect tab.texts(css("#about dd")) == ["£700", "One at a time"]
+    expect scene.dates() == "English 0-29, Safety 30-34, Wiring 60-79, Exam 85"
+    expect delays(tab)
+      == ["Put off from 8 Mar 2027 by English", "Put off from 11 Mar 2027 by English"]
+    expect plan_of(scene.ann, aiming_for(scene.ann, scene.electrician)).route.end == day(35)
+  })
+}
+
+test "a client can miss a tenth of a course, but no more, and not its last day" {
+  play(() => {
+    scene = Spring()
+    scene.add_time_away(3, 4)
+    scene.add_time_away(4, 5)
+    expect scene.dates() == "English 0-29, Wiring 10-29, Safety 30-34, Exam 35"
+
+    scene.add_time_away(6, 6)
+    expect scene.dates() == "Wiring 10-29, Exam 30, English 35-64, Safety 42-46"
+    expect delays(scene.open_amal())[0]
+      == "Put off from 1 Mar 2027 by time away (4 Mar – 5 Mar 2027), time away (5 Mar – 6 Mar 2027) and time away (7 Mar 2027)"
+
+    for it in scene.ann.send(Server.times_away.list(scene.amal)) {
+      scene.ann.send(Server.times_away.remove(scene.amal, it))
+    }
+
+    scene.add_time_away(29, 29)
+    expect scene.dates() == "Safety 7-11, English 35-64, Wiring 60-79, Exam 85"
+    both: List<Text> = [
+      "Put off from 1 Mar 2027 by time away (30 Mar 2027)",
+      "Put off from 11 Mar 2027 by time away (30 Mar 2027) and Safety",
+    ]
+    expect delays(scene.open_amal()) == both
+
+    // They could miss this day of either course, so it isn't in the way.
+    scene.add_time_away(20, 20)
+    expect delays(scene.open_amal()) == both
+  })
+}
+
+test "as few courses as possible are left without a date, and their fees still count" {
+  play(() => {
+    scene = Spring()
+    scene.add_time_away(30, 50)
+    expect scene.dates() == "English 0-29, Safety 7-11, Wiring 60-79, Exam 85"
+
+    scene.add_time_away(60, 60)
+    expect scene.dates() == "English 0-29, Wiring 10-29, Exam 85, Safety ?"
+    tab = scene.open_amal()
+    expect tab.texts(css(".when"))[3] == "No listed start date is free of clashes"
+    expect delays(tab)[1] == "Can't start on 8 Mar 2027 because of Wiring"
+    expect figures(tab).starts_with("No date yet") and figures(tab).contains("£650 | £50 to spare")
+  })
+}
+
+test "a place that's off the route keeps its days and its mark" {
+  play(() => {
+    scene = Spring()
+    scene.ann.send(Server.bookings.book(scene.amal, scene.wiring, day(10)))
+    scene.ann.send(Server.plans.choose(scene.amal, scene.labourer))
+    for pace in [Pace.full_time, :part_time] {
+      change_course(scene.rita, scene.wiring, it => it.pace = pace)
+      tab = scene.open_amal()
+      expect scene.dates() == "Safety 30-34" and figures(tab).contains("£300 to spare")
+      expect delays(tab)
+        == ["Put off from 8 Mar 2027 by the place on Wiring (11 Mar – 30 Mar 2027)"]
+    }
+
+    tab = scene.open_amal()
+    tab.click("Remove the booking for Wiring")
+    expect scene.dates() == "Safety 7-11" and figures(tab).contains("£600 to spare")
+  })
+}
+
+test "a route of eight courses that want the same days says that it may not be the quickest" {
+  play(() => {
+    scene = Spring()
+    starts = List.filled_by(8, day)
+    courses =
+      List.filled_by(8, n => add_course(scene.rita, "Day {n}", 0, 1, starts, pace: :full_time))
+    job = add_job(scene.rita, "Fitter", courses)
+    scene.ann.send(Server.plans.choose(scene.amal, job))
+    for tab in [scene.open_amal(), scene.rita.open_tab("/occupations/{job}")] {
+      expect tab.has_text(css(".alert"), "This may not be the quickest route.")
+    }
+
+    scene.ann.send(Server.bookings.book(scene.amal, courses[0], day(0)))
+    expect scene.open_amal().count(css(".alert")) == 0
+  })
+}
