@@ -50,7 +50,7 @@ export mutation book(
   today = calendar.today(now, zone)
   leg = find_leg(db, saved, course_id, today)
   if leg.stage is not :open { fail calls.invalid("{leg.name} is already booked.") }
-  if not leg.bookable.any(session => session.start == start) {
+  if not leg.bookable.any(offer => offer.session.start == start) {
     fail calls.invalid("That date for {leg.name} is no longer possible.")
   }
 

@@ -18,6 +18,7 @@ pub data Case {
   background: Text,
   is_occupation_removed: Bool,
   has_unused_booking: Bool,
+  has_clash: Bool,
   occupation: Text = "",
   course_count: Int = 0,
   next_course: Text = "",
@@ -43,6 +44,7 @@ export query list(user: User, db: State, now: Now, zone: ServerZone) -> List<Cas
     every case in result {
       access.own_client(db, user, case.id) returns saved
         and case.sums_up(plans.plan_for(db, lookup.courses(db), saved, calendar.today(now, zone)))
+        and case.has_clash == not saved.clashes(lookup.courses(db)).is_empty()
         and case.is_occupation_removed
           == (saved.goal is not none and plans.aim_of(saved, db) is none)
     }
@@ -56,12 +58,13 @@ export query list(user: User, db: State, now: Now, zone: ServerZone) -> List<Cas
   (courses, today) = (lookup.courses(db), calendar.today(now, zone))
   access.own_client_ids(db, user).map(id => {
     saved = access.own_client(db, user, id)
-    Case(id, saved, plans.plan_for(db, courses, saved, today))
+    has_clash = not saved.clashes(courses).is_empty()
+    Case(id, saved, plans.plan_for(db, courses, saved, today), has_clash)
   })
 }
 
-fn Case.new(id: Str, saved: Client, chosen: Plan?) -> Case {
-  claim result.id == id and result.sums_up(chosen)
+fn Case.new(id: Str, saved: Client, chosen: Plan?, has_clash: Bool) -> Case {
+  claim result.id == id and result.sums_up(chosen) and result.has_clash == has_clash
   claim result.is_occupation_removed == (saved.goal is not none and chosen is none)
 
   unplanned = Case {
@@ -70,6 +73,7 @@ fn Case.new(id: Str, saved: Client, chosen: Plan?) -> Case {
     background: saved.profile.background,
     is_occupation_removed: saved.goal is not none and chosen is none,
     has_unused_booking: not saved.bookings.is_empty(),
+    has_clash,
   }
 
   plan = chosen else return unplanned

@@ -35,6 +35,25 @@ pub fn Diary.obstacles(self, course_id: Str, pace: Pace, session: Session) -> Li
   away.map(it => Obstacle.time_away(it)) + places.map(it => Obstacle.place(it.name, it.session))
 }
 
+// A place that clashes with time away or with other places.
+pub data Clash { key course_id: Text, name: Text, session: Session, obstacles: List<Obstacle> }
+
+pub fn Diary.clashes(self) -> List<Clash> {
+  claim every id: Text {
+    result.any(it => it.course_id == id)
+      == @places.any(it => it.course_id == id and not @is_clear(id, it.pace, it.session))
+  }
+
+  all = @places.map(it => Clash {
+    course_id: it.course_id,
+    name: it.name,
+    session: it.session,
+    obstacles: @obstacles(it.course_id, it.pace, it.session),
+  })
+
+  all.filter(it => not it.obstacles.is_empty())
+}
+
 fn Diary.is_blocked_by(self, place: Sitting, course_id: Str, pace: Pace, session: Session) -> Bool {
   @is_exclusive(pace)
     and @is_exclusive(place.pace)

@@ -2,7 +2,7 @@
 import json { Json }
 import time { Date }
 import ./catalogue { Amount, Day, Label, Money, Name, Notes, Pace, Session, Terms }
-import ./clashes { Diary, Sitting }
+import ./clashes { Clash, Diary, Sitting }
 import ./planner { Learner, Place }
 import ./syllabus { Syllabus }
 
@@ -86,6 +86,11 @@ fn Client.diary_with(self, places: [Booking], listed: Syllabus) -> Diary {
     places: places.map(place => place.as_sitting(listed)),
     is_one_at_a_time: @profile.takes_one_at_a_time,
   }
+}
+
+// There's nothing to be done about a place that has its result, so those are left out.
+pub fn Client.clashes(self, listed: Syllabus) -> List<Clash> {
+  @diary_with(@bookings, listed).clashes()
 }
 
 pub fn Client.as_learner(self, listed: Syllabus, today: Date) -> Learner {

@@ -2,10 +2,14 @@
 import time { Date }
 import ./calendar
 import ./catalogue { Kind, Length, Money, Pace, Session }
+import ./clashes { Obstacle }
 import ./planner { Delay, Learner, Route, Step }
 
 // A course is open until one of its sessions is booked. It counts as ended from its last day.
 pub type Stage = open | booked | under_way | ended
+
+// A session that can be booked, and the time away and other places that it would clash with.
+pub data Offer { session: Session, obstacles: List<Obstacle> }
 
 // One course. `after` has the positions of the legs that are its prerequisites. `is_in_doubt`
 // says that it's booked for a date that's still to come, but is no longer listed.
@@ -22,7 +26,7 @@ pub data Leg {
   delay: Delay?,
   stage: Stage,
   is_in_doubt: Bool,
-  bookable: List<Session>,
+  bookable: List<Offer>,
 }
 
 pub data Itinerary {
@@ -92,7 +96,7 @@ fn Leg.new(step: Step, steps: [Step], learner: Learner, today: Date) -> Leg {
     delay: planner.delay_of(step, steps, learner),
     stage: stage_of(step, today),
     is_in_doubt: is_in_doubt(step, today),
-    bookable: if step.is_booked { [] } else { bookable_sessions(step, steps, learner, today) },
+    bookable: if step.is_booked { [] } else { offers(step, steps, learner, today) },
   }
 }
 
@@ -110,10 +114,15 @@ fn is_in_doubt(step: Step, today: Date) -> Bool {
 }
 
 // A session that's running is offered too, since the client may be on it already.
-fn bookable_sessions(step: Step, steps: [Step], learner: Learner, today: Date) -> List<Session> {
+fn offers(step: Step, steps: [Step], learner: Learner, today: Date) -> List<Offer> {
   dates = planner.possible_dates(step.course, steps, learner)
   sessions = dates.map(day => step.course.details.session(day))
-  sessions.filter(it => learner.free_from <= it.start or it.start <= today <= it.end)
+  sessions
+    .filter(it => learner.free_from <= it.start or it.start <= today <= it.end)
+    .map(it => Offer {
+      session: it,
+      obstacles: learner.diary.obstacles(step.course.id, step.pace, it),
+    })
 }
 
 // ## What the claims mean
@@ -147,9 +156,9 @@ pub spec fn Leg.shows(self, step: Step, today: Date) -> Bool {
 }
 
 spec fn Leg.offers_possible_dates(self, step: Step, steps: [Step], learner: Learner) -> Bool {
-  every session in @bookable {
+  every offer in @bookable {
     any day in step.course.details.start_dates {
-      session.start == day and planner.is_possible(step.course, day, steps, learner)
+      offer.session.start == day and planner.is_possible(step.course, day, steps, learner)
     }
   }
 }

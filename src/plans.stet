@@ -7,6 +7,7 @@ import server/private_rows { Private }
 import ./access
 import ./calendar
 import ./catalogue { Entry, Money, Occupation }
+import ./clashes { Clash }
 import ./client { Booking, Client }
 import ./itinerary { Itinerary }
 import ./lookup
@@ -34,6 +35,7 @@ pub data Plan {
   route: Itinerary,
   unused_bookings: List<UnusedBooking>,
   due_results: List<DueResult>,
+  clashes: List<Clash>,
   budget: Money,
   spent: Money,
   other_fees: Money,  // of their places on courses that are off the route
@@ -43,13 +45,13 @@ pub data Plan {
 // A client keeps their places when their occupation is removed.
 pub type Goal =
   | undecided
-  | removed(places: List<UnusedBooking>, due_results: List<DueResult>)
+  | removed(places: List<UnusedBooking>, due_results: List<DueResult>, clashes: List<Clash>)
   | planned(Plan)
 
 spec fn Goal.has_place_on(self, course_id: Str) -> Bool {
   match self {
     :undecided => false
-    :removed(places, _) => places.any(it => it.course_id == course_id)
+    :removed(places, _, _) => places.any(it => it.course_id == course_id)
     :planned(plan) => plan.has_place_on(course_id)
   }
 }
@@ -57,8 +59,16 @@ spec fn Goal.has_place_on(self, course_id: Str) -> Bool {
 spec fn Goal.due_results(self) -> List<DueResult> {
   match self {
     :undecided => []
-    :removed(_, due) => due
+    :removed(_, due, _) => due
     :planned(plan) => plan.due_results
+  }
+}
+
+spec fn Goal.clashes(self) -> List<Clash> {
+  match self {
+    :undecided => []
+    :removed(_, _, clashes) => clashes
+    :planned(plan) => plan.clashes
   }
 }
 
@@ -72,24 +82,25 @@ export query goal(user: User, db: State, now: Now, zone: ServerZone, id: Text) -
   claim if succeeds and access.own_client(db, user, id) returns client {
     match result {
       :undecided => client.goal is none
-      :removed(_, _) => client.goal is not none and aim_of(client, db) is none
+      :removed(_, _, _) => client.goal is not none and aim_of(client, db) is none
       :planned(plan) => plan_for(db, lookup.courses(db), client, calendar.today(now, zone)) == plan
     }
   }
 
-  // Whatever has become of the catalogue, the coach is sent each place, and each result that's due.
-  // A client who has never had an occupation has had no route to book from.
+  // Whatever has become of the catalogue, the coach is sent each place, each result that's due and
+  // each clash. A client who has never had an occupation has had no route to book from.
   claim if succeeds and access.own_client(db, user, id) returns client and client.goal is not none {
     client.bookings.all(booking => result.has_place_on(booking.course_id))
       and result.due_results() == results.due(db, client, calendar.today(now, zone))
+      and result.clashes() == client.clashes(lookup.courses(db))
   }
 
   saved = access.own_client(db, user, id)
   if saved.goal is none { return :undecided }
-  today = calendar.today(now, zone)
-  if plan_for(db, lookup.courses(db), saved, today) is some(plan) { return :planned(plan) }
+  (courses, today) = (lookup.courses(db), calendar.today(now, zone))
+  if plan_for(db, courses, saved, today) is some(plan) { return :planned(plan) }
   places = saved.bookings.map(booking => UnusedBooking(db, booking, :no_route))
-  :removed(places, results.due(db, saved, today))
+  :removed(places, results.due(db, saved, today), saved.clashes(courses))
 }
 
 // Returns none unless the client is aiming for an occupation that's in the catalogue.
@@ -117,6 +128,9 @@ pub fn plan_for(db: State, courses: Syllabus, saved: Client, today: Date) -> Pla
 
   // The coach is offered each result that's due, whether or not the route uses its booking.
   claim if result is some(plan) { plan.due_results == results.due(db, saved, today) }
+
+  // They're warned of each place that clashes, whether or not the route uses it.
+  claim if result is some(plan) { plan.clashes == saved.clashes(courses) }
 
   // What's left is the budget, less what's been spent, the fees of the courses that are shown and
   // those of their other places.
@@ -149,6 +163,7 @@ pub fn plan_for(db: State, courses: Syllabus, saved: Client, today: Date) -> Pla
     route: shown,
     unused_bookings: saved.bookings.filter_map(booking => as_unused(db, booking, route)),
     due_results: results.due(db, saved, today),
+    clashes: saved.clashes(courses),
     budget: saved.profile.budget,
     spent: saved.profile.spent,
     other_fees,

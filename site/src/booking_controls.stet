@@ -6,6 +6,7 @@ import time { Date }
 import widgets/dialog
 import widgets/menus
 import ../../src/bookings
+import ../../src/clashes { Clash }
 import ../../src/itinerary { Leg, Stage }
 import ../../src/plans { UnusedBooking }
 import ../../src/results { DueResult }
@@ -25,9 +26,14 @@ pub view BookingControls(id: Str, leg: Leg, due_results: [DueResult]) {
 view DateMenu(id: Str, leg: Leg) {
   <menus.Menu aria-label="Mark {leg.name} as booked" class="small unprinted">
     view label() { "Mark as booked" <Icon name={icons.chevron_down}/> }
-    for session in leg.bookable key "{session.start}" {
-      <menus.MenuItem on.click={await Server.bookings.book(id, leg.id, session.start)}>
-        {wording.dates(session)}
+    for offer in leg.bookable key "{offer.session.start}" {
+      <menus.MenuItem on.click={await Server.bookings.book(id, leg.id, offer.session.start)}>
+        <div class="offer">
+          {wording.dates(offer.session)}
+          if not offer.obstacles.is_empty() {
+            <div class="warning">"Clashes with {wording.obstacles(offer.obstacles)}"</div>
+          }
+        </div>
       </menus.MenuItem>
     }
   </menus.Menu>
@@ -101,6 +107,14 @@ pub view DoubtfulPlaceAlert(id: Str, leg: Leg) {
       "The place on {leg.name} from {locale.date(session.start)} is on a date that's no longer listed. Check with the provider."
     </p>
     <RemoveButton id={id} course_id={leg.id} name={leg.name} start={session.start}/>
+  </div>
+}
+
+pub view ClashAlert(clash: Clash) {
+  <div class="alert warning">
+    <p>
+      "The place on {clash.name} ({wording.dates(clash.session)}) clashes with {wording.obstacles(clash.obstacles)}."
+    </p>
   </div>
 }
 

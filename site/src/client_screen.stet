@@ -12,7 +12,7 @@ import ../../src/holdings
 import ../../src/plans { Plan }
 import ../../src/qualifications
 import ../../src/times_away
-import ./booking_controls { UnusedBookingAlert }
+import ./booking_controls { ClashAlert, UnusedBookingAlert }
 import ./client_forms { HandOver, ProfileEditor }
 import ./holdings_card { HoldingsCard }
 import ./layout { Shell }
@@ -44,13 +44,14 @@ view ClientScreen(id: Text) at "/clients/{id}" in Shell {
       if @goal is :planned(plan) {
         <PlanTabs id={id} plan={plan}/>
       } else {
-        if @goal is :removed(places, due_results) {
+        if @goal is :removed(places, due_results, clashes) {
           <div class="alert warning">
             "The occupation that you chose is no longer in the catalogue."
           </div>
           for place in places {
             <UnusedBookingAlert id={id} booking={place} due_results={due_results}/>
           }
+          for clash in clashes { <ClashAlert clash={clash}/> }
         }
         <hgroup>
           <h2>"Choose an occupation"</h2>

@@ -91,6 +91,9 @@ view CaseStatus(row: Case) {
   } else if row.next_start is not none {
     <StageStatus stage={row.next_stage}/>
   }
+  if row.has_clash {
+    <div><span class="status danger">"A place clashes"</span></div>
+  }
   if row.has_place_in_doubt {
     <div><span class="status danger">"Check with the provider"</span></div>
   }

@@ -3,7 +3,7 @@ import icons { Icon }
 import locale
 import ../../src/itinerary { Itinerary }
 import ../../src/plans { Plan, Requirement }
-import ./booking_controls { BookingControls, DoubtfulPlaceAlert, UnusedBookingAlert }
+import ./booking_controls { BookingControls, ClashAlert, DoubtfulPlaceAlert, UnusedBookingAlert }
 import ./course_list { CourseList }
 import ./parts { BudgetBadge, Figure }
 import ./timeline { Timeline }
@@ -14,6 +14,7 @@ pub view RoutePanel(id: Str, plan: Plan) {
     <UnusedBookingAlert id={id} booking={booking} due_results={plan.due_results}/>
   }
   for leg in plan.route.legs if leg.is_in_doubt { <DoubtfulPlaceAlert id={id} leg={leg}/> }
+  for clash in plan.clashes { <ClashAlert clash={clash}/> }
   <div class="card stack summary">
     <h2>"Route to " <a href="/occupations/{plan.occupation.id}">{plan.occupation.name}</a></h2>
     if plan.route.legs.is_empty() {

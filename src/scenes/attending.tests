@@ -1,8 +1,10 @@
 // Routes that a client can attend. Days are counted from today, which is day 0 and 1 March 2027.
-import test_tabs { BrowserTab, css }
+import calls { Seen }
+import test_tabs { BrowserTab, css, role }
 import time { Date }
-import server/scenarios { TestClient }
-import ../bookings
+import server/scenarios { TestClient, wait }
+import ../account { signed_in }
+import ../bookings { record_on_page }
 import ../catalogue { Day, Occupation, Pace }
 import ../client { Profile }
 import ../clients
@@ -12,9 +14,9 @@ import ../occupations
 import ../people { invited, researcher }
 import ../plans { Plan, aiming_for }
 import ../sample { change_course }
-import ../times_away
+import ../times_away { add_on_page }
 import ./helpers { figures, table_rows }
-import ./places { add_course, first_row_of_list }
+import ./places { add_course, first_row_of_list, warnings }
 
 with scenarios, test_tabs
 
@@ -192,5 +194,89 @@ test "a route of eight courses that want the same days says that it may not be t
 
     scene.ann.send(Server.bookings.book(scene.amal, courses[0], day(0)))
     expect scene.open_amal().count(css(".alert")) == 0
+  })
+}
+
+// ## Places that clash
+
+test "a date that would clash is marked, and is followed with a warning if it's booked anyway" {
+  play(() => {
+    scene = Spring()
+    tab = scene.open_amal()
+    tab.click("Mark Safety as booked")
+    expect tab.count(role(:menuitem)) == 4 and tab.count(css(".offer .warning")) == 0
+    tab.click(role(:menuitem, "8 Mar – 12 Mar 2027"))
+    expect scene.dates() == "English 0-29, Safety 7-11, Wiring 60-79, Exam 85"
+
+    tab.click("Mark Wiring as booked")
+    marked = "11 Mar – 30 Mar 2027 Clashes with the place on Safety (8 Mar – 12 Mar 2027)"
+    expect tab.texts(role(:menuitem)) == [marked, "30 Apr – 19 May 2027"]
+    tab.click(role(:menuitem, marked))
+    expect scene.dates() == "English 0-29, Safety 7-11, Wiring 10-29, Exam 30"
+    expect warnings(tab) == [
+      "The place on Safety (8 Mar – 12 Mar 2027) clashes with the place on Wiring (11 Mar – 30 Mar 2027).",
+      "The place on Wiring (11 Mar – 30 Mar 2027) clashes with the place on Safety (8 Mar – 12 Mar 2027).",
+    ]
+    expect first_row_of_list().contains("A place clashes")
+
+    tab.click("Booking for Safety")
+    tab.click(role(:menuitem, "Remove the booking"))
+    expect scene.dates() == "English 0-29, Wiring 10-29, Safety 30-34, Exam 35"
+    expect warnings(tab).is_empty() and not first_row_of_list().contains("clashes")
+  })
+}
+
+test "a place is kept though ignoring it would finish sooner, and though they're then away" {
+  play(() => {
+    scene = Spring()
+    scene.ann.send(Server.bookings.book(scene.amal, scene.exam, day(30)))
+    tab = scene.open_amal()
+    take_one_at_a_time(tab)
+    dates = "Wiring 10-29, Exam 30, Safety 42-46, English 70-99"
+    expect scene.dates() == dates and warnings(tab).is_empty()
+
+    add_on_page(tab, day(30), day(30))
+    expect scene.dates() == dates
+    expect warnings(tab)
+      == ["The place on Exam (31 Mar 2027) clashes with time away (31 Mar 2027)."]
+    expect first_row_of_list().contains("A place clashes")
+
+    tab.click("Remove the time away on 31 Mar 2027")
+    expect warnings(tab).is_empty() and not first_row_of_list().contains("clashes")
+  })
+}
+
+test "a place that has its result is no longer warned of, but still takes up its days" {
+  play(() => {
+    scene = Spring()
+    scene.ann.send(Server.bookings.book(scene.amal, scene.safety, day(7)))
+    scene.ann.send(Server.bookings.book(scene.amal, scene.wiring, day(10)))
+    wait(24h * 11)
+    tab = signed_in("ann").open_tab("/clients/{scene.amal}")
+    expect warnings(tab).size == 2
+    record_on_page(tab, "Safety", true)
+    expect warnings(tab).is_empty() and not first_row_of_list().contains("clashes")
+
+    tab.click("Booking for Wiring")
+    tab.click(role(:menuitem, "Remove the booking"))
+    tab.click("Mark Wiring as booked")
+    expect tab.texts(css(".offer .warning"))
+      == ["Clashes with the place on Safety (8 Mar – 12 Mar 2027)"]
+  })
+}
+
+test "a date in time away is marked, and its place is warned of even with no occupation" {
+  play(() => {
+    scene = Spring()
+    scene.add_time_away(11, 12)
+    tab = scene.open_amal()
+    tab.click("Mark Safety as booked")
+    tab.click(role(:menuitem, "8 Mar – 12 Mar 2027 Clashes with time away (12 Mar – 13 Mar 2027)"))
+
+    job = scene.rita.send(Server.occupations.one(scene.electrician)).details
+    scene.rita.send(Server.occupations.remove(scene.electrician, Seen.of(job)))
+    expect warnings(scene.open_amal()).last()
+      == "The place on Safety (8 Mar – 12 Mar 2027) clashes with time away (12 Mar – 13 Mar 2027)."
+    expect first_row_of_list().contains("Check a booking A place clashes")
   })
 }

@@ -1,0 +1,1 @@
+.offer .warning { max-width: 16rem; font-size: 0.8125rem; white-space: normal }
