@@ -35,6 +35,7 @@ pub data Itinerary {
   fees: Money,
   end: Date?,
   may_not_be_quickest: Bool,
+  away: List<Session>,
 }
 
 // The sort is stable, so each leg still follows its prerequisites.
@@ -75,6 +76,7 @@ pub fn Itinerary.new(route: Route, learner: Learner, today: Date) -> Itinerary {
     fees: route.fees,
     end: route.end(),
     may_not_be_quickest: route.may_not_be_quickest,
+    away: learner.diary.away,
   }
 }
 

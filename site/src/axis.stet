@@ -17,6 +17,9 @@ pub fn Axis.before(self, day: Date) -> F64 { @percent(time.days_between(@start, 
 // The same for where it ends.
 pub fn Axis.after(self, day: Date) -> F64 { @percent(time.days_between(@start, day) + 1) }
 
+// Whether any of these days is on the axis.
+pub fn Axis.meets(self, first: Date, last: Date) -> Bool { first < @end and @start <= last }
+
 fn Axis.percent(self, days: Int) -> F64 { 100.0 * F64(days) / F64(time.days_between(@start, @end)) }
 
 // The first days of the months to label. A long axis skips some, so that the labels fit.

@@ -15,6 +15,15 @@
   .month { padding-left: 1px; font-size: 0.625rem }
 }
 
+.away, .legend::before {
+  background: repeating-linear-gradient(135deg, var(--input) 0 1px, var(--muted) 1px 6px);
+  print-color-adjust: exact;
+}
+
+.away { position: absolute; inset-block: 2.5rem 1.5rem; min-width: 2px }
+.legend { display: flex; align-items: center; gap: 0.4rem; margin: 0 0 0 auto; color: var(--muted-foreground); font-size: 0.75rem }
+.legend::before { content: ""; width: 1.25rem; height: 0.8rem }
+
 .today { position: absolute; inset-block: 2.5rem 1.25rem; border-left: 2px solid var(--primary) }
 .today span {
   position: absolute;

@@ -1,5 +1,6 @@
 // Draws a route's courses against the calendar, with a line from each to those that wait for it.
 import locale
+import ../../src/catalogue { Session }
 import ../../src/itinerary { Itinerary, Leg }
 import ./axis { Axis }
 import ./wording
@@ -8,9 +9,11 @@ pub view Timeline(route: Itinerary) {
   live days =
     route.legs.filter_map(leg => leg.session).flat_map(it => [it.start, it.end]) + [route.today]
   live scale = Axis.covering(@days.min() else route.today, @days.max() else route.today)
+  live away = route.away.filter(it => @scale.meets(it.start, it.end))
 
   <div class="timeline" role="img" aria-label="A timeline of the courses that are listed below">
     <div class="calendar">
+      for i, days in @away key i { <Shading days={days} scale={@scale}/> }
       <Months scale={@scale}/>
       <div class="today" style.left="{rounded(@scale.before(route.today))}%">
         <span>"Today"</span>
@@ -26,6 +29,14 @@ pub view Timeline(route: Itinerary) {
       </div>
     }
   </div>
+  if not @away.is_empty() { <p class="legend">"Time away"</p> }
+}
+
+// Time away may run off either end of the axis, which only has to cover the courses.
+view Shading(days: Session, scale: Axis) {
+  (left, right) = (max(0.0, scale.before(days.start)), min(100.0, scale.after(days.end)))
+
+  <div class="away" style.left="{rounded(left)}%" style.width="{rounded(right - left)}%"></div>
 }
 
 view Months(scale: Axis) {

@@ -1,6 +1,6 @@
 // Routes that a client can attend. Days are counted from today, which is day 0 and 1 March 2027.
 import calls { Seen }
-import test_tabs { BrowserTab, css, role }
+import test_tabs { BrowserTab, browser_only, css, role }
 import time { Date }
 import server/scenarios { TestClient, wait }
 import ../account { signed_in }
@@ -8,6 +8,7 @@ import ../bookings { record_on_page }
 import ../catalogue { Day, Occupation, Pace }
 import ../client { Profile }
 import ../clients
+import ../handover
 import ../itinerary { Itinerary }
 import ../main { play }
 import ../occupations
@@ -278,5 +279,59 @@ test "a date in time away is marked, and its place is warned of even with no occ
     expect warnings(scene.open_amal()).last()
       == "The place on Safety (8 Mar – 12 Mar 2027) clashes with time away (12 Mar – 13 Mar 2027)."
     expect first_row_of_list().contains("Check a booking A place clashes")
+  })
+}
+
+// ## Showing time away
+
+test "the timeline shades time away, as far as it goes" {
+  play(() => {
+    scene = Spring()
+    for (first, last) in [(30, 50), (-9, -1), (-5, 0), (91, 200), (122, 130)] {
+      scene.add_time_away(first, last)
+    }
+
+    // It runs from March to May, which is 92 days.
+    tab = scene.open_amal()
+    expect scene.dates() == "Safety 7-11, Wiring 60-79, Exam 85, English ?"
+    expect tab.count(css(".away")) == 3
+    expect [1, 2, 3].map(n => tab.attribute(css(".away:nth-child({n})"), "style") else "")
+      == ["left: 32.61%; width: 22.83%;", "left: 0%; width: 1.09%;", "left: 98.91%; width: 1.09%;"]
+  })
+}
+
+test "the reason for time away is only in the part of the screen that isn't printed" {
+  play(() => {
+    scene = Spring()
+    tab = scene.open_amal()
+    add_on_page(tab, day(30), day(50), reason: "Surgery")
+    expect tab.texts(css("#away:not(.unprinted) span")) == ["31 Mar – 20 Apr 2027"]
+    expect tab.texts(css("#away li small.unprinted")) == ["Surgery"]
+    expect tab.screen().split_text("Surgery").list().size == 2
+    expect not scene.ann.post_call(Server.plans.goal(scene.amal)).contains("Surgery")
+  })
+}
+
+test "the print has the days away, but not the reason" {
+  browser_only()
+  play(() => {
+    tab = Spring().open_amal()
+    add_on_page(tab, day(30), day(50), reason: "Surgery")
+    expect tab.is_visible("Surgery")
+    tab.set_printing(true)
+    expect tab.is_visible("31 Mar – 20 Apr 2027") and not tab.screen().contains("Surgery")
+  })
+}
+
+test "a new coach sees the same time away and the same route" {
+  play(() => {
+    (scene, (bo, bo_id)) = (Spring(), invited("bo"))
+    scene.ann.send(Server.times_away.add(scene.amal, day(30), day(50), "Surgery"))
+    take_one_at_a_time(scene.open_amal())
+    plan = plan_of(scene.ann, scene.amal)
+    scene.ann.send(Server.handover.hand_over(scene.amal, bo_id))
+    expect plan_of(bo, scene.amal) == plan
+    expect bo.open_tab("/clients/{scene.amal}").texts(css(".time-away"))
+      == ["31 Mar – 20 Apr 2027 Surgery"]
   })
 }
