@@ -1,7 +1,7 @@
 // A route as the page shows it.
 import time { Date }
 import ./calendar
-import ./catalogue { Kind, Length, Money, Pace, Session }
+import ./catalogue { Day, Kind, Length, Money, Pace, Session }
 import ./clashes { Obstacle }
 import ./planner { Delay, Learner, Route, Step }
 
@@ -85,6 +85,7 @@ fn Leg.new(step: Step, steps: [Step], learner: Learner, today: Date) -> Leg {
   claim result.offers_possible_dates(step, steps, learner)
 
   details = step.course.details
+  dates = if step.is_booked { List<Day>() } else { planner.possible_dates(step.course, steps, learner) }
   Leg {
     id: step.course.id,
     name: details.name,
@@ -95,10 +96,10 @@ fn Leg.new(step: Step, steps: [Step], learner: Learner, today: Date) -> Leg {
     fee: step.terms.fee,
     session: step.session,
     after: details.prerequisites.filter_map(id => steps.find_where(it => it.course.id == id)),
-    delay: planner.delay_of(step, steps, learner),
+    delay: planner.delay_of(step, dates, steps, learner),
     stage: stage_of(step, today),
     is_in_doubt: is_in_doubt(step, today),
-    bookable: if step.is_booked { [] } else { offers(step, steps, learner, today) },
+    bookable: offers(step, dates, learner, today),
   }
 }
 
@@ -116,8 +117,7 @@ fn is_in_doubt(step: Step, today: Date) -> Bool {
 }
 
 // A session that's running is offered too, since the client may be on it already.
-fn offers(step: Step, steps: [Step], learner: Learner, today: Date) -> List<Offer> {
-  dates = planner.possible_dates(step.course, steps, learner)
+fn offers(step: Step, dates: [Day], learner: Learner, today: Date) -> List<Offer> {
   sessions = dates.map(day => step.course.details.session(day))
   sessions
     .filter(it => learner.free_from <= it.start or it.start <= today <= it.end)

@@ -222,11 +222,11 @@ fn Step.blocks(self, course: Course, session: Session, diary: Diary) -> Bool {
 // `obstacles` are all that it would then have clashed with.
 pub data Delay { from: Date, obstacles: List<Obstacle> }
 
-// Returns none unless a clash has put this course off, or left it without a date.
-pub fn delay_of(step: Step, steps: [Step], learner: Learner) -> Delay? {
-  if step.is_booked { return none }
+// Returns none unless a clash has put this course off, or left it without a date. `dates` are its
+// possible dates.
+pub fn delay_of(step: Step, dates: [Day], steps: [Step], learner: Learner) -> Delay? {
   course = step.course
-  first = course.details.session(try free_dates(course, steps, learner).first())
+  first = course.details.session(try dates.filter(day => learner.free_from <= day).min())
   if step.session == first { return none }
   rivals = steps.filter(other => other.blocks(course, first, learner.diary))
   Delay {

@@ -3,7 +3,7 @@
 
 The qualifications form a ladder in which each needs the two before it. A planner that followed
 every path through those would never finish. One client is then booked on every rung, and all the
-clients are moved to another coach.
+clients are moved to another coach. A third coach has the clients whose routes take the most search.
 """
 import datetime
 import http.cookiejar
@@ -12,6 +12,7 @@ import os
 import re
 import subprocess
 import time
+import timeit
 import urllib.request
 import uuid
 
@@ -120,6 +121,37 @@ def check_places(client, ladder, occupations):
     assert [float(row["budget_left"]) for row in prospects] == [1000 - 10 * QUALIFICATIONS] * OCCUPATIONS
 
 
+def add_job_with_rivals(name, count, starts):
+    """Adds a job whose full-time courses all have the same dates, so every order has to be tried."""
+    details = {"fee": 10, "length": {"count": 3, "unit": "weeks"}, "pace": "full_time", "start_dates": starts}
+    courses = [call("qualifications/add", details=details | {"name": f"{name} {n}"}) for n in range(count)]
+    return call("occupations/add", details={"name": name, "requirements": courses})
+
+
+def check_search():
+    sign_in("admin")
+    seven = add_job_with_rivals("Seven", 7, [week(3 * n) for n in range(20)])
+    hundred = add_job_with_rivals("Hundred", 100, [week(3 * n) for n in range(100)])
+    sign_in("cy")
+    for n in range(200):
+        client = call("clients/add", details={"name": f"Client {n}", "budget": 1000})
+        call("plans/choose", id=client, occupation_id=seven)
+        # Each of these is a day that they can miss, so no date is ruled out.
+        for away in range(50 if n % 10 == 9 else 1):
+            day = week(3 * (away % 20), day=1 + away // 40)
+            call("times_away/add", id=client, first=day, last=day, reason="Hospital")
+
+    # The best of three is judged, since other tests may be keeping the machine busy.
+    assert min(timeit.repeat(lambda: call("caseload/list"), number=1, repeat=3)) < 2
+    cases = timed_call("caseload/list")
+    assert [(case["next_course"], case["end"]) for case in cases] == [("Seven 0", week(20, day=6))] * 200
+
+    call("plans/choose", id=client, occupation_id=hundred)
+    timed_call("plans/goal", id=client)
+    ends = {row["id"]: row["end"] for row in timed_call("plans/prospects", id=client)}
+    assert (ends[seven], ends[hundred]) == (week(20, day=6), week(299, day=6))
+
+
 def check_move(leaver, heir):
     for n in range(LONG_FILES):
         call("clients/add", details={"name": f"Talker {n}", "budget": 0, "notes": "🙂" * 4_000})
@@ -137,11 +169,12 @@ with open(LOG, "w") as log, subprocess.Popen(
 ) as server:
     try:
         wait_for_server()
-        ann, bo = add_coach("ann"), add_coach("bo")
+        ann, bo, _ = add_coach("ann"), add_coach("bo"), add_coach("cy")
         sign_in("admin")
         ladder, occupations = add_catalogue()
         sign_in("ann")
         check_places(check_routes(occupations), ladder, occupations)
         check_move(ann, bo)
+        check_search()
     finally:
         server.terminate()
