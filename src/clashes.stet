@@ -72,18 +72,30 @@ fn has_an_end_of(away: Session, session: Session) -> Bool {
 }
 
 fn Diary.misses_over_a_tenth_of(self, session: Session) -> Bool {
+  claim result == misses_too_many_days(session, @away)
+  claim if result { @away.any(it => it.overlaps(session)) }
+
   (first, after) = (session.start.day_number(), session.end.day_number() + 1)
+  times = @away.filter(it => it.overlaps(session)).sorted_by(it => it.start.day_number())
+  prove every day in first..after { is_away_on(day, @away) == is_away_on(day, times) }
 
   // The days before `next` have been counted, so one that's in two times away only counts once.
   var missed = 0, next: Int = first
-  for away in @away.filter(it => it.overlaps(session)).sorted_by(it => it.start) {
+  for done, away in times {
+    invariant first <= next <= after and missed == days_away(first, next, @away)
+    invariant every i in 0..done { next == after or times[i].end.day_number() < next }
+
     (from, until) = (max(next, away.start.day_number()), min(after, away.end.day_number() + 1))
     if from < until {
+      prove every day in next..from { not is_away_on(day, times) }
+      proof count_run(first, next, from, @away, false)
+      proof count_run(first, from, until, @away, true)
       missed += until - from
       next = until
     }
   }
 
+  proof count_run(first, next, after, @away, false)
   missed * 10 > after - first
 }
 
@@ -110,10 +122,14 @@ pub spec fn clash(
 }
 
 pub spec fn clashes_with_time_away(session: Session, away: [Session]) -> Bool {
+  is_away_on(session.start.day_number(), away)
+    or is_away_on(session.end.day_number(), away)
+    or misses_too_many_days(session, away)
+}
+
+spec fn misses_too_many_days(session: Session, away: [Session]) -> Bool {
   (first, last) = (session.start.day_number(), session.end.day_number())
-  is_away_on(first, away)
-    or is_away_on(last, away)
-    or days_away(first, last + 1, away) * 10 > last + 1 - first
+  days_away(first, last + 1, away) * 10 > last + 1 - first
 }
 
 spec fn days_away(from: Int, until: Int, away: [Session]) -> Int {
@@ -122,4 +138,17 @@ spec fn days_away(from: Int, until: Int, away: [Session]) -> Int {
 
 spec fn is_away_on(day: Int, away: [Session]) -> Bool {
   any it in away { it.start.day_number() <= day <= it.end.day_number() }
+}
+
+// A run of days that are all alike adds its whole length to the count, or else nothing.
+proof fn count_run(first: Int, from: Int, until: Int, away: [Session], is_away: Bool) {
+  require first <= from <= until, every day in from..until { is_away_on(day, away) == is_away }
+  claim days_away(first, until, away)
+    == days_away(first, from, away) + (if is_away { until - from } else { 0 })
+  decreases until - from
+
+  if from < until {
+    count_run(first, from, until - 1, away, is_away)
+    range_list_join(first, until - 1, until)
+  }
 }

@@ -2,7 +2,7 @@
 import json { Json }
 import time { Date }
 import ./catalogue { Amount, Day, Label, Money, Name, Notes, Pace, Session, Terms }
-import ./clashes { Clash, Diary, Sitting }
+import ./clashes { Diary, Sitting }
 import ./planner { Learner, Place }
 import ./syllabus { Syllabus }
 
@@ -39,6 +39,8 @@ pub data Booking {
 
 // If nothing says how long a place lasts, its first day is all that's known.
 fn Booking.as_sitting(self, listed: Syllabus) -> Sitting {
+  claim @takes_up(result, listed)
+
   details = listed.courses.first_where(it => it.id == @course_id)?.details
   terms = if @terms is none { details?.terms() } else { @terms }
   Sitting {
@@ -47,6 +49,15 @@ fn Booking.as_sitting(self, listed: Syllabus) -> Sitting {
     pace: @pace else details?.pace else :part_time,
     session: Session { start: @start, end: @ended_on else terms?.session(@start).end else @start },
   }
+}
+
+pub spec fn Booking.takes_up(self, sitting: Sitting, listed: Syllabus) -> Bool {
+  details = listed.courses.first_where(it => it.id == @course_id)?.details
+  terms = if @terms is none { details?.terms() } else { @terms }
+  sitting.course_id == @course_id
+    and sitting.pace == (@pace else details?.pace else :part_time)
+    and sitting.session.start == @start
+    and sitting.session.end == (@ended_on else terms?.session(@start).end else @start)
 }
 
 pub spec fn has_place(places: [Booking], course_id: Str, start: Date) -> Bool {
@@ -80,7 +91,9 @@ fn Client.holds_equivalent_of(self, id: Str, listed: Syllabus) -> Bool {
   })
 }
 
-fn Client.diary_with(self, places: [Booking], listed: Syllabus) -> Diary {
+pub fn Client.diary_with(self, places: [Booking], listed: Syllabus) -> Diary {
+  claim @has_diary(result, places, listed)
+
   Diary {
     away: @times_away.map(it => Session { start: it.first, end: it.last }),
     places: places.map(place => place.as_sitting(listed)),
@@ -88,9 +101,11 @@ fn Client.diary_with(self, places: [Booking], listed: Syllabus) -> Diary {
   }
 }
 
-// There's nothing to be done about a place that has its result, so those are left out.
-pub fn Client.clashes(self, listed: Syllabus) -> List<Clash> {
-  @diary_with(@bookings, listed).clashes()
+pub spec fn Client.has_diary(self, diary: Diary, places: [Booking], listed: Syllabus) -> Bool {
+  diary.away == @times_away.map(it => Session { start: it.first, end: it.last })
+    and diary.is_one_at_a_time == @profile.takes_one_at_a_time
+    and diary.places.size == places.size
+    and every i in 0..places.size { places[i].takes_up(diary.places[i], listed) }
 }
 
 pub fn Client.as_learner(self, listed: Syllabus, today: Date) -> Learner {
@@ -121,6 +136,9 @@ pub fn Client.as_learner(self, listed: Syllabus, today: Date) -> Learner {
         == (@finished_on(id, end) and not @holds_equivalent_of(id, listed))
     }
   }
+
+  // All of their places take up days, including those that have their results.
+  claim @has_diary(result.diary, @bookings + @taken, listed)
 
   // A pass from before sessions kept their last days is only known by its holding.
   last_days = @taken.filter_map(place => place.ended_on.map(end => (place.course_id, end)))

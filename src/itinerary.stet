@@ -2,7 +2,7 @@
 import time { Date }
 import ./calendar
 import ./catalogue { Day, Kind, Length, Money, Pace, Session }
-import ./clashes { Obstacle }
+import ./clashes { Diary, Obstacle }
 import ./planner { Delay, Learner, Route, Step }
 
 // A course is open until one of its sessions is booked. It counts as ended from its last day.
@@ -56,6 +56,9 @@ pub fn Itinerary.new(route: Route, learner: Learner, today: Date) -> Itinerary {
     }
   }
 
+  claim result.legs.all(leg => leg.marks_clashes(learner.diary))
+  claim result.away == learner.diary.away
+
   steps = route.steps.sorted_by(step => calendar.sort_key(step.session?.start))
   legs = steps.map(step => Leg(step, steps, learner, today))
 
@@ -83,9 +86,15 @@ pub fn Itinerary.new(route: Route, learner: Learner, today: Date) -> Itinerary {
 fn Leg.new(step: Step, steps: [Step], learner: Learner, today: Date) -> Leg {
   claim result.shows(step, today)
   claim result.offers_possible_dates(step, steps, learner)
+  claim result.marks_clashes(learner.diary)
 
   details = step.course.details
-  dates = if step.is_booked { List<Day>() } else { planner.possible_dates(step.course, steps, learner) }
+  dates = if step.is_booked {
+    List<Day>()
+  } else {
+    planner.possible_dates(step.course, steps, learner)
+  }
+
   Leg {
     id: step.course.id,
     name: details.name,
@@ -162,5 +171,11 @@ spec fn Leg.offers_possible_dates(self, step: Step, steps: [Step], learner: Lear
     any day in step.course.details.start_dates {
       offer.session.start == day and planner.is_possible(step.course, day, steps, learner)
     }
+  }
+}
+
+pub spec fn Leg.marks_clashes(self, diary: Diary) -> Bool {
+  every offer in @bookable {
+    offer.obstacles.is_empty() == diary.is_clear(@id, @pace, offer.session)
   }
 }

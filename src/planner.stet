@@ -91,7 +91,17 @@ pub fn plan(syllabus: Syllabus, required: [Text], learner: Learner) -> Route {
 
   courses = missing_courses(syllabus, required, learner)
   (turns, may_not_be_quickest) = choose_turns(courses, learner)
+  spec missing = courses
   steps = schedule(in_turn(courses, turns), learner)
+  prove every course: Course {
+    steps.any(step => step.course == course) == missing.has(course)
+  }
+
+  prove every course: Course {
+    steps.any(step => step.course.details.prerequisites.has(course.id))
+      == missing.any(other => other.needs(course))
+  }
+
   Route { fees: steps.sum(step => step.terms.fee), steps, may_not_be_quickest }
 }
 
@@ -150,7 +160,11 @@ fn in_turn(take courses: List<Course>, turns: Map<Text, Int>) -> List<Course> {
   claim every course: Course { result.has(course) == (old courses).has(course) }
 
   var sorted = List<Course>()
-  for course in take courses {
+  for done, course in take courses {
+    invariant is_in_order(sorted)
+    invariant every it: Course { sorted.has(it) == (old courses)[..done].has(it) }
+
+    prove every it in sorted { not it.needs(course) and it.id != course.id }
     turn = turns.get(course.id) else 0
     last = sorted.find_last_where(it => (turns.get(it.id) else 0) <= turn or course.needs(it))
     sorted.insert(if last is some(at) { at + 1 } else { 0 }, course)
@@ -189,6 +203,12 @@ fn next_step(course: Course, steps: [Step], learner: Learner) -> Step {
 
 // Returns none unless the course has a place that can be followed.
 fn booked_step(course: Course, steps: [Step], learner: Learner) -> Step? {
+  claim (result is not none)
+    == (learner.booked.get(course.id) is some(it) and is_ready_on(course, it.start, steps, learner))
+  claim if result is some(step) {
+    step.course == course and is_well_timed(step, steps, learner)
+  }
+
   place = try learner.booked.get(course.id)
   if not can_start(course, place.start, steps, learner) { return none }
   terms = place.terms else course.details.terms()
@@ -198,6 +218,14 @@ fn booked_step(course: Course, steps: [Step], learner: Learner) -> Step? {
 
 // The dates that the course could have if nothing clashed, in order.
 fn free_dates(course: Course, steps: [Step], learner: Learner) -> List<Day> {
+  claim every day: Day {
+    result.has(day) == (learner.free_from <= day and is_possible(course, day, steps, learner))
+  }
+
+  claim every i in 0..result.size {
+    every j in 0..i { result[j] <= result[i] }
+  }
+
   possible_dates(course, steps, learner).filter(day => learner.free_from <= day).sorted()
 }
 

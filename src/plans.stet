@@ -92,7 +92,7 @@ export query goal(user: User, db: State, now: Now, zone: ServerZone, id: Text) -
   claim if succeeds and access.own_client(db, user, id) returns client and client.goal is not none {
     client.bookings.all(booking => result.has_place_on(booking.course_id))
       and result.due_results() == results.due(db, client, calendar.today(now, zone))
-      and result.clashes() == client.clashes(lookup.courses(db))
+      and promises.warns_of_each_clash(result.clashes(), db, client)
   }
 
   saved = access.own_client(db, user, id)
@@ -100,7 +100,7 @@ export query goal(user: User, db: State, now: Now, zone: ServerZone, id: Text) -
   (courses, today) = (lookup.courses(db), calendar.today(now, zone))
   if plan_for(db, courses, saved, today) is some(plan) { return :planned(plan) }
   places = saved.bookings.map(booking => UnusedBooking(db, booking, :no_route))
-  :removed(places, results.due(db, saved, today), saved.clashes(courses))
+  :removed(places, results.due(db, saved, today), clashes_of(db, courses, saved))
 }
 
 // Returns none unless the client is aiming for an occupation that's in the catalogue.
@@ -130,7 +130,7 @@ pub fn plan_for(db: State, courses: Syllabus, saved: Client, today: Date) -> Pla
   claim if result is some(plan) { plan.due_results == results.due(db, saved, today) }
 
   // They're warned of each place that clashes, whether or not the route uses it.
-  claim if result is some(plan) { plan.clashes == saved.clashes(courses) }
+  claim if result is some(plan) { promises.warns_of_each_clash(plan.clashes, db, saved) }
 
   // What's left is the budget, less what's been spent, the fees of the courses that are shown and
   // those of their other places.
@@ -156,6 +156,12 @@ pub fn plan_for(db: State, courses: Syllabus, saved: Client, today: Date) -> Pla
   route = planner.plan(courses, occupation.requirements, learner)
   shown = Itinerary(route, learner, today)
   proof promises.follow_from_planner(shown, db, courses, saved, occupation.requirements, today)
+  prove every step in route.steps {
+    if step.is_booked {
+      shown.legs.any(leg => leg.id == step.course.id and leg.stage is not :open)
+    }
+  }
+
   other_fees = fees_off_route(db, saved, shown.legs.map(leg => leg.id))
   Plan {
     occupation: Entry { id, name: occupation.name },
@@ -163,7 +169,7 @@ pub fn plan_for(db: State, courses: Syllabus, saved: Client, today: Date) -> Pla
     route: shown,
     unused_bookings: saved.bookings.filter_map(booking => as_unused(db, booking, route)),
     due_results: results.due(db, saved, today),
-    clashes: saved.clashes(courses),
+    clashes: clashes_of(db, courses, saved),
     budget: saved.profile.budget,
     spent: saved.profile.spent,
     other_fees,
@@ -171,9 +177,26 @@ pub fn plan_for(db: State, courses: Syllabus, saved: Client, today: Date) -> Pla
   }
 }
 
+// There's nothing to be done about a place that has its result, so those are left out.
+pub fn clashes_of(db: State, courses: Syllabus, saved: Client) -> List<Clash> {
+  proved require lookup.is_syllabus_of(courses, db)
+  claim promises.warns_of_each_clash(result, db, saved)
+
+  diary = saved.diary_with(saved.bookings, courses)
+  proof promises.follow_from_diary(diary, saved.bookings, db, courses, saved)
+  diary.clashes()
+}
+
 pub spec fn aim_of(saved: Client, db: State) -> Occupation? { db.occupations.row(try saved.goal) }
 
 fn requirement(db: State, id: Text, held: [Text]) -> Requirement? {
+  claim if result is some(it) {
+    it.id == id
+      and db.qualifications.row(id) is some(details)
+      and (it.cover is :missing)
+        == held.all(other => other != id and not details.equivalents.has(other))
+  }
+
   details = try db.qualifications.get(id)
   cover: Cover = if held.has(id) {
     :held
@@ -189,6 +212,9 @@ fn requirement(db: State, id: Text, held: [Text]) -> Requirement? {
 // A course that's on the route is paid for there, even if it's planned afresh.
 fn fees_off_route(db: State, saved: Client, route_ids: [Text]) -> Money {
   claim result == promises.other_fees(route_ids, saved, db)
+  claim every booking in saved.bookings {
+    route_ids.has(booking.course_id) or promises.agreed_fee(booking, db) <= result
+  }
 
   others = saved.bookings.filter(booking => not route_ids.has(booking.course_id))
 

@@ -5,11 +5,11 @@ part proofs/promises
 
 import time { Date }
 import ./catalogue { Money, Pace, Session, Terms }
-import ./clashes { clash, clashes_with_time_away }
+import ./clashes { Clash, Diary, Sitting, clash, clashes_with_time_away }
 import ./client { Booking, Client, has_place }
 import ./itinerary { Itinerary, Leg }
 import ./lookup
-import ./planner { Step }
+import ./planner { Learner, Step }
 import ./state { State }
 import ./syllabus { Course, Syllabus }
 
@@ -27,6 +27,7 @@ pub spec fn are_kept(
     and waits_for_prerequisites(route.legs, db)
     and route.legs.all(leg => waits_for_courses_taken(leg, db, saved))
     and route.legs.all(leg => is_not_planned_to_clash(leg, route.legs, db, saved))
+    and route.legs.all(leg => marks_dates_that_clash(leg, db, saved))
     and route.legs.all(leg => misses_no_earlier_date(leg, route.legs, db, saved, today))
     and route.legs.all(leg => ignores_no_good_booking(leg, route.legs, db, saved))
     and charges_each_course_once(route)
@@ -122,7 +123,8 @@ spec fn is_not_planned_to_clash(leg: Leg, legs: [Leg], db: State, saved: Client)
   }
 }
 
-// They could take this session of the leg's course without moving anything else.
+// They could take this session of the leg's course without moving anything else. A booked leg is
+// one of their places.
 spec fn clashes_with_nothing(
   leg: Leg,
   session: Session,
@@ -132,10 +134,28 @@ spec fn clashes_with_nothing(
 ) -> Bool {
   fits_around(saved.bookings + saved.taken, leg.id, leg.pace, session, db, saved)
     and every other in legs {
-      if other.id != leg.id and other.session is some(its) {
+      if other.id != leg.id and other.stage is :open and other.session is some(its) {
         not clash(session, leg.pace, its, other.pace, saved.profile.takes_one_at_a_time)
       }
     }
+}
+
+spec fn marks_dates_that_clash(leg: Leg, db: State, saved: Client) -> Bool {
+  every offer in leg.bookable {
+    offer.obstacles.is_empty()
+      == fits_around(saved.bookings + saved.taken, leg.id, leg.pace, offer.session, db, saved)
+  }
+}
+
+// Only the places that have no result yet count here, on either side of a clash.
+pub spec fn warns_of_each_clash(warnings: [Clash], db: State, saved: Client) -> Bool {
+  every id: Text {
+    warnings.any(it => it.course_id == id) == saved.bookings.any(place => {
+      place.course_id == id
+        and days_of(place, db) is some(days)
+        and not fits_around(saved.bookings, id, agreed_pace(place, db), days, db, saved)
+    })
+  }
 }
 
 // It clashes with neither their time away nor any of these places that's on another course.

@@ -11,6 +11,7 @@ pub proof fn follow_from_planner(
 ) {
   require lookup.is_syllabus_of(courses, db)
   require shown.shows(planner.plan(courses, required, saved.as_learner(courses, today)), today)
+  require shown.legs.all(leg => leg.marks_clashes(saved.as_learner(courses, today).diary))
   claim are_kept(shown, db, saved, required, today)
 
   learner = saved.as_learner(courses, today)
@@ -36,15 +37,20 @@ pub proof fn follow_from_planner(
     if db.qualifications.row(id) is some(details) { prove steps.any(step => step.course.id == id) }
   }
 
+  follow_from_diary(learner.diary, saved.bookings + saved.taken, db, courses, saved)
+  prove every leg in legs { marks_dates_that_clash(leg, db, saved) }
+
   prove every leg in legs {
     has_right_terms(leg, db, saved)
       and can_be_attended(leg, saved, today)
       and waits_for_courses_taken(leg, db, saved)
+      and is_not_planned_to_clash(leg, legs, db, saved)
       and misses_no_earlier_date(leg, legs, db, saved, today)
       and ignores_no_good_booking(leg, legs, db, saved)
   } by {
     if steps.first_where(it => leg.shows(it, today)) is some(step) {
       well_timed_leg(leg, step, steps, db, courses, saved, today)
+      leg_among_clashes(leg, legs, step, steps, db, courses, saved, today)
       leg_after_prerequisites(leg, legs, step, steps, db, courses, saved, today)
     }
   }
@@ -65,6 +71,84 @@ proof fn well_timed_leg(
   claim can_be_attended(leg, saved, today)
 }
 
+// A diary that's made from some of a client's places leaves room for just what those places do.
+pub proof fn follow_from_diary(
+  diary: Diary,
+  places: [Booking],
+  db: State,
+  courses: Syllabus,
+  saved: Client,
+) {
+  require lookup.is_syllabus_of(courses, db), saved.has_diary(diary, places, courses)
+
+  claim diary.places.size == places.size
+    and every i in 0..places.size { is_sitting_of(diary.places[i], places[i], db) }
+
+  claim every id: Text {
+    every pace: Pace {
+      every session: Session {
+        diary.is_clear(id, pace, session) == fits_around(places, id, pace, session, db, saved)
+      }
+    }
+  }
+
+  prove every i in 0..places.size { is_sitting_of(diary.places[i], places[i], db) } by {
+    sitting_of(diary.places[i], places[i], db, courses)
+  }
+}
+
+spec fn is_sitting_of(sitting: Sitting, place: Booking, db: State) -> Bool {
+  sitting.course_id == place.course_id
+    and sitting.pace == agreed_pace(place, db)
+    and days_of(place, db) == sitting.session
+}
+
+proof fn sitting_of(sitting: Sitting, place: Booking, db: State, courses: Syllabus) {
+  require lookup.is_syllabus_of(courses, db), place.takes_up(sitting, courses)
+  claim is_sitting_of(sitting, place, db)
+
+  prove courses.courses.first_where(it => it.id == place.course_id)?.details
+    == db.qualifications.row(place.course_id)
+}
+
+spec fn agrees_on_clashes(
+  leg: Leg,
+  legs: [Leg],
+  step: Step,
+  steps: [Step],
+  db: State,
+  learner: Learner,
+  saved: Client,
+) -> Bool {
+  if leg.stage is :open {
+    every session: Session {
+      planner.is_clear(step.course, session, steps, learner.diary)
+        == clashes_with_nothing(leg, session, legs, db, saved)
+    }
+  }
+}
+
+proof fn leg_among_clashes(
+  leg: Leg,
+  legs: [Leg],
+  step: Step,
+  steps: [Step],
+  db: State,
+  courses: Syllabus,
+  saved: Client,
+  today: Date,
+) {
+  require lookup.is_syllabus_of(courses, db), leg.shows(step, today)
+  require planner.is_well_timed(step, steps, saved.as_learner(courses, today))
+  require every other in steps { legs.any(it => it.shows(other, today)) }
+  require every other in legs { steps.any(it => other.shows(it, today)) }
+  claim agrees_on_clashes(leg, legs, step, steps, db, saved.as_learner(courses, today), saved)
+  claim is_not_planned_to_clash(leg, legs, db, saved)
+
+  diary = saved.as_learner(courses, today).diary
+  follow_from_diary(diary, saved.bookings + saved.taken, db, courses, saved)
+}
+
 proof fn leg_after_prerequisites(
   leg: Leg,
   legs: [Leg],
@@ -79,6 +163,8 @@ proof fn leg_after_prerequisites(
   require leg.shows(step, today), db.qualifications.row(leg.id) == step.course.details
   require planner.is_well_timed(step, steps, saved.as_learner(courses, today))
   require every other in steps { legs.any(it => it.shows(other, today)) }
+
+  require agrees_on_clashes(leg, legs, step, steps, db, saved.as_learner(courses, today), saved)
 
   // A course that's on the route has no equivalent among their holdings.
   require every other in steps { lacks(saved, other.course.id, db) }
