@@ -46,7 +46,7 @@ The catalogue:
 - A course is part-time until the researcher marks it full-time. In the example, only the English courses are part-time. A client takes several courses at once until their coach says otherwise.
 - A client has up to 50 times away, which may overlap. Each counts its first and last days, and may have a reason, which can be as long as a note. One that has passed stays, and counts toward the 50, until it's removed.
 - Two sessions clash if they share a day, and either both are full-time or the client takes one at a time. A session clashes with time away if the client would miss its first day, its last day, or more than a tenth of its days. A day that's in two times away counts once.
-- Every booked place takes up its days, even if the route ignores it or it has its result, but never against its own course. If its length isn't known, it takes up its first day.
+- Every booked place takes up its days, even if the route ignores it or it has its result, but never against its own course. One that was saved without its length or its last day has the catalogue's length, or just its first day if its qualification has gone.
 - Of all the ways to date a route, it takes the one that ignores the fewest bookings, then leaves the fewest courses without a date, then ends its last dated course soonest. In a tie, each way's dated courses are listed by start and then by name, and the way that's first where the lists differ wins. Names are compared letter by letter, ignoring case, so "Level 10" is before "Level 2".
 - Only a clash puts a course off. It's never put off just to make the route ignore a booking, even one that's longer than the catalogue's course now is.
 - With more than seven unbooked courses, a route uses the simpler rule in README.md. A course whose booking is ignored counts as unbooked. The route says that it may not be the quickest if that rule had to choose between two courses.

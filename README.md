@@ -1,6 +1,6 @@
 # Routes Back to Work
 
-A charity's planner for getting refugees back into their trades. A researcher keeps a catalogue of occupations, qualifications and accepted foreign credentials. A coach records what a client holds, compares the occupations, and gets a timeline of the missing courses, with their fees set against the client's budget. They can print it, and record bookings and results as the client goes.
+A charity's planner for getting refugees back into their trades. A researcher keeps a catalogue of occupations, qualifications and accepted foreign credentials. A coach records what a client holds, compares the occupations, and gets a timeline of the missing courses, with their fees set against the client's budget. The route fits around the client's time away, and plans no two full-time courses at once. They can print it, and record bookings and results as the client goes.
 
     ADMIN_EMAIL=you@example.com ADMIN_PASSWORD=choose-one stet run --watch
 
@@ -8,25 +8,35 @@ That needs Node 22.15 or later. Open http://127.0.0.1:8081 and sign in. To try i
 
 If a coach leaves without handing over their clients, an admin disables the account on People, and can then move them all to someone else without seeing them. **An admin who controls a second account could get at clients this way,** by disabling their coach and moving them to that account. Any admin can invite one. Nothing prevents that, but any other admin can see on People who made each move, to whom and when.
 
+## How a route's dates are chosen
+With up to seven unbooked courses, a route is the best of all the ways to date it, by the order in NOTES.md.
+
+A longer route uses a simpler rule. It works forward through the calendar, and wherever courses that can't be taken together want the same days, the one that would end soonest goes first, and then the first by name. It does that a second time, but puts first any course that a booked place is waiting for, starting with the earliest place. It keeps the better of the two. If it ever had to choose between courses, the route says that it may not be the quickest.
+
 ## What's proved
 `stet prove` shows this of the route that the server sends a coach, for every saved catalogue and client:
 - It never includes something that the client holds, or holds an accepted equivalent of.
 - It has every missing course that the job or another of its courses needs, and no others, in the order that they start.
 - No course starts before its prerequisites end, whether they're on the route or have had their result, even one that was then corrected. A prerequisite holds nothing up if the client has an accepted equivalent of it.
-- Each course is there once. One that isn't booked has the catalogue's fee and length, and if it has a date, that's a listed one.
-- A booked course has its booking's first day, fee and length. It's marked for a warning just when that day is still to come and is no longer listed.
-- A booking for a course on the route is followed, whether or not its date is listed, unless it's too early or that session has its result. Any other course is on its earliest possible date once the client is free, and only lacks a date if none is possible. A session that has its result isn't planned again.
+- Each course is there once. One that isn't booked has the catalogue's fee, length and full-time mark, and if it has a date, that's a listed one.
+- A booked course has its booking's first day, fee, length and mark. It's marked for a warning about its provider just when that day is still to come and is no longer listed.
+- A booking for a course on the route is followed, whether or not its date is listed, unless it's too early or that session has its result. A session that has its result isn't planned again.
+- No unbooked course clashes with another on the route, with the client's time away, or with a place on another course, even one that's ignored, is off the route or has its result. That holds however long the route is.
+- Given the other courses' dates, each unbooked one is on the earliest date that's possible and free of clashes once the client is free. It only lacks a date if there's none. Choosing which course goes first is only tested.
+- A date that's offered for booking is marked just when it would clash with time away or a place on another course.
+- The coach is warned of just those places that have no result, and clash with time away or with another such place. That holds even if their occupation has been removed.
 - The finishing date is the last day of whichever course ends last. There's none if a course has no date.
 - The total is the sum of the courses' fees. What's to spare, or over, is exactly the budget less what's been spent, that total, and the fees of the places on courses that are off the route.
 - Each of the client's places is on the route, or is listed beside it. If their occupation has been removed, the coach is still sent each place, and each result that's due.
 
-The comparison of occupations and the list of clients leave none out, and give the same number of courses, finishing date and amount to spare as each route does. The list marks just those clients whose occupation has been removed, and those whose route has a place that's marked for a warning. An occupation's own route is the planner's for someone who holds nothing.
+The comparison of occupations and the list of clients leave none out, and give the same number of courses, finishing date and amount to spare as each route does. The list marks just those clients whose occupation has been removed, those whose route has a warning about a provider, and those with a warning of a clash. An occupation's own route is the planner's for someone who holds nothing.
 
 Of changes to a client:
 - A booked session's result is accepted from its last day on, and only once, even if the route no longer uses that booking or its qualification has been removed. The coach's screen has to be up to date, and what's been spent within its limit.
-- A result adds the booking's fee to what's been spent, marks the session with its last day, and adds the qualification just if they passed. It leaves their other details, their occupation and their coach alone.
-- A new booking keeps the fee and the length that the catalogue has then, and never replaces one whose result is due.
-- Booking, cancelling, choosing an occupation, and editing their holdings or their details each change only that part of the client, who keeps their coach. A handover only changes their coach. So none of those unmarks a session that has its result. A mutation that's added later needs its own claims.
+- A result adds the booking's fee to what's been spent, marks the session with its last day, and adds the qualification just if they passed. It leaves their other details, their times away, their occupation and their coach alone.
+- A new booking keeps the fee, the length and the mark that the catalogue has then, and never replaces one whose result is due.
+- Their coach can add a time away just when it doesn't end before it begins, and they have fewer than 50.
+- Booking, cancelling, choosing an occupation, and editing their holdings, their times away or their details each change only that part of the client, who keeps their coach. A handover only changes their coach. So none of those unmarks a session that has its result. A mutation that's added later needs its own claims.
 - Each of those, and recording a result or adding or deleting a client, leaves every other client alone, even the same coach's.
 
 Of an admin's move:
@@ -36,29 +46,32 @@ Of an admin's move:
 
 And of the whole server:
 - A saved client can only be read through one function, which gives them to their coach and to nobody else. The move and the store's rules also look inside a client's row, and neither returns anything.
-- Nothing that happens to someone else's client changes the reply, or the refusal, when a user asks for any client's details, holdings, route or comparison, or for their own account. Their list has only their own clients.
+- Nothing that happens to someone else's client changes the reply, or the refusal, when a user asks for any client's details, holdings, times away, route or comparison, or for their own account. Their list has only their own clients.
 - Only their coach can change, hand over or delete a client, and one change touches one client at most. The only exception is a recorded move, by an admin, from a disabled account to someone else, which changes nothing but their coach.
 - No change to the catalogue touches a client, and so their bookings.
 - A coach can't change the catalogue.
 - The check for circles always ends, and only refuses a catalogue whose prerequisites do go round in one.
 
-The proofs stop at what a query returns and what a mutation saves. They trust Stet's store and sign-in, and say nothing of a call that panics, or of how long a reply takes. If a saved client had two bookings for one course, which no mutation makes, their route would follow just one, and both would count if that course were off it. A booking that was saved before bookings kept their fee and length has the catalogue's. If its qualification is removed, it counts for nothing and has no result. A result that was saved before sessions kept their last days only holds up later courses while its pass is still held.
+The proofs stop at what a query returns and what a mutation saves. They trust Stet's store and sign-in, and say nothing of a call that panics, or of how long a reply takes. If a saved client had two bookings for one course, which no mutation makes, their route would follow just one, and both would count if that course were off it. A booking that was saved before bookings kept their fee and length has the catalogue's. If its qualification is removed, it costs nothing, has no result and takes up only its first day. One that was saved before they kept their mark has the catalogue's, or else is part-time. A result that was saved before sessions kept their last days only holds up later courses while its pass is still held.
 
 ## What's only tested
-- All that the page does: drawing the timeline, writing out the figures, showing the warnings, offering each result that's due, asking before a move, listing the moves, and saying "The fees fit" when the amount to spare isn't negative.
+- That a route is the best way to date its courses, or else says that it may not be. src/search.tests compares it with a model that tries every date for every course. The simpler rule's own choices only have a few examples.
+- What's named as putting a course off, or as clashing with a date or a place.
+- That a list of 200 clients, each with seven full-time courses of 20 dates, is sent within two seconds. It takes about 0.3 s.
+- All that the page does: drawing the timeline and shading time away, leaving its reasons off the print, writing out the figures, showing the warnings, offering each result that's due, asking before a move, listing the moves, and saying "The fees fit" when the amount to spare isn't negative.
 - Working out today's date in the charity's time zone.
 - The rest of a route and of the lists: which courses each one is said to wait for, the list of requirements, why a booking is ignored and the fee that's shown beside it, a client's next course, and the order of the occupations.
-- That a valid change other than a result or a move is accepted, which dates can be booked, who can take on a client or be handed one by a coach, and accounts.
-- That no other reply gives a client away. Tests compare what another coach, a researcher and an admin are sent, with a client who has bookings and results and without. Another does that for a former coach, as the new one records results, deletes the client or hands them on. A third does it for an admin who makes a move. None compares how long a reply takes, and a move of thousands of clients is slower than one of none.
+- That a valid change other than a result, a move or a new time away is accepted, which dates can be booked, who can take on a client or be handed one by a coach, and accounts.
+- That no other reply gives a client away. Tests compare what another coach, a researcher and an admin are sent, with a client who has bookings, results and time away and without. Another does that for a former coach, as the new one records results, deletes the client or hands them on. A third does it for an admin who makes a move. None compares how long a reply takes, and a move of thousands of clients is slower than one of none.
 
 ## What's checked as it runs
 Before it saves a change, the server checks that prerequisites don't form a circle, that the catalogue doesn't refer to a removed entry, and that only an admin sets someone else's name. Those checks are tested too.
 
 ## Running the tests
-`stet test --thorough --scripts` runs the tests. They include screens that are out of date, people acting at once, lost replies and crashes.
+`stet test --thorough --scripts` runs the tests. They include screens that are out of date, people acting at once, lost replies and crashes. One more, which applies the print's styles, needs `stet test --browser --only "the print has"`.
 
 ## Reading the code
-Start with src/catalogue.stet and src/client.stet for the data, src/planner.stet for the routes, and src/state.stet and src/access.stet for the rules. src/promises.stet says what's proved of a route, and src/privacy.stet of other people's clients. The page is in site/src/. Its tests are in src/scenes/, and beside the exports that they use.
+Start with src/catalogue.stet and src/client.stet for the data, src/planner.stet for the routes, with src/clashes.stet for what clashes and src/search.stet for which course goes first, and src/state.stet and src/access.stet for the rules. src/promises.stet says what's proved of a route, and src/privacy.stet of other people's clients. The page is in site/src/. Its tests are in src/scenes/, and beside the exports that they use.
 
 The page uses Stet's look, data tables, comboboxes, dialogs, menus, tabs, toasts and tooltips. It leaves out these parts:
 - extra/data_table for a route's courses, which are numbered to match the timeline, and so mustn't be sorted or paged.
