@@ -59,7 +59,9 @@ export query list(user: User, db: State, now: Now, zone: ServerZone) -> List<Cas
   access.own_client_ids(db, user).map(id => {
     saved = access.own_client(db, user, id)
     has_clash = not plans.clashes_of(db, courses, saved).is_empty()
-    Case(id, saved, plans.plan_for(db, courses, saved, today), has_clash)
+    chosen = plans.plan_for(db, courses, saved, today)
+    prove (chosen is none) == (plans.aim_of(saved, db) is none)
+    Case(id, saved, chosen, has_clash)
   })
 }
 
