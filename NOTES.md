@@ -1,7 +1,7 @@
 # Notes
 
 ## Open questions
-There are none.
+- If a client passes a course that's accepted in place of a prerequisite, can the next course start on that same day? The ticket doesn't say. For now it waits until the day after, as it would for the prerequisite itself.
 
 ## Rules that always hold
 Who may see and do what:
@@ -25,7 +25,8 @@ Clients:
 - Changing one client leaves every other client alone, even the same coach's.
 
 Routes:
-- A route never includes something that the client holds, or holds an accepted equivalent of.
+- A route never includes something that the client holds, or holds an accepted equivalent of, whether that's a foreign credential or a local qualification.
+- Listing a local qualification as an equivalent changes no route of a client who doesn't hold it.
 - A route never starts a course before its prerequisites end.
 - A course that serves two requirements is scheduled once and charged once.
 - A route has every course that the client is missing, and no others.
@@ -38,6 +39,7 @@ Routes:
 
 The catalogue:
 - No qualification is its own prerequisite, however long the chain.
+- No qualification is its own equivalent.
 - Nothing in the catalogue refers to an entry that has been removed.
 
 ## Other rules
@@ -55,6 +57,10 @@ The catalogue:
 - The route and the list warn of a place that clashes with time away or another place, until either is removed or has its result. That goes for a place that's off the route too, and for a client whose occupation has been removed.
 - The timeline shades the time away that falls in the months that it shows. The client's screen and the print list all of it.
 - A course with no date that's late enough and free of clashes stays on the route without one, as do those that need it. Their fees still count.
+- A local qualification stands in for another if the client holds it, whether the coach entered it or they passed its course. One that's only booked or on the route stands in for nothing.
+- Only the equivalents that are listed count, and not their equivalents. Two qualifications may accept each other, and one may accept a qualification that needs it.
+- A requirement names the equivalent that meets it, which is the first listed if they hold several. A holding says what it counts as, and a qualification's page shows what it accepts and what it's accepted for.
+- A qualification can't be removed while another accepts it.
 - Holding a qualification doesn't imply holding its prerequisites. They're left off the route, unless the job or another course needs them.
 - A place on a course that's off the route counts against the budget until it's removed or has its result. The route and the comparison show that sum apart from the route's own fees. If the route plans a booked course afresh, only the route's fee counts.
 - Fees fit if what's to spare isn't negative. A route that doesn't fit can still be chosen and booked.
@@ -67,13 +73,14 @@ The catalogue:
 - A new booking replaces an ignored one for the same course. But if that one has ended, the coach first has to record its result or remove it.
 - Once a session's result is recorded, that session is never planned or booked for that client again, even on the same day. To correct a wrong result, the coach adds or removes the holding.
 - Whatever a session's result, the courses that need it wait until after its last day, unless the client holds an accepted equivalent.
+- If they took the course for that equivalent, it stands in from the day after its last day. If they also hold the prerequisite itself, or have a place on it, whichever ends first counts.
 - No two qualifications or occupations have the same name, and no two credentials have the same name and origin. Case doesn't count.
 - A researcher can remove an entry that only clients refer to, since a refusal would reveal them. A removed holding then counts for nothing, a removed occupation has to be chosen afresh, and the client's screen says so. If it's their occupation, the list says so too, and has no budget figure. Their screen still shows their places, which the coach can remove or record the results of.
 - A client can only be handed to a coach or an admin who can sign in. Everyone who is signed in can see those people's names and email addresses.
 - A coach who becomes a researcher keeps their clients until they hand them over.
 - An admin moves a disabled account's clients from People, and confirms first. It's offered for every disabled account, whatever its role, and can't be to that admin.
 - People lists every such move for good, with who made it, to whom and when, even if there were no clients. Enabling the account again doesn't bring them back.
-- The example catalogue can only be loaded into an empty one. Its entries are removed one at a time, like any others.
+- The example catalogue can only be loaded into an empty one. Its entries are removed one at a time, like any others. In it, English B1 accepts English B2.
 - A deleted client's details can stay in the server's files for about a day, and in backups for as long as those are kept.
 - A printed route leaves out the client's contact details and the coach's notes.
 - An amount is in pounds, from 0 to 1,000,000, a date is from 2000 to 2099, and a course lasts from 1 to 999 days or weeks.
