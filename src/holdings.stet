@@ -43,8 +43,7 @@ export mutation add(user: User, edit db: State, id: Text, entry_id: Text) {
   }
 
   var saved = access.own_client(db, user, id)
-  entry = lookup.qualification(db, entry_id)
-    else lookup.credential(db, entry_id)
+  entry = lookup.qualification_or_credential(db, entry_id)
     else fail calls.invalid("That has just been removed from the catalogue.")
 
   saved.hold(Holding { id: entry.id, name: entry.name })

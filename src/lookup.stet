@@ -19,6 +19,11 @@ pub fn credential(db: State, id: Str) -> Entry? {
   db.credentials.get(id).map(details => Entry { id, name: details.label() })
 }
 
+// A client can hold either kind, and a qualification can accept either.
+pub fn qualification_or_credential(db: State, id: Str) -> Entry? {
+  qualification(db, id) else credential(db, id)
+}
+
 pub fn credentials(db: State) -> List<Entry> {
   by_name(db.credentials.all().keys().filter_map(id => credential(db, id)))
 }

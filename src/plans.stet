@@ -18,7 +18,7 @@ import ./results { DueResult }
 import ./state { State }
 import ./syllabus { Syllabus }
 
-// How a client meets a requirement. An equivalent has the name of their credential.
+// How a client meets a requirement. An equivalent has the name of what they hold in its place.
 pub type Cover = held | equivalent(name: Text) | missing
 
 pub data Requirement { key id: Text, name: Text, cover: Cover }
@@ -200,8 +200,8 @@ fn requirement(db: State, id: Text, held: [Text]) -> Requirement? {
   details = try db.qualifications.get(id)
   cover: Cover = if held.has(id) {
     :held
-  } else if details.equivalents.first_where(it => held.has(it)) is some(credential_id) {
-    :equivalent((try lookup.credential(db, credential_id)).name)
+  } else if details.equivalents.first_where(it => held.has(it)) is some(other_id) {
+    :equivalent((try lookup.qualification_or_credential(db, other_id)).name)
   } else {
     :missing
   }

@@ -66,7 +66,7 @@ export query one(
   QualificationPage {
     upcoming: details.sessions_from(calendar.today(now, zone)),
     prerequisites: details.prerequisites.filter_map(it => lookup.qualification(db, it)),
-    equivalents: details.equivalents.filter_map(it => lookup.credential(db, it)),
+    equivalents: details.equivalents.filter_map(it => lookup.qualification_or_credential(db, it)),
     leads_to: lookup.qualifications_needing(db, id),
     occupations: lookup.occupations_needing(db, id),
     details,
@@ -104,6 +104,11 @@ export mutation remove(edit db: State, edit tx: Tx, id: Text, seen: Seen<Qualifi
     fail calls.invalid("It can't be removed while it's needed for {lookup.names(users)}.")
   }
 
+  accepting = lookup.qualifications_accepting(db, id)
+  if not accepting.is_empty() {
+    fail calls.invalid("It can't be removed while it's accepted for {lookup.names(accepting)}.")
+  }
+
   db.qualifications.remove(id)
 }
 
@@ -124,6 +129,10 @@ fn save(edit db: State, id: Str, details: Qualification) {
   namesakes = lookup.qualifications_where(db, other => is_same_name(other.name, details.name))
   if namesakes.any(other => other.id != id) {
     fail calls.invalid("There's already a qualification with that name.", field: "name")
+  }
+
+  if details.equivalents.has(id) {
+    fail calls.invalid("A qualification can't be an equivalent of itself.")
   }
 
   if not db.has_all_named_by(details) {

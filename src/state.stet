@@ -55,7 +55,8 @@ pub fn State.has_qualifications(self, ids: [Text]) -> Bool {
 }
 
 pub fn State.has_all_named_by(self, details: Qualification) -> Bool {
-  @has_qualifications(details.prerequisites) and details.equivalents.all(id => @credentials.has(id))
+  @has_qualifications(details.prerequisites)
+    and details.equivalents.all(id => @credentials.has(id) or @qualifications.has(id))
 }
 
 fn State.has_catalogue_of(self, before: State) -> Bool {
@@ -159,6 +160,10 @@ pub State is saved_state.Stored {
     if after.has_catalogue_of(before) { return }
 
     checks.guard_rule("no qualification is its own prerequisite", after.syllabus() is not none)
+    checks.guard_rule(
+      "no qualification is its own equivalent",
+      after.qualifications.all().to_list().all(((id, details)) => not details.equivalents.has(id)),
+    )
 
     is_whole = after.qualifications.all().values().all(details => after.has_all_named_by(details))
       and after.occupations.all()

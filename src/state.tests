@@ -61,10 +61,23 @@ test "no qualification is its own prerequisite" {
   )
 }
 
+test "a qualification can accept one that needs it, but not itself" {
+  id = each("english", "wiring")
+  accepting = qualification([], [id])
+  expect is_allowed(
+    "rita",
+    :researcher,
+    current => current.qualifications.put("english", accepting),
+  ) == (id == "wiring")
+}
+
 test "nothing in the catalogue refers to an entry that's gone" {
   expect not is_allowed("rita", :researcher, current => current.credentials.remove("ielts"))
   expect not is_allowed("rita", :researcher, current => current.qualifications.remove("english"))
   expect not is_allowed("rita", :researcher, current => current.qualifications.remove("wiring"))
+  expect not is_allowed("rita", :researcher, current => {
+    current.qualifications.put("safety", qualification([], ["gone"]))
+  })
 }
 
 test "only their coach can add, change or delete a client" {

@@ -157,10 +157,10 @@ view EntryFields(edit draft: Draft<Qualification>, choices: Choices, on.new_cred
   </EntryPicker>
   <EntryPicker
     label="Accepted equivalents"
-    entries={choices.credentials}
+    entries={choices.credentials + choices.qualifications}
     ids={edit @draft.equivalents}
   >
-    "Someone who holds any one of these skips the course. "
+    "Someone who holds any one of these, foreign or local, skips the course. "
     <button type="button" class="link" on.click={on.new_credential()}>
       "List a new credential"
     </button>

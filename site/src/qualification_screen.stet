@@ -46,7 +46,7 @@ view QualificationScreen(id: Text) at "/qualifications/{id}" in Shell {
     <section class="card stack" id="equivalents">
       <h2>"Accepted equivalents"</h2>
       if @page.equivalents.is_empty() {
-        <p class="muted">"No foreign credential is accepted in its place."</p>
+        <p class="muted">"Nothing is accepted in its place."</p>
       }
       <ul class="list">
         for entry in @page.equivalents { <li>{entry.name}</li> }

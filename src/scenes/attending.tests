@@ -21,7 +21,7 @@ import ./places { add_course, first_row_of_list, warnings }
 
 with scenarios, test_tabs
 
-fn day(number: Int) -> Day { Date.of(2027, 3, 1)?.plus_days(number) else never }
+pub fn day(number: Int) -> Day { Date.of(2027, 3, 1)?.plus_days(number) else never }
 
 // Amal is Ann's client, has £700, holds nothing and aims for Electrician. Rita is the researcher,
 // and the other fields are ids.
@@ -49,7 +49,7 @@ fn Spring.new() -> Spring {
   Spring { rita, ann, amal, safety, wiring, exam, electrician, labourer }
 }
 
-fn add_job(rita: TestClient, name: Str, requirements: List<Text>) -> Text {
+pub fn add_job(rita: TestClient, name: Str, requirements: List<Text>) -> Text {
   rita.send(Server.occupations.add(Occupation { name, requirements }))
 }
 
@@ -61,12 +61,12 @@ fn Spring.add_time_away(self, first: Int, last: Int) {
 
 fn Spring.dates(self) -> Text { dates_of(plan_of(@ann, @amal).route) }
 
-fn plan_of(coach: TestClient, id: Str) -> Plan {
+pub fn plan_of(coach: TestClient, id: Str) -> Plan {
   :planned(plan) = coach.send(Server.plans.goal(id)) else panic("they have no route")
   plan
 }
 
-fn dates_of(route: Itinerary) -> Text {
+pub fn dates_of(route: Itinerary) -> Text {
   route.legs
     .map(leg => {
       session = leg.session else return "{leg.name} ?"

@@ -1,0 +1,210 @@
+// One local qualification in place of another. Days are counted from today, which is day 0 and
+// 1 March 2027.
+import calls { Edit, Seen }
+import tasks
+import test_tabs { BrowserTab, css }
+import server/scenarios { TestClient }
+import ../bookings
+import ../catalogue { Credential, Qualification }
+import ../client { Profile }
+import ../clients
+import ../credentials
+import ../holdings
+import ../main { play }
+import ../occupations
+import ../people { invited, researcher }
+import ../plans
+import ../qualifications
+import ../sample { change_course }
+import ./attending { add_job, dates_of, day, plan_of }
+import ./helpers { pick, table_rows }
+import ./places { add_course, first_row_of_list, warnings }
+
+with scenarios, test_tabs
+
+// B1 accepts B2, which accepts C1 and IELTS. Amal is Ann's client, has £700, holds nothing and aims
+// for Labourer. Rita is the researcher, and the other fields are ids.
+data Levels {
+  rita: TestClient,
+  ann: TestClient,
+  amal: Text,
+  ielts: Text,
+  b1: Text,
+  b2: Text,
+  c1: Text,
+  safety: Text,
+  clerk: Text,
+}
+
+fn Levels.new() -> Levels {
+  (rita, (ann, _)) = (researcher(), invited("ann"))
+  ielts = rita.send(Server.credentials.add(Credential { name: "IELTS", origin: "International" }))
+  b1 = add_course(rita, "B1", 240, 30, [0, 35].map(day))
+  b2 = add_course(rita, "B2", 320, 30, [35, 70].map(day), needs: [b1])
+  c1 = add_course(rita, "C1", 400, 30, [day(70)], needs: [b2])
+  safety = add_course(rita, "Safety", 60, 5, [7, 42, 70].map(day), needs: [b1])
+  change_course(rita, b1, it => it.equivalents = [b2])
+  change_course(rita, b2, it => it.equivalents = [c1, ielts])
+  (labourer, clerk) = (add_job(rita, "Labourer", [safety]), add_job(rita, "Clerk", [b1, b2]))
+  amal = ann.send(Server.clients.add(Profile { name: "Amal", budget: 700 }))
+  ann.send(Server.plans.choose(amal, labourer))
+  Levels { rita, ann, amal, ielts, b1, b2, c1, safety, clerk }
+}
+
+fn Levels.open_amal(self) -> BrowserTab { @ann.open_tab("/clients/{@amal}") }
+
+fn Levels.hold(self, id: Str) { @ann.send(Server.holdings.add(@amal, id)) }
+
+fn Levels.details(self, id: Str) -> Qualification {
+  @rita.send(Server.qualifications.one(id)).details
+}
+
+// Amal's route, and what she has to spare.
+fn Levels.route(self) -> Text {
+  plan = plan_of(@ann, @amal)
+  "{dates_of(plan.route)} | {plan.budget_left}"
+}
+
+test "a local equivalent takes a prerequisite off the route, for as long as it's listed" {
+  play(() => {
+    scene = Levels()
+    expect scene.route() == "B1 0-29, Safety 42-46 | 400.00"
+    tab = scene.open_amal()
+    pick(tab, "Add something they hold", "B2")
+    expect scene.route() == "Safety 7-11 | 640.00"
+    tab.click("Compare occupations")
+    expect table_rows(tab)[1] == "Labourer | 1 | 12 Mar 2027 | £60 | £640 to spare | Chosen"
+    expect first_row_of_list()
+      .ends_with("Safety 8 Mar 2027 | To book | 12 Mar 2027 | £640 to spare")
+
+    change_course(scene.rita, scene.b1, it => it.equivalents.clear())
+    expect scene.route() == "B1 0-29, Safety 42-46 | 400.00"
+  })
+}
+
+test "a requirement says what meets it, and a course that's only planned or booked meets none" {
+  play(() => {
+    scene = Levels()
+    scene.hold(scene.b2)
+    scene.ann.send(Server.plans.choose(scene.amal, scene.clerk))
+    tab = scene.open_amal()
+    expect tab.is_visible("Qualified now. No courses are needed.")
+    expect tab.texts(css(".requirements li")) == ["B1 Met by B2", "B2 Held"]
+
+    tab.click("Remove B2")
+    expect scene.route() == "B1 0-29, B2 35-64 | 140.00"
+    expect tab.texts(css(".requirements li")) == ["B1 Still needed", "B2 Still needed"]
+    expect dates_of(scene.rita.send(Server.occupations.from_scratch(scene.clerk)))
+      == "B1 0-29, B2 35-64"
+
+    scene.ann.send(Server.bookings.book(scene.amal, scene.b2, day(35)))
+    expect scene.route() == "B1 0-29, B2 35-64 | 140.00"
+  })
+}
+
+test "an equivalent's equivalents don't count until they're listed too" {
+  play(() => {
+    scene = Levels()
+    for id in [scene.c1, scene.ielts] { scene.hold(id) }
+    expect scene.route() == "B1 0-29, Safety 42-46 | 400.00"
+
+    tab = scene.rita.open_tab("/qualifications/{scene.b1}/edit")
+    pick(tab, "Accepted equivalents", "C1")
+    tab.click("Save")
+    expect tab.texts(css("#equivalents li")) == ["B2", "C1"]
+    expect scene.route() == "Safety 7-11 | 640.00"
+  })
+}
+
+test "a place that an equivalent makes needless is paid for until it's removed" {
+  play(() => {
+    scene = Levels()
+    scene.ann.send(Server.bookings.book(scene.amal, scene.b1, day(35)))
+    expect scene.route() == "B1 35-64, Safety 70-74 | 400.00"
+
+    scene.hold(scene.b2)
+    expect scene.route() == "Safety 7-11 | 400.00"
+    tab = scene.open_amal()
+    expect warnings(tab) == [
+      "The place on B1 from 5 Apr 2027 isn't needed for this route. Its fee of £240 still counts against the budget.",
+    ]
+
+    tab.click("Remove the booking for B1")
+    expect scene.route() == "Safety 7-11 | 640.00"
+  })
+}
+
+test "two qualifications can accept each other" {
+  play(() => {
+    scene = Levels()
+    tab = scene.rita.open_tab("/qualifications/new")
+    tab.type("Name", "Site Card")
+    tab.type("Fee (GBP)", "30")
+    tab.type("Course length", "1")
+    tab.type("Accepted equivalents", "Safe")
+    tab.click(css("[role=option]"))  // `pick` would find the kind that's called Safety too.
+    tab.click("Save")
+    expect tab.texts(css("#equivalents li")) == ["Safety"]
+
+    tab.visit("/qualifications/{scene.safety}/edit")
+    pick(tab, "Accepted equivalents", "Site Card")
+    tab.click("Save")
+    expect tab.texts(css("#equivalents li")) == ["Site Card"]
+    expect scene.route() == "B1 0-29, Safety 42-46 | 400.00"
+
+    amal_tab = scene.open_amal()
+    pick(amal_tab, "Add something they hold", "Site Card")
+    expect amal_tab.is_visible("Qualified now. No courses are needed.")
+  })
+}
+
+test "a qualification can't accept itself, and a coach can't change what it accepts" {
+  play(() => {
+    scene = Levels()
+    before = scene.details(scene.safety)
+    expect change_course(scene.rita, scene.safety, it => it.equivalents = [
+      scene.c1,
+      scene.safety,
+    ]) fails e and e.message == "A qualification can't be an equivalent of itself."
+    expect change_course(scene.ann, scene.safety, it => it.equivalents = [scene.c1]) fails e
+      and e.kind is :forbidden
+    expect scene.details(scene.safety) == before
+
+    tab = scene.rita.open_tab("/qualifications/{scene.b1}/edit")
+    tab.type("Accepted equivalents", "1")
+    expect tab.texts(css("[role=option]")) == ["C1"]
+  })
+}
+
+test "a qualification can't be removed while another accepts it" {
+  play(() => {
+    scene = Levels()
+    removing = Server.qualifications.remove(scene.c1, Seen.of(scene.details(scene.c1)))
+    expect scene.rita.send(removing) fails e
+      and e.message == "It can't be removed while it's accepted for B2."
+
+    change_course(scene.rita, scene.b2, it => it.equivalents = [scene.ielts])
+    scene.rita.send(removing)
+  })
+}
+
+test "if a qualification is listed as an equivalent and removed at once, just one is saved" {
+  play(() => {
+    scene = Levels()
+    b1 = scene.details(scene.b1)
+    card = add_course(scene.rita, "Site Card", 30, 1, [])
+    listing = Server.qualifications.update(scene.b1, Edit.of(b1, Qualification {
+      ..b1,
+      equivalents: [card],
+    }))
+
+    removing = Server.qualifications.remove(card, Seen.of(scene.details(card)))
+    simulate(only: [], () => {
+      replies = tasks.map_index(2, i => {
+        if i == 0 { scene.rita.post_call(listing) } else { scene.rita.post_call(removing) }
+      })
+
+      expect replies.map(reply => reply.status()).sorted() == [200, 400]
+    })
+  })
+}
