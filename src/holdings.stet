@@ -9,14 +9,16 @@ import ./lookup
 import ./state { State }
 
 // What the catalogue makes of a holding today.
-pub type Standing = local(passed_on: Date?) | foreign(counts_as: List<Text>) | unlisted
+pub type Standing = local(passed_on: Date?) | foreign | unlisted
 
-pub data ListedHolding { key id: Text, name: Text, standing: Standing }
+// `counts_as` names the qualifications that accept it.
+pub data ListedHolding { key id: Text, name: Text, standing: Standing, counts_as: List<Text> }
 
 export query list(user: User, db: State, id: Text) -> List<ListedHolding> {
   access.own_client(db, user, id).holdings.map(holding => {
     (name, standing) = look_up(db, holding)
-    ListedHolding { id: holding.id, name, standing }
+    counts_as = lookup.qualifications_accepting(db, holding.id).map(it => it.name)
+    ListedHolding { id: holding.id, name, standing, counts_as }
   })
 }
 
@@ -26,7 +28,7 @@ fn look_up(db: State, holding: Holding) -> (Text, Standing) {
   }
 
   credential = lookup.credential(db, holding.id) else return (holding.name, :unlisted)
-  (credential.name, :foreign(lookup.qualifications_accepting(db, holding.id).map(it => it.name)))
+  (credential.name, :foreign)
 }
 
 // `entry_id` is a qualification's or a credential's.

@@ -51,6 +51,7 @@ pub data QualificationPage {
   upcoming: List<Session>,
   prerequisites: List<Entry>,
   equivalents: List<Entry>,
+  accepted_for: List<Entry>,
   leads_to: List<Entry>,
   occupations: List<Entry>,
 }
@@ -67,6 +68,7 @@ export query one(
     upcoming: details.sessions_from(calendar.today(now, zone)),
     prerequisites: details.prerequisites.filter_map(it => lookup.qualification(db, it)),
     equivalents: details.equivalents.filter_map(it => lookup.qualification_or_credential(db, it)),
+    accepted_for: lookup.qualifications_accepting(db, id),
     leads_to: lookup.qualifications_needing(db, id),
     occupations: lookup.occupations_needing(db, id),
     details,

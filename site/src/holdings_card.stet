@@ -39,11 +39,13 @@ view HoldingRow(id: Str, holding: ListedHolding) {
 }
 
 fn worth(holding: ListedHolding) -> Text {
+  (is_accepted, names) = (not holding.counts_as.is_empty(), locale.list(holding.counts_as))
   match holding.standing {
+    :local(some(day)) if is_accepted => "Passed on {locale.date(day)} · Counts as {names}"
     :local(some(day)) => "Passed on {locale.date(day)}"
+    :local(none) | :foreign if is_accepted => "Counts as {names}"
     :local(none) => "Local qualification"
-    :foreign(names) if names.is_empty() => "Not accepted for anything yet"
-    :foreign(names) => "Counts as {locale.list(names)}"
+    :foreign => "Not accepted for anything yet"
     :unlisted => "No longer in the catalogue, so it counts for nothing"
   }
 }

@@ -51,6 +51,8 @@ view QualificationScreen(id: Text) at "/qualifications/{id}" in Shell {
       <ul class="list">
         for entry in @page.equivalents { <li>{entry.name}</li> }
       </ul>
+      <h2>"Accepted for"</h2>
+      <EntryLinks entries={@page.accepted_for} empty="No other qualification accepts it."/>
     </section>
     <section class="card stack" id="related">
       <h2>"Prerequisites"</h2>

@@ -3,8 +3,9 @@
 import calls { Edit, Seen }
 import tasks
 import test_tabs { BrowserTab, css }
-import server/scenarios { TestClient }
-import ../bookings
+import server/scenarios { TestClient, wait }
+import ../account { signed_in }
+import ../bookings { record_on_page }
 import ../catalogue { Credential, Qualification }
 import ../client { Profile }
 import ../clients
@@ -72,6 +73,7 @@ test "a local equivalent takes a prerequisite off the route, for as long as it's
     tab = scene.open_amal()
     pick(tab, "Add something they hold", "B2")
     expect scene.route() == "Safety 7-11 | 640.00"
+    expect tab.texts(css(".holding")) == ["B2 Counts as B1"]
     tab.click("Compare occupations")
     expect table_rows(tab)[1] == "Labourer | 1 | 12 Mar 2027 | £60 | £640 to spare | Chosen"
     expect first_row_of_list()
@@ -106,12 +108,14 @@ test "an equivalent's equivalents don't count until they're listed too" {
   play(() => {
     scene = Levels()
     for id in [scene.c1, scene.ielts] { scene.hold(id) }
+    expect scene.open_amal().texts(css(".holding small")) == ["Counts as B2", "Counts as B2"]
     expect scene.route() == "B1 0-29, Safety 42-46 | 400.00"
 
     tab = scene.rita.open_tab("/qualifications/{scene.b1}/edit")
     pick(tab, "Accepted equivalents", "C1")
     tab.click("Save")
-    expect tab.texts(css("#equivalents li")) == ["B2", "C1"]
+    expect tab.texts(css("#equivalents .list li")) == ["B2", "C1"]
+    expect scene.open_amal().texts(css(".holding small")) == ["Counts as B1 and B2", "Counts as B2"]
     expect scene.route() == "Safety 7-11 | 640.00"
   })
 }
@@ -134,6 +138,42 @@ test "a place that an equivalent makes needless is paid for until it's removed" 
   })
 }
 
+// Books Amal on B2, and waits for its last day. Returns her screen.
+fn Levels.sit_b2(edit self) -> BrowserTab {
+  @ann.send(Server.plans.choose(@amal, @clerk))
+  @ann.send(Server.bookings.book(@amal, @b2, day(35)))
+  wait(24h * 64)
+  @ann = signed_in("ann")
+  @open_amal()
+}
+
+test "a course stands in for another once it's passed, but not if it isn't" {
+  has_passed = each(true, false)
+  play(() => {
+    var scene = Levels()
+    tab = scene.sit_b2()
+    record_on_page(tab, "B2", has_passed)
+    if has_passed {
+      expect tab.texts(css(".holding")) == ["B2 Passed on 4 May 2027 · Counts as B1"]
+      expect tab.texts(css(".requirements li")) == ["B1 Met by B2", "B2 Held"]
+    } else {
+      expect tab.texts(css(".requirements li")) == ["B1 Still needed", "B2 Still needed"]
+    }
+  })
+}
+
+test "a qualification's page shows what it accepts, and what it's accepted for" {
+  play(() => {
+    scene = Levels()
+    tab = scene.ann.open_tab("/qualifications/{scene.b2}")
+    expect tab.texts(css("#equivalents"))
+      == ["Accepted equivalents C1 IELTS (International) Accepted for B1"]
+    tab.click(css("#equivalents a"))
+    expect tab.texts(css("#equivalents"))
+      == ["Accepted equivalents B2 Accepted for No other qualification accepts it."]
+  })
+}
+
 test "two qualifications can accept each other" {
   play(() => {
     scene = Levels()
@@ -144,12 +184,12 @@ test "two qualifications can accept each other" {
     tab.type("Accepted equivalents", "Safe")
     tab.click(css("[role=option]"))  // `pick` would find the kind that's called Safety too.
     tab.click("Save")
-    expect tab.texts(css("#equivalents li")) == ["Safety"]
+    expect tab.texts(css("#equivalents .list li")) == ["Safety"]
 
     tab.visit("/qualifications/{scene.safety}/edit")
     pick(tab, "Accepted equivalents", "Site Card")
     tab.click("Save")
-    expect tab.texts(css("#equivalents li")) == ["Site Card"]
+    expect tab.texts(css("#equivalents .list li")) == ["Site Card"]
     expect scene.route() == "B1 0-29, Safety 42-46 | 400.00"
 
     amal_tab = scene.open_amal()
