@@ -46,7 +46,7 @@ table Course.prerequisites(self) -> Str {
 }
 
 table Course.equivalents(self) -> Str {
-  :english_b1   => "ielts preliminary"
+  :english_b1   => "ielts preliminary english_b2"
   :english_b2   => "ielts"
   :installation => "electrical_syria electrical_ukraine"
   :first_aid    => "red_crescent nursing_iran"

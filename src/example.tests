@@ -4,7 +4,9 @@ import ./account { joined }
 import ./main { play }
 import ./occupations
 import ./people { researcher }
+import ./plans { aiming_for }
 import ./qualifications
+import ./scenes/helpers { figures, pick }
 
 test "a researcher can load the example once, and each of its routes has an end"
     with scenarios, test_tabs {
@@ -25,5 +27,18 @@ test "a researcher can load the example once, and each of its routes has an end"
     expect part_time.map(it => it.name) == ["English B1", "English B2"]
 
     expect rita.send(Server.example.load()) fails e and e.message.contains("empty catalogue")
+  })
+}
+
+test "in the example, someone who holds English B2 isn't sent on B1" with scenarios, test_tabs {
+  play(() => {
+    researcher().send(Server.example.load())
+    ann = joined("ann")
+    tab = ann.open_tab("/clients/{aiming_for(ann, "labourer")}")
+    expect figures(tab).contains("after 2 courses | £298.50")
+
+    pick(tab, "Add something they hold", "English B2")
+    expect tab.texts(css(".courses a")) == ["Site Safety Card"]
+    expect figures(tab).contains("after 1 course | £58.50")
   })
 }
