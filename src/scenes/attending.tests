@@ -282,6 +282,28 @@ test "a date in time away is marked, and its place is warned of even with no occ
   })
 }
 
+test "in the menu of dates, a date with a warning is well clear of its neighbours" {
+  browser_only()
+  play(() => {
+    scene = Spring()
+
+    // There are more dates than fit in the window, and only the third has no warning.
+    change_course(
+      scene.rita,
+      scene.safety,
+      it => it.start_dates = List.filled_by(20, n => day(7 * n)),
+    )
+    for (first, last) in [(0, 7), (11, 11), (21, 140)] { scene.add_time_away(first, last) }
+    tab = scene.open_amal()
+    tab.click("Mark Safety as booked")
+    offers = tab.bounding_boxes(css(".offer"))
+    expect offers.size == 20 and tab.count(css(".offer .warning")) == 19
+    for i in 1..offers.size {
+      expect offers[i].y - (offers[i - 1].y + offers[i - 1].height) >= 12
+    }
+  })
+}
+
 // ## Showing time away
 
 test "the timeline shades time away, as far as it goes" {
