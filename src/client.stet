@@ -4,7 +4,7 @@ import time { Date }
 import ./catalogue { Amount, Day, Label, Money, Name, Notes, Pace, Session, Terms }
 import ./clashes { Diary, Sitting }
 import ./planner { Learner, Place }
-import ./syllabus { Syllabus }
+import ./syllabus { Course, Syllabus }
 
 // The part that the coach types into a form. No course is planned before `free_from`. `spent` is
 // how much of the budget has gone, and rises whenever a course's result is recorded.
@@ -91,6 +91,31 @@ fn Client.holds_equivalent_of(self, id: Str, listed: Syllabus) -> Bool {
   })
 }
 
+// The last day of each course that they've taken. A pass from before sessions kept their last days
+// is only known by its holding.
+fn Client.last_days(self) -> List<(Text, Date)> {
+  claim every id: Text {
+    every end: Date { result.has((id, end)) == @finished_on(id, end) }
+  }
+
+  @taken.filter_map(place => place.ended_on.map(end => (place.course_id, end)))
+    + @holdings.filter_map(holding => holding.passed_on.map(end => (holding.id, end)))
+}
+
+// For someone who holds an equivalent of this course, the day on which they first had that, or had
+// sat the course itself. Returns none if they needed no course for one of those that they hold.
+fn Client.first_met_on(self, course: Course, listed: Syllabus) -> Date? {
+  last_days = @last_days()
+  ends = @holdings
+    .filter(it => it.id == course.id or course.details.equivalents.has(it.id))
+    .map(holding => last_days.filter(it => it.0 == holding.id).map(it => it.1).max())
+  if ends.has(none) { return none }
+
+  // Results can be recorded in any order, so the course's own may still be due.
+  places = @bookings.filter(it => it.course_id == course.id)
+  (ends.filter_map(end => end) + places.map(it => it.as_sitting(listed).session.end)).min()
+}
+
 pub fn Client.diary_with(self, places: [Booking], listed: Syllabus) -> Diary {
   claim @has_diary(result, places, listed)
 
@@ -129,20 +154,28 @@ pub fn Client.as_learner(self, listed: Syllabus, today: Date) -> Learner {
   claim every place in @taken { result.taken.has((place.course_id, place.start)) }
   claim every (id, start) in result.taken { has_place(@taken, id, start) }
 
-  // Nor is the last day of a course, but nothing waits for it if they hold an equivalent.
+  // Nor is the last day of a course, unless they hold an equivalent.
   claim every id: Text {
     every end: Date {
-      result.finished.has((id, end))
-        == (@finished_on(id, end) and not @holds_equivalent_of(id, listed))
+      @holds_equivalent_of(id, listed) or result.finished.has((id, end)) == @finished_on(id, end)
+    }
+  }
+
+  // Then others only wait until they first had one or the other.
+  claim every course in listed.courses {
+    every end: Date {
+      if @holds_equivalent_of(course.id, listed) {
+        result.finished.has((course.id, end)) == (@first_met_on(course, listed) == end)
+      }
     }
   }
 
   // All of their places take up days, including those that have their results.
   claim @has_diary(result.diary, @bookings + @taken, listed)
 
-  // A pass from before sessions kept their last days is only known by its holding.
-  last_days = @taken.filter_map(place => place.ended_on.map(end => (place.course_id, end)))
-    + @holdings.filter_map(holding => holding.passed_on.map(end => (holding.id, end)))
+  stood_in_for = listed.courses
+    .filter(course => @holdings.any(it => course.details.equivalents.has(it.id)))
+    .filter_map(course => @first_met_on(course, listed).map(end => (course.id, end)))
 
   free_from = if @profile.free_from is some(later) and later > today { later } else { today }
   Learner {
@@ -152,7 +185,7 @@ pub fn Client.as_learner(self, listed: Syllabus, today: Date) -> Learner {
       @bookings,
       it => (it.course_id, Place { start: it.start, terms: it.terms, pace: it.pace }),
     ),
-    finished: last_days.filter(((id, _)) => not @holds_equivalent_of(id, listed)),
+    finished: @last_days().filter(((id, _)) => not @holds_equivalent_of(id, listed)) + stood_in_for,
     taken: @taken.map(place => (place.course_id, place.start)),
     diary: @diary_with(@bookings + @taken, listed),
   }

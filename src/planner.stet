@@ -14,7 +14,7 @@ pub data Learner {
   held: List<Text> = [],  // the ids of local qualifications and foreign credentials
   free_from: Date,
   booked: Map<Text, Place> = Map(),   // by the course's id
-  finished: List<(Text, Date)> = [],  // the course and end of each session that others wait for
+  finished: List<(Text, Date)> = [],  // each course, and a last day that those needing it wait for
   taken: List<(Text, Day)> = [],      // the course and start of each session that has its result
   diary: Diary = Diary {},
 }

@@ -111,9 +111,7 @@ spec fn waits_for_prerequisites(legs: [Leg], db: State) -> Bool {
 // That goes for a prerequisite that they've already taken too, however its result was recorded.
 spec fn waits_for_courses_taken(leg: Leg, db: State, saved: Client) -> Bool {
   if leg.session is some(session) and db.qualifications.row(leg.id) is some(details) {
-    every id in details.prerequisites {
-      has_equivalent(saved, id, db) or was_over_before(session.start, id, saved)
-    }
+    every id in details.prerequisites { has_waited_for(id, session.start, db, saved) }
   }
 }
 
@@ -207,12 +205,26 @@ spec fn is_free_on(day: Date, saved: Client, today: Date) -> Bool {
   today <= day and if saved.profile.free_from is some(first) { first <= day }
 }
 
-// They hold an equivalent of this prerequisite, or else no course for it is still running by then.
+// No course that they rely on for this prerequisite is still running by then.
 spec fn is_met_before(day: Date, id: Text, legs: [Leg], db: State, saved: Client) -> Bool {
-  has_equivalent(saved, id, db)
-    or ((every leg in legs {
-      if leg.id == id { leg.session is some(it) and it.end < day }
-    }) and was_over_before(day, id, saved))
+  has_waited_for(id, day, db, saved) and every leg in legs {
+    if leg.id == id { leg.session is some(it) and it.end < day }
+  }
+}
+
+// If they hold an equivalent of this prerequisite, then it's enough that one of those or the
+// prerequisite itself was over. So one that they took no course for holds nothing up.
+spec fn has_waited_for(id: Text, day: Date, db: State, saved: Client) -> Bool {
+  if has_equivalent(saved, id, db) and db.qualifications.row(id) is some(details) {
+    saved.holdings.any(it => {
+      (it.id == id or details.equivalents.has(it.id)) and was_over_before(day, it.id, saved)
+    })
+      or saved.bookings.any(it => {
+        it.course_id == id and days_of(it, db) is some(days) and days.end < day
+      })
+  } else {
+    was_over_before(day, id, saved)
+  }
 }
 
 // Each session of this course that they've taken was over by then.

@@ -176,7 +176,7 @@ proof fn leg_after_prerequisites(
   finished = saved.as_learner(courses, today).finished
   prove every id: Text {
     every day: Date {
-      (has_equivalent(saved, id, db) or was_over_before(day, id, saved))
+      has_waited_for(id, day, db, saved)
         == every (other, end) in finished {
           if other == id { end < day }
         }

@@ -34,6 +34,7 @@ data Levels {
   b2: Text,
   c1: Text,
   safety: Text,
+  labourer: Text,
   clerk: Text,
 }
 
@@ -49,7 +50,7 @@ fn Levels.new() -> Levels {
   (labourer, clerk) = (add_job(rita, "Labourer", [safety]), add_job(rita, "Clerk", [b1, b2]))
   amal = ann.send(Server.clients.add(Profile { name: "Amal", budget: 700 }))
   ann.send(Server.plans.choose(amal, labourer))
-  Levels { rita, ann, amal, ielts, b1, b2, c1, safety, clerk }
+  Levels { rita, ann, amal, ielts, b1, b2, c1, safety, labourer, clerk }
 }
 
 fn Levels.open_amal(self) -> BrowserTab { @ann.open_tab("/clients/{@amal}") }
@@ -158,6 +159,57 @@ test "a course stands in for another once it's passed, but not if it isn't" {
       expect tab.texts(css(".requirements li")) == ["B1 Met by B2", "B2 Held"]
     } else {
       expect tab.texts(css(".requirements li")) == ["B1 Still needed", "B2 Still needed"]
+    }
+  })
+}
+
+test "a course doesn't start on the last day of the one that stands in for its prerequisite" {
+  has_ielts = each(false, true)
+  play(() => {
+    var scene = Levels()
+    change_course(scene.rita, scene.b1, it => it.equivalents.push(scene.ielts))
+    change_course(scene.rita, scene.safety, it => it.start_dates = [day(64), day(65)])
+    record_on_page(scene.sit_b2(), "B2", true)
+    scene.ann.send(Server.plans.choose(scene.amal, scene.labourer))
+    if has_ielts { scene.hold(scene.ielts) }
+    expect scene.route()
+      == if has_ielts { "Safety 64-68 | 320.00" } else { "Safety 65-69 | 320.00" }
+  })
+}
+
+test "two prerequisites that accept each other and end on one day still hold a course up" {
+  play(() => {
+    scene = Levels()
+    (oral, written) = (
+      add_course(scene.rita, "Oral", 0, 1, [day(0)]),
+      add_course(scene.rita, "Written", 0, 1, [day(0)]),
+    )
+
+    change_course(scene.rita, oral, it => it.equivalents = [written])
+    change_course(scene.rita, written, it => it.equivalents = [oral])
+    exam = add_course(scene.rita, "Exam", 0, 1, [day(0), day(1)], needs: [oral, written])
+    scene.ann.send(Server.plans.choose(scene.amal, add_job(scene.rita, "Guide", [exam])))
+    for id in [oral, written] { scene.ann.send(Server.bookings.book(scene.amal, id, day(0))) }
+    tab = scene.open_amal()
+    for name in ["Oral", "Written"] {
+      record_on_page(tab, name, true)
+      expect scene.route() == "Exam 1 | 700.00"
+    }
+  })
+}
+
+test "passing an equivalent later doesn't spoil a place that followed the prerequisite itself" {
+  order = each(["B1", "B2"], ["B2", "B1"])
+  play(() => {
+    var scene = Levels()
+    scene.ann.send(Server.bookings.book(scene.amal, scene.b1, day(0)))
+    scene.ann.send(Server.bookings.book(scene.amal, scene.safety, day(42)))
+    tab = scene.sit_b2()
+    scene.ann.send(Server.plans.choose(scene.amal, scene.labourer))
+    tab.reload()
+    for name in order {
+      record_on_page(tab, name, true)
+      expect scene.route() == "Safety 42-46 | 80.00"
     }
   })
 }
