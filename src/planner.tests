@@ -147,18 +147,25 @@ test "someone who takes one course at a time isn't planned two at once" {
 
 type Small = Int where 0 <= it <= 7
 type DayNumber = Int where 0 <= it <= 40
-data Sketch { days: Small, starts: List<DayNumber>, needs: List<Small>, accepts: Small }
 
-// A course only needs those with lower numbers, and they're entered in the opposite order.
+data Sketch {
+  days: Small,
+  starts: List<DayNumber>,
+  needs: List<Small>,
+  accepts: Small,
+  accepts_local: Small?,
+}
+
+// A course only needs those with lower numbers, but may accept any other. They're entered in the
+// opposite order.
 fn courses_from(sketches: [Sketch]) -> List<Course> {
   var courses = List<Course>()
   for i, sketch in sketches[..min(8, sketches.size)] {
     needs = sketch.needs.filter(n => n < i).map(n => "q{n}")
-    courses.push(
-      course("q{i}", Money.units(1 << i), sketch.days + 1, sketch.starts.map(n => Int(n)), needs, [
-        "c{sketch.accepts}",
-      ])
-    )
+    var accepts: List<Text> = ["c{sketch.accepts}"]
+    if sketch.accepts_local is some(n) and n != i { accepts.push("q{n}") }
+    starts = sketch.starts.map(n => Int(n))
+    courses.push(course("q{i}", Money.units(1 << i), sketch.days + 1, starts, needs, accepts))
   }
 
   courses.reversed()

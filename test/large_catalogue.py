@@ -2,8 +2,9 @@
 """Fills the built server with far more than a charity would list, and reads its routes back.
 
 The qualifications form a ladder in which each needs the two before it. A planner that followed
-every path through those would never finish. One client is then booked on every rung, and all the
-clients are moved to another coach. A third coach has the clients whose routes take the most search.
+every path through those would never finish. Each also accepts all of those below it, which changes
+nothing until a client holds one. One client is booked on every rung and then holds them all, and all
+the clients are moved to another coach. A third coach has the clients whose routes take the most search.
 """
 import datetime
 import http.cookiejar
@@ -65,6 +66,7 @@ def add_catalogue():
             "length": {"count": 1, "unit": "weeks"},
             "start_dates": [week(rung + offset) for offset in range(52)],
             "prerequisites": ladder[-2:],
+            "equivalents": ladder,
         }
         ladder.append(call("qualifications/add", details=details))
     return ladder, [
@@ -121,6 +123,20 @@ def check_places(client, ladder, occupations):
     assert [float(row["budget_left"]) for row in prospects] == [1000 - 10 * QUALIFICATIONS] * OCCUPATIONS
 
 
+def check_equivalents(client, ladder):
+    # Rung 149 is accepted for every rung above it, so only the 29 jobs below it have any courses.
+    call("holdings/add", id=client, entry_id=ladder[149])
+    counts = sorted(row["course_count"] for row in timed_call("plans/prospects", id=client))
+    assert counts == [0] * 31 + [5 * (n + 1) for n in range(29)]
+
+    for course in ladder:
+        call("holdings/add", id=client, entry_id=course)
+    counts = sorted(len(held["counts_as"]) for held in timed_call("holdings/list", id=client))
+    assert counts == list(range(QUALIFICATIONS))
+    timed_call("plans/goal", id=client)
+    assert timed_call("qualifications/one", id=ladder[0])["accepted_for"][0]["id"] == ladder[1]
+
+
 def add_job_with_rivals(name, count, starts):
     """Adds a job whose full-time courses all have the same dates, so every order has to be tried."""
     details = {"fee": 10, "length": {"count": 3, "unit": "weeks"}, "pace": "full_time", "start_dates": starts}
@@ -173,7 +189,9 @@ with open(LOG, "w") as log, subprocess.Popen(
         sign_in("admin")
         ladder, occupations = add_catalogue()
         sign_in("ann")
-        check_places(check_routes(occupations), ladder, occupations)
+        client = check_routes(occupations)
+        check_places(client, ladder, occupations)
+        check_equivalents(client, ladder)
         check_move(ann, bo)
         check_search()
     finally:
