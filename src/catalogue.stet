@@ -59,7 +59,7 @@ pub data Qualification {
   pace: Pace = :part_time,
   start_dates: List<Day> = [],
   prerequisites: List<Text> = [],  // the ids of other qualifications
-  equivalents: List<Text> = [],    // the ids of credentials and qualifications, any of which will do
+  equivalents: List<Text> = [],    // the ids of credentials or qualifications, and one is enough
   notes: Notes = "",
 }
 

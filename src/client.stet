@@ -25,6 +25,10 @@ pub Profile is Json
 // from the catalogue. `passed_on` is the last day of the course, if a pass was recorded for it.
 pub data Holding { id: Text, name: Text, passed_on: Date? = none }
 
+fn Holding.meets(self, course: Course) -> Bool {
+  @id == course.id or course.details.equivalents.has(@id)
+}
+
 // A place on a course. A client has at most one on each. `terms` and `pace` are the catalogue's
 // when it was booked, and each is none if it was saved before bookings kept that. `ended_on` is its
 // last day, once its result has been recorded.
@@ -60,6 +64,10 @@ pub spec fn Booking.takes_up(self, sitting: Sitting, listed: Syllabus) -> Bool {
     and sitting.session.end == (@ended_on else terms?.session(@start).end else @start)
 }
 
+pub spec fn Booking.ends_before(self, day: Date, listed: Syllabus) -> Bool {
+  any sitting: Sitting { @takes_up(sitting, listed) and sitting.session.end < day }
+}
+
 pub spec fn has_place(places: [Booking], course_id: Str, start: Date) -> Bool {
   any place in places { place.course_id == course_id and place.start == start }
 }
@@ -80,40 +88,108 @@ pub fn Client.hold(edit self, holding: Holding) {
   if not @holdings.any(other => other.id == holding.id) { @holdings.push(holding) }
 }
 
-spec fn Client.finished_on(self, id: Text, end: Date) -> Bool {
+pub spec fn Client.finished_on(self, id: Text, end: Date) -> Bool {
   @taken.any(place => place.course_id == id and place.ended_on == end)
     or @holdings.any(holding => holding.id == id and holding.passed_on == end)
 }
 
-fn Client.holds_equivalent_of(self, id: Str, listed: Syllabus) -> Bool {
+pub fn Client.holds_equivalent_of(self, id: Str, listed: Syllabus) -> Bool {
   listed.courses.any(course => {
     course.id == id and @holdings.any(holding => course.details.equivalents.has(holding.id))
   })
 }
 
-// The last day of each course that they've taken. A pass from before sessions kept their last days
-// is only known by its holding.
-fn Client.last_days(self) -> List<(Text, Date)> {
-  claim every id: Text {
-    every end: Date { result.has((id, end)) == @finished_on(id, end) }
+// The last day of the latest session of this course that they've taken.
+fn Client.last_day_of(self, id: Text) -> Date? {
+  claim if result is some(last) { @finished_on(id, last) }
+  claim every end: Date {
+    if @finished_on(id, end) { result is some(last) and end <= last }
   }
 
-  @taken.filter_map(place => place.ended_on.map(end => (place.course_id, end)))
-    + @holdings.filter_map(holding => holding.passed_on.map(end => (holding.id, end)))
+  sat = @taken.filter_map(place => if place.course_id == id { place.ended_on } else { none })
+  passed = @holdings.filter_map(holding => if holding.id == id { holding.passed_on } else { none })
+  (sat + passed).max()
 }
 
 // For someone who holds an equivalent of this course, the day on which they first had that, or had
-// sat the course itself. Returns none if they needed no course for one of those that they hold.
+// sat the course itself. Returns none if they took no course for one of those that they hold.
 fn Client.first_met_on(self, course: Course, listed: Syllabus) -> Date? {
-  last_days = @last_days()
-  ends = @holdings
-    .filter(it => it.id == course.id or course.details.equivalents.has(it.id))
-    .map(holding => last_days.filter(it => it.0 == holding.id).map(it => it.1).max())
-  if ends.has(none) { return none }
+  proved require @holdings.any(it => course.details.equivalents.has(it.id))
+  claim every day: Date {
+    (result is some(end) and day <= end) == not @had_met_before(day, course, listed)
+  }
+
+  var ends = List<Date>()
+  for done, holding in @holdings {
+    invariant every day: Date {
+      ends.any(end => end < day) == @holdings[..done].any(it => @meets_before(day, it, course))
+    }
+
+    invariant ends.is_empty() == not @holdings[..done].any(it => it.meets(course))
+
+    if holding.meets(course) { ends.push(try @last_day_of(holding.id)) }
+  }
 
   // Results can be recorded in any order, so the course's own may still be due.
-  places = @bookings.filter(it => it.course_id == course.id)
-  (ends.filter_map(end => end) + places.map(it => it.as_sitting(listed).session.end)).min()
+  for done, place in @bookings {
+    invariant not ends.is_empty()
+    invariant every day: Date {
+      ends.any(end => end < day)
+        == (@holdings.any(it => @meets_before(day, it, course))
+          or @bookings[..done].any(it => it.course_id == course.id and it.ends_before(day, listed)))
+    }
+
+    if place.course_id == course.id { ends.push(place.as_sitting(listed).session.end) }
+  }
+
+  ends.min()
+}
+
+pub spec fn Client.had_met_before(self, day: Date, course: Course, listed: Syllabus) -> Bool {
+  @holdings.any(it => @meets_before(day, it, course))
+    or @bookings.any(it => it.course_id == course.id and it.ends_before(day, listed))
+}
+
+pub spec fn Client.meets_before(self, day: Date, holding: Holding, course: Course) -> Bool {
+  holding.meets(course) and every end: Date {
+    if @finished_on(holding.id, end) { end < day }
+  }
+}
+
+// The day on which they first met each course that they hold an equivalent of, if there was one.
+fn Client.met_by_equivalents(self, listed: Syllabus) -> List<(Text, Date)> {
+  claim every (id, _) in result { @holds_equivalent_of(id, listed) }
+  claim every course in listed.courses {
+    every day: Date {
+      if @holds_equivalent_of(course.id, listed) {
+        @had_met_before(day, course, listed)
+          == result.all(((id, end)) => id != course.id or end < day)
+      }
+    }
+  }
+
+  var found = List<(Text, Date)>()
+  for done, course in listed.courses {
+    invariant every (id, _) in found {
+      @holds_equivalent_of(id, listed) and listed.courses[..done].any(it => it.id == id)
+    }
+
+    invariant every other in listed.courses[..done] {
+      every day: Date {
+        if @holdings.any(it => other.details.equivalents.has(it.id)) {
+          @had_met_before(day, other, listed)
+            == found.all(((id, end)) => id != other.id or end < day)
+        }
+      }
+    }
+
+    if @holdings.any(it => course.details.equivalents.has(it.id))
+        and @first_met_on(course, listed) is some(end) {
+      found.push((course.id, end))
+    }
+  }
+
+  found
 }
 
 pub fn Client.diary_with(self, places: [Booking], listed: Syllabus) -> Diary {
@@ -163,9 +239,10 @@ pub fn Client.as_learner(self, listed: Syllabus, today: Date) -> Learner {
 
   // Then others only wait until they first had one or the other.
   claim every course in listed.courses {
-    every end: Date {
+    every day: Date {
       if @holds_equivalent_of(course.id, listed) {
-        result.finished.has((course.id, end)) == (@first_met_on(course, listed) == end)
+        @had_met_before(day, course, listed)
+          == result.finished.all(((id, end)) => id != course.id or end < day)
       }
     }
   }
@@ -173,9 +250,9 @@ pub fn Client.as_learner(self, listed: Syllabus, today: Date) -> Learner {
   // All of their places take up days, including those that have their results.
   claim @has_diary(result.diary, @bookings + @taken, listed)
 
-  stood_in_for = listed.courses
-    .filter(course => @holdings.any(it => course.details.equivalents.has(it.id)))
-    .filter_map(course => @first_met_on(course, listed).map(end => (course.id, end)))
+  // A pass from before sessions kept their last days is only known by its holding.
+  last_days = @taken.filter_map(place => place.ended_on.map(end => (place.course_id, end)))
+    + @holdings.filter_map(holding => holding.passed_on.map(end => (holding.id, end)))
 
   free_from = if @profile.free_from is some(later) and later > today { later } else { today }
   Learner {
@@ -185,7 +262,8 @@ pub fn Client.as_learner(self, listed: Syllabus, today: Date) -> Learner {
       @bookings,
       it => (it.course_id, Place { start: it.start, terms: it.terms, pace: it.pace }),
     ),
-    finished: @last_days().filter(((id, _)) => not @holds_equivalent_of(id, listed)) + stood_in_for,
+    finished: last_days.filter(((id, _)) => not @holds_equivalent_of(id, listed))
+      + @met_by_equivalents(listed),
     taken: @taken.map(place => (place.course_id, place.start)),
     diary: @diary_with(@bookings + @taken, listed),
   }

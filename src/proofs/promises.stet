@@ -172,14 +172,58 @@ proof fn leg_after_prerequisites(
   claim misses_no_earlier_date(leg, legs, db, saved, today)
   claim ignores_no_good_booking(leg, legs, db, saved)
 
-  // The planner waits for just the days that the promises do.
   finished = saved.as_learner(courses, today).finished
   prove every id: Text {
     every day: Date {
-      has_waited_for(id, day, db, saved)
-        == every (other, end) in finished {
-          if other == id { end < day }
-        }
+      has_waited_for(id, day, db, saved) == every (other, end) in finished {
+        if other == id { end < day }
+      }
     }
+  } by {
+    same_wait(id, day, db, courses, saved, today)
+  }
+}
+
+// The planner waits for just the days that the promises do.
+proof fn same_wait(id: Text, day: Date, db: State, courses: Syllabus, saved: Client, today: Date) {
+  require lookup.is_syllabus_of(courses, db), saved.as_learner(courses, today) returns _
+  claim has_waited_for(id, day, db, saved)
+    == every (other, end) in saved.as_learner(courses, today).finished {
+      if other == id { end < day }
+    }
+
+  learner = saved.as_learner(courses, today)
+  prove has_equivalent(saved, id, db) == saved.holds_equivalent_of(id, courses)
+  if has_equivalent(saved, id, db) and db.qualifications.row(id) is some(details) {
+    course = Course { id, details }
+    prove every place in saved.bookings {
+      (days_of(place, db) is some(days) and days.end < day) == place.ends_before(day, courses)
+    } by {
+      same_end(place, day, db, courses)
+    }
+
+    prove every it in saved.holdings {
+      ((it.id == id or details.equivalents.has(it.id)) and was_over_before(day, it.id, saved))
+        == saved.meets_before(day, it, course)
+    }
+
+    prove has_waited_for(id, day, db, saved) == saved.had_met_before(day, course, courses)
+  } else {
+    prove every end: Date {
+      learner.finished.has((id, end)) == saved.finished_on(id, end)
+    }
+  }
+}
+
+proof fn same_end(place: Booking, day: Date, db: State, courses: Syllabus) {
+  require lookup.is_syllabus_of(courses, db)
+  claim (days_of(place, db) is some(days) and days.end < day) == place.ends_before(day, courses)
+
+  prove courses.courses.first_where(it => it.id == place.course_id)?.details
+    == db.qualifications.row(place.course_id)
+
+  if days_of(place, db) is some(session) {
+    (course_id, name, pace) = (place.course_id, place.name, agreed_pace(place, db))
+    prove place.takes_up(Sitting { course_id, name, pace, session }, courses)
   }
 }
