@@ -132,7 +132,6 @@ fn Client.first_met_on(self, course: Course, listed: Syllabus) -> Date? {
 
   // Results can be recorded in any order, so the course's own may still be due.
   for done, place in @bookings {
-    invariant not ends.is_empty()
     invariant every day: Date {
       ends.any(end => end < day)
         == (@holdings.any(it => @meets_before(day, it, course))

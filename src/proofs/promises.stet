@@ -192,8 +192,8 @@ proof fn same_wait(id: Text, day: Date, db: State, courses: Syllabus, saved: Cli
       if other == id { end < day }
     }
 
-  learner = saved.as_learner(courses, today)
   prove has_equivalent(saved, id, db) == saved.holds_equivalent_of(id, courses)
+
   if has_equivalent(saved, id, db) and db.qualifications.row(id) is some(details) {
     course = Course { id, details }
     prove every place in saved.bookings {
@@ -208,19 +208,12 @@ proof fn same_wait(id: Text, day: Date, db: State, courses: Syllabus, saved: Cli
     }
 
     prove has_waited_for(id, day, db, saved) == saved.had_met_before(day, course, courses)
-  } else {
-    prove every end: Date {
-      learner.finished.has((id, end)) == saved.finished_on(id, end)
-    }
   }
 }
 
 proof fn same_end(place: Booking, day: Date, db: State, courses: Syllabus) {
   require lookup.is_syllabus_of(courses, db)
   claim (days_of(place, db) is some(days) and days.end < day) == place.ends_before(day, courses)
-
-  prove courses.courses.first_where(it => it.id == place.course_id)?.details
-    == db.qualifications.row(place.course_id)
 
   if days_of(place, db) is some(session) {
     (course_id, name, pace) = (place.course_id, place.name, agreed_pace(place, db))
