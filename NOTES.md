@@ -60,7 +60,7 @@ The catalogue:
 - A local qualification stands in for another if the client holds it, whether the coach entered it or they passed its course. One that's only booked or on the route stands in for nothing.
 - Only the equivalents that are listed count, and not their equivalents. Two qualifications may accept each other, and one may accept a qualification that needs it.
 - A requirement names the equivalent that meets it, which is the first listed if they hold several. A holding says what it counts as, and a qualification's page shows what it accepts and what it's accepted for.
-- A qualification can't be removed while another accepts it.
+- A qualification can't be removed while another accepts it. So to remove the example's English B1 or B2, the researcher first takes B2 off B1's equivalents.
 - Holding a qualification doesn't imply holding its prerequisites. They're left off the route, unless the job or another course needs them.
 - A place on a course that's off the route counts against the budget until it's removed or has its result. The route and the comparison show that sum apart from the route's own fees. If the route plans a booked course afresh, only the route's fee counts.
 - Fees fit if what's to spare isn't negative. A route that doesn't fit can still be chosen and booked.

@@ -1,6 +1,6 @@
 # Routes Back to Work
 
-A charity's planner for getting refugees back into their trades. A researcher keeps a catalogue of occupations, qualifications and accepted foreign credentials. A coach records what a client holds, compares the occupations, and gets a timeline of the missing courses, with their fees set against the client's budget. The route fits around the client's time away, and plans no two full-time courses at once. They can print it, and record bookings and results as the client goes.
+A charity's planner for getting refugees back into their trades. A researcher keeps a catalogue of occupations, qualifications and the foreign credentials and other local qualifications that are accepted in their place. A coach records what a client holds, compares the occupations, and gets a timeline of the missing courses, with their fees set against the client's budget. The route fits around the client's time away, and plans no two full-time courses at once. They can print it, and record bookings and results as the client goes.
 
     ADMIN_EMAIL=you@example.com ADMIN_PASSWORD=choose-one stet run --watch
 
@@ -15,9 +15,9 @@ A longer route uses a simpler rule. It works forward through the calendar, and w
 
 ## What's proved
 `stet prove` shows this of the route that the server sends a coach, for every saved catalogue and client:
-- It never includes something that the client holds, or holds an accepted equivalent of.
-- It has every missing course that the job or another of its courses needs, and no others, in the order that they start.
-- No course starts before its prerequisites end, whether they're on the route or have had their result, even one that was then corrected. A prerequisite holds nothing up if the client has an accepted equivalent of it.
+- It never includes something that the client holds, or holds an accepted equivalent of, whether that's foreign or local.
+- It has every missing course that the job or another of its courses needs, and no others, in the order that they start. A course is missing unless they hold it or one of its own listed equivalents.
+- No course starts before its prerequisites end, whether they're on the route or have had their result, even one that was then corrected. If the client holds an accepted equivalent of a prerequisite, the course waits just until they had that, or had sat a prerequisite that they hold or have a place on. So nothing waits if they took no course for the equivalent.
 - Each course is there once. One that isn't booked has the catalogue's fee, length and full-time mark, and if it has a date, that's a listed one.
 - A booked course has its booking's first day, fee, length and mark. It's marked for a warning about its provider just when that day is still to come and is no longer listed.
 - A booking for a course on the route is followed, whether or not its date is listed, unless it's too early or that session has its result. A session that has its result isn't planned again.
@@ -56,19 +56,20 @@ The proofs stop at what a query returns and what a mutation saves. They trust St
 
 ## What's only tested
 - That a route is the best way to date its courses, or else says that it may not be. src/search.tests compares it with a model that tries every date for every course. The simpler rule's own choices only have a few examples.
+- That listing a local equivalent changes nothing at all in the route of a client who doesn't hold it. src/plans.tests compares their routes with it and without.
 - What's named as putting a course off, or as clashing with a date or a place.
 - That a list of 200 clients, each with seven full-time courses of 20 dates, is sent within two seconds. It takes about 0.3 s.
 - All that the page does: drawing the timeline and shading time away, leaving its reasons off the print, writing out the figures, showing the warnings, offering each result that's due, asking before a move, listing the moves, and saying "The fees fit" when the amount to spare isn't negative.
 - Working out today's date in the charity's time zone.
-- The rest of a route and of the lists: which courses each one is said to wait for, the list of requirements, why a booking is ignored and the fee that's shown beside it, a client's next course, and the order of the occupations.
+- The rest of a route and of the lists: which courses each one is said to wait for, the list of requirements and what meets each, what a holding counts as, why a booking is ignored and the fee that's shown beside it, a client's next course, and the order of the occupations.
 - That a valid change other than a result, a move or a new time away is accepted, which dates can be booked, who can take on a client or be handed one by a coach, and accounts.
 - That no other reply gives a client away. Tests compare what another coach, a researcher and an admin are sent, with a client who has bookings, results and time away and without. Another does that for a former coach, as the new one records results, deletes the client or hands them on. A third does it for an admin who makes a move. None compares how long a reply takes, and a move of thousands of clients is slower than one of none.
 
 ## What's checked as it runs
-Before it saves a change, the server checks that prerequisites don't form a circle, that the catalogue doesn't refer to a removed entry, and that only an admin sets someone else's name. Those checks are tested too.
+Before it saves a change, the server checks that prerequisites don't form a circle, that no qualification is its own equivalent, that the catalogue doesn't refer to a removed entry, and that only an admin sets someone else's name. Those checks are tested too.
 
 ## Running the tests
-`stet test --thorough --scripts` runs the tests. They include screens that are out of date, people acting at once, lost replies and crashes. One more, which applies the print's styles, needs `stet test --browser --only "the print has"`.
+`stet test --thorough --scripts` runs the tests. They include screens that are out of date, people acting at once, lost replies and crashes. Two more need a real browser. `stet test --browser --only "the print has"` applies the print's styles, and `stet test --browser --only "the menu of dates"` measures that menu's spacing.
 
 ## Reading the code
 Start with src/catalogue.stet and src/client.stet for the data, src/planner.stet for the routes, with src/clashes.stet for what clashes and src/search.stet for which course goes first, and src/state.stet and src/access.stet for the rules. src/promises.stet says what's proved of a route, and src/privacy.stet of other people's clients. The page is in site/src/. Its tests are in src/scenes/, and beside the exports that they use.
