@@ -69,7 +69,7 @@ The proofs stop at what a query returns and what a mutation saves. They trust St
 Before it saves a change, the server checks that prerequisites don't form a circle, that no qualification is its own equivalent, that the catalogue doesn't refer to a removed entry, and that only an admin sets someone else's name. Those checks are tested too.
 
 ## Running the tests
-`stet test --thorough --scripts` runs the tests. They include screens that are out of date, people acting at once, lost replies and crashes. Two more need a real browser. `stet test --browser --only "the print has"` applies the print's styles, and `stet test --browser --only "the menu of dates"` measures that menu's spacing.
+`stet test --thorough --scripts` runs the tests. They include screens that are out of date, people acting at once, lost replies and crashes. Two more, which apply the print's styles and measure the menu of dates, need `stet test src/scenes/attending.tests --browser --only "the print has"`, and the same with `"the menu of dates"`.
 
 ## Reading the code
 Start with src/catalogue.stet and src/client.stet for the data, src/planner.stet for the routes, with src/clashes.stet for what clashes and src/search.stet for which course goes first, and src/state.stet and src/access.stet for the rules. src/promises.stet says what's proved of a route, and src/privacy.stet of other people's clients. The page is in site/src/. Its tests are in src/scenes/, and beside the exports that they use.
