@@ -17,17 +17,20 @@ A longer route uses a simpler rule. It works forward through the calendar, and w
 `stet prove` shows this of the route that the server sends a coach, for every saved catalogue and client:
 - It never includes something that the client holds, or holds an accepted equivalent of, whether that's foreign or local.
 - It has every missing course that the job or another of its courses needs, and no others, in the order that they start. A course is missing unless they hold it or one of its own listed equivalents.
-- No course starts before its prerequisites end, whether they're on the route or have had their result, even one that was then corrected. If the client holds an accepted equivalent of a prerequisite, the course waits just until they had that, or had sat a prerequisite that they hold or have a place on. So nothing waits if they took no course for the equivalent.
+- No course starts before its prerequisites end, whether they're on the route or have had their result, even one that was then corrected.
+- An equivalent that the client holds meets a prerequisite at once, unless a session of that equivalent has a result. Then it only counts after the last such session, even if they held it beforehand or didn't pass, which [REVIEWS.md](REVIEWS.md) lists as a bug. If they also hold the prerequisite itself, or have a place on it, whichever ends first counts.
 - Each course is there once. One that isn't booked has the catalogue's fee, length and full-time mark, and if it has a date, that's a listed one.
 - A booked course has its booking's first day, fee, length and mark. It's marked for a warning about its provider just when that day is still to come and is no longer listed.
-- A booking for a course on the route is followed, whether or not its date is listed, unless it's too early or that session has its result. A session that has its result isn't planned again.
+- A booking for a course on the route is followed, whether or not its date is listed, unless it starts before its prerequisites end or that session has its result. A session that has its result isn't planned again.
 - No unbooked course clashes with another on the route, with the client's time away, or with a place on another course, even one that's ignored, is off the route or has its result. That holds however long the route is.
-- Given the other courses' dates, each unbooked one is on the earliest date that's possible and free of clashes once the client is free. It only lacks a date if there's none. Choosing which course goes first is only tested.
+- No unbooked course could start sooner, or be given a date if it has none, without a clash or moving another course. None starts before the client is free.
 - A date that's offered for booking is marked just when it would clash with time away or a place on another course.
 - The coach is warned of just those places that have no result, and clash with time away or with another such place. That holds even if their occupation has been removed.
 - The finishing date is the last day of whichever course ends last. There's none if a course has no date.
-- The total is the sum of the courses' fees. What's to spare, or over, is exactly the budget less what's been spent, that total, and the fees of the places on courses that are off the route.
+- The total is the sum of the courses' fees. What's to spare, or over, is exactly the budget less what's been spent, that total, and the fees of the places on courses that are off the route. So if the route ignores a place and plans that course afresh, the ignored place's fee isn't counted until it has its result, even if they've sat it.
 - Each of the client's places is on the route, or is listed beside it. If their occupation has been removed, the coach is still sent each place, and each result that's due.
+
+Choosing which course goes first is only tested. So it isn't proved that a route ends as soon as it could, or that no other order would keep more bookings or give more courses a date.
 
 The comparison of occupations and the list of clients leave none out, and give the same number of courses, finishing date and amount to spare as each route does. The list marks just those clients whose occupation has been removed, those whose route has a warning about a provider, and those with a warning of a clash. An occupation's own route is the planner's for someone who holds nothing.
 
@@ -48,11 +51,15 @@ And of the whole server:
 - A saved client can only be read through one function, which gives them to their coach and to nobody else. The move and the store's rules also look inside a client's row, and neither returns anything.
 - Nothing that happens to someone else's client changes the reply, or the refusal, when a user asks for any client's details, holdings, times away, route or comparison, or for their own account. Their list has only their own clients.
 - Only their coach can change, hand over or delete a client, and one change touches one client at most. The only exception is a recorded move, by an admin, from a disabled account to someone else, which changes nothing but their coach.
-- No change to the catalogue touches a client, and so their bookings.
+- No change to the catalogue alters what's saved about a client, including their bookings. It can still change their route, and a new prerequisite can make the route ignore a booking.
 - A coach can't change the catalogue.
 - The check for circles always ends, and only refuses a catalogue whose prerequisites do go round in one.
 
-The proofs stop at what a query returns and what a mutation saves. They trust Stet's store and sign-in, and say nothing of a call that panics, or of how long a reply takes. If a saved client had two bookings for one course, which no mutation makes, their route would follow just one, and both would count if that course were off it. A booking that was saved before bookings kept their fee and length has the catalogue's. If its qualification is removed, it costs nothing, has no result and takes up only its first day. One that was saved before they kept their mark has the catalogue's, or else is part-time. A result that was saved before sessions kept their last days only holds up later courses while its pass is still held.
+The proofs stop at what a query returns and what a mutation saves. They trust Stet's store and sign-in, and say nothing of a call that panics, or of how long a reply takes. If a saved client had two bookings for one course, which no mutation makes, their route would follow just one, and both would count if that course were off it.
+
+Earlier versions of the app saved less, so less is promised of what they saved:
+- A booking that didn't keep its fee and length, or its full-time mark, has whatever the catalogue now says. If its qualification is removed, one with no mark is part-time, and one with no fee costs nothing, has no result and takes up only its first day.
+- A result that didn't keep its session's last day only holds up later courses while its pass is still held.
 
 ## What's only tested
 - That a route is the best way to date its courses, or else says that it may not be. src/search.tests compares it with a model that tries every date for every course. The simpler rule's own choices only have a few examples.
@@ -61,7 +68,7 @@ The proofs stop at what a query returns and what a mutation saves. They trust St
 - That a list of 200 clients, each with seven full-time courses of 20 dates, is sent within two seconds. It takes about 0.3 s.
 - All that the page does: drawing the timeline and shading time away, leaving its reasons off the print, writing out the figures, showing the warnings, offering each result that's due, asking before a move, listing the moves, and saying "The fees fit" when the amount to spare isn't negative.
 - Working out today's date in the charity's time zone.
-- The rest of a route and of the lists: which courses each one is said to wait for, the list of requirements and what meets each, what a holding counts as, why a booking is ignored and the fee that's shown beside it, a client's next course, and the order of the occupations.
+- The rest of a route and of the lists: which courses each one is said to wait for, the list of requirements and what meets each, what a holding counts as, why a booking is ignored and the fee that's shown beside it, the list's "Check a booking", a client's next course, and the order of the occupations.
 - That a valid change other than a result, a move or a new time away is accepted, which dates can be booked, who can take on a client or be handed one by a coach, and accounts.
 - That no other reply gives a client away. Tests compare what another coach, a researcher and an admin are sent, with a client who has bookings, results and time away and without. Another does that for a former coach, as the new one records results, deletes the client or hands them on. A third does it for an admin who makes a move. None compares how long a reply takes, and a move of thousands of clients is slower than one of none.
 
