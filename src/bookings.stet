@@ -11,6 +11,7 @@ import ./client { Booking, Client, Holding, Profile, has_place }
 import ./itinerary { Leg }
 import ./lookup
 import ./plans
+import ./promises
 import ./qualifications
 import ./results { DueResult }
 import ./state { State }
@@ -115,6 +116,7 @@ export mutation record_result(
       and db.client(id) is some(after)
       and is_charged_once(seen.value, before, after)
       and is_held_if_passed(seen.value, has_passed, before, after)
+      and only_holds_up_if_unheld(seen.value, before, after)
   }
 
   var saved = access.own_client(db, user, id)
@@ -135,6 +137,7 @@ fn add_result(edit saved: Client, due: DueResult, has_passed: Bool) {
   proved require has_place(saved.bookings, due.course_id, due.session.start)
   claim if succeeds { is_charged_once(due, old saved, saved) }
   claim if succeeds { is_held_if_passed(due, has_passed, old saved, saved) }
+  claim if succeeds { only_holds_up_if_unheld(due, old saved, saved) }
 
   saved.profile.spent = Amount.of(saved.profile.spent + due.fee)
     else fail calls.invalid("That would take what they've spent over 1,000,000.")
@@ -178,5 +181,18 @@ spec fn is_held_if_passed(due: DueResult, has_passed: Bool, before: Client, afte
     after.holdings == before.holdings + [earned]
   } else {
     after.holdings == before.holdings
+  }
+}
+
+// If they held it already, nothing has to wait any longer than it did. Otherwise whatever relies on
+// it waits until after its last day.
+spec fn only_holds_up_if_unheld(due: DueResult, before: Client, after: Client) -> Bool {
+  was_held = before.holdings.any(holding => holding.id == due.course_id)
+  every id: Text {
+    every day: Date {
+      promises.was_over_before(day, id, after)
+        == (promises.was_over_before(day, id, before)
+          and (was_held or id != due.course_id or due.session.end < day))
+    }
   }
 }

@@ -228,7 +228,7 @@ spec fn has_waited_for(id: Text, day: Date, db: State, saved: Client) -> Bool {
 }
 
 // Each session of this course that they've taken was over by then.
-spec fn was_over_before(day: Date, id: Text, saved: Client) -> Bool {
+pub spec fn was_over_before(day: Date, id: Text, saved: Client) -> Bool {
   (every place in saved.taken {
     if place.course_id == id and place.ended_on is some(end) { end < day }
   })
