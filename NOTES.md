@@ -1,7 +1,7 @@
 # Notes
 
 ## Open questions
-- If a client passes a course that's accepted in place of a prerequisite, can the next course start on that same day? The ticket doesn't say. For now it waits until the day after, as it would for the prerequisite itself.
+- If a result is recorded while the client holds that qualification, and the coach then removes the holding and enters it again, should courses wait for that session's last day? The ticket can be read either way. For now they don't, so that removing a holding by mistake can't cost a place for good.
 
 ## Rules that always hold
 Who may see and do what:
@@ -33,6 +33,7 @@ Routes:
 - No course that's still to be booked clashes with another on the route, a booked place or the client's time away, however long the route.
 - No unbooked course could start sooner, or be given a date, without a clash or moving another. So where nothing would clash, each is at its earliest possible date.
 - What's to spare is the budget less what's been spent, the route's fees and the other booked places, with no course counted twice.
+- Recording a result for something that the client already holds never makes their route ignore a booking.
 - A session's fee is added to what a client has spent at most once.
 - No change to the catalogue alters the fee, the days or the full-time mark of a place, unless it was booked before bookings kept them.
 - A printed route never has the reason for a time away.
@@ -72,7 +73,8 @@ The catalogue:
 - A booked course's result can be recorded from its last day on, in any order, and even if the route ignores the booking or its qualification has been removed. The booking's fee is added once to what's been spent, whether or not the client passed. The coach can correct that amount.
 - A new booking replaces an ignored one for the same course. But if that one has ended, the coach first has to record its result or remove it.
 - Once a session's result is recorded, that session is never planned or booked for that client again, even on the same day. To correct a wrong result, the coach adds or removes the holding.
-- Whatever a session's result, the courses that need it wait until after its last day, unless the client holds an accepted equivalent.
+- Whatever a session's result, the courses that need it wait until after its last day, unless the client holds an accepted equivalent. Entering the holding after the result doesn't lift that wait.
+- A result that's recorded while the client already holds that qualification adds its fee, and holds nothing up, either as a prerequisite or as an equivalent.
 - If they took the course for that equivalent, it stands in from the day after its last day. If they also hold the prerequisite itself, or have a place on it, whichever ends first counts.
 - No two qualifications or occupations have the same name, and no two credentials have the same name and origin. Case doesn't count.
 - A researcher can remove an entry that only clients refer to, since a refusal would reveal them. A removed holding then counts for nothing, a removed occupation has to be chosen afresh, and the client's screen says so. If it's their occupation, the list says so too, and has no budget figure. Their screen still shows their places, which the coach can remove or record the results of.

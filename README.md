@@ -17,8 +17,8 @@ A longer route uses a simpler rule. It works forward through the calendar, and w
 `stet prove` shows this of the route that the server sends a coach, for every saved catalogue and client:
 - It never includes something that the client holds, or holds an accepted equivalent of, whether that's foreign or local.
 - It has every missing course that the job or another of its courses needs, and no others, in the order that they start. A course is missing unless they hold it or one of its own listed equivalents.
-- No course starts before its prerequisites end, whether they're on the route or have had their result, even one that was then corrected.
-- An equivalent that the client holds meets a prerequisite at once, unless a session of that equivalent has a result. Then it only counts after the last such session, even if they held it beforehand or didn't pass, which [REVIEWS.md](REVIEWS.md) lists as a bug. If they also hold the prerequisite itself, or have a place on it, whichever ends first counts.
+- No course starts before its prerequisites end, whether they're on the route or have had their result, even one that was then corrected. A result that was recorded while they already held that qualification holds nothing up.
+- An equivalent that the client holds meets a prerequisite at once, unless a session of that equivalent had its result while they didn't hold it. Then it only counts after the last such session, whether or not they passed. If they also hold the prerequisite itself, or have a place on it, whichever ends first counts.
 - Each course is there once. One that isn't booked has the catalogue's fee, length and full-time mark, and if it has a date, that's a listed one.
 - A booked course has its booking's first day, fee, length and mark. It's marked for a warning about its provider just when that day is still to come and is no longer listed.
 - A booking for a course on the route is followed, whether or not its date is listed, unless it starts before its prerequisites end or that session has its result. A session that has its result isn't planned again.
@@ -37,6 +37,7 @@ The comparison of occupations and the list of clients leave none out, and give t
 Of changes to a client:
 - A booked session's result is accepted from its last day on, and only once, even if the route no longer uses that booking or its qualification has been removed. The coach's screen has to be up to date, and what's been spent within its limit.
 - A result adds the booking's fee to what's been spent, marks the session with its last day, and adds the qualification just if they passed. It leaves their other details, their times away, their occupation and their coach alone.
+- If they already held the qualification, a result adds no last day for any course to wait for. Otherwise it adds just that session's.
 - A new booking keeps the fee, the length and the mark that the catalogue has then, and never replaces one whose result is due.
 - Their coach can add a time away just when it doesn't end before it begins, and they have fewer than 50.
 - Booking, cancelling, choosing an occupation, and editing their holdings, their times away or their details each change only that part of the client, who keeps their coach. A handover only changes their coach. So none of those unmarks a session that has its result. A mutation that's added later needs its own claims.
@@ -60,10 +61,12 @@ The proofs stop at what a query returns and what a mutation saves. They trust St
 Earlier versions of the app saved less, so less is promised of what they saved:
 - A booking that didn't keep its fee and length, or its full-time mark, has whatever the catalogue now says. If its qualification is removed, one with no mark is part-time, and one with no fee costs nothing, has no result and takes up only its first day.
 - A result that didn't keep its session's last day only holds up later courses while its pass is still held.
+- A result that didn't keep whether its qualification was already held counts as if it wasn't. So courses still wait for its last day, and a place that the route ignored because of it stays ignored.
 
 ## What's only tested
 - That a route is the best way to date its courses, or else says that it may not be. src/search.tests compares it with a model that tries every date for every course. The simpler rule's own choices only have a few examples.
 - That listing a local equivalent changes nothing at all in the route of a client who doesn't hold it. src/plans.tests compares their routes with it and without.
+- That a result for something that's already held moves no course and loses no place. src/scenes/histories.tests compares the route before and after, in random histories.
 - What's named as putting a course off, or as clashing with a date or a place.
 - That a list of 200 clients, each with seven full-time courses of 20 dates, is sent within two seconds. It takes about 0.3 s.
 - All that the page does: drawing the timeline and shading time away, leaving its reasons off the print, writing out the figures, showing the warnings, offering each result that's due, asking before a move, listing the moves, and saying "The fees fit" when the amount to spare isn't negative.

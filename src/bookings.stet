@@ -143,7 +143,8 @@ fn add_result(edit saved: Client, due: DueResult, has_passed: Bool) {
     else fail calls.invalid("That would take what they've spent over 1,000,000.")
 
   places = saved.bookings.filter(booking => booking.course_id == due.course_id)
-  saved.taken += places.map(place => Booking { ..place, ended_on: due.session.end })
+  was_held = saved.holdings.any(holding => holding.id == due.course_id)
+  saved.taken += places.map(place => Booking { ..place, ended_on: due.session.end, was_held })
   saved.bookings.retain(booking => booking.course_id != due.course_id)
   if has_passed {
     saved.hold(Holding { id: due.course_id, name: due.name, passed_on: due.session.end })

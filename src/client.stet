@@ -31,7 +31,8 @@ fn Holding.meets(self, course: Course) -> Bool {
 
 // A place on a course. A client has at most one on each. `terms` and `pace` are the catalogue's
 // when it was booked, and each is none if it was saved before bookings kept that. `ended_on` is its
-// last day, once its result has been recorded.
+// last day, once its result has been recorded. `was_held` says that they already held the
+// qualification by then, so nothing waits for this session.
 pub data Booking {
   course_id: Text,
   name: Text,
@@ -39,7 +40,11 @@ pub data Booking {
   ended_on: Date? = none,
   terms: Terms? = none,
   pace: Pace? = none,
+  was_held: Bool = false,
 }
+
+// The day that other courses have to wait for, once this place has its result.
+fn Booking.awaited_day(self) -> Date? { if @was_held { none } else { @ended_on } }
 
 // If nothing says how long a place lasts, its first day is all that's known.
 fn Booking.as_sitting(self, listed: Syllabus) -> Sitting {
@@ -89,7 +94,7 @@ pub fn Client.hold(edit self, holding: Holding) {
 }
 
 pub spec fn Client.finished_on(self, id: Text, end: Date) -> Bool {
-  @taken.any(place => place.course_id == id and place.ended_on == end)
+  @taken.any(place => place.course_id == id and place.ended_on == end and not place.was_held)
     or @holdings.any(holding => holding.id == id and holding.passed_on == end)
 }
 
@@ -99,14 +104,14 @@ pub fn Client.holds_equivalent_of(self, id: Str, listed: Syllabus) -> Bool {
   })
 }
 
-// The last day of the latest session of this course that they've taken.
+// The last day of the latest session of this course that they took without holding it already.
 fn Client.last_day_of(self, id: Text) -> Date? {
   claim if result is some(last) { @finished_on(id, last) }
   claim every end: Date {
     if @finished_on(id, end) { result is some(last) and end <= last }
   }
 
-  sat = @taken.filter_map(place => if place.course_id == id { place.ended_on } else { none })
+  sat = @taken.filter_map(place => if place.course_id == id { place.awaited_day() } else { none })
   passed = @holdings.filter_map(holding => if holding.id == id { holding.passed_on } else { none })
   (sat + passed).max()
 }
@@ -250,7 +255,7 @@ pub fn Client.as_learner(self, listed: Syllabus, today: Date) -> Learner {
   claim @has_diary(result.diary, @bookings + @taken, listed)
 
   // A pass from before sessions kept their last days is only known by its holding.
-  last_days = @taken.filter_map(place => place.ended_on.map(end => (place.course_id, end)))
+  last_days = @taken.filter_map(place => place.awaited_day().map(end => (place.course_id, end)))
     + @holdings.filter_map(holding => holding.passed_on.map(end => (holding.id, end)))
 
   free_from = if @profile.free_from is some(later) and later > today { later } else { today }

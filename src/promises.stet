@@ -108,7 +108,7 @@ spec fn waits_for_prerequisites(legs: [Leg], db: State) -> Bool {
   }
 }
 
-// That goes for a prerequisite that they've already taken too, however its result was recorded.
+// That goes for a prerequisite that they've already taken too, whether or not they passed.
 spec fn waits_for_courses_taken(leg: Leg, db: State, saved: Client) -> Bool {
   if leg.session is some(session) and db.qualifications.row(leg.id) is some(details) {
     every id in details.prerequisites { has_waited_for(id, session.start, db, saved) }
@@ -227,10 +227,11 @@ spec fn has_waited_for(id: Text, day: Date, db: State, saved: Client) -> Bool {
   }
 }
 
-// Each session of this course that they've taken was over by then.
+// Each session of this course that they've taken was over by then, apart from any whose result came
+// when they held it already.
 pub spec fn was_over_before(day: Date, id: Text, saved: Client) -> Bool {
   (every place in saved.taken {
-    if place.course_id == id and place.ended_on is some(end) { end < day }
+    if place.course_id == id and not place.was_held and place.ended_on is some(end) { end < day }
   })
     and every holding in saved.holdings {
       if holding.id == id and holding.passed_on is some(end) { end < day }
