@@ -1,0 +1,89 @@
+// What a place costs once the route ignores it. Today is day 0.
+import test_tabs { css }
+import server/scenarios { wait }
+import ../bookings { record_on_page }
+import ../main { play }
+import ../sample { change_course }
+import ./attending { day, plan_of }
+import ./helpers { figures, table_rows }
+import ./office { Office }
+import ./places { add_course, first_row_of_list, warnings }
+
+with scenarios, test_tabs
+
+// Books Amal on Trade, which then turns out to need B1. Returns Trade's id too.
+fn with_ignored_place(start: Int) -> (Office, Text) {
+  office = Office()
+  trade = add_course(office.rita, "Trade", 400, 20, [-9, 5, 40].map(day))
+  _ = office.aim_for("Fitter", [trade])
+  office.book(trade, start)
+  b1 = add_course(office.rita, "B1", 240, 30, [day(0)])
+  change_course(office.rita, trade, it => it.prerequisites = [b1])
+  (office, trade)
+}
+
+test "an ignored place that has begun counts as well as the new session, on every screen" {
+  play(() => {
+    (office, _) = with_ignored_place(-9)
+    expect office.route() == "B1 0-29, Trade 40-59 | -340.00"
+    tab = office.open_amal()
+    expect figures(tab)
+      == "29 Apr 2027 | after 2 courses | £640 | £340 over | £400 | £700 | The fees don't fit"
+    expect warnings(tab) == [
+      "The place on Trade from 20 Feb 2027 would start before its prerequisites end. Its fee of £400 still counts against the budget, and another date can't be booked until it has its result or is removed.",
+    ]
+
+    tab.click("Compare occupations")
+    expect table_rows(tab)
+      == ["Fitter | 2 | 29 Apr 2027 | £640 and £400 for other booked places | £340 over | Chosen"]
+    expect first_row_of_list().ends_with("£340 over")
+  })
+}
+
+test "the new session can't be booked until that place is removed" {
+  play(() => {
+    (office, trade) = with_ignored_place(-9)
+    before = plan_of(office.ann, office.amal)
+    expect office.book(trade, 40) fails e
+      and e.message
+        == "First record the result of their earlier place on Trade, or remove that booking."
+    expect plan_of(office.ann, office.amal) == before
+
+    office.ann.send(Server.bookings.cancel(office.amal, trade, day(-9)))
+    office.book(trade, 40)
+    expect office.route() == "B1 0-29, Trade 40-59 | 60.00"
+  })
+}
+
+test "that place's result moves its fee to what's been spent" {
+  has_passed = each(false, true)
+  play(() => {
+    (office, _) = with_ignored_place(-9)
+    wait(24h * 10)
+    expect office.route() == "B1 ?, Trade ? | -340.00"
+    tab = office.open_amal()
+    record_on_page(tab, "Trade", has_passed)
+    expect office.route() == if has_passed { " | 300.00" } else { "B1 ?, Trade ? | -340.00" }
+    expect tab.texts(css("#about dd")) == ["£700", "£400"] and warnings(tab).is_empty()
+  })
+}
+
+test "before its first day, an ignored place isn't counted, and a new booking replaces it" {
+  play(() => {
+    (office, trade) = with_ignored_place(5)
+    expect office.route() == "B1 0-29, Trade 40-59 | 60.00"
+    office.book(trade, 40)
+    expect office.route() == "B1 0-29, Trade 40-59 | 60.00"
+    expect warnings(office.open_amal()).is_empty()
+  })
+}
+
+test "an ignored place that's left alone counts from its first day" {
+  play(() => {
+    (office, _) = with_ignored_place(5)
+    wait(24h * 4)
+    expect office.route() == "B1 ?, Trade ? | 60.00"
+    wait(24h)
+    expect office.route() == "B1 ?, Trade ? | -340.00"
+  })
+}
