@@ -40,10 +40,10 @@ export mutation book(
       and after.bookings == before.bookings.filter(it => it.course_id != course_id) + [added]
   }
 
-  // A session that they may have sat is never dropped, along with its fee, to make way.
-  claim if succeeds and (old db).client(id) is some(before) {
-    every it: DueResult {
-      if results.is_due(it, old db, before, calendar.today(now, zone)) { it.course_id != course_id }
+  // A place that has begun is never dropped, along with its fee, to make way.
+  claim if succeeds and (old db).client(id) is some(before) and db.client(id) is some(after) {
+    every place in before.bookings {
+      if place.start <= calendar.today(now, zone) { after.bookings.has(place) }
     }
   }
 

@@ -143,9 +143,12 @@ pub fn plan_for(db: State, courses: Syllabus, saved: Client, today: Date) -> Pla
   }
 
   // Nobody is told that the fees fit if they couldn't then pay for a place that they've booked.
+  // Only one that's still to come can be swapped for the session that the route has instead.
   claim if result is some(plan) and plan.budget_left >= 0 {
     every booking in saved.bookings {
-      plan.route.legs.any(leg => leg.id == booking.course_id)
+      plan.route.legs.any(leg => {
+        leg.id == booking.course_id and (leg.stage is not :open or today < booking.start)
+      })
         or plan.spent + plan.route.fees + promises.agreed_fee(booking, db) <= plan.budget
     }
   }

@@ -2,23 +2,36 @@
 // seed, since generated steps would seldom book a course and then reach its result.
 import calls { Seen }
 import random { Rng }
+import time { Date }
 import server/scenarios { wait }
 import ../bookings
+import ../caseload
+import ../catalogue { Money, Pace }
 import ../holdings
+import ../itinerary { Leg }
 import ../main { play }
 import ../plans { Plan }
+import ../results { DueResult }
 import ../sample { change_course }
 import ./attending { add_job, day, plan_of }
 import ./office { Office }
 import ./places { add_course }
-import ../catalogue
 
 with scenarios
 
-// A course only ever needs those that come before it.
-type History { office: Office, rng: Rng, courses: List<Text>, jobs: List<Text> }
+// The coach's own note of a place that they've booked, which stays once it has its result.
+data Receipt { course_id: Text, start: Date, fee: Money }
 
-type Event = book | remove_place | hold | drop | need | accept | choose | next_day
+// A course only ever needs those that come before it.
+type History {
+  office: Office,
+  rng: Rng,
+  courses: List<Text>,
+  jobs: List<Text>,
+  receipts: List<Receipt> = [],
+}
+
+type Event = book | remove_place | hold | drop | need | accept | reprice | choose | next_day
 
 fn History.new(seed: u32) -> History {
   office = Office()
@@ -26,8 +39,8 @@ fn History.new(seed: u32) -> History {
   for n in 0..4 {
     starts = List.filled_by(30, i => day(i - 5)).filter(_ => rng.below(3) > 0)
     needs = courses.filter(_ => rng.below(2) == 0)
-    pace: catalogue.Pace = if rng.below(3) == 0 { :full_time } else { :part_time }
-    fee = catalogue.Money.units(100 + 1000 * n)
+    pace: Pace = if rng.below(3) == 0 { :full_time } else { :part_time }
+    fee = Money.units(100 + 1000 * n)
     courses.push(add_course(office.rita, "Course {n}", fee, 1 + rng.below(5), starts, needs, pace))
   }
 
@@ -37,18 +50,17 @@ fn History.new(seed: u32) -> History {
 
 fn History.plan(self) -> Plan { plan_of(@office.ann, @office.amal) }
 
-// Some of these are refused, as they would be from a screen that's out of date.
 fn History.advance(edit self) {
-  (ann, rita, amal) = (@office.ann, @office.rita, @office.amal)
+  (ann, rita, amal) = (copy @office.ann, copy @office.rita, copy @office.amal)
   (at, other) = (@rng.below(4), @rng.below(4))
-  (course, plan) = (@courses[at], @plan())
-  leg = plan.route.legs.first_where(it => it.id == course)
+  (course, plan) = (copy @courses[at], @plan())
   match if @rng.below(3) == 0 { Event.book } else { Event.all[@rng.below(Event.all.size)] } {
-    :book => if leg?.bookable.get(other % 2) is some(offer) {
-      _ = ann.post_call(Server.bookings.book(amal, course, offer.session.start))
+    :book => if plan.route.legs.first_where(it => it.id == course) is some(leg) {
+      @try_to_book(leg, other % 2, plan.route.today)
     }
-    :remove_place => if leg?.session is some(session) {
-      _ = ann.post_call(Server.bookings.cancel(amal, course, session.start))
+    :remove_place => if @receipts.find_last_where(it => it.course_id == course) is some(last) {
+      removing = Server.bookings.cancel(amal, course, @receipts[last].start)
+      if ann.post_call(removing).status() == 200 { _ = @receipts.remove(last) }
     }
     :hold => @office.hold(course)
     :drop => ann.send(Server.holdings.remove(amal, course))
@@ -56,9 +68,28 @@ fn History.advance(edit self) {
     :accept => if other != at {
       change_course(rita, course, it => it.equivalents = [@courses[other]])
     }
+    :reprice => change_course(rita, course, it => it.fee += 1)
     :choose => ann.send(Server.plans.choose(amal, @jobs[other % 2]))
     :next_day => wait(24h)
   }
+}
+
+// The new place takes over from one that's still to come.
+fn History.try_to_book(edit self, leg: Leg, choice: Int, today: Date) {
+  start = (leg.bookable.get(choice) else return).session.start
+  if @office.ann.post_call(Server.bookings.book(@office.amal, leg.id, start)).status() == 200 {
+    @receipts.retain(it => it.course_id != leg.id or it.start <= today)
+    @receipts.push(Receipt { course_id: leg.id, start, fee: leg.fee })
+  }
+}
+
+// Half of the time, a result is left until later.
+fn History.next_result(edit self) -> DueResult? {
+  if @rng.below(2) == 0 { @plan().due_results.first() } else { none }
+}
+
+fn History.record(edit self, due: DueResult) {
+  @office.ann.send(Server.bookings.record_result(@office.amal, Seen.of(due), @rng.below(2) == 0))
 }
 
 test "a result for something that the client already holds moves no course and loses no place" (
@@ -70,14 +101,39 @@ test "a result for something that the client already holds moves no course and l
     (ann, amal) = (copy history.office.ann, copy history.office.amal)
     for _ in 0..40 {
       history.advance()
-      due = history.plan().due_results.first() else continue
-      if history.rng.below(2) == 0 { continue }
+      due = history.next_result() else continue
       is_held = ann.send(Server.holdings.list(amal)).any(it => it.id == due.course_id)
       before = history.plan().route.legs.map(leg => (leg.id, leg.session, leg.stage))
-      ann.send(Server.bookings.record_result(amal, Seen.of(due), history.rng.below(2) == 0))
+      history.record(due)
       if is_held {
         expect history.plan().route.legs.map(leg => (leg.id, leg.session, leg.stage)) == before
       }
+    }
+  })
+}
+
+test "from a place's first day, every screen counts its fee just once, until it's removed" (
+  seed: u32,
+) {
+  set_time_limit(5m)
+  play(() => {
+    var history = History(seed)
+    (ann, amal) = (copy history.office.ann, copy history.office.amal)
+    for _ in 0..40 {
+      history.advance()
+      if history.next_result() is some(due) { history.record(due) }
+
+      plan = history.plan()
+      unbooked = plan.route.legs.filter(leg => leg.stage is :open)
+      owed = history.receipts.filter(it => {
+        it.start <= plan.route.today or unbooked.all(leg => leg.id != it.course_id)
+      })
+
+      left = 700 - owed.sum(it => it.fee) - unbooked.sum(leg => leg.fee)
+      expect plan.budget_left == left
+      expect ann.send(Server.caseload.list())[0].budget_left == left
+      expect ann.send(Server.plans.prospects(amal)).first_where(it => it.is_chosen)?.budget_left
+        == left
     }
   })
 }
