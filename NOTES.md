@@ -32,9 +32,10 @@ Routes:
 - A route has every course that the client is missing, and no others.
 - No course that's still to be booked clashes with another on the route, a booked place or the client's time away, however long the route.
 - No unbooked course could start sooner, or be given a date, without a clash or moving another. So where nothing would clash, each is at its earliest possible date.
-- What's to spare is the budget less what's been spent, the route's fees and the other booked places, with no course counted twice.
+- What's to spare is the budget less what's been spent, the route's fees and the other booked places, with no session counted twice.
 - Recording a result for something that the client already holds never makes their route ignore a booking.
 - A session's fee is added to what a client has spent at most once.
+- From a place's first day, its fee is counted exactly once, unless the coach removes the place or corrects what's been spent.
 - No change to the catalogue alters the fee, the days or the full-time mark of a place, unless it was booked before bookings kept them.
 - A printed route never has the reason for a time away.
 
@@ -63,7 +64,8 @@ The catalogue:
 - A requirement names the equivalent that meets it, which is the first listed if they hold several. A holding says what it counts as, and a qualification's page shows what it accepts and what it's accepted for.
 - A qualification can't be removed while another accepts it. So to remove the example's English B1 or B2, the researcher first takes B2 off B1's equivalents.
 - Holding a qualification doesn't imply holding its prerequisites. They're left off the route, unless the job or another course needs them.
-- A place on a course that's off the route counts against the budget until it's removed or has its result. The route and the comparison show that sum apart from the route's own fees. If the route plans a booked course afresh, only the route's fee counts.
+- A place on a course that's off the route counts against the budget until it's removed or has its result. The route and the comparison show that sum apart from the route's own fees.
+- If the route ignores a place and plans that course afresh, only the new session is charged until the place's first day. From then on the place counts among the other booked places too, until it has its result or is removed, and its warning says so.
 - Fees fit if what's to spare isn't negative. A route that doesn't fit can still be chosen and booked.
 - A coach can record a booking for any possible date, including a session that's already running. The route then keeps that date, even once it has passed.
 - A booking keeps the fee, the last day and the full-time mark that the catalogue gave it when it was recorded. The route follows it even if its date is no longer listed. The route and the list then warn the coach to check with the provider, up to the day before it starts.
@@ -71,7 +73,7 @@ The catalogue:
 - A booking that was saved before bookings kept their fee and length has the catalogue's, and is followed in the same way. If its qualification is removed, its fee isn't known or counted, and it has no result to record. The client's screen tells the coach to add that fee by hand.
 - A route ignores a booking, and says why, if it would start before its prerequisites end, or the course isn't needed.
 - A booked course's result can be recorded from its last day on, in any order, and even if the route ignores the booking or its qualification has been removed. The booking's fee is added once to what's been spent, whether or not the client passed. The coach can correct that amount.
-- A new booking replaces an ignored one for the same course. But if that one has ended, the coach first has to record its result or remove it.
+- A new booking replaces an ignored one for the same course. But from that one's first day, the coach first has to record its result or remove it.
 - Once a session's result is recorded, that session is never planned or booked for that client again, even on the same day. To correct a wrong result, the coach adds or removes the holding.
 - Whatever a session's result, the courses that need it wait until after its last day, unless the client holds an accepted equivalent. Entering the holding after the result doesn't lift that wait.
 - A result that's recorded while the client already holds that qualification adds its fee, and holds nothing up, either as a prerequisite or as an equivalent.

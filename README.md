@@ -27,7 +27,7 @@ A longer route uses a simpler rule. It works forward through the calendar, and w
 - A date that's offered for booking is marked just when it would clash with time away or a place on another course.
 - The coach is warned of just those places that have no result, and clash with time away or with another such place. That holds even if their occupation has been removed.
 - The finishing date is the last day of whichever course ends last. There's none if a course has no date.
-- The total is the sum of the courses' fees. What's to spare, or over, is exactly the budget less what's been spent, that total, and the fees of the places on courses that are off the route. So if the route ignores a place and plans that course afresh, the ignored place's fee isn't counted until it has its result, even if they've sat it.
+- The total is the sum of the courses' fees. What's to spare, or over, is exactly the budget less what's been spent, that total, and the fees of their other places. Those are the places on courses that are off the route, and any that the route ignores, from its first day on.
 - Each of the client's places is on the route, or is listed beside it. If their occupation has been removed, the coach is still sent each place, and each result that's due.
 
 Choosing which course goes first is only tested. So it isn't proved that a route ends as soon as it could, or that no other order would keep more bookings or give more courses a date.
@@ -38,7 +38,7 @@ Of changes to a client:
 - A booked session's result is accepted from its last day on, and only once, even if the route no longer uses that booking or its qualification has been removed. The coach's screen has to be up to date, and what's been spent within its limit.
 - A result adds the booking's fee to what's been spent, marks the session with its last day, and adds the qualification just if they passed. It leaves their other details, their times away, their occupation and their coach alone.
 - If they already held the qualification, a result adds no last day for any course to wait for. Otherwise it adds just that session's.
-- A new booking keeps the fee, the length and the mark that the catalogue has then, and never replaces one whose result is due.
+- A new booking keeps the fee, the length and the mark that the catalogue has then, and never replaces a place that has begun.
 - Their coach can add a time away just when it doesn't end before it begins, and they have fewer than 50.
 - Booking, cancelling, choosing an occupation, and editing their holdings, their times away or their details each change only that part of the client, who keeps their coach. A handover only changes their coach. So none of those unmarks a session that has its result. A mutation that's added later needs its own claims.
 - Each of those, and recording a result or adding or deleting a client, leaves every other client alone, even the same coach's.
@@ -67,6 +67,7 @@ Earlier versions of the app saved less, so less is promised of what they saved:
 - That a route is the best way to date its courses, or else says that it may not be. src/search.tests compares it with a model that tries every date for every course. The simpler rule's own choices only have a few examples.
 - That listing a local equivalent changes nothing at all in the route of a client who doesn't hold it. src/plans.tests compares their routes with it and without.
 - That a result for something that's already held moves no course and loses no place. src/scenes/histories.tests compares the route before and after, in random histories.
+- That a place's fee is counted exactly once through a whole history of bookings, results and changes. The proofs cover one reply or one change at a time, and src/scenes/histories.tests checks each screen against the coach's receipts.
 - What's named as putting a course off, or as clashing with a date or a place.
 - That a list of 200 clients, each with seven full-time courses of 20 dates, is sent within two seconds. It takes about 0.3 s.
 - All that the page does: drawing the timeline and shading time away, leaving its reasons off the print, writing out the figures, showing the warnings, offering each result that's due, asking before a move, listing the moves, and saying "The fees fit" when the amount to spare isn't negative.

@@ -55,13 +55,13 @@ export mutation book(
     fail calls.invalid("That date for {leg.name} is no longer possible.")
   }
 
-  if results.due(db, saved, today).any(it => it.course_id == course_id) {
+  if saved.bookings.any(it => it.course_id == course_id and it.start <= today) {
     fail calls.invalid(
       "First record the result of their earlier place on {leg.name}, or remove that booking."
     )
   }
 
-  // This replaces any earlier booking, which must have stopped working.
+  // This replaces any earlier booking, which must have stopped working and is still to come.
   saved.bookings.retain(booking => booking.course_id != course_id)
   details = qualifications.find(db, course_id)
   (terms, pace) = (details.terms(), details.pace)

@@ -44,7 +44,9 @@ pub data Booking {
 }
 
 // The day that other courses have to wait for, once this place has its result.
-fn Booking.awaited_day(self) -> Date? { if @was_held { none } else { @ended_on } }
+fn Booking.awaited_day(self) -> Date? {
+  if @was_held { none } else { @ended_on }
+}
 
 // If nothing says how long a place lasts, its first day is all that's known.
 fn Booking.as_sitting(self, listed: Syllabus) -> Sitting {

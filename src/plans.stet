@@ -27,7 +27,14 @@ pub type Reason = not_needed | too_early | no_route
 
 // A booking that the route doesn't follow, which the coach has to take up with its provider. `fee`
 // is none if it isn't known.
-pub data UnusedBooking { key course_id: Text, name: Text, start: Date, fee: Money?, reason: Reason }
+pub data UnusedBooking {
+  key course_id: Text,
+  name: Text,
+  start: Date,
+  has_begun: Bool,
+  fee: Money?,
+  reason: Reason,
+}
 
 pub data Plan {
   occupation: Entry,
@@ -38,7 +45,7 @@ pub data Plan {
   clashes: List<Clash>,
   budget: Money,
   spent: Money,
-  other_fees: Money,  // of their places on courses that are off the route
+  other_fees: Money,  // of their places that the route's fees don't cover
   budget_left: Money,
 }
 
@@ -99,7 +106,7 @@ export query goal(user: User, db: State, now: Now, zone: ServerZone, id: Text) -
   if saved.goal is none { return :undecided }
   (courses, today) = (lookup.courses(db), calendar.today(now, zone))
   if plan_for(db, courses, saved, today) is some(plan) { return :planned(plan) }
-  places = saved.bookings.map(booking => UnusedBooking(db, booking, :no_route))
+  places = saved.bookings.map(booking => UnusedBooking(db, booking, :no_route, today))
   :removed(places, results.due(db, saved, today), clashes_of(db, courses, saved))
 }
 
@@ -137,7 +144,12 @@ pub fn plan_for(db: State, courses: Syllabus, saved: Client, today: Date) -> Pla
   claim if result is some(plan) {
     plan.budget == saved.profile.budget
       and plan.spent == saved.profile.spent
-      and plan.other_fees == promises.other_fees(plan.route.legs.map(leg => leg.id), saved, db)
+      and plan.other_fees == promises.other_fees(
+        plan.route.legs.map(leg => (leg.id, leg.stage is not :open)),
+        saved,
+        db,
+        today,
+      )
       and plan.budget_left
         == plan.budget - plan.spent - plan.route.legs.sum(leg => leg.fee) - plan.other_fees
   }
@@ -148,8 +160,7 @@ pub fn plan_for(db: State, courses: Syllabus, saved: Client, today: Date) -> Pla
     every booking in saved.bookings {
       plan.route.legs.any(leg => {
         leg.id == booking.course_id and (leg.stage is not :open or today < booking.start)
-      })
-        or plan.spent + plan.route.fees + promises.agreed_fee(booking, db) <= plan.budget
+      }) or plan.spent + plan.route.fees + promises.agreed_fee(booking, db) <= plan.budget
     }
   }
 
@@ -165,12 +176,13 @@ pub fn plan_for(db: State, courses: Syllabus, saved: Client, today: Date) -> Pla
     }
   }
 
-  other_fees = fees_off_route(db, saved, shown.legs.map(leg => leg.id))
+  proof promises.same_cover(shown, route, today)
+  other_fees = fees_beside(route, db, saved, today)
   Plan {
     occupation: Entry { id, name: occupation.name },
     requirements: occupation.requirements.filter_map(it => requirement(db, it, learner.held)),
     route: shown,
-    unused_bookings: saved.bookings.filter_map(booking => as_unused(db, booking, route)),
+    unused_bookings: saved.bookings.filter_map(booking => as_unused(db, booking, route, today)),
     due_results: results.due(db, saved, today),
     clashes: clashes_of(db, courses, saved),
     budget: saved.profile.budget,
@@ -212,34 +224,51 @@ fn requirement(db: State, id: Text, held: [Text]) -> Requirement? {
   Requirement { id, name: details.name, cover }
 }
 
-// A course that's on the route is paid for there, even if it's planned afresh.
-fn fees_off_route(db: State, saved: Client, route_ids: [Text]) -> Money {
-  claim result == promises.other_fees(route_ids, saved, db)
+// Until a place begins, it can be swapped for the session that the route has instead.
+fn is_paid_by(route: Route, booking: Booking, today: Date) -> Bool {
+  route.steps.any(step => {
+    step.course.id == booking.course_id and (step.is_booked or today < booking.start)
+  })
+}
+
+fn fees_beside(route: Route, db: State, saved: Client, today: Date) -> Money {
+  claim result == promises.other_fees(
+    route.steps.map(step => (step.course.id, step.is_booked)),
+    saved,
+    db,
+    today,
+  )
   claim every booking in saved.bookings {
-    route_ids.has(booking.course_id) or promises.agreed_fee(booking, db) <= result
+    is_paid_by(route, booking, today) or promises.agreed_fee(booking, db) <= result
   }
 
-  others = saved.bookings.filter(booking => not route_ids.has(booking.course_id))
+  prove every it in saved.bookings {
+    is_paid_by(route, it, today)
+      == promises.covers(route.steps.map(step => (step.course.id, step.is_booked)), it, today)
+  }
+
+  others = saved.bookings.filter(booking => not is_paid_by(route, booking, today))
 
   // The route says if one isn't known.
   others.sum(booking => lookup.terms(db, booking)?.fee else 0)
 }
 
-fn as_unused(db: State, booking: Booking, route: Route) -> UnusedBooking? {
+fn as_unused(db: State, booking: Booking, route: Route, today: Date) -> UnusedBooking? {
   reason: Reason = match route.steps.first_where(step => step.course.id == booking.course_id) {
     none => :not_needed
     some(step) if step.is_booked => return none
     some(_) => :too_early
   }
 
-  UnusedBooking(db, booking, reason)
+  UnusedBooking(db, booking, reason, today)
 }
 
-fn UnusedBooking.new(db: State, booking: Booking, reason: Reason) -> UnusedBooking {
+fn UnusedBooking.new(db: State, booking: Booking, reason: Reason, today: Date) -> UnusedBooking {
   UnusedBooking {
     course_id: booking.course_id,
     name: booking.name,
     start: booking.start,
+    has_begun: booking.start <= today,
     fee: lookup.terms(db, booking)?.fee,
     reason,
   }
@@ -259,11 +288,16 @@ pub data Prospect {
 
 pub Prospect is fields.Fields
 
-spec fn Prospect.sums_up(self, route: Route, saved: Client, db: State) -> Bool {
+spec fn Prospect.sums_up(self, route: Route, saved: Client, db: State, today: Date) -> Bool {
   @course_count == route.steps.size
     and @end == route.end()
     and @fees == route.fees
-    and @other_fees == promises.other_fees(route.steps.map(step => step.course.id), saved, db)
+    and @other_fees == promises.other_fees(
+      route.steps.map(step => (step.course.id, step.is_booked)),
+      saved,
+      db,
+      today,
+    )
     and saved.profile.spent + @fees + @other_fees + @budget_left == saved.profile.budget
 }
 
@@ -291,16 +325,17 @@ export query prospects(
           ),
           client,
           db,
+          calendar.today(now, zone),
         )
     }
   }
 
   saved = access.own_client(db, user, id)
-  courses = lookup.courses(db)
-  learner = saved.as_learner(courses, calendar.today(now, zone))
+  (courses, today) = (lookup.courses(db), calendar.today(now, zone))
+  learner = saved.as_learner(courses, today)
   found = db.occupations.all().to_list().map(((occupation_id, occupation)) => {
     route = planner.plan(courses, occupation.requirements, learner)
-    other_fees = fees_off_route(db, saved, route.steps.map(step => step.course.id))
+    other_fees = fees_beside(route, db, saved, today)
     Prospect {
       id: occupation_id,
       occupation: occupation.name,

@@ -9,7 +9,7 @@ import ./clashes { Clash, Diary, Sitting, clash, clashes_with_time_away }
 import ./client { Booking, Client, has_place }
 import ./itinerary { Itinerary, Leg }
 import ./lookup
-import ./planner { Learner, Step }
+import ./planner { Learner, Route, Step }
 import ./state { State }
 import ./syllabus { Course, Syllabus }
 
@@ -243,9 +243,16 @@ spec fn has_equivalent(saved: Client, id: Text, db: State) -> Bool {
     and any holding in saved.holdings { details.equivalents.has(holding.id) }
 }
 
-// What their places cost, apart from those on the route's courses, whose fees are the route's.
-pub spec fn other_fees(route_ids: [Text], saved: Client, db: State) -> Money {
-  saved.bookings.filter(it => not route_ids.has(it.course_id)).sum(it => agreed_fee(it, db))
+// What their places cost, apart from those that the route's own fees cover. `route` has each
+// course's id, and whether it's booked.
+pub spec fn other_fees(route: [(Text, Bool)], saved: Client, db: State, today: Date) -> Money {
+  saved.bookings.filter(it => not covers(route, it, today)).sum(it => agreed_fee(it, db))
+}
+
+// The route follows this place, or else plans its course afresh before the place has begun.
+pub spec fn covers(route: [(Text, Bool)], place: Booking, today: Date) -> Bool {
+  route.has((place.course_id, true))
+    or (route.has((place.course_id, false)) and today < place.start)
 }
 
 // A fee that nobody knows can't be counted.

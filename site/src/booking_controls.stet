@@ -129,9 +129,11 @@ view RemoveButton(id: Str, course_id: Str, name: Str, start: Date) {
 }
 
 fn problem(booking: UnusedBooking) -> Text {
+  too_early = "would start before its prerequisites end"
   match booking.reason {
     :not_needed => "isn't needed for this route. {cost(booking)}"
-    :too_early => "would start before its prerequisites end"
+    :too_early if booking.has_begun => "{too_early}. {cost(booking)}, and another date can't be booked until it has its result or is removed"
+    :too_early => too_early
     :no_route => "is still booked. {cost(booking)}"
   }
 }

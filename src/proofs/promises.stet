@@ -220,3 +220,19 @@ proof fn same_end(place: Booking, day: Date, db: State, courses: Syllabus) {
     prove place.takes_up(Sitting { course_id, name, pace, session }, courses)
   }
 }
+
+// An itinerary's fees cover just the places that its route's do.
+pub proof fn same_cover(shown: Itinerary, route: Route, today: Date) {
+  require shown.shows(route, today)
+  require every step in route.steps {
+    if step.is_booked { step.session is not none }
+  }
+
+  spec legs = shown.legs.map(leg => (leg.id, leg.stage is not :open))
+  spec steps = route.steps.map(step => (step.course.id, step.is_booked))
+  claim every place: Booking { covers(legs, place, today) == covers(steps, place, today) }
+
+  prove every leg in shown.legs { steps.has((leg.id, leg.stage is not :open)) }
+  prove every step in route.steps { legs.has((step.course.id, step.is_booked)) }
+  prove every it: (Text, Bool) { legs.has(it) == steps.has(it) }
+}
