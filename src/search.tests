@@ -221,15 +221,71 @@ test "a route is the best of all the ways to date it" (seed: u32) {
   }
 }
 
-test "a longer route is the best too, or else says that it may not be" (seed: u32) {
-  set_time_limit(5m)
-  world = crowded_world(seed, 9, 3)
-  (way, best) = (world.planned(), world.best())
-  expect world.all_ways().has(way) and not world.keeps_someone_waiting(way)
-  if world.route().may_not_be_quickest {
-    expect best.count(it => not it.is_booked) > 7
+// Only the unbooked courses that can clash with each other count toward the seven.
+fn World.expect_best_or_in_doubt(self) {
+  (way, best) = (@planned(), @best())
+  expect @all_ways().has(way) and not @keeps_someone_waiting(way)
+  if @route().may_not_be_quickest {
+    var counted = 0
+    for at, course in @courses {
+      if not best[at].is_booked and (course.is_full_time or @is_one_at_a_time) { counted += 1 }
+    }
+
+    expect counted > 7
   } else {
     expect way == best
+  }
+}
+
+test "a longer route is the best too, or else says that it may not be" (seed: u32) {
+  set_time_limit(5m)
+  crowded_world(seed, 9, 3).expect_best_or_in_doubt()
+}
+
+// Seven courses are unbooked and full-time, and each of the others has a place that waits for one.
+// So whether there are more than seven depends on which of those places are ignored.
+fn world_at_the_limit(seed: u32) -> World {
+  var rng = random.new(seed), courses = List<Sketch>()
+  for at in 0..7 {
+    starts: List<Int> = [rng.below(12), 12 + rng.below(30)]
+    courses.push(Sketch { name: "Unbooked {at}", days: 1 + rng.below(5), starts })
+  }
+
+  for at in 0..3 {
+    (first, is_full_time) = (8 + rng.below(12), rng.below(2) == 0)
+    courses.push(Sketch {
+      name: "Booked {at}",
+      days: 1,
+      starts: [30 + rng.below(30)],
+      is_full_time,
+      needs: [rng.below(7)],
+      place: Run { first, last: first, is_full_time },
+    })
+  }
+
+  World { courses }
+}
+
+test "so is one that could keep either a full-time place or a part-time one" (seed: u32) {
+  set_time_limit(5m)
+  world_at_the_limit(seed).expect_best_or_in_doubt()
+}
+
+test "part-time courses that need nothing change no other date, however many there are" (
+  seed: u32,
+) {
+  for size in 2..=12 {
+    world = World { ..crowded_world(seed, size, 6), is_one_at_a_time: false }
+    extras = List.filled_by(20, n => Sketch {
+      name: "Extra {n}",
+      days: 1,
+      starts: [0],
+      is_full_time: false,
+    })
+
+    longer = World { ..world, courses: world.courses + extras }
+    expect longer.planned()[..size] == world.planned()
+    expect longer.route().may_not_be_quickest == world.route().may_not_be_quickest
   }
 }
 

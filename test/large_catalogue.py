@@ -166,6 +166,28 @@ def check_search():
     timed_call("plans/goal", id=client)
     ends = {row["id"]: row["end"] for row in timed_call("plans/prospects", id=client)}
     assert (ends[seven], ends[hundred]) == (week(20, day=6), week(299, day=6))
+    return seven
+
+
+def check_part_time(seven):
+    """Gives the seven rivals 100 part-time courses, most of which move with whichever they need."""
+    sign_in("admin")
+    needs = [[rival] for rival in call("occupations/one", id=seven)["details"]["requirements"]] + [[]]
+    details = {"fee": 10, "length": {"count": 3, "unit": "weeks"}, "start_dates": [week(3 * n) for n in range(20)]}
+    extras = [
+        call("qualifications/add", details=details | {"name": f"Extra {n}", "prerequisites": needs[n % 8]})
+        for n in range(100)
+    ]
+    longer = call("occupations/add", details={"name": "Longer", "requirements": extras})
+    sign_in("cy")
+    for case in call("caseload/list"):
+        call("plans/choose", id=case["id"], occupation_id=longer)
+
+    assert min(timeit.repeat(lambda: call("caseload/list"), number=1, repeat=3)) < 2
+    cases = timed_call("caseload/list")
+    assert [(case["course_count"], case["end"]) for case in cases] == [(107, week(23, day=6))] * 200
+    assert not timed_call("plans/goal", id=cases[0]["id"])["planned"]["route"]["may_not_be_quickest"]
+    timed_call("plans/prospects", id=cases[0]["id"])
 
 
 def check_move(leaver, heir):
@@ -193,6 +215,6 @@ with open(LOG, "w") as log, subprocess.Popen(
         check_places(client, ladder, occupations)
         check_equivalents(client, ladder)
         check_move(ann, bo)
-        check_search()
+        check_part_time(check_search())
     finally:
         server.terminate()
