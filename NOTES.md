@@ -53,7 +53,8 @@ The catalogue:
 - Every booked place takes up its days, even if the route ignores it or it has its result, but never against its own course. One that was saved without its length or its last day has the catalogue's length, or just its first day if its qualification has gone.
 - Of all the ways to date a route, it takes the one that ignores the fewest bookings, then leaves the fewest courses without a date, then ends its last dated course soonest. In a tie, each way's dated courses are listed by start and then by name, and the way that's first where the lists differ wins. Names are compared letter by letter, ignoring case, so "Level 10" is before "Level 2".
 - Only a clash puts a course off. It's never put off just to make the route ignore a booking, even one that's longer than the catalogue's course now is.
-- With more than seven unbooked courses, a route uses the simpler rule in README.md. A course whose booking is ignored counts as unbooked. The route says that it may not be the quickest if that rule had to choose between two courses.
+- With more than seven unbooked courses, a route uses the simpler rule in README.md. A course whose booking is ignored counts as unbooked. A part-time course only counts if the client takes one course at a time.
+- If that rule had to choose between two courses, the route says that it may not be the quickest. Then "No date yet" and "would start before its prerequisites end" also say that not every order was tried, wherever they're shown.
 - Where a clash puts off a course, or leaves it without a date, the route names all that's in the way of the first date that it could otherwise have, given its prerequisites' dates. A time away is named if it has that session's first or last day, or if it adds to more than a tenth being missed.
 - A date that would clash with time away or another place is marked, but can be booked, and that place is followed. Unbooked courses are planned around it.
 - The route and the list warn of a place that clashes with time away or another place, until either is removed or has its result. That goes for a place that's off the route too, and for a client whose occupation has been removed.

@@ -9,9 +9,11 @@ That needs Node 22.15 or later. Open http://127.0.0.1:8081 and sign in. To try i
 If a coach leaves without handing over their clients, an admin disables the account on People, and can then move them all to someone else without seeing them. **An admin who controls a second account could get at clients this way,** by disabling their coach and moving them to that account. Any admin can invite one. Nothing prevents that, but any other admin can see on People who made each move, to whom and when.
 
 ## How a route's dates are chosen
-With up to seven unbooked courses, a route is the best of all the ways to date it, by the order in NOTES.md.
+With up to seven unbooked full-time courses, a route is the best of all the ways to date it, by the order in NOTES.md. It can have any number of part-time ones, which only count toward the seven if the client takes one course at a time.
 
-A longer route uses a simpler rule. It works forward through the calendar, and wherever courses that can't be taken together want the same days, the one that would end soonest goes first, and then the first by name. It does that a second time, but puts first any course that a booked place is waiting for, starting with the earliest place. It keeps the better of the two. If it ever had to choose between courses, the route says that it may not be the quickest.
+A longer route uses a simpler rule. It works forward through the calendar, and wherever courses that can't be taken together want the same days, the one that would end soonest goes first, and then the first by name. It does that a second time, but puts first any course that a booked place is waiting for, starting with the earliest place. It keeps the better of the two. If it ever had to choose between courses, the route says that it may not be the quickest, and that not every order was tried.
+
+A route that ignores a part-time place might keep it by ignoring full-time ones instead, and so go over seven. Those orders are tried too, for a limited number of steps. If they run out, the route is the best that either way found, and has the same caveat.
 
 ## What's proved
 `stet prove` shows this of the route that the server sends a coach, for every saved catalogue and client:
@@ -32,7 +34,7 @@ A longer route uses a simpler rule. It works forward through the calendar, and w
 
 Choosing which course goes first is only tested. So it isn't proved that a route ends as soon as it could, or that no other order would keep more bookings or give more courses a date.
 
-The comparison of occupations and the list of clients leave none out, and give the same number of courses, finishing date and amount to spare as each route does. The list marks just those clients whose occupation has been removed, those whose route has a warning about a provider, and those with a warning of a clash. An occupation's own route is the planner's for someone who holds nothing.
+The comparison of occupations and the list of clients leave none out, and give the same number of courses, finishing date and amount to spare as each route does, and agree with it on whether every order was tried. The list marks just those clients whose occupation has been removed, those whose route has a warning about a provider, and those with a warning of a clash. An occupation's own route is the planner's for someone who holds nothing.
 
 Of changes to a client:
 - A booked session's result is accepted from its last day on, and only once, even if the route no longer uses that booking or its qualification has been removed. The coach's screen has to be up to date, and what's been spent within its limit.
@@ -69,8 +71,8 @@ Earlier versions of the app saved less, so less is promised of what they saved:
 - That a result for something that's already held moves no course and loses no place. src/scenes/histories.tests compares the route before and after, in random histories.
 - That a place's fee is counted exactly once through a whole history of bookings, results and changes. The proofs cover one reply or one change at a time, and src/scenes/histories.tests checks each screen against the coach's receipts.
 - What's named as putting a course off, or as clashing with a date or a place.
-- That a list of 200 clients, each with seven full-time courses of 20 dates, is sent within two seconds. It takes about 0.3 s.
-- All that the page does: drawing the timeline and shading time away, leaving its reasons off the print, writing out the figures, showing the warnings, offering each result that's due, asking before a move, listing the moves, and saying "The fees fit" when the amount to spare isn't negative.
+- That a list of 200 clients, each with seven full-time courses of 20 dates, is sent within two seconds, with 100 part-time courses each or with none. It takes about 0.4 s and 0.1 s.
+- All that the page does: drawing the timeline and shading time away, leaving its reasons off the print, writing out the figures, showing the warnings and the caveats, offering each result that's due, asking before a move, listing the moves, and saying "The fees fit" when the amount to spare isn't negative.
 - Working out today's date in the charity's time zone.
 - The rest of a route and of the lists: which courses each one is said to wait for, the list of requirements and what meets each, what a holding counts as, why a booking is ignored and the fee that's shown beside it, the list's "Check a booking", a client's next course, and the order of the occupations.
 - That a valid change other than a result, a move or a new time away is accepted, which dates can be booked, who can take on a client or be handed one by a coach, and accounts.

@@ -26,6 +26,7 @@ pub data Case {
   next_stage: Stage = :open,
   has_place_in_doubt: Bool = false,
   end: Date? = none,
+  may_not_be_quickest: Bool = false,
   budget_left: Money? = none,
 }
 
@@ -34,6 +35,7 @@ pub Case is fields.Fields
 spec fn Case.sums_up(self, plan: Plan?) -> Bool {
   @course_count == (plan?.route.legs.size else 0)
     and @end == plan?.route.end
+    and @may_not_be_quickest == (plan is some(found) and found.route.may_not_be_quickest)
     and @budget_left == plan?.budget_left
     and @has_place_in_doubt == (plan is some(it) and it.route.legs.any(leg => leg.is_in_doubt))
 }
@@ -92,6 +94,7 @@ fn Case.new(id: Str, saved: Client, chosen: Plan?, has_clash: Bool) -> Case {
     has_unused_booking: not plan.unused_bookings.is_empty(),
     has_place_in_doubt: plan.route.legs.any(leg => leg.is_in_doubt),
     end: plan.route.end,
+    may_not_be_quickest: plan.route.may_not_be_quickest,
     budget_left: plan.budget_left,
   }
 }

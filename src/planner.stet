@@ -33,7 +33,7 @@ pub data Step {
   is_booked: Bool = false,
 }
 
-// `may_not_be_quickest` says that it has too many unbooked courses for every order to be tried.
+// `may_not_be_quickest` says that too many of its courses could clash for every order to be tried.
 pub data Route { steps: List<Step>, fees: Money, may_not_be_quickest: Bool }
 
 // The route's last day. It's none if there's nothing to take, or if some course has no date.

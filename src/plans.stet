@@ -280,6 +280,7 @@ pub data Prospect {
   occupation: Text,
   course_count: Int,
   end: Date?,
+  may_not_be_quickest: Bool,
   fees: Money,
   other_fees: Money,
   budget_left: Money,
@@ -291,6 +292,7 @@ pub Prospect is fields.Fields
 spec fn Prospect.sums_up(self, route: Route, saved: Client, db: State, today: Date) -> Bool {
   @course_count == route.steps.size
     and @end == route.end()
+    and @may_not_be_quickest == route.may_not_be_quickest
     and @fees == route.fees
     and @other_fees == promises.other_fees(
       route.steps.map(step => (step.course.id, step.is_booked)),
@@ -341,6 +343,7 @@ export query prospects(
       occupation: occupation.name,
       course_count: route.steps.size,
       end: route.end(),
+      may_not_be_quickest: route.may_not_be_quickest,
       fees: route.fees,
       other_fees,
       budget_left: saved.budget_left_after(route.fees + other_fees),

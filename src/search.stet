@@ -1,10 +1,14 @@
 // Chooses which course goes first where two can't be taken at once. It only suggests an order:
 // planner.stet dates the courses, and keeps its promises whatever the order is.
 //
-// A day here is a day number, and a course is known by its position.
+// A day here is a day number, and a course is known by its position. A rival is an exclusive course
+// that's unbooked, or whose place is ignored.
 
-// Up to this many unbooked courses have every order tried, which is 5,040 of them at most.
-const max_unbooked = 7
+// Up to this many rivals have every order tried, which is 5,040 of them at most.
+const max_rivals = 7
+
+// How much more work may go into showing that no way with more rivals is better.
+const max_spare_turns = 5_040
 
 // Later than any date.
 const no_day = 1 << 40
@@ -23,33 +27,62 @@ pub data Candidate {
 pub data Choice { starts: List<Int>, may_not_be_quickest: Bool }
 
 pub fn choose(courses: [Candidate]) -> Choice {
-  var best: Way? = none
-  try_every_order(courses, Way(courses), edit best)
+  var search = Search {}
+  search.try_every_order(courses, Way(courses))
 
-  // Any way that was passed over has more unbooked courses, and so ignores more bookings.
-  if best is some(way) {
+  // A way that was passed over may still be better, if it keeps places that the best one ignores.
+  if search.best is not none and search.has_passed_over {
+    search = Search { best: search.best, spare_turns: max_spare_turns }
+    search.try_every_order(courses, Way(courses))
+  }
+
+  if search.best is some(way) and not search.has_passed_over {
     return Choice { starts: way.starts(), may_not_be_quickest: false }
   }
 
   (plain, had_choice) = take_soonest(courses, List.filled(courses.size, no_day))
   (careful, _) = take_soonest(courses, deadlines(courses))
-  way = if careful.beats(plain, courses) { careful } else { plain }
+  var way = if careful.beats(plain, courses) { careful } else { plain }
+  if search.best is some(found) and found.beats(way, courses) { way = found }
   Choice { starts: way.starts(), may_not_be_quickest: had_choice }
 }
 
-// allow(may-not-terminate): Each call dates one more unbooked course, and there are seven at most.
-fn try_every_order(courses: [Candidate], take way: Way, edit best: Way?) {
+// A way with too many rivals is passed over, once there are no spare turns to give it.
+type Search {
+  best: Way? = none,
+  scores: Map<Outlook, Score> = Map(),  // the best with which each outlook has been tried
+  spare_turns: Int = 0,
+  has_passed_over: Bool = false,
+}
+
+// allow(may-not-terminate): Each call dates one of seven rivals, or else uses up a spare turn.
+fn Search.try_every_order(edit self, courses: [Candidate], take way: Way) {
   turns = way.next_turns(courses)
-  if way.unbooked_count > max_unbooked { return }
+
+  // A score only gets worse as more courses are settled.
+  if @best is some(leader) and leader.score() < way.score() { return }
+  if way.rival_count > max_rivals {
+    if @spare_turns == 0 {
+      @has_passed_over = true
+      return
+    }
+
+    @spare_turns -= 1
+  }
+
   if turns.is_empty() {
-    if best is not some(leader) or way.beats(leader, courses) { best = way }
+    if @best is not some(leader) or way.beats(leader, courses) { @best = way }
     return
   }
 
-  for turn in turns {
+  // Turns are tried by start and then by name, so an earlier way also wins a tie with this one.
+  outlook = way.outlook(courses)
+  if @scores.get(outlook) is some(earlier) and earlier <= way.score() { return }
+  @scores[outlook] = way.score()
+  for turn in turns.sorted_by(it => (it.span.first, courses[it.course].name_key[..])) {
     var next = copy way
     next.give(turn)
-    try_every_order(courses, next, edit best)
+    @try_every_order(courses, next)
   }
 }
 
@@ -83,7 +116,8 @@ type Slot = waiting | ready(from: Int) | dated(Span) | undated
 // A way to date the route, which is built from its first exclusive course to its last.
 type Way {
   slots: List<Slot>,
-  unbooked_count: Int,
+  rival_count: Int,
+  ignored_count: Int = 0,
   undated_count: Int = 0,
   last_day: Int = -no_day,
   free_from: Int = -no_day,  // the day after the last exclusive course that has had its turn
@@ -95,7 +129,7 @@ type Turn { course: Int, span: Span }
 fn Way.new(courses: [Candidate]) -> Way {
   Way {
     slots: List.filled(courses.size, Slot.waiting),
-    unbooked_count: courses.count(course => course.place is none),
+    rival_count: courses.count(course => course.is_exclusive and course.place is none),
   }
 }
 
@@ -107,7 +141,11 @@ fn Way.next_turns(edit self, courses: [Candidate]) -> List<Turn> {
       if course.place is some(place) and day <= place.first {
         @date(i, place)
       } else {
-        if course.place is not none { @unbooked_count += 1 }
+        if course.place is not none {
+          @ignored_count += 1
+          if course.is_exclusive { @rival_count += 1 }
+        }
+
         @slots[i] = :ready(day)
       }
     }
@@ -135,15 +173,35 @@ fn Way.next_turns(edit self, courses: [Candidate]) -> List<Turn> {
 // The day after all of these courses have ended. Returns none if one of them isn't settled yet.
 fn Way.day_after(self, needs: [Int]) -> Int? {
   var day = -no_day
-  for needed in needs {
-    match @slots[needed] {
-      :dated(span) => day = max(day, span.last + 1)
-      :undated => day = no_day
-      :waiting | :ready(_) => return none
-    }
-  }
+  for needed in needs { day = max(day, try @slots[needed].day_after()) }
 
   day
+}
+
+// Returns none if it isn't settled yet.
+table Slot.day_after(self) -> Int? {
+  :dated(span) => span.last + 1
+  :undated     => no_day
+  else         => none
+}
+
+// Each course that isn't settled, and a day before which it can't start. That's all that the rest
+// of a way depends on, so two ways with the same outlook can be finished in just the same ways.
+type Outlook = List<(Int, Int)>
+
+fn Way.outlook(self, courses: [Candidate]) -> Outlook {
+  var outlook = Outlook()
+  for i, course in courses {
+    if @slots[i].day_after() is not none { continue }
+
+    // It's a rival or waits for one, so it follows the last to have had its turn.
+    var from = @free_from
+    for needed in course.needs { from = max(from, @slots[needed].day_after() else from) }
+
+    outlook.push((i, from))
+  }
+
+  outlook
 }
 
 fn Way.give(edit self, turn: Turn) {
@@ -162,7 +220,9 @@ fn Slot.start(self) -> Int {
 
 fn Way.starts(self) -> List<Int> { @slots.map(slot => slot.start()) }
 
-fn Way.score(self) -> (Int, Int, Int) { (@unbooked_count, @undated_count, @last_day) }
+type Score = (Int, Int, Int)
+
+fn Way.score(self) -> Score { (@ignored_count, @undated_count, @last_day) }
 
 fn Way.beats(self, other: Way, courses: [Candidate]) -> Bool {
   if @score() != other.score() { return @score() < other.score() }

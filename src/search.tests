@@ -313,6 +313,21 @@ test "a course isn't put off just so that a long place is ignored" {
   expect world.starts() == [0, 1]
 }
 
+test "two orders that end on one day aren't alike if a part-time course ends sooner in one" {
+  world = World {
+    courses: [
+      Sketch { name: "A", days: 1, starts: [0, 1] },
+      Sketch { name: "B", days: 1, starts: [0, 1] },
+      Sketch { name: "C", days: 1, starts: [5] },
+      Sketch { name: "Practice", days: 20, starts: [1, 2], is_full_time: false, needs: [1] },
+      Sketch { name: "Exam", days: 1, starts: [21, 40], needs: [2, 3] },
+      Sketch { name: "English", days: 26, starts: [0], is_full_time: false },
+    ],
+  }
+
+  expect world.starts() == [1, 0, 5, 1, 21, 0]
+}
+
 // Taking Safety first would make the exam miss day 30. The others are there to be counted.
 fn trade_with(other_count: Int, exam_place: Run? = none) -> World {
   var courses: List<Sketch> = [
@@ -322,20 +337,60 @@ fn trade_with(other_count: Int, exam_place: Run? = none) -> World {
   ]
 
   for n in 0..other_count {
-    courses.push(Sketch { name: "Other {n}", days: 1, starts: [n], is_full_time: false })
+    courses.push(Sketch { name: "Other {n}", days: 1, starts: [40 + n] })
   }
 
   World { courses }
 }
 
-test "every order is tried for seven unbooked courses, but not for eight" {
+test "every order is tried for seven unbooked full-time courses, but not for eight" {
   (seven, eight) = (trade_with(4), trade_with(5))
   expect seven.starts()[..3] == [31, 10, 30] and not seven.route().may_not_be_quickest
   expect eight.starts()[..3] == [7, 60, 85] and eight.route().may_not_be_quickest
 
   var one_booked = copy eight
-  one_booked.courses[3].place = eight.courses[3].run(0)
+  one_booked.courses[3].place = eight.courses[3].run(40)
   expect one_booked.starts()[..3] == [31, 10, 30] and not one_booked.route().may_not_be_quickest
+}
+
+test "a part-time course only counts toward the seven for someone who takes one at a time" {
+  var world = trade_with(5)
+  world.courses[3].is_full_time = false
+  expect world.starts()[..3] == [31, 10, 30] and not world.route().may_not_be_quickest
+
+  world.is_one_at_a_time = true
+  expect world.starts()[..3] == [7, 60, 85] and world.route().may_not_be_quickest
+}
+
+// First and Second want the same day. Full-time places wait for one, and part-time for the other.
+fn with_places_at_stake(full_time_count: Int, part_time_count: Int) -> World {
+  var courses = ["First", "Second"].map(name => Sketch { name, days: 1, starts: [0, 50] })
+  starts = List.filled_by(40, n => 51 + n)
+  for n in 0..5 { courses.push(Sketch { name: "Other {n}", days: 1, starts }) }
+
+  for n in 0..full_time_count + part_time_count {
+    is_full_time = n < full_time_count
+    courses.push(Sketch {
+      name: "Place {n}",
+      days: 1,
+      starts,
+      is_full_time,
+      needs: [if is_full_time { 0 } else { 1 }],
+      place: Run { first: 1 + n, last: 1 + n, is_full_time },
+    })
+  }
+
+  World { courses }
+}
+
+test "two part-time places are kept over a full-time one, though that leaves eight to book" {
+  world = with_places_at_stake(1, 2)
+  expect world.starts()[..2] == [50, 0] and not world.route().may_not_be_quickest
+}
+
+test "if that would leave too many orders to try, the route says so" {
+  world = with_places_at_stake(15, 16)
+  expect world.starts()[..2] == [50, 0] and world.route().may_not_be_quickest
 }
 
 test "the simpler rule puts a course first if a place is waiting for it" {

@@ -83,9 +83,16 @@ view BookingMenu(id: Str, course_id: Str, name: Str, start: Date, stage: Stage, 
   </menus.Menu>
 }
 
-pub view UnusedBookingAlert(id: Str, booking: UnusedBooking, due_results: [DueResult]) {
+pub view UnusedBookingAlert(
+  id: Str,
+  booking: UnusedBooking,
+  due_results: [DueResult],
+  may_not_be_quickest: Bool = false,
+) {
   <div class="alert warning row">
-    <p>"The place on {booking.name} from {locale.date(booking.start)} {problem(booking)}."</p>
+    <p>
+      "The place on {booking.name} from {locale.date(booking.start)} {problem(booking, may_not_be_quickest)}."
+    </p>
     if due_results.first_where(it => it.course_id == booking.course_id) is some(due) {
       <div class="end"><ResultMenu id={id} due={due}/></div>
     } else {
@@ -128,8 +135,8 @@ view RemoveButton(id: Str, course_id: Str, name: Str, start: Date) {
   </button>
 }
 
-fn problem(booking: UnusedBooking) -> Text {
-  too_early = "would start before its prerequisites end"
+fn problem(booking: UnusedBooking, may_not_be_quickest: Bool) -> Text {
+  too_early = wording.with_caveat("would start before its prerequisites end", may_not_be_quickest)
   match booking.reason {
     :not_needed => "isn't needed for this route. {cost(booking)}"
     :too_early if booking.has_begun => "{too_early}. {cost(booking)}, and another date can't be booked until it has its result or is removed"

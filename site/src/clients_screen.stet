@@ -79,7 +79,11 @@ view CaseCell(row: Case, field: Str) {
     </div>
     "next_stage" => <CaseStatus row={row}/>
     "end" => if not row.occupation.is_empty() {
-      <Finish course_count={row.course_count} end={row.end}/>
+      <Finish
+        course_count={row.course_count}
+        end={row.end}
+        may_not_be_quickest={row.may_not_be_quickest}
+      />
     }
     else => if row.budget_left is some(left) { <BudgetBadge left={left}/> }
   }

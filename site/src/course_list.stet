@@ -26,7 +26,7 @@ pub view CourseList(route: Itinerary, controls: view(Leg)) {
     </p>
     if route.may_not_be_quickest {
       <p class="alert caveat">
-        "This may not be the quickest route. With more than seven courses to book, not every order is tried."
+        "This may not be the quickest route. With more than seven courses to book that can't be taken together, not every order is tried."
       </p>
     }
   </div>

@@ -37,13 +37,16 @@ pub view BudgetBadge(left: Money) {
 }
 
 // When a route ends.
-pub view Finish(course_count: Int, end: Date?) {
+pub view Finish(course_count: Int, end: Date?, may_not_be_quickest: Bool) {
   if end is some(day) {
     "{locale.date(day)}"
   } else if course_count == 0 {
     <span class="status success">"Qualified now"</span>
   } else {
     <span class="status warning">"No date yet"</span>
+    if may_not_be_quickest {
+      <div><small class="muted">"Not every order was tried"</small></div>
+    }
   }
 }
 

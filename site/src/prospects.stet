@@ -25,7 +25,11 @@ pub view Prospects(id: Str, on.choose) {
       match field {
         "occupation" => <strong>{row.occupation}</strong>
         "course_count" => "{row.course_count}"
-        "end" => <Finish course_count={row.course_count} end={row.end}/>
+        "end" => <Finish
+          course_count={row.course_count}
+          end={row.end}
+          may_not_be_quickest={row.may_not_be_quickest}
+        />
         "fees" => <Fees prospect={row}/>
         "budget_left" => <BudgetBadge left={row.budget_left}/>
         else => <Choice

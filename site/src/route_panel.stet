@@ -11,7 +11,12 @@ import ./wording
 
 pub view RoutePanel(id: Str, plan: Plan) {
   for booking in plan.unused_bookings {
-    <UnusedBookingAlert id={id} booking={booking} due_results={plan.due_results}/>
+    <UnusedBookingAlert
+      id={id}
+      booking={booking}
+      due_results={plan.due_results}
+      may_not_be_quickest={plan.route.may_not_be_quickest}
+    />
   }
   for leg in plan.route.legs if leg.is_in_doubt { <DoubtfulPlaceAlert id={id} leg={leg}/> }
   for clash in plan.clashes { <ClashAlert clash={clash}/> }
@@ -66,6 +71,7 @@ view Figures(plan: Plan) {
 view FinishFigure(route: Itinerary) {
   <Figure label="Finishes" value={route.end.map(day => locale.date(day)) else "No date yet"}>
     if route.end is none {
+      if route.may_not_be_quickest { <dd class="warning">"Not every order was tried"</dd> }
       <dd class="warning">"Ask your researcher for later dates"</dd>
     } else {
       <dd>"after {route.legs.size.with_noun("course", "courses")}"</dd>

@@ -24,7 +24,7 @@ pub view Timeline(route: Itinerary) {
         <div class="name"><span class="step-number">{i + 1}</span><span>{leg.name}</span></div>
         <div class="track">
           <Connectors legs={route.legs} position={i} scale={@scale}/>
-          <Bar leg={leg} scale={@scale}/>
+          <Bar leg={leg} scale={@scale} may_not_be_quickest={route.may_not_be_quickest}/>
         </div>
       </div>
     }
@@ -54,7 +54,7 @@ view Months(scale: Axis) {
   }
 }
 
-view Bar(leg: Leg, scale: Axis) {
+view Bar(leg: Leg, scale: Axis, may_not_be_quickest: Bool) {
   if leg.session is some(session) {
     <div
       class="bar"
@@ -63,7 +63,7 @@ view Bar(leg: Leg, scale: Axis) {
       style.width="{rounded(scale.after(session.end) - scale.before(session.start))}%"
     ></div>
   } else {
-    <div class="undated">"No date yet"</div>
+    <div class="undated">{wording.with_caveat("No date yet", may_not_be_quickest)}</div>
   }
 }
 

@@ -30,6 +30,11 @@ pub fn dates(session: Session) -> Text {
   "{start} – {locale.date(session.end)}"
 }
 
+// Bad news that another order of the courses might have avoided.
+pub fn with_caveat(news: Str, may_not_be_quickest: Bool) -> Text {
+  if may_not_be_quickest { "{news}, but not every order was tried" } else { news }
+}
+
 pub fn obstacles(all: [Obstacle]) -> Text {
   locale.list(all.map(it => match it {
     :time_away(days) => "time away ({dates(days)})"
