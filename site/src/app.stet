@@ -4,7 +4,9 @@ import calls { CallError }
 import icons { Icon }
 import router
 import site
+import widgets/dialog
 import ../../src/account
+import ../../src/bookings
 import ./layout { Layout, Shell }
 import ./account_screen
 import ./client_screen
@@ -18,6 +20,9 @@ import ./qualification_screen
 import ./qualifications_screen
 import ./reset_screens
 import ./sign_in { SignInForm }
+
+// A place may be impossible to get back, so no screen removes one until the coach has said yes.
+claim before Server.bookings.cancel(_, _, _) { dialog.confirm returned true }
 
 // Each screen depends on who is signed in, so none is drawn ahead of time.
 const config = site.Config { render: :in_browser }

@@ -1,7 +1,10 @@
 // A coach is asked before a place is removed. Today is day 0.
+import calls { Seen }
 import test_tabs { BrowserTab, css, role }
 import server/scenarios
 import ../main { play }
+import ../occupations
+import ../sample { change_course }
 import ./attending { day, plan_of }
 import ./office { Office }
 import ./places { add_course }
@@ -51,5 +54,47 @@ test "the button beside a warning asks too, and has nothing to add about a place
     expect office.route() == " | 500.00"
     tab.click("Remove it")
     expect office.route() == " | 700.00"
+  })
+}
+
+// Each way that a place can be shown.
+type Standing = followed | unlisted | not_needed | too_early | no_route
+
+test "wherever it's offered, the question names the place, and warns from its first day on" {
+  standing = each(Standing.all)
+  (start, date) = each((-4, "25 Feb"), (-1, "28 Feb"), (0, "1 Mar"), (1, "2 Mar"))
+  play(() => {
+    (office, wiring, job) = with_place(start)
+    rita = office.rita
+    match standing {
+      :followed => {}
+      :unlisted => change_course(rita, wiring, it => it.start_dates = [])
+      :not_needed => office.hold(wiring)
+      :too_early => {
+        english = add_course(rita, "English", 0, 5, [day(0)])
+        change_course(rita, wiring, it => it.prerequisites = [english])
+      }
+      :no_route => {
+        details = rita.send(Server.occupations.one(job)).details
+        rita.send(Server.occupations.remove(job, Seen.of(details)))
+      }
+    }
+
+    var asked: List<Text> = ["Remove the booking for Wiring from {date} 2027?"]
+    if start <= 0 { asked.push(warning) }
+    tab = office.open_amal()
+    for answer in ["Keep it", "Remove it"] {
+      if tab.is_visible("Remove the booking for Wiring") {
+        tab.click("Remove the booking for Wiring")
+      } else {
+        remove_from_menu(tab)
+      }
+
+      expect question(tab) == asked
+      tab.click(answer)
+    }
+
+    expect not tab.is_visible("Remove the booking for Wiring")
+    expect not tab.is_visible("Booking for Wiring")
   })
 }
