@@ -75,6 +75,7 @@ The catalogue:
 - A route ignores a booking, and says why, if it would start before its prerequisites end, or the course isn't needed.
 - A booked course's result can be recorded from its last day on, in any order, and even if the route ignores the booking or its qualification has been removed. The booking's fee is added once to what's been spent, whether or not the client passed. The coach can correct that amount.
 - A new booking replaces an ignored one for the same course. But from that one's first day, the coach first has to record its result or remove it.
+- "Remove the booking" asks first, wherever it's offered, and names the course and its first day. From that day on, it also says that the fee will stop counting, and that it may not be possible to book it again.
 - Once a session's result is recorded, that session is never planned or booked for that client again, even on the same day. To correct a wrong result, the coach adds or removes the holding.
 - Whatever a session's result, the courses that need it wait until after its last day, unless the client holds an accepted equivalent. Entering the holding after the result doesn't lift that wait.
 - A result that's recorded while the client already holds that qualification adds its fee, and holds nothing up, either as a prerequisite or as an equivalent.

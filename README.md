@@ -45,6 +45,8 @@ Of changes to a client:
 - Booking, cancelling, choosing an occupation, and editing their holdings, their times away or their details each change only that part of the client, who keeps their coach. A handover only changes their coach. So none of those unmarks a session that has its result. A mutation that's added later needs its own claims.
 - Each of those, and recording a result or adding or deleting a client, leaves every other client alone, even the same coach's.
 
+Of the page, it only asks the server to remove a booking after the coach has said yes to a question. What that question says is only tested.
+
 Of an admin's move:
 - It's accepted just when the account is disabled, and the new coach is someone else who is a coach or an admin, has accepted their invitation and isn't disabled. So that doesn't depend on any client.
 - All of that account's clients move, nobody else's do, and only their coach changes.
@@ -72,7 +74,7 @@ Earlier versions of the app saved less, so less is promised of what they saved:
 - That a place's fee is counted exactly once through a whole history of bookings, results and changes. The proofs cover one reply or one change at a time, and src/scenes/histories.tests checks each screen against the coach's receipts.
 - What's named as putting a course off, or as clashing with a date or a place.
 - That a list of 200 clients, each with seven full-time courses of 20 dates, is sent within two seconds, with 100 part-time courses each or with none. It takes about 0.4 s and 0.1 s.
-- All that the page does: drawing the timeline and shading time away, leaving its reasons off the print, writing out the figures, showing the warnings and the caveats, offering each result that's due, asking before a move, listing the moves, and saying "The fees fit" when the amount to spare isn't negative.
+- All else that the page does: drawing the timeline and shading time away, leaving its reasons off the print, writing out the figures, showing the warnings and the caveats, offering each result that's due, asking before a move, listing the moves, and saying "The fees fit" when the amount to spare isn't negative.
 - Working out today's date in the charity's time zone.
 - The rest of a route and of the lists: which courses each one is said to wait for, the list of requirements and what meets each, what a holding counts as, why a booking is ignored and the fee that's shown beside it, the list's "Check a booking", a client's next course, and the order of the occupations.
 - That a valid change other than a result, a move or a new time away is accepted, which dates can be booked, who can take on a client or be handed one by a coach, and accounts.

@@ -31,6 +31,7 @@ test "a booked course stays on its date once it has begun" with scenarios, test_
 
     tab.click("Booking for English")
     tab.click("Remove the booking")
+    tab.click("Remove it")
     expect tab.texts(css(".when"))[0] == "3 May – 30 May 2027"
 
     // A client may already be on a course when their coach hears of it.
@@ -98,6 +99,7 @@ test "a coach is told why the route has stopped using a booking" with scenarios,
     expect tab.is_visible("Check a booking")
     tab.click("Amal")
     tab.click("Remove the booking for Wiring")
+    tab.click("Remove it")
     expect tab.count(css(".alert")) == 0
   })
 }
@@ -254,6 +256,7 @@ test "a new booking doesn't replace one whose result is due" with scenarios, tes
 
     tab.click("Booking for Safety")
     tab.click(role(:menuitem, "Remove the booking"))
+    tab.click("Remove it")
     ann.send(rebooking)
     expect ann.send(Server.clients.profile(id)).spent == 120
   })

@@ -72,14 +72,18 @@ view ResultMenu(id: Str, due: DueResult) {
 
 // `children` are the items that go before the one that removes the booking.
 view BookingMenu(id: Str, course_id: Str, name: Str, start: Date, stage: Stage, children: view()) {
+  action remove() {
+    skip if running
+
+    await remove_if_sure(id, course_id, name, start, stage is :under_way | :ended)
+  }
+
   <menus.Menu aria-label="Booking for {name}" class="ghost small">
     view label() {
       <StageStatus stage={stage}/> <Icon name={icons.chevron_down} class="unprinted"/>
     }
     children()
-    <menus.MenuItem on.click={await Server.bookings.cancel(id, course_id, start)}>
-      "Remove the booking"
-    </menus.MenuItem>
+    <menus.MenuItem on.click={remove()}>"Remove the booking"</menus.MenuItem>
   </menus.Menu>
 }
 
@@ -101,6 +105,7 @@ pub view UnusedBookingAlert(
         course_id={booking.course_id}
         name={booking.name}
         start={booking.start}
+        has_begun={booking.has_begun}
       />
     }
   </div>
@@ -113,7 +118,13 @@ pub view DoubtfulPlaceAlert(id: Str, leg: Leg) {
     <p>
       "The place on {leg.name} from {locale.date(session.start)} is on a date that's no longer listed. Check with the provider."
     </p>
-    <RemoveButton id={id} course_id={leg.id} name={leg.name} start={session.start}/>
+    <RemoveButton
+      id={id}
+      course_id={leg.id}
+      name={leg.name}
+      start={session.start}
+      has_begun={false}
+    />
   </div>
 }
 
@@ -125,14 +136,33 @@ pub view ClashAlert(clash: Clash) {
   </div>
 }
 
-view RemoveButton(id: Str, course_id: Str, name: Str, start: Date) {
+view RemoveButton(id: Str, course_id: Str, name: Str, start: Date, has_begun: Bool) {
   <button
     class="small end unprinted"
     aria-label="Remove the booking for {name}"
-    on.click={await Server.bookings.cancel(id, course_id, start)}
+    on.click={await remove_if_sure(id, course_id, name, start, has_begun)}
   >
     "Remove the booking"
   </button>
+}
+
+fn remove_if_sure(id: Str, course_id: Str, name: Str, start: Date, has_begun: Bool) {
+  question = "Remove the booking for {name} from {locale.date(start)}?"
+  detail = if has_begun {
+    "Its fee will stop counting, and it may not be possible to book it again."
+  } else {
+    ""
+  }
+
+  if await dialog.confirm(
+    question,
+    detail,
+    accept: "Remove it",
+    decline: "Keep it",
+    is_destructive: true,
+  ) {
+    await Server.bookings.cancel(id, course_id, start)
+  }
 }
 
 fn problem(booking: UnusedBooking, may_not_be_quickest: Bool) -> Text {

@@ -177,6 +177,7 @@ test "a place that's off the route keeps its days and its mark" {
 
     tab = scene.open_amal()
     tab.click("Remove the booking for Wiring")
+    tab.click("Remove it")
     expect scene.dates() == "Safety 7-11" and figures(tab).contains("£600 to spare")
   })
 }
@@ -222,6 +223,7 @@ test "a date that would clash is marked, and is followed with a warning if it's 
 
     tab.click("Booking for Safety")
     tab.click(role(:menuitem, "Remove the booking"))
+    tab.click("Remove it")
     expect scene.dates() == "English 0-29, Wiring 10-29, Safety 30-34, Exam 35"
     expect warnings(tab).is_empty() and not first_row_of_list().contains("clashes")
   })
@@ -260,6 +262,7 @@ test "a place that has its result is no longer warned of, but still takes up its
 
     tab.click("Booking for Wiring")
     tab.click(role(:menuitem, "Remove the booking"))
+    tab.click("Remove it")
     tab.click("Mark Wiring as booked")
     expect tab.texts(css(".offer .warning"))
       == ["Clashes with the place on Safety (8 Mar – 12 Mar 2027)"]

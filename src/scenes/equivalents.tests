@@ -135,6 +135,7 @@ test "a place that an equivalent makes needless is paid for until it's removed" 
     ]
 
     tab.click("Remove the booking for B1")
+    tab.click("Remove it")
     expect scene.route() == "Safety 7-11 | 640.00"
   })
 }

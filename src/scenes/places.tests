@@ -140,6 +140,7 @@ test "a place whose date is no longer listed is followed, with a warning" {
     expect first_row_of_list().contains("Check with the provider")
 
     tab.click("Remove the booking for Safety")
+    tab.click("Remove it")
     expect tab.texts(css(".when"))[1] == "10 May – 14 May 2027" and warnings(tab).is_empty()
     expect first_row_of_list().contains("| Under way |")
   })
@@ -205,6 +206,7 @@ test "a place that's off the route counts against the budget until it's removed"
     expect first_row_of_list().ends_with("£100 over")
 
     tab.click("Remove the booking for English")
+    tab.click("Remove it")
     expect figures(tab)
       == "24 Mar 2027 | after 1 course | £300 | £100 to spare | £400 | The fees fit"
     expect first_row_of_list().ends_with("£100 to spare")
@@ -278,6 +280,7 @@ test "a place can be removed while its client has no occupation" {
     tab = scene.open_amal()
     expect table_rows(tab)[0].contains("£100 over")
     tab.click("Remove the booking for English")
+    tab.click("Remove it")
     expect warnings(tab).is_empty() and table_rows(tab)[0].contains("£100 to spare")
   })
 }

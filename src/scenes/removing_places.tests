@@ -1,7 +1,8 @@
 // A coach is asked before a place is removed. Today is day 0.
 import calls { Seen }
 import test_tabs { BrowserTab, css, role }
-import server/scenarios
+import server/scenarios { wait }
+import ../bookings
 import ../main { play }
 import ../occupations
 import ../sample { change_course }
@@ -96,5 +97,20 @@ test "wherever it's offered, the question names the place, and warns from its fi
 
     expect not tab.is_visible("Remove the booking for Wiring")
     expect not tab.is_visible("Booking for Wiring")
+  })
+}
+
+test "a yes never removes a place that was booked while the question was open" {
+  play(() => {
+    (office, wiring, _) = with_place(10)
+    change_course(office.rita, wiring, it => it.start_dates.push(day(20)))
+    tab = office.open_amal()
+    remove_from_menu(tab)
+    office.ann.send(Server.bookings.cancel(office.amal, wiring, day(10)))
+    office.book(wiring, 20)
+    wait(15s)
+    tab.click("Remove it")
+    expect plan_of(office.ann, office.amal).route.legs[0].stage is :booked
+    expect tab.screen().contains("That booking has already been changed.")
   })
 }
