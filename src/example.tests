@@ -1,12 +1,17 @@
+import calls { Seen }
 import test_tabs { css }
-import server/scenarios
+import server/scenarios { TestClient }
 import ./account { joined }
+import ./credentials
 import ./main { play }
 import ./occupations
 import ./people { researcher }
 import ./plans { aiming_for }
 import ./qualifications
+import ./sample { change_course }
 import ./scenes/helpers { figures, pick }
+import ./scenes/office { Office }
+import ./scenes/places { warnings }
 
 test "a researcher can load the example once, and each of its routes has an end"
     with scenarios, test_tabs {
@@ -40,5 +45,64 @@ test "in the example, someone who holds English B2 isn't sent on B1" with scenar
     pick(tab, "Add something they hold", "English B2")
     expect tab.texts(css(".courses a")) == ["Site Safety Card"]
     expect figures(tab).contains("after 1 course | £58.50")
+  })
+}
+
+// ## Loading it again
+
+fn course_named(rita: TestClient, name: Str) -> Text {
+  copy (rita.send(Server.qualifications.list()).first_where(it => it.name == name) else never).id
+}
+
+fn empty_the_catalogue(rita: TestClient) {
+  for job in rita.send(Server.occupations.list()) {
+    rita.send(Server.occupations.remove(job.id, Seen.of(job.details)))
+  }
+
+  courses = rita.send(Server.qualifications.list()).map(it => it.id)
+  for id in courses {
+    change_course(rita, id, it => {
+      it.prerequisites = []
+      it.equivalents = []
+    })
+  }
+
+  for id in courses {
+    details = rita.send(Server.qualifications.one(id)).details
+    rita.send(Server.qualifications.remove(id, Seen.of(details)))
+  }
+
+  for paper in rita.send(Server.credentials.list()) {
+    rita.send(Server.credentials.remove(paper.id, Seen.of(paper.details)))
+  }
+}
+
+test "loading the example again gives a client nothing back" with scenarios, test_tabs {
+  play(() => {
+    office = Office()
+    rita = office.rita
+    rita.send(Server.example.load())
+    change_course(rita, course_named(rita, "First Aid at Work"), it => it.name = "Forklift")
+    tab = office.open_amal()
+    ielts = "IELTS, band 6.5 or above (International)"
+    for name in ["Forklift", ielts] { pick(tab, "Add something they hold", name) }
+    tab.click("Choose Care worker")
+    office.book(course_named(rita, "Safeguarding"), 14)
+
+    empty_the_catalogue(rita)
+    rita.send(Server.example.load())
+    tab.reload()
+    expect tab.is_visible("The occupation that you chose is no longer in the catalogue.")
+    expect tab.texts(css(".holding"))
+      == ["Forklift", ielts].map(it => "{it} No longer in the catalogue, so it counts for nothing")
+
+    tab.click("Choose Care worker")
+    expect tab.texts(css(".courses a"))
+      == ["English B1", "First Aid at Work", "Safeguarding", "Care Certificate"]
+    expect tab.texts(css(".controls button[aria-label]")) == List.filled(4, "Mark as booked")
+    expect figures(tab).ends_with("£420 | £235 to spare | £45 | £700 | The fees fit")
+    expect warnings(tab) == [
+      "The place on Safeguarding from 15 Mar 2027 isn't needed for this route. Its fee of £45 still counts against the budget.",
+    ]
   })
 }
