@@ -9,9 +9,10 @@ import ./people { researcher }
 import ./plans { aiming_for }
 import ./qualifications
 import ./sample { change_course }
+import ./scenes/attending { add_job }
 import ./scenes/helpers { figures, pick }
 import ./scenes/office { Office }
-import ./scenes/places { warnings }
+import ./scenes/places { add_course, warnings }
 
 test "a researcher can load the example once, and each of its routes has an end"
     with scenarios, test_tabs {
@@ -104,5 +105,47 @@ test "loading the example again gives a client nothing back" with scenarios, tes
     expect warnings(tab) == [
       "The place on Safeguarding from 15 Mar 2027 isn't needed for this route. Its fee of £45 still counts against the budget.",
     ]
+  })
+}
+
+// Earlier versions gave the example's entries these ids, so a client may still refer to them.
+const earlier_ids = """
+  ielts preliminary electrical_syria electrical_ukraine nursing_eritrea nursing_iran teaching
+  accounting red_crescent english_b1 english_b2 installation wiring inspection site_safety first_aid
+  safeguarding care classroom bookkeeping payroll electrician labourer carer assistant clerk
+  """
+
+fn listed_ids(rita: TestClient) -> List<Text> {
+  rita.send(Server.credentials.list()).map(it => it.id)
+    + rita.send(Server.qualifications.list()).map(it => it.id)
+    + rita.send(Server.occupations.list()).map(it => it.id)
+}
+
+type Addition = example | credential | qualification | occupation
+
+// A client knows an entry only by its id. Each one here has the same name as the last of its kind.
+test "a new entry never has the id of one that was removed, however it's added" with scenarios {
+  additions = [each(Addition.all), each(Addition.all)]
+  play(() => {
+    rita = researcher()
+    var used = Set.of(earlier_ids.words().list().map(id => Text(id)))
+    for addition in additions {
+      match addition {
+        :example => rita.send(Server.example.load())
+        :credential =>
+          _ = rita.send(Server.credentials.add(Credential { name: "Any", origin: "Any" }))
+        :qualification => _ = add_course(rita, "Any", 0, 1, [])
+        :occupation => _ = add_job(rita, "Any", [])
+      }
+
+      ids = listed_ids(rita)
+      expect ids.size == if addition is :example { 26 } else { 1 }
+      for id in ids {
+        expect not used.has(id)
+        _ = used.add(id)
+      }
+
+      empty_the_catalogue(rita)
+    }
   })
 }
