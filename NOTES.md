@@ -43,6 +43,7 @@ The catalogue:
 - No qualification is its own prerequisite, however long the chain.
 - No qualification is its own equivalent.
 - Nothing in the catalogue refers to an entry that has been removed.
+- A new entry is never taken for one that was removed.
 
 ## Other rules
 - A course's length is in calendar days or weeks, and counts its first and last days. The next course can start on the day after.
@@ -86,7 +87,7 @@ The catalogue:
 - A coach who becomes a researcher keeps their clients until they hand them over.
 - An admin moves a disabled account's clients from People, and confirms first. It's offered for every disabled account, whatever its role, and can't be to that admin.
 - People lists every such move for good, with who made it, to whom and when, even if there were no clients. Enabling the account again doesn't bring them back.
-- The example catalogue can only be loaded into an empty one. Its entries are removed one at a time, like any others. In it, English B1 accepts English B2.
+- The example catalogue can only be loaded into an empty one. Its entries are removed one at a time, like any others, and loading it again gives no client a holding, an occupation, a place or a result back. In it, English B1 accepts English B2.
 - A deleted client's details can stay in the server's files for about a day, and in backups for as long as those are kept.
 - A printed route leaves out the client's contact details and the coach's notes.
 - An amount is in pounds, from 0 to 1,000,000, a date is from 2000 to 2099, and a course lasts from 1 to 999 days or weeks.

@@ -66,12 +66,14 @@ Earlier versions of the app saved less, so less is promised of what they saved:
 - A booking that didn't keep its fee and length, or its full-time mark, has whatever the catalogue now says. If its qualification is removed, one with no mark is part-time, and one with no fee costs nothing, has no result and takes up only its first day.
 - A result that didn't keep its session's last day only holds up later courses while its pass is still held.
 - A result that didn't keep whether its qualification was already held counts as if it wasn't. So courses still wait for its last day, and a place that the route ignored because of it stays ignored.
+- If an earlier version loaded the example a second time, a client keeps whatever that gave them back, until their coach removes it.
 
 ## What's only tested
 - That a route is the best way to date its courses, or else says that it may not be. src/search.tests compares it with a model that tries every date for every course. The simpler rule's own choices only have a few examples.
 - That listing a local equivalent changes nothing at all in the route of a client who doesn't hold it. src/plans.tests compares their routes with it and without.
 - That a result for something that's already held moves no course and loses no place. src/scenes/histories.tests compares the route before and after, in random histories.
 - That a place's fee is counted exactly once through a whole history of bookings, results and changes. The proofs cover one reply or one change at a time, and src/scenes/histories.tests checks each screen against the coach's receipts.
+- That a new entry of the catalogue is never taken for one that was removed, even from an example that an earlier version loaded.
 - What's named as putting a course off, or as clashing with a date or a place.
 - That a list of 200 clients, each with seven full-time courses of 20 dates, is sent within two seconds, with 100 part-time courses each or with none. It takes about 0.4 s and 0.1 s.
 - All else that the page does: drawing the timeline and shading time away, leaving its reasons off the print, writing out the figures, showing the warnings and the caveats, offering each result that's due, asking before a move, listing the moves, and saying "The fees fit" when the amount to spare isn't negative.

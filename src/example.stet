@@ -7,7 +7,7 @@ import ./calendar
 import ./catalogue { Amount, Credential, Kind, Length, Occupation, Qualification }
 import ./state { State }
 
-// Each table's cases are the entries' ids. A list of ids has spaces between them.
+// An entry refers to others by their cases' names, with spaces between them.
 table Paper          | title: Str                         | origin: Str {
   ielts              | "IELTS, band 6.5 or above"         | "International"
   preliminary        | "Cambridge B1 Preliminary"         | "International"
@@ -77,22 +77,32 @@ export mutation load(edit db: State, edit tx: Tx, zone: ServerZone) {
     fail calls.invalid("The example can only be loaded into an empty catalogue.")
   }
 
+  // A client may still refer to an example that was removed, so each load has its own ids. They're
+  // made in the order of the names, which then settles any tie in a list.
+  names = Paper.all.map(it => it.name) + Course.all.map(it => it.name) + Job.all.map(it => it.name)
+  var ids = Map<Text, Text>()
+  for name in names.sorted() { ids[name] = tx.new_id() }
+
   for paper in Paper.all {
-    db.credentials.put(paper.name, Credential { name: paper.title, origin: paper.origin })
+    db.credentials.insert(ids[paper.name], Credential { name: paper.title, origin: paper.origin })
   }
 
   monday = calendar.today(tx.now, zone).monday()
   for course in Course.all {
-    db.qualifications.put(course.name, course.qualification(monday))
+    db.qualifications.insert(ids[course.name], course.qualification(monday, ids))
   }
 
   for job in Job.all {
-    requirements = ids(job.requirements)
-    db.occupations.put(job.name, Occupation { name: job.title, sector: job.sector, requirements })
+    requirements = ids_of(job.requirements, ids)
+    db.occupations.insert(ids[job.name], Occupation {
+      name: job.title,
+      sector: job.sector,
+      requirements,
+    })
   }
 }
 
-fn Course.qualification(self, monday: Date) -> Qualification {
+fn Course.qualification(self, monday: Date, ids: Map<Text, Text>) -> Qualification {
   weeks = List.filled_by(8, run => @first + run * @gap)
   Qualification {
     name: @title,
@@ -106,12 +116,12 @@ fn Course.qualification(self, monday: Date) -> Qualification {
     },
     pace: if self is :english_b1 | :english_b2 { :part_time } else { :full_time },
     start_dates: weeks.filter_map(week => catalogue.Day.of(try monday.plus_days(week * 7))),
-    prerequisites: ids(@prerequisites()),
-    equivalents: ids(@equivalents()),
+    prerequisites: ids_of(@prerequisites(), ids),
+    equivalents: ids_of(@equivalents(), ids),
     notes: "This is an invented example. Don't advise anyone from it.",
   }
 }
 
-fn ids(list: Str) -> List<Text> {
-  if list.is_empty() { [] } else { list.split(' ').list().map(id => Text(id)) }
+fn ids_of(names: Str, ids: Map<Text, Text>) -> List<Text> {
+  names.words().list().map(name => ids[name])
 }

@@ -2,11 +2,11 @@ import calls { Seen }
 import test_tabs { css }
 import server/scenarios { TestClient }
 import ./account { joined }
+import ./clients { add_amal }
 import ./credentials
 import ./main { play }
 import ./occupations
 import ./people { researcher }
-import ./plans { aiming_for }
 import ./qualifications
 import ./sample { change_course }
 import ./scenes/attending { add_job }
@@ -40,7 +40,8 @@ test "in the example, someone who holds English B2 isn't sent on B1" with scenar
   play(() => {
     researcher().send(Server.example.load())
     ann = joined("ann")
-    tab = ann.open_tab("/clients/{aiming_for(ann, "labourer")}")
+    tab = ann.open_tab("/clients/{add_amal(ann)}")
+    tab.click("Choose Site labourer")
     expect figures(tab).contains("after 2 courses | £298.50")
 
     pick(tab, "Add something they hold", "English B2")
