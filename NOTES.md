@@ -78,8 +78,8 @@ The catalogue:
 - A new booking replaces an ignored one for the same course. But from that one's first day, the coach first has to record its result or remove it.
 - "Remove the booking" asks first, wherever it's offered, and names the course and its first day. From that day on, it also says that the fee will stop counting, and that it may not be possible to book it again.
 - Once a session's result is recorded, that session is never planned or booked for that client again, even on the same day. To correct a wrong result, the coach adds or removes the holding.
-- Whatever a session's result, the courses that need it wait until after its last day, unless the client holds an accepted equivalent. Entering the holding after the result doesn't lift that wait.
 - A result that's recorded while the client already holds that qualification adds its fee, and holds nothing up, either as a prerequisite or as an equivalent.
+- Whatever any other session's result, the courses that need it wait until after its last day, unless the client holds an accepted equivalent. Entering the holding after the result doesn't lift that wait.
 - If they took the course for that equivalent, it stands in from the day after its last day. If they also hold the prerequisite itself, or have a place on it, whichever ends first counts.
 - No two qualifications or occupations have the same name, and no two credentials have the same name and origin. Case doesn't count.
 - A researcher can remove an entry that only clients refer to, since a refusal would reveal them. A removed holding then counts for nothing, a removed occupation has to be chosen afresh, and the client's screen says so. If it's their occupation, the list says so too, and has no budget figure. Their screen still shows their places, which the coach can remove or record the results of.

@@ -111,6 +111,7 @@ pub view UnusedBookingAlert(
   </div>
 }
 
+// A place is only in doubt before its first day.
 pub view DoubtfulPlaceAlert(id: Str, leg: Leg) {
   session = leg.session else return
 
