@@ -4,16 +4,16 @@ A charity's planner for getting refugees back into their trades. A researcher ke
 
     ADMIN_EMAIL=you@example.com ADMIN_PASSWORD=choose-one stet run --watch
 
-That needs Node 22.15 or later. Open http://127.0.0.1:8081 and sign in. To try it out, load the example catalogue from Occupations, and then add a client. Invite coaches and researchers from People, and `stet run` prints their mail. [NOTES.md](NOTES.md) has the rules and the open questions.
+That needs Node 22.15 or later. Open http://127.0.0.1:8081 and sign in. To try it out, load the example catalogue from Occupations, and then add a client. Invite coaches and researchers from People, and `stet run` prints their mail. [NOTES.md](NOTES.md) has the rules.
 
-If a coach leaves without handing over their clients, an admin disables the account on People, and can then move them all to someone else without seeing them. **An admin who controls a second account could get at clients this way,** by disabling their coach and moving them to that account. Any admin can invite one. Nothing prevents that, but any other admin can see on People who made each move, to whom and when.
-
-## How a route's dates are chosen
-With up to seven unbooked full-time courses, a route is the best of all the ways to date it, by the order in NOTES.md. It can have any number of part-time ones, which only count toward the seven if the client takes one course at a time.
-
-A longer route uses a simpler rule. It works forward through the calendar, and wherever courses that can't be taken together want the same days, the one that would end soonest goes first, and then the first by name. It does that a second time, but puts first any course that a booked place is waiting for, starting with the earliest place. It keeps the better of the two. If it ever had to choose between courses, the route says that it may not be the quickest, and that not every order was tried.
-
-A route that ignores a part-time place might keep it by ignoring full-time ones instead, and so go over seven. Those orders are tried too, for a limited number of steps. If they run out, the route is the best that either way found, and has the same caveat.
+## Limits
+- A place doesn't keep its provider, so the route shows whichever one the catalogue now names. Nor does it say when its fee or its length differs from the catalogue's.
+- Booking a date that has no warning can still cost another place, by putting off a course that the other place needs. The route only says so once the booking is recorded.
+- Removing a qualification cancels every client's pass in it for good, even if it's listed again under the same name.
+- A route with more than seven full-time courses to book may not be the quickest, and says when that's so. Part-time courses count too for a client who takes one course at a time.
+- A sign-in lasts 30 days, even if the browser is closed, so sign out of a shared computer.
+- **An admin with a second account can get at clients.** When a coach leaves, an admin can disable their account and move their clients to someone else, unseen. Any admin can invite a second account and move them to that. Nothing prevents it, but People shows every admin who made each move, to whom and when.
+- Less is promised of what earlier versions saved. An old booking may follow the catalogue's fee and length, and an old result may hold up a course that a new one wouldn't. NOTES.md has the details.
 
 ## What's proved
 `stet prove` shows this of the route that the server sends a coach, for every saved catalogue and client:
@@ -61,12 +61,6 @@ And of the whole server:
 - The check for circles always ends, and only refuses a catalogue whose prerequisites do go round in one.
 
 The proofs stop at what a query returns and what a mutation saves. They trust Stet's store and sign-in, and say nothing of a call that panics, or of how long a reply takes. If a saved client had two bookings for one course, which no mutation makes, their route would follow just one, and both would count if that course were off it.
-
-Earlier versions of the app saved less, so less is promised of what they saved:
-- A booking that didn't keep its fee and length, or its full-time mark, has whatever the catalogue now says. If its qualification is removed, one with no mark is part-time, and one with no fee costs nothing, has no result and takes up only its first day.
-- A result that didn't keep its session's last day only holds up later courses while its pass is still held.
-- A result that didn't keep whether its qualification was already held counts as if it wasn't. So courses still wait for its last day, and a place that the route ignored because of it stays ignored.
-- If an earlier version loaded the example a second time, a client keeps whatever that gave them back, until their coach removes it.
 
 ## What's only tested
 - That a route is the best way to date its courses, or else says that it may not be. src/search.tests compares it with a model that tries every date for every course. The simpler rule's own choices only have a few examples.
