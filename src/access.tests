@@ -15,9 +15,10 @@ import ./main { play }
 import ./people { id_of, invited }
 import ./plans { aiming_for }
 import ./results { DueResult }
-import ./sample { Sample, day }
+import ./sample { Sample }
 import ./qualifications
 import ./occupations
+import ./support/days { date }
 import ./times_away
 
 // This fails if a user can see or change what's another's, or use what isn't for their role. It
@@ -71,7 +72,7 @@ test "nobody else can tell that a coach has a client" with scenarios {
       ann.send(Server.holdings.add(id, spare))
       add_surgery(ann, id)
       ann.send(Server.plans.choose(id, sample.electrician))
-      ann.send(Server.bookings.book(id, sample.english, day(3, 8)))
+      ann.send(Server.bookings.book(id, sample.english, date(3, 8)))
       ann.send(Server.bookings.record_result(id, book_today(ann, id, sample.safety), true))
       ann.send(Server.bookings.record_result(id, book_today(ann, id, sample.exam), false))
       added
@@ -108,7 +109,7 @@ test "an admin who moves a disabled account's clients can't tell whether there w
     // Bo counts as the secret's owner, since it ends up with him.
     _ = worlds.secretly(owner: bo, outsiders: [admin], () => {
       id = aiming_for(ann, sample.labourer)
-      ann.send(Server.bookings.book(id, sample.english, day(3, 8)))
+      ann.send(Server.bookings.book(id, sample.english, date(3, 8)))
       ann.post_call(Server.clients.add(amal))
     })
 
@@ -151,13 +152,13 @@ test "a former coach can't tell what became of a client whom they handed over" w
       ann.post_call(Server.holdings.add(id, sample.safety)),
       ann.post_call(Server.holdings.remove(id, sample.safety)),
       ann.post_call(Server.times_away.list(id)),
-      ann.post_call(Server.times_away.add(id, day(3, 1), day(3, 2), "")),
+      ann.post_call(Server.times_away.add(id, date(3, 1), date(3, 2), "")),
       ann.post_call(Server.times_away.remove(id, surgery)),
       ann.post_call(Server.plans.goal(id)),
       ann.post_call(Server.plans.prospects(id)),
       ann.post_call(Server.plans.choose(id, sample.electrician)),
-      ann.post_call(Server.bookings.book(id, sample.exam, day(3, 1))),
-      ann.post_call(Server.bookings.cancel(id, sample.safety, day(3, 1))),
+      ann.post_call(Server.bookings.book(id, sample.exam, date(3, 1))),
+      ann.post_call(Server.bookings.cancel(id, sample.safety, date(3, 1))),
       ann.post_call(Server.bookings.record_result(id, leg, true)),
       ann.post_call(Server.handover.hand_over(id, ann_id)),
     ]
@@ -182,7 +183,7 @@ fn sample_with_results_today() -> Sample {
     sample.change(id, it => {
       it.length.count = 1
       it.prerequisites = []
-      it.start_dates.push(day(3, 1))
+      it.start_dates.push(date(3, 1))
     })
   }
 
@@ -191,7 +192,7 @@ fn sample_with_results_today() -> Sample {
 
 // Returns the course as the coach then sees it.
 fn book_today(coach: TestClient, id: Str, course_id: Str) -> Seen<DueResult> {
-  coach.send(Server.bookings.book(id, course_id, day(3, 1)))
+  coach.send(Server.bookings.book(id, course_id, date(3, 1)))
   :planned(plan) = coach.send(Server.plans.goal(id)) else panic("they have no route")
   result_of(
     plan.route.legs.first_where(leg => leg.id == course_id) else panic("it was just booked")
@@ -228,14 +229,14 @@ fn add_course(researcher: TestClient) -> Text {
     name,
     fee: 10,
     length,
-    start_dates: [day(3, 1)],
+    start_dates: [date(3, 1)],
   }))
 }
 
 // Takes a client through each step of a route, so that the test has a working call to copy. The
 // test may have edited the catalogue by now, so this adds entries of its own.
 fn set_up_client(coach: TestClient, researcher: TestClient, name: Str) {
-  (held, course, today) = (add_course(researcher), add_course(researcher), day(3, 1))
+  (held, course, today) = (add_course(researcher), add_course(researcher), date(3, 1))
   title = "Job {"I".repeat(researcher.send(Server.occupations.list()).size)}"
   job = researcher.send(Server.occupations.add(Occupation { name: title, requirements: [course] }))
   id = coach.send(Server.clients.add(Profile { name: "Client of {name}", budget: 100 }))

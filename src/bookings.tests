@@ -9,9 +9,10 @@ import ./clients
 import ./main { play }
 import ./occupations
 import ./plans { aiming_for }
-import ./sample { Sample, day }
+import ./sample { Sample }
 import ./scenes/helpers { figures, pick, table_rows }
 import ./holdings
+import ./support/days { date }
 
 fn book_on_page(tab: BrowserTab, course: Str, dates: Str) {
   tab.click("Mark {course} as booked")
@@ -22,7 +23,7 @@ test "a booked course stays on its date once it has begun" with scenarios, test_
   play(() => {
     (sample, ann) = (Sample(), joined("ann"))
     id = aiming_for(ann, sample.electrician)
-    ann.send(Server.bookings.book(id, sample.english, day(3, 8)))
+    ann.send(Server.bookings.book(id, sample.english, date(3, 8)))
     wait(24h * 7)
     expect first_leg(ann, id).stage is :under_way
     wait(24h * 3)
@@ -48,17 +49,17 @@ test "only a date that works can be booked" with scenarios, test_tabs {
     tab.click("Mark Safety as booked")
     expect tab.texts(role(:menuitem)) == ["12 Apr – 13 Apr 2027"]
 
-    sample.change(sample.english, it => it.start_dates.push(day(2, 1)))  // It ended yesterday.
+    sample.change(sample.english, it => it.start_dates.push(date(2, 1)))  // It ended yesterday.
     for (course, start) in [
-      (sample.safety, day(4, 4)),
-      (sample.safety, day(4, 13)),
-      (sample.english, day(2, 1)),
+      (sample.safety, date(4, 4)),
+      (sample.safety, date(4, 13)),
+      (sample.english, date(2, 1)),
     ] {
       expect ann.send(Server.bookings.book(id, course, start)) fails e
         and e.message.contains("no longer possible")
     }
 
-    expect ann.send(Server.bookings.book(id, sample.wiring, day(4, 5))) fails e
+    expect ann.send(Server.bookings.book(id, sample.wiring, date(4, 5))) fails e
       and e.message == "That course is no longer on their route."
   })
 }
@@ -67,10 +68,10 @@ test "a screen that's out of date can't move or remove a newer booking" with sce
   play(() => {
     (sample, ann) = (Sample(), joined("ann"))
     id = aiming_for(ann, sample.labourer)
-    ann.send(Server.bookings.book(id, sample.english, day(5, 3)))
-    expect ann.send(Server.bookings.book(id, sample.english, day(3, 8))) fails e
+    ann.send(Server.bookings.book(id, sample.english, date(5, 3)))
+    expect ann.send(Server.bookings.book(id, sample.english, date(3, 8))) fails e
       and e.message == "English is already booked."
-    expect ann.send(Server.bookings.cancel(id, sample.english, day(3, 8))) fails e
+    expect ann.send(Server.bookings.cancel(id, sample.english, date(3, 8))) fails e
       and e.message == "That booking has already been changed."
   })
 }
@@ -89,7 +90,7 @@ test "a coach is told why the route has stopped using a booking" with scenarios,
     )
     expect tab.texts(css(".when"))[..2] == ["3 May – 30 May 2027", "7 Jun – 27 Jun 2027"]
 
-    sample.change(sample.wiring, it => it.start_dates = [day(6, 7)])
+    sample.change(sample.wiring, it => it.start_dates = [date(6, 7)])
     wait(15s)
     expect tab.texts(css(".alert p"))
       == ["The place on Wiring from 5 Apr 2027 would start before its prerequisites end."]
@@ -121,7 +122,7 @@ pub fn result_of(leg: Leg) -> Seen<DueResult> {
 fn at_end_of_english() -> (TestClient, Text) {
   (sample, ann) = (Sample(), joined("ann"))
   id = aiming_for(ann, sample.labourer)
-  ann.send(Server.bookings.book(id, sample.english, day(3, 8)))
+  ann.send(Server.bookings.book(id, sample.english, date(3, 8)))
   wait(24h * 33)
   too_soon = Server.bookings.record_result(id, result_of(first_leg(signed_in("ann"), id)), true)
   expect signed_in("ann").send(too_soon) fails e and e.message.contains("from its last day on")
@@ -182,7 +183,7 @@ test "a course still waits for its prerequisite's last day once that result is c
 test "a one-day course can't be planned or charged again on the day of its result" with scenarios {
   has_passed = each(true, false)
   play(() => {
-    (sample, ann, today) = (Sample(), joined("ann"), day(3, 1))
+    (sample, ann, today) = (Sample(), joined("ann"), date(3, 1))
     sample.change(sample.safety, it => it.length.count = 1)
     id = aiming_for(ann, sample.labourer)
     ann.send(Server.holdings.add(id, sample.ielts))
@@ -194,7 +195,7 @@ test "a one-day course can't be planned or charged again on the day of its resul
     // This is how a coach takes back a pass that they recorded by mistake.
     if has_passed { ann.send(Server.holdings.remove(id, sample.safety)) }
 
-    expect first_leg(ann, id).session?.start == day(4, 4)
+    expect first_leg(ann, id).session?.start == date(4, 4)
     expect ann.send(booking) fails e and e.message == "That date for Safety is no longer possible."
     expect ann.send(recording) fails e
       and e.message == "A booked course's result can be recorded once, from its last day on."
@@ -207,8 +208,8 @@ test "the list shows a result that's due, even behind a longer course" with scen
     (sample, ann) = (Sample(), joined("ann"))
     id = aiming_for(ann, sample.electrician)
     ann.send(Server.holdings.add(id, sample.ielts))
-    ann.send(Server.bookings.book(id, sample.wiring, day(4, 5)))
-    ann.send(Server.bookings.book(id, sample.safety, day(4, 12)))
+    ann.send(Server.bookings.book(id, sample.wiring, date(4, 5)))
+    ann.send(Server.bookings.book(id, sample.safety, date(4, 12)))
     wait(24h * 45)  // until 15 April
     expect table_rows(signed_in("ann").open_tab("/clients"))[0]
       .contains("Safety 12 Apr 2027 | Result due")
@@ -219,9 +220,9 @@ test "the list shows a result that's due, even behind a longer course" with scen
 fn after_english_and_safety() -> (Sample, TestClient, Text) {
   (sample, ann) = (Sample(), joined("ann"))
   id = aiming_for(ann, sample.labourer)
-  sample.change(sample.safety, it => it.start_dates.push(day(6, 7)))
-  ann.send(Server.bookings.book(id, sample.english, day(3, 8)))
-  ann.send(Server.bookings.book(id, sample.safety, day(4, 12)))
+  sample.change(sample.safety, it => it.start_dates.push(date(6, 7)))
+  ann.send(Server.bookings.book(id, sample.english, date(3, 8)))
+  ann.send(Server.bookings.book(id, sample.safety, date(4, 12)))
   wait(24h * 44)  // until 14 April
   (sample, signed_in("ann"), id)
 }
@@ -249,7 +250,7 @@ test "a new booking doesn't replace one whose result is due" with scenarios, tes
     (sample, ann, id) = after_english_and_safety()
     tab = ann.open_tab("/clients/{id}")
     record_on_page(tab, "English", false)
-    rebooking = Server.bookings.book(id, sample.safety, day(6, 7))
+    rebooking = Server.bookings.book(id, sample.safety, date(6, 7))
     expect ann.send(rebooking) fails e
       and e.message
         == "First record the result of their earlier place on Safety, or remove that booking."
@@ -265,15 +266,15 @@ test "a new booking doesn't replace one whose result is due" with scenarios, tes
 test "a result isn't recorded at a fee that the coach hasn't seen" with scenarios {
   play(() => {
     (sample, ann) = (Sample(), joined("ann"))
-    sample.change(sample.english, it => it.start_dates.push(day(2, 2)))  // It ends today.
+    sample.change(sample.english, it => it.start_dates.push(date(2, 2)))  // It ends today.
     id = aiming_for(ann, sample.labourer)
-    booking = Server.bookings.book(id, sample.english, day(2, 2))
+    booking = Server.bookings.book(id, sample.english, date(2, 2))
     ann.send(booking)
     recording = Server.bookings.record_result(id, result_of(first_leg(ann, id)), true)
 
     // Only a new booking has the new fee.
     sample.change(sample.english, it => it.fee = 500)
-    ann.send(Server.bookings.cancel(id, sample.english, day(2, 2)))
+    ann.send(Server.bookings.cancel(id, sample.english, date(2, 2)))
     ann.send(booking)
     expect ann.send(recording) fails e and e.code == "changed_elsewhere"
   })
@@ -327,7 +328,7 @@ test "each booked course that has ended is paid for once, whatever has become of
     (sample, ann) = (Sample(), joined("ann"))
     id = aiming_for(ann, sample.electrician)
     courses = [sample.english, sample.wiring, sample.safety]
-    for i, start in [day(3, 8), day(4, 5), day(4, 12)] {
+    for i, start in [date(3, 8), date(4, 5), date(4, 12)] {
       ann.send(Server.bookings.book(id, courses[i], start))
     }
 
@@ -349,7 +350,7 @@ test "each booked course that has ended is paid for once, whatever has become of
           saved = ann.send(Server.clients.profile(id))
           _ = ann.send(Server.clients.update(id, Edit.of(saved, Profile {
             ..saved,
-            free_from: day(9, 1),
+            free_from: date(9, 1),
           })))
         }
       }

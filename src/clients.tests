@@ -7,14 +7,15 @@ import ./holdings
 import ./main { play }
 import ./people { invited, researcher }
 import ./plans { aiming_for }
-import ./sample { Sample, day }
+import ./sample { Sample }
+import ./support/days { date }
 import ./times_away
 
 with scenarios
 
 pub const amal = Profile { name: "Amal", budget: 600 }
 
-pub const surgery = TimeAway { first: day(6, 1), last: day(6, 20), reason: "Surgery" }
+pub const surgery = TimeAway { first: date(6, 1), last: date(6, 20), reason: "Surgery" }
 
 pub fn add_surgery(coach: TestClient, id: Str) {
   coach.send(Server.times_away.add(id, surgery.first, surgery.last, surgery.reason))
@@ -37,13 +38,13 @@ test "nobody but their coach can see or change a client, not even an admin" {
         other.post_call(Server.holdings.add(id, sample.ielts)),
         other.post_call(Server.holdings.remove(id, sample.ielts)),
         other.post_call(Server.times_away.list(id)),
-        other.post_call(Server.times_away.add(id, day(3, 1), day(3, 2), "")),
+        other.post_call(Server.times_away.add(id, date(3, 1), date(3, 2), "")),
         other.post_call(Server.times_away.remove(id, surgery)),
         other.post_call(Server.plans.goal(id)),
         other.post_call(Server.plans.prospects(id)),
         other.post_call(Server.plans.choose(id, sample.electrician)),
-        other.post_call(Server.bookings.book(id, leg.id, day(3, 8))),
-        other.post_call(Server.bookings.cancel(id, leg.id, day(3, 8))),
+        other.post_call(Server.bookings.book(id, leg.id, date(3, 8))),
+        other.post_call(Server.bookings.cancel(id, leg.id, date(3, 8))),
         other.post_call(Server.bookings.record_result(id, result_of(leg), true)),
         other.post_call(Server.handover.hand_over(id, bo_id)),
       ]

@@ -1,7 +1,5 @@
 import ./catalogue { Amount, Length, Qualification }
-
-// In these tests a day is a number, and day 1 is March 1.
-fn day(number: Int) -> Day { Date.of(2027, 2, 28)?.plus_days(number) else never }
+import ./support/days { day, number_of }
 
 fn course(
   id: Str,
@@ -44,7 +42,7 @@ fn route_to(required: [Text], held: List<Text> = [], from: Int = 1) -> Route {
 fn summary(route: Route) -> Text {
   route.steps
     .map(step => match step.session {
-      some(session) => "{step.course.id} {session.start.day}-{session.end.day}"
+      some(session) => "{step.course.id} {number_of(session.start)}-{number_of(session.end)}"
       none => "{step.course.id} ?"
     })
     .join(", ")

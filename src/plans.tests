@@ -5,8 +5,9 @@ import ./catalogue { Length, Pace, Qualification, Terms }
 import ./client { Holding, Profile }
 import ./clients { add_amal }
 import ./main { play }
-import ./sample { Sample, day }
+import ./sample { Sample }
 import ./scenes/helpers { pick, table_rows }
+import ./support/days { date }
 
 // Adds Amal, who has £600, chooses her occupation, and returns her id.
 pub fn aiming_for(coach: TestClient, occupation_id: Str) -> Text {
@@ -55,21 +56,21 @@ test "a booking that was saved without its terms has the catalogue's, for as lon
   var saved = Client {
     profile: Profile { name: "Amal", budget: 600 },
     goal: "teacher",
-    bookings: [Booking { course_id: "english", name: "English", start: day(3, 8) }],
+    bookings: [Booking { course_id: "english", name: "English", start: date(3, 8) }],
   }
 
-  followed = plan_for(db, lookup.courses(db), saved, day(4, 4)) else panic("they have no route")
-  expect followed.route.end == day(4, 4) and followed.budget_left == 480
+  followed = plan_for(db, lookup.courses(db), saved, date(4, 4)) else panic("they have no route")
+  expect followed.route.end == date(4, 4) and followed.budget_left == 480
   expect followed.route.legs[0].pace is :full_time
   expect followed.due_results.map(it => it.fee) == [120]
 
   saved.goal = "porter"
-  unneeded = plan_for(db, lookup.courses(db), saved, day(4, 4)) else panic("they have no route")
+  unneeded = plan_for(db, lookup.courses(db), saved, date(4, 4)) else panic("they have no route")
   expect unneeded.other_fees == 120 and unneeded.budget_left == 480
 
   db.occupations.remove("teacher")
   db.qualifications.remove("english")
-  orphaned = plan_for(db, lookup.courses(db), saved, day(4, 4)) else panic("they have no route")
+  orphaned = plan_for(db, lookup.courses(db), saved, date(4, 4)) else panic("they have no route")
   expect orphaned.unused_bookings.map(it => it.fee) == [none]
   expect orphaned.due_results.is_empty() and orphaned.budget_left == 600
 }
@@ -77,13 +78,13 @@ test "a booking that was saved without its terms has the catalogue's, for as lon
 test "a place takes up its days, whether it's off the route, has its result or was saved long ago" {
   var db = State {}
   length = Length { count: 2, unit: :days }
-  start_dates = List.filled_by(9, i => day(3, i + 1))
+  start_dates = List.filled_by(9, i => date(3, i + 1))
   course = Qualification { name: "Safety", fee: 0, length, pace: :full_time, start_dates }
   db.qualifications.put("safety", course)
   db.qualifications.put("care", Qualification { ..course, name: "Care" })
   db.occupations.put("porter", Occupation { name: "Porter", requirements: ["safety"] })
 
-  care = Booking { course_id: "care", name: "Care", start: day(3, 1) }
+  care = Booking { course_id: "care", name: "Care", start: date(3, 1) }
   gone = Booking { ..care, course_id: "gone" }
   terms = Terms { fee: 0, length: Length { count: 1 } }
   (place, takes_one_at_a_time, start) = each<(Booking, Bool, Int)>(
@@ -91,7 +92,7 @@ test "a place takes up its days, whether it's off the route, has its result or w
     (Booking { ..care, terms, pace: :part_time }, false, 1),
     (Booking { ..care, terms }, false, 8),
     (care, false, 3),
-    (Booking { ..care, ended_on: day(3, 1) }, false, 2),
+    (Booking { ..care, ended_on: date(3, 1) }, false, 2),
     (Booking { ..gone, terms, pace: :full_time }, false, 8),
     (Booking { ..gone, terms }, false, 1),
     (Booking { ..gone, terms }, true, 8),
@@ -101,8 +102,8 @@ test "a place takes up its days, whether it's off the route, has its result or w
   profile = Profile { name: "Amal", budget: 0, takes_one_at_a_time }
   var saved = Client { profile, goal: "porter" }
   if place.ended_on is none { saved.bookings.push(place) } else { saved.taken.push(place) }
-  plan = plan_for(db, lookup.courses(db), saved, day(3, 1))
-  expect plan?.route.legs[0].session?.start == day(3, start)
+  plan = plan_for(db, lookup.courses(db), saved, date(3, 1))
+  expect plan?.route.legs[0].session?.start == date(3, start)
 }
 
 // ## Equivalents that aren't held
@@ -134,28 +135,28 @@ test "listing a local equivalent changes nothing for a client who doesn't hold i
       fee: 10,
       length: Length { count: 2, unit: :days },
       pace: sketch.pace,
-      start_dates: sketch.starts.map(n => day(3, n)),
+      start_dates: sketch.starts.map(n => date(3, n)),
       prerequisites: sketch.needs.filter(n => n < i).map(n => "q{n}"),
     })
 
     match sketch.standing {
       :untaken => {}
       :entered => saved.hold(Holding { id, name: id })
-      :booked(n) => saved.bookings.push(Booking { course_id: id, name: id, start: day(3, n) })
+      :booked(n) => saved.bookings.push(Booking { course_id: id, name: id, start: date(3, n) })
       :passed(n) | :failed(n) => {
-        end = day(3, n + 1)
-        saved.taken.push(Booking { course_id: id, name: id, start: day(3, n), ended_on: end })
+        end = date(3, n + 1)
+        saved.taken.push(Booking { course_id: id, name: id, start: date(3, n), ended_on: end })
         if sketch.standing is :passed(_) { saved.hold(Holding { id, name: id, passed_on: end }) }
       }
     }
   }
 
-  before = plan_for(db, lookup.courses(db), saved, day(3, today))
+  before = plan_for(db, lookup.courses(db), saved, date(3, today))
   for i, sketch in sketches {
     unheld =
       sketch.accepts.filter(n => n != i and sketches[n].standing is not :entered | :passed(_))
     _ = db.qualifications.update("q{i}", it => { it.equivalents = unheld.map(n => "q{n}") })
   }
 
-  expect before is not none and plan_for(db, lookup.courses(db), saved, day(3, today)) == before
+  expect before is not none and plan_for(db, lookup.courses(db), saved, date(3, today)) == before
 }

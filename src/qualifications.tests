@@ -3,16 +3,19 @@ import server/scenarios
 import ./account { joined }
 import ./credentials
 import ./main { play }
-import ./sample { Sample, day }
+import ./sample { Sample }
+import ./support/days { date }
 
 with scenarios
 
 test "start dates are saved in order and once each, and only those to come are offered" {
   play(() => {
     sample = Sample()
-    sample.change(sample.exam, it => it.start_dates = [day(6, 1), day(2, 28), day(3, 1), day(6, 1)])
+    sample.change(sample.exam, it => it.start_dates = [
+      date(6, 1), date(2, 28), date(3, 1), date(6, 1),
+    ])
     page = sample.rita.send(Server.qualifications.one(sample.exam))
-    expect page.details.start_dates == [day(2, 28), day(3, 1), day(6, 1)]
+    expect page.details.start_dates == [date(2, 28), date(3, 1), date(6, 1)]
     expect page.upcoming.map(session => "{session.start}") == ["2027-03-01", "2027-06-01"]
   })
 }

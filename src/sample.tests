@@ -1,13 +1,13 @@
 // A small catalogue for scenes, which start on Monday 1 March 2027. Wiring and Safety both need
 // English, and Exam needs both of them.
 import calls { Edit }
-import time { Date }
 import server/scenarios { TestClient }
 import ./catalogue { Credential, Day, Length, Occupation, Qualification }
 import ./credentials
 import ./occupations
 import ./people { researcher }
 import ./qualifications
+import ./support/days { date }
 
 // Rita is the researcher, and the other fields are ids.
 pub data Sample {
@@ -22,8 +22,6 @@ pub data Sample {
   labourer: Text,
 }
 
-pub fn day(month: Int, number: Int) -> Day { Date.of(2027, month, number) else never }
-
 pub fn Sample.new() -> Sample {
   rita = researcher()
   ielts = rita.send(Server.credentials.add(Credential { name: "IELTS", origin: "International" }))
@@ -33,7 +31,7 @@ pub fn Sample.new() -> Sample {
     kind: :language,
     fee: 120,
     length: Length { count: 4 },
-    start_dates: [day(2, 15), day(3, 8), day(5, 3)],
+    start_dates: [date(2, 15), date(3, 8), date(5, 3)],
     equivalents: [ielts],
   }))
 
@@ -42,7 +40,7 @@ pub fn Sample.new() -> Sample {
     provider: "City College",
     fee: 450,
     length: Length { count: 3 },
-    start_dates: [day(3, 15), day(4, 5), day(6, 7)],
+    start_dates: [date(3, 15), date(4, 5), date(6, 7)],
     prerequisites: [english],
     equivalents: [diploma],
   }))
@@ -52,7 +50,7 @@ pub fn Sample.new() -> Sample {
     kind: :safety,
     fee: 35.50,
     length: Length { count: 2, unit: :days },
-    start_dates: [day(3, 1), day(4, 4), day(4, 12)],
+    start_dates: [date(3, 1), date(4, 4), date(4, 12)],
     prerequisites: [english],
   }))
 
@@ -61,7 +59,7 @@ pub fn Sample.new() -> Sample {
     kind: :exam,
     fee: 80,
     length: Length { count: 1, unit: :days },
-    start_dates: [day(4, 20), day(5, 10), day(7, 1)],
+    start_dates: [date(4, 20), date(5, 10), date(7, 1)],
     prerequisites: [wiring, safety],
   }))
 

@@ -1,9 +1,9 @@
 // Checks the planner's dates against a model that tries every date for every course.
 import random
-import time { Date }
 import ./catalogue { Day, Length, Pace, Qualification, Session, Terms }
 import ./clashes { Diary, Sitting }
 import ./planner { Learner, Place, Route }
+import ./support/days { day, number_of }
 import ./syllabus { Syllabus }
 
 // A day here is a number, and today is day 0.
@@ -31,8 +31,6 @@ fn Sketch.run(self, first: Int) -> Run {
 }
 
 // ## The planner
-
-fn day(number: Int) -> Day { Date.of(2027, 3, 1)?.plus_days(number) else never }
 
 fn pace(is_full_time: Bool) -> Pace {
   if is_full_time { :full_time } else { :part_time }
@@ -83,8 +81,8 @@ fn World.planned(self) -> List<Dating> {
   @courses.map(course => {
     step = route.steps.first_where(it => it.course.id == course.name) else never
     run = step.session.map(it => Run {
-      first: time.days_between(day(0), it.start),
-      last: time.days_between(day(0), it.end),
+      first: number_of(it.start),
+      last: number_of(it.end),
       is_full_time: step.pace is :full_time,
     })
 

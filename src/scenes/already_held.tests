@@ -4,7 +4,7 @@ import server/scenarios
 import ../bookings { record_on_page }
 import ../main { play }
 import ../sample { change_course }
-import ./attending { day }
+import ../support/days { day }
 import ./office { Office }
 import ./places { add_course, warnings }
 

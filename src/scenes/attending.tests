@@ -1,7 +1,6 @@
 // Routes that a client can attend. Days are counted from today, which is day 0 and 1 March 2027.
 import calls { Seen }
 import test_tabs { BrowserTab, browser_only, css, role }
-import time { Date }
 import server/scenarios { TestClient, wait }
 import ../account { signed_in }
 import ../bookings { record_on_page }
@@ -15,13 +14,12 @@ import ../occupations
 import ../people { invited, researcher }
 import ../plans { Plan, aiming_for }
 import ../sample { change_course }
+import ../support/days { day, number_of }
 import ../times_away { add_on_page }
 import ./helpers { figures, table_rows }
 import ./places { add_course, first_row_of_list, warnings }
 
 with scenarios, test_tabs
-
-pub fn day(number: Int) -> Day { Date.of(2027, 3, 1)?.plus_days(number) else never }
 
 // Amal is Ann's client, has £700, holds nothing and aims for Electrician. Rita is the researcher,
 // and the other fields are ids.
@@ -70,8 +68,7 @@ pub fn dates_of(route: Itinerary) -> Text {
   route.legs
     .map(leg => {
       session = leg.session else return "{leg.name} ?"
-      (first, last) =
-        (time.days_between(day(0), session.start), time.days_between(day(0), session.end))
+      (first, last) = (number_of(session.start), number_of(session.end))
       if first == last { "{leg.name} {first}" } else { "{leg.name} {first}-{last}" }
     })
     .join(", ")

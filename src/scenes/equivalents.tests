@@ -17,7 +17,8 @@ import ../people { invited, researcher }
 import ../plans
 import ../qualifications
 import ../sample { change_course }
-import ./attending { add_job, dates_of, day, plan_of }
+import ../support/days { day }
+import ./attending { add_job, dates_of, plan_of }
 import ./helpers { pick, table_rows }
 import ./places { add_course, first_row_of_list, warnings }
 

@@ -13,7 +13,8 @@ import ../main { play }
 import ../plans { Plan }
 import ../results { DueResult }
 import ../sample { change_course }
-import ./attending { add_job, day, plan_of }
+import ../support/days { day }
+import ./attending { add_job, plan_of }
 import ./office { Office }
 import ./places { add_course }
 

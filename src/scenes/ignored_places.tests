@@ -4,7 +4,8 @@ import server/scenarios { wait }
 import ../bookings { record_on_page }
 import ../main { play }
 import ../sample { change_course }
-import ./attending { day, plan_of }
+import ../support/days { day }
+import ./attending { plan_of }
 import ./helpers { figures, table_rows }
 import ./office { Office }
 import ./places { add_course, first_row_of_list, warnings }

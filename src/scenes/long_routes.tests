@@ -3,7 +3,7 @@ import test_tabs { css }
 import server/scenarios
 import ../catalogue { Count, Pace }
 import ../main { play }
-import ./attending { day }
+import ../support/days { day }
 import ./helpers { figures, table_rows }
 import ./office { Office }
 import ./places { add_course, first_row_of_list, warnings }

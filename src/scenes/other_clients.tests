@@ -9,7 +9,7 @@ import ../holdings { ListedHolding }
 import ../main { play }
 import ../people { invited }
 import ../plans { Goal }
-import ../sample { day }
+import ../support/days { date }
 import ../times_away
 import ./places { Midway }
 
@@ -48,7 +48,7 @@ test "changing one client leaves the same coach's other client alone" with scena
     (id, amal) = (scene.amal, Profile { name: "Amal", budget: 400 })
     yusuf = scene.ann.send(Server.clients.add(Profile { ..amal, name: "Yusuf" }))
     scene.ann.send(Server.plans.choose(yusuf, scene.labourer))
-    scene.ann.send(Server.bookings.book(yusuf, scene.english, day(2, 22)))
+    scene.ann.send(Server.bookings.book(yusuf, scene.english, date(2, 22)))
     for client in [id, yusuf] {
       scene.ann.send(Server.holdings.add(client, scene.care))
       add_surgery(scene.ann, client)
@@ -65,12 +65,12 @@ test "changing one client leaves the same coach's other client alone" with scena
       :hold => ann.post_call(Server.holdings.add(id, scene.safety))
       :drop => ann.post_call(Server.holdings.remove(id, scene.care))
       :choose => ann.post_call(Server.plans.choose(id, scene.carer))
-      :book => ann.post_call(Server.bookings.book(id, scene.safety, day(3, 29)))
-      :cancel => ann.post_call(Server.bookings.cancel(id, scene.english, day(2, 22)))
+      :book => ann.post_call(Server.bookings.book(id, scene.safety, date(3, 29)))
+      :cancel => ann.post_call(Server.bookings.cancel(id, scene.english, date(2, 22)))
       :result =>
         ann.post_call(Server.bookings.record_result(id, result_of(first_leg(ann, id)), true))
       :hand_over => ann.post_call(Server.handover.hand_over(id, invited("bo").1))
-      :away => ann.post_call(Server.times_away.add(id, day(3, 29), day(3, 30), ""))
+      :away => ann.post_call(Server.times_away.add(id, date(3, 29), date(3, 30), ""))
       :back => ann.post_call(Server.times_away.remove(id, surgery))
     }
 

@@ -13,7 +13,8 @@ import ../occupations
 import ../people { invited, researcher }
 import ../plans { aiming_for }
 import ../qualifications
-import ../sample { change_course, day }
+import ../sample { change_course }
+import ../support/days { date }
 import ./helpers { figures, table_rows }
 
 with scenarios, test_tabs
@@ -34,15 +35,15 @@ pub data Midway {
 
 pub fn Midway.new() -> Midway {
   (rita, (ann, ann_id)) = (researcher(), invited("ann"))
-  english = add_course(rita, "English", 200, 28, [day(2, 22), day(4, 5)])
-  safety = add_course(rita, "Safety", 100, 5, [day(3, 29), day(5, 10)], needs: [english])
-  care = add_course(rita, "Care", 300, 10, [day(3, 15)])
+  english = add_course(rita, "English", 200, 28, [date(2, 22), date(4, 5)])
+  safety = add_course(rita, "Safety", 100, 5, [date(3, 29), date(5, 10)], needs: [english])
+  care = add_course(rita, "Care", 300, 10, [date(3, 15)])
   labourer =
     rita.send(Server.occupations.add(Occupation { name: "Labourer", requirements: [safety] }))
   carer = rita.send(Server.occupations.add(Occupation { name: "Carer", requirements: [care] }))
   amal = ann.send(Server.clients.add(Profile { name: "Amal", budget: 400 }))
   ann.send(Server.plans.choose(amal, labourer))
-  ann.send(Server.bookings.book(amal, english, day(2, 22)))
+  ann.send(Server.bookings.book(amal, english, date(2, 22)))
   Midway { rita, ann, ann_id, amal, english, safety, care, labourer, carer }
 }
 
@@ -76,7 +77,7 @@ test "a place keeps its fee and its days when the catalogue changes" {
   play(() => {
     scene = Midway()
     change_course(scene.rita, scene.english, it => {
-      it.start_dates = [day(4, 5)]
+      it.start_dates = [date(4, 5)]
       it.fee = 350
       it.length.count = 42
     })
@@ -121,7 +122,7 @@ test "the researcher marks a course full-time, and a place keeps the mark that i
 
     particulars: List<Text> = ["28 days", "5 days · full-time · after English"]
     expect scene.open_amal().texts(css(".courses small")) == particulars
-    scene.ann.send(Server.bookings.book(scene.amal, scene.safety, day(3, 29)))
+    scene.ann.send(Server.bookings.book(scene.amal, scene.safety, date(3, 29)))
     change_course(scene.rita, scene.safety, it => it.pace = :part_time)
     expect scene.open_amal().texts(css(".courses small")) == particulars
   })
@@ -130,8 +131,8 @@ test "the researcher marks a course full-time, and a place keeps the mark that i
 test "a place whose date is no longer listed is followed, with a warning" {
   play(() => {
     scene = Midway()
-    scene.ann.send(Server.bookings.book(scene.amal, scene.safety, day(3, 29)))
-    change_course(scene.rita, scene.safety, it => it.start_dates = [day(5, 10)])
+    scene.ann.send(Server.bookings.book(scene.amal, scene.safety, date(3, 29)))
+    change_course(scene.rita, scene.safety, it => it.start_dates = [date(5, 10)])
     tab = scene.open_amal()
     expect tab.texts(css(".when"))[1] == "29 Mar – 2 Apr 2027" and tab.is_visible("Booked")
     expect warnings(tab) == [
@@ -149,7 +150,7 @@ test "a place whose date is no longer listed is followed, with a warning" {
 test "that warning lasts until the place's first day" {
   play(() => {
     scene = Midway()
-    scene.ann.send(Server.bookings.book(scene.amal, scene.safety, day(3, 29)))
+    scene.ann.send(Server.bookings.book(scene.amal, scene.safety, date(3, 29)))
     change_course(scene.rita, scene.safety, it => it.start_dates = [])
     wait(24h * 27)
     eve = scene.open_amal()
@@ -243,8 +244,8 @@ test "a booked course that's planned afresh only counts once, at the route's fee
   (fee, sums) = each<(Amount, Str)>((100, "£300 | £100 to spare"), (150, "£350 | £50 to spare"))
   play(() => {
     scene = Midway()
-    scene.ann.send(Server.bookings.book(scene.amal, scene.safety, day(3, 29)))
-    scene.ann.send(Server.bookings.cancel(scene.amal, scene.english, day(2, 22)))
+    scene.ann.send(Server.bookings.book(scene.amal, scene.safety, date(3, 29)))
+    scene.ann.send(Server.bookings.cancel(scene.amal, scene.english, date(2, 22)))
     change_course(scene.rita, scene.safety, it => it.fee = fee)
     tab = scene.open_amal()
     expect tab.texts(css(".when")) == ["5 Apr – 2 May 2027", "10 May – 14 May 2027"]

@@ -6,7 +6,8 @@ import ../bookings
 import ../main { play }
 import ../occupations
 import ../sample { change_course }
-import ./attending { day, plan_of }
+import ../support/days { date, day }
+import ./attending { plan_of }
 import ./office { Office }
 import ./places { add_course }
 

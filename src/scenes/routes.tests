@@ -7,7 +7,8 @@ import ../clients
 import ../main { play, play_in_zone }
 import ../occupations
 import ../plans { aiming_for }
-import ../sample { Sample, day }
+import ../sample { Sample }
+import ../support/days { date }
 import ./helpers { figures, pick, table_rows }
 
 with scenarios, test_tabs
@@ -57,7 +58,7 @@ test "courses are listed in the order that they start" {
 test "today is the date at the charity, and not in UTC" {
   play_in_zone("HST10", () => {
     sample = Sample()
-    expect sample.rita.send(Server.occupations.from_scratch(sample.labourer)).today == day(2, 28)
+    expect sample.rita.send(Server.occupations.from_scratch(sample.labourer)).today == date(2, 28)
   })
 }
 
@@ -87,7 +88,7 @@ test "a route waits until the client is free, and follows the researcher's new d
     tab.click("Save")
     expect figures(tab).starts_with("No date yet | Ask your researcher for later dates | £155.50")
 
-    sample.change(sample.safety, it => it.start_dates.push(day(5, 31)))
+    sample.change(sample.safety, it => it.start_dates.push(date(5, 31)))
     expect becomes_true(15s, () => figures(tab).starts_with("1 Jun 2027"))
     expect tab.texts(css(".when")) == ["3 May – 30 May 2027", "31 May – 1 Jun 2027"]
   })
