@@ -3,19 +3,21 @@ import server/access_test { Customer }
 import server/scenarios { TestClient, anonymous }
 import server/two_worlds
 import ./account { joined, signed_in }
-import ./bookings { first_leg, result_of }
+import ./bookings
 import ./caseload
-import ./catalogue { Length, Occupation, Qualification }
 import ./client { Profile }
-import ./clients { add_surgery, amal, surgery }
+import ./clients
 import ./example
 import ./handover
 import ./holdings
 import ./main { play }
 import ./people { id_of, invited }
-import ./plans { aiming_for }
+import ./plans
 import ./results { DueResult }
-import ./sample { Sample }
+import ./support/by_call {
+  add_course, add_job, add_surgery, aiming_for, amal, first_leg, plan_of, result_of, surgery,
+}
+import ./support/sample { Sample }
 import ./qualifications
 import ./occupations
 import ./support/days { date }
@@ -64,7 +66,7 @@ test "nobody else can tell that a coach has a client" with scenarios {
   two_worlds.run(play, worlds => {
     (sample, ann, bo, admin) =
       (sample_with_results_today(), joined("ann"), joined("bo"), signed_in("admin"))
-    spare = add_course(sample.rita)
+    spare = add_course_for_today(sample.rita)
     _ = worlds.secretly(owner: ann, outsiders: [bo, sample.rita, admin], () => {
       added = ann.post_call(Server.clients.add(Profile { ..amal, takes_one_at_a_time: true }))
       id = ann.send(Server.caseload.list())[0].id
@@ -193,10 +195,8 @@ fn sample_with_results_today() -> Sample {
 // Returns the course as the coach then sees it.
 fn book_today(coach: TestClient, id: Str, course_id: Str) -> Seen<DueResult> {
   coach.send(Server.bookings.book(id, course_id, date(3, 1)))
-  :planned(plan) = coach.send(Server.plans.goal(id)) else panic("they have no route")
-  result_of(
-    plan.route.legs.first_where(leg => leg.id == course_id) else panic("it was just booked")
-  )
+  legs = plan_of(coach, id).route.legs
+  result_of(legs.first_where(leg => leg.id == course_id) else panic("it was just booked"))
 }
 
 // This is called for each of two coaches, on one server.
@@ -222,23 +222,18 @@ fn set_up_users(name: Str) -> Customer {
 }
 
 // It begins and ends today, so that its result can be recorded at once.
-fn add_course(researcher: TestClient) -> Text {
+fn add_course_for_today(researcher: TestClient) -> Text {
   name = "Course {"I".repeat(researcher.send(Server.qualifications.list()).size)}"
-  length = Length { count: 1, unit: :days }
-  researcher.send(Server.qualifications.add(Qualification {
-    name,
-    fee: 10,
-    length,
-    start_dates: [date(3, 1)],
-  }))
+  add_course(researcher, name, 10, 1, [date(3, 1)])
 }
 
 // Takes a client through each step of a route, so that the test has a working call to copy. The
 // test may have edited the catalogue by now, so this adds entries of its own.
 fn set_up_client(coach: TestClient, researcher: TestClient, name: Str) {
-  (held, course, today) = (add_course(researcher), add_course(researcher), date(3, 1))
+  (held, course, today) =
+    (add_course_for_today(researcher), add_course_for_today(researcher), date(3, 1))
   title = "Job {"I".repeat(researcher.send(Server.occupations.list()).size)}"
-  job = researcher.send(Server.occupations.add(Occupation { name: title, requirements: [course] }))
+  job = add_job(researcher, title, [course])
   id = coach.send(Server.clients.add(Profile { name: "Client of {name}", budget: 100 }))
   coach.send(Server.holdings.add(id, held))
   add_surgery(coach, id)

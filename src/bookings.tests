@@ -8,16 +8,14 @@ import ./client { Profile }
 import ./clients
 import ./main { play }
 import ./occupations
-import ./plans { aiming_for }
-import ./sample { Sample }
-import ./scenes/helpers { figures, pick, table_rows }
+import ./plans
+import ./support/by_call { aiming_for, first_leg, result_of }
+import ./support/on_page {
+  book_on_page, figures, pick, record_on_page, remove_by_button, remove_from_menu, table_rows,
+}
+import ./support/sample { Sample }
 import ./holdings
 import ./support/days { date }
-
-fn book_on_page(tab: BrowserTab, course: Str, dates: Str) {
-  tab.click("Mark {course} as booked")
-  tab.click(role(:menuitem, dates))
-}
 
 test "a booked course stays on its date once it has begun" with scenarios, test_tabs {
   play(() => {
@@ -30,9 +28,7 @@ test "a booked course stays on its date once it has begun" with scenarios, test_
     tab = ann.open_tab("/clients/{id}")
     expect tab.is_visible("Under way") and figures(tab).starts_with("10 May 2027")
 
-    tab.click("Booking for English")
-    tab.click("Remove the booking")
-    tab.click("Remove it")
+    remove_from_menu(tab, "English")
     expect tab.texts(css(".when"))[0] == "3 May – 30 May 2027"
 
     // A client may already be on a course when their coach hears of it.
@@ -99,24 +95,12 @@ test "a coach is told why the route has stopped using a booking" with scenarios,
     tab.click("Your clients")
     expect tab.is_visible("Check a booking")
     tab.click("Amal")
-    tab.click("Remove the booking for Wiring")
-    tab.click("Remove it")
+    remove_by_button(tab, "Wiring")
     expect tab.count(css(".alert")) == 0
   })
 }
 
 // ## Results
-
-pub fn first_leg(coach: TestClient, id: Str) -> Leg {
-  :planned(plan) = coach.send(Server.plans.goal(id)) else panic("they have no route")
-  plan.route.legs[0]
-}
-
-// What a coach's page sends to record this course's result.
-pub fn result_of(leg: Leg) -> Seen<DueResult> {
-  session = leg.session else panic("it has no date")
-  Seen.of(DueResult { course_id: leg.id, name: leg.name, session, fee: leg.fee })
-}
 
 // Books Amal on English, and waits for its last day. Returns her coach and her id.
 fn at_end_of_english() -> (TestClient, Text) {
@@ -135,7 +119,8 @@ test "a course that's passed is held, and its fee comes out of the budget"
   play(() => {
     tab = at_end_of_english().0.open_tab("/clients")
     expect tab.is_visible("Result due")
-    for target in ["Amal", "Booking for English", "They passed", "Record it"] { tab.click(target) }
+    tab.click("Amal")
+    record_on_page(tab, "English", true)
     expect tab.texts(css(".holding small")) == ["Passed on 4 Apr 2027"]
 
     // Safety starts today as well, but English hasn't quite ended.
@@ -149,7 +134,8 @@ test "nothing waits for a passed course if the client holds its equivalent too"
     with scenarios, test_tabs {
   play(() => {
     tab = at_end_of_english().0.open_tab("/clients")
-    for target in ["Amal", "Booking for English", "They passed", "Record it"] { tab.click(target) }
+    tab.click("Amal")
+    record_on_page(tab, "English", true)
     pick(tab, "Add something they hold", "IELTS (International)")
     expect tab.texts(css(".when")) == ["4 Apr – 5 Apr 2027"]
   })
@@ -159,10 +145,8 @@ test "a course that isn't passed is planned again, and has to be paid for again"
     with scenarios, test_tabs {
   play(() => {
     tab = at_end_of_english().0.open_tab("/clients")
-    for target in ["Amal", "Booking for English", "They didn't pass", "Record it"] {
-      tab.click(target)
-    }
-
+    tab.click("Amal")
+    record_on_page(tab, "English", false)
     expect tab.texts(css(".when"))[0] == "3 May – 30 May 2027" and tab.count(css(".holding")) == 0
     expect figures(tab).ends_with("£155.50 | £324.50 to spare | £480 | The fees fit")
   })
@@ -170,11 +154,12 @@ test "a course that isn't passed is planned again, and has to be paid for again"
 
 test "a course still waits for its prerequisite's last day once that result is corrected"
     with scenarios, test_tabs {
-  result = each("They didn't pass", "They passed")
+  has_passed = each(false, true)
   play(() => {
     tab = at_end_of_english().0.open_tab("/clients")
-    for target in ["Amal", "Booking for English", result, "Record it"] { tab.click(target) }
-    if result == "They passed" { tab.click("Remove English") }
+    tab.click("Amal")
+    record_on_page(tab, "English", has_passed)
+    if has_passed { tab.click("Remove English") }
     pick(tab, "Add something they hold", "English")
     expect tab.texts(css(".when")) == ["12 Apr – 13 Apr 2027"]
   })
@@ -227,12 +212,6 @@ fn after_english_and_safety() -> (Sample, TestClient, Text) {
   (sample, signed_in("ann"), id)
 }
 
-pub fn record_on_page(tab: BrowserTab, course: Str, has_passed: Bool) {
-  tab.click("Booking for {course}")
-  tab.click(role(:menuitem, if has_passed { "They passed" } else { "They didn't pass" }))
-  tab.click("Record it")
-}
-
 test "a prerequisite's result can be recorded after that of the course that needed it"
     with scenarios, test_tabs {
   play(() => {
@@ -255,9 +234,7 @@ test "a new booking doesn't replace one whose result is due" with scenarios, tes
       and e.message
         == "First record the result of their earlier place on Safety, or remove that booking."
 
-    tab.click("Booking for Safety")
-    tab.click(role(:menuitem, "Remove the booking"))
-    tab.click("Remove it")
+    remove_from_menu(tab, "Safety")
     ann.send(rebooking)
     expect ann.send(Server.clients.profile(id)).spent == 120
   })

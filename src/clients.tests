@@ -1,27 +1,18 @@
 import server/scenarios { TestClient, anonymous, kill, start }
 import ./account { joined, signed_in }
-import ./bookings { first_leg, result_of }
+import ./bookings
 import ./client { TimeAway }
 import ./handover
 import ./holdings
 import ./main { play }
 import ./people { invited, researcher }
-import ./plans { aiming_for }
-import ./sample { Sample }
+import ./plans
+import ./support/by_call { add_amal, add_surgery, aiming_for, amal, first_leg, result_of, surgery }
+import ./support/sample { Sample }
 import ./support/days { date }
 import ./times_away
 
 with scenarios
-
-pub const amal = Profile { name: "Amal", budget: 600 }
-
-pub const surgery = TimeAway { first: date(6, 1), last: date(6, 20), reason: "Surgery" }
-
-pub fn add_surgery(coach: TestClient, id: Str) {
-  coach.send(Server.times_away.add(id, surgery.first, surgery.last, surgery.reason))
-}
-
-pub fn add_amal(coach: TestClient) -> Text { coach.send(Server.clients.add(amal)) }
 
 test "nobody but their coach can see or change a client, not even an admin" {
   play(() => {

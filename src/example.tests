@@ -2,17 +2,14 @@ import calls { Seen }
 import test_tabs { css }
 import server/scenarios { TestClient }
 import ./account { joined }
-import ./clients { add_amal }
 import ./credentials
 import ./main { play }
 import ./occupations
 import ./people { researcher }
 import ./qualifications
-import ./sample { change_course }
-import ./scenes/attending { add_job }
-import ./scenes/helpers { figures, pick }
-import ./scenes/office { Office }
-import ./scenes/places { add_course, warnings }
+import ./support/by_call { add_amal, add_course, add_job, change_course, remove_course }
+import ./support/office { Office }
+import ./support/on_page { figures, pick, warnings }
 
 test "a researcher can load the example once, and each of its routes has an end"
     with scenarios, test_tabs {
@@ -69,10 +66,7 @@ fn empty_the_catalogue(rita: TestClient) {
     })
   }
 
-  for id in courses {
-    details = rita.send(Server.qualifications.one(id)).details
-    rita.send(Server.qualifications.remove(id, Seen.of(details)))
-  }
+  for id in courses { remove_course(rita, id) }
 
   for paper in rita.send(Server.credentials.list()) {
     rita.send(Server.credentials.remove(paper.id, Seen.of(paper.details)))

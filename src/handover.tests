@@ -4,12 +4,11 @@ import test_tabs { css }
 import server/scenarios { TestClient, becomes_true }
 import ./account { joined, signed_in }
 import ./caseload
-import ./clients { add_amal }
+import ./clients
 import ./main { play }
 import ./people { id_of, invited }
-import ./plans { aiming_for }
-import ./sample { Sample }
-import ./scenes/other_clients { everything_about }
+import ./support/by_call { add_amal, aiming_for, everything_about }
+import ./support/sample { Sample }
 import ./scenes/places { Midway }
 
 test "a client who is handed over keeps their route, and only the new coach sees them"

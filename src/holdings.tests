@@ -4,11 +4,11 @@ import test_tabs { css }
 import server/scenarios
 import ./account { joined }
 import ./catalogue { Credential }
-import ./clients { add_amal }
 import ./credentials
 import ./main { play }
-import ./sample { Sample }
-import ./scenes/helpers { pick }
+import ./support/by_call { add_amal }
+import ./support/on_page { pick }
+import ./support/sample { Sample }
 
 test "a coach records what a client holds, and sees what each thing counts as"
     with scenarios, test_tabs {

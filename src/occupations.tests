@@ -2,7 +2,7 @@ import server/scenarios
 import ./account { joined }
 import ./main { play }
 import ./qualifications
-import ./sample { Sample }
+import ./support/sample { Sample }
 
 with scenarios
 

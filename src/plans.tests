@@ -3,18 +3,11 @@ import server/scenarios { TestClient }
 import ./account { joined }
 import ./catalogue { Length, Pace, Qualification, Terms }
 import ./client { Holding, Profile }
-import ./clients { add_amal }
 import ./main { play }
-import ./sample { Sample }
-import ./scenes/helpers { pick, table_rows }
+import ./support/by_call { add_amal }
+import ./support/on_page { pick, table_rows }
+import ./support/sample { Sample }
 import ./support/days { date }
-
-// Adds Amal, who has £600, chooses her occupation, and returns her id.
-pub fn aiming_for(coach: TestClient, occupation_id: Str) -> Text {
-  id = add_amal(coach)
-  coach.send(Server.plans.choose(id, occupation_id))
-  id
-}
 
 test "a coach compares the occupations, soonest first, and chooses one" with scenarios, test_tabs {
   play(() => {

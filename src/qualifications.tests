@@ -3,7 +3,7 @@ import server/scenarios
 import ./account { joined }
 import ./credentials
 import ./main { play }
-import ./sample { Sample }
+import ./support/sample { Sample }
 import ./support/days { date }
 
 with scenarios

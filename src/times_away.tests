@@ -2,30 +2,23 @@ import tasks
 import test_tabs { BrowserTab, css }
 import server/scenarios { kill, start }
 import ./account { joined }
-import ./clients { add_amal }
 import ./main { play }
+import ./support/by_call { add_amal }
 import ./support/days { date }
-
-pub fn add_on_page(tab: BrowserTab, first: Day, last: Day, reason: Str = "") {
-  tab.click("Add time away")
-  tab.type("First day", "{first}")
-  tab.type("Last day", "{last}")
-  tab.type("Reason (optional, and never printed)", reason)
-  tab.click("Add")
-}
+import ./support/on_page { add_time_away_on_page }
 
 test "a coach adds and removes times away, which may overlap but can't end before they begin"
     with scenarios, test_tabs {
   play(() => {
     ann = joined("ann")
     tab = ann.open_tab("/clients/{add_amal(ann)}")
-    add_on_page(tab, date(3, 31), date(4, 20), reason: "Surgery")
-    add_on_page(tab, date(3, 6), date(3, 5))
+    add_time_away_on_page(tab, date(3, 31), date(4, 20), reason: "Surgery")
+    add_time_away_on_page(tab, date(3, 6), date(3, 5))
     expect tab.is_visible("The last day can't be before the first.")
     tab.click("Cancel")
 
-    add_on_page(tab, date(3, 6), date(3, 6))
-    add_on_page(tab, date(3, 6), date(4, 1))
+    add_time_away_on_page(tab, date(3, 6), date(3, 6))
+    add_time_away_on_page(tab, date(3, 6), date(4, 1))
     expect tab.texts(css(".time-away"))
       == ["6 Mar 2027", "6 Mar – 1 Apr 2027", "31 Mar – 20 Apr 2027 Surgery"]
     tab.click("Remove the time away on 6 Mar – 1 Apr 2027")

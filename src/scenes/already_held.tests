@@ -1,12 +1,12 @@
 // The result of a course whose qualification the client holds anyway. Today is day 0.
 import test_tabs { css }
 import server/scenarios
-import ../bookings { record_on_page }
+import ../bookings
 import ../main { play }
-import ../sample { change_course }
+import ../support/by_call { add_course, change_course }
 import ../support/days { day }
-import ./office { Office }
-import ./places { add_course, warnings }
+import ../support/office { Office }
+import ../support/on_page { record_on_page, warnings }
 
 with scenarios, test_tabs
 

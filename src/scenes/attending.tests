@@ -3,7 +3,7 @@ import calls { Seen }
 import test_tabs { BrowserTab, browser_only, css, role }
 import server/scenarios { TestClient, wait }
 import ../account { signed_in }
-import ../bookings { record_on_page }
+import ../bookings
 import ../catalogue { Day, Occupation, Pace }
 import ../client { Profile }
 import ../clients
@@ -12,12 +12,16 @@ import ../itinerary { Itinerary }
 import ../main { play }
 import ../occupations
 import ../people { invited, researcher }
-import ../plans { Plan, aiming_for }
-import ../sample { change_course }
+import ../plans { Plan }
+import ../support/by_call {
+  add_course, add_job, aiming_for, change_course, dates_of, plan_of, remove_job,
+}
 import ../support/days { day, number_of }
-import ../times_away { add_on_page }
-import ./helpers { figures, table_rows }
-import ./places { add_course, first_row_of_list, warnings }
+import ../support/on_page {
+  add_time_away_on_page, delays, figures, first_row_of_list, record_on_page, remove_by_button,
+  remove_from_menu, table_rows, take_one_at_a_time, warnings,
+}
+import ../times_away
 
 with scenarios, test_tabs
 
@@ -47,10 +51,6 @@ fn Spring.new() -> Spring {
   Spring { rita, ann, amal, safety, wiring, exam, electrician, labourer }
 }
 
-pub fn add_job(rita: TestClient, name: Str, requirements: List<Text>) -> Text {
-  rita.send(Server.occupations.add(Occupation { name, requirements }))
-}
-
 fn Spring.open_amal(self) -> BrowserTab { @ann.open_tab("/clients/{@amal}") }
 
 fn Spring.add_time_away(self, first: Int, last: Int) {
@@ -58,27 +58,6 @@ fn Spring.add_time_away(self, first: Int, last: Int) {
 }
 
 fn Spring.dates(self) -> Text { dates_of(plan_of(@ann, @amal).route) }
-
-pub fn plan_of(coach: TestClient, id: Str) -> Plan {
-  :planned(plan) = coach.send(Server.plans.goal(id)) else panic("they have no route")
-  plan
-}
-
-pub fn dates_of(route: Itinerary) -> Text {
-  route.legs
-    .map(leg => {
-      session = leg.session else return "{leg.name} ?"
-      (first, last) = (number_of(session.start), number_of(session.end))
-      if first == last { "{leg.name} {first}" } else { "{leg.name} {first}-{last}" }
-    })
-    .join(", ")
-}
-
-fn delays(tab: BrowserTab) -> List<Text> { tab.texts(css(".delay")) }
-
-fn take_one_at_a_time(tab: BrowserTab) {
-  for target in ["Edit details", "Takes one course at a time", "Save"] { tab.click(target) }
-}
 
 test "a course is put off if that finishes sooner, and every screen agrees" {
   play(() => {
@@ -173,8 +152,7 @@ test "a place that's off the route keeps its days and its mark" {
     }
 
     tab = scene.open_amal()
-    tab.click("Remove the booking for Wiring")
-    tab.click("Remove it")
+    remove_by_button(tab, "Wiring")
     expect scene.dates() == "Safety 7-11" and figures(tab).contains("£600 to spare")
   })
 }
@@ -218,9 +196,7 @@ test "a date that would clash is marked, and is followed with a warning if it's 
     ]
     expect first_row_of_list().contains("A place clashes")
 
-    tab.click("Booking for Safety")
-    tab.click(role(:menuitem, "Remove the booking"))
-    tab.click("Remove it")
+    remove_from_menu(tab, "Safety")
     expect scene.dates() == "English 0-29, Wiring 10-29, Safety 30-34, Exam 35"
     expect warnings(tab).is_empty() and not first_row_of_list().contains("clashes")
   })
@@ -235,7 +211,7 @@ test "a place is kept though ignoring it would finish sooner, and though they're
     dates = "Wiring 10-29, Exam 30, Safety 42-46, English 70-99"
     expect scene.dates() == dates and warnings(tab).is_empty()
 
-    add_on_page(tab, day(30), day(30))
+    add_time_away_on_page(tab, day(30), day(30))
     expect scene.dates() == dates
     expect warnings(tab)
       == ["The place on Exam (31 Mar 2027) clashes with time away (31 Mar 2027)."]
@@ -257,9 +233,7 @@ test "a place that has its result is no longer warned of, but still takes up its
     record_on_page(tab, "Safety", true)
     expect warnings(tab).is_empty() and not first_row_of_list().contains("clashes")
 
-    tab.click("Booking for Wiring")
-    tab.click(role(:menuitem, "Remove the booking"))
-    tab.click("Remove it")
+    remove_from_menu(tab, "Wiring")
     tab.click("Mark Wiring as booked")
     expect tab.texts(css(".offer .warning"))
       == ["Clashes with the place on Safety (8 Mar – 12 Mar 2027)"]
@@ -274,8 +248,7 @@ test "a date in time away is marked, and its place is warned of even with no occ
     tab.click("Mark Safety as booked")
     tab.click(role(:menuitem, "8 Mar – 12 Mar 2027 Clashes with time away (12 Mar – 13 Mar 2027)"))
 
-    job = scene.rita.send(Server.occupations.one(scene.electrician)).details
-    scene.rita.send(Server.occupations.remove(scene.electrician, Seen.of(job)))
+    remove_job(scene.rita, scene.electrician)
     expect warnings(scene.open_amal()).last()
       == "The place on Safety (8 Mar – 12 Mar 2027) clashes with time away (12 Mar – 13 Mar 2027)."
     expect first_row_of_list().contains("Check a booking A place clashes")
@@ -326,7 +299,7 @@ test "the reason for time away is only in the part of the screen that isn't prin
   play(() => {
     scene = Spring()
     tab = scene.open_amal()
-    add_on_page(tab, day(30), day(50), reason: "Surgery")
+    add_time_away_on_page(tab, day(30), day(50), reason: "Surgery")
     expect tab.texts(css("#away:not(.unprinted) span")) == ["31 Mar – 20 Apr 2027"]
     expect tab.texts(css("#away li small.unprinted")) == ["Surgery"]
     expect tab.screen().split_text("Surgery").list().size == 2
@@ -338,7 +311,7 @@ test "the print has the days away, but not the reason" {
   browser_only()
   play(() => {
     tab = Spring().open_amal()
-    add_on_page(tab, day(30), day(50), reason: "Surgery")
+    add_time_away_on_page(tab, day(30), day(50), reason: "Surgery")
     expect tab.is_visible("Surgery")
     tab.set_printing(true)
     expect tab.is_visible("31 Mar – 20 Apr 2027") and not tab.screen().contains("Surgery")

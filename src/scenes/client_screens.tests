@@ -2,9 +2,10 @@ import test_tabs { css }
 import server/scenarios { wait }
 import ../account { joined }
 import ../caseload
-import ../clients { add_amal }
+import ../clients
 import ../main { play }
 import ../people { researcher }
+import ../support/by_call { add_amal }
 
 with scenarios, test_tabs
 

@@ -5,7 +5,7 @@ import tasks
 import test_tabs { BrowserTab, css }
 import server/scenarios { TestClient, wait }
 import ../account { signed_in }
-import ../bookings { record_on_page }
+import ../bookings
 import ../catalogue { Credential, Qualification }
 import ../client { Profile }
 import ../clients
@@ -16,11 +16,11 @@ import ../occupations
 import ../people { invited, researcher }
 import ../plans
 import ../qualifications
-import ../sample { change_course }
+import ../support/by_call { add_course, add_job, change_course, dates_of, plan_of }
 import ../support/days { day }
-import ./attending { add_job, dates_of, plan_of }
-import ./helpers { pick, table_rows }
-import ./places { add_course, first_row_of_list, warnings }
+import ../support/on_page {
+  first_row_of_list, pick, record_on_page, remove_by_button, table_rows, warnings,
+}
 
 with scenarios, test_tabs
 
@@ -135,8 +135,7 @@ test "a place that an equivalent makes needless is paid for until it's removed" 
       "The place on B1 from 5 Apr 2027 isn't needed for this route. Its fee of £240 still counts against the budget.",
     ]
 
-    tab.click("Remove the booking for B1")
-    tab.click("Remove it")
+    remove_by_button(tab, "B1")
     expect scene.route() == "Safety 7-11 | 640.00"
   })
 }

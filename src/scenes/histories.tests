@@ -12,11 +12,9 @@ import ../itinerary { Leg }
 import ../main { play }
 import ../plans { Plan }
 import ../results { DueResult }
-import ../sample { change_course }
+import ../support/by_call { add_course, add_job, change_course, plan_of }
 import ../support/days { day }
-import ./attending { add_job, plan_of }
-import ./office { Office }
-import ./places { add_course }
+import ../support/office { Office }
 
 with scenarios
 

@@ -1,14 +1,12 @@
 // What a place costs once the route ignores it. Today is day 0.
 import test_tabs { css }
 import server/scenarios { wait }
-import ../bookings { record_on_page }
+import ../bookings
 import ../main { play }
-import ../sample { change_course }
+import ../support/by_call { add_course, change_course, plan_of }
 import ../support/days { day }
-import ./attending { plan_of }
-import ./helpers { figures, table_rows }
-import ./office { Office }
-import ./places { add_course, first_row_of_list, warnings }
+import ../support/office { Office }
+import ../support/on_page { figures, first_row_of_list, record_on_page, table_rows, warnings }
 
 with scenarios, test_tabs
 

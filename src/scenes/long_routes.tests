@@ -3,10 +3,10 @@ import test_tabs { css }
 import server/scenarios
 import ../catalogue { Count, Pace }
 import ../main { play }
+import ../support/by_call { add_course }
 import ../support/days { day }
-import ./helpers { figures, table_rows }
-import ./office { Office }
-import ./places { add_course, first_row_of_list, warnings }
+import ../support/office { Office }
+import ../support/on_page { figures, first_row_of_list, table_rows, warnings }
 
 with scenarios, test_tabs
 

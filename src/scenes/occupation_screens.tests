@@ -2,8 +2,8 @@ import test_tabs { BrowserTab, css }
 import server/scenarios { wait }
 import ../account { joined }
 import ../main { play }
-import ../sample { Sample }
-import ./helpers { pick }
+import ../support/on_page { pick }
+import ../support/sample { Sample }
 
 with scenarios, test_tabs
 

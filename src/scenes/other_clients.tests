@@ -1,30 +1,18 @@
 import calls { Edit, Seen }
 import server/scenarios { TestClient, wait }
 import ../account { signed_in }
-import ../bookings { first_leg, result_of }
+import ../bookings
 import ../client { Profile, TimeAway }
-import ../clients { add_surgery, surgery }
+import ../clients
 import ../handover
 import ../holdings { ListedHolding }
 import ../main { play }
 import ../people { invited }
 import ../plans { Goal }
+import ../support/by_call { add_surgery, everything_about, first_leg, result_of, surgery }
 import ../support/days { date }
 import ../times_away
 import ./places { Midway }
-
-// All that a coach can see of a client.
-pub fn everything_about(
-  coach: TestClient,
-  id: Str,
-) -> (Profile, List<ListedHolding>, Goal, List<TimeAway>) {
-  (
-    coach.send(Server.clients.profile(id)),
-    coach.send(Server.holdings.list(id)),
-    coach.send(Server.plans.goal(id)),
-    coach.send(Server.times_away.list(id)),
-  )
-}
 
 type Change =
   | add

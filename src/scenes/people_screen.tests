@@ -2,10 +2,11 @@ import test_tabs { BrowserTab, css }
 import server/scenarios { wait }
 import ../account { signed_in }
 import ../caseload
-import ../clients { add_amal }
+import ../clients
 import ../handover
 import ../main { play }
 import ../people { id_of, invited }
+import ../support/by_call { add_amal }
 
 with scenarios, test_tabs
 

@@ -3,7 +3,7 @@ import calls { Seen }
 import test_tabs { BrowserTab, css }
 import server/scenarios { TestClient, wait }
 import ../account { signed_in }
-import ../bookings { record_on_page }
+import ../bookings
 import ../catalogue { Amount, Count, Day, Length, Occupation, Pace, Qualification }
 import ../client { Profile }
 import ../clients
@@ -11,11 +11,12 @@ import ../holdings
 import ../main { play }
 import ../occupations
 import ../people { invited, researcher }
-import ../plans { aiming_for }
-import ../qualifications
-import ../sample { change_course }
+import ../plans
+import ../support/by_call { add_course, aiming_for, change_course, remove_course, remove_job }
 import ../support/days { date }
-import ./helpers { figures, table_rows }
+import ../support/on_page {
+  figures, first_row_of_list, record_on_page, remove_by_button, table_rows, warnings,
+}
 
 with scenarios, test_tabs
 
@@ -47,31 +48,8 @@ pub fn Midway.new() -> Midway {
   Midway { rita, ann, ann_id, amal, english, safety, care, labourer, carer }
 }
 
-pub fn add_course(
-  rita: TestClient,
-  name: Str,
-  fee: Amount,
-  days: Count,
-  start_dates: List<Day>,
-  needs: List<Text> = [],
-  pace: Pace = :part_time,
-) -> Text {
-  length = Length { count: days, unit: :days }
-  details = Qualification { name, fee, length, pace, start_dates, prerequisites: needs }
-  rita.send(Server.qualifications.add(details))
-}
-
 // Ann signs in afresh, since a scene may have outlasted her session.
 fn Midway.open_amal(self) -> BrowserTab { signed_in("ann").open_tab("/clients/{@amal}") }
-
-pub fn first_row_of_list() -> Text {
-  tab = signed_in("ann").open_tab("/clients")
-  rows = table_rows(tab)
-  tab.close()
-  rows[0]
-}
-
-pub fn warnings(tab: BrowserTab) -> List<Text> { tab.texts(css(".alert.warning p")) }
 
 test "a place keeps its fee and its days when the catalogue changes" {
   play(() => {
@@ -140,8 +118,7 @@ test "a place whose date is no longer listed is followed, with a warning" {
     ]
     expect first_row_of_list().contains("Check with the provider")
 
-    tab.click("Remove the booking for Safety")
-    tab.click("Remove it")
+    remove_by_button(tab, "Safety")
     expect tab.texts(css(".when"))[1] == "10 May – 14 May 2027" and warnings(tab).is_empty()
     expect first_row_of_list().contains("| Under way |")
   })
@@ -175,12 +152,8 @@ test "a place's result can be recorded once its qualification has been removed" 
 }
 
 fn Midway.remove_labourer_and_its_courses(self) {
-  job = @rita.send(Server.occupations.one(@labourer)).details
-  @rita.send(Server.occupations.remove(@labourer, Seen.of(job)))
-  for id in [@safety, @english] {
-    course = @rita.send(Server.qualifications.one(id)).details
-    @rita.send(Server.qualifications.remove(id, Seen.of(course)))
-  }
+  remove_job(@rita, @labourer)
+  for id in [@safety, @english] { remove_course(@rita, id) }
 }
 
 // ## The budget
@@ -206,8 +179,7 @@ test "a place that's off the route counts against the budget until it's removed"
     ]
     expect first_row_of_list().ends_with("£100 over")
 
-    tab.click("Remove the booking for English")
-    tab.click("Remove it")
+    remove_by_button(tab, "English")
     expect figures(tab)
       == "24 Mar 2027 | after 1 course | £300 | £100 to spare | £400 | The fees fit"
     expect first_row_of_list().ends_with("£100 to spare")
@@ -280,8 +252,7 @@ test "a place can be removed while its client has no occupation" {
     scene.remove_labourer_and_its_courses()
     tab = scene.open_amal()
     expect table_rows(tab)[0].contains("£100 over")
-    tab.click("Remove the booking for English")
-    tab.click("Remove it")
+    remove_by_button(tab, "English")
     expect warnings(tab).is_empty() and table_rows(tab)[0].contains("£100 to spare")
   })
 }

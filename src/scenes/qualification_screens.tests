@@ -2,8 +2,8 @@ import test_tabs { css }
 import server/scenarios { wait }
 import ../account { joined }
 import ../main { play }
-import ../sample { Sample }
-import ./helpers { pick, table_rows }
+import ../support/on_page { pick, table_rows }
+import ../support/sample { Sample }
 
 with scenarios, test_tabs
 

@@ -5,11 +5,9 @@ import server/scenarios { wait }
 import ../bookings
 import ../main { play }
 import ../occupations
-import ../sample { change_course }
+import ../support/by_call { add_course, change_course, plan_of, remove_job }
 import ../support/days { date, day }
-import ./attending { plan_of }
-import ./office { Office }
-import ./places { add_course }
+import ../support/office { Office }
 
 with scenarios, test_tabs
 
@@ -24,7 +22,7 @@ fn with_place(start: Int) -> (Office, Text, Text) {
   (office, wiring, job)
 }
 
-fn remove_from_menu(tab: BrowserTab) {
+fn ask_from_menu(tab: BrowserTab) {
   tab.click("Booking for Wiring")
   tab.click(role(:menuitem, "Remove the booking"))
 }
@@ -35,12 +33,12 @@ test "a place whose result is due stays unless the coach agrees to remove it" {
   play(() => {
     (office, _, _) = with_place(-4)
     (tab, before) = (office.open_amal(), plan_of(office.ann, office.amal))
-    remove_from_menu(tab)
+    ask_from_menu(tab)
     expect question(tab) == ["Remove the booking for Wiring from 25 Feb 2027?", warning]
     tab.click("Keep it")
     expect plan_of(office.ann, office.amal) == before and tab.is_visible("Result due")
 
-    remove_from_menu(tab)
+    ask_from_menu(tab)
     tab.click("Remove it")
     expect office.route() == "Wiring ? | 500.00" and not tab.is_visible("Result due")
   })
@@ -76,10 +74,7 @@ test "wherever it's offered, the question names the place, and warns from its fi
         english = add_course(rita, "English", 0, 5, [day(0)])
         change_course(rita, wiring, it => it.prerequisites = [english])
       }
-      :no_route => {
-        details = rita.send(Server.occupations.one(job)).details
-        rita.send(Server.occupations.remove(job, Seen.of(details)))
-      }
+      :no_route => { remove_job(rita, job) }
     }
 
     var asked: List<Text> = ["Remove the booking for Wiring from {date} 2027?"]
@@ -89,7 +84,7 @@ test "wherever it's offered, the question names the place, and warns from its fi
       if tab.is_visible("Remove the booking for Wiring") {
         tab.click("Remove the booking for Wiring")
       } else {
-        remove_from_menu(tab)
+        ask_from_menu(tab)
       }
 
       expect question(tab) == asked
@@ -106,7 +101,7 @@ test "a yes never removes a place that was booked while the question was open" {
     (office, wiring, _) = with_place(10)
     change_course(office.rita, wiring, it => it.start_dates.push(day(20)))
     tab = office.open_amal()
-    remove_from_menu(tab)
+    ask_from_menu(tab)
     office.ann.send(Server.bookings.cancel(office.amal, wiring, day(10)))
     office.book(wiring, 20)
     wait(15s)

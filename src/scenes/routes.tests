@@ -6,10 +6,11 @@ import ../client { Profile }
 import ../clients
 import ../main { play, play_in_zone }
 import ../occupations
-import ../plans { aiming_for }
-import ../sample { Sample }
+import ../plans
+import ../support/by_call { aiming_for, remove_job }
+import ../support/on_page { figures, pick, table_rows }
+import ../support/sample { Sample }
 import ../support/days { date }
-import ./helpers { figures, pick, table_rows }
 
 with scenarios, test_tabs
 
@@ -98,8 +99,7 @@ test "a coach is told if a client's occupation is removed, and chooses another" 
   play(() => {
     (sample, ann) = (Sample(), joined("ann"))
     tab = ann.open_tab("/clients/{aiming_for(ann, sample.labourer)}")
-    labourer = ann.send(Server.occupations.one(sample.labourer)).details
-    sample.rita.send(Server.occupations.remove(sample.labourer, Seen.of(labourer)))
+    remove_job(sample.rita, sample.labourer)
     expect becomes_true(15s, () => tab.has_text(css("main"), "is no longer in the catalogue"))
     tab.click("Choose Electrician")
     expect tab.is_visible("Route to Electrician")

@@ -8,8 +8,8 @@ import ../holdings
 import ../people { invited, researcher }
 import ../plans
 import ../bookings
-import ../support/days { day }
-import ./attending { add_job, dates_of, plan_of }
+import ./by_call { add_job, dates_of, plan_of }
+import ./days { day }
 
 // Rita is the researcher. Amal is Ann's client, has £700 and holds nothing, and this is her id.
 pub data Office { rita: TestClient, ann: TestClient, amal: Text }

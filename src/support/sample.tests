@@ -2,12 +2,13 @@
 // English, and Exam needs both of them.
 import calls { Edit }
 import server/scenarios { TestClient }
-import ./catalogue { Credential, Day, Length, Occupation, Qualification }
-import ./credentials
-import ./occupations
-import ./people { researcher }
-import ./qualifications
-import ./support/days { date }
+import ../catalogue { Credential, Day, Length, Occupation, Qualification }
+import ../credentials
+import ../occupations
+import ../people { researcher }
+import ../qualifications
+import ./by_call { change_course }
+import ./days { date }
 
 // Rita is the researcher, and the other fields are ids.
 pub data Sample {
@@ -84,11 +85,4 @@ pub fn Sample.qualification(self, id: Str) -> Qualification {
 // Has Rita edit a qualification.
 pub fn Sample.change(self, id: Str, make_edit: fn(edit Qualification)) {
   change_course(@rita, id, make_edit)
-}
-
-pub fn change_course(editor: TestClient, id: Str, make_edit: fn(edit Qualification)) {
-  seen = editor.send(Server.qualifications.one(id)).details
-  var edited = copy seen
-  make_edit(edit edited)
-  _ = editor.send(Server.qualifications.update(id, Edit.of(seen, edited)))
 }
