@@ -1,7 +1,6 @@
-import server/scenarios { TestClient, anonymous, kill, start }
+import server/scenarios { anonymous, kill, start }
 import ./account { joined, signed_in }
 import ./bookings
-import ./client { TimeAway }
 import ./handover
 import ./holdings
 import ./main { play }

@@ -49,10 +49,6 @@ test "in the example, someone who holds English B2 isn't sent on B1" with scenar
 
 // ## Loading it again
 
-fn course_named(rita: TestClient, name: Str) -> Text {
-  copy (rita.send(Server.qualifications.list()).first_where(it => it.name == name) else never).id
-}
-
 fn empty_the_catalogue(rita: TestClient) {
   for job in rita.send(Server.occupations.list()) {
     rita.send(Server.occupations.remove(job.id, Seen.of(job.details)))
@@ -78,12 +74,12 @@ test "loading the example again gives a client nothing back" with scenarios, tes
     office = Office()
     rita = office.rita
     rita.send(Server.example.load())
-    change_course(rita, course_named(rita, "First Aid at Work"), it => it.name = "Forklift")
+    office.change("First Aid at Work", it => it.name = "Forklift")
     tab = office.open_amal()
     ielts = "IELTS, band 6.5 or above (International)"
     for name in ["Forklift", ielts] { pick(tab, "Add something they hold", name) }
     tab.click("Choose Care worker")
-    office.book(course_named(rita, "Safeguarding"), 14)
+    office.book("Safeguarding", 14)
 
     empty_the_catalogue(rita)
     rita.send(Server.example.load())

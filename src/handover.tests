@@ -9,7 +9,7 @@ import ./main { play }
 import ./people { id_of, invited }
 import ./support/by_call { add_amal, aiming_for, everything_about }
 import ./support/sample { Sample }
-import ./scenes/places { Midway }
+import ./support/set_ups { a_week_into_english }
 
 test "a client who is handed over keeps their route, and only the new coach sees them"
     with scenarios, test_tabs {
@@ -65,18 +65,19 @@ fn client_ids(coach: TestClient) -> List<Text> {
 test "an admin moves all of a disabled account's clients, who are otherwise unchanged"
     with scenarios {
   play(() => {
-    (scene, (bo, bo_id), cy, admin) = (Midway(), invited("bo"), joined("cy"), signed_in("admin"))
-    (second, cys_own) = (add_amal(scene.ann), add_amal(cy))
-    before = everything_about(scene.ann, scene.amal)
-    admin.send(Server.people.set_disabled(scene.ann_id, true))
-    admin.send(Server.handover.move_all(scene.ann_id, bo_id))
-    expect client_ids(bo) == [scene.amal, second] and client_ids(cy) == [cys_own]
-    expect everything_about(bo, scene.amal) == before
-    expect admin.send(Server.clients.profile(scene.amal)) fails e and e.kind is :not_found
+    (office, (bo, bo_id), cy, admin) =
+      (a_week_into_english(), invited("bo"), joined("cy"), signed_in("admin"))
+    (second, cys_own) = (add_amal(office.ann), add_amal(cy))
+    before = everything_about(office.ann, office.amal)
+    admin.send(Server.people.set_disabled(office.ann_id, true))
+    admin.send(Server.handover.move_all(office.ann_id, bo_id))
+    expect client_ids(bo) == [office.amal, second] and client_ids(cy) == [cys_own]
+    expect everything_about(bo, office.amal) == before
+    expect admin.send(Server.clients.profile(office.amal)) fails e and e.kind is :not_found
 
-    admin.send(Server.people.set_disabled(scene.ann_id, false))
+    admin.send(Server.people.set_disabled(office.ann_id, false))
     expect client_ids(signed_in("ann")).is_empty()
-    bo.send(Server.clients.remove(scene.amal, Seen.of(before.0)))
+    bo.send(Server.clients.remove(office.amal, Seen.of(before.0)))
     expect client_ids(bo) == [second]
   })
 }
@@ -84,25 +85,25 @@ test "an admin moves all of a disabled account's clients, who are otherwise unch
 test "only an admin can move clients, from a disabled account to someone else who could take them"
     with scenarios {
   play(() => {
-    (scene, (bo, bo_id), (_, cy_id), admin) =
-      (Midway(), invited("bo"), invited("cy"), signed_in("admin"))
-    moving = Server.handover.move_all(scene.ann_id, bo_id)
+    (office, (bo, bo_id), (_, cy_id), admin) =
+      (a_week_into_english(), invited("bo"), invited("cy"), signed_in("admin"))
+    moving = Server.handover.move_all(office.ann_id, bo_id)
     for call in [copy moving, Server.handover.move_all("unknown", bo_id)] {
       expect admin.send(call) fails e
         and e.message == "Only a disabled account's clients can be moved."
     }
 
-    for id in [scene.ann_id, cy_id] { admin.send(Server.people.set_disabled(id, true)) }
-    for other in [bo, scene.rita] { expect other.send(moving) fails e and e.kind is :forbidden }
+    for id in [office.ann_id, cy_id] { admin.send(Server.people.set_disabled(id, true)) }
+    for other in [bo, office.rita] { expect other.send(moving) fails e and e.kind is :forbidden }
 
     admin.send(Server.people.invite("di", "di@example.com", :coach))
     for coach_id in ["admin", "rita", "ann", "cy", "di"].map(it => id_of(admin, it)) + ["unknown"] {
-      expect admin.send(Server.handover.move_all(scene.ann_id, coach_id)) fails e
+      expect admin.send(Server.handover.move_all(office.ann_id, coach_id)) fails e
         and e.message == "That person can't take over a client."
     }
 
-    admin.send(Server.people.set_disabled(scene.ann_id, false))
-    expect client_ids(signed_in("ann")) == [scene.amal]
+    admin.send(Server.people.set_disabled(office.ann_id, false))
+    expect client_ids(signed_in("ann")) == [office.amal]
   })
 }
 

@@ -1,5 +1,5 @@
 import test_tabs
-import server/scenarios { TestClient }
+import server/scenarios
 import ./account { joined }
 import ./catalogue { Length, Pace, Qualification, Terms }
 import ./client { Holding, Profile }

@@ -1,10 +1,7 @@
 // The result of a course whose qualification the client holds anyway. Today is day 0.
 import test_tabs { css }
 import server/scenarios
-import ../bookings
 import ../main { play }
-import ../support/by_call { add_course, change_course }
-import ../support/days { day }
 import ../support/office { Office }
 import ../support/on_page { record_on_page, warnings }
 
@@ -14,12 +11,12 @@ test "a result for a prerequisite that was already held leaves a running course 
   has_passed = each(true, false)
   play(() => {
     office = Office()
-    b1 = add_course(office.rita, "B1", 240, 30, [day(-29)])
-    trade = add_course(office.rita, "Trade", 100, 90, [day(-10), day(150)], needs: [b1])
-    _ = office.aim_for("Fitter", [trade])
-    office.book(b1, -29)
-    office.hold(b1)
-    office.book(trade, -10)
+    office.add_course("B1", 240, 30, [-29])
+    office.add_course("Trade", 100, 90, [-10, 150], needs: ["B1"])
+    office.aim_for("Fitter", ["Trade"])
+    office.book("B1", -29)
+    office.hold("B1")
+    office.book("Trade", -10)
 
     tab = office.open_amal()
     record_on_page(tab, "B1", has_passed)
@@ -33,15 +30,15 @@ test "so does a result for an equivalent that was already held" {
   has_passed = each(true, false)
   play(() => {
     office = Office()
-    b1 = add_course(office.rita, "B1", 240, 30, [day(-29)])
-    b2 = add_course(office.rita, "B2", 320, 30, [day(-29)])
-    change_course(office.rita, b1, it => it.equivalents = [b2])
-    trade = add_course(office.rita, "Trade", 100, 90, [day(-10), day(150)], needs: [b1])
-    _ = office.aim_for("Clerk", [b2])
-    office.book(b2, -29)
-    office.hold(b2)
-    _ = office.aim_for("Fitter", [trade])
-    office.book(trade, -10)
+    office.add_course("B1", 240, 30, [-29])
+    office.add_course("B2", 320, 30, [-29])
+    office.set_equivalents("B1", ["B2"])
+    office.add_course("Trade", 100, 90, [-10, 150], needs: ["B1"])
+    office.aim_for("Clerk", ["B2"])
+    office.book("B2", -29)
+    office.hold("B2")
+    office.aim_for("Fitter", ["Trade"])
+    office.book("Trade", -10)
 
     tab = office.open_amal()
     record_on_page(tab, "B2", has_passed)
@@ -53,14 +50,14 @@ test "so does a result for an equivalent that was already held" {
 test "a holding that's entered after the result still waits for that session's last day" {
   play(() => {
     office = Office()
-    b1 = add_course(office.rita, "B1", 240, 30, [day(-29)])
-    trade = add_course(office.rita, "Trade", 100, 90, [day(0), day(1)], needs: [b1])
-    _ = office.aim_for("Fitter", [trade])
-    office.book(b1, -29)
+    office.add_course("B1", 240, 30, [-29])
+    office.add_course("Trade", 100, 90, [0, 1], needs: ["B1"])
+    office.aim_for("Fitter", ["Trade"])
+    office.book("B1", -29)
     record_on_page(office.open_amal(), "B1", false)
-    office.hold(b1)
+    office.hold("B1")
     expect office.route() == "Trade 1-90 | 360.00"
-    expect office.book(trade, 0) fails e
+    expect office.book("Trade", 0) fails e
       and e.message == "That date for Trade is no longer possible."
   })
 }

@@ -10,10 +10,8 @@ import ../catalogue { Money, Pace }
 import ../holdings
 import ../itinerary { Leg }
 import ../main { play }
-import ../plans { Plan }
+import ../plans
 import ../results { DueResult }
-import ../support/by_call { add_course, add_job, change_course, plan_of }
-import ../support/days { day }
 import ../support/office { Office }
 
 with scenarios
@@ -22,53 +20,46 @@ with scenarios
 data Receipt { course_id: Text, start: Date, fee: Money }
 
 // A course only ever needs those that come before it.
-type History {
-  office: Office,
-  rng: Rng,
-  courses: List<Text>,
-  jobs: List<Text>,
-  receipts: List<Receipt> = [],
-}
+const courses: List<Text> = ["Course 0", "Course 1", "Course 2", "Course 3"]
+
+type History { office: Office, rng: Rng, receipts: List<Receipt> = [] }
 
 type Event = book | remove_place | hold | drop | need | accept | reprice | choose | next_day
 
 fn History.new(seed: u32) -> History {
   office = Office()
-  var rng = random.new(seed), courses = List<Text>()
-  for n in 0..4 {
-    starts = List.filled_by(30, i => day(i - 5)).filter(_ => rng.below(3) > 0)
-    needs = courses.filter(_ => rng.below(2) == 0)
+  var rng = random.new(seed)
+  for n, name in courses {
+    starts = List.filled_by(30, i => i - 5).filter(_ => rng.below(3) > 0)
+    needs = courses[..n].filter(_ => rng.below(2) == 0)
     pace: Pace = if rng.below(3) == 0 { :full_time } else { :part_time }
     fee = Money.units(100 + 1000 * n)
-    courses.push(add_course(office.rita, "Course {n}", fee, 1 + rng.below(5), starts, needs, pace))
+    office.add_course(name, fee, 1 + rng.below(5), starts, needs, pace)
   }
 
-  jobs: List<Text> = [add_job(office.rita, "Last", [courses[3]]), office.aim_for("All", courses)]
-  History { office, rng, courses, jobs }
+  office.add_job("Last", [courses[3]])
+  office.aim_for("All", courses)
+  History { office, rng }
 }
 
-fn History.plan(self) -> Plan { plan_of(@office.ann, @office.amal) }
-
 fn History.advance(edit self) {
-  (ann, rita, amal) = (copy @office.ann, copy @office.rita, copy @office.amal)
+  (ann, amal) = (copy @office.ann, copy @office.amal)
   (at, other) = (@rng.below(4), @rng.below(4))
-  (course, plan) = (copy @courses[at], @plan())
+  (course, id, plan) = (courses[at], @office.id(courses[at]), @office.plan())
   match if @rng.below(3) == 0 { Event.book } else { Event.all[@rng.below(Event.all.size)] } {
-    :book => if plan.route.legs.first_where(it => it.id == course) is some(leg) {
+    :book => if plan.route.legs.first_where(it => it.id == id) is some(leg) {
       @try_to_book(leg, other % 2, plan.route.today)
     }
-    :remove_place => if @receipts.find_last_where(it => it.course_id == course) is some(last) {
-      removing = Server.bookings.cancel(amal, course, @receipts[last].start)
+    :remove_place => if @receipts.find_last_where(it => it.course_id == id) is some(last) {
+      removing = Server.bookings.cancel(amal, id, @receipts[last].start)
       if ann.post_call(removing).status() == 200 { _ = @receipts.remove(last) }
     }
     :hold => @office.hold(course)
-    :drop => ann.send(Server.holdings.remove(amal, course))
-    :need => change_course(rita, course, it => it.prerequisites = @courses[..min(at, other)])
-    :accept => if other != at {
-      change_course(rita, course, it => it.equivalents = [@courses[other]])
-    }
-    :reprice => change_course(rita, course, it => it.fee += 1)
-    :choose => ann.send(Server.plans.choose(amal, @jobs[other % 2]))
+    :drop => ann.send(Server.holdings.remove(amal, id))
+    :need => @office.set_needs(course, courses[..min(at, other)])
+    :accept => if other != at { @office.set_equivalents(course, [courses[other]]) }
+    :reprice => @office.change(course, it => it.fee += 1)
+    :choose => @office.choose(["Last", "All"][other % 2])
     :next_day => wait(24h)
   }
 }
@@ -84,7 +75,7 @@ fn History.try_to_book(edit self, leg: Leg, choice: Int, today: Date) {
 
 // Half of the time, a result is left until later.
 fn History.next_result(edit self) -> DueResult? {
-  if @rng.below(2) == 0 { @plan().due_results.first() } else { none }
+  if @rng.below(2) == 0 { @office.plan().due_results.first() } else { none }
 }
 
 fn History.record(edit self, due: DueResult) {
@@ -102,10 +93,11 @@ test "a result for something that the client already holds moves no course and l
       history.advance()
       due = history.next_result() else continue
       is_held = ann.send(Server.holdings.list(amal)).any(it => it.id == due.course_id)
-      before = history.plan().route.legs.map(leg => (leg.id, leg.session, leg.stage))
+      before = history.office.plan().route.legs.map(leg => (leg.id, leg.session, leg.stage))
       history.record(due)
       if is_held {
-        expect history.plan().route.legs.map(leg => (leg.id, leg.session, leg.stage)) == before
+        expect history.office.plan().route.legs.map(leg => (leg.id, leg.session, leg.stage))
+          == before
       }
     }
   })
@@ -122,7 +114,7 @@ test "from a place's first day, every screen counts its fee just once, until it'
       history.advance()
       if history.next_result() is some(due) { history.record(due) }
 
-      plan = history.plan()
+      plan = history.office.plan()
       unbooked = plan.route.legs.filter(leg => leg.stage is :open)
       owed = history.receipts.filter(it => {
         it.start <= plan.route.today or unbooked.all(leg => leg.id != it.course_id)

@@ -1,29 +1,26 @@
 // What a place costs once the route ignores it. Today is day 0.
 import test_tabs { css }
 import server/scenarios { wait }
-import ../bookings
 import ../main { play }
-import ../support/by_call { add_course, change_course, plan_of }
-import ../support/days { day }
 import ../support/office { Office }
-import ../support/on_page { figures, first_row_of_list, record_on_page, table_rows, warnings }
+import ../support/on_page { figures, record_on_page, table_rows, warnings }
 
 with scenarios, test_tabs
 
-// Books Amal on Trade, which then turns out to need B1. Returns Trade's id too.
-fn with_ignored_place(start: Int) -> (Office, Text) {
+// Books Amal on Trade, which then turns out to need B1.
+fn with_ignored_place(start: Int) -> Office {
   office = Office()
-  trade = add_course(office.rita, "Trade", 400, 20, [-9, 5, 40].map(day))
-  _ = office.aim_for("Fitter", [trade])
-  office.book(trade, start)
-  b1 = add_course(office.rita, "B1", 240, 30, [day(0)])
-  change_course(office.rita, trade, it => it.prerequisites = [b1])
-  (office, trade)
+  office.add_course("Trade", 400, 20, [-9, 5, 40])
+  office.aim_for("Fitter", ["Trade"])
+  office.book("Trade", start)
+  office.add_course("B1", 240, 30, [0])
+  office.set_needs("Trade", ["B1"])
+  office
 }
 
 test "an ignored place that has begun counts as well as the new session, on every screen" {
   play(() => {
-    (office, _) = with_ignored_place(-9)
+    office = with_ignored_place(-9)
     expect office.route() == "B1 0-29, Trade 40-59 | -340.00"
     tab = office.open_amal()
     expect figures(tab)
@@ -35,21 +32,21 @@ test "an ignored place that has begun counts as well as the new session, on ever
     tab.click("Compare occupations")
     expect table_rows(tab)
       == ["Fitter | 2 | 29 Apr 2027 | £640 and £400 for other booked places | £340 over | Chosen"]
-    expect first_row_of_list().ends_with("£340 over")
+    expect office.list_row().ends_with("£340 over")
   })
 }
 
 test "the new session can't be booked until that place is removed" {
   play(() => {
-    (office, trade) = with_ignored_place(-9)
-    before = plan_of(office.ann, office.amal)
-    expect office.book(trade, 40) fails e
+    office = with_ignored_place(-9)
+    before = office.plan()
+    expect office.book("Trade", 40) fails e
       and e.message
         == "First record the result of their earlier place on Trade, or remove that booking."
-    expect plan_of(office.ann, office.amal) == before
+    expect office.plan() == before
 
-    office.ann.send(Server.bookings.cancel(office.amal, trade, day(-9)))
-    office.book(trade, 40)
+    office.cancel("Trade", -9)
+    office.book("Trade", 40)
     expect office.route() == "B1 0-29, Trade 40-59 | 60.00"
   })
 }
@@ -57,7 +54,7 @@ test "the new session can't be booked until that place is removed" {
 test "that place's result moves its fee to what's been spent" {
   has_passed = each(false, true)
   play(() => {
-    (office, _) = with_ignored_place(-9)
+    office = with_ignored_place(-9)
     wait(24h * 10)
     expect office.route() == "B1 ?, Trade ? | -340.00"
     tab = office.open_amal()
@@ -69,9 +66,9 @@ test "that place's result moves its fee to what's been spent" {
 
 test "before its first day, an ignored place isn't counted, and a new booking replaces it" {
   play(() => {
-    (office, trade) = with_ignored_place(5)
+    office = with_ignored_place(5)
     expect office.route() == "B1 0-29, Trade 40-59 | 60.00"
-    office.book(trade, 40)
+    office.book("Trade", 40)
     expect office.route() == "B1 0-29, Trade 40-59 | 60.00"
     expect warnings(office.open_amal()).is_empty()
   })
@@ -79,7 +76,7 @@ test "before its first day, an ignored place isn't counted, and a new booking re
 
 test "an ignored place that's left alone counts from its first day" {
   play(() => {
-    (office, _) = with_ignored_place(5)
+    office = with_ignored_place(5)
     wait(24h * 4)
     expect office.route() == "B1 ?, Trade ? | 60.00"
     wait(24h)

@@ -1,56 +1,48 @@
 // Routes with more than seven courses. Today is day 0.
 import test_tabs { css }
 import server/scenarios
-import ../catalogue { Count, Pace }
+import ../catalogue { Pace }
 import ../main { play }
-import ../support/by_call { add_course }
-import ../support/days { day }
 import ../support/office { Office }
-import ../support/on_page { figures, first_row_of_list, table_rows, warnings }
+import ../support/on_page { figures, table_rows, warnings }
 
 with scenarios, test_tabs
 
-fn add_full_time(
-  office: Office,
-  name: Str,
-  days: Count,
-  starts: [Int],
-  needs: List<Text> = [],
-) -> Text {
-  add_course(office.rita, name, 0, days, starts.map(day), needs, :full_time)
-}
-
 // These clash with nothing. Part-time ones are all on day 1, and full-time ones from day 100 on.
+// Returns their names.
 fn add_extras(office: Office, count: Int, pace: Pace) -> List<Text> {
-  List.filled_by(count, n => {
-    start = if pace is :part_time { 1 } else { 100 + n }
-    add_course(office.rita, "Extra {n}", 0, 1, [day(start)], pace: pace)
-  })
+  names = List.filled_by(count, n => "Extra {n}")
+  for n, name in names {
+    office.add_course(name, 0, 1, [if pace is :part_time { 1 } else { 100 + n }], pace: pace)
+  }
+
+  names
 }
 
 fn without_extras(office: Office) -> Text {
-  dates = office.route().cut_text(" | ").0
-  dates.split_text(", ").list().filter(it => not it.starts_with("Extra")).join(", ")
+  office.dates().split_text(", ").list().filter(it => not it.starts_with("Extra")).join(", ")
 }
 
 // The place on C can only be followed if B goes before A.
 fn with_two_places(extra_count: Int, pace: Pace) -> Office {
   office = Office()
-  (a, b) = (add_full_time(office, "A", 5, [0, 10]), add_full_time(office, "B", 5, [0, 20, 80]))
-  c = add_full_time(office, "C", 5, [30, 90], needs: [a, b])
-  d = add_full_time(office, "D", 5, [20, 60])
-  _ = office.aim_for("Fitter", [a, b, c, d] + add_extras(office, extra_count, pace))
-  office.book(c, 30)
-  office.book(d, 20)
+  office.add_course("A", 0, 5, [0, 10], pace: :full_time)
+  office.add_course("B", 0, 5, [0, 20, 80], pace: :full_time)
+  office.add_course("C", 0, 5, [30, 90], needs: ["A", "B"], pace: :full_time)
+  office.add_course("D", 0, 5, [20, 60], pace: :full_time)
+  office.aim_for("Fitter", ["A", "B", "C", "D"] + add_extras(office, extra_count, pace))
+  office.book("C", 30)
+  office.book("D", 20)
   office
 }
 
-// A only has a date if it goes before B. Returns the job's id too.
-fn with_one_date(pace: Pace) -> (Office, Text) {
+// A only has a date if it goes before B.
+fn with_one_date(pace: Pace) -> Office {
   office = Office()
-  (a, b) = (add_full_time(office, "A", 10, [0]), add_full_time(office, "B", 5, [0, 10]))
-  job = office.aim_for("Fitter", [a, b] + add_extras(office, 6, pace))
-  (office, job)
+  office.add_course("A", 0, 10, [0], pace: :full_time)
+  office.add_course("B", 0, 5, [0, 10], pace: :full_time)
+  office.aim_for("Fitter", ["A", "B"] + add_extras(office, 6, pace))
+  office
 }
 
 test "part-time courses don't make a route call a good booking too early" {
@@ -64,7 +56,7 @@ test "part-time courses don't make a route call a good booking too early" {
 
 test "part-time courses don't leave another without a date" {
   play(() => {
-    (office, _) = with_one_date(:part_time)
+    office = with_one_date(:part_time)
     expect without_extras(office) == "A 0-9, B 10-14"
     tab = office.open_amal()
     expect figures(tab).starts_with("15 Mar 2027 | after 8 courses")
@@ -74,17 +66,17 @@ test "part-time courses don't leave another without a date" {
 
 test "if the simpler rule leaves a course without a date, every screen says what wasn't tried" {
   play(() => {
-    (office, job) = with_one_date(:full_time)
+    office = with_one_date(:full_time)
     expect without_extras(office) == "B 0-4, A ?"
     tab = office.open_amal()
     expect figures(tab).starts_with("No date yet | Not every order was tried")
-    for it in [tab, office.rita.open_tab("/occupations/{job}")] {
+    for it in [tab, office.rita.open_tab("/occupations/{office.id("Fitter")}")] {
       expect it.texts(css(".undated")) == ["No date yet, but not every order was tried"]
     }
 
     tab.click("Compare occupations")
     expect table_rows(tab)[0].contains("| No date yet Not every order was tried |")
-    expect first_row_of_list().contains("| No date yet Not every order was tried |")
+    expect office.list_row().contains("| No date yet Not every order was tried |")
   })
 }
 
@@ -97,6 +89,6 @@ test "so does the warning about a place that the simpler rule ignores" {
     ]
 
     // It has a finishing date, so there's nothing to add to that.
-    expect not first_row_of_list().contains("order")
+    expect not office.list_row().contains("order")
   })
 }

@@ -1,18 +1,18 @@
 import calls { Edit, Seen }
-import server/scenarios { TestClient, wait }
+import server/scenarios { wait }
 import ../account { signed_in }
 import ../bookings
-import ../client { Profile, TimeAway }
+import ../client { Profile }
 import ../clients
 import ../handover
-import ../holdings { ListedHolding }
+import ../holdings
 import ../main { play }
 import ../people { invited }
-import ../plans { Goal }
+import ../plans
 import ../support/by_call { add_surgery, everything_about, first_leg, result_of, surgery }
-import ../support/days { date }
+import ../support/days { day }
+import ../support/set_ups { a_week_into_english }
 import ../times_away
-import ./places { Midway }
 
 type Change =
   | add
@@ -32,14 +32,14 @@ type Change =
 test "changing one client leaves the same coach's other client alone" with scenarios {
   change = each(Change.all)
   play(() => {
-    scene = Midway()
-    (id, amal) = (scene.amal, Profile { name: "Amal", budget: 400 })
-    yusuf = scene.ann.send(Server.clients.add(Profile { ..amal, name: "Yusuf" }))
-    scene.ann.send(Server.plans.choose(yusuf, scene.labourer))
-    scene.ann.send(Server.bookings.book(yusuf, scene.english, date(2, 22)))
+    office = a_week_into_english()
+    (id, amal) = (office.amal, Profile { name: "Amal", budget: 400 })
+    yusuf = office.ann.send(Server.clients.add(Profile { ..amal, name: "Yusuf" }))
+    office.ann.send(Server.plans.choose(yusuf, office.id("Labourer")))
+    office.ann.send(Server.bookings.book(yusuf, office.id("English"), day(-7)))
     for client in [id, yusuf] {
-      scene.ann.send(Server.holdings.add(client, scene.care))
-      add_surgery(scene.ann, client)
+      office.ann.send(Server.holdings.add(client, office.id("Care")))
+      add_surgery(office.ann, client)
     }
 
     wait(24h * 20)  // until English's last day
@@ -50,15 +50,15 @@ test "changing one client leaves the same coach's other client alone" with scena
       :update =>
         ann.post_call(Server.clients.update(id, Edit.of(amal, Profile { ..amal, budget: 9 })))
       :remove => ann.post_call(Server.clients.remove(id, Seen.of(amal)))
-      :hold => ann.post_call(Server.holdings.add(id, scene.safety))
-      :drop => ann.post_call(Server.holdings.remove(id, scene.care))
-      :choose => ann.post_call(Server.plans.choose(id, scene.carer))
-      :book => ann.post_call(Server.bookings.book(id, scene.safety, date(3, 29)))
-      :cancel => ann.post_call(Server.bookings.cancel(id, scene.english, date(2, 22)))
+      :hold => ann.post_call(Server.holdings.add(id, office.id("Safety")))
+      :drop => ann.post_call(Server.holdings.remove(id, office.id("Care")))
+      :choose => ann.post_call(Server.plans.choose(id, office.id("Carer")))
+      :book => ann.post_call(Server.bookings.book(id, office.id("Safety"), day(28)))
+      :cancel => ann.post_call(Server.bookings.cancel(id, office.id("English"), day(-7)))
       :result =>
         ann.post_call(Server.bookings.record_result(id, result_of(first_leg(ann, id)), true))
       :hand_over => ann.post_call(Server.handover.hand_over(id, invited("bo").1))
-      :away => ann.post_call(Server.times_away.add(id, date(3, 29), date(3, 30), ""))
+      :away => ann.post_call(Server.times_away.add(id, day(28), day(29), ""))
       :back => ann.post_call(Server.times_away.remove(id, surgery))
     }
 

@@ -1,25 +1,20 @@
 // A coach is asked before a place is removed. Today is day 0.
-import calls { Seen }
 import test_tabs { BrowserTab, css, role }
 import server/scenarios { wait }
-import ../bookings
 import ../main { play }
-import ../occupations
-import ../support/by_call { add_course, change_course, plan_of, remove_job }
-import ../support/days { date, day }
 import ../support/office { Office }
 
 with scenarios, test_tabs
 
 const warning = "Its fee will stop counting, and it may not be possible to book it again."
 
-// Books Amal on five days of Wiring, for £200. Returns its id and the job's too.
-fn with_place(start: Int) -> (Office, Text, Text) {
+// Books Amal on five days of Wiring, for £200.
+fn with_place(start: Int) -> Office {
   office = Office()
-  wiring = add_course(office.rita, "Wiring", 200, 5, [day(start)])
-  job = office.aim_for("Fitter", [wiring])
-  office.book(wiring, start)
-  (office, wiring, job)
+  office.add_course("Wiring", 200, 5, [start])
+  office.aim_for("Fitter", ["Wiring"])
+  office.book("Wiring", start)
+  office
 }
 
 fn ask_from_menu(tab: BrowserTab) {
@@ -31,12 +26,12 @@ fn question(tab: BrowserTab) -> List<Text> { tab.texts(css("dialog h2, dialog p"
 
 test "a place whose result is due stays unless the coach agrees to remove it" {
   play(() => {
-    (office, _, _) = with_place(-4)
-    (tab, before) = (office.open_amal(), plan_of(office.ann, office.amal))
+    office = with_place(-4)
+    (tab, before) = (office.open_amal(), office.plan())
     ask_from_menu(tab)
     expect question(tab) == ["Remove the booking for Wiring from 25 Feb 2027?", warning]
     tab.click("Keep it")
-    expect plan_of(office.ann, office.amal) == before and tab.is_visible("Result due")
+    expect office.plan() == before and tab.is_visible("Result due")
 
     ask_from_menu(tab)
     tab.click("Remove it")
@@ -46,8 +41,8 @@ test "a place whose result is due stays unless the coach agrees to remove it" {
 
 test "the button beside a warning asks too, and has nothing to add about a place that's to come" {
   play(() => {
-    (office, wiring, _) = with_place(10)
-    office.hold(wiring)
+    office = with_place(10)
+    office.hold("Wiring")
     tab = office.open_amal()
     tab.click("Remove the booking for Wiring")
     expect question(tab) == ["Remove the booking for Wiring from 11 Mar 2027?"]
@@ -64,17 +59,16 @@ test "wherever it's offered, the question names the place, and warns from its fi
   standing = each(Standing.all)
   (start, date) = each((-4, "25 Feb"), (-1, "28 Feb"), (0, "1 Mar"), (1, "2 Mar"))
   play(() => {
-    (office, wiring, job) = with_place(start)
-    rita = office.rita
+    office = with_place(start)
     match standing {
       :followed => {}
-      :unlisted => change_course(rita, wiring, it => it.start_dates = [])
-      :not_needed => office.hold(wiring)
+      :unlisted => office.set_starts("Wiring", [])
+      :not_needed => office.hold("Wiring")
       :too_early => {
-        english = add_course(rita, "English", 0, 5, [day(0)])
-        change_course(rita, wiring, it => it.prerequisites = [english])
+        office.add_course("English", 0, 5, [0])
+        office.set_needs("Wiring", ["English"])
       }
-      :no_route => { remove_job(rita, job) }
+      :no_route => office.remove_job("Fitter")
     }
 
     var asked: List<Text> = ["Remove the booking for Wiring from {date} 2027?"]
@@ -98,15 +92,15 @@ test "wherever it's offered, the question names the place, and warns from its fi
 
 test "a yes never removes a place that was booked while the question was open" {
   play(() => {
-    (office, wiring, _) = with_place(10)
-    change_course(office.rita, wiring, it => it.start_dates.push(day(20)))
+    office = with_place(10)
+    office.set_starts("Wiring", [10, 20])
     tab = office.open_amal()
     ask_from_menu(tab)
-    office.ann.send(Server.bookings.cancel(office.amal, wiring, day(10)))
-    office.book(wiring, 20)
+    office.cancel("Wiring", 10)
+    office.book("Wiring", 20)
     wait(15s)
     tab.click("Remove it")
-    expect plan_of(office.ann, office.amal).route.legs[0].stage is :booked
+    expect office.plan().route.legs[0].stage is :booked
     expect tab.screen().contains("That booking has already been changed.")
   })
 }

@@ -1,4 +1,3 @@
-import calls { Seen }
 import test_tabs { css }
 import server/scenarios { becomes_true }
 import ../account { joined }
@@ -6,7 +5,6 @@ import ../client { Profile }
 import ../clients
 import ../main { play, play_in_zone }
 import ../occupations
-import ../plans
 import ../support/by_call { aiming_for, remove_job }
 import ../support/on_page { figures, pick, table_rows }
 import ../support/sample { Sample }

@@ -1,6 +1,5 @@
 // What scenes read from a page, and do on it.
 import test_tabs { BrowserTab, css, role }
-import ../account { signed_in }
 import ../catalogue { Day }
 
 // ## Reading
@@ -21,13 +20,6 @@ pub fn figures(tab: BrowserTab) -> Text { tab.texts(css(".stats dd")).join(" | "
 pub fn warnings(tab: BrowserTab) -> List<Text> { tab.texts(css(".alert.warning p")) }
 
 pub fn delays(tab: BrowserTab) -> List<Text> { tab.texts(css(".delay")) }
-
-pub fn first_row_of_list() -> Text {
-  tab = signed_in("ann").open_tab("/clients")
-  rows = table_rows(tab)
-  tab.close()
-  rows[0]
-}
 
 // ## Doing
 

@@ -1,8 +1,7 @@
 // A small catalogue for scenes, which start on Monday 1 March 2027. Wiring and Safety both need
 // English, and Exam needs both of them.
-import calls { Edit }
 import server/scenarios { TestClient }
-import ../catalogue { Credential, Day, Length, Occupation, Qualification }
+import ../catalogue { Credential, Length, Occupation, Qualification }
 import ../credentials
 import ../occupations
 import ../people { researcher }
