@@ -1,5 +1,4 @@
-// One local qualification in place of another. Days are counted from today, which is day 0 and
-// 1 March 2027.
+// One local qualification in place of another.
 import calls { Edit, Seen }
 import tasks
 import test_tabs { BrowserTab, css }

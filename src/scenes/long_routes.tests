@@ -1,4 +1,4 @@
-// Routes with more than seven courses. Today is day 0.
+// Routes with more than seven courses.
 import test_tabs { css }
 import server/scenarios
 import ../catalogue { Pace }
@@ -61,6 +61,24 @@ test "part-time courses don't leave another without a date" {
     tab = office.open_amal()
     expect figures(tab).starts_with("15 Mar 2027 | after 8 courses")
     expect tab.count(css(".alert")) == 0
+  })
+}
+
+test "a route of eight courses that want the same days says that it may not be the quickest" {
+  play(() => {
+    office = Office()
+    courses = List.filled_by(8, n => "Day {n}")
+    for name in courses {
+      office.add_course(name, 0, 1, List.filled_by(8, n => n), pace: :full_time)
+    }
+
+    office.aim_for("Fitter", courses)
+    for tab in [office.open_amal(), office.rita.open_tab("/occupations/{office.id("Fitter")}")] {
+      expect tab.has_text(css(".alert"), "This may not be the quickest route.")
+    }
+
+    office.book("Day 0", 0)
+    expect office.open_amal().count(css(".alert")) == 0
   })
 }
 

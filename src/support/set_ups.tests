@@ -24,3 +24,9 @@ pub fn a_week_into_english() -> Office {
   office.book("English", -7)
   office
 }
+
+// Removes Amal's occupation from that catalogue, and both of her courses.
+pub fn remove_labourer_and_its_courses(office: Office) {
+  office.remove_job("Labourer")
+  for name in ["Safety", "English"] { office.remove_course(name) }
+}

@@ -1,106 +1,27 @@
-import calls { Edit }
+// Recording a place's result, and which courses then wait for it.
+import calls { Edit, Seen }
 import tasks
-import test_tabs { css, role }
-import server/scenarios { TestClient, becomes_true, wait }
-import ./account { joined, signed_in }
-import ./catalogue { Occupation }
-import ./client { Profile }
-import ./clients
-import ./main { play }
-import ./occupations
-import ./plans
-import ./support/by_call { aiming_for, first_leg, result_of }
-import ./support/on_page {
-  book_on_page, figures, pick, record_on_page, remove_by_button, remove_from_menu, table_rows,
+import test_tabs { css }
+import server/scenarios { TestClient, wait }
+import ../../account { joined, signed_in }
+import ../../bookings
+import ../../catalogue { Occupation }
+import ../../client { Profile }
+import ../../clients
+import ../../holdings
+import ../../main { play }
+import ../../occupations
+import ../../plans
+import ../../support/by_call { aiming_for, first_leg, result_of }
+import ../../support/days { date }
+import ../../support/office { Office }
+import ../../support/on_page {
+  figures, pick, record_on_page, remove_from_menu, table_rows, warnings,
 }
-import ./support/sample { Sample }
-import ./holdings
-import ./support/days { date }
+import ../../support/sample { Sample }
+import ../../support/set_ups { a_week_into_english, remove_labourer_and_its_courses }
 
-test "a booked course stays on its date once it has begun" with scenarios, test_tabs {
-  play(() => {
-    (sample, ann) = (Sample(), joined("ann"))
-    id = aiming_for(ann, sample.electrician)
-    ann.send(Server.bookings.book(id, sample.english, date(3, 8)))
-    wait(24h * 7)
-    expect first_leg(ann, id).stage is :under_way
-    wait(24h * 3)
-    tab = ann.open_tab("/clients/{id}")
-    expect tab.is_visible("Under way") and figures(tab).starts_with("10 May 2027")
-
-    remove_from_menu(tab, "English")
-    expect tab.texts(css(".when"))[0] == "3 May – 30 May 2027"
-
-    // A client may already be on a course when their coach hears of it.
-    book_on_page(tab, "English", "8 Mar – 4 Apr 2027")
-    expect tab.is_visible("Under way")
-  })
-}
-
-test "only a date that works can be booked" with scenarios, test_tabs {
-  play(() => {
-    (sample, ann) = (Sample(), joined("ann"))
-    id = aiming_for(ann, sample.labourer)
-    tab = ann.open_tab("/clients/{id}")
-    tab.click("Mark Safety as booked")
-    expect tab.texts(role(:menuitem)) == ["12 Apr – 13 Apr 2027"]
-
-    sample.change(sample.english, it => it.start_dates.push(date(2, 1)))  // It ended yesterday.
-    for (course, start) in [
-      (sample.safety, date(4, 4)),
-      (sample.safety, date(4, 13)),
-      (sample.english, date(2, 1)),
-    ] {
-      expect ann.send(Server.bookings.book(id, course, start)) fails e
-        and e.message.contains("no longer possible")
-    }
-
-    expect ann.send(Server.bookings.book(id, sample.wiring, date(4, 5))) fails e
-      and e.message == "That course is no longer on their route."
-  })
-}
-
-test "a screen that's out of date can't move or remove a newer booking" with scenarios {
-  play(() => {
-    (sample, ann) = (Sample(), joined("ann"))
-    id = aiming_for(ann, sample.labourer)
-    ann.send(Server.bookings.book(id, sample.english, date(5, 3)))
-    expect ann.send(Server.bookings.book(id, sample.english, date(3, 8))) fails e
-      and e.message == "English is already booked."
-    expect ann.send(Server.bookings.cancel(id, sample.english, date(3, 8))) fails e
-      and e.message == "That booking has already been changed."
-  })
-}
-
-test "a coach is told why the route has stopped using a booking" with scenarios, test_tabs {
-  play(() => {
-    (sample, ann) = (Sample(), joined("ann"))
-    id = aiming_for(ann, sample.electrician)
-    tab = ann.open_tab("/clients/{id}")
-    book_on_page(tab, "Wiring", "5 Apr – 25 Apr 2027")
-    expect tab.is_visible("Booked") and tab.count(css(".alert")) == 0
-
-    book_on_page(tab, "English", "3 May – 30 May 2027")
-    expect tab.is_visible(
-      "The place on Wiring from 5 Apr 2027 would start before its prerequisites end."
-    )
-    expect tab.texts(css(".when"))[..2] == ["3 May – 30 May 2027", "7 Jun – 27 Jun 2027"]
-
-    sample.change(sample.wiring, it => it.start_dates = [date(6, 7)])
-    wait(15s)
-    expect tab.texts(css(".alert p"))
-      == ["The place on Wiring from 5 Apr 2027 would start before its prerequisites end."]
-    ann.send(Server.plans.choose(id, sample.labourer))
-    expect becomes_true(15s, () => tab.has_text(css(".alert"), "isn't needed for this route"))
-    tab.click("Your clients")
-    expect tab.is_visible("Check a booking")
-    tab.click("Amal")
-    remove_by_button(tab, "Wiring")
-    expect tab.count(css(".alert")) == 0
-  })
-}
-
-// ## Results
+with scenarios, test_tabs
 
 // Books Amal on English, and waits for its last day. Returns her coach and her id.
 fn at_end_of_english() -> (TestClient, Text) {
@@ -114,8 +35,7 @@ fn at_end_of_english() -> (TestClient, Text) {
   (signed_in("ann"), id)
 }
 
-test "a course that's passed is held, and its fee comes out of the budget"
-    with scenarios, test_tabs {
+test "a course that's passed is held, and its fee comes out of the budget" {
   play(() => {
     tab = at_end_of_english().0.open_tab("/clients")
     expect tab.is_visible("Result due")
@@ -130,19 +50,7 @@ test "a course that's passed is held, and its fee comes out of the budget"
   })
 }
 
-test "nothing waits for a passed course if the client holds its equivalent too"
-    with scenarios, test_tabs {
-  play(() => {
-    tab = at_end_of_english().0.open_tab("/clients")
-    tab.click("Amal")
-    record_on_page(tab, "English", true)
-    pick(tab, "Add something they hold", "IELTS (International)")
-    expect tab.texts(css(".when")) == ["4 Apr – 5 Apr 2027"]
-  })
-}
-
-test "a course that isn't passed is planned again, and has to be paid for again"
-    with scenarios, test_tabs {
+test "a course that isn't passed is planned again, and has to be paid for again" {
   play(() => {
     tab = at_end_of_english().0.open_tab("/clients")
     tab.click("Amal")
@@ -152,20 +60,7 @@ test "a course that isn't passed is planned again, and has to be paid for again"
   })
 }
 
-test "a course still waits for its prerequisite's last day once that result is corrected"
-    with scenarios, test_tabs {
-  has_passed = each(false, true)
-  play(() => {
-    tab = at_end_of_english().0.open_tab("/clients")
-    tab.click("Amal")
-    record_on_page(tab, "English", has_passed)
-    if has_passed { tab.click("Remove English") }
-    pick(tab, "Add something they hold", "English")
-    expect tab.texts(css(".when")) == ["12 Apr – 13 Apr 2027"]
-  })
-}
-
-test "a one-day course can't be planned or charged again on the day of its result" with scenarios {
+test "a one-day course can't be planned or charged again on the day of its result" {
   has_passed = each(true, false)
   play(() => {
     (sample, ann, today) = (Sample(), joined("ann"), date(3, 1))
@@ -188,7 +83,7 @@ test "a one-day course can't be planned or charged again on the day of its resul
   })
 }
 
-test "the list shows a result that's due, even behind a longer course" with scenarios, test_tabs {
+test "the list shows a result that's due, even behind a longer course" {
   play(() => {
     (sample, ann) = (Sample(), joined("ann"))
     id = aiming_for(ann, sample.electrician)
@@ -198,6 +93,18 @@ test "the list shows a result that's due, even behind a longer course" with scen
     wait(24h * 45)  // until 15 April
     expect table_rows(signed_in("ann").open_tab("/clients"))[0]
       .contains("Safety 12 Apr 2027 | Result due")
+  })
+}
+
+test "a place's result can be recorded once its qualification has been removed" {
+  play(() => {
+    office = a_week_into_english()
+    office.choose("Carer")
+    remove_labourer_and_its_courses(office)
+    wait(24h * 20)
+    tab = office.open_amal()
+    record_on_page(tab, "English", true)
+    expect tab.texts(css("#about dd")) == ["£400", "£200"] and tab.is_visible("Remove English")
   })
 }
 
@@ -212,8 +119,7 @@ fn after_english_and_safety() -> (Sample, TestClient, Text) {
   (sample, signed_in("ann"), id)
 }
 
-test "a prerequisite's result can be recorded after that of the course that needed it"
-    with scenarios, test_tabs {
+test "a prerequisite's result can be recorded after that of the course that needed it" {
   play(() => {
     (_, ann, id) = after_english_and_safety()
     tab = ann.open_tab("/clients/{id}")
@@ -224,7 +130,7 @@ test "a prerequisite's result can be recorded after that of the course that need
   })
 }
 
-test "a new booking doesn't replace one whose result is due" with scenarios, test_tabs {
+test "a new booking doesn't replace one whose result is due" {
   play(() => {
     (sample, ann, id) = after_english_and_safety()
     tab = ann.open_tab("/clients/{id}")
@@ -240,7 +146,7 @@ test "a new booking doesn't replace one whose result is due" with scenarios, tes
   })
 }
 
-test "a result isn't recorded at a fee that the coach hasn't seen" with scenarios {
+test "a result isn't recorded at a fee that the coach hasn't seen" {
   play(() => {
     (sample, ann) = (Sample(), joined("ann"))
     sample.change(sample.english, it => it.start_dates.push(date(2, 2)))  // It ends today.
@@ -257,7 +163,7 @@ test "a result isn't recorded at a fee that the coach hasn't seen" with scenario
   })
 }
 
-test "a result that's recorded from two screens at once is charged once" with scenarios {
+test "a result that's recorded from two screens at once is charged once" {
   play(() => {
     (ann, id) = at_end_of_english()
     recording = Server.bookings.record_result(id, result_of(first_leg(ann, id)), each(true, false))
@@ -267,7 +173,7 @@ test "a result that's recorded from two screens at once is charged once" with sc
   })
 }
 
-test "a result is charged once, even if the server crashes or its disk fails" with scenarios {
+test "a result is charged once, even if the server crashes or its disk fails" {
   set_time_limit(5m)
   play(() => {
     (ann, id) = at_end_of_english()
@@ -276,6 +182,85 @@ test "a result is charged once, even if the server crashes or its disk fails" wi
     _ = simulate(() => same_call.post_call(recording))
     same_call.send(recording)
     expect ann.send(Server.clients.profile(id)).spent == 120
+  })
+}
+
+// ## What waits for a result
+
+test "a course still waits for its prerequisite's last day once that result is corrected" {
+  has_passed = each(false, true)
+  play(() => {
+    tab = at_end_of_english().0.open_tab("/clients")
+    tab.click("Amal")
+    record_on_page(tab, "English", has_passed)
+    if has_passed { tab.click("Remove English") }
+    pick(tab, "Add something they hold", "English")
+    expect tab.texts(css(".when")) == ["12 Apr – 13 Apr 2027"]
+  })
+}
+
+test "nothing waits for a passed course if the client holds its equivalent too" {
+  play(() => {
+    tab = at_end_of_english().0.open_tab("/clients")
+    tab.click("Amal")
+    record_on_page(tab, "English", true)
+    pick(tab, "Add something they hold", "IELTS (International)")
+    expect tab.texts(css(".when")) == ["4 Apr – 5 Apr 2027"]
+  })
+}
+
+test "a result for a prerequisite that was already held leaves a running course where it is" {
+  has_passed = each(true, false)
+  play(() => {
+    office = Office()
+    office.add_course("B1", 240, 30, [-29])
+    office.add_course("Trade", 100, 90, [-10, 150], needs: ["B1"])
+    office.aim_for("Fitter", ["Trade"])
+    office.book("B1", -29)
+    office.hold("B1")
+    office.book("Trade", -10)
+
+    tab = office.open_amal()
+    record_on_page(tab, "B1", has_passed)
+    expect office.route() == "Trade -10-79 | 360.00"
+    expect tab.is_visible("Under way") and warnings(tab).is_empty()
+    expect tab.texts(css("#about dd")) == ["£700", "£240"]
+  })
+}
+
+test "so does a result for an equivalent that was already held" {
+  has_passed = each(true, false)
+  play(() => {
+    office = Office()
+    office.add_course("B1", 240, 30, [-29])
+    office.add_course("B2", 320, 30, [-29])
+    office.set_equivalents("B1", ["B2"])
+    office.add_course("Trade", 100, 90, [-10, 150], needs: ["B1"])
+    office.aim_for("Clerk", ["B2"])
+    office.book("B2", -29)
+    office.hold("B2")
+    office.aim_for("Fitter", ["Trade"])
+    office.book("Trade", -10)
+
+    tab = office.open_amal()
+    record_on_page(tab, "B2", has_passed)
+    expect office.route() == "Trade -10-79 | 280.00"
+    expect tab.is_visible("Under way") and warnings(tab).is_empty()
+  })
+}
+
+test "a holding that's entered after the result still waits for that session's last day" {
+  play(() => {
+    office = Office()
+    office.add_course("B1", 240, 30, [-29])
+    office.add_course("Trade", 100, 90, [0, 1], needs: ["B1"])
+    office.aim_for("Fitter", ["Trade"])
+    office.book("B1", -29)
+    record_on_page(office.open_amal(), "B1", false)
+    office.hold("B1")
+    expect office.route() == "Trade 1-90 | 360.00"
+    expect office.book("Trade", 0) fails e
+      and e.message == "That date for Trade is no longer possible."
   })
 }
 
@@ -299,7 +284,7 @@ data Ending { first: Which, is_backward: Bool, passes: [Bool; 3] }
 test "each booked course that has ended is paid for once, whatever has become of the route" (
   upsets: [Upset?; 2],
   ending: Ending,
-) with scenarios, test_tabs {
+) {
   set_time_limit(5m)
   play(() => {
     (sample, ann) = (Sample(), joined("ann"))

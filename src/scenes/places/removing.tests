@@ -1,8 +1,10 @@
-// A coach is asked before a place is removed. Today is day 0.
+// Removing a place, which a coach is always asked about first.
 import test_tabs { BrowserTab, css, role }
 import server/scenarios { wait }
-import ../main { play }
-import ../support/office { Office }
+import ../../main { play }
+import ../../support/office { Office }
+import ../../support/on_page { remove_by_button, table_rows, warnings }
+import ../../support/set_ups { a_week_into_english, remove_labourer_and_its_courses }
 
 with scenarios, test_tabs
 
@@ -102,5 +104,16 @@ test "a yes never removes a place that was booked while the question was open" {
     tab.click("Remove it")
     expect office.plan().route.legs[0].stage is :booked
     expect tab.screen().contains("That booking has already been changed.")
+  })
+}
+
+test "a place can be removed while its client has no occupation" {
+  play(() => {
+    office = a_week_into_english()
+    remove_labourer_and_its_courses(office)
+    tab = office.open_amal()
+    expect table_rows(tab)[0].contains("£100 over")
+    remove_by_button(tab, "English")
+    expect warnings(tab).is_empty() and table_rows(tab)[0].contains("£100 to spare")
   })
 }

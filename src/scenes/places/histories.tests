@@ -4,15 +4,15 @@ import calls { Seen }
 import random { Rng }
 import time { Date }
 import server/scenarios { wait }
-import ../bookings
-import ../caseload
-import ../catalogue { Money, Pace }
-import ../holdings
-import ../itinerary { Leg }
-import ../main { play }
-import ../plans
-import ../results { DueResult }
-import ../support/office { Office }
+import ../../bookings
+import ../../caseload
+import ../../catalogue { Money, Pace }
+import ../../holdings
+import ../../itinerary { Leg }
+import ../../main { play }
+import ../../plans
+import ../../results { DueResult }
+import ../../support/office { Office }
 
 with scenarios
 
