@@ -1,6 +1,6 @@
 import calls { Seen }
 import test_tabs { css }
-import server/scenarios { TestClient }
+import server/scenarios { TestClient, wait }
 import ./account { joined }
 import ./credentials
 import ./main { play }
@@ -44,6 +44,29 @@ test "in the example, someone who holds English B2 isn't sent on B1" with scenar
     pick(tab, "Add something they hold", "English B2")
     expect tab.texts(css(".courses a")) == ["Site Safety Card"]
     expect figures(tab).contains("after 1 course | £58.50")
+  })
+}
+
+// The example's dates are counted from the week that it's loaded in.
+test "README.md's example runs as it's shown, on any day of the week" with scenarios, test_tabs {
+  days_later = each(0..7)
+  play(() => {
+    wait(24h * days_later)
+    office = Office()
+    office.rita.send(Server.example.load())
+    tab = office.open_amal()
+    tab.click("Choose Electrician")
+    expect figures(tab).contains("after 5 courses | £2,703.50 | £2,003.50 over")
+
+    pick(tab, "Add something they hold", "Diploma in Electrical Technology (Syria)")
+    expect tab.texts(css(".courses a"))
+      == ["English B1", "Wiring Regulations", "Site Safety Card", "Electrician's Assessment"]
+    expect figures(tab).contains("after 4 courses | £1,253.50 | £553.50 over")
+
+    pick(tab, "Add something they hold", "IELTS, band 6.5 or above (International)")
+    expect tab.texts(css(".courses a"))
+      == ["Site Safety Card", "Wiring Regulations", "Electrician's Assessment"]
+    expect figures(tab).contains("after 3 courses | £1,013.50 | £313.50 over")
   })
 }
 

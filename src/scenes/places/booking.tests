@@ -6,6 +6,7 @@ import ../../bookings
 import ../../main { play }
 import ../../support/by_call { aiming_for, first_leg }
 import ../../support/days { date, day }
+import ../../support/office { Office }
 import ../../support/on_page {
   book_on_page, figures, record_on_page, remove_by_button, remove_from_menu, warnings,
 }
@@ -103,6 +104,27 @@ test "a place keeps its fee and its days when the catalogue changes" {
     record_on_page(last_day, "English", true)
     expect last_day.texts(css("#about dd")) == ["£400", "£200"]
     expect last_day.texts(css(".holding small")) == ["Passed on 21 Mar 2027"]
+  })
+}
+
+test "a place shows the catalogue's provider, and doesn't say that its own terms differ" {
+  play(() => {
+    office = Office()
+    office.add_course("B1", 240, 30, [10])
+    office.change("B1", it => it.provider = "Old College")
+    office.aim_for("Tutor", ["B1"])
+    office.book("B1", 10)
+    office.change("B1", it => {
+      it.provider = "New College"
+      it.fee = 60
+      it.length.count = 5
+    })
+
+    expect office.route() == "B1 10-39 | 460.00"
+    tab = office.open_amal()
+    expect tab.texts(css(".courses small")) == ["30 days · New College"]
+    expect tab.texts(css(".fee")) == ["£240", "£240"]
+    expect tab.is_visible("Booked") and tab.count(css(".alert")) == 0
   })
 }
 

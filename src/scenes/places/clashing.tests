@@ -4,6 +4,7 @@ import server/scenarios { wait }
 import ../../catalogue { Pace }
 import ../../main { play }
 import ../../support/days { day }
+import ../../support/office { Office }
 import ../../support/on_page {
   add_time_away_on_page, delays, figures, record_on_page, remove_by_button, remove_from_menu,
   take_one_at_a_time, warnings,
@@ -71,6 +72,26 @@ test "in the menu of dates, a date with a warning is well clear of its neighbour
   })
 }
 
+test "a date that has no warning can still cost another place" {
+  play(() => {
+    office = Office()
+    office.add_course("Wiring", 300, 20, [10, 60], pace: :full_time)
+    office.add_course("Exam", 50, 1, [30, 85], needs: ["Wiring"], pace: :full_time)
+    office.add_course("Safety", 100, 5, [21, 42], pace: :full_time)
+    office.aim_for("Fitter", ["Exam", "Safety"])
+    office.book("Exam", 30)
+    expect office.route() == "Wiring 10-29, Exam 30, Safety 42-46 | 250.00"
+
+    tab = office.open_amal()
+    tab.click("Mark Safety as booked")
+    expect tab.texts(role(:menuitem)) == ["22 Mar – 26 Mar 2027", "12 Apr – 16 Apr 2027"]
+    tab.click(role(:menuitem, "22 Mar – 26 Mar 2027"))
+    expect office.route() == "Safety 21-25, Wiring 60-79, Exam 85 | 250.00"
+    expect warnings(tab)
+      == ["The place on Exam from 31 Mar 2027 would start before its prerequisites end."]
+  })
+}
+
 test "a place is kept though ignoring it would finish sooner, and though they're then away" {
   play(() => {
     office = aiming_for_electrician()
@@ -125,5 +146,20 @@ test "a place that has its result is no longer warned of, but still takes up its
     tab.click("Mark Wiring as booked")
     expect tab.texts(css(".offer .warning"))
       == ["Clashes with the place on Safety (8 Mar – 12 Mar 2027)"]
+  })
+}
+
+test "a place that has its result takes up its days even if its qualification was already held" {
+  play(() => {
+    office = Office()
+    office.add_course("Safety", 100, 5, [-4], pace: :full_time)
+    office.add_course("Wiring", 300, 20, [0, 1], pace: :full_time)
+    office.aim_for("Fitter", ["Safety", "Wiring"])
+    office.book("Safety", -4)
+    office.hold("Safety")
+    tab = office.open_amal()
+    record_on_page(tab, "Safety", true)
+    expect office.route() == "Wiring 1-20 | 300.00"
+    expect delays(tab) == ["Put off from 1 Mar 2027 by the place on Safety (25 Feb – 1 Mar 2027)"]
   })
 }

@@ -19,8 +19,8 @@ fn with_place(start: Int) -> Office {
   office
 }
 
-fn ask_from_menu(tab: BrowserTab) {
-  tab.click("Booking for Wiring")
+fn ask_from_menu(tab: BrowserTab, course: Str) {
+  tab.click("Booking for {course}")
   tab.click(role(:menuitem, "Remove the booking"))
 }
 
@@ -30,12 +30,12 @@ test "a place whose result is due stays unless the coach agrees to remove it" {
   play(() => {
     office = with_place(-4)
     (tab, before) = (office.open_amal(), office.plan())
-    ask_from_menu(tab)
+    ask_from_menu(tab, "Wiring")
     expect question(tab) == ["Remove the booking for Wiring from 25 Feb 2027?", warning]
     tab.click("Keep it")
     expect office.plan() == before and tab.is_visible("Result due")
 
-    ask_from_menu(tab)
+    ask_from_menu(tab, "Wiring")
     tab.click("Remove it")
     expect office.route() == "Wiring ? | 500.00" and not tab.is_visible("Result due")
   })
@@ -80,7 +80,7 @@ test "wherever it's offered, the question names the place, and warns from its fi
       if tab.is_visible("Remove the booking for Wiring") {
         tab.click("Remove the booking for Wiring")
       } else {
-        ask_from_menu(tab)
+        ask_from_menu(tab, "Wiring")
       }
 
       expect question(tab) == asked
@@ -92,12 +92,29 @@ test "wherever it's offered, the question names the place, and warns from its fi
   })
 }
 
+test "if an unused place's course is renamed, the question uses the name that's on its control" {
+  (start, name, date) = each((-3, "Wiring", "26 Feb"), (-4, "Cabling", "25 Feb"))
+  play(() => {
+    office = with_place(start)
+    office.hold("Wiring")
+    office.change("Wiring", it => it.name = "Cabling")
+    tab = office.open_amal()
+    if name == "Wiring" {
+      tab.click("Remove the booking for Wiring")
+    } else {
+      ask_from_menu(tab, "Cabling")
+    }
+
+    expect question(tab) == ["Remove the booking for {name} from {date} 2027?", warning]
+  })
+}
+
 test "a yes never removes a place that was booked while the question was open" {
   play(() => {
     office = with_place(10)
     office.set_starts("Wiring", [10, 20])
     tab = office.open_amal()
-    ask_from_menu(tab)
+    ask_from_menu(tab, "Wiring")
     office.cancel("Wiring", 10)
     office.book("Wiring", 20)
     wait(15s)

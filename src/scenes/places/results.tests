@@ -108,6 +108,24 @@ test "a place's result can be recorded once its qualification has been removed" 
   })
 }
 
+test "a pass counts for nothing once its qualification is removed, even if that's listed again" {
+  play(() => {
+    office = Office()
+    office.add_course("Food", 200, 5, [-4, 50])
+    office.aim_for("Cook", ["Food"])
+    office.book("Food", -4)
+    record_on_page(office.open_amal(), "Food", true)
+    office.remove_job("Cook")
+    office.remove_course("Food")
+
+    office.add_course("Food", 200, 5, [50])
+    office.aim_for("Cook", ["Food"])
+    expect office.route() == "Food 50-54 | 300.00"
+    expect office.open_amal().texts(css(".holding"))
+      == ["Food No longer in the catalogue, so it counts for nothing"]
+  })
+}
+
 // Books Amal on English and Safety, and waits until both have ended.
 fn after_english_and_safety() -> (Sample, TestClient, Text) {
   (sample, ann) = (Sample(), joined("ann"))
@@ -261,6 +279,27 @@ test "a holding that's entered after the result still waits for that session's l
     expect office.route() == "Trade 1-90 | 360.00"
     expect office.book("Trade", 0) fails e
       and e.message == "That date for Trade is no longer possible."
+  })
+}
+
+test "removing that holding and entering it again brings back no wait" {
+  play(() => {
+    office = Office()
+    office.add_course("B1", 240, 30, [-29])
+    office.add_course("Trade", 100, 90, [-10, 150], needs: ["B1"])
+    office.aim_for("Fitter", ["Trade"])
+    office.book("B1", -29)
+    office.hold("B1")
+    office.book("Trade", -10)
+    tab = office.open_amal()
+    record_on_page(tab, "B1", false)
+
+    tab.click("Remove B1")
+    expect office.route() == "B1 ?, Trade ? | 20.00" and office.plan().other_fees == 100
+    expect office.plan().unused_bookings.map(it => (it.name, it.reason)) == [("Trade", :too_early)]
+
+    pick(tab, "Add something they hold", "B1")
+    expect office.route() == "Trade -10-79 | 360.00" and warnings(tab).is_empty()
   })
 }
 

@@ -9,7 +9,7 @@ import ../../support/by_call { aiming_for }
 import ../../support/days { date }
 import ../../support/office { Office }
 import ../../support/on_page {
-  book_on_page, figures, record_on_page, remove_by_button, table_rows, warnings,
+  book_on_page, figures, pick, record_on_page, remove_by_button, table_rows, warnings,
 }
 import ../../support/sample { Sample }
 import ../../support/set_ups { a_week_into_english, remove_labourer_and_its_courses }
@@ -144,6 +144,27 @@ test "an ignored place that has begun counts as well as the new session, on ever
     expect table_rows(tab)
       == ["Fitter | 2 | 29 Apr 2027 | £640 and £400 for other booked places | £340 over | Chosen"]
     expect office.list_row().ends_with("£340 over")
+  })
+}
+
+test "that place counts against every occupation, until the route can follow it again" {
+  play(() => {
+    office = with_ignored_place(-9)
+    office.set_starts("Trade", [-9, 40])
+    office.add_job("Tutor", ["B1"])
+    tab = office.open_amal()
+    tab.click("Compare occupations")
+    expect table_rows(tab) == [
+      "Tutor | 1 | 30 Mar 2027 | £240 and £400 for other booked places | £60 to spare | Choose",
+      "Fitter | 2 | 29 Apr 2027 | £640 and £400 for other booked places | £340 over | Chosen",
+    ]
+
+    pick(tab, "Add something they hold", "B1")
+    expect table_rows(tab) == [
+      "Tutor | 0 | Qualified now | £0 and £400 for other booked places | £300 to spare | Choose",
+      "Fitter | 1 | 11 Mar 2027 | £400 | £300 to spare | Chosen",
+    ]
+    expect office.dates() == "Trade -9-10" and warnings(office.open_amal()).is_empty()
   })
 }
 
