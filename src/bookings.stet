@@ -7,11 +7,11 @@ import server/private_rows { Private }
 import ./access
 import ./calendar
 import ./catalogue { Amount, Terms }
-import ./client { Booking, Client, Holding, Profile, has_place }
+import ./client { Booking, Client, Holding, Profile }
 import ./itinerary { Leg }
 import ./lookup
 import ./plans
-import ./promises
+import ./promises { has_place }
 import ./qualifications
 import ./results { DueResult }
 import ./state { State }

@@ -46,7 +46,7 @@ export query list(user: User, db: State, now: Now, zone: ServerZone) -> List<Cas
     every case in result {
       access.own_client(db, user, case.id) returns saved
         and case.sums_up(plans.plan_for(db, lookup.courses(db), saved, calendar.today(now, zone)))
-        and case.has_clash == not plans.clashes_of(db, lookup.courses(db), saved).is_empty()
+        and case.has_clash == not plans.clashes_of(db, saved).is_empty()
         and case.is_occupation_removed
           == (saved.goal is not none and plans.aim_of(saved, db) is none)
     }
@@ -60,7 +60,7 @@ export query list(user: User, db: State, now: Now, zone: ServerZone) -> List<Cas
   (courses, today) = (lookup.courses(db), calendar.today(now, zone))
   access.own_client_ids(db, user).map(id => {
     saved = access.own_client(db, user, id)
-    has_clash = not plans.clashes_of(db, courses, saved).is_empty()
+    has_clash = not plans.clashes_of(db, saved).is_empty()
     chosen = plans.plan_for(db, courses, saved, today)
     prove (chosen is none) == (plans.aim_of(saved, db) is none)
     Case(id, saved, chosen, has_clash)

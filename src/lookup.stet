@@ -1,18 +1,11 @@
 // Finds the catalogue's entries by id, or by what they refer to.
 import extra/text_order
-import ./catalogue { Entry, Occupation, Qualification, Terms }
-import ./client { Booking }
+import ./catalogue { Entry, Occupation, Qualification }
 import ./state { State }
 import ./syllabus { Course, Syllabus }
 
 pub fn qualification(db: State, id: Str) -> Entry? {
   db.qualifications.get(id).map(details => Entry { id, name: details.name })
-}
-
-// Returns none if the booking didn't keep its terms, and its qualification has been removed.
-pub fn terms(db: State, booking: Booking) -> Terms? {
-  if booking.terms is not none { return booking.terms }
-  db.qualifications.get(booking.course_id)?.terms()
 }
 
 pub fn credential(db: State, id: Str) -> Entry? {

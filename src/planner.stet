@@ -6,16 +6,19 @@ import ./clashes { Diary, Obstacle }
 import ./search { Candidate, Span }
 import ./syllabus { Course, Syllabus, is_in_order }
 
-// A booked session. If it has no terms or no pace of its own, it has the catalogue's.
-pub data Place { start: Day, terms: Terms? = none, pace: Pace? = none }
+// A booked session.
+pub data Place { start: Day, terms: Terms, pace: Pace }
+
+// Whatever needs this course can't start until after `last_day`.
+pub data Wait { course_id: Text, last_day: Date }
 
 // All that the planner needs to know about a person.
 pub data Learner {
   held: List<Text> = [],  // the ids of local qualifications and foreign credentials
   free_from: Date,
-  booked: Map<Text, Place> = Map(),   // by the course's id
-  finished: List<(Text, Date)> = [],  // each course, and a last day that those needing it wait for
-  taken: List<(Text, Day)> = [],      // the course and start of each session that has its result
+  booked: Map<Text, Place> = Map(),  // by the course's id
+  waits: List<Wait> = [],
+  taken: List<(Text, Day)> = [],  // the course and start of each session that has its result
   diary: Diary = Diary {},
 }
 
@@ -62,9 +65,9 @@ pub fn plan(syllabus: Syllabus, required: [Text], learner: Learner) -> Route {
   }
 
   claim every step in result.steps {
-    every (id, end) in learner.finished {
-      if step.course.details.prerequisites.has(id) and step.session is some(later) {
-        end < later.start
+    every wait in learner.waits {
+      if step.course.details.prerequisites.has(wait.course_id) and step.session is some(later) {
+        wait.last_day < later.start
       }
     }
   }
@@ -209,11 +212,9 @@ fn booked_step(course: Course, steps: [Step], learner: Learner) -> Step? {
     step.course == course and is_well_timed(step, steps, learner)
   }
 
-  place = try learner.booked.get(course.id)
-  if not can_start(course, place.start, steps, learner) { return none }
-  terms = place.terms else course.details.terms()
-  pace = place.pace else course.details.pace
-  Step { course, terms, pace, session: terms.session(place.start), is_booked: true }
+  Place { start, terms, pace } = try learner.booked.get(course.id)
+  if not can_start(course, start, steps, learner) { return none }
+  Step { course, terms, pace, session: terms.session(start), is_booked: true }
 }
 
 // The dates that the course could have if nothing clashed, in order.
@@ -276,7 +277,9 @@ pub fn possible_dates(course: Course, steps: [Step], learner: Learner) -> List<D
 fn can_start(course: Course, day: Day, steps: [Step], learner: Learner) -> Bool {
   steps.all(step => step.ends_before(day) or not course.needs(step.course))
     and not learner.taken.any(((id, start)) => start == day and id == course.id)
-    and not learner.finished.any(((id, end)) => day <= end and course.details.prerequisites.has(id))
+    and not learner.waits.any(
+      it => day <= it.last_day and course.details.prerequisites.has(it.course_id)
+    )
 }
 
 fn Step.ends_before(self, day: Date) -> Bool { @session is some(session) and session.end < day }
@@ -299,8 +302,8 @@ spec fn is_ready_on(course: Course, day: Day, steps: [Step], learner: Learner) -
         other.session is some(earlier) and earlier.end < day
       }
     }
-    and every (id, end) in learner.finished {
-      if course.details.prerequisites.has(id) { end < day }
+    and every wait in learner.waits {
+      if course.details.prerequisites.has(wait.course_id) { wait.last_day < day }
     }
 }
 
@@ -321,16 +324,15 @@ spec fn is_available(course: Course, day: Day, steps: [Step], learner: Learner) 
 
 pub spec fn is_well_timed(step: Step, steps: [Step], learner: Learner) -> Bool {
   details = step.course.details
-  listed = Terms { fee: details.fee, length: details.length }
   if learner.booked.get(step.course.id) is some(place)
       and is_ready_on(step.course, place.start, steps, learner) {
     step.is_booked
-      and step.terms == (place.terms else listed)
-      and step.pace == (place.pace else details.pace)
+      and step.terms == place.terms
+      and step.pace == place.pace
       and step.session == step.terms.session(place.start)
   } else {
     not step.is_booked
-      and step.terms == listed
+      and step.terms == Terms { fee: details.fee, length: details.length }
       and step.pace == details.pace
       and (step.session is none or any day in details.start_dates {
         step.session == details.session(day) and is_available(step.course, day, steps, learner)

@@ -85,7 +85,11 @@ test "a course with no date left holds up those that need it, and is still charg
 }
 
 fn route_with_bookings(bookings: [(Str, Int)], from: Int) -> Route {
-  booked = Map.of(bookings, ((id, start)) => (Text(id), Place { start: day(start) }))
+  booked = Map.of(bookings, ((id, start)) => {
+    listed = (trade().courses.first_where(it => it.id == id) else never).details
+    (Text(id), Place { start: day(start), terms: listed.terms(), pace: listed.pace })
+  })
+
   plan(trade(), ["wiring"], Learner { free_from: day(from), booked })
 }
 
@@ -103,21 +107,17 @@ test "a booking is followed even if its date isn't listed" {
   expect summary(route_with_bookings([("wiring", 16)], 1)) == "english 2-11, wiring 16-20"
 }
 
-test "a booking has its own fee and length, or else the catalogue's" {
-  agreed = Terms { fee: 70, length: Length { count: 2 } }
-  (terms, dates, fees) = each<(Terms?, Str, Money)>(
-    (agreed, "english 2-15, wiring 25-29", 470),
-    (none, "english 2-11, wiring 15-19", 500),
-  )
-
+test "a booking has its own fee and length" {
+  terms = Terms { fee: 70, length: Length { count: 2 } }
   var learner = Learner { free_from: day(1) }
-  learner.booked["english"] = Place { start: day(2), terms }
+  learner.booked["english"] = Place { start: day(2), terms, pace: :part_time }
   route = plan(trade(), ["wiring"], learner)
-  expect summary(route) == dates and route.fees == fees
+  expect summary(route) == "english 2-15, wiring 25-29" and route.fees == 470
 }
 
 test "a course doesn't start on the last day of a prerequisite that has just been passed" {
-  learner = Learner { held: ["english"], free_from: day(11), finished: [("english", day(11))] }
+  waits: List<Wait> = [Wait { course_id: "english", last_day: day(11) }]
+  learner = Learner { held: ["english"], free_from: day(11), waits }
   expect summary(plan(trade(), ["wiring"], learner)) == "wiring 15-19"
 }
 

@@ -10,8 +10,10 @@ import ./catalogue { Entry, Money, Occupation }
 import ./clashes { Clash }
 import ./client { Booking, Client }
 import ./itinerary { Itinerary }
+import ./learners
 import ./lookup
 import ./occupations
+import ./places
 import ./planner { Route }
 import ./promises
 import ./results { DueResult }
@@ -58,7 +60,7 @@ pub type Goal =
 spec fn Goal.has_place_on(self, course_id: Str) -> Bool {
   match self {
     :undecided => false
-    :removed(places, _, _) => places.any(it => it.course_id == course_id)
+    :removed(unused, _, _) => unused.any(it => it.course_id == course_id)
     :planned(plan) => plan.has_place_on(course_id)
   }
 }
@@ -106,8 +108,8 @@ export query goal(user: User, db: State, now: Now, zone: ServerZone, id: Text) -
   if saved.goal is none { return :undecided }
   (courses, today) = (lookup.courses(db), calendar.today(now, zone))
   if plan_for(db, courses, saved, today) is some(plan) { return :planned(plan) }
-  places = saved.bookings.map(booking => UnusedBooking(db, booking, :no_route, today))
-  :removed(places, results.due(db, saved, today), clashes_of(db, courses, saved))
+  unused = saved.bookings.map(booking => UnusedBooking(db, booking, :no_route, today))
+  :removed(unused, results.due(db, saved, today), clashes_of(db, saved))
 }
 
 // Returns none unless the client is aiming for an occupation that's in the catalogue.
@@ -119,7 +121,7 @@ pub fn plan_for(db: State, courses: Syllabus, saved: Client, today: Date) -> Pla
   claim if result is some(plan) and aim_of(saved, db) is some(aim) {
     saved.goal == plan.occupation.id
       and plan.route.shows(
-        planner.plan(courses, aim.requirements, saved.as_learner(courses, today)),
+        planner.plan(courses, aim.requirements, learners.of(db, courses, saved, today)),
         today,
       )
       and promises.are_kept(plan.route, db, saved, aim.requirements, today)
@@ -166,7 +168,7 @@ pub fn plan_for(db: State, courses: Syllabus, saved: Client, today: Date) -> Pla
 
   id = try saved.goal
   occupation = try db.occupations.get(id)
-  learner = saved.as_learner(courses, today)
+  learner = learners.of(db, courses, saved, today)
   route = planner.plan(courses, occupation.requirements, learner)
   shown = Itinerary(route, learner, today)
   proof promises.follow_from_planner(shown, db, courses, saved, occupation.requirements, today)
@@ -184,7 +186,7 @@ pub fn plan_for(db: State, courses: Syllabus, saved: Client, today: Date) -> Pla
     route: shown,
     unused_bookings: saved.bookings.filter_map(booking => as_unused(db, booking, route, today)),
     due_results: results.due(db, saved, today),
-    clashes: clashes_of(db, courses, saved),
+    clashes: clashes_of(db, saved),
     budget: saved.profile.budget,
     spent: saved.profile.spent,
     other_fees,
@@ -193,12 +195,11 @@ pub fn plan_for(db: State, courses: Syllabus, saved: Client, today: Date) -> Pla
 }
 
 // There's nothing to be done about a place that has its result, so those are left out.
-pub fn clashes_of(db: State, courses: Syllabus, saved: Client) -> List<Clash> {
-  proved require lookup.is_syllabus_of(courses, db)
+pub fn clashes_of(db: State, saved: Client) -> List<Clash> {
   claim promises.warns_of_each_clash(result, db, saved)
 
-  diary = saved.diary_with(saved.bookings, courses)
-  proof promises.follow_from_diary(diary, saved.bookings, db, courses, saved)
+  diary = places.diary(db, saved, saved.bookings)
+  proof promises.follow_from_diary(diary, saved.bookings, db, saved)
   diary.clashes()
 }
 
@@ -250,7 +251,7 @@ fn fees_beside(route: Route, db: State, saved: Client, today: Date) -> Money {
   others = saved.bookings.filter(booking => not is_paid_by(route, booking, today))
 
   // The route says if one isn't known.
-  others.sum(booking => lookup.terms(db, booking)?.fee else 0)
+  others.sum(booking => places.terms(db, booking)?.fee else 0)
 }
 
 fn as_unused(db: State, booking: Booking, route: Route, today: Date) -> UnusedBooking? {
@@ -269,7 +270,7 @@ fn UnusedBooking.new(db: State, booking: Booking, reason: Reason, today: Date) -
     name: booking.name,
     start: booking.start,
     has_begun: booking.start <= today,
-    fee: lookup.terms(db, booking)?.fee,
+    fee: places.terms(db, booking)?.fee,
     reason,
   }
 }
@@ -323,7 +324,7 @@ export query prospects(
           planner.plan(
             lookup.courses(db),
             aim.requirements,
-            client.as_learner(lookup.courses(db), calendar.today(now, zone)),
+            learners.of(db, lookup.courses(db), client, calendar.today(now, zone)),
           ),
           client,
           db,
@@ -334,7 +335,7 @@ export query prospects(
 
   saved = access.own_client(db, user, id)
   (courses, today) = (lookup.courses(db), calendar.today(now, zone))
-  learner = saved.as_learner(courses, today)
+  learner = learners.of(db, courses, saved, today)
   found = db.occupations.all().to_list().map(((occupation_id, occupation)) => {
     route = planner.plan(courses, occupation.requirements, learner)
     other_fees = fees_beside(route, db, saved, today)

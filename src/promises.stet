@@ -6,8 +6,9 @@ part proofs/promises
 import time { Date }
 import ./catalogue { Money, Pace, Session, Terms }
 import ./clashes { Clash, Diary, Sitting, clash, clashes_with_time_away }
-import ./client { Booking, Client, has_place }
+import ./client { Booking, Client }
 import ./itinerary { Itinerary, Leg }
+import ./learners
 import ./lookup
 import ./planner { Learner, Route, Step }
 import ./state { State }
@@ -66,7 +67,7 @@ pub spec fn agreed_terms(booking: Booking, db: State) -> Terms? {
   Terms { fee: details.fee, length: details.length }
 }
 
-spec fn agreed_pace(booking: Booking, db: State) -> Pace {
+pub spec fn agreed_pace(booking: Booking, db: State) -> Pace {
   booking.pace else db.qualifications.row(booking.course_id)?.pace else :part_time
 }
 
@@ -180,6 +181,20 @@ pub spec fn days_of(place: Booking, db: State) -> Session? {
   if place.start <= end { Session { start: place.start, end } } else { none }
 }
 
+// It has their time away, and the days of each of these places.
+pub spec fn is_diary_of(diary: Diary, places: [Booking], db: State, saved: Client) -> Bool {
+  diary.away == saved.times_away.map(it => Session { start: it.first, end: it.last })
+    and diary.is_one_at_a_time == saved.profile.takes_one_at_a_time
+    and diary.places.size == places.size
+    and every i in 0..places.size { is_sitting_of(diary.places[i], places[i], db) }
+}
+
+spec fn is_sitting_of(sitting: Sitting, place: Booking, db: State) -> Bool {
+  sitting.course_id == place.course_id
+    and sitting.pace == agreed_pace(place, db)
+    and days_of(place, db) == sitting.session
+}
+
 // Unless they've booked it, nobody is kept waiting for a course that they could start sooner
 // without a clash.
 spec fn misses_no_earlier_date(
@@ -214,7 +229,7 @@ spec fn is_met_before(day: Date, id: Text, legs: [Leg], db: State, saved: Client
 
 // If they hold an equivalent of this prerequisite, then it's enough that one of those or the
 // prerequisite itself was over. So one that they took no course for holds nothing up.
-spec fn has_waited_for(id: Text, day: Date, db: State, saved: Client) -> Bool {
+pub spec fn has_waited_for(id: Text, day: Date, db: State, saved: Client) -> Bool {
   if has_equivalent(saved, id, db) and db.qualifications.row(id) is some(details) {
     saved.holdings.any(it => {
       (it.id == id or details.equivalents.has(it.id)) and was_over_before(day, it.id, saved)
@@ -285,6 +300,10 @@ spec fn ends_with_last_course(route: Itinerary) -> Bool {
   } else {
     route.legs.size == 0 or route.legs.any(leg => leg.session is none)
   }
+}
+
+pub spec fn has_place(places: [Booking], course_id: Str, start: Date) -> Bool {
+  any place in places { place.course_id == course_id and place.start == start }
 }
 
 pub spec fn lacks(saved: Client, id: Text, db: State) -> Bool {

@@ -2,9 +2,9 @@
 // client has taken has to be paid for even if the route no longer uses it.
 import time { Date }
 import ./catalogue { Money, Session }
-import ./client { Booking, Client, has_place }
-import ./lookup
-import ./promises
+import ./client { Booking, Client }
+import ./places
+import ./promises { has_place }
 import ./state { State }
 
 // All that a coach relies on when they record a result.
@@ -17,12 +17,12 @@ pub fn due(db: State, saved: Client, today: Date) -> List<DueResult> {
 }
 
 fn as_due(booking: Booking, db: State, saved: Client, today: Date) -> DueResult? {
-  terms = try lookup.terms(db, booking)
+  terms = try places.terms(db, booking)
   session = terms.session(booking.start)
   is_recorded =
     saved.taken.any(it => it.course_id == booking.course_id and it.start == booking.start)
   if is_recorded or today < session.end { return none }
-  name = lookup.qualification(db, booking.course_id)?.name else booking.name
+  name = places.name(db, booking)
   DueResult { course_id: booking.course_id, name, session, fee: terms.fee }
 }
 

@@ -10,11 +10,14 @@ pub proof fn follow_from_planner(
   today: Date,
 ) {
   require lookup.is_syllabus_of(courses, db)
-  require shown.shows(planner.plan(courses, required, saved.as_learner(courses, today)), today)
-  require shown.legs.all(leg => leg.marks_clashes(saved.as_learner(courses, today).diary))
+  require shown.shows(
+    planner.plan(courses, required, learners.of(db, courses, saved, today)),
+    today,
+  )
+  require shown.legs.all(leg => leg.marks_clashes(learners.of(db, courses, saved, today).diary))
   claim are_kept(shown, db, saved, required, today)
 
-  learner = saved.as_learner(courses, today)
+  learner = learners.of(db, courses, saved, today)
   steps = planner.plan(courses, required, learner).steps
   legs = shown.legs
 
@@ -37,7 +40,7 @@ pub proof fn follow_from_planner(
     if db.qualifications.row(id) is some(details) { prove steps.any(step => step.course.id == id) }
   }
 
-  follow_from_diary(learner.diary, saved.bookings + saved.taken, db, courses, saved)
+  follow_from_diary(learner.diary, saved.bookings + saved.taken, db, saved)
   prove every leg in legs { marks_dates_that_clash(leg, db, saved) }
 
   prove every leg in legs {
@@ -65,25 +68,16 @@ proof fn well_timed_leg(
   saved: Client,
   today: Date,
 ) {
+  require lookup.is_syllabus_of(courses, db)
   require leg.shows(step, today), db.qualifications.row(leg.id) == step.course.details
-  require planner.is_well_timed(step, steps, saved.as_learner(courses, today))
+  require planner.is_well_timed(step, steps, learners.of(db, courses, saved, today))
   claim has_right_terms(leg, db, saved)
   claim can_be_attended(leg, saved, today)
 }
 
 // A diary that's made from some of a client's places leaves room for just what those places do.
-pub proof fn follow_from_diary(
-  diary: Diary,
-  places: [Booking],
-  db: State,
-  courses: Syllabus,
-  saved: Client,
-) {
-  require lookup.is_syllabus_of(courses, db), saved.has_diary(diary, places, courses)
-
-  claim diary.places.size == places.size
-    and every i in 0..places.size { is_sitting_of(diary.places[i], places[i], db) }
-
+pub proof fn follow_from_diary(diary: Diary, places: [Booking], db: State, saved: Client) {
+  require is_diary_of(diary, places, db, saved)
   claim every id: Text {
     every pace: Pace {
       every session: Session {
@@ -91,24 +85,6 @@ pub proof fn follow_from_diary(
       }
     }
   }
-
-  prove every i in 0..places.size { is_sitting_of(diary.places[i], places[i], db) } by {
-    sitting_of(diary.places[i], places[i], db, courses)
-  }
-}
-
-spec fn is_sitting_of(sitting: Sitting, place: Booking, db: State) -> Bool {
-  sitting.course_id == place.course_id
-    and sitting.pace == agreed_pace(place, db)
-    and days_of(place, db) == sitting.session
-}
-
-proof fn sitting_of(sitting: Sitting, place: Booking, db: State, courses: Syllabus) {
-  require lookup.is_syllabus_of(courses, db), place.takes_up(sitting, courses)
-  claim is_sitting_of(sitting, place, db)
-
-  prove courses.courses.first_where(it => it.id == place.course_id)?.details
-    == db.qualifications.row(place.course_id)
 }
 
 spec fn agrees_on_clashes(
@@ -139,14 +115,14 @@ proof fn leg_among_clashes(
   today: Date,
 ) {
   require lookup.is_syllabus_of(courses, db), leg.shows(step, today)
-  require planner.is_well_timed(step, steps, saved.as_learner(courses, today))
+  require planner.is_well_timed(step, steps, learners.of(db, courses, saved, today))
   require every other in steps { legs.any(it => it.shows(other, today)) }
   require every other in legs { steps.any(it => other.shows(it, today)) }
-  claim agrees_on_clashes(leg, legs, step, steps, db, saved.as_learner(courses, today), saved)
+  claim agrees_on_clashes(leg, legs, step, steps, db, learners.of(db, courses, saved, today), saved)
   claim is_not_planned_to_clash(leg, legs, db, saved)
 
-  diary = saved.as_learner(courses, today).diary
-  follow_from_diary(diary, saved.bookings + saved.taken, db, courses, saved)
+  diary = learners.of(db, courses, saved, today).diary
+  follow_from_diary(diary, saved.bookings + saved.taken, db, saved)
 }
 
 proof fn leg_after_prerequisites(
@@ -161,64 +137,24 @@ proof fn leg_after_prerequisites(
 ) {
   require lookup.is_syllabus_of(courses, db)
   require leg.shows(step, today), db.qualifications.row(leg.id) == step.course.details
-  require planner.is_well_timed(step, steps, saved.as_learner(courses, today))
+  require planner.is_well_timed(step, steps, learners.of(db, courses, saved, today))
   require every other in steps { legs.any(it => it.shows(other, today)) }
 
-  require agrees_on_clashes(leg, legs, step, steps, db, saved.as_learner(courses, today), saved)
+  require agrees_on_clashes(
+    leg,
+    legs,
+    step,
+    steps,
+    db,
+    learners.of(db, courses, saved, today),
+    saved,
+  )
 
   // A course that's on the route has no equivalent among their holdings.
   require every other in steps { lacks(saved, other.course.id, db) }
   claim waits_for_courses_taken(leg, db, saved)
   claim misses_no_earlier_date(leg, legs, db, saved, today)
   claim ignores_no_good_booking(leg, legs, db, saved)
-
-  finished = saved.as_learner(courses, today).finished
-  prove every id: Text {
-    every day: Date {
-      has_waited_for(id, day, db, saved) == every (other, end) in finished {
-        if other == id { end < day }
-      }
-    }
-  } by {
-    same_wait(id, day, db, courses, saved, today)
-  }
-}
-
-// The planner waits for just the days that the promises do.
-proof fn same_wait(id: Text, day: Date, db: State, courses: Syllabus, saved: Client, today: Date) {
-  require lookup.is_syllabus_of(courses, db), saved.as_learner(courses, today) returns _
-  claim has_waited_for(id, day, db, saved)
-    == every (other, end) in saved.as_learner(courses, today).finished {
-      if other == id { end < day }
-    }
-
-  prove has_equivalent(saved, id, db) == saved.holds_equivalent_of(id, courses)
-
-  if has_equivalent(saved, id, db) and db.qualifications.row(id) is some(details) {
-    course = Course { id, details }
-    prove every place in saved.bookings {
-      (days_of(place, db) is some(days) and days.end < day) == place.ends_before(day, courses)
-    } by {
-      same_end(place, day, db, courses)
-    }
-
-    prove every it in saved.holdings {
-      ((it.id == id or details.equivalents.has(it.id)) and was_over_before(day, it.id, saved))
-        == saved.meets_before(day, it, course)
-    }
-
-    prove has_waited_for(id, day, db, saved) == saved.had_met_before(day, course, courses)
-  }
-}
-
-proof fn same_end(place: Booking, day: Date, db: State, courses: Syllabus) {
-  require lookup.is_syllabus_of(courses, db)
-  claim (days_of(place, db) is some(days) and days.end < day) == place.ends_before(day, courses)
-
-  if days_of(place, db) is some(session) {
-    (course_id, name, pace) = (place.course_id, place.name, agreed_pace(place, db))
-    prove place.takes_up(Sitting { course_id, name, pace, session }, courses)
-  }
 }
 
 // An itinerary's fees cover just the places that its route's do.
