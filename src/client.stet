@@ -1,7 +1,7 @@
 // What a coach records about a client.
 import json { Json }
 import time { Date }
-import ./catalogue { Amount, Day, Label, Money, Name, Notes, Pace, Terms }
+import ./catalogue { Amount, Day, Label, Name, Notes, Pace, Terms }
 
 // The part that the coach types into a form. No course is planned before `free_from`. `spent` is
 // how much of the budget has gone, and rises whenever a course's result is recorded.
@@ -50,9 +50,4 @@ pub data Client {
 
 pub fn Client.hold(edit self, holding: Holding) {
   if not @holdings.any(other => other.id == holding.id) { @holdings.push(holding) }
-}
-
-// This is negative if the fees don't fit.
-pub fn Client.budget_left_after(self, fees: Money) -> Money {
-  @profile.budget - @profile.spent - fees
 }

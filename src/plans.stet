@@ -5,6 +5,7 @@ import time { Date }
 import server/backend { Now, ServerZone, User }
 import server/private_rows { Private }
 import ./access
+import ./budget
 import ./calendar
 import ./catalogue { Entry, Money, Occupation }
 import ./clashes { Clash }
@@ -146,12 +147,8 @@ pub fn plan_for(db: State, courses: Syllabus, saved: Client, today: Date) -> Pla
   claim if result is some(plan) {
     plan.budget == saved.profile.budget
       and plan.spent == saved.profile.spent
-      and plan.other_fees == promises.other_fees(
-        plan.route.legs.map(leg => (leg.id, leg.stage is not :open)),
-        saved,
-        db,
-        today,
-      )
+      and plan.other_fees
+        == promises.other_fees(promises.charges_of_legs(plan.route.legs), saved, db, today)
       and plan.budget_left
         == plan.budget - plan.spent - plan.route.legs.sum(leg => leg.fee) - plan.other_fees
   }
@@ -179,7 +176,7 @@ pub fn plan_for(db: State, courses: Syllabus, saved: Client, today: Date) -> Pla
   }
 
   proof promises.same_cover(shown, route, today)
-  other_fees = fees_beside(route, db, saved, today)
+  balance = budget.after(route, db, saved, today)
   Plan {
     occupation: Entry { id, name: occupation.name },
     requirements: occupation.requirements.filter_map(it => requirement(db, it, learner.held)),
@@ -189,8 +186,8 @@ pub fn plan_for(db: State, courses: Syllabus, saved: Client, today: Date) -> Pla
     clashes: clashes_of(db, saved),
     budget: saved.profile.budget,
     spent: saved.profile.spent,
-    other_fees,
-    budget_left: saved.budget_left_after(route.fees + other_fees),
+    other_fees: balance.other_fees,
+    budget_left: balance.left,
   }
 }
 
@@ -223,35 +220,6 @@ fn requirement(db: State, id: Text, held: [Text]) -> Requirement? {
   }
 
   Requirement { id, name: details.name, cover }
-}
-
-// Until a place begins, it can be swapped for the session that the route has instead.
-fn is_paid_by(route: Route, booking: Booking, today: Date) -> Bool {
-  route.steps.any(step => {
-    step.course.id == booking.course_id and (step.is_booked or today < booking.start)
-  })
-}
-
-fn fees_beside(route: Route, db: State, saved: Client, today: Date) -> Money {
-  claim result == promises.other_fees(
-    route.steps.map(step => (step.course.id, step.is_booked)),
-    saved,
-    db,
-    today,
-  )
-  claim every booking in saved.bookings {
-    is_paid_by(route, booking, today) or promises.agreed_fee(booking, db) <= result
-  }
-
-  prove every it in saved.bookings {
-    is_paid_by(route, it, today)
-      == promises.covers(route.steps.map(step => (step.course.id, step.is_booked)), it, today)
-  }
-
-  others = saved.bookings.filter(booking => not is_paid_by(route, booking, today))
-
-  // The route says if one isn't known.
-  others.sum(booking => places.terms(db, booking)?.fee else 0)
 }
 
 fn as_unused(db: State, booking: Booking, route: Route, today: Date) -> UnusedBooking? {
@@ -295,12 +263,7 @@ spec fn Prospect.sums_up(self, route: Route, saved: Client, db: State, today: Da
     and @end == route.end()
     and @may_not_be_quickest == route.may_not_be_quickest
     and @fees == route.fees
-    and @other_fees == promises.other_fees(
-      route.steps.map(step => (step.course.id, step.is_booked)),
-      saved,
-      db,
-      today,
-    )
+    and @other_fees == promises.other_fees(promises.charges_of_steps(route.steps), saved, db, today)
     and saved.profile.spent + @fees + @other_fees + @budget_left == saved.profile.budget
 }
 
@@ -338,7 +301,7 @@ export query prospects(
   learner = learners.of(db, courses, saved, today)
   found = db.occupations.all().to_list().map(((occupation_id, occupation)) => {
     route = planner.plan(courses, occupation.requirements, learner)
-    other_fees = fees_beside(route, db, saved, today)
+    balance = budget.after(route, db, saved, today)
     Prospect {
       id: occupation_id,
       occupation: occupation.name,
@@ -346,8 +309,8 @@ export query prospects(
       end: route.end(),
       may_not_be_quickest: route.may_not_be_quickest,
       fees: route.fees,
-      other_fees,
-      budget_left: saved.budget_left_after(route.fees + other_fees),
+      other_fees: balance.other_fees,
+      budget_left: balance.left,
       is_chosen: saved.goal == occupation_id,
     }
   })

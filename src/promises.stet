@@ -258,16 +258,25 @@ spec fn has_equivalent(saved: Client, id: Text, db: State) -> Bool {
     and any holding in saved.holdings { details.equivalents.has(holding.id) }
 }
 
-// What their places cost, apart from those that the route's own fees cover. `route` has each
-// course's id, and whether it's booked.
-pub spec fn other_fees(route: [(Text, Bool)], saved: Client, db: State, today: Date) -> Money {
-  saved.bookings.filter(it => not covers(route, it, today)).sum(it => agreed_fee(it, db))
+// A course whose fee is among a route's own.
+pub spec data Charge { course_id: Text, is_booked: Bool }
+
+pub spec fn charges_of_steps(steps: [Step]) -> [Charge] {
+  steps.map(step => Charge { course_id: step.course.id, is_booked: step.is_booked })
+}
+
+pub spec fn charges_of_legs(legs: [Leg]) -> [Charge] {
+  legs.map(leg => Charge { course_id: leg.id, is_booked: leg.stage is not :open })
+}
+
+// What their places cost, apart from those that the route's own fees cover.
+pub spec fn other_fees(charges: [Charge], saved: Client, db: State, today: Date) -> Money {
+  saved.bookings.filter(it => not covers(charges, it, today)).sum(it => agreed_fee(it, db))
 }
 
 // The route follows this place, or else plans its course afresh before the place has begun.
-pub spec fn covers(route: [(Text, Bool)], place: Booking, today: Date) -> Bool {
-  route.has((place.course_id, true))
-    or (route.has((place.course_id, false)) and today < place.start)
+pub spec fn covers(charges: [Charge], place: Booking, today: Date) -> Bool {
+  charges.any(it => it.course_id == place.course_id and (it.is_booked or today < place.start))
 }
 
 // A fee that nobody knows can't be counted.

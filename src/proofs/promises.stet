@@ -164,11 +164,8 @@ pub proof fn same_cover(shown: Itinerary, route: Route, today: Date) {
     if step.is_booked { step.session is not none }
   }
 
-  spec legs = shown.legs.map(leg => (leg.id, leg.stage is not :open))
-  spec steps = route.steps.map(step => (step.course.id, step.is_booked))
-  claim every place: Booking { covers(legs, place, today) == covers(steps, place, today) }
-
-  prove every leg in shown.legs { steps.has((leg.id, leg.stage is not :open)) }
-  prove every step in route.steps { legs.has((step.course.id, step.is_booked)) }
-  prove every it: (Text, Bool) { legs.has(it) == steps.has(it) }
+  claim every place: Booking {
+    covers(charges_of_legs(shown.legs), place, today)
+      == covers(charges_of_steps(route.steps), place, today)
+  }
 }
