@@ -8,9 +8,9 @@ import ./access
 import ./calendar
 import ./catalogue { Amount, Terms }
 import ./client { Booking, Client, Holding, Profile }
+import ./client_plan
 import ./itinerary { Leg }
 import ./lookup
-import ./plans
 import ./promises { has_place }
 import ./qualifications
 import ./results { DueResult }
@@ -152,7 +152,7 @@ fn add_result(edit saved: Client, due: DueResult, has_passed: Bool) {
 }
 
 fn find_leg(db: State, saved: Client, course_id: Str, today: Date) -> Leg {
-  plan = plans.plan_for(db, lookup.courses(db), saved, today)
+  plan = client_plan.plan_for(db, lookup.courses(db), saved, today)
   plan?.route.legs.first_where(leg => leg.id == course_id)
     else fail calls.invalid("That course is no longer on their route.")
 }

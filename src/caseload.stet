@@ -6,9 +6,9 @@ import ./access
 import ./calendar
 import ./catalogue { Money }
 import ./client { Client }
+import ./client_plan { Plan }
 import ./itinerary { Stage }
 import ./lookup
-import ./plans { Plan }
 import ./state { State }
 
 // The fields from `occupation` on are blank if the client has no route.
@@ -45,10 +45,12 @@ export query list(user: User, db: State, now: Now, zone: ServerZone) -> List<Cas
   claim if succeeds {
     every case in result {
       access.own_client(db, user, case.id) returns saved
-        and case.sums_up(plans.plan_for(db, lookup.courses(db), saved, calendar.today(now, zone)))
-        and case.has_clash == not plans.clashes_of(db, saved).is_empty()
+        and case.sums_up(
+          client_plan.plan_for(db, lookup.courses(db), saved, calendar.today(now, zone))
+        )
+        and case.has_clash == not client_plan.clashes_of(db, saved).is_empty()
         and case.is_occupation_removed
-          == (saved.goal is not none and plans.aim_of(saved, db) is none)
+          == (saved.goal is not none and client_plan.aim_of(saved, db) is none)
     }
   }
 
@@ -60,9 +62,9 @@ export query list(user: User, db: State, now: Now, zone: ServerZone) -> List<Cas
   (courses, today) = (lookup.courses(db), calendar.today(now, zone))
   access.own_client_ids(db, user).map(id => {
     saved = access.own_client(db, user, id)
-    has_clash = not plans.clashes_of(db, saved).is_empty()
-    chosen = plans.plan_for(db, courses, saved, today)
-    prove (chosen is none) == (plans.aim_of(saved, db) is none)
+    has_clash = not client_plan.clashes_of(db, saved).is_empty()
+    chosen = client_plan.plan_for(db, courses, saved, today)
+    prove (chosen is none) == (client_plan.aim_of(saved, db) is none)
     Case(id, saved, chosen, has_clash)
   })
 }

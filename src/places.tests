@@ -1,8 +1,8 @@
 // No mutation makes a booking without its terms or its pace now, so these build their own rows.
 import ./catalogue { Length, Money, Occupation, Qualification }
 import ./client { Profile }
+import ./client_plan { plan_for }
 import ./lookup
-import ./plans { plan_for }
 import ./support/by_call { dates_of }
 import ./support/days { date, day }
 

@@ -1,6 +1,6 @@
 // NOTES.md's rules for a route, as they relate what's saved to what a coach is sent. They're what
-// `plans.plan_for` claims. They call none of the code in between, so a slip there can't change
-// them.
+// `client_plan.plan_for` claims. They call none of the code in between, so a slip there can't
+// change them.
 part proofs/promises
 
 import time { Date }

@@ -7,8 +7,8 @@ import widgets/dialog
 import widgets/menus
 import ../../src/bookings
 import ../../src/clashes { Clash }
+import ../../src/client_plan { UnusedBooking }
 import ../../src/itinerary { Leg, Stage }
-import ../../src/plans { UnusedBooking }
 import ../../src/results { DueResult }
 import ./parts { StageStatus }
 import ./wording

@@ -7,9 +7,10 @@ import widgets/dialog
 import widgets/menus
 import widgets/tabs
 import ../../src/client { Profile }
+import ../../src/client_plan { Plan }
 import ../../src/clients
 import ../../src/holdings
-import ../../src/plans { Plan }
+import ../../src/plans
 import ../../src/qualifications
 import ../../src/times_away
 import ./booking_controls { ClashAlert, UnusedBookingAlert }

@@ -1,6 +1,7 @@
 // Compares the occupations for one client, and lets their coach choose one.
 import extra/data_table
-import ../../src/plans { Prospect }
+import ../../src/comparison { Prospect }
+import ../../src/plans
 import ./parts { BudgetBadge, Finish }
 import ./wording
 

@@ -1,8 +1,8 @@
 // A client's route to their chosen occupation.
 import icons { Icon }
 import locale
+import ../../src/client_plan { Plan, Requirement }
 import ../../src/itinerary { Itinerary }
-import ../../src/plans { Plan, Requirement }
 import ./booking_controls { BookingControls, ClashAlert, DoubtfulPlaceAlert, UnusedBookingAlert }
 import ./course_list { CourseList }
 import ./parts { BudgetBadge, Figure }

@@ -3,11 +3,12 @@ import calls { Edit, Seen }
 import server/scenarios { TestClient }
 import ../catalogue { Amount, Count, Day, Length, Occupation, Pace, Qualification }
 import ../client { Profile, TimeAway }
+import ../client_plan { Goal, Plan }
 import ../clients
 import ../holdings { ListedHolding }
 import ../itinerary { Itinerary, Leg }
 import ../occupations
-import ../plans { Goal, Plan }
+import ../plans
 import ../qualifications
 import ../results { DueResult }
 import ../times_away

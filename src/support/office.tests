@@ -5,11 +5,12 @@ import server/scenarios { TestClient }
 import ../bookings
 import ../catalogue { Amount, Count, Pace, Qualification }
 import ../client { Profile }
+import ../client_plan { Plan }
 import ../clients
 import ../holdings
 import ../occupations
 import ../people { invited, researcher }
-import ../plans { Plan }
+import ../plans
 import ../qualifications
 import ../times_away
 import ./by_call {
