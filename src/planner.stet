@@ -3,8 +3,9 @@ import time { Date }
 import unicode
 import ./catalogue { Day, Money, Pace, Session, Terms }
 import ./clashes { Diary, Obstacle }
-import ./search { Candidate, Span }
+import ./search
 import ./syllabus { Course, Syllabus, is_in_order }
+import ./ways { Candidate, Span }
 
 // A booked session.
 pub data Place { start: Day, terms: Terms, pace: Pace }
@@ -93,9 +94,9 @@ pub fn plan(syllabus: Syllabus, required: [Text], learner: Learner) -> Route {
   claim every step in result.steps { is_well_timed(step, result.steps, learner) }
 
   courses = missing_courses(syllabus, required, learner)
-  (turns, may_not_be_quickest) = choose_turns(courses, learner)
+  (starts, may_not_be_quickest) = suggest_starts(courses, learner)
   spec missing = courses
-  steps = schedule(in_turn(courses, turns), learner)
+  steps = schedule(in_order_of(starts, courses), learner)
   prove every course: Course {
     steps.any(step => step.course == course) == missing.has(course)
   }
@@ -129,15 +130,16 @@ fn is_missing(course: Course, later: [Course], required: [Text], learner: Learne
   not learner.holds(course) and (required.has(course.id) or later.any(other => other.needs(course)))
 }
 
-// Numbers the courses, by their ids, in the order that they should take their pick of the dates.
-fn choose_turns(courses: [Course], learner: Learner) -> (Map<Text, Int>, Bool) {
-  var turns = Map<Text, Int>()
-  if courses.count(it => learner.diary.is_exclusive(it.details.pace)) < 2 { return (turns, false) }
+// The day number on which the search would start each course, by its id, and whether some other
+// order might be quicker. There's no order to choose unless two of the courses could clash.
+fn suggest_starts(courses: [Course], learner: Learner) -> (Map<Text, Int>, Bool) {
+  var starts = Map<Text, Int>()
+  if courses.count(it => learner.diary.is_exclusive(it.details.pace)) < 2 { return (starts, false) }
 
   choice = search.choose(courses.map(course => as_candidate(course, courses, learner)))
-  for i, course in courses { turns[course.id] = choice.starts[i] }
+  for i, course in courses { starts[course.id] = choice.starts[i] }
 
-  (turns, choice.may_not_be_quickest)
+  (starts, choice.may_not_be_quickest)
 }
 
 fn as_candidate(course: Course, courses: [Course], learner: Learner) -> Candidate {
@@ -156,8 +158,8 @@ fn as_span(session: Session) -> Span {
   Span { first: session.start.day_number(), last: session.end.day_number() }
 }
 
-// Sorts the courses by their turns, but never puts one ahead of its prerequisites.
-fn in_turn(take courses: List<Course>, turns: Map<Text, Int>) -> List<Course> {
+// Sorts the courses by those starts, but never puts one ahead of its prerequisites.
+fn in_order_of(starts: Map<Text, Int>, take courses: List<Course>) -> List<Course> {
   proved require is_in_order(courses)
   claim is_in_order(result)
   claim every course: Course { result.has(course) == (old courses).has(course) }
@@ -168,8 +170,8 @@ fn in_turn(take courses: List<Course>, turns: Map<Text, Int>) -> List<Course> {
     invariant every it: Course { sorted.has(it) == (old courses)[..done].has(it) }
 
     prove every it in sorted { not it.needs(course) and it.id != course.id }
-    turn = turns.get(course.id) else 0
-    last = sorted.find_last_where(it => (turns.get(it.id) else 0) <= turn or course.needs(it))
+    start = starts.get(course.id) else 0
+    last = sorted.find_last_where(it => (starts.get(it.id) else 0) <= start or course.needs(it))
     sorted.insert(if last is some(at) { at + 1 } else { 0 }, course)
   }
 
@@ -257,11 +259,11 @@ pub fn delay_of(step: Step, dates: [Day], steps: [Step], learner: Learner) -> De
   course = step.course
   first = course.details.session(try dates.filter(day => learner.free_from <= day).min())
   if step.session == first { return none }
-  rivals = steps.filter(other => other.blocks(course, first, learner.diary))
+  in_the_way = steps.filter(other => other.blocks(course, first, learner.diary))
   Delay {
     from: first.start,
     obstacles: learner.diary.obstacles(course.id, step.pace, first)
-      + rivals.map(other => Obstacle.course(other.course.details.name)),
+      + in_the_way.map(other => Obstacle.course(other.course.details.name)),
   }
 }
 
