@@ -13,11 +13,11 @@ import ../../src/holdings
 import ../../src/plans
 import ../../src/qualifications
 import ../../src/times_away
-import ./booking_controls { ClashAlert, UnusedBookingAlert }
 import ./client_forms { HandOver, ProfileEditor }
 import ./holdings_card { HoldingsCard }
 import ./layout { Shell }
 import ./parts { BackLink }
+import ./place_alerts { ClashAlert, UnusedBookingAlert }
 import ./prospects { Prospects }
 import ./route_panel { RoutePanel }
 import ./times_away_card { TimesAwayCard }

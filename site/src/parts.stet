@@ -45,7 +45,7 @@ pub view Finish(course_count: Int, end: Date?, may_not_be_quickest: Bool) {
   } else {
     <span class="status warning">"No date yet"</span>
     if may_not_be_quickest {
-      <div><small class="muted">"Not every order was tried"</small></div>
+      <div><small class="muted">{wording.caveat}</small></div>
     }
   }
 }

@@ -3,9 +3,10 @@ import icons { Icon }
 import locale
 import ../../src/client_plan { Plan, Requirement }
 import ../../src/itinerary { Itinerary }
-import ./booking_controls { BookingControls, ClashAlert, DoubtfulPlaceAlert, UnusedBookingAlert }
+import ./booking_controls { BookingControls }
 import ./course_list { CourseList }
 import ./parts { BudgetBadge, Figure }
+import ./place_alerts { ClashAlert, DoubtfulPlaceAlert, UnusedBookingAlert }
 import ./timeline { Timeline }
 import ./wording
 
@@ -71,7 +72,7 @@ view Figures(plan: Plan) {
 view FinishFigure(route: Itinerary) {
   <Figure label="Finishes" value={route.end.map(day => locale.date(day)) else "No date yet"}>
     if route.end is none {
-      if route.may_not_be_quickest { <dd class="warning">"Not every order was tried"</dd> }
+      if route.may_not_be_quickest { <dd class="warning">{wording.caveat}</dd> }
       <dd class="warning">"Ask your researcher for later dates"</dd>
     } else {
       <dd>"after {route.legs.size.with_noun("course", "courses")}"</dd>

@@ -30,9 +30,11 @@ pub fn dates(session: Session) -> Text {
   "{start} – {locale.date(session.end)}"
 }
 
-// Bad news that another order of the courses might have avoided.
+// This goes with any bad news that another order of the courses might have avoided.
+pub const caveat = "Not every order was tried"
+
 pub fn with_caveat(news: Str, may_not_be_quickest: Bool) -> Text {
-  if may_not_be_quickest { "{news}, but not every order was tried" } else { news }
+  if may_not_be_quickest { "{news}, but {caveat.lower_ascii()}" } else { news }
 }
 
 pub fn obstacles(all: [Obstacle]) -> Text {
