@@ -253,7 +253,7 @@ pub spec fn was_over_before(day: Date, id: Text, saved: Client) -> Bool {
     }
 }
 
-spec fn has_equivalent(saved: Client, id: Text, db: State) -> Bool {
+pub spec fn has_equivalent(saved: Client, id: Text, db: State) -> Bool {
   db.qualifications.row(id) is some(details)
     and any holding in saved.holdings { details.equivalents.has(holding.id) }
 }

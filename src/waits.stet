@@ -32,16 +32,34 @@ pub fn of(db: State, listed: Syllabus, saved: Client) -> List<Wait> {
     if holds_equivalent(saved, course) { until_first_met(course, sat, db, saved) } else { none }
   })
 
+  prove every id: Text {
+    every day: Date {
+      are_over_before(day, id, without_equivalent)
+        == (promises.has_equivalent(saved, id, db) or promises.was_over_before(day, id, saved))
+    }
+  }
+
+  prove every wait in with_equivalent { promises.has_equivalent(saved, wait.course_id, db) }
+  prove every wait in with_equivalent {
+    every day: Date {
+      if promises.has_waited_for(wait.course_id, day, db, saved) { wait.last_day < day }
+    }
+  }
+
+  prove every course in listed.courses {
+    every day: Date {
+      if holds_equivalent(saved, course) and are_over_before(day, course.id, with_equivalent) {
+        promises.has_waited_for(course.id, day, db, saved)
+      }
+    }
+  }
+
   without_equivalent + with_equivalent
 }
 
 // A pass from before sessions kept their last days is only known by its holding.
 fn sessions_sat(saved: Client) -> List<Wait> {
-  claim every id: Text {
-    every day: Date {
-      are_over_before(day, id, result) == promises.was_over_before(day, id, saved)
-    }
-  }
+  claim are_sessions_of(saved, result)
 
   saved.taken.filter_map(it => if it.was_held { none } else { wait_for(it.course_id, it.ended_on) })
     + saved.holdings.filter_map(it => wait_for(it.id, it.passed_on))
@@ -55,8 +73,22 @@ fn holds_equivalent(saved: Client, course: Course) -> Bool {
 
 // Returns none if they sat no course for one of the holdings that meet this one.
 fn until_first_met(course: Course, sat: [Wait], db: State, saved: Client) -> Wait? {
+  proved require db.qualifications.row(course.id) == course.details
+  proved require holds_equivalent(saved, course) and are_sessions_of(saved, sat)
+  claim if result is some(wait) { wait.course_id == course.id }
+  claim every day: Date {
+    (result is some(wait) and day <= wait.last_day)
+      == not promises.has_waited_for(course.id, day, db, saved)
+  }
+
   var ends = List<Date>()
-  for holding in saved.holdings {
+  for done, holding in saved.holdings {
+    invariant ends.is_empty() == not saved.holdings[..done].any(it => meets(it, course))
+    invariant every day: Date {
+      ends.any(end => end < day)
+        == saved.holdings[..done].any(it => meets(it, course) and are_over_before(day, it.id, sat))
+    }
+
     if meets(holding, course) { ends.push(try last_day_of(holding.id, sat)) }
   }
 
@@ -69,7 +101,11 @@ fn meets(holding: Holding, course: Course) -> Bool {
   holding.id == course.id or course.details.equivalents.has(holding.id)
 }
 
-fn last_day_of(course_id: Str, sat: [Wait]) -> Date? {
+fn last_day_of(course_id: Text, sat: [Wait]) -> Date? {
+  claim every day: Date {
+    (result is some(last) and day <= last) == not are_over_before(day, course_id, sat)
+  }
+
   sat.filter_map(it => if it.course_id == course_id { some(it.last_day) } else { none }).max()
 }
 
@@ -78,5 +114,13 @@ fn last_day_of(course_id: Str, sat: [Wait]) -> Date? {
 pub spec fn are_over_before(day: Date, course_id: Text, waits: [Wait]) -> Bool {
   every wait in waits {
     if wait.course_id == course_id { wait.last_day < day }
+  }
+}
+
+spec fn are_sessions_of(saved: Client, sat: [Wait]) -> Bool {
+  every id: Text {
+    every day: Date {
+      are_over_before(day, id, sat) == promises.was_over_before(day, id, saved)
+    }
   }
 }
