@@ -22,39 +22,7 @@ pub fn of(db: State, listed: Syllabus, saved: Client) -> List<Wait> {
   }
 
   sat = sessions_sat(saved)
-  without_equivalent = sat.filter(wait => {
-    not listed.courses.any(
-      course => course.id == wait.course_id and holds_equivalent(saved, course)
-    )
-  })
-
-  with_equivalent = listed.courses.filter_map(course => {
-    if holds_equivalent(saved, course) { until_first_met(course, sat, db, saved) } else { none }
-  })
-
-  prove every id: Text {
-    every day: Date {
-      are_over_before(day, id, without_equivalent)
-        == (promises.has_equivalent(saved, id, db) or promises.was_over_before(day, id, saved))
-    }
-  }
-
-  prove every wait in with_equivalent { promises.has_equivalent(saved, wait.course_id, db) }
-  prove every wait in with_equivalent {
-    every day: Date {
-      if promises.has_waited_for(wait.course_id, day, db, saved) { wait.last_day < day }
-    }
-  }
-
-  prove every course in listed.courses {
-    every day: Date {
-      if holds_equivalent(saved, course) and are_over_before(day, course.id, with_equivalent) {
-        promises.has_waited_for(course.id, day, db, saved)
-      }
-    }
-  }
-
-  without_equivalent + with_equivalent
+  without_equivalents(sat, listed, saved) + with_equivalents(sat, db, listed, saved)
 }
 
 // A pass from before sessions kept their last days is only known by its holding.
@@ -66,6 +34,44 @@ fn sessions_sat(saved: Client) -> List<Wait> {
 }
 
 fn wait_for(course_id: Str, last_day: Date?) -> Wait? { Wait { course_id, last_day: try last_day } }
+
+// The waits for the courses that they hold no equivalent of.
+fn without_equivalents(sat: [Wait], listed: Syllabus, saved: Client) -> List<Wait> {
+  claim every id: Text {
+    every day: Date {
+      are_over_before(day, id, result)
+        == (are_over_before(day, id, sat)
+          or listed.courses.any(it => it.id == id and holds_equivalent(saved, it)))
+    }
+  }
+
+  sat.filter(
+    wait => not listed.courses.any(it => it.id == wait.course_id and holds_equivalent(saved, it))
+  )
+}
+
+// The waits for the others, whether or not they ever sat those.
+fn with_equivalents(sat: [Wait], db: State, listed: Syllabus, saved: Client) -> List<Wait> {
+  proved require lookup.is_syllabus_of(listed, db) and are_sessions_of(saved, sat)
+  claim every wait in result { promises.has_equivalent(saved, wait.course_id, db) }
+  claim every wait in result {
+    every day: Date {
+      if promises.has_waited_for(wait.course_id, day, db, saved) { wait.last_day < day }
+    }
+  }
+
+  claim every course in listed.courses {
+    every day: Date {
+      if holds_equivalent(saved, course) and are_over_before(day, course.id, result) {
+        promises.has_waited_for(course.id, day, db, saved)
+      }
+    }
+  }
+
+  listed.courses.filter_map(course => {
+    if holds_equivalent(saved, course) { until_first_met(course, sat, db, saved) } else { none }
+  })
+}
 
 fn holds_equivalent(saved: Client, course: Course) -> Bool {
   saved.holdings.any(holding => course.details.equivalents.has(holding.id))
