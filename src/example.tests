@@ -59,8 +59,9 @@ test "README.md's example runs as it's shown, on any day of the week" with scena
     expect figures(tab).contains("after 5 courses | £2,703.50 | £2,003.50 over")
 
     pick(tab, "Add something they hold", "Diploma in Electrical Technology (Syria)")
-    expect tab.texts(css(".courses a"))
-      == ["English B1", "Wiring Regulations", "Site Safety Card", "Electrician's Assessment"]
+    expect office.dates()
+      == "English B1 7-62, Wiring Regulations 70-90, Site Safety Card 98-102, Electrician's Assessment 105-109"
+    expect tab.texts(css(".fee")) == ["£240", "£395", "£58.50", "£560", "£1,253.50"]
     expect figures(tab).contains("after 4 courses | £1,253.50 | £553.50 over")
 
     pick(tab, "Add something they hold", "IELTS, band 6.5 or above (International)")
