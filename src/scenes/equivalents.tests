@@ -250,7 +250,8 @@ test "a qualification can't be removed while another accepts it" {
 
 test "if a qualification is listed as an equivalent and removed at once, just one is saved" {
   play(() => {
-    office = with_levels()
+    office = Office()
+    office.add_course("B1", 240, 30, [0, 35])
     b1 = details_of(office, "B1")
     office.add_course("Site Card", 30, 1, [])
     card = office.id("Site Card")

@@ -194,7 +194,12 @@ test "a result that's recorded from two screens at once is charged once" {
 test "a result is charged once, even if the server crashes or its disk fails" {
   set_time_limit(5m)
   play(() => {
-    (ann, id) = at_end_of_english()
+    // English ends today, since a scene that waited for that would have time for fewer faults.
+    office = Office()
+    office.add_course("English", 120, 28, [-27])
+    office.aim_for("Labourer", ["English"])
+    office.book("English", -27)
+    (ann, id) = (office.ann, office.amal)
     recording = Server.bookings.record_result(id, result_of(first_leg(ann, id)), true)
     same_call = ann.with_header("idempotency-key", "result")
     _ = simulate(() => same_call.post_call(recording))
